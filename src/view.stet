@@ -1,0 +1,34 @@
+// What the screen shows, and what each key does.
+import extra/term_ui as ui
+import extra/tui { Event, Frame, Style }
+import ./app { App }
+
+const prompt = "Hearing: "
+
+pub fn show(edit app: App) {
+  ui.intercept_keys(event => handle(edit app, event))
+  ui.panel("Letter", height: :fill, padding: (1, 0), () => ui.text(app.text))
+  ui.canvas(height: :fixed(1), (edit frame) => draw_hearing(edit frame, app.hearing))
+}
+
+fn handle(edit app: App, event: Event) -> Bool {
+  match event {
+    // Some recognizers end an utterance with a line feed, which a terminal reports as Ctrl-J.
+    :key(:enter, _) | :key(:char('j'), :ctrl) => app.type_char('\n')
+    :key(:backspace, _) | :key(:char('h'), :ctrl) => app.erase_char()
+    :key(:tab, _) => app.type_char('\t')
+    :key(:char(char), :plain | :shift) => app.type_char(char)
+    :paste(text) => for char in text.chars { app.type_char(char) }
+    else => return false
+  }
+
+  true
+}
+
+// An utterance that's wider than the screen scrolls, so that its newest words are in sight.
+fn draw_hearing(edit frame: Frame, hearing: Str) {
+  width = prompt.size + tui.display_width(hearing)
+  column = min(1, frame.columns - 1 - width)
+  frame.put(column, 0, prompt, Style { dim: true })
+  frame.put(column + prompt.size, 0, hearing, Style { bold: true })
+}
