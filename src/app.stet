@@ -1,4 +1,7 @@
 // The state of a session. This module knows nothing about the screen.
+import ./dictation
+import ./prose
+import ./splice { Span }
 
 pub type App {
   pub readonly text: Text = "",
@@ -23,5 +26,6 @@ pub fn App.type_char(edit self, char: Char) {
 pub fn App.erase_char(edit self) { _ = @hearing.pop() }
 
 fn App.hear(edit self, utterance: Str) {
-  for word in utterance.words() { @text.add("{word} ") }
+  pieces = dictation.punctuate(utterance.words().map(word => "{word}"))
+  @text = prose.write(@text, Span.at(@text.size), pieces).splice.applied_to(@text)
 }

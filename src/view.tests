@@ -9,15 +9,15 @@ fn screen_after(keys: Str) -> Text {
 
 test "words wait on the bottom row until the utterance ends" {
   expect screen_after("good day").contains("Hearing: good day")
-  expect not screen_after("good day").contains("│ good day")
-  expect screen_after("good day{each("\r", "\n", "\r\n")}").contains("│ good day")
+  expect not screen_after("good day").contains("│ Good day")
+  expect screen_after("good day{each("\r", "\n", "\r\n")}").contains("│ Good day")
 }
 
-test "Backspace takes back a key" { expect screen_after("cafe\x7fé\r").contains("│ café") }
+test "Backspace takes back a key" { expect screen_after("cafe\x7fé\r").contains("│ Café") }
 
 test "a paste is heard as keys are" {
   screen = screen_after("\x1b[200~good\tday\rto\x1b[201~")
-  expect screen.contains("│ good day") and screen.contains("Hearing: to")
+  expect screen.contains("│ Good day") and screen.contains("Hearing: to")
 }
 
 test "the end of a long utterance stays in sight" {

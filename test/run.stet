@@ -31,7 +31,7 @@ fn main() {
   var screen = tui.Pane.new(80, 24, 0)
   wait_for(terminal, edit screen, "Hearing:")
   terminal.add("good day\r".bytes)
-  wait_for(terminal, edit screen, "│ good day")
+  wait_for(terminal, edit screen, "│ Good day")
   terminal.add("\x03".bytes)
 
   // Read to the end, since it can't end while the terminal's buffer is full.

@@ -1,0 +1,17 @@
+// Places in a text, and the one kind of edit that's made to it.
+
+// The bytes from `start` up to `end`. An empty span is a position between two characters.
+pub data Span { start: Size, end: Size } where start <= end
+
+pub fn Span.at(position: Size) -> Span { Span { start: position, end: position } }
+
+pub fn Span.is_empty(self) -> Bool { @start == @end }
+
+pub fn Span.text_in(self, text: Str) -> Str { text[@start..@end] }
+
+// Replaces what's in `span` with `inserted`.
+pub data Splice { span: Span, inserted: Text }
+
+pub fn Splice.applied_to(self, text: Str) -> Text {
+  text[..@span.start] + @inserted + text[@span.end..]
+}
