@@ -1,15 +1,16 @@
 // The state of a session. This module knows nothing about the screen.
-import ./dictation
-import ./prose
-import ./splice { Span }
+import ./editor { Editor }
+import ./planner { Notice }
 
 pub type App {
-  pub readonly text: Text = "",
+  // The event loop copies the App for each key, so this is frozen to keep that cheap.
+  pub readonly editor: Frozen<Editor>,
+  pub readonly notice: Notice = :quiet,
   // The keys that have arrived since the last Enter.
   pub readonly hearing: Text = "",
 }
 
-pub fn App.new() -> App { App {} }
+pub fn App.new() -> App { App { editor: Frozen.of(Editor.new("")) } }
 
 // Takes one key from the recognizer. A line break ends the utterance.
 pub fn App.type_char(edit self, char: Char) {
@@ -26,6 +27,6 @@ pub fn App.type_char(edit self, char: Char) {
 pub fn App.erase_char(edit self) { _ = @hearing.pop() }
 
 fn App.hear(edit self, utterance: Str) {
-  pieces = dictation.punctuate(utterance.words().map(word => "{word}"))
-  @text = prose.write(@text, Span.at(@text.size), pieces).splice.applied_to(@text)
+  if utterance.is_blank() { return }
+  @notice = @editor.edit_value(current => current.hear(utterance))
 }

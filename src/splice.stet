@@ -15,3 +15,13 @@ pub data Splice { span: Span, inserted: Text }
 pub fn Splice.applied_to(self, text: Str) -> Text {
   text[..@span.start] + @inserted + text[@span.end..]
 }
+
+// Returns the splice that gives `text` back once this one has been applied to it.
+pub fn Splice.inverse_in(self, text: Str) -> Splice {
+  claim result.applied_to(@applied_to(text)) == text
+
+  Splice {
+    span: Span { start: @span.start, end: @span.start + @inserted.size },
+    inserted: @span.text_in(text),
+  }
+}

@@ -7,7 +7,7 @@ const prompt = "Hearing: "
 
 pub fn show(edit app: App) {
   ui.intercept_keys(event => handle(edit app, event))
-  ui.panel("Letter", height: :fill, padding: (1, 0), () => ui.text(app.text))
+  ui.panel("Letter", height: :fill, padding: (1, 0), () => ui.text(app.editor.letter.text))
   ui.canvas(height: :fixed(1), (edit frame) => draw_hearing(edit frame, app.hearing))
 }
 

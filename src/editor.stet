@@ -1,0 +1,65 @@
+// A letter and its history, which has one step for each utterance.
+import ./grammar { Command }
+import ./letter { Change, Letter }
+import ./planner { Notice }
+
+// `reversal` takes the letter to the other side of the utterance.
+type Step { utterance: Text, reversal: Change }
+
+pub type Editor { pub readonly letter: Letter, past: List<Step> = [], scratched: List<Step> = [] }
+
+pub fn Editor.new(text: Str) -> Editor { Editor { letter: Letter.new(text) } }
+
+pub fn Editor.hear(edit self, utterance: Str) -> Notice {
+  words = grammar.words_of(utterance)
+  if words.is_empty() { return :quiet }
+  @obey(grammar.parse(words), words.join(" "))
+}
+
+// Returns the utterance that "scratch that" would reverse.
+pub fn Editor.last_utterance(self) -> Text? { @past.last()?.utterance }
+
+fn Editor.obey(edit self, command: Command, utterance: Str) -> Notice {
+  match command {
+    :scratch => @scratch()
+    :redo => @redo(utterance)
+    :order(order) => {
+      plan = planner.plan(@letter, order)
+      @scratched.clear()
+      @record(utterance, plan.change)
+      plan.notice
+    }
+  }
+}
+
+fn Editor.record(edit self, utterance: Str, change: Change) {
+  @past.push(Step { utterance, reversal: @letter.apply(change) })
+}
+
+fn Editor.scratch(edit self) -> Notice {
+  step = @past.pop() else return :problem("There's nothing to scratch.")
+  @scratched.push(Step { utterance: step.utterance, reversal: @letter.apply(step.reversal) })
+  :done("Scratched “{step.utterance}”.")
+}
+
+fn Editor.redo(edit self, utterance: Str) -> Notice {
+  step = @scratched.pop() else {
+    @record(utterance, Change { marks: @letter.marks })
+    return :problem("There's nothing to redo.")
+  }
+
+  @record(step.utterance, step.reversal)
+  :done("Restored “{step.utterance}”.")
+}
+
+// Whatever was said, one scratch puts back the letter and the history as they were before it. So
+// the next scratch reverses the utterance before that, and so on.
+pub fn scratch_reverses_one_utterance(before: Editor, command: Command, utterance: Str) -> Bool {
+  require command is not :scratch
+  claim result
+
+  var after = copy before
+  _ = after.obey(command, utterance)
+  _ = after.obey(:scratch, "scratch that")
+  after.letter == before.letter and after.past == before.past
+}

@@ -1,0 +1,28 @@
+// All that an utterance can change, and so all that "scratch that" has to put back.
+import ./splice { Span, Splice }
+
+pub data Letter { text: Text, marks: Marks }
+
+pub data Marks {
+  // Dictation replaces this. When it's empty, it's the cursor.
+  selection: Span,
+  // What was last written or corrected.
+  recent: Span? = none,
+  // The position that the screen keeps in sight.
+  focus: Size,
+}
+
+pub data Change { splice: Splice? = none, marks: Marks }
+
+pub fn Letter.new(text: Str) -> Letter {
+  Letter { text, marks: Marks { selection: Span.at(text.size), focus: text.size } }
+}
+
+// Makes the change, and returns the one that reverses it.
+pub fn Letter.apply(edit self, change: Change) -> Change {
+  marks = replace(edit @marks, change.marks)
+  forward = change.splice else return Change { marks }
+  backward = forward.inverse_in(@text)
+  @text = forward.applied_to(@text)
+  Change { splice: backward, marks }
+}
