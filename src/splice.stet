@@ -18,7 +18,7 @@ pub fn Splice.applied_to(self, text: Str) -> Text {
 
 // Returns the splice that gives `text` back once this one has been applied to it.
 pub fn Splice.inverse_in(self, text: Str) -> Splice {
-  claim result.applied_to(@applied_to(text)) == text
+  claim if result.applied_to(@applied_to(text)) returns restored { restored == text }
 
   Splice {
     span: Span { start: @span.start, end: @span.start + @inserted.size },
