@@ -1,5 +1,6 @@
-// The state of a session. This module knows nothing about the screen.
+// The state of a session. The view draws it, and passes it the keys.
 import ./editor { Editor }
+import ./layout { Viewport }
 import ./planner { Notice }
 
 pub type App {
@@ -8,6 +9,8 @@ pub type App {
   pub readonly notice: Notice = :quiet,
   // The keys that have arrived since the last Enter.
   pub readonly hearing: Text = "",
+  // How much of the letter the screen has room for.
+  pub viewport: Viewport = Viewport { columns: 0, rows: 0 },
 }
 
 pub fn App.new() -> App { App { editor: Frozen.of(Editor.new("")) } }
@@ -28,5 +31,6 @@ pub fn App.erase_char(edit self) { _ = @hearing.pop() }
 
 fn App.hear(edit self, utterance: Str) {
   if utterance.is_blank() { return }
-  @notice = @editor.edit_value(current => current.hear(utterance))
+  viewport = @viewport
+  @notice = @editor.edit_value(current => current.hear(utterance, viewport))
 }

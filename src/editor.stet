@@ -1,5 +1,6 @@
 // A letter and its history, which has one step for each utterance.
 import ./grammar { Command }
+import ./layout { Viewport }
 import ./letter { Change, Letter }
 import ./planner { Notice }
 
@@ -10,21 +11,21 @@ pub type Editor { pub readonly letter: Letter, past: List<Step> = [], scratched:
 
 pub fn Editor.new(text: Str) -> Editor { Editor { letter: Letter.new(text) } }
 
-pub fn Editor.hear(edit self, utterance: Str) -> Notice {
+pub fn Editor.hear(edit self, utterance: Str, viewport: Viewport) -> Notice {
   words = grammar.words_of(utterance)
   if words.is_empty() { return :quiet }
-  @obey(grammar.parse(words), words.join(" "))
+  @obey(grammar.parse(words), words.join(" "), viewport)
 }
 
 // Returns the utterance that "scratch that" would reverse.
 pub fn Editor.last_utterance(self) -> Text? { @past.last()?.utterance }
 
-fn Editor.obey(edit self, command: Command, utterance: Str) -> Notice {
+fn Editor.obey(edit self, command: Command, utterance: Str, viewport: Viewport) -> Notice {
   match command {
     :scratch => @scratch()
     :redo => @redo(utterance)
     :order(order) => {
-      plan = planner.plan(@letter, order)
+      plan = planner.plan(@letter, order, viewport)
       @scratched.clear()
       @record(utterance, plan.change)
       plan.notice
@@ -54,12 +55,17 @@ fn Editor.redo(edit self, utterance: Str) -> Notice {
 
 // Whatever was said, one scratch puts back the letter and the history as they were before it. So
 // the next scratch reverses the utterance before that, and so on.
-pub fn scratch_reverses_one_utterance(before: Editor, command: Command, utterance: Str) -> Bool {
+pub fn scratch_reverses_one_utterance(
+  before: Editor,
+  command: Command,
+  utterance: Str,
+  viewport: Viewport,
+) -> Bool {
   require command is not :scratch
   claim result
 
   var after = copy before
-  _ = after.obey(command, utterance)
-  _ = after.obey(:scratch, "scratch that")
+  _ = after.obey(command, utterance, viewport)
+  _ = after.obey(:scratch, "scratch that", viewport)
   after.letter == before.letter and after.past == before.past
 }

@@ -1,4 +1,6 @@
-fn Editor.say(edit self, utterance: Str) -> ignorable Notice { @hear(utterance) }
+fn Editor.say(edit self, utterance: Str) -> ignorable Notice {
+  @hear(utterance, Viewport { columns: 40, rows: 10 })
+}
 
 fn after(text: Str, utterances: [Str]) -> Editor {
   var editor = Editor.new(text)
@@ -43,4 +45,9 @@ test "redo brings back what was scratched, until something else is said" {
 
 test "an utterance that changed nothing still counts as one" {
   expect text_after("", ["a", "b", "redo that", "scratch that"]) == "A b"
+}
+
+test "dictation goes where the cursor was sent" {
+  expect text_after("We left", ["go to top", "then", "go to the end", "early"])
+    == "Then we left early"
 }

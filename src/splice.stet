@@ -7,6 +7,8 @@ pub fn Span.at(position: Size) -> Span { Span { start: position, end: position }
 
 pub fn Span.is_empty(self) -> Bool { @start == @end }
 
+pub fn Span.has(self, position: Size) -> Bool { @start <= position < @end }
+
 pub fn Span.text_in(self, text: Str) -> Str { text[@start..@end] }
 
 // Replaces what's in `span` with `inserted`.

@@ -2,13 +2,42 @@
 import extra/term_ui as ui
 import extra/tui { Event, Frame, Style }
 import ./app { App }
+import ./layout { Viewport }
+import ./page
+import ./planner { Notice }
 
 const prompt = "Hearing: "
 
 pub fn show(edit app: App) {
   ui.intercept_keys(event => handle(edit app, event))
-  ui.panel("Letter", height: :fill, padding: (1, 0), () => ui.text(app.editor.letter.text))
+  ui.panel("Letter", height: :fill, padding: (1, 0), () => show_letter(edit app))
+  ui.column(height: :fit, padding: (1, 0), () => {
+    show_notice(app.notice)
+    ui.label(hint(app), style: Style { dim: true })
+  })
+
   ui.canvas(height: :fixed(1), (edit frame) => draw_hearing(edit frame, app.hearing))
+}
+
+fn show_letter(edit app: App) {
+  ui.with_size((columns, rows) => {
+    // The last column is kept for a cursor at the end of a full row.
+    app.viewport = Viewport { columns: max(columns - 1, 0), rows }
+    ui.canvas((edit frame) => page.draw(edit frame, app.editor.letter, app.viewport))
+  })
+}
+
+fn show_notice(notice: Notice) {
+  match notice {
+    :quiet => ui.label("")
+    :done(message) => ui.text(message, style: Style { color: :green })
+    :problem(message) => ui.text(message, style: Style { color: :red, bold: true })
+  }
+}
+
+fn hint(app: App) -> Text {
+  utterance = app.editor.last_utterance() else return ""
+  "“Scratch that” would reverse: {utterance}"
 }
 
 fn handle(edit app: App, event: Event) -> Bool {

@@ -1,10 +1,15 @@
 // A Session runs the view with no terminal.
 
-fn screen_after(keys: Str) -> Text {
-  var app = App.new(), session = ui.Session.new((40, 10))
+fn frame_after(keys: Str, size: (Int, Int) = (40, 10)) -> Frame {
+  var app = App.new(), session = ui.Session.new(size)
   session.send_keys(keys)
-  frame = session.render((edit provider) => with ui.View = edit provider { show(edit app) })
-  frame.text()
+  session.render((edit provider) => with ui.View = edit provider { show(edit app) })
+}
+
+fn screen_after(keys: Str, size: (Int, Int) = (40, 10)) -> Text { frame_after(keys, size).text() }
+
+fn numbered_lines(count: Int) -> Text {
+  List.filled_by(count, n => "row {n + 1} new line\r").join("")
 }
 
 test "words wait on the bottom row until the utterance ends" {
@@ -22,4 +27,29 @@ test "a paste is heard as keys are" {
 
 test "the end of a long utterance stays in sight" {
   expect screen_after("{"very ".repeat(20)}long").contains("very long")
+}
+
+test "the cursor is where the next words will go" {
+  expect frame_after("hi new line you\r").cursor == (5, 2)
+  expect frame_after("hi new line you\rgo to top\r").cursor == (2, 1)
+}
+
+test "the screen says what was scratched, and what would be next" {
+  screen = screen_after("one\rtwo\rscratch that\r")
+  expect screen.contains("Scratched “two”.") and screen.contains("would reverse: one")
+}
+
+test "turning a page leaves the cursor, and dictation comes back to it" {
+  paged = numbered_lines(20) + "page up\rpage up\r"
+  expect screen_after(paged).contains("Row 9 ") and screen_after(paged).contains("Row 13")
+  expect frame_after(paged).cursor is none
+  expect screen_after(paged + "page down\r").contains("Row 17")
+  expect screen_after(paged + "done\r").contains("Row 20")
+}
+
+test "a screen with no room for the letter still hears" {
+  var app = App.new(), session = ui.Session.new((each(1, 4, 40), each(1, 3, 5)))
+  session.send_keys("hello\rpage up\rpage down\r")
+  _ = session.render((edit provider) => with ui.View = edit provider { show(edit app) })
+  expect app.editor.letter.text == "Hello"
 }
