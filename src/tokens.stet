@@ -1,0 +1,54 @@
+// Splits a text into the things that can be named aloud.
+import ./prose
+import ./splice { Span }
+
+// A `line_break` covers a whole run of them.
+pub type Kind = word | mark | line_break
+
+pub data Token { kind: Kind, span: Span }
+
+pub fn split(text: Str) -> List<Token> {
+  var found = List<Token>(), rest = text
+  while rest.next_char() is some(char) {
+    start = text.size - rest.size - char.utf8_size()
+    kind: Kind = if char == '\n' {
+      rest = rest.trim_start_chars("\n")
+      :line_break
+    } else if char.is_space() {
+      continue
+    } else if prose.is_word_char(char) {
+      rest = after_word(rest)
+      :word
+    } else {
+      :mark
+    }
+
+    found.push(Token { kind, span: Span { start, end: text.size - rest.size } })
+  }
+
+  found
+}
+
+// Skips the rest of a word, which may hold marks, as don't, example.org and 10:30 do.
+fn after_word(text: Str) -> Str {
+  var rest = text
+  loop {
+    var ahead = rest
+    char = ahead.next_char() else return rest
+    next = ahead.next_char() else ' '
+    is_inside = match char {
+      '\'' | '’' | '.' => prose.is_word_char(next)
+      ',' | ':' => next.is_digit()
+      else => prose.is_word_char(char)
+    }
+
+    if not is_inside { return rest }
+    rest = rest[char.utf8_size()..]
+  }
+}
+
+test "words keep their inner marks" {
+  text = "Don't pay 1,000.\n\n“A-b” at 10:30"
+  expect split(text).map(token => token.span.text_in(text)).join("|")
+    == "Don't|pay|1,000|.|\n\n|“|A|-|b|”|at|10:30"
+}
