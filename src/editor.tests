@@ -51,3 +51,40 @@ test "dictation goes where the cursor was sent" {
   expect text_after("We left", ["go to top", "then", "go to the end", "early"])
     == "Then we left early"
 }
+
+test "a target with one match is corrected at once" {
+  expect text_after("I went their.", ["change their to there"]) == "I went there."
+  expect text_after("I went they're.", ["replace their with there"]) == "I went there."
+  expect text_after("It is very very cold.", ["delete is very"]) == "It very cold."
+  expect text_after("Hi, we left.", ["change comma to period"]) == "Hi. We left."
+  expect text_after("A red hat.", ["select read", "dark blue"]) == "A dark blue hat."
+}
+
+test "dictation carries on where it was before a correction" {
+  expect text_after("", ["we sat their", "change sat to waited", "all day"])
+    == "We waited their all day"
+  expect text_after("", ["we sat their", "change their to there", "period"]) == "We sat there."
+  expect text_after("", ["we sat their", "delete their", "down"]) == "We sat down"
+}
+
+test "a word that's already right doesn't compete" {
+  expect text_after("There we sat their.", ["change their to there"]) == "There we sat there."
+  expect text_after("There we sat, they and I.", ["change their to there"])
+    == "There we sat, they and I."
+}
+
+test "both spellings compete if the recognizer couldn't tell them apart" {
+  expect text_after("Their dog, there cat.", ["change there to there"]) == "Their dog, there cat."
+}
+
+test "a target that's missing changes nothing, and points to literally" {
+  var editor = Editor.new("Hello.")
+  expect editor.say("change is hard to accept") is :problem(message)
+    and message.contains("literally")
+  expect editor.letter == Letter.new("Hello.")
+}
+
+test "scratch that takes back a correction" {
+  expect after("We sat. Then we left.", ["delete period then", "scratch that"]).letter
+    == Letter.new("We sat. Then we left.")
+}

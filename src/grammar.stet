@@ -1,11 +1,18 @@
 // Tells commands from prose. It goes by the words alone, and never looks at the letter.
+import ./choices { Action }
 import ./dictation
 import ./layout { Direction }
+import ./prose
+import ./targets { Reading, Target }
 
 pub type Command = scratch | redo | order(Order)
 
 // What can be asked for, apart from moving through the history.
-pub type Order = dictate(pieces: List<Text>) | go_to_edge(Direction) | turn_page(Direction)
+pub type Order =
+  | dictate(pieces: List<Text>)
+  | act(readings: List<Reading>)
+  | go_to_edge(Direction)
+  | turn_page(Direction)
 
 pub fn words_of(utterance: Str) -> List<Text> { utterance.words().map(word => "{word}") }
 
@@ -19,7 +26,10 @@ pub fn parse(words: [Text]) -> Command {
     return :order(:dictate(words[1..]))
   }
 
-  fixed_command(phrase_of(words)) else :order(:dictate(dictation.punctuate(words)))
+  if fixed_command(phrase_of(words)) is some(command) { return command }
+
+  readings = readings_of(words)
+  :order(if readings.is_empty() { :dictate(dictation.punctuate(words)) } else { :act(readings) })
 }
 
 fn phrase_of(words: [Text]) -> Text { words.join(" ").lower_ascii() }
@@ -34,4 +44,48 @@ table fixed_command(phrase: Str) -> Command? {
   "page up" or "scroll up" or "previous page" => :order(:turn_page(:backward))
   "page down" or "scroll down" or "next page" => :order(:turn_page(:forward))
   else                                        => none
+}
+
+// Returns every way in which all of the words fit a command that has a target.
+fn readings_of(words: [Text]) -> List<Reading> {
+  if words.size < 2 { return [] }
+  rest = words[1..]
+  match words[0].lower_ascii() {
+    "select" => acting_on(rest, :select)
+    "delete" => acting_on(rest, :replace([]))
+    "change" => replacements(rest, "to")
+    "replace" => replacements(rest, "with")
+    else => []
+  }
+}
+
+fn replacements(words: [Text], divider: Str) -> List<Reading> {
+  dividers(words, [divider]).flat_map(at => {
+    acting_on(words[..at], :replace(dictation.punctuate(words[at + 1..])))
+  })
+}
+
+// Returns where one of `names` has words on both sides of it.
+fn dividers(words: [Text], names: [Str]) -> List<Int> {
+  var positions = List<Int>()
+  for at in 1..words.size - 1 {
+    if names.has(words[at].lower_ascii()) { positions.push(at) }
+  }
+
+  positions
+}
+
+fn acting_on(words: [Text], action: Action) -> List<Reading> {
+  targets_named(words).map(target => Reading { target, action })
+}
+
+fn targets_named(words: [Text]) -> List<Target> {
+  phrases(words).map(phrase => Target.phrase(phrase))
+}
+
+// The name of a mark could mean the mark, or the word itself.
+fn phrases(words: [Text]) -> List<Text> {
+  var found: List<Text> = [words.join(" ")]
+  found.push_unique(prose.joined(dictation.punctuate(words)))
+  found
 }

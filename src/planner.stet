@@ -1,10 +1,13 @@
 // Works out what an order would change. It changes nothing itself, so nothing can bypass the
 // history.
+import unicode
+import ./choices { Choice }
 import ./grammar { Order }
 import ./layout { Direction, Viewport }
 import ./letter { Change, Letter, Marks }
-import ./prose
+import ./prose { Writing }
 import ./splice { Span }
+import ./targets
 
 // What the editor says back.
 pub type Notice = quiet | done(Text) | problem(Text)
@@ -14,6 +17,7 @@ pub data Plan { change: Change, notice: Notice = :quiet }
 pub fn plan(current: Letter, order: Order, viewport: Viewport) -> Plan {
   match order {
     :dictate(pieces) => dictate(current, pieces)
+    :act(readings) => offer(current, targets.find(current, readings))
     :go_to_edge(:backward) => select(Span.at(0))
     :go_to_edge(:forward) => select(Span.at(current.text.size))
     :turn_page(direction) => turn_page(current, direction, viewport)
@@ -35,4 +39,51 @@ fn dictate(current: Letter, pieces: [Text]) -> Plan {
   end = writing.written.end
   marks = Marks { selection: Span.at(end), recent: writing.written, focus: end }
   Plan { change: Change { splice: writing.splice, marks } }
+}
+
+const not_found = "Nothing matches that. To write it down instead, say “literally” first."
+
+fn offer(current: Letter, choices: [Choice]) -> Plan {
+  match choices {
+    [] => mark(current.marks, :problem(not_found))
+    [only] => carry_out(current, only)
+    else => mark(current.marks, :problem("That could mean {choices.size} things."))
+  }
+}
+
+fn carry_out(current: Letter, choice: Choice) -> Plan {
+  found = quoted(choice.span.text_in(current.text))
+  match choice.action {
+    :select => Plan {
+      ..select(choice.span),
+      notice: :done("Selected {found}. What you dictate next replaces it."),
+    }
+    :replace(pieces) => {
+      message = if pieces.is_empty() {
+        "Deleted {found}."
+      } else {
+        "Changed {found} to {quoted(prose.joined(pieces))}."
+      }
+
+      correct(current, prose.write(current.text, choice.span, pieces), message)
+    }
+  }
+}
+
+// Shows the correction, but leaves the cursor where it was, so that dictation can carry on.
+fn correct(current: Letter, writing: Writing, message: Str) -> Plan {
+  cursor = writing.moved(current.marks.selection.end)
+  marks = Marks {
+    selection: Span.at(cursor),
+    recent: writing.written,
+    focus: writing.written.start,
+  }
+
+  Plan { change: Change { splice: writing.splice, marks }, notice: :done(message) }
+}
+
+const max_quoted_columns = 30
+
+fn quoted(text: Str) -> Text {
+  "“{unicode.truncate(text.replace("\n", "¶"), max_quoted_columns)}”"
 }

@@ -8,6 +8,16 @@ const blanks = ascii_set(" \t")
 // `written` is where the pieces are once the splice has been made.
 pub data Writing { splice: Splice, written: Span }
 
+// Returns where a position is after the splice. One inside it goes to the end of what's written.
+pub fn Writing.moved(self, position: Size) -> Size {
+  span = @splice.span
+  if position >= span.end {
+    return position - span.end + span.start + @splice.inserted.size
+  }
+
+  if position <= span.start { position } else { @written.end }
+}
+
 // Works out how to put `pieces` in place of `span`. With no pieces, it deletes the span.
 pub fn write(text: Str, span: Span, pieces: [Text]) -> Writing {
   left = text[..span.start].trim_end_chars(blanks)
@@ -51,6 +61,13 @@ pub fn write(text: Str, span: Span, pieces: [Text]) -> Writing {
     splice: Splice { span: Span { start: left.size, end }, inserted: out[left.size..] },
     written,
   }
+}
+
+// Spaces the pieces as prose, and leaves their case alone.
+pub fn joined(pieces: [Text]) -> Text {
+  var out = ""
+  for piece in pieces { out.add(gap(out, piece, "") + piece) }
+  out
 }
 
 // Returns what goes between two texts, where `existing` is the space that's there now.

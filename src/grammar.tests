@@ -1,0 +1,37 @@
+fn parsed(utterance: Str) -> Command { parse(words_of(utterance)) }
+
+fn readings(utterance: Str) -> List<Reading> {
+  :order(:act(found)) = parsed(utterance) else panic("{utterance} has no target")
+  found
+}
+
+test "a command that's incomplete, or isn't at the start, is text" {
+  utterance = each(
+    "change",
+    "change is hard",
+    "change to",
+    "change to this",
+    "change this to",
+    "replace the bulb",
+    "replace it with",
+    "select",
+    "delete",
+    "please change this to that",
+    "go to top of the hill",
+  )
+  expect parsed(utterance) == :order(:dictate(words_of(utterance)))
+}
+
+test "each \"to\" is a place where a change could divide" {
+  expect readings("Change go to bed TO sleep") == [
+    Reading { target: :phrase("go"), action: :replace(["bed", "TO", "sleep"]) },
+    Reading { target: :phrase("go to bed"), action: :replace(["sleep"]) },
+  ]
+  expect readings("change to to too")
+    == [Reading { target: :phrase("to"), action: :replace(["too"]) }]
+}
+
+test "the name of a mark could mean the mark or the word" {
+  expect readings("select period").map(reading => reading.target)
+    == [:phrase("period"), :phrase(".")]
+}
