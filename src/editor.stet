@@ -3,6 +3,7 @@ import ./grammar { Command }
 import ./layout { Viewport }
 import ./letter { Change, Letter }
 import ./planner { Notice }
+import ./targets
 
 // `reversal` takes the letter to the other side of the utterance.
 type Step { utterance: Text, reversal: Change }
@@ -14,13 +15,21 @@ pub fn Editor.new(text: Str) -> Editor { Editor { letter: Letter.new(text) } }
 pub fn Editor.hear(edit self, utterance: Str, viewport: Viewport) -> Notice {
   words = grammar.words_of(utterance)
   if words.is_empty() { return :quiet }
-  @obey(grammar.parse(words), words.join(" "), viewport)
+  command = grammar.parse(words, is_choosing: not @letter.marks.choices.is_empty())
+  @obey(command, words.join(" "), viewport)
 }
 
 // Returns the utterance that "scratch that" would reverse.
 pub fn Editor.last_utterance(self) -> Text? { @past.last()?.utterance }
 
 fn Editor.obey(edit self, command: Command, utterance: Str, viewport: Viewport) -> Notice {
+  // A target that could mean several things changes nothing, and they're all offered.
+  claim if command is :order(:act(readings)) and targets.find(old @letter, readings).size > 1 {
+    @letter.text == old @letter.text
+      and @letter.marks.selection == old @letter.marks.selection
+      and @letter.marks.choices == targets.find(old @letter, readings)
+  }
+
   match command {
     :scratch => @scratch()
     :redo => @redo(utterance)

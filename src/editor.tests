@@ -88,3 +88,50 @@ test "scratch that takes back a correction" {
   expect after("We sat. Then we left.", ["delete period then", "scratch that"]).letter
     == Letter.new("We sat. Then we left.")
 }
+
+const pets = "Their dog and their cat."
+
+test "an ambiguous target changes nothing until a number is said" {
+  var editor = after(pets, ["change their to our"])
+  expect editor.letter.text == pets and editor.letter.marks.choices.size == 2
+  editor.say(each("2", "two", "too", "Choose two", "number 2", "pick to"))
+  expect editor.letter.text == "Their dog and our cat." and editor.letter.marks.choices == []
+}
+
+test "a number that isn't offered leaves the question open" {
+  wrong = each("three", "0")
+  expect text_after(pets, ["delete their", wrong]) == pets
+  expect text_after(pets, ["delete their", wrong, "one"]) == "Dog and their cat."
+}
+
+test "a number is text when nothing is being asked" {
+  expect text_after("", ["two", "choose one", "cancel"]) == "Two choose one cancel"
+  expect text_after(pets, ["delete their", "cancel", "one"]) == pets + " One"
+}
+
+test "dictation drops the question, and touches none of its places" {
+  expect text_after(pets, ["delete their", "two birds", "too"]) == pets + " Two birds too"
+}
+
+test "scratching a pick brings the numbers back" {
+  expect text_after(pets, ["change their to our", "two", "scratch that", "one"])
+    == "Our dog and their cat."
+  expect after(pets, ["change their to our", "scratch that"]).letter == Letter.new(pets)
+}
+
+test "a command that divides in two ways is a question too" {
+  text = "I go to bed."
+  expect text_after(text, ["change go to bed to sleep"]) == text
+  expect text_after(text, ["change go to bed to sleep", "two"]) == "I sleep."
+}
+
+test "a lone guess waits for a pick before it alters the letter" {
+  text = "A long peach."
+  expect text_after(text, ["change beach to speech"]) == text
+  expect text_after(text, ["change beach to speech", "one"]) == "A long speech."
+  expect text_after(text, ["select beach", "speech"]) == "A long speech."
+}
+
+test "a selection can be dropped without being replaced" {
+  expect text_after(pets, ["select dog", "unselect that", "bed"]) == "Their dog bed and their cat."
+}

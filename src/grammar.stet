@@ -2,6 +2,7 @@
 import ./choices { Action }
 import ./dictation
 import ./layout { Direction }
+import ./numbers
 import ./prose
 import ./targets { Reading, Target }
 
@@ -11,12 +12,15 @@ pub type Command = scratch | redo | order(Order)
 pub type Order =
   | dictate(pieces: List<Text>)
   | act(readings: List<Reading>)
+  | pick(number: Int)
+  | cancel
   | go_to_edge(Direction)
   | turn_page(Direction)
 
 pub fn words_of(utterance: Str) -> List<Text> { utterance.words().map(word => "{word}") }
 
-pub fn parse(words: [Text]) -> Command {
+// A number is a command only while there are choices to pick from.
+pub fn parse(words: [Text], is_choosing: Bool) -> Command {
   // Whatever follows "literally" is text, word for word.
   claim if words.size > 1 and words[0].lower_ascii() == "literally" {
     result is :order(:dictate(pieces)) and pieces == words[1..]
@@ -27,6 +31,7 @@ pub fn parse(words: [Text]) -> Command {
   }
 
   if fixed_command(phrase_of(words)) is some(command) { return command }
+  if is_choosing and answer(words) is some(order) { return :order(order) }
 
   readings = readings_of(words)
   :order(if readings.is_empty() { :dictate(dictation.punctuate(words)) } else { :act(readings) })
@@ -37,6 +42,7 @@ fn phrase_of(words: [Text]) -> Text { words.join(" ").lower_ascii() }
 table fixed_command(phrase: Str) -> Command? {
   "scratch that" or "undo that"               => :scratch
   "redo that"                                 => :redo
+  "cancel that" or "unselect that"            => :order(:cancel)
   "go to top" or "go to start" or "go to beginning" => :order(:go_to_edge(:backward))
   "go to the top" or "go to the start" or "go to the beginning" => :order(:go_to_edge(:backward))
   "go to bottom" or "go to end"               => :order(:go_to_edge(:forward))
@@ -44,6 +50,12 @@ table fixed_command(phrase: Str) -> Command? {
   "page up" or "scroll up" or "previous page" => :order(:turn_page(:backward))
   "page down" or "scroll down" or "next page" => :order(:turn_page(:forward))
   else                                        => none
+}
+
+fn answer(words: [Text]) -> Order? {
+  if phrase_of(words) is "cancel" | "never mind" { return :cancel }
+  has_verb = phrase_of(words.first_items(1)) is "choose" | "pick" | "number"
+  :pick(try numbers.parse(if has_verb { words[1..] } else { words }))
 }
 
 // Returns every way in which all of the words fit a command that has a target.

@@ -1,4 +1,4 @@
-fn parsed(utterance: Str) -> Command { parse(words_of(utterance)) }
+fn parsed(utterance: Str) -> Command { parse(words_of(utterance), is_choosing: false) }
 
 fn readings(utterance: Str) -> List<Reading> {
   :order(:act(found)) = parsed(utterance) else panic("{utterance} has no target")

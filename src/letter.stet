@@ -1,4 +1,5 @@
 // All that an utterance can change, and so all that "scratch that" has to put back.
+import ./choices { Choice }
 import ./splice { Span, Splice }
 
 pub data Letter { text: Text, marks: Marks }
@@ -10,6 +11,8 @@ pub data Marks {
   recent: Span? = none,
   // The position that the screen keeps in sight.
   focus: Size,
+  // These wait for one to be picked, and are numbered from 1.
+  choices: List<Choice> = [],
 }
 
 pub data Change { splice: Splice? = none, marks: Marks }

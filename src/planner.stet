@@ -18,6 +18,8 @@ pub fn plan(current: Letter, order: Order, viewport: Viewport) -> Plan {
   match order {
     :dictate(pieces) => dictate(current, pieces)
     :act(readings) => offer(current, targets.find(current, readings))
+    :pick(number) => pick(current, number)
+    :cancel => cancel(current.marks)
     :go_to_edge(:backward) => select(Span.at(0))
     :go_to_edge(:forward) => select(Span.at(current.text.size))
     :turn_page(direction) => turn_page(current, direction, viewport)
@@ -46,9 +48,29 @@ const not_found = "Nothing matches that. To write it down instead, say “litera
 fn offer(current: Letter, choices: [Choice]) -> Plan {
   match choices {
     [] => mark(current.marks, :problem(not_found))
-    [only] => carry_out(current, only)
-    else => mark(current.marks, :problem("That could mean {choices.size} things."))
+    [only] if not only.needs_consent() => carry_out(current, only)
+    else => ask(current.marks, choices)
   }
+}
+
+// The screen goes to the choice that's nearest to what it was showing.
+fn ask(marks: Marks, choices: [Choice]) -> Plan {
+  nearest = choices.min_by(choice => (choice.span.start - marks.focus).abs())
+    else panic("there's nothing to ask")
+  mark(Marks { ..marks, choices, focus: nearest.span.start })
+}
+
+fn pick(current: Letter, number: Int) -> Plan {
+  choice = current.marks.choices.get(number - 1)
+    else return mark(current.marks, :problem("There's no number {number}."))
+  carry_out(current, choice)
+}
+
+// Drops the choices, or the selection if there are none.
+fn cancel(marks: Marks) -> Plan {
+  cursor = marks.selection.end
+  selection = if marks.choices.is_empty() { Span.at(cursor) } else { marks.selection }
+  mark(Marks { selection, recent: marks.recent, focus: cursor })
 }
 
 fn carry_out(current: Letter, choice: Choice) -> Plan {
