@@ -1,7 +1,7 @@
 type Small = Int where 1 <= it <= 9
 
 fn shown(text: Str, focus: Size, columns: Size, rows: Size) -> List<Text> {
-  visible_rows(text, focus, Viewport { columns, rows }).map(row => "{row.text_in(text)}")
+  visible_rows(text, focus, Viewport { columns, rows }, Map()).map(row => "{row.text_in(text)}")
 }
 
 test "rows break after spaces, and inside a word only if it's too wide" {
@@ -25,11 +25,11 @@ test "turning pages from either end shows every row" (
 ) {
   text = lines.join("\n")
   viewport = Viewport { columns, rows }
-  all_rows = visible_rows(text, 0, Viewport { columns, rows: text.size + 1 })
+  all_rows = visible_rows(text, 0, Viewport { columns, rows: text.size + 1 }, Map())
   direction = each(Direction.all)
   var focus = if direction is :forward { 0 } else { text.size }, seen = Set<Int>()
   for _ in 0..all_rows.size.ceil_div(max(rows - 1, 1)) {
-    for row in visible_rows(text, focus, viewport) { seen.add(row.start) }
+    for row in visible_rows(text, focus, viewport, Map()) { seen.add(row.start) }
     focus = turn_page(text, focus, viewport, direction)
   }
 

@@ -13,6 +13,7 @@ pub data Marks {
   focus: Size,
   // These wait for one to be picked, and are numbered from 1.
   choices: List<Choice> = [],
+  first_listed: Size = 0,
 }
 
 pub data Change { splice: Splice? = none, marks: Marks }

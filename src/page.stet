@@ -1,15 +1,25 @@
 // Draws the part of the letter that's in sight.
 import unicode
 import extra/tui { Frame, Style }
+import ./choices
 import ./layout { Viewport }
 import ./letter { Letter, Marks }
 
+pub const label_style = Style { color: :yellow, reverse: true, bold: true }
+pub const match_style = Style { bold: true, underline: true }
+
 pub fn draw(edit frame: Frame, current: Letter, viewport: Viewport) {
   cursor = current.marks.selection.end
-  for row, span in layout.visible_rows(current.text, current.marks.focus, viewport) {
+  labels = choices.labels(current.marks.choices)
+  for row, span in layout.visible_rows(current.text, current.marks.focus, viewport, labels) {
     var at = span.start, column = 0
     if at == cursor { frame.cursor = (0, row) }
     for grapheme in unicode.graphemes(span.text_in(current.text)) {
+      if labels.get(at) is some(label) {
+        frame.put(column, row, label, label_style)
+        column += label.size
+      }
+
       glyph = layout.glyph(grapheme)
       frame.put(column, row, glyph, style_at(current.marks, at))
       column += tui.display_width(glyph)
@@ -19,9 +29,12 @@ pub fn draw(edit frame: Frame, current: Letter, viewport: Viewport) {
   }
 }
 
+// While there are choices, they're the only text that's underlined.
 fn style_at(marks: Marks, at: Size) -> Style {
+  begun = marks.choices.partition_point(choice => choice.span.start <= at)
+  if begun > 0 and marks.choices[begun - 1].span.has(at) { return match_style }
   Style {
     reverse: marks.selection.has(at),
-    underline: marks.recent is some(recent) and recent.has(at),
+    underline: marks.choices.is_empty() and marks.recent is some(recent) and recent.has(at),
   }
 }

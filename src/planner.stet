@@ -1,6 +1,5 @@
 // Works out what an order would change. It changes nothing itself, so nothing can bypass the
 // history.
-import unicode
 import ./choices { Choice }
 import ./grammar { Order }
 import ./layout { Direction, Viewport }
@@ -32,6 +31,7 @@ fn mark(marks: Marks, notice: Notice = :quiet) -> Plan { Plan { change: Change {
 fn select(span: Span) -> Plan { mark(Marks { selection: span, focus: span.start }) }
 
 fn turn_page(current: Letter, direction: Direction, viewport: Viewport) -> Plan {
+  if not current.marks.choices.is_empty() { return turn_choices(current.marks, direction) }
   focus = layout.turn_page(current.text, current.marks.focus, viewport, direction)
   mark(Marks { ..current.marks, focus })
 }
@@ -45,19 +45,30 @@ fn dictate(current: Letter, pieces: [Text]) -> Plan {
 
 const not_found = "Nothing matches that. To write it down instead, say “literally” first."
 
-fn offer(current: Letter, choices: [Choice]) -> Plan {
-  match choices {
+fn offer(current: Letter, offered: [Choice]) -> Plan {
+  match offered {
     [] => mark(current.marks, :problem(not_found))
     [only] if not only.needs_consent() => carry_out(current, only)
-    else => ask(current.marks, choices)
+    else => ask(current.marks, offered)
   }
 }
 
 // The screen goes to the choice that's nearest to what it was showing.
-fn ask(marks: Marks, choices: [Choice]) -> Plan {
-  nearest = choices.min_by(choice => (choice.span.start - marks.focus).abs())
+fn ask(marks: Marks, offered: [Choice]) -> Plan {
+  nearest = offered.find_min_by(choice => (choice.span.start - marks.focus).abs())
     else panic("there's nothing to ask")
-  mark(Marks { ..marks, choices, focus: nearest.span.start })
+  show_choice(Marks { ..marks, choices: offered }, nearest)
+}
+
+fn show_choice(marks: Marks, index: Size) -> Plan {
+  first_listed = index - index % choices.page_size
+  mark(Marks { ..marks, first_listed, focus: marks.choices[index].span.start })
+}
+
+fn turn_choices(marks: Marks, direction: Direction) -> Plan {
+  index = marks.first_listed + direction.sign * choices.page_size
+  if 0 <= index < marks.choices.size { return show_choice(marks, index) }
+  mark(marks, :problem("There are no more choices that way."))
 }
 
 fn pick(current: Letter, number: Int) -> Plan {
@@ -104,8 +115,4 @@ fn correct(current: Letter, writing: Writing, message: Str) -> Plan {
   Plan { change: Change { splice: writing.splice, marks }, notice: :done(message) }
 }
 
-const max_quoted_columns = 30
-
-fn quoted(text: Str) -> Text {
-  "“{unicode.truncate(text.replace("\n", "¶"), max_quoted_columns)}”"
-}
+fn quoted(text: Str) -> Text { "“{prose.excerpt(text)}”" }

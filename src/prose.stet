@@ -70,6 +70,17 @@ pub fn joined(pieces: [Text]) -> Text {
   out
 }
 
+pub fn on_one_line(text: Str) -> Text { text.replace("\n", "¶") }
+
+const max_excerpt_bytes = 30
+
+// Shortens a passage to its two ends, for a message.
+pub fn excerpt(text: Str) -> Text {
+  if text.size <= max_excerpt_bytes { return on_one_line(text) }
+  half = max_excerpt_bytes / 2
+  on_one_line("{text.first_bytes(half)}…{text.last_bytes(half)}")
+}
+
 // Returns what goes between two texts, where `existing` is the space that's there now.
 fn gap(left: Str, right: Str, existing: Str) -> Text {
   if right.is_empty() or right.starts_with("\n") or right.starts_with("\r") { return "" }

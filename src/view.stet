@@ -2,6 +2,7 @@
 import extra/term_ui as ui
 import extra/tui { Event, Frame, Style }
 import ./app { App }
+import ./choice_list
 import ./layout { Viewport }
 import ./page
 import ./planner { Notice }
@@ -11,6 +12,7 @@ const prompt = "Hearing: "
 pub fn show(edit app: App) {
   ui.intercept_keys(event => handle(edit app, event))
   ui.panel("Letter", height: :fill, padding: (1, 0), () => show_letter(edit app))
+  if not app.editor.letter.marks.choices.is_empty() { choice_list.show(app.editor.letter) }
   ui.column(height: :fit, padding: (1, 0), () => {
     show_notice(app.notice)
     ui.label(hint(app), style: Style { dim: true })

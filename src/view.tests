@@ -53,3 +53,27 @@ test "a screen with no room for the letter still hears" {
   _ = session.render((edit provider) => with ui.View = edit provider { show(edit app) })
   expect app.editor.letter.text == "Hello"
 }
+
+test "competing matches are numbered in the letter and in a list" {
+  keys = "their dog and there cat\rchange their to our\r"
+  screen = screen_after(keys, (60, 16))
+  expect screen.contains("[1]Their dog and [2]there cat")
+  expect screen.contains("[2] Change to “our”: Their dog and there cat")
+
+  picked = screen_after(keys + "two\r", (60, 16))
+  expect picked.contains("Their dog and our cat") and not picked.contains("[1]")
+}
+
+test "a number doesn't push its word off the edge" {
+  screen = screen_after("one cat sat by the other small cat\rselect cat\r", (40, 16))
+  expect screen.contains("│ One [1]cat sat by the other small ") and screen.contains("│ [2]cat ")
+}
+
+test "a long list starts near the cursor, and has pages" {
+  keys = numbered_lines(12) + "select row\r"
+  expect screen_after(keys, (70, 20)).contains("[12] Select")
+  expect screen_after(keys + "next page\r", (70, 20)).contains("no more choices")
+
+  first_page = screen_after(keys + "previous page\rprevious page\r", (70, 20))
+  expect first_page.contains("[1] Select") and first_page.contains("[1]Row 1")
+}

@@ -1,0 +1,52 @@
+// Lists the choices with the words around them, since some may be out of sight in the letter.
+import extra/term_ui as ui
+import extra/tui { Run, Style }
+import ./choices { Action, Choice }
+import ./letter { Letter }
+import ./page
+import ./prose
+
+const context_bytes = 16
+
+pub fn show(current: Letter) {
+  offered = current.marks.choices
+  first = current.marks.first_listed
+  listed = offered[first..].first_items(choices.page_size)
+  title: Text = if offered.size == 1 {
+    "Did you mean this? Say “one” or “cancel”"
+  } else {
+    "Which one? Say its number, or “cancel”"
+  }
+
+  ui.panel(title, height: :fit, padding: (1, 0), border_style: Style { color: :yellow }, () => {
+    for index, choice in listed {
+      ui.styled_text(row(current.text, first + index, choice), wraps: false)
+    }
+
+    if listed.size < offered.size {
+      ui.label("There are {offered.size}. Say “next page” or “previous page” for the others.")
+    }
+  })
+}
+
+fn row(text: Str, index: Size, choice: Choice) -> List<Run> {
+  before = text[..choice.span.start].last_bytes(context_bytes)
+  after = text[choice.span.end..].first_bytes(context_bytes)
+  [
+    Run { text: choices.label(index), style: page.label_style },
+    Run { text: " {describe(choice.action)}: " },
+    Run { text: if before.size < choice.span.start { "…" } else { "" } },
+    Run { text: prose.on_one_line(before) },
+    Run { text: prose.excerpt(choice.span.text_in(text)), style: page.match_style },
+    Run { text: prose.on_one_line(after) },
+    Run { text: if choice.span.end + after.size < text.size { "…" } else { "" } },
+  ]
+}
+
+fn describe(action: Action) -> Text {
+  match action {
+    :select => "Select"
+    :replace([]) => "Delete"
+    :replace(pieces) => "Change to “{prose.excerpt(prose.joined(pieces))}”"
+  }
+}
