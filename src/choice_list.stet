@@ -14,6 +14,8 @@ pub fn show(current: Letter) {
   listed = offered[first..].first_items(choices.page_size)
   title: Text = if offered.size == 1 {
     "Did you mean this? Say “one” or “cancel”"
+  } else if offered.all(choice => choice.part is :end(_)) {
+    "Ending where? Say its number, or “cancel”"
   } else {
     "Which one? Say its number, or “cancel”"
   }
@@ -34,7 +36,8 @@ fn row(text: Str, index: Size, choice: Choice) -> List<Run> {
   after = text[choice.span.end..].first_bytes(context_bytes)
   [
     Run { text: choices.label(index), style: page.label_style },
-    Run { text: " {describe(choice.action)}: " },
+    Run { text: " {describe(choice.action)}" },
+    Run { text: if choice.part is :start(_) { ", starting at: " } else { ": " } },
     Run { text: if before.size < choice.span.start { "…" } else { "" } },
     Run { text: prose.on_one_line(before) },
     Run { text: prose.excerpt(choice.span.text_in(text)), style: page.match_style },

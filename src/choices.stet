@@ -4,8 +4,27 @@ import ./splice { Span }
 // Replacing with no pieces deletes.
 pub type Action = select | replace(pieces: List<Text>)
 
-// With `is_guess`, the words in `span` are only close to the ones that were spoken.
-pub data Choice { span: Span, action: Action, is_guess: Bool = false }
+pub data Choice {
+  span: Span,
+  action: Action,
+  // The words that were found are only close to the ones that were spoken.
+  is_guess: Bool = false,
+  part: Part = :whole,
+}
+
+// A range is settled one end at a time, so that he picks among n starts and then m ends, and not
+// among n times m pairs.
+pub type Part =
+  | whole
+  // `span` is only where a range starts, and several matches of `last` could end it.
+  | start(last: Text)
+  // `span` is a range whose start is settled, and this is the match that ends it.
+  | end(Span)
+
+// Returns the words that carry the number.
+pub fn Choice.place(self) -> Span {
+  if @part is :end(place) { place } else { @span }
+}
 
 // A guess may move the selection, but it isn't trusted to alter the letter by itself.
 pub fn Choice.needs_consent(self) -> Bool { @is_guess and @action is not :select }
@@ -18,6 +37,9 @@ pub fn label(index: Size) -> Text { "[{index + 1}]" }
 // Returns what's drawn before each position that has a choice.
 pub fn labels(offered: [Choice]) -> Map<Size, Text> {
   var found = Map<Size, Text>()
-  for index, choice in offered { found.get_or_insert(choice.span.start, "").add(label(index)) }
+  for index, choice in offered {
+    found.get_or_insert(choice.place().start, "").add(label(index))
+  }
+
   found
 }

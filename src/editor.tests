@@ -135,3 +135,34 @@ test "a lone guess waits for a pick before it alters the letter" {
 test "a selection can be dropped without being replaced" {
   expect text_after(pets, ["select dog", "unselect that", "bed"]) == "Their dog bed and their cat."
 }
+
+fn selected_after(text: Str, utterances: [Str]) -> Text {
+  current = after(text, utterances).letter
+  current.marks.selection.text_in(current.text)
+}
+
+test "a range runs from one phrase through another" {
+  text = "Soon. Dear Ann,\n\nWrite soon. Tom"
+  utterance =
+    each("select from dear through soon", "select from deer to soon", "select dear ann thru soon")
+  expect selected_after(text, [utterance]) == "Dear Ann,\n\nWrite soon"
+  expect text_after(text, ["delete from write through period"]) == "Soon. Dear Ann,\n\nTom"
+  expect text_after(text, ["change from write through soon to call me"])
+    == "Soon. Dear Ann,\n\nCall me. Tom"
+  expect selected_after(text, ["select from tom through dear"]) == ""
+}
+
+test "an ambiguous range is settled one end at a time" {
+  text = "Dear Ann, see you soon, dear, very soon."
+  command = "select from dear through soon"
+  expect selected_after(text, [command]) == ""
+  expect selected_after(text, [command, "one"]) == ""
+  expect selected_after(text, [command, "one", "one"]) == "Dear Ann, see you soon"
+  expect selected_after(text, [command, "one", "two"]) == "Dear Ann, see you soon, dear, very soon"
+  expect selected_after(text, [command, "two"]) == "dear, very soon"
+}
+
+test "a phrase that also reads as a range is one choice" {
+  expect selected_after("We walk through town.", ["select walk through town"])
+    == "walk through town"
+}

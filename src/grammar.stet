@@ -92,7 +92,23 @@ fn acting_on(words: [Text], action: Action) -> List<Reading> {
 }
 
 fn targets_named(words: [Text]) -> List<Target> {
-  phrases(words).map(phrase => Target.phrase(phrase))
+  found = phrases(words).map(phrase => Target.phrase(phrase))
+  if words[0].lower_ascii() == "from" {
+    found + ranges(words[1..], ["through", "thru", "threw", "to"])
+  } else {
+    found + ranges(words, ["through", "thru"])
+  }
+}
+
+fn ranges(words: [Text], names: [Str]) -> List<Target> {
+  var found = List<Target>()
+  for at in dividers(words, names) {
+    for first in phrases(words[..at]) {
+      for last in phrases(words[at + 1..]) { found.push(:range(first, last)) }
+    }
+  }
+
+  found
 }
 
 // The name of a mark could mean the mark, or the word itself.

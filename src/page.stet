@@ -31,8 +31,8 @@ pub fn draw(edit frame: Frame, current: Letter, viewport: Viewport) {
 
 // While there are choices, they're the only text that's underlined.
 fn style_at(marks: Marks, at: Size) -> Style {
-  begun = marks.choices.partition_point(choice => choice.span.start <= at)
-  if begun > 0 and marks.choices[begun - 1].span.has(at) { return match_style }
+  begun = marks.choices.partition_point(choice => choice.place().start <= at)
+  if begun > 0 and marks.choices[begun - 1].place().has(at) { return match_style }
   Style {
     reverse: marks.selection.has(at),
     underline: marks.choices.is_empty() and marks.recent is some(recent) and recent.has(at),

@@ -55,14 +55,14 @@ fn offer(current: Letter, offered: [Choice]) -> Plan {
 
 // The screen goes to the choice that's nearest to what it was showing.
 fn ask(marks: Marks, offered: [Choice]) -> Plan {
-  nearest = offered.find_min_by(choice => (choice.span.start - marks.focus).abs())
+  nearest = offered.find_min_by(choice => (choice.place().start - marks.focus).abs())
     else panic("there's nothing to ask")
   show_choice(Marks { ..marks, choices: offered }, nearest)
 }
 
 fn show_choice(marks: Marks, index: Size) -> Plan {
   first_listed = index - index % choices.page_size
-  mark(Marks { ..marks, first_listed, focus: marks.choices[index].span.start })
+  mark(Marks { ..marks, first_listed, focus: marks.choices[index].place().start })
 }
 
 fn turn_choices(marks: Marks, direction: Direction) -> Plan {
@@ -74,7 +74,8 @@ fn turn_choices(marks: Marks, direction: Direction) -> Plan {
 fn pick(current: Letter, number: Int) -> Plan {
   choice = current.marks.choices.get(number - 1)
     else return mark(current.marks, :problem("There's no number {number}."))
-  carry_out(current, choice)
+  :start(last) = choice.part else return carry_out(current, choice)
+  ask(current.marks, targets.find_ends(current.text, choice, last))
 }
 
 // Drops the choices, or the selection if there are none.

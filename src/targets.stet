@@ -3,9 +3,10 @@ import unicode
 import ./choices { Action, Choice }
 import ./letter { Letter }
 import ./prose
-import ./search { Index }
+import ./search { Index, Matches }
+import ./splice { Span }
 
-pub type Target = | phrase(Text)
+pub type Target = phrase(Text) | range(first: Text, last: Text)
 
 // One way to understand a command. "Change go to bed to sleep" has two.
 pub data Reading { target: Target, action: Action }
@@ -20,19 +21,56 @@ pub fn find(current: Letter, readings: [Reading]) -> List<Choice> {
     })
   })
 
+  // Two readings may come to the same thing, as those of "select walk through town" do.
   found.sort_by(choice => (choice.span.start, choice.span.end))
-  found.dedup()
-  found
+  found.dedup_by(choice => if choice.part is :end(_) {
+    Choice { ..choice, part: :whole }
+  } else {
+    choice
+  })
+
+  found.sorted_by(choice => choice.place().start)
+}
+
+// Returns the ways to end the range that begins at `start`.
+pub fn find_ends(text: Str, start: Choice, last: Str) -> List<Choice> {
+  ranges_from(start, Index.new(text).find(last, may_guess: true))
 }
 
 fn locate(index: Index, reading: Reading, may_guess: Bool) -> List<Choice> {
-  action = reading.action
   match reading.target {
-    :phrase(phrase) => {
-      matches = index.find(phrase, may_guess)
-      matches.spans.map(span => Choice { span, action, is_guess: matches.is_guess })
+    :phrase(phrase) => choices_at(index.find(phrase, may_guess), reading.action)
+    :range(first, last) => {
+      starts = choices_at(index.find(first, may_guess), reading.action)
+      ranges(starts, index.find(last, may_guess), last)
     }
   }
+}
+
+fn choices_at(matches: Matches, action: Action) -> List<Choice> {
+  matches.spans.map(span => Choice { span, action, is_guess: matches.is_guess })
+}
+
+fn ranges(starts: [Choice], ends: Matches, last: Str) -> List<Choice> {
+  usable = starts.filter(start => not ends_after(start, ends).is_empty())
+  if usable is [only] { return ranges_from(only, ends) }
+  usable.map(start => {
+    if ends_after(start, ends).size > 1 { return Choice { ..start, part: :start(last) } }
+    Choice { ..ranges_from(start, ends)[0], part: :whole }
+  })
+}
+
+fn ranges_from(start: Choice, ends: Matches) -> List<Choice> {
+  ends_after(start, ends).map(end => Choice {
+    span: Span { start: start.span.start, end: end.end },
+    action: start.action,
+    is_guess: start.is_guess or ends.is_guess,
+    part: :end(end),
+  })
+}
+
+fn ends_after(start: Choice, ends: Matches) -> [Span] {
+  ends.spans[ends.spans.partition_point(end => end.start < start.span.end)..]
 }
 
 // "Change their to there" can't mean a word that's already "there". But if the recognizer spelled

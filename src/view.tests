@@ -77,3 +77,8 @@ test "a long list starts near the cursor, and has pages" {
   first_page = screen_after(keys + "previous page\rprevious page\r", (70, 20))
   expect first_page.contains("[1] Select") and first_page.contains("[1]Row 1")
 }
+
+test "when only the end of a range is in doubt, the numbers are at the ends" {
+  screen = screen_after("dear ann come soon very soon\rselect from dear through soon\r", (60, 16))
+  expect screen.contains("Dear Ann come [1]soon very [2]soon") and screen.contains("Ending where?")
+}
