@@ -46,13 +46,22 @@ pub fn is_capital_due(before: Str) -> Bool {
   if rest.is_empty() or rest.ends_with("\n") { return true }
   if rest.ends_with(",") or rest.ends_with(":") { return skipped.ends_with("“") }
 
-  (earlier, word) = unicode.split_suffix_where(rest, char => not char.is_space())
-  is_greeting = word == "Dear" and (earlier.is_empty() or earlier.ends_with("\n"))
-  is_greeting or titles.has(word.lower_ascii()) or ends_sentence(word)
+  is_greeting = rest == "Dear" or rest.ends_with("\nDear")
+  is_greeting or is_title(last_word(rest)) or ends_sentence(rest)
 }
 
-fn ends_sentence(word: Str) -> Bool {
-  word.bytes.last() is some('.' | '?' | '!') and not abbreviations.has(word.lower_ascii())
+pub fn ends_sentence(text: Str) -> Bool {
+  (rest, _) = unicode.split_suffix_where(text, is_blank_or_enclosing)
+  word = last_word(rest)
+  word.bytes.last() is some('.' | '?' | '!')
+    and not abbreviations.has(word.lower_ascii())
+    and not is_title(word)
+}
+
+fn is_title(word: Str) -> Bool { titles.has(word.trim_suffix(".").lower_ascii()) }
+
+fn last_word(text: Str) -> Str {
+  unicode.split_suffix_where(text, char => char != '\n' and not is_blank_or_enclosing(char)).1
 }
 
 fn is_blank_or_enclosing(char: Char) -> Bool {

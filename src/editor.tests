@@ -166,3 +166,25 @@ test "a phrase that also reads as a range is one choice" {
   expect selected_after("We walk through town.", ["select walk through town"])
     == "walk through town"
 }
+
+test "a word, a sentence or a paragraph can be named by where it is" {
+  text = "Hi Ann,\n\nIt rained. We stayed in"
+  expect text_after(text, ["delete last word"]) == "Hi Ann,\n\nIt rained. We stayed"
+  expect text_after(text, ["delete the last sentence"]) == "Hi Ann,\n\nIt rained."
+  expect selected_after(text, ["select this paragraph"]) == "It rained. We stayed in"
+  expect selected_after(text, ["go to top", "select next sentence", "select next sentence"])
+    == "It rained."
+  expect selected_after(text, ["select all"]) == text
+}
+
+test "such a name competes with the same words in the letter" {
+  expect after("The last word is mine", ["delete last word"]).letter.marks.choices.size == 2
+}
+
+test "that is the selection, or else what was just written" {
+  expect text_after("I know that.", ["we left early", "delete that"]) == "I know that."
+  expect text_after("I know that.", ["select know", "delete that"]) == "I that."
+  expect text_after("I know that.", ["we left", "delete that", "delete that"]) == "I know that."
+  expect text_after("I know that.", ["we left", "delete the word that"]) == "I know. We left"
+  expect after("I know that.", ["we left", "change that to this"]).letter.marks.choices.size == 2
+}

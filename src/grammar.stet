@@ -5,6 +5,7 @@ import ./layout { Direction }
 import ./numbers
 import ./prose
 import ./targets { Reading, Target }
+import ./units { Relation, Unit }
 
 pub type Command = scratch | redo | order(Order)
 
@@ -42,6 +43,7 @@ fn phrase_of(words: [Text]) -> Text { words.join(" ").lower_ascii() }
 table fixed_command(phrase: Str) -> Command? {
   "scratch that" or "undo that"               => :scratch
   "redo that"                                 => :redo
+  "select all"                                => :order(:act([Reading { target: :everything, action: :select }]))
   "cancel that" or "unselect that"            => :order(:cancel)
   "go to top" or "go to start" or "go to beginning" => :order(:go_to_edge(:backward))
   "go to the top" or "go to the start" or "go to the beginning" => :order(:go_to_edge(:backward))
@@ -88,16 +90,34 @@ fn dividers(words: [Text], names: [Str]) -> List<Int> {
 }
 
 fn acting_on(words: [Text], action: Action) -> List<Reading> {
-  targets_named(words).map(target => Reading { target, action })
+  // Few letters lack the word "that", and "delete that" would be useless if they all competed. But
+  // "change that to which" may well mean the word.
+  named: List<Target> = if phrase_of(words) != "that" {
+    targets_named(words)
+  } else if action is :replace([_, ..]) {
+    [:that, :phrase("that")]
+  } else {
+    [:that]
+  }
+
+  named.map(target => Reading { target, action })
 }
 
 fn targets_named(words: [Text]) -> List<Target> {
-  found = phrases(words).map(phrase => Target.phrase(phrase))
+  var found = phrases(words).map(phrase => Target.phrase(phrase))
+  if unit_named(phrase_of(words)) is some(unit) { found.push(unit) }
+  if words.size == 3 and phrase_of(words[..2]) == "the word" { found.push(:phrase(words[2])) }
   if words[0].lower_ascii() == "from" {
     found + ranges(words[1..], ["through", "thru", "threw", "to"])
   } else {
     found + ranges(words, ["through", "thru"])
   }
+}
+
+fn unit_named(phrase: Str) -> Target? {
+  (which, name) = phrase.trim_prefix("the ").cut(' ')
+  relation: Relation = if which == "last" { :previous } else { try Relation.from_name(which) }
+  :unit(relation, try Unit.from_name(try name))
 }
 
 fn ranges(words: [Text], names: [Str]) -> List<Target> {

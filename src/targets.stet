@@ -5,8 +5,15 @@ import ./letter { Letter }
 import ./prose
 import ./search { Index, Matches }
 import ./splice { Span }
+import ./units { Relation, Unit }
 
-pub type Target = phrase(Text) | range(first: Text, last: Text)
+pub type Target =
+  | phrase(Text)
+  | range(first: Text, last: Text)
+  | unit(Relation, Unit)
+  // The selection, or else what was last written or corrected.
+  | that
+  | everything
 
 // One way to understand a command. "Change go to bed to sleep" has two.
 pub data Reading { target: Target, action: Action }
@@ -14,9 +21,9 @@ pub data Reading { target: Target, action: Action }
 // Returns the choices in the order of the letter. There are guesses only if nothing is sure.
 pub fn find(current: Letter, readings: [Reading]) -> List<Choice> {
   index = Index.new(current.text)
-  may_guess = readings.all(reading => locate(index, reading, may_guess: false).is_empty())
+  may_guess = readings.all(reading => locate(current, index, reading, may_guess: false).is_empty())
   var found = readings.flat_map(reading => {
-    locate(index, reading, may_guess).filter(choice => {
+    locate(current, index, reading, may_guess).filter(choice => {
       not is_already_correct(choice.span.text_in(current.text), reading)
     })
   })
@@ -37,14 +44,24 @@ pub fn find_ends(text: Str, start: Choice, last: Str) -> List<Choice> {
   ranges_from(start, Index.new(text).find(last, may_guess: true))
 }
 
-fn locate(index: Index, reading: Reading, may_guess: Bool) -> List<Choice> {
+fn locate(current: Letter, index: Index, reading: Reading, may_guess: Bool) -> List<Choice> {
+  selection = current.marks.selection
   match reading.target {
     :phrase(phrase) => choices_at(index.find(phrase, may_guess), reading.action)
     :range(first, last) => {
       starts = choices_at(index.find(first, may_guess), reading.action)
       ranges(starts, index.find(last, may_guess), last)
     }
+    :unit(relation, unit) =>
+      choice_at(units.find(current.text, selection, relation, unit), reading.action)
+    :that =>
+      choice_at(if selection.is_empty() { current.marks.recent } else { selection }, reading.action)
+    :everything => choice_at(Span { start: 0, end: current.text.size }, reading.action)
   }
+}
+
+fn choice_at(found: Span?, action: Action) -> List<Choice> {
+  if found is some(span) and not span.is_empty() { [Choice { span, action }] } else { [] }
 }
 
 fn choices_at(matches: Matches, action: Action) -> List<Choice> {
