@@ -35,9 +35,27 @@ pub fn is_capitalized(word: Str) -> Bool {
 
 // A word that has a capital of its own further in, such as iPad, is left as it is.
 pub fn capitalized(word: Str) -> Text {
-  if word != unicode.lower(word) { return word }
-  first = word.first_chars(1)
-  unicode.upper(first) + word[first.size..]
+  if word == unicode.lower(word) { with_capital(word) } else { word }
+}
+
+fn with_capital(word: Str) -> Text {
+  (marks, rest) = unicode.split_prefix_where(word, is_blank_or_enclosing)
+  first = rest.first_chars(1)
+  marks + unicode.upper(first) + rest[first.size..]
+}
+
+pub table Case | verb: Str {
+  title        | "Capitalize"
+  upper        | "Uppercase"
+  lower        | "Lowercase"
+}
+
+pub fn Case.applied_to(self, text: Str) -> Text {
+  match self {
+    :title => text.split('\n').map(line => line.split(' ').map(with_capital).join(" ")).join("\n")
+    :upper => unicode.upper(text)
+    :lower => unicode.lower(text)
+  }
 }
 
 // Says whether the word that follows `before` starts a sentence, a line or someone's name.

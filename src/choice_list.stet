@@ -49,6 +49,9 @@ fn row(text: Str, index: Size, choice: Choice) -> List<Run> {
 fn describe(action: Action) -> Text {
   match action {
     :select => "Select"
+    :go(side) => "Go {side.name}"
+    :recase(case) => case.verb
+    :insert(side, pieces) => "Insert “{prose.excerpt(prose.joined(pieces))}” {side.name}"
     :replace([]) => "Delete"
     :replace(pieces) => "Change to “{prose.excerpt(prose.joined(pieces))}”"
   }

@@ -1,8 +1,14 @@
 // What a command could do at one place in the letter.
-import ./splice { Span }
+import ./capitals { Case }
+import ./splice { Side, Span }
 
-// Replacing with no pieces deletes.
-pub type Action = select | replace(pieces: List<Text>)
+pub type Action =
+  | select
+  | go(Side)
+  // With no pieces, this deletes.
+  | replace(pieces: List<Text>)
+  | insert(side: Side, pieces: List<Text>)
+  | recase(Case)
 
 pub data Choice {
   span: Span,
@@ -27,7 +33,7 @@ pub fn Choice.place(self) -> Span {
 }
 
 // A guess may move the selection, but it isn't trusted to alter the letter by itself.
-pub fn Choice.needs_consent(self) -> Bool { @is_guess and @action is not :select }
+pub fn Choice.needs_consent(self) -> Bool { @is_guess and @action is not :select | :go(_) }
 
 // How many choices are listed at a time. Any of them can be picked, listed or not.
 pub const page_size = 5

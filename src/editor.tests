@@ -188,3 +188,23 @@ test "that is the selection, or else what was just written" {
   expect text_after("I know that.", ["we left", "delete the word that"]) == "I know. We left"
   expect after("I know that.", ["we left", "change that to this"]).letter.marks.choices.size == 2
 }
+
+test "words go in before or after a target" {
+  expect text_after("A dog ran", ["insert big before dog", "home"]) == "A big dog ran home"
+  expect text_after("Yes we ran", ["insert comma after yes"]) == "Yes, we ran"
+  expect text_after("A dog ran", [each("go after a", "insert before dog"), "big", "red"])
+    == "A big red dog ran"
+  expect text_after("", ["go after", "insert the key"]) == "Go after insert the key"
+}
+
+test "a target's case can be changed" {
+  expect text_after("", ["we saw new york", "capitalize new york", "twice"])
+    == "We saw New York twice"
+  expect text_after("Ask the", ["nhs", "uppercase that"]) == "Ask the NHS"
+  expect text_after("A Big dog", ["lowercase big"]) == "A big dog"
+}
+
+test "a word that the recognizer gets wrong can be spelled" {
+  expect text_after("Ask Smith", ["change smith to spell s m y t h"]) == "Ask Smyth"
+  expect text_after("I saw there dog", ["select there", "spell t h e india r"]) == "I saw their dog"
+}

@@ -4,6 +4,7 @@ import ./dictation
 import ./layout { Direction }
 import ./numbers
 import ./prose
+import ./splice { Side }
 import ./targets { Reading, Target }
 import ./units { Relation, Unit }
 
@@ -35,7 +36,7 @@ pub fn parse(words: [Text], is_choosing: Bool) -> Command {
   if is_choosing and answer(words) is some(order) { return :order(order) }
 
   readings = readings_of(words)
-  :order(if readings.is_empty() { :dictate(dictation.punctuate(words)) } else { :act(readings) })
+  :order(if readings.is_empty() { :dictate(dictation.pieces(words)) } else { :act(readings) })
 }
 
 fn phrase_of(words: [Text]) -> Text { words.join(" ").lower_ascii() }
@@ -69,13 +70,29 @@ fn readings_of(words: [Text]) -> List<Reading> {
     "delete" => acting_on(rest, :replace([]))
     "change" => replacements(rest, "to")
     "replace" => replacements(rest, "with")
+    "capitalize" | "capitalise" => acting_on(rest, :recase(:title))
+    "uppercase" => acting_on(rest, :recase(:upper))
+    "lowercase" => acting_on(rest, :recase(:lower))
+    "go" | "move" => moves(rest)
+    "insert" => moves(rest) + insertions(rest)
     else => []
   }
 }
 
+fn moves(words: [Text]) -> List<Reading> {
+  side = Side.from_name(words[0].lower_ascii()) else return []
+  if words.size == 1 { [] } else { acting_on(words[1..], :go(side)) }
+}
+
+fn insertions(words: [Text]) -> List<Reading> {
+  Side.all.flat_map(side => dividers(words, [side.name]).flat_map(at => {
+    acting_on(words[at + 1..], :insert(side, dictation.pieces(words[..at])))
+  }))
+}
+
 fn replacements(words: [Text], divider: Str) -> List<Reading> {
   dividers(words, [divider]).flat_map(at => {
-    acting_on(words[..at], :replace(dictation.punctuate(words[at + 1..])))
+    acting_on(words[..at], :replace(dictation.pieces(words[at + 1..])))
   })
 }
 

@@ -5,7 +5,7 @@ import ./grammar { Order }
 import ./layout { Direction, Viewport }
 import ./letter { Change, Letter, Marks }
 import ./prose { Writing }
-import ./splice { Span }
+import ./splice { Span, Splice }
 import ./targets
 
 // What the editor says back.
@@ -100,6 +100,17 @@ fn carry_out(current: Letter, choice: Choice) -> Plan {
       }
 
       correct(current, prose.write(current.text, choice.span, pieces), message)
+    }
+    :go(side) => select(choice.span.edge(side))
+    :insert(side, pieces) => {
+      writing = prose.write(current.text, choice.span.edge(side), pieces)
+      correct(current, writing, "Inserted {quoted(prose.joined(pieces))} {side.name} {found}.")
+    }
+    :recase(case) => {
+      inserted = case.applied_to(choice.span.text_in(current.text))
+      recasing = Splice { span: choice.span, inserted }
+      writing = Writing { splice: recasing, written: recasing.inserted_span() }
+      correct(current, writing, "Changed {found} to {quoted(inserted)}.")
     }
   }
 }

@@ -11,6 +11,12 @@ pub fn Span.has(self, position: Size) -> Bool { @start <= position < @end }
 
 pub fn Span.text_in(self, text: Str) -> Str { text[@start..@end] }
 
+pub type Side = before | after
+
+pub fn Span.edge(self, side: Side) -> Span {
+  Span.at(if side is :before { @start } else { @end })
+}
+
 // Replaces what's in `span` with `inserted`.
 pub data Splice { span: Span, inserted: Text }
 
@@ -22,8 +28,9 @@ pub fn Splice.applied_to(self, text: Str) -> Text {
 pub fn Splice.inverse_in(self, text: Str) -> Splice {
   claim if result.applied_to(@applied_to(text)) returns restored { restored == text }
 
-  Splice {
-    span: Span { start: @span.start, end: @span.start + @inserted.size },
-    inserted: @span.text_in(text),
-  }
+  Splice { span: @inserted_span(), inserted: @span.text_in(text) }
+}
+
+pub fn Splice.inserted_span(self) -> Span {
+  Span { start: @span.start, end: @span.start + @inserted.size }
 }
