@@ -1,11 +1,15 @@
 // The state of a session. The view draws it, and passes it the keys.
 import ./editor { Editor }
+import ./grammar { Request }
 import ./layout { Viewport }
 import ./planner { Notice }
+import ./storage { LetterFile }
 
 pub type App {
   // The event loop copies the App for each key, so this is frozen to keep that cheap.
   pub readonly editor: Frozen<Editor>,
+  pub readonly file: LetterFile,
+  pub readonly has_quit: Bool = false,
   pub readonly notice: Notice = :quiet,
   // The keys that have arrived since the last Enter.
   pub readonly hearing: Text = "",
@@ -13,7 +17,12 @@ pub type App {
   pub viewport: Viewport = Viewport { columns: 0, rows: 0 },
 }
 
-pub fn App.new() -> App { App { editor: Frozen.of(Editor.new("")) } }
+pub fn App.open(path: Path) -> App {
+  (file, text) = storage.open(path)
+  App { editor: Frozen.of(Editor.new(text)), file }
+}
+
+pub fn App.is_saved(self) -> Bool { @file.holds(@editor.letter.text) }
 
 // Takes one key from the recognizer. A line break ends the utterance.
 pub fn App.type_char(edit self, char: Char) {
@@ -30,7 +39,45 @@ pub fn App.type_char(edit self, char: Char) {
 pub fn App.erase_char(edit self) { _ = @hearing.pop() }
 
 fn App.hear(edit self, utterance: Str) {
-  if utterance.is_blank() { return }
+  if @has_quit or utterance.is_blank() { return }
   viewport = @viewport
-  @notice = @editor.edit_value(current => current.hear(utterance, viewport))
+  reply = @editor.edit_value(current => current.hear(utterance, viewport))
+  @notice = reply.notice
+  if reply.request is some(request) { @carry_out(request) }
+}
+
+fn App.carry_out(edit self, request: Request) {
+  // Only "quit without saving" closes a letter that isn't saved.
+  claim if @has_quit and not old @has_quit { @is_saved() or request is :discard_and_quit }
+
+  match request {
+    :save => @save(overwrites: false)
+    :overwrite => @save(overwrites: true)
+    :save_and_quit => {
+      @save(overwrites: false)
+      @has_quit = @is_saved()
+    }
+    :quit if not @is_saved() => {
+      @notice = :problem("The letter isn't saved. Say “save and quit” or “quit without saving”.")
+    }
+    :quit | :discard_and_quit => @has_quit = true
+  }
+}
+
+fn App.save(edit self, overwrites: Bool) {
+  // A save that fails says so.
+  claim (@notice is :problem(_)) == not @is_saved()
+
+  @file.save(@editor.letter.text, overwrites) catch e {
+    @notice = :problem(
+      if e.reason is :changed {
+        "Not saved: something else has changed the file. Say “save anyway” to replace it."
+      } else {
+        "Not saved: {e.unquoted()}"
+      }
+    )
+    return
+  }
+
+  @notice = :done("Saved.")
 }

@@ -1,5 +1,5 @@
 // A letter and its history, which has one step for each utterance.
-import ./grammar { Command }
+import ./grammar { Command, Request }
 import ./layout { Viewport }
 import ./letter { Change, Letter }
 import ./planner { Notice }
@@ -12,11 +12,15 @@ pub type Editor { pub readonly letter: Letter, past: List<Step> = [], scratched:
 
 pub fn Editor.new(text: Str) -> Editor { Editor { letter: Letter.new(text) } }
 
-pub fn Editor.hear(edit self, utterance: Str, viewport: Viewport) -> Notice {
+// The caller carries out `request`, since it concerns the file or the program.
+pub data Reply { notice: Notice = :quiet, request: Request? = none }
+
+pub fn Editor.hear(edit self, utterance: Str, viewport: Viewport) -> Reply {
   words = grammar.words_of(utterance)
-  if words.is_empty() { return :quiet }
+  if words.is_empty() { return Reply {} }
   command = grammar.parse(words, is_choosing: not @letter.marks.choices.is_empty())
-  @obey(command, words.join(" "), viewport)
+  notice = @obey(command, words.join(" "), viewport)
+  Reply { notice, request: if command is :order(:request(request)) { request } else { none } }
 }
 
 // Returns the utterance that "scratch that" would reverse.
@@ -48,8 +52,11 @@ fn Editor.record(edit self, utterance: Str, change: Change) {
 
 fn Editor.scratch(edit self) -> Notice {
   step = @past.pop() else return :problem("There's nothing to scratch.")
+  was_idle = step.reversal == Change { marks: @letter.marks }
   @scratched.push(Step { utterance: step.utterance, reversal: @letter.apply(step.reversal) })
-  :done("Scratched “{step.utterance}”.")
+  :done(
+    "Scratched “{step.utterance}”{if was_idle { ", which hadn't changed the letter" } else { "" }}."
+  )
 }
 
 fn Editor.redo(edit self, utterance: Str) -> Notice {

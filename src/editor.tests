@@ -1,5 +1,5 @@
 fn Editor.say(edit self, utterance: Str) -> ignorable Notice {
-  @hear(utterance, Viewport { columns: 40, rows: 10 })
+  @hear(utterance, Viewport { columns: 40, rows: 10 }).notice
 }
 
 fn after(text: Str, utterances: [Str]) -> Editor {

@@ -18,6 +18,10 @@ pub type Order =
   | cancel
   | go_to_edge(Direction)
   | turn_page(Direction)
+  | request(Request)
+
+// What reaches beyond the letter.
+pub type Request = save | overwrite | quit | save_and_quit | discard_and_quit
 
 pub fn words_of(utterance: Str) -> List<Text> { utterance.words().map(word => "{word}") }
 
@@ -32,7 +36,10 @@ pub fn parse(words: [Text], is_choosing: Bool) -> Command {
     return :order(:dictate(words[1..]))
   }
 
-  if fixed_command(phrase_of(words)) is some(command) { return command }
+  phrase = phrase_of(words)
+  if phrase == "scratch that" or phrase == "undo that" { return :scratch }
+  if phrase == "redo that" { return :redo }
+  if fixed_order(phrase) is some(order) { return :order(order) }
   if is_choosing and answer(words) is some(order) { return :order(order) }
 
   readings = readings_of(words)
@@ -41,18 +48,23 @@ pub fn parse(words: [Text], is_choosing: Bool) -> Command {
 
 fn phrase_of(words: [Text]) -> Text { words.join(" ").lower_ascii() }
 
-table fixed_command(phrase: Str) -> Command? {
-  "scratch that" or "undo that"               => :scratch
-  "redo that"                                 => :redo
-  "select all"                                => :order(:act([Reading { target: :everything, action: :select }]))
-  "cancel that" or "unselect that"            => :order(:cancel)
-  "go to top" or "go to start" or "go to beginning" => :order(:go_to_edge(:backward))
-  "go to the top" or "go to the start" or "go to the beginning" => :order(:go_to_edge(:backward))
-  "go to bottom" or "go to end"               => :order(:go_to_edge(:forward))
-  "go to the bottom" or "go to the end"       => :order(:go_to_edge(:forward))
-  "page up" or "scroll up" or "previous page" => :order(:turn_page(:backward))
-  "page down" or "scroll down" or "next page" => :order(:turn_page(:forward))
-  else                                        => none
+table fixed_order(phrase: Str) -> Order? {
+  "select all"                                 => :act([Reading { target: :everything, action: :select }])
+  "cancel that" or "unselect that"             => :cancel
+  "go to top" or "go to the top"               => :go_to_edge(:backward)
+  "go to start" or "go to the start"           => :go_to_edge(:backward)
+  "go to beginning" or "go to the beginning"   => :go_to_edge(:backward)
+  "go to bottom" or "go to the bottom"         => :go_to_edge(:forward)
+  "go to end" or "go to the end"               => :go_to_edge(:forward)
+  "page up" or "scroll up" or "previous page"  => :turn_page(:backward)
+  "page down" or "scroll down" or "next page"  => :turn_page(:forward)
+  "save" or "save letter" or "save the letter" => :request(:save)
+  "save file" or "save document"               => :request(:save)
+  "save anyway"                                => :request(:overwrite)
+  "quit editor" or "close editor" or "exit editor" => :request(:quit)
+  "save and quit" or "save and close" or "save and exit" => :request(:save_and_quit)
+  "quit without saving"                        => :request(:discard_and_quit)
+  else                                         => none
 }
 
 fn answer(words: [Text]) -> Order? {

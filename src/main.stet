@@ -1,4 +1,4 @@
-// spoken
+// spoken FILE
 //
 // An editor that is driven by the words that a speech recognizer types.
 import cli
@@ -9,8 +9,10 @@ import extra/term_ui as ui
 import ./app { App }
 import ./view
 
-// Edits a letter by spoken phrases.
-data Options is cli.Cli {}
+// Edits the letter in FILE by spoken phrases.
+data Options { file: cli.File }
+
+Options is cli.Cli { file as "FILE" }
 
 // How long the program has to finish after a signal such as SIGTERM.
 const time_to_stop = 5s
@@ -29,13 +31,15 @@ fn run_on_screen(edit app: App) -> ui.Ending {
 }
 
 fn main() -> u8 {
-  _ = cli.read<Options>("spoken") catch e { return cli.report(e) }
-  var app = App.new()
+  options = cli.read<Options>("spoken") catch e { return cli.report(e) }
+  var app = App.open(options.file.path()) catch e {
+    return io.report(1, "spoken: can't open the letter: {e}")
+  }
+
   ending = run_on_screen(edit app) catch e {
     return io.report(1, "spoken: can't use the terminal: {e}")
   }
 
-  // Save the user's work however it ended, but act on what they chose only after a quit.
   match ending {
     :quit => 0
     :interrupted => 130  // as a shell reports Ctrl-C

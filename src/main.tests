@@ -1,14 +1,23 @@
 // These tests run the real main on a fake terminal. Time is simulated, so waiting takes no time.
 import sockets { FakeSignals }
-import system { FakeEnv, FakeLog, FakeStdin, FakeStdout }
+import system { FakeDisk, FakeEnv, FakeLog, FakeStdin, FakeStdout }
 import unix { FakeTerminal }
 
-with Env = FakeEnv.new(),
+with Env = FakeEnv { arguments: ["a.txt"] },
+  Fs, Disk, FileInfo, FileControl = FakeDisk.new(),
   Log = FakeLog.new(),
   Signals = FakeSignals.new(),
   Stdin = FakeStdin { input: [], stays_open: true },
   Stdout, Console = FakeStdout.new(),
   Terminal = FakeTerminal.new()
+
+test "a letter is written and saved by voice, and the terminal is put back" {
+  run_as_written()  // If the keys were lost, the program would rightly keep running.
+  Stdin.after(1s, "dear ann comma\r")
+  Stdin.after(2s, "save and quit\r")
+  expect main() == 0 and Terminal.mode is :normal
+  expect Fs.files["a.txt"] == "Dear Ann,\n"
+}
 
 test "Ctrl-C isn't a success" {
   run_as_written()

@@ -18,6 +18,7 @@ pub fn plan(current: Letter, order: Order, viewport: Viewport) -> Plan {
     :dictate(pieces) => dictate(current, pieces)
     :act(readings) => offer(current, targets.find(current, readings))
     :pick(number) => pick(current, number)
+    :request(_) => mark(current.marks)
     :cancel => cancel(current.marks)
     :go_to_edge(:backward) => select(Span.at(0))
     :go_to_edge(:forward) => select(Span.at(current.text.size))

@@ -11,7 +11,10 @@ const prompt = "Hearing: "
 
 pub fn show(edit app: App) {
   ui.intercept_keys(event => handle(edit app, event))
-  ui.panel("Letter", height: :fill, padding: (1, 0), () => show_letter(edit app))
+  if app.has_quit { ui.quit() }
+
+  title = app.file.path.display() + if app.is_saved() { "" } else { " (not saved)" }
+  ui.panel(title, height: :fill, padding: (1, 0), () => show_letter(edit app))
   if not app.editor.letter.marks.choices.is_empty() { choice_list.show(app.editor.letter) }
   ui.column(height: :fit, padding: (1, 0), () => {
     show_notice(app.notice)

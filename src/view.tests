@@ -1,7 +1,10 @@
 // A Session runs the view with no terminal.
+import system { FakeDisk }
+
+with Fs, Disk, FileInfo, FileControl = FakeDisk.new()
 
 fn frame_after(keys: Str, size: (Int, Int) = (40, 10)) -> Frame {
-  var app = App.new(), session = ui.Session.new(size)
+  var app = App.open("a.txt"), session = ui.Session.new(size)
   session.send_keys(keys)
   session.render((edit provider) => with ui.View = edit provider { show(edit app) })
 }
@@ -48,7 +51,7 @@ test "turning a page leaves the cursor, and dictation comes back to it" {
 }
 
 test "a screen with no room for the letter still hears" {
-  var app = App.new(), session = ui.Session.new((each(1, 4, 40), each(1, 3, 5)))
+  var app = App.open("a.txt"), session = ui.Session.new((each(1, 4, 40), each(1, 3, 5)))
   session.send_keys("hello\rpage up\rpage down\r")
   _ = session.render((edit provider) => with ui.View = edit provider { show(edit app) })
   expect app.editor.letter.text == "Hello"
@@ -81,4 +84,10 @@ test "a long list starts near the cursor, and has pages" {
 test "when only the end of a range is in doubt, the numbers are at the ends" {
   screen = screen_after("dear ann come soon very soon\rselect from dear through soon\r", (60, 16))
   expect screen.contains("Dear Ann come [1]soon very [2]soon") and screen.contains("Ending where?")
+}
+
+test "the title says when there's something to save" {
+  expect screen_after("hello\r").contains("a.txt (not saved)")
+  expect not screen_after(each("", "hello\rsave\r", "hello\rscratch that\r"))
+    .contains("(not saved)")
 }
