@@ -1,4 +1,5 @@
 // The state of a session. The view draws it, and passes it the keys.
+import ./drafts { Draft }
 import ./editor { Editor }
 import ./grammar { Request }
 import ./layout { Viewport }
@@ -9,6 +10,7 @@ pub type App {
   // The event loop copies the App for each key, so this is frozen to keep that cheap.
   pub readonly editor: Frozen<Editor>,
   pub readonly file: LetterFile,
+  draft_folder: Path,
   pub readonly has_quit: Bool = false,
   pub readonly notice: Notice = :quiet,
   // The keys that have arrived since the last Enter.
@@ -17,9 +19,16 @@ pub type App {
   pub viewport: Viewport = Viewport { columns: 0, rows: 0 },
 }
 
-pub fn App.open(path: Path) -> App {
+pub fn App.open(path: Path, draft_folder: Path) -> App {
   (file, text) = storage.open(path)
-  App { editor: Frozen.of(Editor.new(text)), file }
+  var app = App { editor: Frozen.of(Editor.new(text)), file, draft_folder }
+  if drafts.load(draft_folder) is some(draft) and draft.text != text {
+    app.editor = Frozen.of(Editor.new(draft.text))
+    app.file.resume_from(draft.based_on)
+    app.notice = :done("Restored what wasn't saved last time. “Quit without saving” drops it.")
+  }
+
+  app
 }
 
 pub fn App.is_saved(self) -> Bool { @file.holds(@editor.letter.text) }
@@ -44,6 +53,23 @@ fn App.hear(edit self, utterance: Str) {
   reply = @editor.edit_value(current => current.hear(utterance, viewport))
   @notice = reply.notice
   if reply.request is some(request) { @carry_out(request) }
+
+  // The disk's trouble mustn't stop him from dictating, or hide why a command was refused.
+  @update_draft() catch e {
+    if @notice is not :problem(_) {
+      @notice = :problem("The recovery copy can't be kept: {e.reason}. Save often.")
+    }
+  }
+}
+
+pub fn App.update_draft(self) {
+  // The draft is dropped only once the letter is saved, or he has chosen to leave.
+  claim if not @is_saved() and not @has_quit {
+    drafts.discard never called and (fails or drafts.keep returned _)
+  }
+
+  if @is_saved() or @has_quit { return drafts.discard(@draft_folder) }
+  drafts.keep(@draft_folder, Draft { text: @editor.letter.text, based_on: @file.expected })
 }
 
 fn App.carry_out(edit self, request: Request) {

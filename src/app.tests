@@ -3,7 +3,7 @@ import system { FakeDisk }
 
 with Fs, Disk, FileInfo, FileControl = FakeDisk.new()
 
-fn start() -> App { App.open("a.txt") }
+fn start() -> App { App.open("a.txt", ".") }
 
 fn App.say(edit self, utterances: [Str]) {
   for char in "{utterances.join("\r")}\r".chars { @type_char(char) }
@@ -54,4 +54,46 @@ test "scratching a save takes no words with it" {
   app.say(["hello", "save", "scratch that"])
   expect app.editor.letter.text == "Hello" and app.is_saved()
   expect app.notice == :done("Scratched “save”, which hadn't changed the letter.")
+}
+
+test "unsaved words come back, until they're dropped on purpose" {
+  var first = start()
+  first.say(["hello", "save", "again"])
+
+  var second = start()
+  expect second.editor.letter.text == "Hello again" and not second.is_saved()
+  second.say(["quit without saving"])
+  expect start().editor.letter.text == "Hello"
+}
+
+test "a restored draft doesn't replace what was written in the meantime" {
+  var first = start()
+  first.say(["mine"])
+  io.save("a.txt", "Theirs")
+
+  var second = start()
+  second.say(["save"])
+  expect second.warns("save anyway") and io.read_text("a.txt") == "Theirs"
+}
+
+test "dictation goes on, with a warning, when the draft can't be kept" {
+  var app = start()
+  Fs.free_bytes = 0
+  app.say(["hello"])
+  expect app.editor.letter.text == "Hello" and app.warns("recovery copy")
+}
+
+test "a damaged draft is refused, so that it isn't overwritten" {
+  io.save("draft.json", "nonsense")
+  expect start() fails drafts.Unreadable { .. }
+}
+
+test "a power cut at any point of a save loses nothing" {
+  var app = start()
+  app.say(["hello", "save", "again"])
+  Disk.power_loss_after = each(0..16)
+  app.say(["save"])
+  Disk.restart(each(0..6))
+  expect start().editor.letter.text == "Hello again"
+  expect io.read_text("a.txt")[..] is "Hello\n" | "Hello again\n"
 }

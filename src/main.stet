@@ -7,6 +7,7 @@ import screen_io { ScreenIo }
 import terminal
 import extra/term_ui as ui
 import ./app { App }
+import ./drafts
 import ./view
 
 // Edits the letter in FILE by spoken phrases.
@@ -18,30 +19,44 @@ Options is cli.Cli { file as "FILE" }
 const time_to_stop = 5s
 
 // Takes over the terminal, runs the view until it ends, and then puts the terminal back.
-fn run_on_screen(edit app: App) -> ui.Ending {
+fn run_on_screen(edit app: App) -> u8 {
   (ending, received) = terminal.full_screen(time_to_stop, screen => with ScreenIo = screen.io() {
-    ui.run(edit app, (edit draft, edit provider) => with ui.View = edit provider {
+    options = ui.Options { uses_mouse: false }
+    ui.run(edit app, options, (edit draft, edit provider) => with ui.View = edit provider {
       view.show(edit draft)
     })
   })
 
   // If a signal stopped the program, it exits by that signal once main has returned.
   if received is some(signal) { Signals.exit_with_signal(signal) }
-  ending
-}
-
-fn main() -> u8 {
-  options = cli.read<Options>("spoken") catch e { return cli.report(e) }
-  var app = App.open(options.file.path()) catch e {
-    return io.report(1, "spoken: can't open the letter: {e}")
-  }
-
-  ending = run_on_screen(edit app) catch e {
-    return io.report(1, "spoken: can't use the terminal: {e}")
-  }
-
   match ending {
     :quit => 0
     :interrupted => 130  // as a shell reports Ctrl-C
   }
+}
+
+fn edit_letter(path: Path) -> u8 {
+  draft_folder = drafts.make_folder(path)
+
+  // Two editors on one letter would overwrite each other's draft.
+  _lock = io.lock("{draft_folder}/", 0s) catch io.Error { reason: :busy, .. } {
+    return io.report(1, "spoken: that letter is already open")
+  }
+
+  var app = App.open(path, draft_folder)
+  exit_code = run_on_screen(edit app) catch e {
+    io.report(1, "spoken: can't use the terminal: {e}")
+  }
+
+  app.update_draft() catch e {
+    if not app.is_saved() and not app.has_quit { Console.print(app.editor.letter.text) }
+    return io.report(1, "spoken: can't update the recovery copy: {e}")
+  }
+
+  exit_code
+}
+
+pub fn main() -> u8 {
+  options = cli.read<Options>("spoken") catch e { return cli.report(e) }
+  edit_letter(options.file.path()) catch e { io.report(1, "spoken: can't open the letter: {e}") }
 }

@@ -3,7 +3,7 @@ import sockets { FakeSignals }
 import system { FakeDisk, FakeEnv, FakeLog, FakeStdin, FakeStdout }
 import unix { FakeTerminal }
 
-with Env = FakeEnv { arguments: ["a.txt"] },
+with Env = FakeEnv { vars: Map.of_pairs([("HOME", "/home/tom")]), arguments: ["a.txt"] },
   Fs, Disk, FileInfo, FileControl = FakeDisk.new(),
   Log = FakeLog.new(),
   Signals = FakeSignals.new(),
@@ -35,4 +35,12 @@ test "the terminal is put back after SIGTERM" {
 test "it says so if there's no terminal" {
   Terminal.attached = false
   expect main() == 1 and Log.lines.any(line => line.contains("can't use the terminal"))
+}
+
+test "words that the disk won't take are printed at the end" {
+  run_as_written()
+  Fs.max_file_size = 0
+  Stdin.after(1s, "last words\r")
+  Stdin.after(2s, "\x03")
+  expect main() == 1 and Stdout.out.ends_with("Last words\n")
 }

@@ -24,6 +24,9 @@ fn read_if_present(path: Path) -> Text? {
   bytes.into_text() else fail io.error(path, :not_utf8)
 }
 
+// For a letter that was read in an earlier session, when the file held `contents`.
+pub fn LetterFile.resume_from(edit self, contents: Text?) { @expected = contents }
+
 pub fn LetterFile.holds(self, text: Str) -> Bool { @saved is some(saved) and saved == text }
 
 // Fails with :changed if another program has written the file, unless `overwrites` is set.

@@ -1,10 +1,12 @@
 // A Session runs the view with no terminal.
 import system { FakeDisk }
+import ./drafts
 
 with Fs, Disk, FileInfo, FileControl = FakeDisk.new()
 
 fn frame_after(keys: Str, size: (Int, Int) = (40, 10)) -> Frame {
-  var app = App.open("a.txt"), session = ui.Session.new(size)
+  drafts.discard(".")  // An earlier call's words would be restored.
+  var app = App.open("a.txt", "."), session = ui.Session.new(size)
   session.send_keys(keys)
   session.render((edit provider) => with ui.View = edit provider { show(edit app) })
 }
@@ -51,7 +53,7 @@ test "turning a page leaves the cursor, and dictation comes back to it" {
 }
 
 test "a screen with no room for the letter still hears" {
-  var app = App.open("a.txt"), session = ui.Session.new((each(1, 4, 40), each(1, 3, 5)))
+  var app = App.open("a.txt", "."), session = ui.Session.new((each(1, 4, 40), each(1, 3, 5)))
   session.send_keys("hello\rpage up\rpage down\r")
   _ = session.render((edit provider) => with ui.View = edit provider { show(edit app) })
   expect app.editor.letter.text == "Hello"
