@@ -18,6 +18,8 @@ pub type Order =
   | cancel
   | go_to_edge(Direction)
   | turn_page(Direction)
+  | open_help
+  | close_help
   | request(Request)
 
 // What reaches beyond the letter.
@@ -58,6 +60,8 @@ table fixed_order(phrase: Str) -> Order? {
   "go to end" or "go to the end"               => :go_to_edge(:forward)
   "page up" or "scroll up" or "previous page"  => :turn_page(:backward)
   "page down" or "scroll down" or "next page"  => :turn_page(:forward)
+  "help" or "show help" or "what can i say"    => :open_help
+  "close help"                                 => :close_help
   "save" or "save letter" or "save the letter" => :request(:save)
   "save file" or "save document"               => :request(:save)
   "save anyway"                                => :request(:overwrite)

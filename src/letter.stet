@@ -14,6 +14,8 @@ pub data Marks {
   // These wait for one to be picked, and are numbered from 1.
   choices: List<Choice> = [],
   first_listed: Size = 0,
+  // While the help covers the letter, this is the position in it that's kept in sight.
+  help_focus: Size? = none,
 }
 
 pub data Change { splice: Splice? = none, marks: Marks }

@@ -2,6 +2,7 @@
 import unicode
 import extra/tui { Frame, Style }
 import ./choices
+import ./help
 import ./layout { Viewport }
 import ./letter { Letter, Marks }
 
@@ -9,6 +10,8 @@ pub const label_style = Style { color: :yellow, reverse: true, bold: true }
 pub const match_style = Style { bold: true, underline: true }
 
 pub fn draw(edit frame: Frame, current: Letter, viewport: Viewport) {
+  if current.marks.help_focus is some(focus) { return draw_help(edit frame, focus, viewport) }
+
   cursor = current.marks.selection.end
   labels = choices.labels(current.marks.choices)
   for row, span in layout.visible_rows(current.text, current.marks.focus, viewport, labels) {
@@ -26,6 +29,12 @@ pub fn draw(edit frame: Frame, current: Letter, viewport: Viewport) {
       at += grapheme.size
       if at == cursor { frame.cursor = (min(column, viewport.columns), row) }
     }
+  }
+}
+
+fn draw_help(edit frame: Frame, focus: Size, viewport: Viewport) {
+  for row, span in layout.visible_rows(help.text, focus, viewport, Map()) {
+    frame.put(0, row, span.text_in(help.text), Style { color: :cyan })
   }
 }
 

@@ -2,6 +2,7 @@
 // history.
 import ./choices { Choice }
 import ./grammar { Order }
+import ./help
 import ./layout { Direction, Viewport }
 import ./letter { Change, Letter, Marks }
 import ./prose { Writing }
@@ -14,11 +15,21 @@ pub type Notice = quiet | done(Text) | problem(Text)
 pub data Plan { change: Change, notice: Notice = :quiet }
 
 pub fn plan(current: Letter, order: Order, viewport: Viewport) -> Plan {
+  var planned = plan_order(current, order, viewport)
+
+  // The help mustn't hide what an utterance has done.
+  if order is not :open_help | :turn_page(_) { planned.change.marks.help_focus = none }
+  planned
+}
+
+fn plan_order(current: Letter, order: Order, viewport: Viewport) -> Plan {
   match order {
     :dictate(pieces) => dictate(current, pieces)
     :act(readings) => offer(current, targets.find(current, readings))
     :pick(number) => pick(current, number)
-    :request(_) => mark(current.marks)
+    :open_help => mark(Marks { ..current.marks, help_focus: 0 })
+    :close_help | :request(_) => mark(current.marks)
+    :cancel if current.marks.help_focus is not none => mark(current.marks)
     :cancel => cancel(current.marks)
     :go_to_edge(:backward) => select(Span.at(0))
     :go_to_edge(:forward) => select(Span.at(current.text.size))
@@ -32,6 +43,11 @@ fn mark(marks: Marks, notice: Notice = :quiet) -> Plan { Plan { change: Change {
 fn select(span: Span) -> Plan { mark(Marks { selection: span, focus: span.start }) }
 
 fn turn_page(current: Letter, direction: Direction, viewport: Viewport) -> Plan {
+  if current.marks.help_focus is some(shown) {
+    help_focus = layout.turn_page(help.text, shown, viewport, direction)
+    return mark(Marks { ..current.marks, help_focus })
+  }
+
   if not current.marks.choices.is_empty() { return turn_choices(current.marks, direction) }
   focus = layout.turn_page(current.text, current.marks.focus, viewport, direction)
   mark(Marks { ..current.marks, focus })

@@ -41,7 +41,8 @@ fn show_notice(notice: Notice) {
 }
 
 fn hint(app: App) -> Text {
-  utterance = app.editor.last_utterance() else return ""
+  if app.editor.letter.marks.help_focus is not none { return "Say “close help”, or just carry on." }
+  utterance = app.editor.last_utterance() else return "Start dictating, or say “help”."
   "“Scratch that” would reverse: {utterance}"
 }
 

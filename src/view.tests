@@ -1,6 +1,7 @@
 // A Session runs the view with no terminal.
 import system { FakeDisk }
 import ./drafts
+import ./help
 
 with Fs, Disk, FileInfo, FileControl = FakeDisk.new()
 
@@ -92,4 +93,16 @@ test "the title says when there's something to save" {
   expect screen_after("hello\r").contains("a.txt (not saved)")
   expect not screen_after(each("", "hello\rsave\r", "hello\rscratch that\r"))
     .contains("(not saved)")
+}
+
+test "the help fits a usual screen, and gives way to the next utterance" {
+  screen = screen_after("what can I say\r", (80, 24))
+  expect help.text.lines().all(line => screen.contains(line))
+  expect screen_after("hi\rhelp\r{each("close help", "cancel", "there", "select zebra")}\r")
+    .contains("│ Hi")
+}
+
+test "the help is paged by voice on a small screen" {
+  expect not screen_after("help\r").contains("Finish")
+  expect screen_after("help\r" + "page down\r".repeat(9)).contains("Finish")
 }
