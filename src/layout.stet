@@ -74,5 +74,11 @@ fn wrap(text: Str, line: Span, columns: Size, labels: Labels) -> List<Span> {
   }
 
   rows.push(Span { start: row_start, end: line.end })
+
+  // The line break may have a label too, which gets a row of its own if this one is full.
+  if row_width > 0 and labels.get(line.end) is some(label) and row_width + label.size > columns {
+    rows.push(Span.at(line.end))
+  }
+
   rows
 }

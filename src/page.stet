@@ -29,6 +29,10 @@ pub fn draw(edit frame: Frame, current: Letter, viewport: Viewport) {
       at += grapheme.size
       if at == cursor { frame.cursor = (min(column, viewport.columns), row) }
     }
+
+    if current.text.get(at) == '\n' and labels.get(at) is some(label) {
+      if column + label.size <= viewport.columns { frame.put(column, row, label, label_style) }
+    }
   }
 }
 

@@ -106,3 +106,8 @@ test "the help is paged by voice on a small screen" {
   expect not screen_after("help\r").contains("Finish")
   expect screen_after("help\r" + "page down\r".repeat(9)).contains("Finish")
 }
+
+test "a line break is numbered too, even after a full row" {
+  screen = screen_after("a new line {"b".repeat(35)} new line c\rdelete new line\r", (40, 16))
+  expect screen.contains("│ A[1] ") and screen.contains("│ [2]   ")
+}
