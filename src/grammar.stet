@@ -34,6 +34,15 @@ pub fn parse(words: [Text], is_choosing: Bool) -> Command {
     result is :order(:dictate(pieces)) and pieces == words[1..]
   }
 
+  // A sentence that only contains one of these phrases can't cost him his words.
+  claim if result is :scratch {
+    phrase_of(words) == "scratch that" or phrase_of(words) == "undo that"
+  }
+
+  claim if result is :order(:request(:discard_and_quit)) {
+    phrase_of(words) == "quit without saving"
+  }
+
   if words.size > 1 and words[0].lower_ascii() == "literally" {
     return :order(:dictate(words[1..]))
   }

@@ -1,6 +1,6 @@
 // Types into the built program, PROGRAM, on a terminal of its own, and checks what it draws.
 //
-// Keep this to starting, a key or two and quitting. Test whole screens with a ui.Session.
+// Whole screens are tested with a ui.Session, in src/view.tests.
 import exec
 import io
 import net
@@ -16,7 +16,8 @@ fn wait_for(terminal: net.Conn, edit screen: tui.Pane, text: Str) {
   }
 }
 
-fn main() {
+// Says each utterance and waits for the screen to show its text. Then it saves and quits.
+fn session(steps: [(Str, Str)]) {
   program = settings.program("PROGRAM") else panic("PROGRAM isn't set")
   options = exec.Start {
     input: :terminal,
@@ -31,12 +32,32 @@ fn main() {
   terminal = Exec.stream(child, :input) else panic("it has no terminal")
   var screen = tui.Pane.new(80, 24, 0)
   wait_for(terminal, edit screen, "Hearing:")
-  terminal.add("good day\r".bytes)
-  wait_for(terminal, edit screen, "│ Good day")
+  for (utterance, shown) in steps {
+    terminal.add("{utterance}\r".bytes)
+    wait_for(terminal, edit screen, shown)
+  }
+
   terminal.add("save and quit\r".bytes)
 
   // Read to the end, since it can't end while the terminal's buffer is full.
   while tasks.limit_waits(10s, () => terminal.next()) is not none {}
   if not exec.wait_for_end(child) is :exited(0) { panic("it didn't end cleanly") }
+}
+
+fn main() {
+  session([("good day", "│ Good day")])
   if io.read_text("letter.txt") != "Good day\n" { panic("it didn't save the letter") }
+
+  // A megabyte, in which a range has 20,000 starts and as many ends.
+  paragraph = "Dear Ann, their garden is lovely. Please write soon.\n\n"
+  io.save("letter.txt", paragraph.repeat(20_000))
+  session([
+    ("select from dear through soon", "There are 20000."),
+    ("nineteen thousand", "There are 1001."),
+    ("one", "Selected"),
+    ("change there to our", "There are 20000."),
+    ("one", "Dear Ann, our garden"),
+  ])
+  expected = paragraph.replace("their", "our") + paragraph.repeat(19_999)
+  if io.read_text("letter.txt") != expected { panic("it didn't save just the one correction") }
 }

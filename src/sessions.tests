@@ -1,0 +1,122 @@
+// Generated sessions, in which any command may follow any other. The words are few, and sound
+// alike, so that targets are often found and often ambiguous.
+import unicode
+import extra/tui { Frame }
+import ./editor { Editor }
+import ./grammar
+import ./layout { Viewport }
+import ./letter { Letter }
+import ./page
+
+const viewport = Viewport { columns: 16, rows: 4 }
+const opening = "Dear Émile,\n\nTheir dog is \"there\", then.  Straße—日本 to you, dear"
+
+const vocabulary: List<Text> = [
+  "their", "there", "than", "dear", "émile", "straße", "日本", "to", "that", "i", "period", "comma",
+  "hyphen", "open quote", "new paragraph", "their dog", "last word", "next sentence",
+  "this paragraph",
+]
+
+const fixed_phrases: List<Text> = [
+  "scratch that",
+  "undo that",
+  "redo that",
+  "one",
+  "two",
+  "choose 3",
+  "cancel",
+  "unselect that",
+  "select all",
+  "go to top",
+  "go to end",
+  "page up",
+  "page down",
+  "help",
+  "save",
+  "quit without saving",
+]
+
+const forms = fixed_phrases + [
+  "X",
+  "X Y",
+  "literally X",
+  "select X",
+  "select from X through Y",
+  "delete X",
+  "delete from X through Y",
+  "change X to Y",
+  "insert X before Y",
+  "insert X after Y",
+  "go before X",
+  "go after X",
+  "uppercase X",
+  "capitalize X",
+]
+
+data Saying { form: u8, x: u8, y: u8 }
+
+// Generated numbers lean toward small ones, and the multiplier spreads those over the list.
+fn one_of(texts: [Text], number: u8) -> Str { texts[Int(number) * 7 % texts.size] }
+
+fn Saying.utterance(self) -> Text {
+  one_of(forms, @form).replace("X", one_of(vocabulary, @x)).replace("Y", one_of(vocabulary, @y))
+}
+
+test "scratch that returns to the state before each utterance in turn" (sayings: List<Saying>) {
+  var current = Editor.new(opening), earlier = List<Letter>()
+  for utterance in sayings.map(saying => saying.utterance()) {
+    before = current.letter
+    _ = current.hear(utterance, viewport)
+    if utterance[..] is "scratch that" | "undo that" {
+      expect current.letter == (earlier.pop() else before)
+    } else {
+      earlier.push(before)
+    }
+  }
+
+  while earlier.pop() is some(expected) {
+    _ = current.hear("scratch that", viewport)
+    expect current.letter == expected
+  }
+}
+
+test "whatever leaves numbers on the screen has changed nothing" (sayings: List<Saying>) {
+  var current = Editor.new(opening)
+  for saying in sayings {
+    before = current.letter
+    _ = current.hear(saying.utterance(), viewport)
+    var frame = Frame.new((viewport.columns + 1, viewport.rows))
+    page.draw(edit frame, current.letter, viewport)
+
+    marks = current.letter.marks
+    expect current.letter.text.slice(marks.selection.start, marks.selection.end) is not none
+    if not marks.choices.is_empty() {
+      expect current.letter.text == before.text and marks.selection == before.marks.selection
+      expect marks.help_focus is not none or frame.text().contains("[")
+    }
+  }
+}
+
+test "literally writes down any command, in any state" (sayings: List<Saying>, last: Saying) {
+  var current = Editor.new(opening)
+  for saying in sayings { _ = current.hear(saying.utterance(), viewport) }
+
+  reply = current.hear("literally {last.utterance()}", viewport)
+  written = current.letter.marks.recent else panic("nothing was written")
+  expect unicode.equals_no_case(written.text_in(current.letter.text), last.utterance())
+  expect reply.request is none
+}
+
+fn is_text(utterance: Str) -> Bool {
+  grammar.parse(grammar.words_of(utterance), is_choosing: true) is :order(:dictate(_))
+}
+
+test "a command with a word before it is text" (saying: Saying) {
+  expect is_text("please {saying.utterance()}")
+}
+
+test "a fixed phrase with a word after it is text" {
+  // "Select all please" fits another command whole, as a search for "all please".
+  expect fixed_phrases.filter(phrase => is_text(phrase) or not is_text("{phrase} please"))
+    == ["select all"]
+}
