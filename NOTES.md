@@ -2,6 +2,7 @@
 
 ## Open questions
 - Does "scratch that" count an utterance that changed nothing, such as a search that failed? Here it does, so it never reaches past the last thing he said and takes words that he meant to keep.
+- Should "scratch that" after "save" put the old file back? Here it doesn't. The save counts as the one utterance, and the file stays saved.
 - Should an exact spelling win over a word that sounds the same? Here it doesn't, since the recognizer chose the spelling and he didn't. "Select their" numbers every "their", "there" and "they're".
 
 ## Rules that must always hold
@@ -12,3 +13,22 @@
 5. A correction leaves the rest of my letter alone.
 6. I never lose what I dictated unless I ask to, and a save that fails says so.
 7. I never need a key that my recognizer can't send.
+
+## Other rules
+- Turning a page, selecting, asking for help and picking a number are each an utterance to scratch. An Enter with no words isn't.
+- "Scratch that" doesn't reach into an earlier session. "Redo that" works until something else is said.
+- After "literally", the name of a mark is a word too. "Literally" alone, or later in an utterance, is just a word.
+- A command whose target isn't in the letter changes nothing, and isn't written down.
+- Words that are only close in sound or spelling are tried when nothing sounds the same. Even one such match has to be picked before the letter changes.
+- "Change their to there" leaves out matches that already read "there", unless both halves were spelled alike.
+- If a command can be read in several ways, the matches of every reading compete. That covers a second "to", "period" as a mark or a word, and "last word" as a place or a phrase.
+- "That" is the selection, or else what was last written or corrected. The word itself competes only in "change" and "replace". Elsewhere, say "the word that".
+- A range with several starts and several ends takes two picks, the start first.
+- A number, or "cancel", is a command only while matches are numbered. "Won", "to", "too", "for" and "ate" count as numbers then. Dictating drops the numbers.
+- A correction leaves the cursor where it was, and drops any selection. Turning a page moves neither.
+- A word that replaces another takes its capital. "I", weekdays, most months, titles such as Dr, and the word after a title or an opening "Dear" get one by themselves.
+- "Quit" alone is text, since it's too easily said or misheard.
+- If something else has changed the file, "save" is refused until he says "save anyway".
+- A saved file ends with a line break, unless it's empty. One that had Windows line ends keeps them. One that isn't UTF-8 isn't opened.
+- A letter that's already open under the same path isn't opened again. Nor is one whose recovery folder can't be made, or whose recovery copy can't be read.
+- Ctrl-C closes the editor and keeps the recovery copy. If that can't be written, the letter is printed.
