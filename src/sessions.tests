@@ -62,12 +62,14 @@ fn Saying.utterance(self) -> Text {
   one_of(forms, @form).replace("X", one_of(vocabulary, @x)).replace("Y", one_of(vocabulary, @y))
 }
 
+fn is_scratch(utterance: Str) -> Bool { utterance is "scratch that" | "undo that" }
+
 test "scratch that returns to the state before each utterance in turn" (sayings: List<Saying>) {
   var current = Editor.new(opening), earlier = List<Letter>()
   for utterance in sayings.map(saying => saying.utterance()) {
     before = current.letter
     _ = current.hear(utterance, viewport)
-    if utterance[..] is "scratch that" | "undo that" {
+    if is_scratch(utterance) {
       expect current.letter == (earlier.pop() else before)
     } else {
       earlier.push(before)
@@ -91,7 +93,9 @@ test "whatever leaves numbers on the screen has changed nothing" (sayings: List<
     marks = current.letter.marks
     expect current.letter.text.slice(marks.selection.start, marks.selection.end) is not none
     if not marks.choices.is_empty() {
-      expect current.letter.text == before.text and marks.selection == before.marks.selection
+      // Scratching a pick brings back the numbers along with the earlier text, as tested above.
+      expect is_scratch(saying.utterance())
+        or (current.letter.text == before.text and marks.selection == before.marks.selection)
       expect marks.help_focus is not none or frame.text().contains("[")
     }
   }
