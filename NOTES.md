@@ -1,10 +1,5 @@
 # Notes
 
-## Open questions
-- Does "scratch that" count an utterance that changed nothing, such as a search that failed? Here it does, so it never reaches past the last thing he said and takes words that he meant to keep.
-- Should "scratch that" after "save" put the old file back? Here it doesn't. The save counts as the one utterance, and the file stays saved.
-- Should an exact spelling win over a word that sounds the same? Here it doesn't, since the recognizer chose the spelling and he didn't. "Select their" numbers every "their", "there" and "they're".
-
 ## Rules that must always hold
 1. What I say is a command only if the whole of it fits one. Anything else is written down.
 2. If I say "literally" first, the rest is written down, whatever it is.
@@ -15,6 +10,9 @@
 7. I never need a key that my recognizer can't send.
 
 ## Other rules
+- "Scratch that" counts an utterance that changed nothing, such as a search that failed.
+- "Scratch that" after "save" doesn't put the old file back. The save counts as the one utterance.
+- An exact spelling doesn't win over a word that sounds the same. "Select their" numbers every "their", "there" and "they're".
 - Turning a page, selecting, asking for help and picking a number are each an utterance to scratch. An Enter with no words isn't.
 - "Scratch that" doesn't reach into an earlier session. "Redo that" works until something else is said.
 - After "literally", the name of a mark is a word too. "Literally" alone, or later in an utterance, is just a word.
