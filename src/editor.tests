@@ -208,3 +208,33 @@ test "a word that the recognizer gets wrong can be spelled" {
   expect text_after("Ask Smith", ["change smith to spell s m y t h"]) == "Ask Smyth"
   expect text_after("I saw there dog", ["select there", "spell t h e india r"]) == "I saw their dog"
 }
+
+test "an abbreviation shares its dot with a period, and doesn't end a sentence by itself" {
+  said = "come at 3 p.m. period bring gloves comma pads comma etc. and a towel period"
+  expect text_after("", [said]) == "Come at 3 p.m. Bring gloves, pads, etc. and a towel."
+  expect text_after("", ["the U.S. mail"]) == "The U.S. mail"
+}
+
+test "a period after an abbreviation is an utterance to scratch" {
+  var editor = after("", ["see you at 10 a.m.", "period", "thanks"])
+  expect editor.letter.text == "See you at 10 a.m. Thanks"
+  for utterance in ["scratch that", "scratch that", "or later"] { editor.say(utterance) }
+  expect editor.letter.text == "See you at 10 a.m. or later"
+}
+
+const summons = "Come at noon. Bring the form."
+
+test "a sentence keeps one period as an abbreviation comes and goes" {
+  var editor = after(summons, ["change noon to 3 p.m."])
+  expect editor.letter.text == "Come at 3 p.m. Bring the form."
+  editor.say("change 3 p.m. to noon")
+  expect editor.letter.text == summons
+  editor.say("scratch that")
+  editor.say("delete last sentence")
+  expect editor.letter.text == "Come at 3 p.m."
+}
+
+test "a word that always has a capital doesn't show that a sentence has ended" {
+  expect text_after("At 3 p.m. I left.", ["change 3 p.m. to noon"]) == "At noon I left."
+  expect text_after("At 3 p.m. Monday we left.", ["delete last sentence"]) == ""
+}
