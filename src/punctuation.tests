@@ -1,0 +1,130 @@
+// Drawn letters and corrections, in which the marks have to come out as a writer would put them.
+import unicode
+import ./editor { Editor }
+import ./layout { Viewport }
+
+fn text_after(text: Str, utterances: [Text]) -> Text {
+  var current = Editor.new(text)
+  for utterance in utterances {
+    _ = current.hear(utterance, Viewport { columns: 40, rows: 10 })
+  }
+
+  current.letter.text
+}
+
+type Initial = a | i | m | s | u
+type Initials = List<Initial> where 2 <= it.size <= 4
+type Spelling = etc | vs | initials(Initials)
+data Abbreviation { spelling: Spelling, is_upper: Bool }
+
+fn Abbreviation.written(self) -> Text {
+  lower: Text = match @spelling {
+    :etc => "etc."
+    :vs => "vs."
+    :initials(initials) => initials.map(initial => "{initial.name}.").join("")
+  }
+
+  if @is_upper { lower.upper_ascii() } else { lower }
+}
+
+// An abbreviation should behave as this plain word does, but for sharing its dot with a period.
+fn Abbreviation.stand_in(self) -> Str {
+  if @is_upper { "QQ" } else { "qq" }
+}
+
+fn Abbreviation.put_in(self, plain: Str) -> Text {
+  written = @written()
+  capitalized = unicode.upper(written[..1]) + written[1..]
+  plain
+    .replace("QQ.", "QQ")
+    .replace("qq.", "qq")
+    .replace("Qq.", "Qq")
+    .replace("QQ", written)
+    .replace("qq", written)
+    .replace("Qq", capitalized)
+}
+
+fn Abbreviation.check(self, text: Str, utterances: [Text]) {
+  plain = utterances.map(utterance => utterance.replace("X", @stand_in()))
+  abbreviated = utterances.map(utterance => utterance.replace("X", @written()))
+  letter = text.replace("X", @stand_in())
+  expect text_after(@put_in(letter), abbreviated) == @put_in(text_after(letter, plain))
+}
+
+table Word    | said: Str {
+  abbreviated | "X"
+  plain       | "tea"
+  common      | "then"
+  capital     | "monday"
+}
+
+table Ending | said: Str {
+  open       | ""
+  period     | "period"
+  comma      | "comma"
+  question   | "question mark"
+  paragraph  | "period new paragraph"
+}
+
+// A bar ends an utterance. Whatever is said in a pause leaves the cursor where it was.
+table Pause  | said: Str {
+  unbroken   | " "
+  breath     | "|"
+  save       | "|save|"
+  miss       | "|delete elephant|cancel that|"
+  scratch    | "|period|scratch that|"
+  correction | "|insert straße before hello|uppercase hello|"
+}
+
+data Clause { word: Word, before: Pause, ending: Ending, after: Pause }
+type Clauses = List<Clause> where it.size <= 6
+
+fn utterances_in(script: Str) -> List<Text> { script.split('|').map(utterance => "{utterance}") }
+
+test "an abbreviation is dictated like any other word" (short: Abbreviation, clauses: Clauses) {
+  script = clauses.map(clause => {
+    "{clause.word.said}{clause.before.said}{clause.ending.said}{clause.after.said}"
+  })
+
+  short.check("Hello", utterances_in(script.join("")))
+}
+
+type Phrase = List<(Word, Pause)> where it.size <= 4
+
+test "words dictated into a sentence go before its period" (short: Abbreviation, phrase: Phrase) {
+  script = phrase.map(((word, pause)) => "{word.said}{pause.said}").join("")
+  for text in ["Hello noon.", "Hello noon. The end."] {
+    short.check(text, utterances_in("select noon|late {script}"))
+  }
+}
+
+// In each of these, the text shows whether the sentence ends at X.
+const frames: List<Text> = [
+  "Get pens X. The end.",
+  "Get pens X.\n\nTom",
+  "(Get pens X.) “The end.”",
+  "Get pens X and go. The end.",
+  "Get pens X I said. The end.",
+  "Get pens X, Tom. The end.",
+  "Get pens X? The end.",
+]
+
+test "an abbreviation is corrected like any other word" (short: Abbreviation) {
+  set_time_limit(120s)
+  for frame in frames {
+    for script in [
+      "change X to tea",
+      "select X|tea|cups",
+      "delete X",
+      "delete from pens through X",
+      "go to top|select next sentence|uppercase that",
+      "delete last sentence",
+    ] {
+      short.check(frame, utterances_in(script))
+    }
+
+    short.check(frame.replace("X", "noon"), ["change noon to X"])
+    short.check(frame.replace("X", "noon"), ["insert X after noon"])
+    short.check(frame.replace("X", "X sharp"), ["delete sharp"])
+  }
+}
