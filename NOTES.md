@@ -1,5 +1,10 @@
 # Notes
 
+## Open questions
+- Does an abbreviation end its sentence when no word follows it? Here only if the editor saw the period, so "change 3 p.m. to noon" leaves none at the end of a letter that was just opened.
+- Should a "period" that he said outrank the rule about the next word? Here it doesn't. After "3 p.m. period I left", "delete last sentence" takes both sentences, as it would once the letter was opened again.
+- Where do words go that are put between `p.m.` and `Bring`? Here those put before "Bring" start the new sentence, with a capital. Those put after "p.m." get a capital only if he said "period" there, and no period is added after them.
+
 ## Rules that must always hold
 1. What I say is a command only if the whole of it fits one. Anything else is written down.
 2. If I say "literally" first, the rest is written down, whatever it is.
@@ -25,6 +30,10 @@
 - A number, or "cancel", is a command only while matches are numbered. "Won", "to", "too", "for" and "ate" count as numbers then. Dictating drops the numbers.
 - A correction leaves the cursor where it was, and drops any selection. Turning a page moves neither.
 - A word that replaces another takes its capital. "I", weekdays, most months, titles such as Dr, and the word after a title or an opening "Dear" get one by themselves.
+- A period that shares an abbreviation's dot is remembered until the editor closes. That covers one that he said, one that a correction brought, and one whose next sentence was deleted.
+- If dictation in the middle of a sentence ends with an abbreviation that takes over the period, further dictation still goes in front of that period.
+- A replacement that ends with its own mark, as in "change 3 p.m. to noon comma", gets no period as well.
+- An abbreviation that's named without its last dot, as in "delete etc", is taken to include it, except at the end of a line.
 - "Quit" alone is text, since it's too easily said or misheard.
 - If something else has changed the file, "save" is refused until he says "save anyway".
 - A saved file ends with a line break, unless it's empty. One that had Windows line ends keeps them. One that isn't UTF-8 isn't opened.

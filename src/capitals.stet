@@ -1,5 +1,6 @@
 // Where English puts a capital letter.
 import unicode
+import ./abbreviations
 
 fn word_set(words: Str) -> Set<Text> { Set.of(words.words().map(word => "{word}")) }
 
@@ -20,11 +21,14 @@ const common_words = word_set("""
   you your
   """)
 
-// The period of these doesn't end a sentence.
-const abbreviations = word_set("a.m. p.m. e.g. i.e. vs.")
-
 pub fn is_always_capitalized(word: Str) -> Bool {
   always_capitalized.has(word.replace("’", "'").lower_ascii())
+}
+
+// This goes by the first run of letters, unless that's an initial, as in I.R.S.
+pub fn starts_always_capitalized(text: Str) -> Bool {
+  (word, rest) = unicode.split_prefix_where(text, unicode.is_letter)
+  is_always_capitalized(word) and not abbreviations.is_at_end(word + rest.first_chars(3))
 }
 
 pub fn is_common(word: Str) -> Bool { common_words.has(word.lower_ascii()) }
@@ -58,22 +62,52 @@ pub fn Case.applied_to(self, text: Str) -> Text {
   }
 }
 
-// Says whether the word that follows `before` starts a sentence, a line or someone's name.
-pub fn is_capital_due(before: Str) -> Bool {
+// Says whether the word that follows `before` starts a sentence, a line or someone's name. An
+// abbreviation ends a sentence only if its end is one of `shared_periods`.
+pub fn is_capital_due(before: Str, shared_periods: [Size]) -> Bool {
   (rest, skipped) = unicode.split_suffix_where(before, is_blank_or_enclosing)
   if rest.is_empty() or rest.ends_with("\n") { return true }
   if rest.ends_with(",") or rest.ends_with(":") { return skipped.ends_with("“") }
+  if abbreviations.is_at_end(rest) { return shared_periods.has(rest.size) }
 
   is_greeting = rest == "Dear" or rest.ends_with("\nDear")
-  is_greeting or is_title(last_word(rest)) or ends_sentence(rest)
+  is_greeting or is_title(last_word(rest)) or ends_sentence(rest, "")
 }
 
-pub fn ends_sentence(text: Str) -> Bool {
-  (rest, _) = unicode.split_suffix_where(text, is_blank_or_enclosing)
-  word = last_word(rest)
-  word.bytes.last() is some('.' | '?' | '!')
-    and not abbreviations.has(word.lower_ascii())
-    and not is_title(word)
+// Says whether a sentence ends between two texts.
+pub fn ends_sentence(before: Str, after: Str) -> Bool {
+  (rest, _) = unicode.split_suffix_where(before, is_blank_or_enclosing)
+  if rest.bytes.last() is not some('.' | '?' | '!') { return false }
+  if abbreviations.is_at_end(rest) {
+    shows_new_sentence(after)
+  } else {
+    not is_title(last_word(rest))
+  }
+}
+
+// If the text shows that an abbreviation ends a sentence just before `position`, returns its end.
+pub fn shared_period_before(text: Str, position: Size) -> Size? {
+  (rest, _) = unicode.split_suffix_where(text[..position], is_blank_or_enclosing)
+  if abbreviations.is_at_end(rest) and shows_new_sentence(text[position..]) {
+    rest.size
+  } else {
+    none
+  }
+}
+
+// Says whether `text` starts with a word that has a capital that it doesn't get by itself.
+fn shows_new_sentence(text: Str) -> Bool {
+  (_, rest) = unicode.split_prefix_where(text, char => {
+    char.is_space() or is_blank_or_enclosing(char) or char is '\'' | '‘' | '’'
+  })
+
+  is_capitalized(rest) and not starts_always_capitalized(rest)
+}
+
+// Says whether only spaces, quotes and brackets are left of the line that `after` continues.
+pub fn is_line_over(after: Str) -> Bool {
+  (_, rest) = unicode.split_prefix_where(after, is_blank_or_enclosing)
+  rest.is_empty() or rest.starts_with("\n")
 }
 
 fn is_title(word: Str) -> Bool { titles.has(word.trim_suffix(".").lower_ascii()) }

@@ -237,4 +237,62 @@ test "a sentence keeps one period as an abbreviation comes and goes" {
 test "a word that always has a capital doesn't show that a sentence has ended" {
   expect text_after("At 3 p.m. I left.", ["change 3 p.m. to noon"]) == "At noon I left."
   expect text_after("At 3 p.m. Monday we left.", ["delete last sentence"]) == ""
+  expect text_after("At 3 p.m. I.T. left.", ["delete last sentence"]) == "At 3 p.m."
+  expect text_after("Ask the I.R.S. now", ["change I.R.S. to treasury"]) == "Ask the Treasury now"
+}
+
+test "a period that an abbreviation hides isn't forgotten" {
+  said = ["see you at 10 a.m.", "period"]
+  expect text_after("", said + ["go to top", "so period", "go to end", "bye"])
+    == "So. See you at 10 a.m. Bye"
+  expect text_after("", said + ["uppercase a.m.", "bye"]) == "See you at 10 A.M. Bye"
+  expect text_after("", said + ["change a.m. to p.m.", "bye"]) == "See you at 10 p.m. Bye"
+  expect text_after("", said + ["change 10 a.m. to noon"]) == "See you at noon."
+  expect text_after("", said + ["thanks", "delete thanks", "bye"]) == "See you at 10 a.m. Bye"
+  expect text_after("", said + ["scratch that", "redo that", "bye"]) == "See you at 10 a.m. Bye"
+  expect text_after("", ["ıı at 1 a.m. period", "uppercase that", "bye"]) == "II AT 1 A.M. Bye"
+  expect text_after("", ["pads etc", "period", "bye"]) == "Pads etc. Bye"
+  expect text_after("At noon.", ["change noon to 3 p.m.", "bye"]) == "At 3 p.m. Bye"
+  expect text_after("At 3 p.m. Go.", ["delete last sentence", "bye"]) == "At 3 p.m. Bye"
+}
+
+test "with no period said and no word after it, an abbreviation leaves its sentence open" {
+  expect text_after("", ["at 3 p.m.", "change 3 p.m. to noon", "or so"]) == "At noon or so"
+}
+
+test "corrections beside an abbreviation that ends a sentence" {
+  text = "Come at 3 p.m. The bus waits."
+  expect text_after(text, ["insert then before the"]) == "Come at 3 p.m. Then the bus waits."
+  expect text_after(text, ["delete the"]) == "Come at 3 p.m. Bus waits."
+  expect text_after(text, ["insert period after p.m."]) == text
+  expect text_after(text, ["insert comma after p.m."]) == "Come at 3 p.m., the bus waits."
+  expect text_after(text, ["change 3 p.m. to noon period"]) == "Come at noon. The bus waits."
+  expect text_after(text, ["change 3 p.m. to noon comma"]) == "Come at noon, the bus waits."
+  expect text_after(text, ["change 3 p.m. to noon new line"]) == "Come at noon.\nThe bus waits."
+  expect text_after(text, ["change 3 p.m. period to noon"]) == "Come at noon. The bus waits."
+  expect text_after(text, ["go to top", "delete this sentence"]) == "The bus waits."
+  expect text_after("“Go.” At 3 p.m. We go.", ["delete at 3 p.m."]) == "“Go.” We go."
+  expect text_after("At 3 p.m., we go.", ["change comma to period"]) == "At 3 p.m. We go."
+}
+
+test "dictation that has reached a period carries on in front of it" {
+  said = ["select noon", "3 p.m."]
+  expect text_after(summons, said + ["comma", "please"])
+    == "Come at 3 p.m., please. Bring the form."
+  expect text_after(summons, said + ["period"]) == "Come at 3 p.m. Bring the form."
+  expect text_after("At noon.", said + ["period", "bye"]) == "At 3 p.m. Bye"
+  expect text_after("At noon.", said + ["go to end", "bye"]) == "At 3 p.m. Bye"
+  expect text_after("At noon.", ["select noon", "change noon to 3 p.m.", "sharp"])
+    == "At 3 p.m. sharp."
+}
+
+test "an abbreviation named without its dot doesn't strand it" {
+  expect text_after("Pads etc. and tea", ["delete etc"]) == "Pads and tea"
+  expect text_after("Pads etc. Then tea", ["change etc to too"]) == "Pads too. Then tea"
+  expect text_after("Pads etc.", ["change etc to too"]) == "Pads too."
+}
+
+test "a title isn't an abbreviation" {
+  expect text_after("", ["ask Dr. lee or the Dr. period"]) == "Ask Dr. Lee or the Dr.."
+  expect text_after("Ask Dr. Lee", ["change dr. to nurse"]) == "Ask nurse Lee"
 }

@@ -2,11 +2,19 @@
 import ./choices { Choice }
 import ./splice { Span, Splice }
 
-pub data Letter { text: Text, marks: Marks }
+pub data Letter {
+  text: Text,
+  // The ends of the abbreviations whose last dot is known to be a period too. The text can't show
+  // that until a word follows.
+  shared_periods: List<Size> = [],
+  marks: Marks,
+}
 
 pub data Marks {
   // Dictation replaces this. When it's empty, it's the cursor.
   selection: Span,
+  // If there's a shared period at the cursor, it belongs after whatever is dictated next.
+  is_before_period: Bool = false,
   // What was last written or corrected.
   recent: Span? = none,
   // The position that the screen keeps in sight.
@@ -18,7 +26,8 @@ pub data Marks {
   help_focus: Size? = none,
 }
 
-pub data Change { splice: Splice? = none, marks: Marks }
+// `shared_periods` is how they stand after the splice, and is only used with one.
+pub data Change { splice: Splice? = none, shared_periods: List<Size> = [], marks: Marks }
 
 pub fn Letter.new(text: Str) -> Letter {
   Letter { text, marks: Marks { selection: Span.at(text.size), focus: text.size } }
@@ -30,5 +39,6 @@ pub fn Letter.apply(edit self, change: Change) -> Change {
   forward = change.splice else return Change { marks }
   backward = forward.inverse_in(@text)
   @text = forward.applied_to(@text)
-  Change { splice: backward, marks }
+  shared_periods = replace(edit @shared_periods, change.shared_periods)
+  Change { splice: backward, shared_periods, marks }
 }

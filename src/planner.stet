@@ -1,5 +1,6 @@
 // Works out what an order would change. It changes nothing itself, so nothing can bypass the
 // history.
+import ./capitals { Case }
 import ./choices { Choice }
 import ./grammar { Order }
 import ./help
@@ -54,10 +55,23 @@ fn turn_page(current: Letter, direction: Direction, viewport: Viewport) -> Plan 
 }
 
 fn dictate(current: Letter, pieces: [Text]) -> Plan {
-  writing = prose.write(current.text, current.marks.selection, pieces)
+  writing = prose.write(
+    current.text, current.marks.selection, pieces, current.shared_periods,
+    current.marks.is_before_period,
+  )
   end = writing.written.end
-  marks = Marks { selection: Span.at(end), recent: writing.written, focus: end }
-  Plan { change: Change { splice: writing.splice, marks } }
+  marks = Marks {
+    selection: Span.at(end),
+    is_before_period: writing.is_before_period,
+    recent: writing.written,
+    focus: end,
+  }
+
+  Plan { change: change_of(writing, marks) }
+}
+
+fn change_of(writing: Writing, marks: Marks) -> Change {
+  Change { splice: writing.splice, shared_periods: writing.shared_periods, marks }
 }
 
 const not_found = "Nothing matches that. To write it down instead, say “literally” first."
@@ -99,7 +113,12 @@ fn pick(current: Letter, number: Int) -> Plan {
 fn cancel(marks: Marks) -> Plan {
   cursor = marks.selection.end
   selection = if marks.choices.is_empty() { Span.at(cursor) } else { marks.selection }
-  mark(Marks { selection, recent: marks.recent, focus: cursor })
+  mark(Marks {
+    selection,
+    is_before_period: marks.is_before_period,
+    recent: marks.recent,
+    focus: cursor,
+  })
 }
 
 fn carry_out(current: Letter, choice: Choice) -> Plan {
@@ -116,20 +135,34 @@ fn carry_out(current: Letter, choice: Choice) -> Plan {
         "Changed {found} to {quoted(prose.joined(pieces))}."
       }
 
-      correct(current, prose.write(current.text, choice.span, pieces), message)
+      writing = prose.write(current.text, choice.span, pieces, current.shared_periods)
+      correct(current, writing, message)
     }
     :go(side) => select(choice.span.edge(side))
     :insert(side, pieces) => {
-      writing = prose.write(current.text, choice.span.edge(side), pieces)
+      writing = prose.write(current.text, choice.span.edge(side), pieces, current.shared_periods)
       correct(current, writing, "Inserted {quoted(prose.joined(pieces))} {side.name} {found}.")
     }
     :recase(case) => {
-      inserted = case.applied_to(choice.span.text_in(current.text))
-      recasing = Splice { span: choice.span, inserted }
-      writing = Writing { splice: recasing, written: recasing.inserted_span() }
-      correct(current, writing, "Changed {found} to {quoted(inserted)}.")
+      writing = recased(current, choice.span, case)
+      correct(current, writing, "Changed {found} to {quoted(writing.splice.inserted)}.")
     }
   }
+}
+
+fn recased(current: Letter, span: Span, case: Case) -> Writing {
+  recasing = Splice { span, inserted: case.applied_to(span.text_in(current.text)) }
+
+  // A letter may have another size in another case.
+  var shared_periods = List<Size>(), done = span.start, growth = 0
+  for period in current.shared_periods {
+    part = current.text[done..period.clamp(span.start, span.end)]
+    done += part.size
+    growth += case.applied_to(part).size - part.size
+    shared_periods.push(period + growth)
+  }
+
+  Writing { splice: recasing, written: recasing.inserted_span(), shared_periods }
 }
 
 // Shows the correction, but leaves the cursor where it was, so that dictation can carry on.
@@ -137,11 +170,13 @@ fn correct(current: Letter, writing: Writing, message: Str) -> Plan {
   cursor = writing.moved(current.marks.selection.end)
   marks = Marks {
     selection: Span.at(cursor),
+    is_before_period: current.marks.is_before_period
+      or (writing.is_before_period and writing.splice.span.has(current.marks.selection.end)),
     recent: writing.written,
     focus: writing.written.start,
   }
 
-  Plan { change: Change { splice: writing.splice, marks }, notice: :done(message) }
+  Plan { change: change_of(writing, marks), notice: :done(message) }
 }
 
 fn quoted(text: Str) -> Text { "“{prose.excerpt(text)}”" }

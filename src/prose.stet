@@ -1,12 +1,19 @@
 // Fits words and marks into a text, with the spaces and capitals that their neighbors call for.
 import unicode
+import ./abbreviations
 import ./capitals
 import ./splice { Span, Splice }
 
 const blanks = ascii_set(" \t")
 
-// `written` is where the pieces are once the splice has been made.
-pub data Writing { splice: Splice, written: Span }
+// `written` is where the pieces are once the splice has been made, and so are `shared_periods`.
+pub data Writing {
+  splice: Splice,
+  written: Span,
+  shared_periods: List<Size>,
+  // The period that follows the pieces has merged with their last dot.
+  is_before_period: Bool = false,
+}
 
 // Returns where a position is after the splice. One inside it goes to the end of what's written.
 pub fn Writing.moved(self, position: Size) -> Size {
@@ -18,8 +25,63 @@ pub fn Writing.moved(self, position: Size) -> Size {
   if position <= span.start { position } else { @written.end }
 }
 
-// Works out how to put `pieces` in place of `span`. With no pieces, it deletes the span.
-pub fn write(text: Str, span: Span, pieces: [Text]) -> Writing {
+// Works out how to put `pieces` in place of `named`. With no pieces, it deletes the span.
+// `shared_periods` and `is_before_period` are as in a Letter.
+pub fn write(
+  text: Str,
+  named: Span,
+  pieces: [Text],
+  shared_periods: [Size] = [],
+  is_before_period: Bool = false,
+) -> Writing {
+  span = with_abbreviation_dot(text, named)
+  loses_period = takes_period(text, span, shared_periods)
+  if pieces.is_empty() {
+    // A sentence that goes altogether takes its period along.
+    keeps_dot = loses_period and not capitals.is_capital_due(text[..span.start], shared_periods)
+    deleted = Span { start: span.start, end: if keeps_dot { span.end - 1 } else { span.end } }
+    return fit(text, deleted, [], shared_periods, adds_period: false)
+  }
+
+  // A sentence gets its period back before any line breaks, unless he has put a mark in its place.
+  words = pieces[..(pieces.find_last_where(piece => not piece.ends_with("\n")) else -1) + 1]
+  moves_period = is_before_period and shared_periods.has(span.end)
+  adds_period = (loses_period and not ends_with_own_mark(joined(words)))
+    or (moves_period and not capitals.ends_sentence(joined(words), ""))
+  unmoved = shared_periods.filter(end => not (moves_period and end == span.end))
+  if adds_period and words.size < pieces.size {
+    fit(text, span, words + ["."] + pieces[words.size..], unmoved, adds_period: false)
+  } else {
+    fit(text, span, pieces, unmoved, adds_period)
+  }
+}
+
+// An abbreviation can be named without its last dot, which mustn't be left in the middle of a line.
+fn with_abbreviation_dot(text: Str, span: Span) -> Span {
+  lacks_dot = not span.is_empty()
+    and starts_with_period(text[span.end..])
+    and abbreviations.is_at_end(text[..span.end + 1])
+    and not capitals.is_line_over(text[span.end + 1..])
+  if lacks_dot { Span { start: span.start, end: span.end + 1 } } else { span }
+}
+
+// Says whether `span` ends with an abbreviation that ends its sentence, and not just with its dot.
+fn takes_period(text: Str, span: Span, shared_periods: [Size]) -> Bool {
+  (before, after) = (text[..span.end], text[span.end..])
+  span.end - span.start > 1
+    and abbreviations.is_at_end(before)
+    and (capitals.ends_sentence(before, after)
+      or (shared_periods.has(span.end) and capitals.is_line_over(after)))
+}
+
+// Puts `pieces` in place of exactly `span`, and a period after them if `adds_period` is set.
+fn fit(
+  text: Str,
+  span: Span,
+  pieces: [Text],
+  shared_periods: [Size],
+  adds_period: Bool,
+) -> Writing {
   left = text[..span.start].trim_end_chars(blanks)
   right = text[span.end..].trim_start_chars(blanks)
   right_start = text.size - right.size
@@ -27,47 +89,75 @@ pub fn write(text: Str, span: Span, pieces: [Text]) -> Writing {
   right_gap = text[span.end..right_start]
   replaced = span.text_in(text)
 
+  // What takes the place of a sentence's first word, or goes in front of it, starts that sentence.
+  var out = Passage { text: left, shared_periods: shared_periods.filter(end => end <= left.size) }
+  if capitals.shared_period_before(text, span.start) is some(end) and end < span.end {
+    out.shared_periods.push_unique(end)
+  }
+
   // Where one word replaces another, the spacing that was there stays, however unusual it is.
-  var out: Text = left, written_start = left.size
+  var written_start = left.size
   for index, piece in pieces {
     if index == 0 {
       keeps_gap = starts_with_word(replaced) and starts_with_word(piece)
       out.add(if keeps_gap { left_gap } else { gap(left, piece, left_gap) })
-      written_start = out.size
+      written_start = out.text.size
       out.add(cased_like(replaced, out, piece))
     } else {
-      out.add(gap(out, piece, ""))
+      out.add(gap(out.text, piece, ""))
       out.add(cased(out, piece))
     }
   }
 
-  written = Span { start: written_start, end: out.size }
+  written = Span { start: written_start, end: out.text.size }
+  if adds_period { out.add(".") }
   out.add(match pieces.last() {
-    none => gap(out, right, left_gap)
+    none => gap(out.text, right, left_gap)
     some(last) if ends_with_word(replaced) and ends_with_word(last) => right_gap
     some(last) if last.ends_with("\n") => ""
-    some(_) => gap(out, right, right_gap)
+    some(_) => gap(out.text, right, right_gap)
   })
 
-  var end = right_start
+  // The period or the word that follows is written again, since it may have to change.
   (next_word, _) = unicode.split_prefix_where(right, char => is_word_char(char) or char == '\'')
-  recased = recased_after_edit(text[..right_start], out, next_word)
-  if recased != next_word {
+  recased = recased_after_edit(text, right_start, out, next_word)
+  var end = right_start
+  if starts_with_period(right) {
+    out.add(".")
+    end += 1
+  } else if recased != next_word {
     out.add(recased)
     end += next_word.size
   }
 
+  for period in shared_periods {
+    if period > end { out.shared_periods.push(period - end + out.text.size) }
+  }
+
   Writing {
-    splice: Splice { span: Span { start: left.size, end }, inserted: out[left.size..] },
+    splice: Splice { span: Span { start: left.size, end }, inserted: out.text[left.size..] },
     written,
+    shared_periods: out.shared_periods,
+    is_before_period: out.shared_periods.has(written.end) and pieces.last() is not some("."),
   }
 }
 
+// A text that's being written, from the start of the letter.
+type Passage { text: Text = "", shared_periods: List<Size> = [] }
+
+// A period straight after an abbreviation adds no second dot.
+fn Passage.add(edit self, piece: Str) {
+  if piece != "." or not abbreviations.is_at_end(@text) { @text.add(piece) }
+  if piece == "." and abbreviations.is_at_end(@text) { @shared_periods.push_unique(@text.size) }
+}
+
+fn Passage.is_capital_due(self) -> Bool { capitals.is_capital_due(@text, @shared_periods) }
+
 // Spaces the pieces as prose, and leaves their case alone.
 pub fn joined(pieces: [Text]) -> Text {
-  var out = ""
-  for piece in pieces { out.add(gap(out, piece, "") + piece) }
-  out
+  var out = Passage {}
+  for piece in pieces { out.add(gap(out.text, piece, "") + piece) }
+  out.text
 }
 
 pub fn on_one_line(text: Str) -> Text { text.replace("\n", "¶") }
@@ -116,16 +206,16 @@ fn clings_to_previous(text: Str) -> Bool {
   }
 }
 
-fn cased(before: Str, word: Str) -> Text {
-  needs_capital = capitals.is_capital_due(before) or capitals.is_always_capitalized(word)
+fn cased(before: Passage, word: Str) -> Text {
+  needs_capital = before.is_capital_due() or capitals.is_always_capitalized(word)
   if needs_capital { capitals.capitalized(word) } else { word }
 }
 
 // A word that replaces another takes its case, so that a corrected name is still a name.
-fn cased_like(replaced: Str, before: Str, word: Str) -> Text {
+fn cased_like(replaced: Str, before: Passage, word: Str) -> Text {
   (old_word, _) = unicode.split_prefix_where(replaced, unicode.is_letter)
   if old_word.is_empty()
-      or capitals.is_always_capitalized(old_word)
+      or capitals.starts_always_capitalized(replaced)
       or capitals.is_always_capitalized(word) {
     return cased(before, word)
   }
@@ -134,8 +224,10 @@ fn cased_like(replaced: Str, before: Str, word: Str) -> Text {
 }
 
 // An edit can make the word after it the first of a sentence, or stop it from being that.
-fn recased_after_edit(old_before: Str, new_before: Str, word: Str) -> Text {
-  match (capitals.is_capital_due(old_before), capitals.is_capital_due(new_before)) {
+fn recased_after_edit(text: Str, position: Size, new_before: Passage, word: Str) -> Text {
+  was_due = capitals.is_capital_due(text[..position], [])
+    or capitals.shared_period_before(text, position) is not none
+  match (was_due, new_before.is_capital_due()) {
     (false, true) => capitals.capitalized(word)
     (true, false) if capitals.is_common(word) => word.lower_ascii()
     else => word
@@ -144,6 +236,17 @@ fn recased_after_edit(old_before: Str, new_before: Str, word: Str) -> Text {
 
 pub fn is_word_char(char: Char) -> Bool {
   not char.is_space() and not unicode.is_punctuation_or_symbol(char)
+}
+
+// The dots in "..." and ".5" aren't periods.
+fn starts_with_period(text: Str) -> Bool {
+  text.strip_prefix(".") is some(rest) and not rest.starts_with(".") and not starts_with_word(rest)
+}
+
+// Says whether `text` ends with a mark other than an abbreviation's dot, leaving out quotes.
+fn ends_with_own_mark(text: Str) -> Bool {
+  (rest, _) = unicode.split_suffix_where(text, char => char is '"' | '”' | ')')
+  rest.bytes.last() is some(',' | ';' | ':' | '.' | '?' | '!') and not abbreviations.is_at_end(rest)
 }
 
 fn starts_with_word(text: Str) -> Bool {

@@ -117,7 +117,7 @@ test "an abbreviation is corrected like any other word" (short: Abbreviation) {
       "select X|tea|cups",
       "delete X",
       "delete from pens through X",
-      "go to top|select next sentence|uppercase that",
+      "go to top|select next sentence|delete that",
       "delete last sentence",
     ] {
       short.check(frame, utterances_in(script))

@@ -37,7 +37,8 @@ fn continues(text: Str, open: Span, token: Token, unit: Unit) -> Bool {
   gap = text[open.end..token.span.start]
   match unit {
     :word => false
-    :sentence => gap.is_empty() or not (gap.has('\n') or capitals.ends_sentence(open.text_in(text)))
+    :sentence => gap.is_empty()
+      or not (gap.has('\n') or capitals.ends_sentence(open.text_in(text), text[open.end..]))
     :paragraph => gap.count("\n") < 2
   }
 }

@@ -1,0 +1,19 @@
+// Words such as "p.m." and "etc.", whose last dot is also the period if they end a sentence.
+import unicode
+import ./prose
+
+// Says whether `text` ends with "etc.", "vs.", or two or more letters that each have a period.
+pub fn is_at_end(text: Str) -> Bool {
+  if not text.ends_with(".") { return false }
+  (_, run) = unicode.split_suffix_where(text, char => char == '.' or prose.is_word_char(char))
+  word = run.split_text("..").last() else panic("a split has no parts")
+  parts = word.trim_start_chars(".").trim_suffix(".").split('.').list()
+  if parts is [only] { return only.lower_ascii() is "etc" | "vs" }
+  parts.all(part => part.char_count() == 1 and part.char_list().all(unicode.is_letter))
+}
+
+expect ["etc.", "a VS.", "(e.g.", "non-U.S.A.", "é.u.", "so...etc."].all(text => is_at_end(text))
+
+expect not ["", ".", "etc", "etc..", "A.", "Dr.", "Ph.D.", "1.2.", "fetc."].any(
+  text => is_at_end(text)
+)
