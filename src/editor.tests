@@ -296,3 +296,26 @@ test "a title isn't an abbreviation" {
   expect text_after("", ["ask Dr. lee or the Dr. period"]) == "Ask Dr. Lee or the Dr.."
   expect text_after("Ask Dr. Lee", ["change dr. to nurse"]) == "Ask nurse Lee"
 }
+
+test "deleting words takes the marks that would be stranded, and a scratch brings them back" {
+  text = "I am well. The food was bad. However, we stayed."
+  var editor = after(text, ["delete the food was bad"])
+  expect editor.letter.text == "I am well. However, we stayed."
+  editor.say("delete however")
+  expect editor.letter.text == "I am well. We stayed."
+  editor.say("scratch that")
+  editor.say("scratch that")
+  expect editor.letter == Letter.new(text)
+}
+
+test "of two marks the first stays, unless only the second ends a sentence" {
+  text = "I like apples, pears, plums."
+  expect text_after(text, ["delete pears"]) == "I like apples, plums."
+  expect text_after(text, ["delete pears", "delete plums"]) == "I like apples."
+}
+
+test "a mark goes from the start of a line, but not from beside an abbreviation's dot" {
+  text = "However, come at 3 p.m. sharp, please."
+  expect text_after(text, ["delete however"]) == "Come at 3 p.m. sharp, please."
+  expect text_after(text, ["delete however", "delete sharp"]) == "Come at 3 p.m., please."
+}
