@@ -128,3 +128,43 @@ test "an abbreviation is corrected like any other word" (short: Abbreviation) {
     short.check(frame.replace("X", "X sharp"), ["delete sharp"])
   }
 }
+
+const stops: List<Text> = [".", "?", "!", "?!", "..."]
+const pauses: List<Text> = [",", ";", ":"]
+const marks_or_none: List<Text> = stops + pauses + [""]
+
+// A word and its mark, as a writer would put them.
+fn marked(word: Str, mark: Str) -> Text {
+  if mark == "." and word.ends_with(".") { word } else { word + mark }
+}
+
+test "one mark stays where a deletion brings two together" {
+  set_time_limit(120s)
+  for (word, first) in ["tea", "p.m.", "Dr."].flat_map(word => marks_or_none.map(m => (word, m))) {
+    // A title's period is never taken to end a sentence when a word follows it.
+    if word == "Dr." and first == "." { continue }
+    deleted = if stops.has(first) { "Zebra" } else { "zebra" }
+    for second in marks_or_none {
+      only_second_ends = stops.has(second) and not stops.has(first)
+      kept = if first.is_empty() or only_second_ends { second } else { first }
+      for rest in ["", " Tom came", "\nTom"] {
+        expect text_after("Go {marked(word, first)} {deleted}{second}{rest}", ["delete zebra"])
+          == "Go {marked(word, kept)}{rest}"
+      }
+    }
+  }
+}
+
+test "a deletion leaves no mark at the start of a line" {
+  for before in ["", "\t", "Hello,\n", "Hello.\n\n  "] {
+    for mark in marks_or_none {
+      for script in [
+        "delete zebra",
+        "select zebra|delete that",
+        "delete zebra|scratch that|redo that",
+      ] {
+        expect text_after("{before}Zebra{mark} we go.", utterances_in(script)) == "{before}We go."
+      }
+    }
+  }
+}
