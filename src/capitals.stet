@@ -110,6 +110,9 @@ pub fn is_line_over(after: Str) -> Bool {
   rest.is_empty() or rest.starts_with("\n")
 }
 
+// Says whether `text` ends with a title and its period.
+pub fn ends_with_title(text: Str) -> Bool { text.ends_with(".") and is_title(last_word(text)) }
+
 fn is_title(word: Str) -> Bool { titles.has(word.trim_suffix(".").lower_ascii()) }
 
 fn last_word(text: Str) -> Str {

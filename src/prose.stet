@@ -2,9 +2,10 @@
 import unicode
 import ./abbreviations
 import ./capitals
+import ./leftovers
 import ./splice { Span, Splice }
 
-const blanks = ascii_set(" \t")
+pub const blanks = ascii_set(" \t")
 
 // `written` is where the pieces are once the splice has been made, and so are `shared_periods`.
 pub data Writing {
@@ -40,7 +41,13 @@ pub fn write(
     // A sentence that goes altogether takes its period along.
     keeps_dot = loses_period and not capitals.is_capital_due(text[..span.start], shared_periods)
     deleted = Span { start: span.start, end: if keeps_dot { span.end - 1 } else { span.end } }
-    return fit(text, deleted, [], shared_periods, adds_period: false)
+    return fit(
+      text,
+      leftovers.with_stranded_marks(text, deleted),
+      [],
+      shared_periods,
+      adds_period: false,
+    )
   }
 
   // A sentence gets its period back before any line breaks, unless he has put a mark in its place.
@@ -120,7 +127,12 @@ fn fit(
 
   // The period or the word that follows is written again, since it may have to change.
   (next_word, _) = unicode.split_prefix_where(right, char => is_word_char(char) or char == '\'')
-  recased = recased_after_edit(text, right_start, out, next_word)
+  recased = if pieces.is_empty() and is_false_start(replaced) and out.is_capital_due() {
+    capitals.capitalized(next_word)
+  } else {
+    recased_after_edit(text, right_start, out, next_word)
+  }
+
   var end = right_start
   if starts_with_period(right) {
     out.add(".")
@@ -234,12 +246,17 @@ fn recased_after_edit(text: Str, position: Size, new_before: Passage, word: Str)
   }
 }
 
+// Says whether `text` is like "Well...", after which a sentence may go on without a capital.
+fn is_false_start(text: Str) -> Bool {
+  capitals.is_capitalized(text) and text.bytes.last() is some('.' | '?' | '!')
+}
+
 pub fn is_word_char(char: Char) -> Bool {
   not char.is_space() and not unicode.is_punctuation_or_symbol(char)
 }
 
 // The dots in "..." and ".5" aren't periods.
-fn starts_with_period(text: Str) -> Bool {
+pub fn starts_with_period(text: Str) -> Bool {
   text.strip_prefix(".") is some(rest) and not rest.starts_with(".") and not starts_with_word(rest)
 }
 

@@ -61,21 +61,101 @@ test "a deletion closes its gap" {
   expect dictated("\t«So» we left", "") == "\tWe left"
 }
 
+test "a deletion takes only the marks that it strands" {
+  expect dictated("Go.  «Now».  We left", "") == "Go.  We left"
+  expect dictated("“Tea, «milk»,” he said", "") == "“Tea,” he said"
+  expect dictated("«Well» . . . maybe", "") == "Maybe"
+  expect dictated("Tea, «milk», .5 eggs", "") == "Tea, .5 eggs"
+  expect dictated("«Add» .5 eggs", "") == ".5 eggs"
+  expect dictated("Well.«.». no", "") == "Well.. no"
+  expect dictated("«Well\n»...no", "") == "...no"
+  expect dictated("Tea, «milk»… no", "") == "Tea,… no"
+  expect dictated("Tea (hot) «now», please", "") == "Tea (hot), please"
+  expect dictated("Pads, «etc.» Then tea", "") == "Pads. Then tea"
+  expect dictated("Pads, «etc.», and tea", "") == "Pads, and tea"
+  expect dictated("Hello, «Dr». Lee", "") == "Hello, Lee"
+}
+
+test "marks that are dictated aren't tidied" {
+  expect dictated("Tea, «milk», eggs", "comma") == "Tea,,, eggs"
+  expect dictated("«»", "comma so period period") == ", so.."
+}
+
 fn letters(text: Str) -> Text {
   unicode.fold_full(unicode.upper(text.words().list().join("")))
 }
 
-test "nothing but spaces and capitals changes around what's written" (
+const beside = ascii_set(",;:.?! \t\r\n")
+
+fn without(text: Str, marks: Str) -> Text {
+  var rest: Text = text
+  for mark in marks.chars { rest = rest.replace("{mark}", "") }
+  rest
+}
+
+fn check_surroundings(before: Str, replaced: Str, after: Str, pieces: [Text]) {
+  text = before + replaced + after
+  writing = write(text, Span { start: before.size, end: before.size + replaced.size }, pieces)
+  edited = writing.splice.applied_to(text)
+  plain = before + pieces.join("") + after
+
+  // A deletion may take the marks beside it. Otherwise only an abbreviation changes one, its
+  // period.
+  has_abbreviation = [text, edited].any(whole => has_abbreviation_in(whole))
+  loose = if pieces.is_empty() { ",;:.?!" } else if has_abbreviation { "." } else { "" }
+  expect without(letters(edited), loose) == without(letters(plain), loose)
+  expect without(letters(writing.written.text_in(edited)), loose)
+    == without(letters(pieces.join("")), loose)
+  expect edited.starts_with(
+    if pieces.is_empty() { before.trim_end_chars(beside) } else { before.trim_end() }
+  )
+  expect edited.ends_with(
+    (if loose.is_empty() { after } else { after.trim_start_chars(beside) }).trim_start().cut(' ').1
+      else ""
+  )
+}
+
+fn has_abbreviation_in(text: Str) -> Bool {
+  for at, byte in text.bytes {
+    if byte == '.' and abbreviations.is_at_end(text[..at + 1]) { return true }
+  }
+
+  false
+}
+
+test "nothing but spaces, capitals and the marks beside it changes around what's written" (
   before: Text,
   replaced: Text,
   after: Text,
   pieces: List<Text>,
 ) {
-  text = before + replaced + after
-  writing = write(text, Span { start: before.size, end: before.size + replaced.size }, pieces)
-  edited = writing.splice.applied_to(text)
-  expect letters(edited) == letters(before + pieces.join("") + after)
-  expect letters(writing.written.text_in(edited)) == letters(pieces.join(""))
-  expect edited.starts_with(before.trim_end())
-  expect edited.ends_with(after.trim_start().cut(' ').1 else "")
+  check_surroundings(before, replaced, after, pieces)
+}
+
+const bits: List<Text> = [
+  " tea", " Then", " I", " p.m.", " etc", " Dr.", " 5", "é", ".", ".", ",", "?", ";", " ", "\n",
+  "\n\n", " “", "”",
+]
+
+type Bits = List<u8> where it.size <= 4
+
+fn drawn(numbers: Bits) -> List<Text> { numbers.map(number => bits[Int(number) * 7 % bits.size]) }
+
+test "the same holds where marks and abbreviations are thick" (
+  before: Bits,
+  replaced: Bits,
+  after: Bits,
+  pieces: Bits,
+) {
+  for said in [
+    [],
+    drawn(pieces).map(bit => "{bit.trim_chars(" ")}").filter(bit => not bit.is_empty()),
+  ] {
+    check_surroundings(
+      drawn(before).join(""),
+      drawn(replaced).join(""),
+      drawn(after).join(""),
+      said,
+    )
+  }
 }

@@ -1,0 +1,69 @@
+// What a deletion would leave stranded, and so takes along.
+import ./abbreviations
+import ./capitals
+import ./prose { blanks }
+import ./splice { Span }
+
+const marks = ascii_set(",;:.?!")
+const marks_and_blanks = ascii_set(",;:.?! \t")
+
+// Of two marks that come together, the first stays, unless only the second ends a sentence. None
+// stays at the start of a line.
+pub fn with_stranded_marks(text: Str, span: Span) -> Span {
+  left = text[..span.start].trim_end_chars(blanks)
+  right_start = text.size - text[span.end..].trim_start_chars(blanks).size
+  second = leading_marks(text[right_start..])
+  were_side_by_side = text[left.size..right_start].trim_chars(marks).is_empty()
+  if second.is_empty() or were_side_by_side { return span }
+
+  with_second = Span { start: span.start, end: right_start + second.size }
+  if is_line_start(left) {
+    return if is_line_start(text[..right_start]) { span } else { with_second }
+  }
+
+  first = trailing_marks(left)
+  first_ends =
+    left.bytes.last() is some('.' | '?' | '!') and capitals.ends_sentence(left, text[left.size..])
+  if first_ends { return with_second }
+
+  // A title that comes to end its sentence already has a period.
+  if first.is_empty() {
+    return if second == "." and capitals.ends_with_title(left) { with_second } else { span }
+  }
+
+  if not is_sentence_end(text, with_second.end) { return with_second }
+  with_stranded_marks(text, Span { start: left.size - first.size, end: span.end })
+}
+
+fn is_line_start(before: Str) -> Bool {
+  rest = before.trim_end_chars(blanks)
+  rest.is_empty() or rest.ends_with("\n")
+}
+
+// Says whether the mark before `end` ends a sentence. It may be the dot of a deleted title.
+fn is_sentence_end(text: Str, end: Size) -> Bool {
+  text[end - 1] is '.' | '?' | '!'
+    and (not capitals.ends_with_title(text[..end]) or capitals.is_line_over(text[end..]))
+}
+
+// Marks that are side by side count as one, even with spaces between them, as in ". . .".
+fn leading_marks(text: Str) -> Str {
+  rest = text.trim_start_chars(marks_and_blanks)
+  run = text[..text.size - rest.size]
+
+  // Those that begin something else are left to it, as in ".5" or ", :)".
+  if run == "." and not prose.starts_with_period(text) { return "" }
+  (if rest.is_empty() or rest.starts_with("\n") {
+    run
+  } else {
+    run.cut_last(' ').0
+  }).trim_end_chars(blanks)
+}
+
+// Leaves out the dot of an abbreviation or a title.
+fn trailing_marks(text: Str) -> Str {
+  run = text[text.trim_end_chars(marks_and_blanks).size..]
+  if run.is_empty() { return run }
+  word = text[..text.size - run.size + 1]
+  if abbreviations.is_at_end(word) or capitals.ends_with_title(word) { run[1..] } else { run }
+}
