@@ -319,3 +319,12 @@ test "a mark goes from the start of a line, but not from beside an abbreviation'
   expect text_after(text, ["delete however"]) == "Come at 3 p.m. sharp, please."
   expect text_after(text, ["delete however", "delete sharp"]) == "Come at 3 p.m., please."
 }
+
+test "a deleted paragraph leaves no hole" {
+  text = "Hello.\n\nGood news.\n\nGoodbye."
+  said = ["delete good news"]
+  expect text_after(text, said) == "Hello.\n\nGoodbye."
+  expect text_after(text, said + ["go to top", "delete this paragraph"]) == "Goodbye."
+  expect after(text, said + ["scratch that"]).letter == Letter.new(text)
+  expect text_after(text, ["delete last paragraph", "love"]) == "Hello.\n\nGood news.\n\nLove"
+}
