@@ -168,3 +168,63 @@ test "a deletion leaves no mark at the start of a line" {
     }
   }
 }
+
+table Paragraph | text: Str {
+  sentence      | "Hello there."
+  greeting      | "Dear Ann,"
+  lines         | "Yours,\nTom"
+  indented      | "\tWe left at 3 p.m."
+}
+
+table Break  | text: Str {
+  blank_line | "\n\n"
+  wide       | "\n\n\n"
+  spaced     | " \n \n"
+}
+
+type Paragraphs = List<(Paragraph, Break)> where it.size <= 2
+
+fn letter_of(paragraphs: Paragraphs) -> Text {
+  paragraphs.map(((paragraph, gap)) => paragraph.text + gap.text).join("")
+}
+
+// Each has what's deleted, and a way to name it.
+const deletions: List<(Text, Text)> = [
+  ("Big zebra", "delete big zebra"),
+  ("Big zebra?!", "delete big zebra"),
+  ("Big zebra.", "delete big zebra period"),
+  ("  Big zebra,", "select big zebra|delete that"),
+  ("Big zebra etc.", "delete big zebra etc"),
+  ("Big zebra etc.", "delete big zebra etc."),
+  ("“Big zebra.”", "go after big|delete this sentence"),
+  ("Big cat.\nBig zebra.", "go after cat|delete this paragraph"),
+  ("Big cat.\n\nOld zebra.", "delete from big through zebra"),
+  ("Big cat. Old zebra.", "delete big cat|delete old zebra"),
+  ("Big zebra.", "delete big|delete zebra"),
+]
+
+test "a letter reads as if a deleted paragraph had never been there" (
+  before: Paragraphs,
+  gap: Break,
+  after: Paragraphs,
+) {
+  set_time_limit(120s)
+  for (deleted, script) in deletions {
+    text = letter_of(before) + deleted + gap.text + letter_of(after)
+    expect text_after(text, utterances_in(script)) == letter_of(before) + letter_of(after)
+    expect text_after(letter_of(before) + deleted, utterances_in(script)) == letter_of(before)
+  }
+}
+
+test "a paragraph that has something left keeps its line breaks" (gap: Break) {
+  for (text, expected) in [
+    ("Big zebra. Tea.", "Tea."),
+    ("Tea. Big zebra.", "Tea."),
+    ("Big zebra.\nTea.", "\nTea."),
+    ("Tea.\nBig zebra.", "Tea.\n"),
+    ("(Big zebra)", "()"),
+  ] {
+    expect text_after("Hi.{gap.text}{text}\n\nBye.", ["delete big zebra"])
+      == "Hi.{gap.text}{expected}\n\nBye."
+  }
+}
