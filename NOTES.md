@@ -10,7 +10,7 @@
 2. If I say "literally" first, the rest is written down, whatever it is.
 3. If what I asked for could mean several places, my letter doesn't change until I pick one.
 4. "Scratch that" reverses exactly one utterance, and puts back all that it did.
-5. A correction changes only what I named and, right beside it, the spaces, the capital and the marks that README.md gives. It never loses a word that I didn't name.
+5. A correction changes only what I named and, right beside it, the spaces, the capital, and the marks and line breaks that README.md gives. It never loses a word that I didn't name.
 6. I never lose what I dictated unless I ask to, and a save that fails says so.
 7. I never need a key that my recognizer can't send.
 
@@ -36,6 +36,7 @@
 - An abbreviation that's named without its last dot, as in "delete etc", is taken to include it, except at the end of a line.
 - A deletion that brings a period up to a title's own leaves one, as in "Ask Dr." Dictating one there still writes two.
 - A quote or a bracket keeps two marks apart, so a deletion leaves both. Spaces don't, so ". . ." stays or goes as one.
+- Paragraphs are divided by an empty line. Emptying one line of a longer paragraph leaves its line breaks.
 - "Quit" alone is text, since it's too easily said or misheard.
 - If something else has changed the file, "save" is refused until he says "save anyway".
 - A saved file ends with a line break, unless it's empty. One that had Windows line ends keeps them. One that isn't UTF-8 isn't opened.

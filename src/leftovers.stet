@@ -1,15 +1,33 @@
 // What a deletion would leave stranded, and so takes along.
+import unicode
 import ./abbreviations
 import ./capitals
 import ./prose { blanks }
 import ./splice { Span }
+import ./units
 
 const marks = ascii_set(",;:.?!")
 const marks_and_blanks = ascii_set(",;:.?! \t")
 
+// Returns all that goes when `span` is deleted.
+pub fn widened(text: Str, span: Span) -> Span {
+  with_line_breaks(text, with_stranded_marks(text, span))
+}
+
+// A paragraph that's emptied takes the line breaks after it.
+fn with_line_breaks(text: Str, span: Span) -> Span {
+  (earlier, gap_before) = unicode.split_suffix_where(text[..span.start], char => char.is_space())
+  (gap_after, later) = unicode.split_prefix_where(text[span.end..], char => char.is_space())
+  empties_paragraph = not span.text_in(text).is_blank()
+    and (earlier.is_empty() or units.divides_paragraphs(gap_before))
+    and (later.is_empty() or units.divides_paragraphs(gap_after))
+  last_break = gap_after.bytes.find_last('\n') else return span
+  if empties_paragraph { Span { start: span.start, end: span.end + last_break + 1 } } else { span }
+}
+
 // Of two marks that come together, the first stays, unless only the second ends a sentence. None
 // stays at the start of a line.
-pub fn with_stranded_marks(text: Str, span: Span) -> Span {
+fn with_stranded_marks(text: Str, span: Span) -> Span {
   left = text[..span.start].trim_end_chars(blanks)
   right_start = text.size - text[span.end..].trim_start_chars(blanks).size
   second = leading_marks(text[right_start..])
@@ -35,7 +53,7 @@ pub fn with_stranded_marks(text: Str, span: Span) -> Span {
   with_stranded_marks(text, Span { start: left.size - first.size, end: span.end })
 }
 
-fn is_line_start(before: Str) -> Bool {
+pub fn is_line_start(before: Str) -> Bool {
   rest = before.trim_end_chars(blanks)
   rest.is_empty() or rest.ends_with("\n")
 }

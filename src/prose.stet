@@ -41,13 +41,7 @@ pub fn write(
     // A sentence that goes altogether takes its period along.
     keeps_dot = loses_period and not capitals.is_capital_due(text[..span.start], shared_periods)
     deleted = Span { start: span.start, end: if keeps_dot { span.end - 1 } else { span.end } }
-    return fit(
-      text,
-      leftovers.with_stranded_marks(text, deleted),
-      [],
-      shared_periods,
-      adds_period: false,
-    )
+    return fit(text, leftovers.widened(text, deleted), [], shared_periods, adds_period: false)
   }
 
   // A sentence gets its period back before any line breaks, unless he has put a mark in its place.
@@ -119,6 +113,8 @@ fn fit(
   written = Span { start: written_start, end: out.text.size }
   if adds_period { out.add(".") }
   out.add(match pieces.last() {
+    // If whole lines go, the next one keeps its own indent.
+    none if replaced.ends_with("\n") and leftovers.is_line_start(left) => right_gap
     none => gap(out.text, right, left_gap)
     some(last) if ends_with_word(replaced) and ends_with_word(last) => right_gap
     some(last) if last.ends_with("\n") => ""

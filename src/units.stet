@@ -39,9 +39,11 @@ fn continues(text: Str, open: Span, token: Token, unit: Unit) -> Bool {
     :word => false
     :sentence => gap.is_empty()
       or not (gap.has('\n') or capitals.ends_sentence(open.text_in(text), text[open.end..]))
-    :paragraph => gap.count("\n") < 2
+    :paragraph => not divides_paragraphs(gap)
   }
 }
+
+pub fn divides_paragraphs(gap: Str) -> Bool { gap.count("\n") >= 2 }
 
 test "sentences end at their marks, but not after a title" {
   text = "Dear Dr. Lee,\n\nHe said, “Go.” Why?\nTom"
