@@ -85,6 +85,11 @@ pub fn ends_sentence(before: Str, after: Str) -> Bool {
   }
 }
 
+pub fn starts_sentence(text: Str, position: Size) -> Bool {
+  (rest, _) = unicode.split_suffix_where(text[..position], is_blank_or_enclosing)
+  rest.is_empty() or rest.ends_with("\n") or ends_sentence(rest, text[position..])
+}
+
 // If the text shows that an abbreviation ends a sentence just before `position`, returns its end.
 pub fn shared_period_before(text: Str, position: Size) -> Size? {
   (rest, _) = unicode.split_suffix_where(text[..position], is_blank_or_enclosing)

@@ -71,11 +71,9 @@ fn leading_marks(text: Str) -> Str {
 
   // Those that begin something else are left to it, as in ".5" or ", :)".
   if run == "." and not prose.starts_with_period(text) { return "" }
-  (if rest.is_empty() or rest.starts_with("\n") {
-    run
-  } else {
-    run.cut_last(' ').0
-  }).trim_end_chars(blanks)
+  spaced = run.trim_end_chars(marks)
+  is_whole = spaced.is_empty() or rest.is_empty() or rest.starts_with("\n")
+  (if is_whole { run } else { spaced }).trim_end_chars(blanks)
 }
 
 // Leaves out the dot of an abbreviation or a title.

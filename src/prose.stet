@@ -39,7 +39,7 @@ pub fn write(
   loses_period = takes_period(text, span, shared_periods)
   if pieces.is_empty() {
     // A sentence that goes altogether takes its period along.
-    keeps_dot = loses_period and not capitals.is_capital_due(text[..span.start], shared_periods)
+    keeps_dot = loses_period and not capitals.starts_sentence(text, span.start)
     deleted = Span { start: span.start, end: if keeps_dot { span.end - 1 } else { span.end } }
     return fit(text, leftovers.widened(text, deleted), [], shared_periods, adds_period: false)
   }

@@ -66,6 +66,7 @@ test "a deletion takes only the marks that it strands" {
   expect dictated("“Tea, «milk»,” he said", "") == "“Tea,” he said"
   expect dictated("«Well» . . . maybe", "") == "Maybe"
   expect dictated("Tea, «milk», .5 eggs", "") == "Tea, .5 eggs"
+  expect dictated("Tea, «milk»,\t.5 eggs", "") == "Tea, .5 eggs"
   expect dictated("«Add» .5 eggs", "") == ".5 eggs"
   expect dictated("Well.«.». no", "") == "Well.. no"
   expect dictated("«Well\n»...no", "") == "...no"
@@ -73,6 +74,8 @@ test "a deletion takes only the marks that it strands" {
   expect dictated("Tea (hot) «now», please", "") == "Tea (hot), please"
   expect dictated("Pads, «etc.» Then tea", "") == "Pads. Then tea"
   expect dictated("Pads, «etc.», and tea", "") == "Pads, and tea"
+  expect dictated("Ask Mr «J.R.» He knows", "") == "Ask Mr. He knows"
+  expect dictated("“At 3 p.m.” «At 4 p.m.» Go", "") == "“At 3 p.m.” Go"
   expect dictated("Hello, «Dr». Lee", "") == "Hello, Lee"
 }
 
