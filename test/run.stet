@@ -60,4 +60,19 @@ fn main() {
   ])
   expected = paragraph.replace("their", "our") + paragraph.repeat(19_999)
   if io.read_text("letter.txt") != expected { panic("it didn't save just the one correction") }
+
+  // A megabyte of abbreviations and marks.
+  errand = "However, come at 3 p.m. Bring pads, etc. and tea.\n\n"
+  io.save("letter.txt", errand.repeat(20_000) + "Good news.\n\nCall at noon. Love, Tom.")
+  session([
+    ("change noon to 4 p.m.", "Call at 4 p.m. Love, Tom."),
+    ("delete last sentence", "Deleted “Love, Tom.”"),
+    ("thanks comma ann period", "Call at 4 p.m. Thanks, ann."),
+    ("delete ann", "Call at 4 p.m. Thanks."),
+    ("delete good news", "Deleted “Good news”"),
+  ])
+  tidied = errand.repeat(20_000) + "Call at 4 p.m. Thanks.\n"
+  if io.read_text("letter.txt") != tidied {
+    panic("it didn't tidy just the marks beside each edit")
+  }
 }
