@@ -2,6 +2,7 @@
 import ./drafts { Draft }
 import ./editor { Editor }
 import ./grammar { Request }
+import ./hearing { Hearing }
 import ./layout { Viewport }
 import ./planner { Notice }
 import ./storage { LetterFile }
@@ -13,8 +14,6 @@ pub type App {
   draft_folder: Path,
   pub readonly has_quit: Bool = false,
   pub readonly notice: Notice = :quiet,
-  // The keys that have arrived since the last Enter.
-  pub readonly hearing: Text = "",
   // How much of the letter the screen has room for.
   pub viewport: Viewport = Viewport { columns: 0, rows: 0 },
 }
@@ -36,16 +35,13 @@ pub fn App.is_saved(self) -> Bool { @file.holds(@editor.letter.text) }
 // Takes one key from the recognizer. A line break ends the utterance.
 pub fn App.type_char(edit self, char: Char) {
   if char is '\r' | '\n' {
-    @hear(replace(edit @hearing, ""))
+    @hear(Hearing.finish())
   } else if char == '\t' {
-    @hearing.push(' ')
+    Hearing.add(' ')
   } else if not char.is_unsafe_to_print() {
-    @hearing.push_char(char)
+    Hearing.add(char)
   }
 }
-
-// A recognizer that changes its mind takes back what it typed with Backspace.
-pub fn App.erase_char(edit self) { _ = @hearing.pop() }
 
 fn App.hear(edit self, utterance: Str) {
   if @has_quit or utterance.is_blank() { return }

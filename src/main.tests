@@ -1,6 +1,7 @@
 // These tests run the real main on a fake terminal. Time is simulated, so waiting takes no time.
+import sim
 import sockets { FakeSignals }
-import system { FakeDisk, FakeEnv, FakeLog, FakeStdin, FakeStdout }
+import system { At, FakeDisk, FakeEnv, FakeLog, FakeStdin, FakeStdout }
 import unix { FakeTerminal }
 
 with Env = FakeEnv { vars: Map.of_pairs([("HOME", "/home/tom")]), arguments: ["a.txt"] },
@@ -43,4 +44,26 @@ test "words that the disk won't take are printed at the end" {
   Stdin.after(1s, "last words\r")
   Stdin.after(2s, "\x03")
   expect main() == 1 and Stdout.out.ends_with("Last words\n")
+}
+
+// No utterance is known to panic, so this stands in for a bug. The recovery copy is removed when an
+// utterance brings the letter back to what's saved, which is after that utterance has changed it.
+type PanicsOnRemove {}
+
+PanicsOnRemove is Fs {
+  forward begin, read, write, list, list_with_stat, stat_path, prefetch, mkdir, mkdir_above, rename
+
+  fn remove(self, _at: At) -> Fs.remove { panic("a planted bug") }
+}
+
+test "an utterance that panics leaves the letter as it was, and the next ones are heard" {
+  run_as_written()
+  sim.allow_panics(1)
+  Fs.files["a.txt"] = copy "Hello\n".bytes
+  Stdin.after(1s, "again\rand again\r")
+  Stdin.after(2s, "delete again and again\r")
+  Stdin.after(3s, "scratch that\rsoon\r")
+  Stdin.after(4s, "\x03")
+  with Fs = PanicsOnRemove {} { expect main() == 130 }
+  expect App.open("a.txt", drafts.make_folder("a.txt")).editor.letter.text == "Hello again soon"
 }

@@ -3,6 +3,7 @@ import extra/term_ui as ui
 import extra/tui { Event, Frame, Style }
 import ./app { App }
 import ./choice_list
+import ./hearing { Hearing }
 import ./layout { Viewport }
 import ./page
 import ./planner { Notice }
@@ -21,7 +22,7 @@ pub fn show(edit app: App) {
     ui.label(hint(app), style: Style { dim: true })
   })
 
-  ui.canvas(height: :fixed(1), (edit frame) => draw_hearing(edit frame, app.hearing))
+  ui.canvas(height: :fixed(1), (edit frame) => draw_hearing(edit frame, Hearing.so_far()))
 }
 
 fn show_letter(edit app: App) {
@@ -50,7 +51,7 @@ fn handle(edit app: App, event: Event) -> Bool {
   match event {
     // Some recognizers end an utterance with a line feed, which a terminal reports as Ctrl-J.
     :key(:enter, _) | :key(:char('j'), :ctrl) => app.type_char('\n')
-    :key(:backspace, _) | :key(:char('h'), :ctrl) => app.erase_char()
+    :key(:backspace, _) | :key(:char('h'), :ctrl) => Hearing.erase()
     :key(:tab, _) => app.type_char('\t')
     :key(:char(char), :plain | :shift) => app.type_char(char)
     :paste(text) => for char in text.chars { app.type_char(char) }

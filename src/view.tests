@@ -6,7 +6,9 @@ import ./help
 with Fs, Disk, FileInfo, FileControl = FakeDisk.new()
 
 fn frame_after(keys: Str, size: (Int, Int) = (40, 10)) -> Frame {
-  drafts.discard(".")  // An earlier call's words would be restored.
+  // An earlier call's words would be restored, or run into these.
+  drafts.discard(".")
+  _ = Hearing.finish()
   var app = App.open("a.txt", "."), session = ui.Session.new(size)
   session.send_keys(keys)
   session.render((edit provider) => with ui.View = edit provider { show(edit app) })
