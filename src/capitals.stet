@@ -31,7 +31,13 @@ pub fn starts_always_capitalized(text: Str) -> Bool {
   is_always_capitalized(word) and not abbreviations.is_at_end(word + rest.first_chars(3))
 }
 
-pub fn is_common(word: Str) -> Bool { common_words.has(word.lower_ascii()) }
+// Says whether `word`, which `after` follows, can have had its capital only from its place. WHO and
+// the A of A.J. have theirs anywhere.
+pub fn is_common(word: Str, after: Str) -> Bool {
+  initials = word + after.first_chars(3)
+  whole: Str = if abbreviations.is_at_end(initials) { initials } else { word }
+  common_words.has(word.lower_ascii()) and not whole.bytes[1..].any(byte => byte is 'A'..='Z')
+}
 
 pub fn is_capitalized(word: Str) -> Bool {
   word.first_chars(1) != unicode.lower(word.first_chars(1))

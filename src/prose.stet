@@ -237,7 +237,8 @@ fn recased_after_edit(text: Str, position: Size, new_before: Passage, word: Str)
     or capitals.shared_period_before(text, position) is not none
   match (was_due, new_before.is_capital_due()) {
     (false, true) => capitals.capitalized(word)
-    (true, false) if capitals.is_common(word) => word.lower_ascii()
+    (true, false) if capitals.is_common(word, text[position + word.size..]) =>
+      word[..1].lower_ascii() + word[1..]
     else => word
   }
 }

@@ -52,6 +52,13 @@ test "the next word gains or loses its capital" {
   expect dictated("Yours,«» tom", "new line") == "Yours,\nTom"
 }
 
+test "a next word that has capitals of its own keeps them all" {
+  expect dictated("«»WHO agrees", "the") == "The WHO agrees"
+  expect dictated("Ask«.» A.J. knows", "comma") == "Ask, A.J. knows"
+  expect dictated("«»A dog ran", "then") == "Then a dog ran"
+  expect dictated("«»A.m. suits", "then") == "Then a.m. suits"
+}
+
 test "a deletion closes its gap" {
   expect dictated("a «very» big dog", "") == "a big dog"
   expect dictated("«Then» we left.", "") == "We left."

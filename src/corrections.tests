@@ -1,0 +1,180 @@
+// Whole spoken corrections, on drawn letters, against a model that's written from README.md. The
+// model edits a list of words, and uses none of the editor's code. The letters have to be the same.
+import ./editor { Editor }
+import ./layout { Viewport }
+
+// No two of these sound alike, so each word of a letter can be named.
+table Kind     | words: Str {
+  common       | "then also since while perhaps"
+  name         | "Tom Ann Bob Kim Ned"
+  acronym      | "WHO IT SHE AS OUR"
+  abbreviation | "p.m. etc. A.J. vs. U.K."
+}
+
+table Mark | text: Str | is_stop: Bool {
+  bare     | ""        | false
+  comma    | ","       | false
+  period   | "."       | true
+  colon    | ":"       | false
+  question | "?"       | true
+  surprise | "?!"      | true
+}
+
+table Gap   | text: Str {
+  space     | " "
+  paragraph | "\n\n"
+  line      | "\n"
+}
+
+// `word` is as it would be in the middle of a sentence, and `gap` follows its mark.
+data Cell { word: Text, mark: Mark, gap: Text }
+
+// `lead` is the line breaks before the first word.
+data Model { lead: Text = "", cells: List<Cell> }
+
+type Outline = List<(Kind, Mark, Gap)> where 1 <= it.size <= 5
+
+fn Model.of(outline: Outline) -> Model {
+  var cells = List<Cell>()
+  for at, (kind, mark, gap) in outline {
+    word = kind.words.words().list()[at]
+    cells.push(Cell { word, mark, gap: if at == outline.size - 1 { "" } else { gap.text } })
+  }
+
+  // In a letter that was just opened, only the next word shows that an abbreviation has a period.
+  for at in 0..cells.size {
+    cell = cells[at]
+    if not cell.is_abbreviation() or cell.mark is not :bare | :period { continue }
+    has_period = cells.get(at + 1) is some(next)
+      and (cell.mark is :period or cell.gap != " " or is_capitalized(next.word))
+    cells[at].mark = if has_period { :period } else { :bare }
+  }
+
+  Model { cells }
+}
+
+fn Cell.is_abbreviation(self) -> Bool { @word.ends_with(".") }
+
+fn is_capitalized(word: Str) -> Bool { word[0] is 'A'..='Z' }
+
+fn capitalized(word: Str) -> Text { word[..1].upper_ascii() + word[1..] }
+
+fn Model.starts_line(self, at: Size) -> Bool { at == 0 or @cells[at - 1].gap != " " }
+
+fn Model.shown(self, at: Size) -> Text {
+  starts_sentence = @starts_line(at) or @cells[at - 1].mark.is_stop
+  if starts_sentence { capitalized(@cells[at].word) } else { @cells[at].word }
+}
+
+fn Model.text(self) -> Text {
+  var text = @lead
+  for at, cell in @cells {
+    shares_dot = cell.is_abbreviation() and cell.mark is :period
+    text.add("{@shown(at)}{if shares_dot { "" } else { cell.mark.text }}{cell.gap}")
+  }
+
+  text
+}
+
+fn Model.without(self, first: Size, last: Size) -> Model {
+  var rest = Model { cells: @cells[..first] + @cells[last + 1..] }
+  Cell { mark, gap, .. } = @cells[last]
+  if not @starts_line(first) {
+    edit before = rest.cells[first - 1]
+    if before.mark is :bare or (mark.is_stop and not before.mark.is_stop) { before.mark = mark }
+    before.gap = gap
+    return rest
+  }
+
+  empties_paragraph = (first == 0 or @cells[first - 1].gap == "\n\n") and gap != "\n"
+  if gap == " " or empties_paragraph { return rest }
+  if first == 0 { rest.lead = gap } else { rest.cells[first - 1].gap += gap }
+  rest
+}
+
+fn Model.with_replacement(self, first: Size, last: Size, word: Str) -> Model {
+  cased: Text = if is_capitalized(@shown(first)) { capitalized(word) } else { word }
+  Model { cells: @cells[..first] + [Cell { ..@cells[last], word: cased }] + @cells[last + 1..] }
+}
+
+fn Model.with_insertion(self, at: Size, cell: Cell) -> Model {
+  Model { cells: @cells[..at] + [cell] + @cells[at..] }
+}
+
+// A bar in `script` ends an utterance.
+fn Model.check(self, script: Str, expected: Model) {
+  var current = Editor.new(@text())
+  for utterance in script.split('|') {
+    _ = current.hear(utterance, Viewport { columns: 40, rows: 10 })
+  }
+
+  expect (@text(), script, current.letter.text) == (@text(), script, expected.text())
+}
+
+// Returns the first and last cells of every passage, and each way to name it.
+fn Model.passages(self) -> List<(Size, Size, Text)> {
+  var found = List<(Size, Size, Text)>()
+  for first in 0..@cells.size {
+    for last in first..@cells.size {
+      words = @cells[first..last + 1].map(cell => cell.word.lower_ascii())
+      found.push((first, last, words.join(" ")))
+      if first < last {
+        found.push((first, last, "from {words[0]} through {words[last - first]}"))
+      }
+    }
+  }
+
+  found
+}
+
+test "a deletion takes what he named, and only the marks and breaks that it strands" (
+  outline: Outline,
+) {
+  set_time_limit(120s)
+  model = Model.of(outline)
+  for (first, last, name) in model.passages() {
+    model.check("delete {name}", model.without(first, last))
+    model.check("select {name}|delete that", model.without(first, last))
+  }
+}
+
+test "a replacement changes only what he named" (outline: Outline) {
+  set_time_limit(120s)
+  model = Model.of(outline)
+  for (first, last, name) in model.passages() {
+    model.check("change {name} to zebra", model.with_replacement(first, last, "zebra"))
+    model.check("replace {name} with e.g.", model.with_replacement(first, last, "e.g."))
+    model.check("select {name}|zebra", model.with_replacement(first, last, "zebra"))
+  }
+}
+
+test "an insertion changes nothing but the capital after it" (outline: Outline) {
+  set_time_limit(120s)
+  model = Model.of(outline)
+  for at, cell in model.cells {
+    for (said, mark) in [("", Mark.bare), ("comma", :comma), ("period", :period)] {
+      var expected = model.with_insertion(at, Cell { word: "zebra", mark, gap: " " })
+
+      // Only a common word loses the capital that it had as the first of a sentence.
+      if cell.is_abbreviation() { expected.cells[at + 1].word = model.shown(at) }
+      model.check("insert zebra {said} before {cell.word}", expected)
+      model.check("go before {cell.word}|zebra {said}", expected)
+    }
+
+    // What goes between an abbreviation and the next sentence is an open question in NOTES.md.
+    if cell.is_abbreviation() and cell.mark is :period { continue }
+    var extended = model.with_insertion(at + 1, Cell { ..cell, word: "zebra" })
+    extended.cells[at] = Cell { ..cell, mark: :bare, gap: " " }
+    model.check("insert zebra after {cell.word}", extended)
+  }
+}
+
+test "a change of case stays inside what he named" (outline: Outline) {
+  set_time_limit(120s)
+  model = Model.of(outline)
+  for (first, last, name) in model.passages() {
+    var expected = copy model
+    for at in first..=last { expected.cells[at].word = model.cells[at].word.upper_ascii() }
+    model.check("uppercase {name}", expected)
+  }
+}
