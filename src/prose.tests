@@ -95,42 +95,114 @@ fn letters(text: Str) -> Text {
   unicode.fold_full(unicode.upper(text.words().list().join("")))
 }
 
-const beside = ascii_set(",;:.?! \t\r\n")
+const marks = ascii_set(",;:.?!")
+const marks_and_blanks = ascii_set(",;:.?! \t")
 
-fn without(text: Str, marks: Str) -> Text {
-  var rest: Text = text
-  for mark in marks.chars { rest = rest.replace("{mark}", "") }
-  rest
+// Joins the parts without their spaces and case. A period is left out just where `edited` has an
+// abbreviation to share its dot.
+fn letters_of(parts: [Text], edited: Str) -> Text {
+  var joined_so_far = ""
+  for index, part in parts {
+    follows_dot =
+      index > 0 and (parts[0].trim_end_chars(blanks) + parts[1..index].join("")).ends_with(".")
+    is_shared = part == "."
+      and follows_dot
+      and List.filled_by(edited.size + 1, end => end).any(end => {
+        edited.slice(0, end) is some(start)
+          and abbreviations.is_at_end(start)
+          and letters(start) == joined_so_far
+      })
+
+    if not is_shared { joined_so_far.add(letters(part)) }
+  }
+
+  joined_so_far
+}
+
+// Returns `text` whole, and with a period at its start as a part of its own.
+fn divisions(text: Str) -> List<List<Text>> {
+  rest = text.trim_start_chars(blanks).strip_prefix(".") else return [[text]]
+  [[text], [".", rest]]
+}
+
+// Returns what a deletion may leave of the texts on its two sides. A mark goes only if it would
+// meet another, or start a line.
+fn remains(before: Str, after: Str) -> List<(Text, Text)> {
+  var found: List<(Text, Text)> = [(before, after)]
+  (left, right) = (before.trim_end_chars(blanks), after.trim_start_chars(blanks))
+  second = right[..right.size - right.trim_start_chars(marks_and_blanks).size]
+  has_first = left.bytes.last() is some(byte) and marks.has(byte)
+  if second.is_empty() or not (has_first or left.is_empty() or left.ends_with("\n")) {
+    return found
+  }
+
+  // A run of marks is divided only at a space.
+  for end in 1..=second.size {
+    if end == second.size or blanks.has(second[end]) { found.push((before, right[end..])) }
+  }
+
+  // The first gives way only to the end of a sentence, and leaves a word's own dot.
+  if not has_first or not second.bytes.any(byte => byte is '.' | '?' | '!') { return found }
+  word = left.trim_end_chars(marks_and_blanks)
+  dotted = left[..word.size + 1]
+  has_own_dot = abbreviations.is_at_end(dotted) or capitals.ends_with_title(dotted)
+  kept = if has_own_dot { dotted } else { word }
+  if kept == left or (left.bytes.last() is some('?' | '!')) { return found }
+  found + remains(kept, after)
+}
+
+// Returns each list of parts that the edit may leave. Periods come and go only with an abbreviation
+// that ends what's named.
+fn outcomes(before: Str, replaced: Str, after: Str, pieces: [Text]) -> List<List<Text>> {
+  var endings: List<(Text, Text)> = [("", after)]
+  if not replaced.is_empty() and abbreviations.is_at_end(before + replaced) {
+    endings.push((".", after))
+  }
+
+  if after.strip_prefix(".") is some(rest) and abbreviations.is_at_end(before + replaced + ".") {
+    if not replaced.is_empty() { endings.extend([("", rest), (".", rest)]) }
+  }
+
+  breaks = (pieces.find_last_where(piece => not piece.ends_with("\n")) else -1) + 1
+  var found = List<List<Text>>()
+  for (period, rest) in endings {
+    if pieces.is_empty() {
+      for (left, right) in remains(before, period + rest) {
+        for parts in divisions(right) { found.push([left] + parts) }
+      }
+    } else {
+      written = pieces[..breaks] + [period] + pieces[breaks..]
+      for parts in divisions(rest) { found.push([before] + written + parts) }
+    }
+  }
+
+  found
 }
 
 fn check_surroundings(before: Str, replaced: Str, after: Str, pieces: [Text]) {
   text = before + replaced + after
   writing = write(text, Span { start: before.size, end: before.size + replaced.size }, pieces)
   edited = writing.splice.applied_to(text)
-  plain = before + pieces.join("") + after
+  expect outcomes(before, replaced, after, pieces)
+    .map(parts => letters_of(parts, edited))
+    .has(letters(edited))
+  expect letters(writing.written.text_in(edited)).replace(".", "")
+    == letters(pieces.join("")).replace(".", "")
 
-  // A deletion may take the marks beside it. Otherwise only an abbreviation changes one, its
-  // period.
-  has_abbreviation = [text, edited].any(whole => has_abbreviation_in(whole))
-  loose = if pieces.is_empty() { ",;:.?!" } else if has_abbreviation { "." } else { "" }
-  expect without(letters(edited), loose) == without(letters(plain), loose)
-  expect without(letters(writing.written.text_in(edited)), loose)
-    == without(letters(pieces.join("")), loose)
-  expect edited.starts_with(
-    if pieces.is_empty() { before.trim_end_chars(beside) } else { before.trim_end() }
-  )
-  expect edited.ends_with(
-    (if loose.is_empty() { after } else { after.trim_start_chars(beside) }).trim_start().cut(' ').1
-      else ""
-  )
-}
+  // Spaces and case stay as they are, beyond the marks beside it and the next word.
+  left = before.trim_end_chars(marks_and_blanks)
+  expect edited.starts_with(if pieces.is_empty() { left } else { before.trim_end() })
+  (_, from_next_word) = unicode.split_prefix_where(after, char => {
+    char.is_space() or char is ',' | ';' | ':' | '.' | '?' | '!'
+  })
 
-fn has_abbreviation_in(text: Str) -> Bool {
-  for at, byte in text.bytes {
-    if byte == '.' and abbreviations.is_at_end(text[..at + 1]) { return true }
+  expect edited.ends_with(from_next_word[from_next_word.first_chars(1).size..])
+
+  // Only a deletion that starts a paragraph can take line breaks that weren't named.
+  (earlier, gap_before) = unicode.split_suffix_where(left, char => char.is_space())
+  if not pieces.is_empty() or not (earlier.is_empty() or gap_before.count("\n") >= 2) {
+    expect edited.count("\n") == (before + pieces.join("") + after).count("\n")
   }
-
-  false
 }
 
 test "nothing but spaces, capitals and the marks beside it changes around what's written" (
