@@ -1,4 +1,6 @@
 // Tells commands from prose. It goes by the words alone, and never looks at the letter.
+part commands
+
 import ./choices { Action }
 import ./dictation
 import ./layout { Direction }
@@ -34,14 +36,25 @@ pub fn parse(words: [Text], is_choosing: Bool) -> Command {
     result is :order(:dictate(pieces)) and pieces == words[1..]
   }
 
-  // A sentence that only contains one of these phrases can't cost him his words.
-  claim if result is :scratch {
-    phrase_of(words) == "scratch that" or phrase_of(words) == "undo that"
+  // Otherwise it's a command just if the whole of it fits one, and anything else is dictated.
+  claim if not is_literal(words) {
+    if fits_a_command(words, is_choosing) {
+      result is not :order(:dictate(_))
+    } else {
+      result is :order(:dictate(pieces)) and pieces == dictation.pieces(words)
+    }
   }
 
-  claim if result is :order(:request(:discard_and_quit)) {
-    phrase_of(words) == "quit without saving"
+  // Undoing, saving and quitting happen for their own phrases, and for nothing else.
+  claim (result is :scratch) == (not is_literal(words) and is_scratch(whole(words)))
+  claim (result is :redo) == (not is_literal(words) and whole(words) == "redo that")
+  claim every request: Request {
+    (result == :order(:request(request)))
+      == (not is_literal(words) and asks_for(whole(words), request))
   }
+
+  // A pick is of the number that he said, and only while there are choices.
+  claim if result is :order(:pick(number)) { is_choosing and number_in(words) == number }
 
   if words.size > 1 and words[0].lower_ascii() == "literally" {
     return :order(:dictate(words[1..]))
@@ -88,6 +101,8 @@ fn answer(words: [Text]) -> Order? {
 
 // Returns every way in which all of the words fit a command that has a target.
 fn readings_of(words: [Text]) -> List<Reading> {
+  claim (result.size > 0) == has_target(words)
+
   if words.size < 2 { return [] }
   rest = words[1..]
   match words[0].lower_ascii() {
@@ -105,17 +120,23 @@ fn readings_of(words: [Text]) -> List<Reading> {
 }
 
 fn moves(words: [Text]) -> List<Reading> {
+  claim (result.size > 0) == names_a_side(words)
+
   side = Side.from_name(words[0].lower_ascii()) else return []
   if words.size == 1 { [] } else { acting_on(words[1..], :go(side)) }
 }
 
 fn insertions(words: [Text]) -> List<Reading> {
+  claim (result.size > 0) == (divides(words, "before") or divides(words, "after"))
+
   Side.all.flat_map(side => dividers(words, [side.name]).flat_map(at => {
     acting_on(words[at + 1..], :insert(side, dictation.pieces(words[..at])))
   }))
 }
 
 fn replacements(words: [Text], divider: Str) -> List<Reading> {
+  claim (result.size > 0) == divides(words, divider)
+
   dividers(words, [divider]).flat_map(at => {
     acting_on(words[..at], :replace(dictation.pieces(words[at + 1..])))
   })
@@ -123,6 +144,14 @@ fn replacements(words: [Text], divider: Str) -> List<Reading> {
 
 // Returns where one of `names` has words on both sides of it.
 fn dividers(words: [Text], names: [Str]) -> List<Int> {
+  claim every at in result {
+    1 <= at < words.size - 1 and names.has(words[at].lower_ascii())
+  }
+
+  claim every at in 1..words.size - 1 {
+    if names.has(words[at].lower_ascii()) { result.has(at) }
+  }
+
   var positions = List<Int>()
   for at in 1..words.size - 1 {
     if names.has(words[at].lower_ascii()) { positions.push(at) }
@@ -132,6 +161,8 @@ fn dividers(words: [Text], names: [Str]) -> List<Int> {
 }
 
 fn acting_on(words: [Text], action: Action) -> List<Reading> {
+  claim result.size > 0
+
   // Few letters lack the word "that", and "delete that" would be useless if they all competed. But
   // "change that to which" may well mean the word.
   named: List<Target> = if phrase_of(words) != "that" {

@@ -35,3 +35,26 @@ test "the name of a mark could mean the mark or the word" {
   expect readings("select period").map(reading => reading.target)
     == [:phrase("period"), :phrase(".")]
 }
+
+table fixed_examples(order: Order) -> Str {
+  :go_to_edge(:backward) => "go to top,go to the top,go to start,go to the start,go to beginning"
+  :go_to_edge(:forward)  => "go to end,go to the end,go to bottom,go to the bottom"
+  :turn_page(:backward)  => "page up,scroll up,previous page"
+  :turn_page(:forward)   => "page down,scroll down,next page"
+  :open_help             => "help,show help,what can I say"
+  :cancel                => "cancel that,unselect that"
+  else                   => "close help"
+}
+
+test "each phrase for getting around does its own job" {
+  order: Order = each(
+    :go_to_edge(:backward),
+    :go_to_edge(:forward),
+    :turn_page(:backward),
+    :turn_page(:forward),
+    :open_help,
+    :cancel,
+    :close_help,
+  )
+  expect fixed_examples(order).split(',').filter(phrase => parsed(phrase) != :order(order)) == []
+}

@@ -124,3 +124,19 @@ test "a fixed phrase with a word after it is text" {
   expect fixed_phrases.filter(phrase => is_text(phrase) or not is_text("{phrase} please"))
     == ["select all"]
 }
+
+test "no command ignores a word, wherever it's put" (x: u8, y: u8) {
+  for form in forms {
+    words =
+      grammar.words_of(form.replace("X", one_of(vocabulary, x)).replace("Y", one_of(vocabulary, y)))
+    for at in 0..=words.size {
+      :order(order) = grammar.parse(words[..at] + ["zebra"] + words[at..], is_choosing: true)
+        else panic("it moved through the history")
+      expect match order {
+        :dictate(pieces) => pieces.has("zebra")
+        :act(readings) => readings.all(reading => "{reading}".contains("zebra"))
+        else => false
+      }
+    }
+  }
+}
