@@ -48,6 +48,12 @@ pub fn capitalized(word: Str) -> Text {
   if word == unicode.lower(word) { with_capital(word) } else { word }
 }
 
+// Returns the first character of `word` as it is once that's capitalized.
+pub fn capital_of(word: Str) -> Text {
+  initial = word.first_chars(1)
+  if word == unicode.lower(word) { unicode.upper(initial) } else { initial }
+}
+
 fn with_capital(word: Str) -> Text {
   (marks, rest) = unicode.split_prefix_where(word, is_blank_or_enclosing)
   first = rest.first_chars(1)

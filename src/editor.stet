@@ -1,8 +1,11 @@
 // A letter and its history, which has one step for each utterance.
+import ./choices { Choice }
 import ./grammar { Command, Request }
 import ./layout { Viewport }
 import ./letter { Change, Letter }
 import ./planner { Notice }
+import ./reach
+import ./splice { Side, Span }
 import ./targets
 
 // `reversal` takes the letter to the other side of the utterance.
@@ -16,6 +19,14 @@ pub fn Editor.new(text: Str) -> Editor { Editor { letter: Letter.new(text) } }
 pub data Reply { notice: Notice = :quiet, request: Request? = none }
 
 pub fn Editor.hear(edit self, utterance: Str, viewport: Viewport) -> Reply {
+  // So the claims of `parse` and `obey` hold for each utterance.
+  claim before Editor.obey(_, command, _, _) {
+    command
+      == grammar.parse(grammar.words_of(utterance), not (old @letter.marks.choices).is_empty())
+  }
+
+  claim Editor.obey.calls.size == if grammar.words_of(utterance).is_empty() { 0 } else { 1 }
+
   words = grammar.words_of(utterance)
   if words.is_empty() { return Reply {} }
   command = grammar.parse(words, is_choosing: not @letter.marks.choices.is_empty())
@@ -26,12 +37,58 @@ pub fn Editor.hear(edit self, utterance: Str, viewport: Viewport) -> Reply {
 // Returns the utterance that "scratch that" would reverse.
 pub fn Editor.last_utterance(self) -> Text? { @past.last()?.utterance }
 
+// The action has been taken at the choice's own place, and has changed no word outside it.
+spec fn is_carried_out(before: Letter, choice: Choice, after: Letter) -> Bool {
+  after.marks.choices.is_empty() and match choice.action {
+    :select => after.text == before.text and after.marks.selection == choice.span
+    :go(side) => after.text == before.text and after.marks.selection == edge_of(choice, side)
+    :replace(pieces) => reach.is_edited_at(before.text, choice.span, after.text, pieces.is_empty())
+    :insert(side, pieces) =>
+      reach.is_edited_at(before.text, edge_of(choice, side), after.text, pieces.is_empty())
+    :recase(_) => reach.is_edited_within(before.text, choice.span, after.text)
+  }
+}
+
+spec fn edge_of(choice: Choice, side: Side) -> Span {
+  at = match side {
+    :before => choice.span.start
+    :after => choice.span.end
+  }
+
+  Span { start: at, end: at }
+}
+
 fn Editor.obey(edit self, command: Command, utterance: Str, viewport: Viewport) -> Notice {
   // A target that could mean several things changes nothing, and they're all offered.
   claim if command is :order(:act(readings)) and targets.find(old @letter, readings).size > 1 {
     @letter.text == old @letter.text
       and @letter.marks.selection == old @letter.marks.selection
       and @letter.marks.choices == targets.find(old @letter, readings)
+  }
+
+  // Dictation takes the place of the selection, and of no other word.
+  claim if command is :order(:dictate(pieces)) {
+    reach.is_edited_at(
+      old @letter.text,
+      old @letter.marks.selection,
+      @letter.text,
+      pieces.is_empty(),
+    )
+  }
+
+  // A correction changes no word but those that were found, or that he picked.
+  claim if command is :order(:act(readings)) and @letter.text != old @letter.text {
+    targets.find(old @letter, readings) is [only] and is_carried_out(old @letter, only, @letter)
+  }
+
+  claim if command is :order(:pick(number)) and @letter.text != old @letter.text {
+    (old @letter.marks.choices).get(number - 1) is some(choice)
+      and is_carried_out(old @letter, choice, @letter)
+  }
+
+  // No other order changes the text.
+  claim if command is :order(order) and order is not :dictate(_) | :act(_) | :pick(_) {
+    @letter.text == old @letter.text
   }
 
   match command {

@@ -3,21 +3,34 @@ import unicode
 import ./abbreviations
 import ./capitals
 import ./prose { blanks }
+import ./reach
 import ./splice { Span }
 import ./units
 
 const marks = ascii_set(",;:.?!")
 const marks_and_blanks = ascii_set(",;:.?! \t")
 
+spec fn adds_no_word(text: [u8], span: Span, wider: Span) -> Bool {
+  wider.start <= span.start
+    and wider.end >= span.end
+    and reach.are_marks_or_white(text, wider.start, span.start)
+    and reach.are_marks_or_white(text, span.end, wider.end)
+}
+
 // Returns all that goes when `span` is deleted.
 pub fn widened(text: Str, span: Span) -> Span {
+  claim adds_no_word(text, span, result)
+
   with_line_breaks(text, with_stranded_marks(text, span))
 }
 
 // A paragraph that's emptied takes the line breaks after it.
 fn with_line_breaks(text: Str, span: Span) -> Span {
+  claim adds_no_word(text, span, result)
+
   (earlier, gap_before) = unicode.split_suffix_where(text[..span.start], char => char.is_space())
-  (gap_after, later) = unicode.split_prefix_where(text[span.end..], char => char.is_space())
+  gap_end = skip_white_space(text, span.end)
+  (gap_after, later) = (text[span.end..gap_end], text[gap_end..])
   empties_paragraph = not span.text_in(text).is_blank()
     and (earlier.is_empty() or units.divides_paragraphs(gap_before))
     and (later.is_empty() or units.divides_paragraphs(gap_after))
@@ -25,9 +38,24 @@ fn with_line_breaks(text: Str, span: Span) -> Span {
   if empties_paragraph { Span { start: span.start, end: span.end + last_break + 1 } } else { span }
 }
 
+fn skip_white_space(text: Str, start: Size) -> Size {
+  claim start <= result and every at in start..result { reach.is_white(text, at) }
+
+  var end = start
+  while text.bytes.decode_char(end) is some((char, size)) and char.is_space() {
+    invariant start <= end and every at in start..end { reach.is_white(text, at) }
+
+    end += size
+  }
+
+  end
+}
+
 // Of two marks that come together, the first stays, unless only the second ends a sentence. None
 // stays at the start of a line.
 fn with_stranded_marks(text: Str, span: Span) -> Span {
+  claim adds_no_word(text, span, result)
+
   left = text[..span.start].trim_end_chars(blanks)
   right_start = text.size - text[span.end..].trim_start_chars(blanks).size
   second = leading_marks(text[right_start..])
@@ -66,6 +94,8 @@ fn is_sentence_end(text: Str, end: Size) -> Bool {
 
 // Marks that are side by side count as one, even with spaces between them, as in ". . .".
 fn leading_marks(text: Str) -> Str {
+  claim result.size <= text.size and every at in 0..result.size { marks_and_blanks.has(text[at]) }
+
   rest = text.trim_start_chars(marks_and_blanks)
   run = text[..text.size - rest.size]
 
@@ -78,6 +108,9 @@ fn leading_marks(text: Str) -> Str {
 
 // Leaves out the dot of an abbreviation or a title.
 fn trailing_marks(text: Str) -> Str {
+  claim result.size <= text.size
+    and every at in text.size - result.size..text.size { marks_and_blanks.has(text[at]) }
+
   run = text[text.trim_end_chars(marks_and_blanks).size..]
   if run.is_empty() { return run }
   word = text[..text.size - run.size + 1]

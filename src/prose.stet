@@ -3,6 +3,7 @@ import unicode
 import ./abbreviations
 import ./capitals
 import ./leftovers
+import ./reach
 import ./splice { Span, Splice }
 
 pub const blanks = ascii_set(" \t")
@@ -35,6 +36,8 @@ pub fn write(
   shared_periods: [Size] = [],
   is_before_period: Bool = false,
 ) -> Writing {
+  claim reach.spares_other_words(text, named, result.splice, pieces.is_empty())
+
   span = with_abbreviation_dot(text, named)
   loses_period = takes_period(text, span, shared_periods)
   if pieces.is_empty() {
@@ -59,6 +62,9 @@ pub fn write(
 
 // An abbreviation can be named without its last dot, which mustn't be left in the middle of a line.
 fn with_abbreviation_dot(text: Str, span: Span) -> Span {
+  claim result.start == span.start
+  claim result.end == span.end or (result.end == span.end + 1 and text.get(span.end) == '.')
+
   lacks_dot = not span.is_empty()
     and starts_with_period(text[span.end..])
     and abbreviations.is_at_end(text[..span.end + 1])
@@ -68,6 +74,8 @@ fn with_abbreviation_dot(text: Str, span: Span) -> Span {
 
 // Says whether `span` ends with an abbreviation that ends its sentence, and not just with its dot.
 fn takes_period(text: Str, span: Span, shared_periods: [Size]) -> Bool {
+  claim if result { span.start < span.end and text.get(span.end - 1) == '.' }
+
   (before, after) = (text[..span.end], text[span.end..])
   span.end - span.start > 1
     and abbreviations.is_at_end(before)
@@ -83,6 +91,8 @@ fn fit(
   shared_periods: [Size],
   adds_period: Bool,
 ) -> Writing {
+  claim reach.spares_other_words(text, span, result.splice, is_deletion: false)
+
   left = text[..span.start].trim_end_chars(blanks)
   right = text[span.end..].trim_start_chars(blanks)
   right_start = text.size - right.size
@@ -121,21 +131,22 @@ fn fit(
     some(_) => gap(out.text, right, right_gap)
   })
 
-  // The period or the word that follows is written again, since it may have to change.
+  // The period or the letter that follows is written again, since it may have to change.
   (next_word, _) = unicode.split_prefix_where(right, char => is_word_char(char) or char == '\'')
+  initial = next_word.first_chars(1)
   recased = if pieces.is_empty() and is_false_start(replaced) and out.is_capital_due() {
-    capitals.capitalized(next_word)
+    capitals.capital_of(next_word)
   } else {
-    recased_after_edit(text, right_start, out, next_word)
+    initial_after_edit(text, right_start, out, next_word)
   }
 
   var end = right_start
   if starts_with_period(right) {
     out.add(".")
     end += 1
-  } else if recased != next_word {
-    out.add(recased)
-    end += next_word.size
+  } else if recased != initial {
+    out.text.add(recased)
+    end += initial.size
   }
 
   for period in shared_periods {
@@ -231,15 +242,20 @@ fn cased_like(replaced: Str, before: Passage, word: Str) -> Text {
   if capitals.is_capitalized(old_word) { capitals.capitalized(word) } else { word }
 }
 
-// An edit can make the word after it the first of a sentence, or stop it from being that.
-fn recased_after_edit(text: Str, position: Size, new_before: Passage, word: Str) -> Text {
+// Returns the first letter of the word after an edit, which can make it the first of a sentence, or
+// stop it from being that.
+fn initial_after_edit(text: Str, position: Size, new_before: Passage, word: Str) -> Text {
+  claim result == word.first_chars(1)
+    or result == word.first_chars(1).lower_ascii()
+    or result == unicode.upper(word.first_chars(1))
+
   was_due = capitals.is_capital_due(text[..position], [])
     or capitals.shared_period_before(text, position) is not none
   match (was_due, new_before.is_capital_due()) {
-    (false, true) => capitals.capitalized(word)
+    (false, true) => capitals.capital_of(word)
     (true, false) if capitals.is_common(word, text[position + word.size..]) =>
-      word[..1].lower_ascii() + word[1..]
-    else => word
+      word.first_chars(1).lower_ascii()
+    else => word.first_chars(1)
   }
 }
 

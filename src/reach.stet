@@ -1,0 +1,74 @@
+// How far an edit may reach beyond what he named. This is only for claims. It's written from
+// NOTES.md's rule 5, and mustn't use the code that makes edits.
+import unicode
+import ./splice { Span, Splice }
+
+// Says whether the byte at `at` is part of a white space character, such as a line break.
+pub spec fn is_white(text: [u8], at: Int) -> Bool {
+  any start in max(at - 3, 0)..min(at + 1, text.size) {
+    utf8_whole(text, start)
+      and at < start + utf8_width(text[start])
+      and is_white_space(utf8_point(text, start))
+  }
+}
+
+// Unicode's White_Space.
+pub spec fn is_white_space(code: Int) -> Bool {
+  code is 9..=13 | 32 | 0x85 | 0xa0 | 0x1680 | 0x2000..=0x200a | 0x2028 | 0x2029 | 0x202f | 0x205f
+    | 0x3000
+}
+
+// What a deletion may take along.
+pub spec fn are_marks_or_white(text: [u8], start: Int, end: Int) -> Bool {
+  every at in start..end {
+    text.get(at) is some(',' | ';' | ':' | '.' | '?' | '!' | ' ' | '\t') or is_white(text, at)
+  }
+}
+
+pub spec fn may_change_before(text: [u8], start: Int, end: Int, is_deletion: Bool) -> Bool {
+  if is_deletion { return are_marks_or_white(text, start, end) }
+  every at in start..end { text.get(at) is some(' ' | '\t') }
+}
+
+pub spec fn may_change_after(text: [u8], start: Int, end: Int, is_deletion: Bool) -> Bool {
+  if is_deletion { return are_marks_or_white(text, start, end) }
+  every at in start..end { text.get(at) is some(' ' | '\t' | '.') }
+}
+
+// The last thing that `splice` takes out is `letter`, and it puts that back in one case or the
+// other.
+pub spec fn rewrites(text: [u8], splice: Splice, letter: Str) -> Bool {
+  letter.char_count() == 1
+    and appears_at(text, letter, splice.span.end - letter.size)
+    and (splice.inserted.ends_with(letter.lower_ascii())
+      or splice.inserted.ends_with(unicode.upper(letter)))
+}
+
+// `splice` replaces what's `named`, whose last byte may be a period that stays. Beyond that it
+// touches only what may change right beside it, and the case of the next letter.
+pub spec fn spares_other_words(text: [u8], named: Span, splice: Splice, is_deletion: Bool) -> Bool {
+  Span { start, end } = splice.span
+  start <= named.start
+    and (end >= named.end or (is_deletion and end == named.end - 1 and text.get(end) == '.'))
+    and may_change_before(text, start, named.start, is_deletion)
+    and (may_change_after(text, named.end, end, is_deletion) or any letter: Text {
+      rewrites(text, splice, letter)
+        and may_change_after(text, named.end, end - letter.size, is_deletion)
+    })
+}
+
+pub spec fn is_spliced(text: [u8], splice: Splice, edited: [u8]) -> Bool {
+  splice.span.end <= text.size
+    and edited == text[..splice.span.start] + splice.inserted + text[splice.span.end..]
+}
+
+pub spec fn is_edited_at(text: [u8], named: Span, edited: [u8], is_deletion: Bool) -> Bool {
+  any splice: Splice {
+    is_spliced(text, splice, edited) and spares_other_words(text, named, splice, is_deletion)
+  }
+}
+
+// Nothing outside `named` has changed at all.
+pub spec fn is_edited_within(text: [u8], named: Span, edited: [u8]) -> Bool {
+  any splice: Splice { splice.span == named and is_spliced(text, splice, edited) }
+}
