@@ -42,10 +42,23 @@ pub fn label(index: Size) -> Text { "[{index + 1}]" }
 
 // Returns what's drawn before each position that has a choice.
 pub fn labels(offered: [Choice]) -> Map<Size, Text> {
+  // A position shows the numbers of the choices that start there, and no others.
+  claim every at: Size { (result.get(at) else "") == numbers_at(offered, at) }
+
   var found = Map<Size, Text>()
   for index, choice in offered {
+    invariant every at: Size { (found.get(at) else "") == numbers_at(offered[..index], at) }
+
     found.get_or_insert(choice.place().start, "").add(label(index))
   }
 
   found
+}
+
+// The choices are numbered from 1. The end of a range has its number there, and not at the start.
+spec fn numbers_at(offered: [Choice], at: Int) -> [u8] {
+  last = offered.last() else return []
+  earlier = numbers_at(offered[..offered.size - 1], at)
+  start = if last.part is :end(place) { place.start } else { last.span.start }
+  if start == at { earlier + "[" + signed_decimal(offered.size) + "]" } else { earlier }
 }

@@ -37,6 +37,10 @@ pub fn Editor.hear(edit self, utterance: Str, viewport: Viewport) -> Reply {
 // Returns the utterance that "scratch that" would reverse.
 pub fn Editor.last_utterance(self) -> Text? { @past.last()?.utterance }
 
+spec fn is_untouched(before: Letter, after: Letter) -> Bool {
+  after.text == before.text and after.marks.selection == before.marks.selection
+}
+
 // The action has been taken at the choice's own place, and has changed no word outside it.
 spec fn is_carried_out(before: Letter, choice: Choice, after: Letter) -> Bool {
   after.marks.choices.is_empty() and match choice.action {
@@ -61,9 +65,40 @@ spec fn edge_of(choice: Choice, side: Side) -> Span {
 fn Editor.obey(edit self, command: Command, utterance: Str, viewport: Viewport) -> Notice {
   // A target that could mean several things changes nothing, and they're all offered.
   claim if command is :order(:act(readings)) and targets.find(old @letter, readings).size > 1 {
-    @letter.text == old @letter.text
-      and @letter.marks.selection == old @letter.marks.selection
+    is_untouched(old @letter, @letter)
       and @letter.marks.choices == targets.find(old @letter, readings)
+  }
+
+  // So does a lone match, if it's only a guess and would change the letter. Any other is acted on.
+  claim if command is :order(:act(readings)) and targets.find(old @letter, readings) is [only] {
+    if only.part is :start(_) or (only.is_guess and only.action is not :select | :go(_)) {
+      is_untouched(old @letter, @letter) and @letter.marks.choices == [only]
+    } else {
+      is_carried_out(old @letter, only, @letter)
+    }
+  }
+
+  claim if command is :order(:act(readings)) and targets.find(old @letter, readings).is_empty() {
+    is_untouched(old @letter, @letter)
+  }
+
+  // A number acts at the choice that has that number. The start of a range only asks for its end.
+  claim if command is :order(:pick(number)) {
+    match (old @letter.marks.choices).get(number - 1) {
+      none =>
+        is_untouched(old @letter, @letter) and @letter.marks.choices == old @letter.marks.choices
+      some(choice) => if choice.part is :start(last) {
+        is_untouched(old @letter, @letter)
+          and @letter.marks.choices == targets.find_ends(old @letter.text, choice, last)
+      } else {
+        is_carried_out(old @letter, choice, @letter)
+      }
+    }
+  }
+
+  // The numbers never outlive the text that they were found in.
+  claim if command is :order(_) and @letter.text != old @letter.text {
+    @letter.marks.choices.is_empty()
   }
 
   // Dictation takes the place of the selection, and of no other word.
@@ -74,16 +109,6 @@ fn Editor.obey(edit self, command: Command, utterance: Str, viewport: Viewport) 
       @letter.text,
       pieces.is_empty(),
     )
-  }
-
-  // A correction changes no word but those that were found, or that he picked.
-  claim if command is :order(:act(readings)) and @letter.text != old @letter.text {
-    targets.find(old @letter, readings) is [only] and is_carried_out(old @letter, only, @letter)
-  }
-
-  claim if command is :order(:pick(number)) and @letter.text != old @letter.text {
-    (old @letter.marks.choices).get(number - 1) is some(choice)
-      and is_carried_out(old @letter, choice, @letter)
   }
 
   // No other order changes the text.

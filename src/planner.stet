@@ -79,7 +79,7 @@ const not_found = "Nothing matches that. To write it down instead, say “litera
 fn offer(current: Letter, offered: [Choice]) -> Plan {
   match offered {
     [] => mark(current.marks, :problem(not_found))
-    [only] if not only.needs_consent() => carry_out(current, only)
+    [only] if only.part is not :start(_) and not only.needs_consent() => carry_out(current, only)
     else => ask(current.marks, offered)
   }
 }

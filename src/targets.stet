@@ -41,6 +41,14 @@ pub fn find(current: Letter, readings: [Reading]) -> List<Choice> {
 
 // Returns the ways to end the range that begins at `start`.
 pub fn find_ends(text: Str, start: Choice, last: Str) -> List<Choice> {
+  // The second pick settles the end, and keeps the start and the action that he chose.
+  claim every choice in result {
+    choice.span.start == start.span.start
+      and choice.action == start.action
+      and choice.part is :end(place)
+      and choice.span.end == place.end
+  }
+
   ranges_from(start, Index.new(text).find(last, may_guess: true))
 }
 

@@ -113,3 +113,72 @@ test "a line break is numbered too, even after a full row" {
   screen = screen_after("a new line {"b".repeat(35)} new line c\rdelete new line\r", (40, 16))
   expect screen.contains("│ A[1] ") and screen.contains("│ [2]   ")
 }
+
+table Spelling | word: Str {
+  plain        | "their"
+  other        | "there"
+  marked       | "they're"
+}
+
+table Filler | said: Str {
+  nothing    | ""
+  wide       | "日本語の é"
+  comma      | "comma"
+  long       | "and so on and so forth"
+}
+
+type Matches = List<(Spelling, Filler)> where 2 <= it.size <= 7
+
+// Each match is followed by a tag, such as q3, which says where it is.
+fn tagged(matches: Matches, changed: Int?) -> Text {
+  var said = "so"
+  for at, (spelling, filler) in matches {
+    said.add(" {if at == changed { "our" } else { spelling.word }} q{at} {filler.said}")
+  }
+
+  said
+}
+
+fn text_after(keys: Str) -> Text {
+  _ = frame_after(keys)
+  App.open("a.txt", ".").editor.letter.text
+}
+
+test "saying the number that's drawn at a match changes that match" (matches: Matches) {
+  set_time_limit(120s)
+  asked = "{tagged(matches, none)}\rchange their to our\r"
+  screen = screen_after(asked, (300, 16))
+  for at, (spelling, _) in matches {
+    (before, some(_)) = screen.cut_text("]{spelling.word} q{at}") else panic("q{at} has no number")
+    number = before.cut_last('[').1 else panic("the number has no bracket")
+    expect text_after("{asked}{number}\r") == text_after("{tagged(matches, at)}\r")
+  }
+}
+
+test "the list gives each match the number that picks it, on every page" {
+  row = each(1..=12)
+  asked = numbered_lines(12) + "uppercase row\r" + "previous page\r".repeat(2 - (row - 1) / 5)
+  listed = screen_after(asked, (70, 20))
+    .lines()
+    .map(line => "{line}")
+    .first_where(line => { line.contains("[{row}] Uppercase: ") })
+
+  expect listed is some(line) and line.contains("Row {row}¶")
+  expect text_after("{asked}{row}\r")
+    == text_after(numbered_lines(12)).replace("Row {row}\n", "ROW {row}\n")
+}
+
+test "both picks of a range go by the numbers that are drawn" {
+  asked = "so dear a dear b soon c soon d\rdelete from dear through soon\r"
+  expect screen_after(asked, (60, 16)).contains("So [1]dear a [2]dear b soon c soon d")
+  expect screen_after(asked, (60, 16)).contains("[2] Delete, starting at: ")
+  expect screen_after(asked + "two\r", (60, 16)).contains("So dear a dear b [1]soon c [2]soon d")
+  expect text_after(asked + "two\rone\r") == "So dear a c soon d"
+  expect text_after(asked + "one\rtwo\r") == "So d"
+}
+
+test "a lone guess is put as a question" {
+  screen = screen_after("a long peach\rinsert ripe before beach\r", (60, 16))
+  expect screen.contains("Did you mean this?") and screen.contains("A long [1]peach")
+  expect screen.contains("[1] Insert “ripe” before: ")
+}
