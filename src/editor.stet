@@ -69,7 +69,13 @@ fn Editor.obey(edit self, command: Command, utterance: Str, viewport: Viewport) 
       and @letter.marks.choices == targets.find(old @letter, readings)
   }
 
-  // So does a lone match, if it's only a guess and would change the letter. Any other is acted on.
+  // Whatever the search says, nothing changes if two places sound like what he named.
+  claim if command is :order(:act(readings)) and targets.has_rivals(old @letter.text, readings) {
+    is_untouched(old @letter, @letter)
+  }
+
+  // A lone match waits too, if it's only a guess and would change the letter. Any other is acted
+  // on.
   claim if command is :order(:act(readings)) and targets.find(old @letter, readings) is [only] {
     if only.part is :start(_) or (only.is_guess and only.action is not :select | :go(_)) {
       is_untouched(old @letter, @letter) and @letter.marks.choices == [only]

@@ -1,7 +1,7 @@
 // Finds a spoken phrase in a text, by its spelling or its sound.
 import ./sound
 import ./splice { Span }
-import ./tokens { Token }
+import ./tokens
 
 // How a token is compared.
 type Term { spelling: Text, key: Text, is_word: Bool }
@@ -13,31 +13,73 @@ type Entry { span: Span, term: Size }
 // With `is_guess`, nothing sounded the same as the phrase, and these are only close to it.
 pub data Matches { spans: List<Span>, is_guess: Bool }
 
+// Says whether the tokens of `text` in `span` sound, one by one, like those of `phrase`.
+pub spec fn is_heard_at(text: Str, phrase: Str, span: Span) -> Bool {
+  written = tokens.split(text)
+  said = tokens.split(phrase)
+  said.size > 0 and any first in 0..written.size - said.size + 1 {
+    span.start == written[first].span.start
+      and span.end == written[first + said.size - 1].span.end
+      and every i in 0..said.size {
+        term_of(written[first + i].span.text_in(text)).key
+          == term_of(said[i].span.text_in(phrase)).key
+      }
+  }
+}
+
+pub spec fn Index.is_of(self, text: Str) -> Bool {
+  written = tokens.split(text)
+  @entries.size == written.size and every i, entry in @entries {
+    entry.span == written[i].span and @terms.get(entry.term) == term_of(entry.span.text_in(text))
+  }
+}
+
 pub fn Index.new(text: Str) -> Index {
+  claim result.is_of(text)
+
   var index = Index { terms: [], entries: [] }, known = Map<Text, Size>()
-  for token in tokens.split(text) {
-    term = copy known.get_or_insert(token.span.text_in(text), index.terms.size)
-    if term == index.terms.size { index.terms.push(term_of(token, text)) }
+  all = tokens.split(text)
+  for at, token in all {
+    invariant every written, term in known { index.terms.get(term) == term_of(written) }
+    invariant index.entries.size == at and every i, entry in index.entries {
+      entry.span == all[i].span and index.terms.get(entry.term) == term_of(entry.span.text_in(text))
+    }
+
+    written = token.span.text_in(text)
+    term = copy known.get_or_insert(written, index.terms.size)
+    if term == index.terms.size { index.terms.push(term_of(written)) }
     index.entries.push(Entry { span: token.span, term })
   }
 
   index
 }
 
-fn term_of(token: Token, text: Str) -> Term {
-  written = token.span.text_in(text)
-  spelling: Text = match token.kind {
+// `written` is the text of one token.
+fn term_of(written: Str) -> Term {
+  var rest = written
+  kind = tokens.kind_starting_with(rest.next_char() else panic("a token is empty"))
+    else panic("a token starts with a space")
+  spelling: Text = match kind {
     :word => sound.spelling(written)
     :mark => if written is "“" | "”" { "\"" } else { written }
     :line_break => written.first_bytes(2)
   }
 
-  Term { spelling, key: sound.key(spelling), is_word: token.kind is :word }
+  Term { spelling, key: sound.key(spelling), is_word: kind is :word }
 }
 
 // Returns the matches in the order of the text.
 pub fn Index.find(self, phrase: Str, may_guess: Bool) -> Matches {
-  wanted = tokens.split(phrase).map(token => term_of(token, phrase))
+  // Nothing that sounds the same is missed.
+  claim every text: Text {
+    every span: Span {
+      if @is_of(text) and is_heard_at(text, phrase, span) {
+        result.spans.has(span) and not result.is_guess
+      }
+    }
+  }
+
+  wanted = tokens.split(phrase).map(token => term_of(token.span.text_in(phrase)))
   letters = wanted.map(term => term.spelling[..]).join("")
   sure = merged(
     @find_words(wanted, (a, b) => a.key == b.key),
@@ -72,10 +114,26 @@ fn Index.find_words(self, wanted: [Term], is_match: fn(Term, Term) -> Bool) -> L
 // Finds each run of tokens that makes up a phrase of `size` units. `advance` says how many more a
 // token matches after the first `done`. Nobody says every comma, so marks inside a run are skipped.
 fn Index.find_runs(self, size: Size, advance: fn(Term, Size) -> Size) -> List<Span> {
+  claim every start in 0..@entries.size {
+    if @matches_each(start, size, advance) { @is_among(start, size, result) }
+  }
+
   var runs = List<Span>()
   for position, first in @entries {
+    invariant every start in 0..position {
+      if @matches_each(start, size, advance) { @is_among(start, size, runs) }
+    }
+
     var done = 0
-    for entry in @entries[position..] {
+    for offset, entry in @entries[position..] {
+      invariant every start in 0..position {
+        if @matches_each(start, size, advance) { @is_among(start, size, runs) }
+      }
+
+      invariant if @matches_each(position, size, advance) {
+        done == offset and offset <= size and (done < size or @is_among(position, size, runs))
+      }
+
       if done == size { break }
       term = @terms[entry.term]
       matched = advance(term, done)
@@ -90,7 +148,22 @@ fn Index.find_runs(self, size: Size, advance: fn(Term, Size) -> Size) -> List<Sp
   runs
 }
 
+// Each of the `size` tokens from `start` on matches one unit.
+spec fn Index.matches_each(self, start: Int, size: Int, advance: fn(Term, Size) -> Size) -> Bool {
+  0 <= start < start + size <= @entries.size and every i in 0..size {
+    @terms.get(@entries[start + i].term) is some(term) and advance(term, i) == 1
+  }
+}
+
+spec fn Index.is_among(self, start: Int, size: Int, spans: [Span]) -> Bool {
+  0 <= start < start + size <= @entries.size and any span in spans {
+    span.start == @entries[start].span.start and span.end == @entries[start + size - 1].span.end
+  }
+}
+
 fn merged(a: List<Span>, b: List<Span>) -> List<Span> {
+  claim every span in a + b { result.has(span) }
+
   var spans = (a + b).sorted_by(span => (span.start, span.end))
   spans.dedup()
   spans

@@ -18,25 +18,69 @@ pub type Target =
 // One way to understand a command. "Change go to bed to sleep" has two.
 pub data Reading { target: Target, action: Action }
 
+spec fn could_mean(text: Str, reading: Reading, span: Span) -> Bool {
+  reading.target is :phrase(phrase)
+    and search.is_heard_at(text, phrase, span)
+    and not (reading.action is :replace(pieces)
+      and unicode.equals_no_case(span.text_in(text), prose.joined(pieces)))
+}
+
+pub spec fn has_rivals(text: Str, readings: [Reading]) -> Bool {
+  any a in readings {
+    any b in readings {
+      any here: Span {
+        any there: Span {
+          here != there and could_mean(text, a, here) and could_mean(text, b, there)
+        }
+      }
+    }
+  }
+}
+
+spec fn offers(offered: [Choice], span: Span, action: Action) -> Bool {
+  any choice in offered { choice.span == span and choice.action == action }
+}
+
 // Returns the choices in the order of the letter. There are guesses only if nothing is sure.
 pub fn find(current: Letter, readings: [Reading]) -> List<Choice> {
+  // Every place that sounds like a phrase that he named competes, unless it's already right.
+  claim every reading in readings {
+    every span: Span {
+      if could_mean(current.text, reading, span) { offers(result, span, reading.action) }
+    }
+  }
+
+  claim if has_rivals(current.text, readings) { result.size > 1 }
+
   index = Index.new(current.text)
   may_guess = readings.all(reading => locate(current, index, reading, may_guess: false).is_empty())
-  var found = readings.flat_map(reading => {
-    locate(current, index, reading, may_guess).filter(choice => {
-      not is_already_correct(choice.span.text_in(current.text), reading)
-    })
-  })
+  in_order(readings.flat_map(reading => candidates(current, index, reading, may_guess)))
+}
 
-  // Two readings may come to the same thing, as those of "select walk through town" do.
-  found.sort_by(choice => (choice.span.start, choice.span.end))
-  found.dedup_by(choice => if choice.part is :end(_) {
+fn candidates(current: Letter, index: Index, reading: Reading, may_guess: Bool) -> List<Choice> {
+  claim every span: Span {
+    if index.is_of(current.text) and could_mean(current.text, reading, span) {
+      offers(result, span, reading.action)
+    }
+  }
+
+  locate(current, index, reading, may_guess).filter(choice => {
+    not is_already_correct(choice.span.text_in(current.text), reading)
+  })
+}
+
+// Two readings may come to the same thing, as those of "select walk through town" do.
+fn in_order(found: [Choice]) -> List<Choice> {
+  claim every choice in found { offers(result, choice.span, choice.action) }
+
+  var distinct = found.sorted_by(choice => (choice.span.start, choice.span.end))
+  distinct.dedup_by(choice => if choice.part is :end(_) {
     Choice { ..choice, part: :whole }
   } else {
     choice
   })
 
-  found.sorted_by(choice => choice.place().start)
+  distinct.sorted_by(choice => choice.place().start)
 }
 
 // Returns the ways to end the range that begins at `start`.
@@ -53,6 +97,14 @@ pub fn find_ends(text: Str, start: Choice, last: Str) -> List<Choice> {
 }
 
 fn locate(current: Letter, index: Index, reading: Reading, may_guess: Bool) -> List<Choice> {
+  claim every span: Span {
+    if index.is_of(current.text)
+        and reading.target is :phrase(phrase)
+        and search.is_heard_at(current.text, phrase, span) {
+      offers(result, span, reading.action)
+    }
+  }
+
   selection = current.marks.selection
   match reading.target {
     :phrase(phrase) => choices_at(index.find(phrase, may_guess), reading.action)

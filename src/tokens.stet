@@ -11,22 +11,23 @@ pub fn split(text: Str) -> List<Token> {
   var found = List<Token>(), rest = text
   while rest.next_char() is some(char) {
     start = text.size - rest.size - char.utf8_size()
-    kind: Kind = if char == '\n' {
-      rest = rest.trim_start_chars("\n")
-      :line_break
-    } else if char.is_space() {
-      continue
-    } else if prose.is_word_char(char) {
-      rest = after_word(rest)
-      :word
-    } else {
-      :mark
+    kind = kind_starting_with(char) else continue
+    match kind {
+      :line_break => rest = rest.trim_start_chars("\n")
+      :word => rest = after_word(rest)
+      :mark => {}
     }
 
     found.push(Token { kind, span: Span { start, end: text.size - rest.size } })
   }
 
   found
+}
+
+// Returns none for a space, which is part of no token.
+pub fn kind_starting_with(char: Char) -> Kind? {
+  if char == '\n' { return :line_break }
+  if char.is_space() { none } else if prose.is_word_char(char) { :word } else { :mark }
 }
 
 // Skips the rest of a word, which may hold marks, as don't, example.org and 10:30 do.
@@ -51,4 +52,18 @@ test "words keep their inner marks" {
   text = "Don't pay 1,000.\n\n“A-b” at 10:30"
   expect split(text).map(token => token.span.text_in(text)).join("|")
     == "Don't|pay|1,000|.|\n\n|“|A|-|b|”|at|10:30"
+}
+
+test "every character but a space is in just one token" (text: Text) {
+  var done = 0
+  for token in split(text) {
+    expect text[done..token.span.start].char_list().all(char => char.is_space() and char != '\n')
+    expect token.span.text_in(text)
+      .char_list()
+      .all(char => char.is_space() == (token.kind is :line_break))
+    expect not token.span.is_empty()
+    done = token.span.end
+  }
+
+  expect text[done..].char_list().all(char => char.is_space() and char != '\n')
 }
