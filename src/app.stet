@@ -19,6 +19,16 @@ pub type App {
 }
 
 pub fn App.open(path: Path, draft_folder: Path) -> App {
+  // A recovery copy that's there is what he gets back.
+  claim if succeeds {
+    result.draft_folder == draft_folder
+      and result.file.path == path
+      and any drafts.load(folder) returned found {
+        folder == draft_folder
+          and if found is some(draft) { result.editor.letter.text == draft.text }
+      }
+  }
+
   (file, text) = storage.open(path)
   var app = App { editor: Frozen.of(Editor.new(text)), file, draft_folder }
   if drafts.load(draft_folder) is some(draft) and draft.text != text {
@@ -44,6 +54,20 @@ pub fn App.type_char(edit self, char: Char) {
 }
 
 fn App.hear(edit self, utterance: Str) {
+  // After each utterance the letter is in its file or in the recovery copy, or he's warned.
+  claim if not utterance.is_blank() and not @has_quit and not @is_saved() {
+    @notice is :problem(_)
+      or last drafts.keep(_, draft) returned _ and draft.text == @editor.letter.text
+  }
+
+  // Nothing is saved or closed unless the utterance asks for that.
+  claim before App.carry_out(_, request) {
+    last Editor.hear returned reply and reply.request == request
+  }
+
+  // The recovery copy goes only once the letter is saved, or he has quit.
+  claim if drafts.discard called { @is_saved() or @has_quit }
+
   if @has_quit or utterance.is_blank() { return }
   viewport = @viewport
   reply = @editor.edit_value(current => current.hear(utterance, viewport))
@@ -64,6 +88,12 @@ pub fn App.update_draft(self) {
     drafts.discard never called and (fails or drafts.keep returned _)
   }
 
+  claim before drafts.keep(folder, draft) {
+    folder == @draft_folder
+      and draft.text == @editor.letter.text
+      and draft.based_on == @file.expected
+  }
+
   if @is_saved() or @has_quit { return drafts.discard(@draft_folder) }
   drafts.keep(@draft_folder, Draft { text: @editor.letter.text, based_on: @file.expected })
 }
@@ -71,6 +101,15 @@ pub fn App.update_draft(self) {
 fn App.carry_out(edit self, request: Request) {
   // Only "quit without saving" closes a letter that isn't saved.
   claim if @has_quit and not old @has_quit { @is_saved() or request is :discard_and_quit }
+
+  // The file gets the letter as it stands, and only "save anyway" replaces what someone else wrote.
+  claim before LetterFile.save(_, text, overwrites) {
+    text == old @editor.letter.text
+      and overwrites == (request is :overwrite)
+      and request is :save | :overwrite | :save_and_quit
+  }
+
+  claim if request is :save | :overwrite | :save_and_quit { LetterFile.save called }
 
   match request {
     :save => @save(overwrites: false)

@@ -97,3 +97,77 @@ test "a power cut at any point of a save loses nothing" {
   expect start().editor.letter.text == "Hello again"
   expect io.read_text("a.txt")[..] is "Hello\n" | "Hello again\n"
 }
+
+type Step =
+  | dictate
+  | scratch
+  | save
+  | save_anyway
+  | other_program_writes
+  | fill_disk
+  | free_disk
+  | fail_change(ahead: u8)
+  | lose_power(u8)
+
+type Steps = List<Step> where it.size <= 12
+
+// The other program's write works and lasts, whatever is in store for the editor's.
+fn save_despite_faults(contents: Str) {
+  free_bytes = replace(edit Fs.free_bytes, 1_000_000)
+  failing = replace(edit Disk.failing_changes, [])
+  tried = copy Disk.changes_tried
+  io.save("a.txt", contents)
+  Fs.free_bytes = free_bytes
+  Disk.failing_changes =
+    failing.filter(at => at >= tried).map(at => at + Disk.changes_tried - tried)
+}
+
+test "after a power cut he has the letter that he last saw, unless he was warned" (steps: Steps) {
+  set_time_limit(120s)
+  var app = start(), theirs: Text? = none
+
+  // The last letter that he had with no warning, and each that he has had since.
+  var letters: List<Text> = [""]
+  for count, step in steps + [:lose_power(0)] {
+    utterance: Text = match step {
+      :dictate => "word{count} new line"
+      :scratch => "scratch that"
+      :save => "save"
+      :save_anyway => "save anyway"
+      :other_program_writes => {
+        // That may replace a letter that's safely saved, and then it's the letter.
+        theirs = "Theirs {count}"
+        if app.is_saved() or app.notice is :problem(_) { letters.push("Theirs {count}") }
+        save_despite_faults("Theirs {count}")
+        continue
+      }
+      :fill_disk | :free_disk => {
+        Fs.free_bytes = if step is :fill_disk { 0 } else { 1_000_000 }
+        continue
+      }
+      :fail_change(ahead) => {
+        Disk.failing_changes = [Disk.changes_tried + ahead % 12]
+        continue
+      }
+      :lose_power(loss) => {
+        Disk.restart(loss % 9)
+        app = start()
+        if theirs == app.editor.letter.text { theirs = none }  // He has seen it now.
+        expect letters.has(app.editor.letter.text)
+        continue
+      }
+    }
+
+    app.say([utterance])
+    text = app.editor.letter.text
+    if step is :save_anyway { theirs = none }
+    if theirs is some(contents) { expect io.read_text("a.txt") == contents }
+    if app.notice is not :problem(_) {
+      letters.clear()
+      if step is :save | :save_anyway { expect io.read_text("a.txt").trim_suffix("\n") == text }
+    }
+
+    letters.push(text)
+    if app.is_saved() and theirs is some(contents) { letters.push(contents) }
+  }
+}

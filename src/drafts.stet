@@ -45,11 +45,28 @@ fn absolute(path: Str, working_folder: Str) -> Text {
 expect absolute("./../b/a.txt", "/x/y") == "/x/b/a.txt" and absolute("/a.txt", "/x") == "/a.txt"
 
 pub fn load(folder: Path) -> Draft? {
+  // What was kept is what comes back.
+  claim every io.read(path, _) returned bytes {
+    path == file_in(folder) and every draft: Draft {
+      if json.spells(bytes, draft) { succeeds and result == draft }
+    }
+  }
+
+  claim if succeeds and result is none { io.read failed io.Error { reason: :missing, .. } }
+
   bytes = io.read(file_in(folder)) catch io.Error { reason: :missing, .. } { return none }
   json.decode_saved<Draft>(bytes) catch _ { fail Unreadable { path: file_in(folder).display() } }
 }
 
-pub fn keep(folder: Path, draft: Draft) { io.save_private(file_in(folder), json.encode(draft)) }
+pub fn keep(folder: Path, draft: Draft) {
+  claim before io.save_private(path, bytes) {
+    path == file_in(folder) and json.spells(bytes, draft)
+  }
+
+  claim if succeeds { io.save_private returned _ }
+
+  io.save_private(file_in(folder), json.encode(draft))
+}
 
 pub fn discard(folder: Path) { io.remove(file_in(folder)) }
 

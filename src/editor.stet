@@ -27,6 +27,11 @@ pub fn Editor.hear(edit self, utterance: Str, viewport: Viewport) -> Reply {
 
   claim Editor.obey.calls.size == if grammar.words_of(utterance).is_empty() { 0 } else { 1 }
 
+  claim every request: Request {
+    (result.request == request)
+      == any Editor.obey(_, command, _, _) returned _ { command == :order(:request(request)) }
+  }
+
   words = grammar.words_of(utterance)
   if words.is_empty() { return Reply {} }
   command = grammar.parse(words, is_choosing: not @letter.marks.choices.is_empty())

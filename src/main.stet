@@ -8,7 +8,20 @@ import terminal
 import extra/term_ui as ui
 import ./app { App }
 import ./drafts
+import ./storage { LetterFile }
 import ./view
+
+// These are the only ways to change a file, and each but the folder and its lock has its own
+// claims.
+claim never uses files except [
+  files.read,
+  drafts.make_folder,
+  io.lock,
+  App.update_draft,
+  LetterFile.save,
+]
+
+claim never uses LetterFile.save except [App.carry_out]
 
 // Edits the letter in FILE by spoken phrases.
 data Options { file: cli.File }

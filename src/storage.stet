@@ -14,6 +14,8 @@ pub type LetterFile {
 
 // A file that's missing is an empty letter, and isn't created until it's saved.
 pub fn open(path: Path) -> (LetterFile, Text) {
+  claim if succeeds { result.0.path == path and result.0.holds(result.1) }
+
   contents = read_if_present(path)
   text = decode(contents else "")
   (LetterFile { path, expected: contents, saved: text }, text)
@@ -32,12 +34,27 @@ pub fn LetterFile.holds(self, text: Str) -> Bool { @saved is some(saved) and sav
 // Fails with :changed if another program has written the file, unless `overwrites` is set.
 pub fn LetterFile.save(edit self, text: Str, overwrites: Bool) {
   // A letter counts as saved only if it was written.
-  claim @holds(text) == succeeds
+  claim every letter: Text { @holds(letter) == (succeeds and letter == text) }
   claim if succeeds {
     io.save returned _ or Snapshot.replace_if_unchanged returned _
   }
 
   claim if not overwrites { io.save never called }
+
+  // What's written is the whole letter, and it goes to the letter's own file.
+  claim before io.save(path, data, _) {
+    path == old @path and data == file_form(text, old @expected else "")
+  }
+
+  claim before Snapshot.replace_if_unchanged(seen, path, data, _) {
+    path == old @path and data == file_form(text, old @expected else "") and match old @expected {
+      none => seen.bytes is none
+      some(held) => seen.bytes == held.bytes
+    }
+  }
+
+  claim @path == old @path
+  claim never uses files except [io.save, Snapshot.replace_if_unchanged]
 
   contents = encode(text, like: @expected else "")
   @saved = none
@@ -57,7 +74,42 @@ fn decode(contents: Str) -> Text {
 
 // A file that came from Windows keeps its line ends and its byte-order mark.
 fn encode(text: Str, like: Str) -> Text {
+  claim result == file_form(text, like)
+
   if text.is_empty() { return "" }
   start = if like.starts_with(byte_order_mark) { byte_order_mark } else { "" }
+  proof replacing_adds_returns("{start}{text}\n".bytes)
   "{start}{text}\n".replace("\n", if like.contains("\r\n") { "\r\n" } else { "\n" })
+}
+
+// Every byte of the letter in order, and a line break. `like` is what the file held before.
+spec fn file_form(text: [u8], like: [u8]) -> [u8] {
+  if text.is_empty() { return [] }
+  start: [u8] = if like.starts_with([0xef, 0xbb, 0xbf]) { [0xef, 0xbb, 0xbf] } else { [] }
+  lines = start + text + ['\n']
+  if like.contains("\r\n") { with_returns(lines) } else { lines }
+}
+
+spec fn with_returns(text: [u8]) -> [u8] {
+  text.flat_map(byte => if byte == '\n' { ['\r', '\n'] } else { [byte] })
+}
+
+proof fn replacing_adds_returns(text: [u8]) {
+  decreases text.size
+  claim text.replace("\n", "\r\n") == with_returns(text)
+
+  if text.find_bytes("\n") is some(at) {
+    prove text == text[..at] + ['\n'] + text[at + 1..]
+    one_line_gets_no_return(text[..at])
+    replacing_adds_returns(text[at + 1..])
+    prove with_returns(text[..at] + ['\n'] + text[at + 1..])
+      == with_returns(text[..at]) + ['\r', '\n'] + with_returns(text[at + 1..])
+  } else {
+    one_line_gets_no_return(text)
+  }
+}
+
+proof fn one_line_gets_no_return(text: [u8]) {
+  require not text.has('\n')
+  claim with_returns(text) == text
 }

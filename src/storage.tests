@@ -17,3 +17,16 @@ test "a file that isn't text is refused" {
   Fs.files["a.txt"] = [0xff, 0xfe]
   expect open("a.txt") fails io.Error { reason: :not_utf8, .. }
 }
+
+test "a letter that's saved and opened is the same" (lines: List<Text>) {
+  // He can't dictate a carriage return, which ends the utterance.
+  text = lines.join("\n").replace("\r", "")
+  held = each("", "Old\n", "\u{feff}Old", "\u{feff}Old\r\n")
+  Fs.files["a.txt"] = copy held.bytes
+  var file = open("a.txt").0
+  file.save(text, overwrites: false)
+
+  // A file's first byte-order mark is never part of the letter.
+  has_own_mark = held.starts_with(byte_order_mark)
+  expect open("a.txt").1 == if has_own_mark { text[..] } else { text.trim_prefix(byte_order_mark) }
+}
