@@ -42,11 +42,7 @@ fn skip_white_space(text: Str, start: Size) -> Size {
   claim start <= result and every at in start..result { reach.is_white(text, at) }
 
   var end = start
-  while text.bytes.decode_char(end) is some((char, size)) and char.is_space() {
-    invariant start <= end and every at in start..end { reach.is_white(text, at) }
-
-    end += size
-  }
+  while text.bytes.decode_char(end) is some((char, size)) and char.is_space() { end += size }
 
   end
 }

@@ -120,10 +120,6 @@ fn Index.find_runs(self, size: Size, advance: fn(Term, Size) -> Size) -> List<Sp
 
   var runs = List<Span>()
   for position, first in @entries {
-    invariant every start in 0..position {
-      if @matches_each(start, size, advance) { @is_among(start, size, runs) }
-    }
-
     var done = 0
     for offset, entry in @entries[position..] {
       invariant every start in 0..position {

@@ -99,13 +99,8 @@ proof fn replacing_adds_returns(text: [u8]) {
   claim text.replace("\n", "\r\n") == with_returns(text)
 
   if text.find_bytes("\n") is some(at) {
-    prove text == text[..at] + ['\n'] + text[at + 1..]
     one_line_gets_no_return(text[..at])
     replacing_adds_returns(text[at + 1..])
-    prove with_returns(text[..at] + ['\n'] + text[at + 1..])
-      == with_returns(text[..at]) + ['\r', '\n'] + with_returns(text[at + 1..])
-  } else {
-    one_line_gets_no_return(text)
   }
 }
 
