@@ -42,5 +42,5 @@
 - If something else has changed the file, "save" is refused until he says "save anyway".
 - A saved file ends with a line break, unless it's empty. One that had Windows line ends keeps them. One that isn't UTF-8 isn't opened.
 - A letter that's already open under the same path isn't opened again. Nor is one whose recovery folder can't be made, or whose recovery copy can't be read.
-- An utterance that panics is dropped, and isn't one to scratch. If it came in a paste, the rest of that paste is dropped too.
+- An utterance that panics is dropped, and isn't one to scratch. If it came in a paste, that whole paste is dropped.
 - Ctrl-C closes the editor and keeps the recovery copy. If that can't be written, the letter is printed.

@@ -64,10 +64,16 @@ pub fn keep(folder: Path, draft: Draft) {
   }
 
   claim if succeeds { io.save_private returned _ }
+  claim never uses files except [io.save_private]
 
   io.save_private(file_in(folder), json.encode(draft))
 }
 
-pub fn discard(folder: Path) { io.remove(file_in(folder)) }
+pub fn discard(folder: Path) {
+  claim before io.remove(path, _) { path == file_in(folder) }
+  claim never uses files except [io.remove]
+
+  io.remove(file_in(folder))
+}
 
 fn file_in(folder: Path) -> Path { "{folder}/draft.json" }

@@ -15,13 +15,15 @@ import ./view
 // claims.
 claim never uses files except [
   files.read,
-  drafts.make_folder,
+  io.make_private_folders,
   io.lock,
-  App.update_draft,
+  drafts.keep,
+  drafts.discard,
   LetterFile.save,
 ]
 
 claim never uses LetterFile.save except [App.carry_out]
+claim never uses drafts.discard except [App.update_draft]
 
 // Edits the letter in FILE by spoken phrases.
 data Options { file: cli.File }
