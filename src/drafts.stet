@@ -1,9 +1,11 @@
 // Keeps unsaved dictation outside the letter's file, so that a crash or a hangup doesn't lose it.
 import codec
+import file_details
 import io
 import json { Json }
 import settings
 import sha256
+import system
 
 // `based_on` is what the letter's file held, so that a later change to it is still noticed.
 pub data Draft { text: Text, based_on: Text? }
@@ -21,28 +23,28 @@ pub fn make_folder(letter: Path) -> Path {
   root = settings.path("XDG_STATE_HOME/spoken")
     else settings.path("HOME/.local/state/spoken")
     else fail settings.invalid("HOME", "it isn't set")
-  name = codec.hex(sha256.sha256(absolute(letter.display(), io.real_path("."))))
+  name = codec.hex(sha256.sha256(whole_path(letter)))
   folder: Path = "{root}/{name}"
   io.make_private_folders(folder)
   folder
 }
 
-// This goes by the text alone, since the letter may not exist yet.
-fn absolute(path: Str, working_folder: Str) -> Text {
-  whole: Text = if path.starts_with("/") { path } else { "{working_folder}/{path}" }
-  var names = List<Str>()
-  for name in whole.split('/') {
-    match name {
-      "" | "." => {}
-      ".." => _ = names.pop()
-      else => names.push(name)
-    }
-  }
-
-  "/" + names.join("/")
+// Returns the absolute path with its links resolved. It's the same before the file exists as after.
+fn whole_path(path: Path) -> Text {
+  io.real_path(path) catch io.Error { reason: :missing, .. } { whole_path_of_missing(path) }
 }
 
-expect absolute("./../b/a.txt", "/x/y") == "/x/b/a.txt" and absolute("/a.txt", "/x") == "/a.txt"
+// `path` names nothing, or a link that leads to nothing.
+fn whole_path_of_missing(path: Path) -> Text {
+  name = path.name() else fail io.error(path, :missing)
+  folder = whole_path(path.parent() else ".").trim_suffix("/") + "/"
+  link = file_details.link_target(path) catch io.Error { reason: :missing, .. } {
+    return folder + system.decode_file_name(name.bytes)
+  }
+
+  target = system.decode_file_name(link)
+  whole_path(system.any_path(if target.starts_with("/") { target } else { folder + target }))
+}
 
 pub fn load(folder: Path) -> Draft? {
   // What was kept is what comes back.
