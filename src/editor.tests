@@ -328,3 +328,8 @@ test "a deleted paragraph leaves no hole" {
   expect after(text, said + ["scratch that"]).letter == Letter.new(text)
   expect text_after(text, ["delete last paragraph", "love"]) == "Hello.\n\nGood news.\n\nLove"
 }
+
+test "the last sentence doesn't take the one before it" {
+  first = each("He said ‘Go.’", "He said 'Go.'", "I wonder…", "I have MS.")
+  expect text_after("{first} We left.", ["delete last sentence"]) == first
+}
