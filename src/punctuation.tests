@@ -228,3 +228,55 @@ test "a paragraph that has something left keeps its line breaks" (gap: Break) {
       == "Hi.{gap.text}{expected}\n\nBye."
   }
 }
+
+table Enclosure | open: Str | close: Str {
+  bare          | ""        | ""
+  curly         | "“"       | "”"
+  straight      | "\""      | "\""
+  single        | "‘"       | "’"
+  apostrophes   | "'"       | "'"
+  round         | "("       | ")"
+  square        | "["       | "]"
+}
+
+table Last    | word: Str {
+  plain       | "tea"
+  illness     | "MS"
+  abbreviated | "p.m."
+}
+
+table Stop    | text: Str {
+  period      | "."
+  question    | "?"
+  exclamation | "!"
+  dots        | "..."
+  ellipsis    | "…"
+}
+
+data Sentence { outer: Enclosure, inner: Enclosure, last: Last, stop: Stop }
+type Sentences = List<Sentence> where 1 <= it.size <= 3
+
+fn Sentence.text(self) -> Text {
+  "{@outer.open}Say {@inner.open}{marked(@last.word, @stop.text)}{@inner.close}{@outer.close}"
+}
+
+test "a sentence is one sentence, however it ends and whatever encloses it" (sentences: Sentences) {
+  texts = sentences.map(sentence => sentence.text())
+  for at, text in texts {
+    var current = Editor.new(texts.join(" "))
+    for utterance in utterances_in("go to top" + "|select next sentence".repeat(at + 1)) {
+      _ = current.hear(utterance, Viewport { columns: 40, rows: 10 })
+    }
+
+    expect current.letter.marks.selection.text_in(current.letter.text) == text
+  }
+}
+
+test "a sentence starts with a capital, whatever encloses the one before it" {
+  around = each(Enclosure.all)
+  quoted = "Say {around.open}go.{around.close}"
+  expect text_after(quoted, ["we left"]) == "{quoted} We left"
+  expect text_after("{quoted} Then we left", ["delete then"]) == "{quoted} We left"
+  expect text_after("At 3 p.m. We left", ["change 3 p.m. to {around.open}go.{around.close}"])
+    == "At {around.open}go.{around.close} We left"
+}
