@@ -54,8 +54,12 @@ pub fn capital_of(word: Str) -> Text {
   if word == unicode.lower(word) { unicode.upper(initial) } else { initial }
 }
 
+// The letter after an apostrophe, as in 's, doesn't start a word.
 fn with_capital(word: Str) -> Text {
-  (marks, rest) = unicode.split_prefix_where(word, is_blank_or_enclosing)
+  (marks, rest) = unicode.split_prefix_where(word, char => {
+    is_blank_or_enclosing(char) and char is not '\'' | '’'
+  })
+
   first = rest.first_chars(1)
   marks + unicode.upper(first) + rest[first.size..]
 }
@@ -79,7 +83,10 @@ pub fn Case.applied_to(self, text: Str) -> Text {
 pub fn is_capital_due(before: Str, shared_periods: [Size]) -> Bool {
   (rest, skipped) = unicode.split_suffix_where(before, is_blank_or_enclosing)
   if rest.is_empty() or rest.ends_with("\n") { return true }
-  if rest.ends_with(",") or rest.ends_with(":") { return skipped.ends_with("“") }
+  if rest.ends_with(",") or rest.ends_with(":") {
+    return skipped.ends_with("“") or skipped.ends_with("‘")
+  }
+
   if abbreviations.is_at_end(rest) { return shared_periods.has(rest.size) }
 
   is_greeting = rest == "Dear" or rest.ends_with("\nDear")
@@ -89,12 +96,8 @@ pub fn is_capital_due(before: Str, shared_periods: [Size]) -> Bool {
 // Says whether a sentence ends between two texts.
 pub fn ends_sentence(before: Str, after: Str) -> Bool {
   (rest, _) = unicode.split_suffix_where(before, is_blank_or_enclosing)
-  if rest.bytes.last() is not some('.' | '?' | '!') { return false }
-  if abbreviations.is_at_end(rest) {
-    shows_new_sentence(after)
-  } else {
-    not is_title(last_word(rest))
-  }
+  if rest.ends_with("…") or abbreviations.is_at_end(rest) { return shows_new_sentence(after) }
+  rest.bytes.last() is some('.' | '?' | '!') and not is_title(last_word(rest))
 }
 
 pub fn starts_sentence(text: Str, position: Size) -> Bool {
@@ -114,10 +117,8 @@ pub fn shared_period_before(text: Str, position: Size) -> Size? {
 
 // Says whether `text` starts with a word that has a capital that it doesn't get by itself.
 fn shows_new_sentence(text: Str) -> Bool {
-  (_, rest) = unicode.split_prefix_where(text, char => {
-    char.is_space() or is_blank_or_enclosing(char) or char is '\'' | '‘' | '’'
-  })
-
+  (_, rest) =
+    unicode.split_prefix_where(text, char => char.is_space() or is_blank_or_enclosing(char))
   is_capitalized(rest) and not starts_always_capitalized(rest)
 }
 
@@ -130,12 +131,16 @@ pub fn is_line_over(after: Str) -> Bool {
 // Says whether `text` ends with a title and its period.
 pub fn ends_with_title(text: Str) -> Bool { text.ends_with(".") and is_title(last_word(text)) }
 
-fn is_title(word: Str) -> Bool { titles.has(word.trim_suffix(".").lower_ascii()) }
+// In capitals, MS is the illness.
+fn is_title(word: Str) -> Bool {
+  bare = word.trim_suffix(".")
+  bare != "MS" and titles.has(bare.lower_ascii())
+}
 
 fn last_word(text: Str) -> Str {
   unicode.split_suffix_where(text, char => char != '\n' and not is_blank_or_enclosing(char)).1
 }
 
-fn is_blank_or_enclosing(char: Char) -> Bool {
-  char is ' ' | '\t' | '"' | '“' | '”' | '(' | ')' | '[' | ']'
+pub fn is_blank_or_enclosing(char: Char) -> Bool {
+  char is ' ' | '\t' | '"' | '“' | '”' | '\'' | '‘' | '’' | '(' | ')' | '[' | ']'
 }

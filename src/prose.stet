@@ -275,7 +275,7 @@ pub fn starts_with_period(text: Str) -> Bool {
 
 // Says whether `text` ends with a mark other than an abbreviation's dot, leaving out quotes.
 fn ends_with_own_mark(text: Str) -> Bool {
-  (rest, _) = unicode.split_suffix_where(text, char => char is '"' | '”' | ')')
+  (rest, _) = unicode.split_suffix_where(text, capitals.is_blank_or_enclosing)
   rest.bytes.last() is some(',' | ';' | ':' | '.' | '?' | '!') and not abbreviations.is_at_end(rest)
 }
 

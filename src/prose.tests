@@ -31,6 +31,7 @@ test "marks cling to the right side" {
   expect dictated("«»", "a well hyphen known open paren old close paren dog apostrophe s bed")
     == "A well-known (old) dog's bed"
   expect dictated("«»", "it was -5 at 3 p.m. or .5 less") == "It was -5 at 3 p.m. or .5 less"
+  expect dictated("«»", "the dr apostrophe s bag") == "The Dr's bag"
   expect dictated(`a "«»dog" ran`, "big") == `a "big dog" ran`
   expect dictated(`a "dog«»" ran`, "cart") == `a "dog cart" ran`
 }
