@@ -333,3 +333,9 @@ test "the last sentence doesn't take the one before it" {
   first = each("He said ‘Go.’", "He said 'Go.'", "I wonder…", "I have MS.")
   expect text_after("{first} We left.", ["delete last sentence"]) == first
 }
+
+test "a correction at the cursor doesn't move it" {
+  expect text_after("A dog ran.", ["go before dog", "change dog to cat", "big"]) == "A big cat ran."
+  expect text_after("We did go.", ["go after did", "uppercase this sentence", "not"])
+    == "WE DID not GO."
+}
