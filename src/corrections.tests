@@ -102,13 +102,18 @@ fn Model.with_insertion(self, at: Size, cell: Cell) -> Model {
 }
 
 // A bar in `script` ends an utterance.
-fn Model.check(self, script: Str, expected: Model) {
-  var current = Editor.new(@text())
+fn editor_after(text: Str, script: Str) -> Editor {
+  var current = Editor.new(text)
   for utterance in script.split('|') {
     _ = current.hear(utterance, Viewport { columns: 40, rows: 10 })
   }
 
-  expect (@text(), script, current.letter.text) == (@text(), script, expected.text())
+  current
+}
+
+fn Model.check(self, script: Str, expected: Model) {
+  expect (@text(), script, editor_after(@text(), script).letter.text)
+    == (@text(), script, expected.text())
 }
 
 // Returns the first and last cells of every passage, and each way to name it.
@@ -176,5 +181,35 @@ test "a change of case stays inside what he named" (outline: Outline) {
     var expected = copy model
     for at in first..=last { expected.cells[at].word = model.cells[at].word.upper_ascii() }
     model.check("uppercase {name}", expected)
+  }
+}
+
+fn words_before_cursor(text: Str, script: Str) -> Size {
+  current = editor_after(text, script).letter
+  current.text[..current.marks.selection.end].words().list().count(word => word[0].is_letter())
+}
+
+test "the cursor stays between the words that it was between" (outline: Outline) {
+  set_time_limit(120s)
+  model = Model.of(outline)
+  for at, cell in model.cells {
+    for (side, cursor) in [("before", at), ("after", at + 1)] {
+      for (first, last, name) in model.passages() {
+        // One that was among the words that have gone is after whatever took their place.
+        for (command, written) in [("change {name} to zebra", 1), ("delete {name}", 0)] {
+          script = "go {side} {cell.word}|{command}"
+          expected = if cursor <= first {
+            cursor
+          } else {
+            first + written + max(cursor - last - 1, 0)
+          }
+
+          expect (script, words_before_cursor(model.text(), script)) == (script, expected)
+        }
+
+        script = "go {side} {cell.word}|uppercase {name}"
+        expect (script, words_before_cursor(model.text(), script)) == (script, cursor)
+      }
+    }
   }
 }
