@@ -28,7 +28,7 @@
 - "That" is the selection, or else what was last written or corrected. The word itself competes only in "change" and "replace". Elsewhere, say "the word that".
 - A range with several starts and several ends takes two picks, the start first.
 - A number, or "cancel", is a command only while matches are numbered. "Won", "to", "too", "for" and "ate" count as numbers then. Dictating drops the numbers.
-- A correction leaves the cursor where it was, and drops any selection. Turning a page moves neither.
+- A correction leaves the cursor where it was, and drops any selection. A cursor among the replaced words goes after the new ones. Turning a page moves neither.
 - A word that replaces another takes its capital. "I", weekdays, most months, titles such as Dr, and the word after a title or an opening "Dear" get one by themselves.
 - `MS` in capitals isn't a title. An ellipsis (`…`) ends its sentence only if the next word shows it, as for an abbreviation.
 - A word that no longer starts its sentence loses its capital only if it's a common one with no other capital. `WHO` and `A.J.` keep theirs.

@@ -135,43 +135,52 @@ fn carry_out(current: Letter, choice: Choice) -> Plan {
         "Changed {found} to {quoted(prose.joined(pieces))}."
       }
 
-      writing = prose.write(current.text, choice.span, pieces, current.shared_periods)
-      correct(current, writing, message)
+      write_at(current, choice.span, pieces, message)
     }
     :go(side) => select(choice.span.edge(side))
     :insert(side, pieces) => {
-      writing = prose.write(current.text, choice.span.edge(side), pieces, current.shared_periods)
-      correct(current, writing, "Inserted {quoted(prose.joined(pieces))} {side.name} {found}.")
+      message = "Inserted {quoted(prose.joined(pieces))} {side.name} {found}."
+      write_at(current, choice.span.edge(side), pieces, message)
     }
-    :recase(case) => {
-      writing = recased(current, choice.span, case)
-      correct(current, writing, "Changed {found} to {quoted(writing.splice.inserted)}.")
-    }
+    :recase(case) => recase(current, choice.span, case)
   }
 }
 
-fn recased(current: Letter, span: Span, case: Case) -> Writing {
-  recasing = Splice { span, inserted: case.applied_to(span.text_in(current.text)) }
+fn write_at(current: Letter, named: Span, pieces: [Text], message: Str) -> Plan {
+  writing = prose.write(current.text, named, pieces, current.shared_periods)
+  correct(current, writing, writing.moved(current.marks.selection.end, named), message)
+}
 
-  // A letter may have another size in another case.
-  var shared_periods = List<Size>(), done = span.start, growth = 0
-  for period in current.shared_periods {
-    part = current.text[done..period.clamp(span.start, span.end)]
+fn recase(current: Letter, span: Span, case: Case) -> Plan {
+  found = span.text_in(current.text)
+  splice = Splice { span, inserted: case.applied_to(found) }
+  shared_periods = moved_by_case(current.text, span, case, current.shared_periods)
+  writing = Writing { splice, written: splice.inserted_span(), shared_periods }
+  cursor = moved_by_case(current.text, span, case, [current.marks.selection.end])[0]
+  correct(current, writing, cursor, "Changed {quoted(found)} to {quoted(splice.inserted)}.")
+}
+
+// A letter may have another size in another case. `positions` are in order.
+fn moved_by_case(text: Str, span: Span, case: Case, positions: [Size]) -> List<Size> {
+  var moved = List<Size>(), done = span.start, growth = 0
+  for position in positions {
+    part = text[done..position.clamp(span.start, span.end)]
     done += part.size
     growth += case.applied_to(part).size - part.size
-    shared_periods.push(period + growth)
+    moved.push(position + growth)
   }
 
-  Writing { splice: recasing, written: recasing.inserted_span(), shared_periods }
+  moved
 }
 
-// Shows the correction, but leaves the cursor where it was, so that dictation can carry on.
-fn correct(current: Letter, writing: Writing, message: Str) -> Plan {
-  cursor = writing.moved(current.marks.selection.end)
+// Shows the correction. `cursor` is where the old one has come to, so that dictation can carry on.
+fn correct(current: Letter, writing: Writing, cursor: Size, message: Str) -> Plan {
+  has_reached_period = writing.is_before_period
+    and writing.splice.span.has(current.marks.selection.end)
+    and cursor == writing.written.end
   marks = Marks {
     selection: Span.at(cursor),
-    is_before_period: current.marks.is_before_period
-      or (writing.is_before_period and writing.splice.span.has(current.marks.selection.end)),
+    is_before_period: current.marks.is_before_period or has_reached_period,
     recent: writing.written,
     focus: writing.written.start,
   }

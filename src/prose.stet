@@ -17,14 +17,16 @@ pub data Writing {
   is_before_period: Bool = false,
 }
 
-// Returns where a position is after the splice. One inside it goes to the end of what's written.
-pub fn Writing.moved(self, position: Size) -> Size {
+// Returns where a position is once `named` has been written over. One that was in front of those
+// words stays in front, and one among them goes to the end of what's written.
+pub fn Writing.moved(self, position: Size, named: Span) -> Size {
   span = @splice.span
   if position >= span.end {
     return position - span.end + span.start + @splice.inserted.size
   }
 
-  if position <= span.start { position } else { @written.end }
+  if position <= span.start { return position }
+  if position <= named.start and not named.is_empty() { @written.start } else { @written.end }
 }
 
 // Works out how to put `pieces` in place of `named`. With no pieces, it deletes the span.
