@@ -339,3 +339,10 @@ test "a correction at the cursor doesn't move it" {
   expect text_after("We did go.", ["go after did", "uppercase this sentence", "not"])
     == "WE DID not GO."
 }
+
+test "words that only spell the target when they're run together aren't changed unasked" {
+  dose = "Take 1/2 a pill."
+  expect text_after(dose, ["change 12 to 3"]) == dose
+  refusal = "I do not want any.\n\nWay to go."
+  expect text_after(refusal, ["delete anyway"]) == refusal
+}
