@@ -42,3 +42,17 @@ test "any run of tokens is found by its own text" (words: List<Text>, from: u8, 
   span = Span { start: run[0].span.start, end: run[run.size - 1].span.end }
   expect Index.new(text).find(span.text_in(text), may_guess: false).spans.has(span)
 }
+
+const gaps: List<Text> = [" ", "-", "  ", "/", ", ", ". ", "? ", " (", "” ", "—", "\n", ".\n\n"]
+
+test "one word surely matches two only if they're the same word with a space or a hyphen" {
+  (first, second) = each(("any", "way"), ("now", "here"), ("1", "2"), ("20", "27"), ("b", "12"))
+  gap = each(gaps)
+  text = first + gap + second
+  is_same = gap[..] is " " | "  " | "-" | "\n" and not first[0].is_digit()
+  expect found(text, first + second) == if is_same { text } else { "?{text}" }
+
+  // If he says both words, he needn't say what's between them.
+  expect found(text, "{first} {second}") == text
+  expect found("so, {text}", "so {first}{second}").starts_with("?") == not is_same
+}
