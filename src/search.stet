@@ -81,15 +81,16 @@ pub fn Index.find(self, phrase: Str, may_guess: Bool) -> Matches {
 
   wanted = tokens.split(phrase).map(token => term_of(token.span.text_in(phrase)))
   letters = wanted.map(term => term.spelling[..]).join("")
+  spelled = @find_runs(letters.size, (term, done) => prefix_size(letters[done..], term.spelling))
   sure = merged(
     @find_words(wanted, (a, b) => a.key == b.key),
-    @find_runs(letters.size, (term, done) => prefix_size(letters[done..], term.spelling)),
+    spelled.filter(span => @keeps_words_whole(span, wanted)),
   )
   if not sure.is_empty() or not may_guess { return Matches { spans: sure, is_guess: false } }
 
   sounds = wanted.map(term => term.key[..]).join("")
   close = merged(
-    @find_words(wanted, is_similar),
+    @find_words(wanted, is_similar) + spelled,
     @find_runs(sounds.size, (term, done) => prefix_size(sounds[done..], term.key)),
   )
   Matches { spans: close, is_guess: true }
@@ -105,6 +106,32 @@ fn is_similar(a: Term, b: Term) -> Bool {
 // Matching by prefixes finds a phrase that was divided differently, as in "any way" and "anyway".
 fn prefix_size(text: Str, prefix: Str) -> Size {
   if text.starts_with(prefix) { prefix.size } else { 0 }
+}
+
+// `span` spells `wanted`. Says whether it breaks those words only as "any way" and "e-mail" do, and
+// not as "any. Way" does, or as "1/2" and "1 2" break a number.
+fn Index.keeps_words_whole(self, span: Span, wanted: [Term]) -> Bool {
+  start = @entries.partition_point(entry => entry.span.start < span.start)
+  end = @entries.partition_point(entry => entry.span.start < span.end)
+  letters = wanted.map(term => term.spelling[..]).join("")
+  var done = 0, word_end = 0, words_begun = 0
+  for entry in @entries[start..end] {
+    while word_end < done {
+      word_end += wanted[words_begun].spelling.size
+      words_begun += 1
+    }
+
+    term = @terms[entry.term]
+    matched = prefix_size(letters[done..], term.spelling)
+    if done < word_end {
+      if matched == 0 and term.spelling[..] is not "-" | "\n" { return false }
+      if letters[done - 1].is_digit() and letters[done].is_digit() { return false }
+    }
+
+    done += matched
+  }
+
+  true
 }
 
 fn Index.find_words(self, wanted: [Term], is_match: fn(Term, Term) -> Bool) -> List<Span> {

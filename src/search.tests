@@ -50,7 +50,8 @@ test "one word surely matches two only if they're the same word with a space or 
   gap = each(gaps)
   text = first + gap + second
   is_same = gap[..] is " " | "  " | "-" | "\n" and not first[0].is_digit()
-  expect found(text, first + second) == if is_same { text } else { "?{text}" }
+  guesses: Text = if first == "b" { "?{text}|12" } else { "?{text}" }
+  expect found(text, first + second) == if is_same { text } else { guesses }
 
   // If he says both words, he needn't say what's between them.
   expect found(text, "{first} {second}") == text
