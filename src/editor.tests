@@ -346,3 +346,9 @@ test "words that only spell the target when they're run together aren't changed 
   refusal = "I do not want any.\n\nWay to go."
   expect text_after(refusal, ["delete anyway"]) == refusal
 }
+
+test "a number in digits competes with the same one in words" {
+  text = "I have 12 hens and twelve ducks."
+  expect text_after(text, ["change twelve to six"]) == text
+  expect text_after("I have twelve hens.", ["change 12 to six"]) == "I have six hens."
+}
