@@ -1,3 +1,5 @@
+import ./sound
+
 const below_twenty = """
   one two three four five six seven eight nine ten eleven twelve thirteen fourteen fifteen sixteen
   seventeen eighteen nineteen
@@ -35,4 +37,12 @@ test "a number that he says is the number that's heard" {
 test "a number with any other word in it isn't one" (offset: u16) {
   words = spelled(Int(offset) + 1, " and ").words().map(word => "{word}")
   for at in 0..=words.size { expect parse(words[..at] + ["cats"] + words[at..]) is none }
+}
+
+test "a number that's one word sounds like its digits, and like no other number" {
+  single = List.filled_by(99, at => at + 1).filter(number => not spelled(number, " ").has('-'))
+  for (number, word) in [(0, "zero")] + single.map(number => (number, spelled(number, " "))) {
+    expect List.filled_by(100, at => at).filter(other => sound.key("{other}") == sound.key(word))
+      == [number]
+  }
 }
