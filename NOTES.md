@@ -23,6 +23,7 @@
 - After "literally", the name of a mark is a word too. "Literally" alone, or later in an utterance, is just a word.
 - A command whose target isn't in the letter changes nothing, and isn't written down.
 - Words that are only close in sound or spelling are tried when nothing sounds the same. Even one such match has to be picked before the letter changes.
+- A number sounds like its digits only if it's one word, so "twelve" finds `12`, but "twenty one" doesn't find `21`.
 - One word surely matches two that have only a space, a hyphen or one line break between them, as "anyway" does "any way". Across another mark, or between two digits, it's only a guess.
 - "Change their to there" leaves out matches that already read "there", unless both halves were spelled alike.
 - If a command can be read in several ways, the matches of every reading compete. That covers a second "to", "period" as a mark or a word, and "last word" as a place or a phrase.

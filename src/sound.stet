@@ -4,6 +4,9 @@ import unicode
 // Words that sound alike in ways that the rules miss. Each is sounded as the first of its group.
 const irregular_groups = """
   won one 1, too to two 2, three 3, for four 4, five 5, six 6, seven 7, ate eight 8, nine 9, ten 10,
+  eleven 11, twelve 12, thirteen 13, fourteen 14, fifteen 15, sixteen 16, seventeen 17, eighteen 18,
+  nineteen 19, twenty 20, thirty 30, forty 40, fifty 50, sixty 60, seventy 70, eighty 80, ninety 90,
+  zero 0,
   thair their there theyre, ware where wear, bare bear, pare pear, air heir, hi high, bi buy,
   igh i eye aye, yew you ewe, yore your youre, hoos whose whos, hoo who, dew do, shoo shoe,
   threw through thru, no know, nose knows, so sew sow, oh owe, toe tow, doe dough, lone loan,
