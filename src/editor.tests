@@ -352,3 +352,13 @@ test "a number in digits competes with the same one in words" {
   expect text_after(text, ["change twelve to six"]) == text
   expect text_after("I have twelve hens.", ["change 12 to six"]) == "I have six hens."
 }
+
+test "only a name or a sentence gets a capital from its place" {
+  expect text_after("", ["dear Mr. and Mrs. smith comma"]) == "Dear Mr. and Mrs. Smith,"
+  expect text_after("Ask Mr Kay or Mrs Lee.", ["delete kay"]) == "Ask Mr or Mrs Lee."
+}
+
+test "a capital goes with the start of the sentence, whatever the word there was like" {
+  expect text_after("P.m. suits me.", ["insert three before p.m."]) == "Three p.m. suits me."
+  expect text_after("iPads break.", ["change iPads to tablets"]) == "Tablets break."
+}
