@@ -158,10 +158,7 @@ test "an insertion changes nothing but the capital after it" (outline: Outline) 
   model = Model.of(outline)
   for at, cell in model.cells {
     for (said, mark) in [("", Mark.bare), ("comma", :comma), ("period", :period)] {
-      var expected = model.with_insertion(at, Cell { word: "zebra", mark, gap: " " })
-
-      // Only a common word loses the capital that it had as the first of a sentence.
-      if cell.is_abbreviation() { expected.cells[at + 1].word = model.shown(at) }
+      expected = model.with_insertion(at, Cell { word: "zebra", mark, gap: " " })
       model.check("insert zebra {said} before {cell.word}", expected)
       model.check("go before {cell.word}|zebra {said}", expected)
     }

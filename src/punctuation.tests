@@ -280,3 +280,27 @@ test "a sentence starts with a capital, whatever encloses the one before it" {
   expect text_after("At 3 p.m. We left", ["change 3 p.m. to {around.open}go.{around.close}"])
     == "At {around.open}go.{around.close} We left"
 }
+
+// These are the places where a capital may be due, and then words with each kind of case.
+const openings: List<Text> = ["", "Go.", "Go,", "Ask Mr", "Ask Mrs.", "Dear", "Ask", "Ask MS"]
+const next_words: List<Text> = ["and", "or", "lee", "p.m.", "etc.", "A.J.", "iPad", "WHO"]
+
+test "a word has the same capital whether it's dictated into its place or corrected into it" {
+  set_time_limit(120s)
+  for opening in openings {
+    for word in next_words {
+      is_name_due = opening[..] is "Ask Mr" | "Ask Mrs." | "Dear" and word[..] is not "and" | "or"
+      is_due = opening[..] is "" | "Go." or is_name_due
+      shown: Text = if is_due and word == word.lower_ascii() {
+        word[..1].upper_ascii() + word[1..]
+      } else {
+        word
+      }
+
+      expected = "{opening} {shown}, yes".trim()
+      expect text_after(opening, ["{word} comma yes"]) == expected
+      expect text_after(opening, ["zebra {word} comma yes", "delete zebra"]) == expected
+      expect text_after(opening, ["eBay comma yes", "change eBay to {word}"]) == expected
+    }
+  }
+}
