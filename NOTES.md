@@ -31,9 +31,9 @@
 - A range with several starts and several ends takes two picks, the start first.
 - A number, or "cancel", is a command only while matches are numbered. "Won", "to", "too", "for" and "ate" count as numbers then. Dictating drops the numbers.
 - A correction leaves the cursor where it was, and drops any selection. A cursor among the replaced words goes after the new ones. Turning a page moves neither.
-- A word that replaces another takes its capital. "I", weekdays, most months, titles such as Dr, and the word after a title or an opening "Dear" get one by themselves.
+- A word that replaces another takes its capital. "I", weekdays, most months, titles such as Dr, and the word after a title or an opening "Dear" get one by themselves, unless that word is "and" or "or".
 - `MS` in capitals isn't a title. An ellipsis (`…`) ends its sentence only if the next word shows it, as for an abbreviation.
-- A word that no longer starts its sentence loses its capital only if it's a common one with no other capital. `WHO` and `A.J.` keep theirs.
+- A word that no longer starts its sentence loses its capital only if it's a common one or an abbreviation, with no other capital. `WHO` and `A.J.` keep theirs.
 - A period that shares an abbreviation's dot is remembered until the editor closes. That covers one that he said, one that a correction brought, and one whose next sentence was deleted.
 - If dictation in the middle of a sentence ends with an abbreviation that takes over the period, further dictation still goes in front of that period.
 - A replacement that ends with its own mark, as in "change 3 p.m. to noon comma", gets no period as well.

@@ -34,9 +34,10 @@ pub fn starts_always_capitalized(text: Str) -> Bool {
 // Says whether `word`, which `after` follows, can have had its capital only from its place. WHO and
 // the A of A.J. have theirs anywhere.
 pub fn is_common(word: Str, after: Str) -> Bool {
-  initials = word + after.first_chars(3)
-  whole: Str = if abbreviations.is_at_end(initials) { initials } else { word }
-  common_words.has(word.lower_ascii()) and not whole.bytes[1..].any(byte => byte is 'A'..='Z')
+  (dotted, _) = unicode.split_prefix_where(after, char => char == '.' or unicode.is_letter(char))
+  whole = word + dotted.cut_text("..").0
+  (common_words.has(word.lower_ascii()) or abbreviations.is_at_end(whole))
+    and not whole.bytes[1..].any(byte => byte is 'A'..='Z')
 }
 
 pub fn is_capitalized(word: Str) -> Bool {
@@ -78,9 +79,9 @@ pub fn Case.applied_to(self, text: Str) -> Text {
   }
 }
 
-// Says whether the word that follows `before` starts a sentence, a line or someone's name. An
-// abbreviation ends a sentence only if its end is one of `shared_periods`.
-pub fn is_capital_due(before: Str, shared_periods: [Size]) -> Bool {
+// Says whether `word`, after `before`, starts a sentence, a line or someone's name. An abbreviation
+// ends a sentence only if its end is one of `shared_periods`.
+pub fn is_capital_due(before: Str, word: Str, shared_periods: [Size]) -> Bool {
   (rest, skipped) = unicode.split_suffix_where(before, is_blank_or_enclosing)
   if rest.is_empty() or rest.ends_with("\n") { return true }
   if rest.ends_with(",") or rest.ends_with(":") {
@@ -90,7 +91,8 @@ pub fn is_capital_due(before: Str, shared_periods: [Size]) -> Bool {
   if abbreviations.is_at_end(rest) { return shared_periods.has(rest.size) }
 
   is_greeting = rest == "Dear" or rest.ends_with("\nDear")
-  is_greeting or is_title(last_word(rest)) or ends_sentence(rest, "")
+  if is_greeting or is_title(last_word(rest)) { return word.lower_ascii() is not "and" | "or" }
+  ends_sentence(rest, "")
 }
 
 // Says whether a sentence ends between two texts.

@@ -136,7 +136,7 @@ fn fit(
   // The period or the letter that follows is written again, since it may have to change.
   (next_word, _) = unicode.split_prefix_where(right, char => is_word_char(char) or char == '\'')
   initial = next_word.first_chars(1)
-  recased = if pieces.is_empty() and is_false_start(replaced) and out.is_capital_due() {
+  recased = if pieces.is_empty() and is_false_start(replaced) and out.is_capital_due(next_word) {
     capitals.capital_of(next_word)
   } else {
     initial_after_edit(text, right_start, out, next_word)
@@ -172,7 +172,9 @@ fn Passage.add(edit self, piece: Str) {
   if piece == "." and abbreviations.is_at_end(@text) { @shared_periods.push_unique(@text.size) }
 }
 
-fn Passage.is_capital_due(self) -> Bool { capitals.is_capital_due(@text, @shared_periods) }
+fn Passage.is_capital_due(self, word: Str) -> Bool {
+  capitals.is_capital_due(@text, word, @shared_periods)
+}
 
 // Spaces the pieces as prose, and leaves their case alone.
 pub fn joined(pieces: [Text]) -> Text {
@@ -228,14 +230,17 @@ fn clings_to_previous(text: Str) -> Bool {
 }
 
 fn cased(before: Passage, word: Str) -> Text {
-  needs_capital = before.is_capital_due() or capitals.is_always_capitalized(word)
+  needs_capital = before.is_capital_due(word) or capitals.is_always_capitalized(word)
   if needs_capital { capitals.capitalized(word) } else { word }
 }
 
 // A word that replaces another takes its case, so that a corrected name is still a name.
 fn cased_like(replaced: Str, before: Passage, word: Str) -> Text {
   (old_word, _) = unicode.split_prefix_where(replaced, unicode.is_letter)
+
+  // A word such as iPad looks the same wherever it stands, so it has no case to give.
   if old_word.is_empty()
+      or (old_word != unicode.lower(old_word) and not capitals.is_capitalized(old_word))
       or capitals.starts_always_capitalized(replaced)
       or capitals.is_always_capitalized(word) {
     return cased(before, word)
@@ -251,9 +256,9 @@ fn initial_after_edit(text: Str, position: Size, new_before: Passage, word: Str)
     or result == word.first_chars(1).lower_ascii()
     or result == unicode.upper(word.first_chars(1))
 
-  was_due = capitals.is_capital_due(text[..position], [])
+  was_due = capitals.is_capital_due(text[..position], word, [])
     or capitals.shared_period_before(text, position) is not none
-  match (was_due, new_before.is_capital_due()) {
+  match (was_due, new_before.is_capital_due(word)) {
     (false, true) => capitals.capital_of(word)
     (true, false) if capitals.is_common(word, text[position + word.size..]) =>
       word.first_chars(1).lower_ascii()
