@@ -362,3 +362,9 @@ test "a capital goes with the start of the sentence, whatever the word there was
   expect text_after("P.m. suits me.", ["insert three before p.m."]) == "Three p.m. suits me."
   expect text_after("iPads break.", ["change iPads to tablets"]) == "Tablets break."
 }
+
+test "words put after an abbreviation don't come between it and its dot" {
+  text = "Pads etc. and tea."
+  expect text_after(text, ["insert please after etc"]) == "Pads etc. please and tea."
+  expect text_after(text, ["go after etc", "please"]) == "Pads etc. please and tea."
+}
