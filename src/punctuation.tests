@@ -304,3 +304,29 @@ test "a word has the same capital whether it's dictated into its place or correc
     }
   }
 }
+
+test "in the middle of a sentence, an abbreviation's last dot needn't be said" (
+  short: Abbreviation,
+) {
+  set_time_limit(120s)
+  named = short.written()
+  for frame in ["Get pens X and go.", "Get pens X, Tom.", "Get (pens X) now.", "Get pens X? Go."] {
+    text = frame.replace("X", named)
+    for script in [
+      "change X to tea",
+      "delete X",
+      "select X|tea",
+      "insert tea before X",
+      "insert tea after X",
+      "insert comma after X",
+      "insert period after X",
+      "insert tea after from pens through X",
+      "go before X|tea",
+      "go after X|tea|cups",
+      "uppercase X",
+    ] {
+      expect text_after(text, utterances_in(script.replace("X", named.trim_suffix("."))))
+        == text_after(text, utterances_in(script.replace("X", named)))
+    }
+  }
+}
