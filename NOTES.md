@@ -37,7 +37,7 @@
 - A period that shares an abbreviation's dot is remembered until the editor closes. That covers one that he said, one that a correction brought, and one whose next sentence was deleted.
 - If dictation in the middle of a sentence ends with an abbreviation that takes over the period, further dictation still goes in front of that period.
 - A replacement that ends with its own mark, as in "change 3 p.m. to noon comma", gets no period as well.
-- An abbreviation that's named without its last dot, as in "delete etc", is taken to include it, except at the end of a line.
+- An abbreviation that's named without its last dot, as in "delete etc", is taken to include it, except at the end of a line. Words put after it go past that dot, unless it ends the sentence too.
 - A deletion that brings a period up to a title's own leaves one, as in "Ask Dr." Dictating one there still writes two.
 - A quote or a bracket keeps two marks apart, so a deletion leaves both. Spaces don't, so ". . ." stays or goes as one.
 - Paragraphs are divided by an empty line. Emptying one line of a longer paragraph leaves its line breaks.

@@ -1,4 +1,5 @@
 // A letter and its history, which has one step for each utterance.
+import ./abbreviations
 import ./choices { Choice }
 import ./grammar { Command, Request }
 import ./layout { Viewport }
@@ -50,21 +51,26 @@ spec fn is_untouched(before: Letter, after: Letter) -> Bool {
 spec fn is_carried_out(before: Letter, choice: Choice, after: Letter) -> Bool {
   after.marks.choices.is_empty() and match choice.action {
     :select => after.text == before.text and after.marks.selection == choice.span
-    :go(side) => after.text == before.text and after.marks.selection == edge_of(choice, side)
+    :go(side) =>
+      after.text == before.text and is_beside(before.text, choice.span, side, after.marks.selection)
     :replace(pieces) => reach.is_edited_at(before.text, choice.span, after.text, pieces.is_empty())
-    :insert(side, pieces) =>
-      reach.is_edited_at(before.text, edge_of(choice, side), after.text, pieces.is_empty())
+    :insert(side, pieces) => any place: Span {
+      is_beside(before.text, choice.span, side, place)
+        and reach.is_edited_at(before.text, place, after.text, pieces.is_empty())
+    }
     :recase(_) => reach.is_edited_within(before.text, choice.span, after.text)
   }
 }
 
-spec fn edge_of(choice: Choice, side: Side) -> Span {
-  at = match side {
-    :before => choice.span.start
-    :after => choice.span.end
+// `place` is at that edge of `named`, or just past the dot of an abbreviation that ends it.
+spec fn is_beside(text: Str, named: Span, side: Side, place: Span) -> Bool {
+  place.start == place.end and match side {
+    :before => place.end == named.start
+    :after => place.end == named.end
+      or (place.end == named.end + 1
+        and text.get(named.end) == '.'
+        and abbreviations.is_at_end(text[..place.end]))
   }
-
-  Span { start: at, end: at }
 }
 
 fn Editor.obey(edit self, command: Command, utterance: Str, viewport: Viewport) -> Notice {

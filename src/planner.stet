@@ -7,7 +7,7 @@ import ./help
 import ./layout { Direction, Viewport }
 import ./letter { Change, Letter, Marks }
 import ./prose { Writing }
-import ./splice { Span, Splice }
+import ./splice { Side, Span, Splice }
 import ./targets
 
 // What the editor says back.
@@ -137,13 +137,17 @@ fn carry_out(current: Letter, choice: Choice) -> Plan {
 
       write_at(current, choice.span, pieces, message)
     }
-    :go(side) => select(choice.span.edge(side))
+    :go(side) => select(beside(current, choice, side))
     :insert(side, pieces) => {
       message = "Inserted {quoted(prose.joined(pieces))} {side.name} {found}."
-      write_at(current, choice.span.edge(side), pieces, message)
+      write_at(current, beside(current, choice, side), pieces, message)
     }
     :recase(case) => recase(current, choice.span, case)
   }
+}
+
+fn beside(current: Letter, choice: Choice, side: Side) -> Span {
+  prose.beside(current.text, choice.span, side, current.shared_periods)
 }
 
 fn write_at(current: Letter, named: Span, pieces: [Text], message: Str) -> Plan {

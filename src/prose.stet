@@ -4,7 +4,7 @@ import ./abbreviations
 import ./capitals
 import ./leftovers
 import ./reach
-import ./splice { Span, Splice }
+import ./splice { Side, Span, Splice }
 
 pub const blanks = ascii_set(" \t")
 
@@ -60,6 +60,13 @@ pub fn write(
   } else {
     fit(text, span, pieces, unmoved, adds_period)
   }
+}
+
+// Returns where words go that are put beside `named`. That's past the dot of an abbreviation that
+// was named without it, unless the dot is the sentence's period too.
+pub fn beside(text: Str, named: Span, side: Side, shared_periods: [Size]) -> Span {
+  span = with_abbreviation_dot(text, named)
+  (if takes_period(text, span, shared_periods) { named } else { span }).edge(side)
 }
 
 // An abbreviation can be named without its last dot, which mustn't be left in the middle of a line.
