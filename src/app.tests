@@ -171,3 +171,10 @@ test "after a power cut he has the letter that he last saw, unless he was warned
     if app.is_saved() and theirs is some(contents) { letters.push(contents) }
   }
 }
+
+test "a Windows file keeps its line ends when it's emptied, saved and written afresh" {
+  io.save("a.txt", "\u{feff}Old\r\n")
+  var app = start()
+  app.say(["select all", "delete that", "save", "one new line two", "save"])
+  expect io.read_text("a.txt") == "\u{feff}One\r\nTwo\r\n"
+}
