@@ -30,3 +30,16 @@ test "a letter that's saved and opened is the same" (lines: List<Text>) {
   has_own_mark = held.starts_with(byte_order_mark)
   expect open("a.txt").1 == if has_own_mark { text[..] } else { text.trim_prefix(byte_order_mark) }
 }
+
+test "what a save writes doesn't depend on the saves before it" (
+  earlier: List<Text>,
+  last: List<Text>,
+) {
+  held = each("", "Old\n", "\u{feff}Old", "Old\r\n", "\u{feff}Old\r\n")
+  for name in ["a.txt", "b.txt"] { Fs.files[name] = copy held.bytes }
+  var often = open("a.txt").0, once = open("b.txt").0
+  for text in earlier { often.save(text, overwrites: false) }
+  often.save(last.join("\n"), overwrites: false)
+  once.save(last.join("\n"), overwrites: false)
+  expect Fs.files["a.txt"] == Fs.files["b.txt"]
+}
