@@ -43,7 +43,7 @@
 - Paragraphs are divided by an empty line. Emptying one line of a longer paragraph leaves its line breaks.
 - "Quit" alone is text, since it's too easily said or misheard.
 - If something else has changed the file, "save" is refused until he says "save anyway".
-- A saved file ends with a line break, unless it's empty. One that had Windows line ends keeps them. One that isn't UTF-8 isn't opened.
+- A saved file ends with a line break, unless it's empty. One that had any Windows line end when it was opened gets them throughout, and a byte-order mark stays. One that isn't UTF-8 isn't opened.
 - A recovery copy belongs to the file that a name leads to, through any symbolic links. It doesn't follow a file that's moved, or a hard link.
 - A letter that's already open isn't opened again. Nor is one whose recovery folder can't be made, or whose recovery copy can't be read.
 - An utterance that panics is dropped, and isn't one to scratch. If it came in a paste, that whole paste is dropped.
