@@ -182,3 +182,8 @@ test "a lone guess is put as a question" {
   expect screen.contains("Did you mean this?") and screen.contains("A long [1]peach")
   expect screen.contains("[1] Insert “ripe” before: ")
 }
+
+test "the letter stays in sight after a long utterance is scratched" {
+  keys = "first words\r{"and so we went on ".repeat(90)}\rscratch that\r"
+  expect screen_after(keys, (80, 24)).contains("│ First words")
+}
