@@ -140,3 +140,18 @@ test "no command ignores a word, wherever it's put" (x: u8, y: u8) {
     }
   }
 }
+
+test "no message grows with what he said or named" {
+  set_time_limit(120s)
+  long = "and so we went on ".repeat(20).trim()
+  for form in forms {
+    var current = Editor.new(long)
+    said = form.replace("X", long).replace("Y", long)
+    for utterance in [said, "scratch that", "redo that"] {
+      if current.hear(utterance, viewport).notice is :done(message) | :problem(message) {
+        // That's two rows of a usual screen.
+        expect message.char_count() <= 156
+      }
+    }
+  }
+}
