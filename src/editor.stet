@@ -153,9 +153,8 @@ fn Editor.scratch(edit self) -> Notice {
   step = @past.pop() else return :problem("There's nothing to scratch.")
   was_idle = step.reversal == Change { marks: @letter.marks }
   @scratched.push(Step { utterance: step.utterance, reversal: @letter.apply(step.reversal) })
-  :done(
-    "Scratched “{step.utterance}”{if was_idle { ", which hadn't changed the letter" } else { "" }}."
-  )
+  remark = if was_idle { ", which hadn't changed the letter" } else { "" }
+  :done("Scratched {planner.quoted(step.utterance)}{remark}.")
 }
 
 fn Editor.redo(edit self, utterance: Str) -> Notice {
@@ -165,7 +164,7 @@ fn Editor.redo(edit self, utterance: Str) -> Notice {
   }
 
   @record(step.utterance, step.reversal)
-  :done("Restored “{step.utterance}”.")
+  :done("Restored {planner.quoted(step.utterance)}.")
 }
 
 // Whatever was said, one scratch puts back the letter and the history as they were before it. So

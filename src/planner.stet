@@ -192,4 +192,5 @@ fn correct(current: Letter, writing: Writing, cursor: Size, message: Str) -> Pla
   Plan { change: change_of(writing, marks), notice: :done(message) }
 }
 
-fn quoted(text: Str) -> Text { "“{prose.excerpt(text)}”" }
+// A message quotes only the ends of a long passage, so that it leaves room for the letter.
+pub fn quoted(text: Str) -> Text { "“{prose.excerpt(text)}”" }
