@@ -67,3 +67,15 @@ test "an utterance that panics leaves the letter as it was, and the next ones ar
   with Fs = PanicsOnRemove {} { expect main() == 130 }
   expect App.open("a.txt", drafts.make_folder("a.txt")).editor.letter.text == "Hello again soon"
 }
+
+test "an utterance that panics in a paste drops that paste, and nothing else" {
+  run_as_written()
+  sim.allow_panics(1)
+  Fs.files["a.txt"] = copy "Hello\n".bytes
+  Stdin.after(1s, "again\r")
+  Stdin.after(2s, "\x1b[200~pasted\rdelete again pasted\rtoo\r\x1b[201~")
+  Stdin.after(3s, "soon\r")
+  Stdin.after(4s, "\x03")
+  with Fs = PanicsOnRemove {} { expect main() == 130 }
+  expect App.open("a.txt", drafts.make_folder("a.txt")).editor.letter.text == "Hello again soon"
+}
