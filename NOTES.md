@@ -3,7 +3,12 @@
 ## Open questions
 - Does an abbreviation end its sentence when no word follows it? Here only if the editor saw the period, so "change 3 p.m. to noon" leaves none at the end of a letter that was just opened.
 - Should a "period" that he said outrank the rule about the next word? Here it doesn't. After "3 p.m. period I left", "delete last sentence" takes both sentences, as it would once the letter was opened again.
-- Where do words go that are put between `p.m.` and `Bring`? Here those put before "Bring" start the new sentence, with a capital. Those put after "p.m." get a capital only if he said "period" there, and no period is added after them.
+- Where do words go that are put between `p.m.` and `Bring`? Here those put before "Bring" start the new sentence, with a capital. Those put after "p.m." get a capital only if he said "period" there, and no period is added after them, so "insert sharp after p.m." gives `3 p.m. sharp Bring`. They could go in front of the period instead, as they do after any other word.
+- Should titles still stay as they are? Here their dot is neither part of the title nor the end of a sentence. So "delete dr" makes `Ask Dr. Lee` into `Ask. Lee`, "change mr to Mrs." gives `Mrs.. Lee`, and "delete last sentence" takes all of `I saw the Dr. We left.` Titles could be treated as abbreviations are.
+- Should a lone match that's spelled differently be changed at once? Here it is, though the rules take some words to sound alike that don't, such as "good" and "guide", "air" and "are", or "well" and "we'll". Asking first would cost an utterance in each "change their to there" that was heard as "they're".
+- Should "quit editor" look at the file again? Here a letter stays saved even if something else has since changed or removed its file, so the editor closes and keeps no copy. It could refuse, as "save" does.
+- Should deleting half of a hyphenated word take the hyphen? Here it doesn't, so "delete well" makes `a well-known man` into `a-known man`.
+- Should only a name take the capital of a name that it replaces? Here any word does, so "change John to the nurse" gives `Ask The nurse`. Common words could be left out.
 
 ## Rules that must always hold
 1. What I say is a command only if the whole of it fits one. Anything else is written down.
@@ -27,7 +32,7 @@
 - One word surely matches two that have only a space, a hyphen or one line break between them, as "anyway" does "any way". Across another mark, or between two digits, it's only a guess.
 - "Change their to there" leaves out matches that already read "there", unless both halves were spelled alike.
 - If a command can be read in several ways, the matches of every reading compete. That covers a second "to", "period" as a mark or a word, and "last word" as a place or a phrase.
-- "That" is the selection, or else what was last written or corrected. The word itself competes only in "change" and "replace". Elsewhere, say "the word that".
+- "That" is the selection, or else what was last written or corrected, until he selects something or sends the cursor elsewhere. The word itself competes only in "change" and "replace". Elsewhere, say "the word that".
 - A range with several starts and several ends takes two picks, the start first.
 - A number, or "cancel", is a command only while matches are numbered. "Won", "to", "too", "for" and "ate" count as numbers then. Dictating drops the numbers.
 - A correction leaves the cursor where it was, and drops any selection. A cursor among the replaced words goes after the new ones. Turning a page moves neither.
