@@ -368,3 +368,19 @@ test "words put after an abbreviation don't come between it and its dot" {
   expect text_after(text, ["insert please after etc"]) == "Pads etc. please and tea."
   expect text_after(text, ["go after etc", "please"]) == "Pads etc. please and tea."
 }
+
+test "a period that was said after an abbreviation ends its sentence, even before I" {
+  said = ["the van comes at 3 p.m. period", "i will be ready period", "change 3 p.m. to noon"]
+  expect text_after("", said) == "The van comes at noon. I will be ready."
+  expect text_after("", said + ["scratch that", "delete last sentence"])
+    == "The van comes at 3 p.m."
+}
+
+test "an abbreviation that ends a paragraph has its period when the letter is opened" {
+  expect text_after("Come at 3 p.m.", ["change 3 p.m. to noon"]) == "Come at noon."
+  text = "Come at 3 p.m.\n\nI will wait until 5 p.m."
+  expect text_after(text, ["change 3 p.m. to noon", "thanks"])
+    == "Come at noon.\n\nI will wait until 5 p.m. Thanks"
+  expect text_after("", ["come at 3 p.m.", "change 3 p.m. to noon", "on monday period"])
+    == "Come at noon on Monday."
+}
