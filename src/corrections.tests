@@ -41,12 +41,12 @@ fn Model.of(outline: Outline) -> Model {
     cells.push(Cell { word, mark, gap: if at == outline.size - 1 { "" } else { gap.text } })
   }
 
-  // In a letter that was just opened, only the next word shows that an abbreviation has a period.
+  // In a letter that was just opened, an abbreviation has a period if it ends a paragraph, or if
+  // the next word shows one.
   for at in 0..cells.size {
     cell = cells[at]
     if not cell.is_abbreviation() or cell.mark is not :bare | :period { continue }
-    has_period = cells.get(at + 1) is some(next)
-      and (cell.mark is :period or cell.gap != " " or is_capitalized(next.word))
+    has_period = cell.gap != " " or cell.mark is :period or is_capitalized(cells[at + 1].word)
     cells[at].mark = if has_period { :period } else { :bare }
   }
 

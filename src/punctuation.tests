@@ -129,6 +129,43 @@ test "an abbreviation is corrected like any other word" (short: Abbreviation) {
   }
 }
 
+// None of these shows that a sentence has ended.
+const silent_starts: List<Text> = ["i left", "monday came", "5 came", "iPads broke", "dr lee came"]
+
+// These act beside the period in "Get pens X.", or go by it.
+const scripts_at_period: List<Text> = [
+  "change X to tea",
+  "select X|tea|cups",
+  "delete X",
+  "delete get pens X",
+  "delete last sentence|delete last sentence",
+  "go to top|select next sentence|delete that",
+  "go to top|select next sentence|select next sentence|delete that|bye",
+  "delete zebra",
+  "change zebra to then",
+  "insert then before zebra",
+  "change X to tea|scratch that|change X to milk",
+]
+
+test "a period that he said after an abbreviation is as good as any other" (short: Abbreviation) {
+  set_time_limit(120s)
+  for start in silent_starts {
+    for script in scripts_at_period {
+      said = "get pens X period|{start} period|{script.replace("zebra", start)}"
+      short.check("Hello.", utterances_in(said))
+    }
+  }
+}
+
+test "so is one that ends a paragraph of a letter that's opened" (short: Abbreviation) {
+  set_time_limit(120s)
+  for rest in ["", " ", ")", "\n", "\n\nI left.", "” \n \n5 came."] {
+    for script in scripts_at_period + ["bye", "i left|delete last sentence"] {
+      short.check("Hello. Get pens X.{rest}", utterances_in(script))
+    }
+  }
+}
+
 const stops: List<Text> = [".", "?", "!", "?!", "..."]
 const pauses: List<Text> = [",", ";", ":"]
 const marks_or_none: List<Text> = stops + pauses + [""]
