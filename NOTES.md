@@ -1,8 +1,6 @@
 # Notes
 
 ## Open questions
-- Does an abbreviation end its sentence when no word follows it? Here only if the editor saw the period, so "change 3 p.m. to noon" leaves none at the end of a letter that was just opened.
-- Should a "period" that he said outrank the rule about the next word? Here it doesn't. After "3 p.m. period I left", "delete last sentence" takes both sentences, as it would once the letter was opened again.
 - Where do words go that are put between `p.m.` and `Bring`? Here those put before "Bring" start the new sentence, with a capital. Those put after "p.m." get a capital only if he said "period" there, and no period is added after them, so "insert sharp after p.m." gives `3 p.m. sharp Bring`. They could go in front of the period instead, as they do after any other word.
 - Should titles still stay as they are? Here their dot is neither part of the title nor the end of a sentence. So "delete dr" makes `Ask Dr. Lee` into `Ask. Lee`, "change mr to Mrs." gives `Mrs.. Lee`, and "delete last sentence" takes all of `I saw the Dr. We left.` Titles could be treated as abbreviations are.
 - Should a lone match that's spelled differently be changed at once? Here it is, though the rules take some words to sound alike that don't, such as "good" and "guide", "air" and "are", or "well" and "we'll". Asking first would cost an utterance in each "change their to there" that was heard as "they're".
@@ -39,7 +37,9 @@
 - A word that replaces another takes its capital. "I", weekdays, most months, titles such as Dr, and the word after a title or an opening "Dear" get one by themselves, unless that word is "and" or "or".
 - `MS` in capitals isn't a title. An ellipsis (`…`) ends its sentence only if the next word shows it, as for an abbreviation.
 - A word that no longer starts its sentence loses its capital only if it's a common one or an abbreviation, with no other capital. `WHO` and `A.J.` keep theirs.
-- A period that shares an abbreviation's dot is remembered until the editor closes. That covers one that he said, one that a correction brought, and one whose next sentence was deleted.
+- A period that a correction brings up to an abbreviation counts as one that he said. So does one whose next sentence was deleted.
+- An abbreviation ends a paragraph even if quotes or brackets close after it. A letter that comes back from its recovery copy counts as newly opened.
+- A mark that's joined to an abbreviation's period, as in `p.m., we`, carries the sentence on.
 - If dictation in the middle of a sentence ends with an abbreviation that takes over the period, further dictation still goes in front of that period.
 - A replacement that ends with its own mark, as in "change 3 p.m. to noon comma", gets no period as well.
 - An abbreviation that's named without its last dot, as in "delete etc", is taken to include it, except at the end of a line. Words put after it go past that dot, unless it ends the sentence too.

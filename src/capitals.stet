@@ -95,26 +95,46 @@ pub fn is_capital_due(before: Str, word: Str, shared_periods: [Size]) -> Bool {
   ends_sentence(rest, "")
 }
 
-// Says whether a sentence ends between two texts.
+// Says whether the two texts show that a sentence ends between them.
 pub fn ends_sentence(before: Str, after: Str) -> Bool {
   (rest, _) = unicode.split_suffix_where(before, is_blank_or_enclosing)
   if rest.ends_with("…") or abbreviations.is_at_end(rest) { return shows_new_sentence(after) }
   rest.bytes.last() is some('.' | '?' | '!') and not is_title(last_word(rest))
 }
 
-pub fn starts_sentence(text: Str, position: Size) -> Bool {
+pub fn ends_sentence_at(text: Str, position: Size, shared_periods: [Size]) -> Bool {
+  follows_known_period(text, position, shared_periods)
+    or ends_sentence(text[..position], text[position..])
+}
+
+// One of `shared_periods` ends its sentence whatever word follows, but not if a mark has been
+// joined to it, as in "p.m., we". There may be one for each paragraph, so they're searched by
+// halves.
+pub fn follows_known_period(text: Str, position: Size, shared_periods: [Size]) -> Bool {
   (rest, _) = unicode.split_suffix_where(text[..position], is_blank_or_enclosing)
-  rest.is_empty() or rest.ends_with("\n") or ends_sentence(rest, text[position..])
+  if shared_periods.get(shared_periods.partition_point(end => end < rest.size)) != rest.size {
+    return false
+  }
+
+  (joined, _) = unicode.split_prefix_where(text[rest.size..], char => not char.is_space())
+  joined.char_list().all(is_blank_or_enclosing)
+}
+
+pub fn starts_sentence(text: Str, position: Size, shared_periods: [Size]) -> Bool {
+  (rest, _) = unicode.split_suffix_where(text[..position], is_blank_or_enclosing)
+  rest.is_empty() or rest.ends_with("\n") or ends_sentence_at(text, position, shared_periods)
+}
+
+// Returns the end of the abbreviation that's just before `position`, if there is one.
+pub fn abbreviation_before(text: Str, position: Size) -> Size? {
+  (rest, _) = unicode.split_suffix_where(text[..position], is_blank_or_enclosing)
+  if abbreviations.is_at_end(rest) { rest.size } else { none }
 }
 
 // If the text shows that an abbreviation ends a sentence just before `position`, returns its end.
 pub fn shared_period_before(text: Str, position: Size) -> Size? {
-  (rest, _) = unicode.split_suffix_where(text[..position], is_blank_or_enclosing)
-  if abbreviations.is_at_end(rest) and shows_new_sentence(text[position..]) {
-    rest.size
-  } else {
-    none
-  }
+  end = try abbreviation_before(text, position)
+  if ends_sentence(text[..end], text[position..]) { end } else { none }
 }
 
 // Says whether `text` starts with a word that has a capital that it doesn't get by itself.

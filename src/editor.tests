@@ -376,6 +376,12 @@ test "a period that was said after an abbreviation ends its sentence, even befor
     == "The van comes at 3 p.m."
 }
 
+test "a mark that's joined to an abbreviation's period carries the sentence on" {
+  said = ["comma we left", "change 3 p.m. to noon"]
+  expect text_after("At 3 p.m.", said) == "At noon, we left"
+  expect text_after("At 3 p.m.", ["comma", "delete comma", "we left"]) == "At 3 p.m. We left"
+}
+
 test "an abbreviation that ends a paragraph has its period when the letter is opened" {
   expect text_after("Come at 3 p.m.", ["change 3 p.m. to noon"]) == "Come at noon."
   text = "Come at 3 p.m.\n\nI will wait until 5 p.m."

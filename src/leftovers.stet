@@ -18,10 +18,10 @@ spec fn adds_no_word(text: [u8], span: Span, wider: Span) -> Bool {
 }
 
 // Returns all that goes when `span` is deleted.
-pub fn widened(text: Str, span: Span) -> Span {
+pub fn widened(text: Str, span: Span, shared_periods: [Size]) -> Span {
   claim adds_no_word(text, span, result)
 
-  with_line_breaks(text, with_stranded_marks(text, span))
+  with_line_breaks(text, with_stranded_marks(text, span, shared_periods))
 }
 
 // A paragraph that's emptied takes the line breaks after it.
@@ -49,7 +49,7 @@ fn skip_white_space(text: Str, start: Size) -> Size {
 
 // Of two marks that come together, the first stays, unless only the second ends a sentence. None
 // stays at the start of a line.
-fn with_stranded_marks(text: Str, span: Span) -> Span {
+fn with_stranded_marks(text: Str, span: Span, shared_periods: [Size]) -> Span {
   claim adds_no_word(text, span, result)
 
   left = text[..span.start].trim_end_chars(blanks)
@@ -64,8 +64,8 @@ fn with_stranded_marks(text: Str, span: Span) -> Span {
   }
 
   first = trailing_marks(left)
-  first_ends =
-    left.bytes.last() is some('.' | '?' | '!') and capitals.ends_sentence(left, text[left.size..])
+  first_ends = left.bytes.last() is some('.' | '?' | '!')
+    and capitals.ends_sentence_at(text, left.size, shared_periods)
   if first_ends { return with_second }
 
   // A title that comes to end its sentence already has a period.
@@ -74,7 +74,7 @@ fn with_stranded_marks(text: Str, span: Span) -> Span {
   }
 
   if not is_sentence_end(text, with_second.end) { return with_second }
-  with_stranded_marks(text, Span { start: left.size - first.size, end: span.end })
+  with_stranded_marks(text, Span { start: left.size - first.size, end: span.end }, shared_periods)
 }
 
 pub fn is_line_start(before: Str) -> Bool {

@@ -1,11 +1,13 @@
 // All that an utterance can change, and so all that "scratch that" has to put back.
+import ./capitals
 import ./choices { Choice }
 import ./splice { Span, Splice }
+import ./units
 
 pub data Letter {
   text: Text,
-  // The ends of the abbreviations whose last dot is known to be a period too. The text can't show
-  // that until a word follows.
+  // The ends of the abbreviations whose last dot is known to be a period too, in order. The text
+  // can't always show that.
   shared_periods: List<Size> = [],
   marks: Marks,
 }
@@ -29,8 +31,11 @@ pub data Marks {
 // `shared_periods` is how they stand after the splice, and is only used with one.
 pub data Change { splice: Splice? = none, shared_periods: List<Size> = [], marks: Marks }
 
+// An abbreviation that ends a paragraph ends its sentence too.
 pub fn Letter.new(text: Str) -> Letter {
-  Letter { text, marks: Marks { selection: Span.at(text.size), focus: text.size } }
+  shared_periods =
+    units.split(text, :paragraph).filter_map(span => capitals.abbreviation_before(text, span.end))
+  Letter { text, shared_periods, marks: Marks { selection: Span.at(text.size), focus: text.size } }
 }
 
 // Makes the change, and returns the one that reverses it.

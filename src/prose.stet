@@ -44,9 +44,10 @@ pub fn write(
   loses_period = takes_period(text, span, shared_periods)
   if pieces.is_empty() {
     // A sentence that goes altogether takes its period along.
-    keeps_dot = loses_period and not capitals.starts_sentence(text, span.start)
+    keeps_dot = loses_period and not capitals.starts_sentence(text, span.start, shared_periods)
     deleted = Span { start: span.start, end: if keeps_dot { span.end - 1 } else { span.end } }
-    return fit(text, leftovers.widened(text, deleted), [], shared_periods, adds_period: false)
+    widened = leftovers.widened(text, deleted, shared_periods)
+    return fit(text, widened, [], shared_periods, adds_period: false)
   }
 
   // A sentence gets its period back before any line breaks, unless he has put a mark in its place.
@@ -85,11 +86,9 @@ fn with_abbreviation_dot(text: Str, span: Span) -> Span {
 fn takes_period(text: Str, span: Span, shared_periods: [Size]) -> Bool {
   claim if result { span.start < span.end and text.get(span.end - 1) == '.' }
 
-  (before, after) = (text[..span.end], text[span.end..])
   span.end - span.start > 1
-    and abbreviations.is_at_end(before)
-    and (capitals.ends_sentence(before, after)
-      or (shared_periods.has(span.end) and capitals.is_line_over(after)))
+    and abbreviations.is_at_end(text[..span.end])
+    and capitals.ends_sentence_at(text, span.end, shared_periods)
 }
 
 // Puts `pieces` in place of exactly `span`, and a period after them if `adds_period` is set.
@@ -146,7 +145,7 @@ fn fit(
   recased = if pieces.is_empty() and is_false_start(replaced) and out.is_capital_due(next_word) {
     capitals.capital_of(next_word)
   } else {
-    initial_after_edit(text, right_start, out, next_word)
+    initial_after_edit(text, shared_periods, right_start, out, next_word)
   }
 
   var end = right_start
@@ -258,12 +257,18 @@ fn cased_like(replaced: Str, before: Passage, word: Str) -> Text {
 
 // Returns the first letter of the word after an edit, which can make it the first of a sentence, or
 // stop it from being that.
-fn initial_after_edit(text: Str, position: Size, new_before: Passage, word: Str) -> Text {
+fn initial_after_edit(
+  text: Str,
+  shared_periods: [Size],
+  position: Size,
+  new_before: Passage,
+  word: Str,
+) -> Text {
   claim result == word.first_chars(1)
     or result == word.first_chars(1).lower_ascii()
     or result == unicode.upper(word.first_chars(1))
 
-  was_due = capitals.is_capital_due(text[..position], word, [])
+  was_due = capitals.is_capital_due(text[..position], word, shared_periods)
     or capitals.shared_period_before(text, position) is not none
   match (was_due, new_before.is_capital_due(word)) {
     (false, true) => capitals.capital_of(word)

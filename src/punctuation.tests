@@ -159,7 +159,7 @@ test "a period that he said after an abbreviation is as good as any other" (shor
 
 test "so is one that ends a paragraph of a letter that's opened" (short: Abbreviation) {
   set_time_limit(120s)
-  for rest in ["", " ", ")", "\n", "\n\nI left.", "” \n \n5 came."] {
+  for rest in ["", ")", ") ", "\n", "\n\nI left.", "” \n \n5 came."] {
     for script in scripts_at_period + ["bye", "i left|delete last sentence"] {
       short.check("Hello. Get pens X.{rest}", utterances_in(script))
     }

@@ -112,8 +112,10 @@ fn locate(current: Letter, index: Index, reading: Reading, may_guess: Bool) -> L
       starts = choices_at(index.find(first, may_guess), reading.action)
       ranges(starts, index.find(last, may_guess), last)
     }
-    :unit(relation, unit) =>
-      choice_at(units.find(current.text, selection, relation, unit), reading.action)
+    :unit(relation, unit) => {
+      found = units.find(current.text, current.shared_periods, selection, relation, unit)
+      choice_at(found, reading.action)
+    }
     :that =>
       choice_at(if selection.is_empty() { current.marks.recent } else { selection }, reading.action)
     :everything => choice_at(Span { start: 0, end: current.text.size }, reading.action)

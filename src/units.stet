@@ -6,8 +6,14 @@ import ./tokens { Token }
 pub type Unit = word | sentence | paragraph
 pub type Relation = previous | this | next
 
-pub fn find(text: Str, selection: Span, relation: Relation, unit: Unit) -> Span? {
-  spans = split(text, unit)
+pub fn find(
+  text: Str,
+  shared_periods: [Size],
+  selection: Span,
+  relation: Relation,
+  unit: Unit,
+) -> Span? {
+  spans = split(text, unit, shared_periods)
   match relation {
     :previous => spans.last_where(span => span.end <= selection.start)
     :this => spans.last_where(span => span.start <= selection.start)
@@ -15,10 +21,10 @@ pub fn find(text: Str, selection: Span, relation: Relation, unit: Unit) -> Span?
   }
 }
 
-fn split(text: Str, unit: Unit) -> List<Span> {
+pub fn split(text: Str, unit: Unit, shared_periods: [Size] = []) -> List<Span> {
   var spans = List<Span>()
   for token in tokens.split(text).filter(token => belongs_in(token, unit)) {
-    if spans.last() is some(open) and continues(text, open, token, unit) {
+    if spans.last() is some(open) and continues(text, open, token, unit, shared_periods) {
       spans[spans.size - 1] = Span { start: open.start, end: token.span.end }
     } else {
       spans.push(token.span)
@@ -33,12 +39,14 @@ fn belongs_in(token: Token, unit: Unit) -> Bool {
 }
 
 // Says whether `token` is part of the same unit as `open`, which comes just before it.
-fn continues(text: Str, open: Span, token: Token, unit: Unit) -> Bool {
+fn continues(text: Str, open: Span, token: Token, unit: Unit, shared_periods: [Size]) -> Bool {
   gap = text[open.end..token.span.start]
   match unit {
     :word => false
     :sentence => gap.is_empty()
-      or not (gap.has('\n') or capitals.ends_sentence(open.text_in(text), text[open.end..]))
+      or not (gap.has('\n')
+        or capitals.ends_sentence(open.text_in(text), text[open.end..])
+        or capitals.follows_known_period(text, open.end, shared_periods))
     :paragraph => not divides_paragraphs(gap)
   }
 }
