@@ -390,3 +390,11 @@ test "an abbreviation that ends a paragraph has its period when the letter is op
   expect text_after("", ["come at 3 p.m.", "change 3 p.m. to noon", "on monday period"])
     == "Come at noon on Monday."
 }
+
+test "words put after an abbreviation that ends its sentence go in front of the period" {
+  var editor = after("Come at 3 p.m. Bring the form.", ["insert sharp after p.m."])
+  expect editor.letter.text == "Come at 3 p.m. sharp. Bring the form."
+  for utterance in ["scratch that", "go after p.m.", "sharp", "on monday"] { editor.say(utterance) }
+  expect editor.letter.text == "Come at 3 p.m. sharp on Monday. Bring the form."
+  expect text_after("Pads etc. Then tea.", ["insert too after etc"]) == "Pads etc. too. Then tea."
+}
