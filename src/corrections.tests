@@ -163,11 +163,10 @@ test "an insertion changes nothing but the capital after it" (outline: Outline) 
       model.check("go before {cell.word}|zebra {said}", expected)
     }
 
-    // What goes between an abbreviation and the next sentence is an open question in NOTES.md.
-    if cell.is_abbreviation() and cell.mark is :period { continue }
     var extended = model.with_insertion(at + 1, Cell { ..cell, word: "zebra" })
     extended.cells[at] = Cell { ..cell, mark: :bare, gap: " " }
     model.check("insert zebra after {cell.word}", extended)
+    model.check("go after {cell.word}|zebra", extended)
   }
 }
 

@@ -48,7 +48,8 @@ fn Abbreviation.check(self, text: Str, utterances: [Text]) {
   plain = utterances.map(utterance => utterance.replace("X", @stand_in()))
   abbreviated = utterances.map(utterance => utterance.replace("X", @written()))
   letter = text.replace("X", @stand_in())
-  expect text_after(@put_in(letter), abbreviated) == @put_in(text_after(letter, plain))
+  expect (text, utterances, text_after(@put_in(letter), abbreviated))
+    == (text, utterances, @put_in(text_after(letter, plain)))
 }
 
 table Word    | said: Str {
@@ -162,6 +163,54 @@ test "so is one that ends a paragraph of a letter that's opened" (short: Abbrevi
   for rest in ["", ")", ") ", "\n", "\n\nI left.", "” \n \n5 came."] {
     for script in scripts_at_period + ["bye", "i left|delete last sentence"] {
       short.check("Hello. Get pens X.{rest}", utterances_in(script))
+    }
+  }
+}
+
+// Each is a letter, and what's said to end a sentence with X.
+const ways_to_end: List<(Text, Text)> = [
+  ("Get pens X. The end.", ""),
+  ("Get pens X.", ""),
+  ("Get pens X.\n\nThe end.", ""),
+  ("", "get pens X period|i end period"),
+  ("Get pens noon. The end.", "change noon to X"),
+]
+
+const ways_to_point: List<Text> = [
+  "go after X",
+  "go after from get through X",
+  "go after X period",
+  "go after from get through X period",
+  "select X|unselect that",
+  "go to top|go after next sentence",
+  "go to top|select next sentence|unselect that",
+  "go to top|select next sentence|go after that",
+  "select X|go after that",
+  "go to top|select next sentence|select next sentence|go before that",
+  "go to end",
+]
+
+const corrections_nearby: List<Text> = [
+  "",
+  "change X to tea",
+  "change X to X",
+  "delete X",
+  "delete the end",
+  "uppercase pens",
+  "insert tea after X",
+  "insert X after X",
+  "insert tea after X period",
+  "insert tea before end",
+  "late|scratch that",
+]
+
+test "words go on the same side of an abbreviation's period as of any other word's" {
+  set_time_limit(120s)
+  short = Abbreviation { spelling: each(:etc, :initials([:a, :m])), is_upper: false }
+  (text, ending) = each(ways_to_end)
+  for pointing in ways_to_point {
+    for correction in corrections_nearby {
+      short.check(text, utterances_in("{ending}|{pointing}|{correction}|milk|cups"))
     }
   }
 }
