@@ -1,7 +1,6 @@
 # Notes
 
 ## Open questions
-- Where do words go that are put between `p.m.` and `Bring`? Here those put before "Bring" start the new sentence, with a capital. Those put after "p.m." get a capital only if he said "period" there, and no period is added after them, so "insert sharp after p.m." gives `3 p.m. sharp Bring`. They could go in front of the period instead, as they do after any other word.
 - Should titles still stay as they are? Here their dot is neither part of the title nor the end of a sentence. So "delete dr" makes `Ask Dr. Lee` into `Ask. Lee`, "change mr to Mrs." gives `Mrs.. Lee`, and "delete last sentence" takes all of `I saw the Dr. We left.` Titles could be treated as abbreviations are.
 - Should a lone match that's spelled differently be changed at once? Here it is, though the rules take some words to sound alike that don't, such as "good" and "guide", "air" and "are", or "well" and "we'll". Asking first would cost an utterance in each "change their to there" that was heard as "they're".
 - Should "quit editor" look at the file again? Here a letter stays saved even if something else has since changed or removed its file, so the editor closes and keeps no copy. It could refuse, as "save" does.
@@ -41,8 +40,9 @@
 - An abbreviation ends a paragraph even if quotes or brackets close after it. A letter that comes back from its recovery copy counts as newly opened.
 - A mark that's joined to an abbreviation's period, as in `p.m., we`, carries the sentence on.
 - If dictation in the middle of a sentence ends with an abbreviation that takes over the period, further dictation still goes in front of that period.
-- A replacement that ends with its own mark, as in "change 3 p.m. to noon comma", gets no period as well.
-- An abbreviation that's named without its last dot, as in "delete etc", is taken to include it, except at the end of a line. Words put after it go past that dot, unless it ends the sentence too.
+- A replacement or an insertion that ends with its own mark, as in "change 3 p.m. to noon comma", gets no period as well. Dictation in front of a period leaves it there, even after a comma.
+- An abbreviation that's named without its last dot, as in "delete etc", is taken to include it, except at the end of a line where that dot isn't known to end the sentence. Words put after it go past that dot.
+- Words go after an abbreviation's period if he named that too, as in "go after p.m. period" or "go after this sentence". After "unselect that", they go where they would after "go after" the same words.
 - A deletion that brings a period up to a title's own leaves one, as in "Ask Dr." Dictating one there still writes two.
 - A quote or a bracket keeps two marks apart, so a deletion leaves both. Spaces don't, so ". . ." stays or goes as one.
 - Paragraphs are divided by an empty line. Emptying one line of a longer paragraph leaves its line breaks.

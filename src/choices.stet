@@ -15,6 +15,8 @@ pub data Choice {
   action: Action,
   // The words that were found are only close to the ones that were spoken.
   is_guess: Bool = false,
+  // If `span` ends with a shared period, he means the period too, and not just the abbreviation.
+  names_period: Bool = false,
   part: Part = :whole,
 }
 

@@ -391,6 +391,17 @@ test "an abbreviation that ends a paragraph has its period when the letter is op
     == "Come at noon on Monday."
 }
 
+test "a mark that's inserted after an abbreviation takes the place of its period" {
+  text = "Come at 3 p.m. The bus waits."
+  expect text_after(text, ["insert sharp comma after p.m."])
+    == "Come at 3 p.m. sharp, the bus waits."
+  expect text_after(text, ["go after p.m.", "comma", "please"])
+    == "Come at 3 p.m., please. The bus waits."
+  expect text_after("(At 3 p.m. We go.", ["insert close paren after p.m."]) == "(At 3 p.m.) We go."
+  expect text_after("At 3 p.m.", ["comma we left", "insert sharp after p.m."])
+    == "At 3 p.m. sharp, we left"
+}
+
 test "words put after an abbreviation that ends its sentence go in front of the period" {
   var editor = after("Come at 3 p.m. Bring the form.", ["insert sharp after p.m."])
   expect editor.letter.text == "Come at 3 p.m. sharp. Bring the form."

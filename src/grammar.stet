@@ -173,7 +173,8 @@ fn acting_on(words: [Text], action: Action) -> List<Reading> {
     [:that]
   }
 
-  named.map(target => Reading { target, action })
+  names_period = dictation.punctuate(words).last() is some(".")
+  named.map(target => Reading { target, action, names_period })
 }
 
 fn targets_named(words: [Text]) -> List<Target> {

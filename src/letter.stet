@@ -1,7 +1,7 @@
 // All that an utterance can change, and so all that "scratch that" has to put back.
 import ./capitals
 import ./choices { Choice }
-import ./splice { Span, Splice }
+import ./splice { Side, Span, Splice }
 import ./units
 
 pub data Letter {
@@ -15,8 +15,8 @@ pub data Letter {
 pub data Marks {
   // Dictation replaces this. When it's empty, it's the cursor.
   selection: Span,
-  // If there's a shared period at the cursor, it belongs after whatever is dictated next.
-  is_before_period: Bool = false,
+  // A shared period has no room of its own, so this says which side of it the cursor is on.
+  period_side: Side? = none,
   // What was last written or corrected.
   recent: Span? = none,
   // The position that the screen keeps in sight.

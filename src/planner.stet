@@ -6,7 +6,7 @@ import ./grammar { Order }
 import ./help
 import ./layout { Direction, Viewport }
 import ./letter { Change, Letter, Marks }
-import ./prose { Writing }
+import ./prose { Cursor, Writing }
 import ./splice { Side, Span, Splice }
 import ./targets
 
@@ -41,7 +41,9 @@ fn plan_order(current: Letter, order: Order, viewport: Viewport) -> Plan {
 // A plan that leaves the text alone.
 fn mark(marks: Marks, notice: Notice = :quiet) -> Plan { Plan { change: Change { marks }, notice } }
 
-fn select(span: Span) -> Plan { mark(Marks { selection: span, focus: span.start }) }
+fn select(span: Span, period_side: Side? = none) -> Plan {
+  mark(Marks { selection: span, period_side, focus: span.start })
+}
 
 fn turn_page(current: Letter, direction: Direction, viewport: Viewport) -> Plan {
   if current.marks.help_focus is some(shown) {
@@ -56,13 +58,17 @@ fn turn_page(current: Letter, direction: Direction, viewport: Viewport) -> Plan 
 
 fn dictate(current: Letter, pieces: [Text]) -> Plan {
   writing = prose.write(
-    current.text, current.marks.selection, pieces, current.shared_periods,
-    current.marks.is_before_period,
+    current.text,
+    current.marks.selection,
+    pieces,
+    current.shared_periods,
+    current.marks.period_side,
+    is_dictated: true,
   )
   end = writing.written.end
   marks = Marks {
     selection: Span.at(end),
-    is_before_period: writing.is_before_period,
+    period_side: writing.period_side,
     recent: writing.written,
     focus: end,
   }
@@ -113,19 +119,14 @@ fn pick(current: Letter, number: Int) -> Plan {
 fn cancel(marks: Marks) -> Plan {
   cursor = marks.selection.end
   selection = if marks.choices.is_empty() { Span.at(cursor) } else { marks.selection }
-  mark(Marks {
-    selection,
-    is_before_period: marks.is_before_period,
-    recent: marks.recent,
-    focus: cursor,
-  })
+  mark(Marks { selection, period_side: marks.period_side, recent: marks.recent, focus: cursor })
 }
 
 fn carry_out(current: Letter, choice: Choice) -> Plan {
   found = quoted(choice.span.text_in(current.text))
   match choice.action {
     :select => Plan {
-      ..select(choice.span),
+      ..select(choice.span, side_of_period(current, choice, choice.span)),
       notice: :done("Selected {found}. What you dictate next replaces it."),
     }
     :replace(pieces) => {
@@ -135,24 +136,45 @@ fn carry_out(current: Letter, choice: Choice) -> Plan {
         "Changed {found} to {quoted(prose.joined(pieces))}."
       }
 
-      write_at(current, choice.span, pieces, message)
+      write_at(current, choice.span, none, pieces, message)
     }
-    :go(side) => select(beside(current, choice, side))
+    :go(side) => {
+      (place, period_side) = beside(current, choice, side)
+      select(place, period_side)
+    }
     :insert(side, pieces) => {
       message = "Inserted {quoted(prose.joined(pieces))} {side.name} {found}."
-      write_at(current, beside(current, choice, side), pieces, message)
+      (place, period_side) = beside(current, choice, side)
+      write_at(current, place, period_side, pieces, message)
     }
     :recase(case) => recase(current, choice.span, case)
   }
 }
 
-fn beside(current: Letter, choice: Choice, side: Side) -> Span {
-  prose.beside(current.text, choice.span, side, current.shared_periods)
+// Returns where words go that are put beside the choice, and on which side of a shared period
+// there.
+fn beside(current: Letter, choice: Choice, side: Side) -> (Span, Side?) {
+  place = prose.with_abbreviation_dot(current.text, choice.span, current.shared_periods).edge(side)
+  (place, if side is :after { side_of_period(current, choice, place) } else { none })
 }
 
-fn write_at(current: Letter, named: Span, pieces: [Text], message: Str) -> Plan {
-  writing = prose.write(current.text, named, pieces, current.shared_periods)
-  correct(current, writing, writing.moved(current.marks.selection.end, named), message)
+// What follows an abbreviation is in front of its period, unless he named that too.
+fn side_of_period(current: Letter, choice: Choice, place: Span) -> Side? {
+  is_at_period =
+    current.shared_periods.has(place.end) or prose.has_shared_period(current.text, place.end, [])
+  if not is_at_period { none } else if choice.names_period { :after } else { :before }
+}
+
+fn write_at(
+  current: Letter,
+  named: Span,
+  period_side: Side?,
+  pieces: [Text],
+  message: Str,
+) -> Plan {
+  writing = prose.write(current.text, named, pieces, current.shared_periods, period_side)
+  cursor = Cursor { position: current.marks.selection.end, period_side: current.marks.period_side }
+  correct(writing, writing.moved(cursor, named), message)
 }
 
 fn recase(current: Letter, span: Span, case: Case) -> Plan {
@@ -160,8 +182,9 @@ fn recase(current: Letter, span: Span, case: Case) -> Plan {
   splice = Splice { span, inserted: case.applied_to(found) }
   shared_periods = moved_by_case(current.text, span, case, current.shared_periods)
   writing = Writing { splice, written: splice.inserted_span(), shared_periods }
-  cursor = moved_by_case(current.text, span, case, [current.marks.selection.end])[0]
-  correct(current, writing, cursor, "Changed {quoted(found)} to {quoted(splice.inserted)}.")
+  position = moved_by_case(current.text, span, case, [current.marks.selection.end])[0]
+  cursor = Cursor { position, period_side: current.marks.period_side }
+  correct(writing, cursor, "Changed {quoted(found)} to {quoted(splice.inserted)}.")
 }
 
 // A letter may have another size in another case. `positions` are in order.
@@ -178,13 +201,10 @@ fn moved_by_case(text: Str, span: Span, case: Case, positions: [Size]) -> List<S
 }
 
 // Shows the correction. `cursor` is where the old one has come to, so that dictation can carry on.
-fn correct(current: Letter, writing: Writing, cursor: Size, message: Str) -> Plan {
-  has_reached_period = writing.is_before_period
-    and writing.splice.span.has(current.marks.selection.end)
-    and cursor == writing.written.end
+fn correct(writing: Writing, cursor: Cursor, message: Str) -> Plan {
   marks = Marks {
-    selection: Span.at(cursor),
-    is_before_period: current.marks.is_before_period or has_reached_period,
+    selection: Span.at(cursor.position),
+    period_side: cursor.period_side,
     recent: writing.written,
     focus: writing.written.start,
   }

@@ -13,91 +13,131 @@ pub data Writing {
   splice: Splice,
   written: Span,
   shared_periods: List<Size>,
-  // The period that follows the pieces has merged with their last dot.
-  is_before_period: Bool = false,
+  // If the pieces end at a shared period, this is the side of it that they leave him on.
+  period_side: Side? = none,
+  // Where a shared period was, before it was moved to follow the pieces.
+  period_origin: Size? = none,
 }
 
-// Returns where a position is once `named` has been written over. One that was in front of those
+// `period_side` is as in a letter's Marks.
+pub data Cursor { position: Size, period_side: Side? = none }
+
+// Returns where the cursor is once `named` has been written over. One that was in front of those
 // words stays in front, and one among them goes to the end of what's written.
-pub fn Writing.moved(self, position: Size, named: Span) -> Size {
-  span = @splice.span
-  if position >= span.end {
-    return position - span.end + span.start + @splice.inserted.size
+pub fn Writing.moved(self, cursor: Cursor, named: Span) -> Cursor {
+  (position, span) = (cursor.position, @splice.span)
+  at_end = Cursor { position: @written.end, period_side: @period_side }
+  if @period_origin == position {
+    if cursor.period_side is some(:before) {
+      return if named.is_empty() { cursor } else { at_end }
+    }
+
+    has_own_dot = @splice.inserted[@written.end - span.start..].starts_with(".")
+    return Cursor { position: @written.end + if has_own_dot { 1 } else { 0 }, period_side: :after }
   }
 
-  if position <= span.start { return position }
-  if position <= named.start and not named.is_empty() { @written.start } else { @written.end }
+  if position == span.start and cursor.period_side is some(:before) { return cursor }
+  if position >= span.end {
+    return Cursor {
+      position: position - span.end + span.start + @splice.inserted.size,
+      period_side: if position > span.end { cursor.period_side } else { none },
+    }
+  }
+
+  if position <= span.start {
+    has_reached_period = position == @written.end and @period_side is some(:before)
+    return if has_reached_period { at_end } else { cursor }
+  }
+
+  is_in_front = position <= named.start and not named.is_empty() and not @written.is_empty()
+  if is_in_front { Cursor { position: @written.start } } else { at_end }
 }
 
 // Works out how to put `pieces` in place of `named`. With no pieces, it deletes the span.
-// `shared_periods` and `is_before_period` are as in a Letter.
+// `shared_periods` and `period_side` are as in a Letter.
 pub fn write(
   text: Str,
   named: Span,
   pieces: [Text],
   shared_periods: [Size] = [],
-  is_before_period: Bool = false,
+  period_side: Side? = none,
+  is_dictated: Bool = false,
 ) -> Writing {
   claim reach.spares_other_words(text, named, result.splice, pieces.is_empty())
 
-  span = with_abbreviation_dot(text, named)
+  span = with_abbreviation_dot(text, named, shared_periods)
   loses_period = takes_period(text, span, shared_periods)
   if pieces.is_empty() {
     // A sentence that goes altogether takes its period along.
     keeps_dot = loses_period and not capitals.starts_sentence(text, span.start, shared_periods)
     deleted = Span { start: span.start, end: if keeps_dot { span.end - 1 } else { span.end } }
     widened = leftovers.widened(text, deleted, shared_periods)
-    return fit(text, widened, [], shared_periods, adds_period: false)
+    writing = fit(text, widened, [], shared_periods)
+    return Writing { ..writing, period_origin: if keeps_dot { span.end } else { none } }
   }
+
+  // Marks that are inserted by themselves leave the period where it is.
+  is_in_front = span.is_empty()
+    and period_side is some(:before)
+    and (is_dictated or pieces.any(piece => piece.char_list().any(is_word_char)))
+  moves_period = is_in_front and has_shared_period(text, span.end, shared_periods)
+  unmoved = shared_periods.filter(end => not (is_in_front and end == span.end))
 
   // A sentence gets its period back before any line breaks, unless he has put a mark in its place.
+  // Dictation in front of a period may pause at a comma, and go on.
   words = pieces[..(pieces.find_last_where(piece => not piece.ends_with("\n")) else -1) + 1]
-  moves_period = is_before_period and shared_periods.has(span.end)
-  adds_period = (loses_period and not ends_with_own_mark(joined(words)))
-    or (moves_period and not capitals.ends_sentence(joined(words), ""))
-  unmoved = shared_periods.filter(end => not (moves_period and end == span.end))
-  if adds_period and words.size < pieces.size {
-    fit(text, span, words + ["."] + pieces[words.size..], unmoved, adds_period: false)
+  adds_period = if moves_period and is_dictated {
+    not capitals.ends_sentence(joined(words), "")
   } else {
-    fit(text, span, pieces, unmoved, adds_period)
+    (loses_period or moves_period) and not ends_with_own_mark(joined(words))
   }
+
+  follows_period = period_side is not none and not is_in_front
+  writing = if adds_period and words.size < pieces.size {
+    fit(text, span, words + ["."] + pieces[words.size..], unmoved, follows_period)
+  } else {
+    fit(text, span, pieces, unmoved, follows_period, adds_period)
+  }
+
+  Writing { ..writing, period_origin: if loses_period or moves_period { span.end } else { none } }
 }
 
-// Returns where words go that are put beside `named`. That's past the dot of an abbreviation that
-// was named without it, unless the dot is the sentence's period too.
-pub fn beside(text: Str, named: Span, side: Side, shared_periods: [Size]) -> Span {
-  span = with_abbreviation_dot(text, named)
-  (if takes_period(text, span, shared_periods) { named } else { span }).edge(side)
-}
-
-// An abbreviation can be named without its last dot, which mustn't be left in the middle of a line.
-fn with_abbreviation_dot(text: Str, span: Span) -> Span {
+// An abbreviation can be named without its last dot. At the end of a line, a dot that isn't known
+// to be shared may still be a period, so it's left out.
+pub fn with_abbreviation_dot(text: Str, span: Span, shared_periods: [Size]) -> Span {
   claim result.start == span.start
   claim result.end == span.end or (result.end == span.end + 1 and text.get(span.end) == '.')
 
   lacks_dot = not span.is_empty()
     and starts_with_period(text[span.end..])
     and abbreviations.is_at_end(text[..span.end + 1])
-    and not capitals.is_line_over(text[span.end + 1..])
+    and (not capitals.is_line_over(text[span.end + 1..])
+      or has_shared_period(text, span.end + 1, shared_periods))
   if lacks_dot { Span { start: span.start, end: span.end + 1 } } else { span }
+}
+
+// Says whether an abbreviation ends at `end`, and its sentence with it.
+pub fn has_shared_period(text: Str, end: Size, shared_periods: [Size]) -> Bool {
+  abbreviations.is_at_end(text[..end]) and capitals.ends_sentence_at(text, end, shared_periods)
 }
 
 // Says whether `span` ends with an abbreviation that ends its sentence, and not just with its dot.
 fn takes_period(text: Str, span: Span, shared_periods: [Size]) -> Bool {
   claim if result { span.start < span.end and text.get(span.end - 1) == '.' }
 
-  span.end - span.start > 1
-    and abbreviations.is_at_end(text[..span.end])
-    and capitals.ends_sentence_at(text, span.end, shared_periods)
+  span.end - span.start > 1 and has_shared_period(text, span.end, shared_periods)
 }
 
-// Puts `pieces` in place of exactly `span`, and a period after them if `adds_period` is set.
+// Puts `pieces` in place of exactly `span`, and a period after them if `adds_period` is set. An
+// abbreviation that ends right at an empty span ends its sentence only if that's known, or
+// `follows_period` is set.
 fn fit(
   text: Str,
   span: Span,
   pieces: [Text],
   shared_periods: [Size],
-  adds_period: Bool,
+  follows_period: Bool = false,
+  adds_period: Bool = false,
 ) -> Writing {
   claim reach.spares_other_words(text, span, result.splice, is_deletion: false)
 
@@ -110,7 +150,8 @@ fn fit(
 
   // What takes the place of a sentence's first word, or goes in front of it, starts that sentence.
   var out = Passage { text: left, shared_periods: shared_periods.filter(end => end <= left.size) }
-  if capitals.shared_period_before(text, span.start) is some(end) and end < span.end {
+  if capitals.shared_period_before(text, span.start) is some(end)
+      and (end < span.end or follows_period) {
     out.shared_periods.push_unique(end)
   }
 
@@ -129,6 +170,7 @@ fn fit(
   }
 
   written = Span { start: written_start, end: out.text.size }
+  is_past_period = out.shared_periods.has(written.end)
   if adds_period { out.add(".") }
   out.add(match pieces.last() {
     // If whole lines go, the next one keeps its own indent.
@@ -161,11 +203,12 @@ fn fit(
     if period > end { out.shared_periods.push(period - end + out.text.size) }
   }
 
+  side: Side = if is_past_period { :after } else { :before }
   Writing {
     splice: Splice { span: Span { start: left.size, end }, inserted: out.text[left.size..] },
     written,
     shared_periods: out.shared_periods,
-    is_before_period: out.shared_periods.has(written.end) and pieces.last() is not some("."),
+    period_side: if out.shared_periods.has(written.end) { side } else { none },
   }
 }
 

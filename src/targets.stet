@@ -1,5 +1,6 @@
 // Finds everything that a command could mean in a letter.
 import unicode
+import ./capitals
 import ./choices { Action, Choice }
 import ./letter { Letter }
 import ./prose
@@ -16,7 +17,7 @@ pub type Target =
   | everything
 
 // One way to understand a command. "Change go to bed to sleep" has two.
-pub data Reading { target: Target, action: Action }
+pub data Reading { target: Target, action: Action, names_period: Bool = false }
 
 spec fn could_mean(text: Str, reading: Reading, span: Span) -> Bool {
   reading.target is :phrase(phrase)
@@ -107,27 +108,39 @@ fn locate(current: Letter, index: Index, reading: Reading, may_guess: Bool) -> L
 
   selection = current.marks.selection
   match reading.target {
-    :phrase(phrase) => choices_at(index.find(phrase, may_guess), reading.action)
+    :phrase(phrase) => choices_at(index.find(phrase, may_guess), reading)
     :range(first, last) => {
-      starts = choices_at(index.find(first, may_guess), reading.action)
+      starts = choices_at(index.find(first, may_guess), reading)
       ranges(starts, index.find(last, may_guess), last)
     }
     :unit(relation, unit) => {
       found = units.find(current.text, current.shared_periods, selection, relation, unit)
-      choice_at(found, reading.action)
+      choice_at(current, found, reading.action)
     }
-    :that =>
-      choice_at(if selection.is_empty() { current.marks.recent } else { selection }, reading.action)
-    :everything => choice_at(Span { start: 0, end: current.text.size }, reading.action)
+    :that => {
+      found = if selection.is_empty() { current.marks.recent } else { selection }
+      choice_at(current, found, reading.action)
+    }
+    :everything => choice_at(current, Span { start: 0, end: current.text.size }, reading.action)
   }
 }
 
-fn choice_at(found: Span?, action: Action) -> List<Choice> {
-  if found is some(span) and not span.is_empty() { [Choice { span, action }] } else { [] }
+// A whole sentence that's named by its place includes its period.
+fn choice_at(current: Letter, found: Span?, action: Action) -> List<Choice> {
+  span = found else return []
+  if span.is_empty() { return [] }
+  names_period = span.text_in(current.text).ends_with(".")
+    and capitals.starts_sentence(current.text, span.start, current.shared_periods)
+  [Choice { span, action, names_period }]
 }
 
-fn choices_at(matches: Matches, action: Action) -> List<Choice> {
-  matches.spans.map(span => Choice { span, action, is_guess: matches.is_guess })
+fn choices_at(matches: Matches, reading: Reading) -> List<Choice> {
+  matches.spans.map(span => Choice {
+    span,
+    action: reading.action,
+    is_guess: matches.is_guess,
+    names_period: reading.names_period,
+  })
 }
 
 fn ranges(starts: [Choice], ends: Matches, last: Str) -> List<Choice> {
@@ -144,6 +157,7 @@ fn ranges_from(start: Choice, ends: Matches) -> List<Choice> {
     span: Span { start: start.span.start, end: end.end },
     action: start.action,
     is_guess: start.is_guess or ends.is_guess,
+    names_period: start.names_period,
     part: :end(end),
   })
 }
