@@ -36,7 +36,7 @@
 - A word that replaces another takes its capital. "I", weekdays, most months, titles such as Dr, and the word after a title or an opening "Dear" get one by themselves, unless that word is "and" or "or".
 - `MS` in capitals isn't a title. An ellipsis (`…`) ends its sentence only if the next word shows it, as for an abbreviation.
 - A word that no longer starts its sentence loses its capital only if it's a common one or an abbreviation, with no other capital. `WHO` and `A.J.` keep theirs.
-- A period that a correction brings up to an abbreviation counts as one that he said. So does one whose next sentence was deleted.
+- A period that a correction brings up to an abbreviation counts as one that he said. So does one that the next word showed, once a correction there leaves no word that shows it.
 - An abbreviation ends a paragraph even if quotes or brackets close after it. A letter that comes back from its recovery copy counts as newly opened.
 - A mark that's joined to an abbreviation's period, as in `p.m., we`, carries the sentence on.
 - If dictation in the middle of a sentence ends with an abbreviation that takes over the period, further dictation still goes in front of that period.

@@ -376,6 +376,19 @@ test "a period that was said after an abbreviation ends its sentence, even befor
     == "The van comes at 3 p.m."
 }
 
+test "where only the next word showed a period, the next word goes on deciding" {
+  text = "The U.S. Army is big."
+  for said in ["delete army|lowercase is", "change army to mail|lowercase mail"] {
+    utterances = said.split('|').list() + ["delete last sentence"]
+    expect text_after(text, utterances) == ""
+  }
+}
+
+test "a correction that hides a period from the next word doesn't lose it" {
+  said = each("change then to i", "insert i and before then", "delete then")
+  expect text_after("At 3 p.m. Then I left.", [said, "delete last sentence"]) == "At 3 p.m."
+}
+
 test "a mark that's joined to an abbreviation's period carries the sentence on" {
   said = ["comma we left", "change 3 p.m. to noon"]
   expect text_after("At 3 p.m.", said) == "At noon, we left"

@@ -150,8 +150,8 @@ fn fit(
 
   // What takes the place of a sentence's first word, or goes in front of it, starts that sentence.
   var out = Passage { text: left, shared_periods: shared_periods.filter(end => end <= left.size) }
-  if capitals.shared_period_before(text, span.start) is some(end)
-      and (end < span.end or follows_period) {
+  shown = capitals.shared_period_before(text, span.start)
+  if shown is some(end) and (end < span.end or follows_period) {
     out.shared_periods.push_unique(end)
   }
 
@@ -204,12 +204,23 @@ fn fit(
   }
 
   side: Side = if is_past_period { :after } else { :before }
-  Writing {
-    splice: Splice { span: Span { start: left.size, end }, inserted: out.text[left.size..] },
-    written,
-    shared_periods: out.shared_periods,
-    period_side: if out.shared_periods.has(written.end) { side } else { none },
+  period_side = if out.shared_periods.has(written.end) { side } else { none }
+  splice = Splice { span: Span { start: left.size, end }, inserted: out.text[left.size..] }
+
+  // A period that only the next word showed may be none, as in "the U.S. Army". So it's remembered
+  // only if the word that's there now can't decide.
+  if shown is some(period)
+      and not shared_periods.has(period)
+      and pieces.first() is not some(".")
+      and next_word_decides(splice.applied_to(text), period) {
+    out.shared_periods.retain(other => other != period)
   }
+
+  Writing { splice, written, shared_periods: out.shared_periods, period_side }
+}
+
+fn next_word_decides(text: Str, period: Size) -> Bool {
+  not capitals.is_line_over(text[period..]) and has_shared_period(text, period, [])
 }
 
 // A text that's being written, from the start of the letter.
