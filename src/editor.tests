@@ -422,3 +422,29 @@ test "words put after an abbreviation that ends its sentence go in front of the 
   expect editor.letter.text == "Come at 3 p.m. sharp on Monday. Bring the form."
   expect text_after("Pads etc. Then tea.", ["insert too after etc"]) == "Pads etc. too. Then tea."
 }
+
+test "a title's dot goes with it" {
+  var editor = Editor.new("Ask Dr. Lee today.")
+  for (utterance, expected) in [
+    ("delete dr", "Ask Lee today."),
+    ("change dr to Mrs.", "Ask Mrs. Lee today."),
+    ("change dr to mrs", "Ask Mrs. Lee today."),
+    ("change dr to nurse", "Ask nurse Lee today."),
+    ("insert ann after dr", "Ask Dr. Ann Lee today."),
+  ] {
+    editor.say(utterance)
+    expect editor.letter.text == expected
+    editor.say("scratch that")
+  }
+}
+
+test "a title can end its sentence" {
+  text = "I saw the Dr. We left."
+  expect text_after(text, ["delete last sentence"]) == "I saw the Dr."
+  expect text_after(text, ["delete last sentence", "scratch that", "change dr to nurse"])
+    == "I saw the nurse. We left."
+  said = ["dear mr period lee comma new paragraph i saw the Dr. period", "i left period"]
+  expect text_after("", said) == "Dear Mr. Lee,\n\nI saw the Dr. I left."
+  expect text_after("", said + ["delete last sentence", "delete mr"])
+    == "Dear Lee,\n\nI saw the Dr."
+}
