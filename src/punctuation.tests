@@ -227,14 +227,13 @@ fn marked(word: Str, mark: Str) -> Text {
 test "one mark stays where a deletion brings two together" {
   set_time_limit(120s)
   for (word, first) in ["tea", "p.m.", "Dr."].flat_map(word => marks_or_none.map(m => (word, m))) {
-    // A title's period is never taken to end a sentence when a word follows it.
-    if word == "Dr." and first == "." { continue }
-    deleted = if stops.has(first) { "Zebra" } else { "zebra" }
+    // Only a common word shows that a title has ended its sentence.
+    deleted = if stops.has(first) { "Then zebra" } else { "then zebra" }
     for second in marks_or_none {
       only_second_ends = stops.has(second) and not stops.has(first)
       kept = if first.is_empty() or only_second_ends { second } else { first }
       for rest in ["", " Tom came", "\nTom"] {
-        expect text_after("Go {marked(word, first)} {deleted}{second}{rest}", ["delete zebra"])
+        expect text_after("Go {marked(word, first)} {deleted}{second}{rest}", ["delete then zebra"])
           == "Go {marked(word, kept)}{rest}"
       }
     }
@@ -329,6 +328,7 @@ table Last    | word: Str {
   plain       | "tea"
   illness     | "MS"
   abbreviated | "p.m."
+  title       | "Dr."
 }
 
 table Stop    | text: Str {
@@ -343,7 +343,7 @@ data Sentence { outer: Enclosure, inner: Enclosure, last: Last, stop: Stop }
 type Sentences = List<Sentence> where 1 <= it.size <= 3
 
 fn Sentence.text(self) -> Text {
-  "{@outer.open}Say {@inner.open}{marked(@last.word, @stop.text)}{@inner.close}{@outer.close}"
+  "{@outer.open}We say {@inner.open}{marked(@last.word, @stop.text)}{@inner.close}{@outer.close}"
 }
 
 test "a sentence is one sentence, however it ends and whatever encloses it" (sentences: Sentences) {

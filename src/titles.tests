@@ -1,0 +1,104 @@
+// A title with its dot should behave as an abbreviation does, but for the differences in README.md.
+import ./editor { Editor }
+import ./layout { Viewport }
+
+// A bar in `script` ends an utterance.
+fn text_after(text: Str, script: Str) -> Text {
+  var current = Editor.new(text)
+  for utterance in script.split('|') {
+    _ = current.hear(utterance, Viewport { columns: 40, rows: 10 })
+  }
+
+  current.letter.text
+}
+
+const titles: List<Text> = ["Mr", "Mrs", "Ms", "Dr", "Prof"]
+
+// Each is a letter, and what's said first. No word that comes after X gets a capital from it.
+const letters: List<(Text, Text)> = [
+  ("Ask X. and go.", ""),
+  ("Ask X. Monday, and go.", ""),
+  ("Ask (X.) and go.", ""),
+  ("Ask—X., and go.", ""),
+  ("Go, ask X. We left.", ""),
+  ("Go, X. “They left.”", ""),
+  ("Go, ask X.", ""),
+  ("Go, ask X.\n\nI left.", ""),
+  ("Go, ask X.\nI left.", ""),
+  ("", "go comma ask X. period|i left period"),
+  ("Go, ask nurse. I left.", "change nurse to X."),
+  ("Go, ask X. Monday. I left.", "delete monday"),
+]
+
+// N is the title as he names it.
+const scripts: List<Text> = [
+  "delete N",
+  "delete from ask through N",
+  "change N to friday",
+  "change N to friday comma",
+  "select N|friday|sunday",
+  "insert friday before N",
+  "insert friday after N",
+  "insert comma after N",
+  "go after N|friday|sunday",
+  "delete last sentence|i said",
+  "go to top|select next sentence|delete that",
+  "delete N|scratch that|change N to friday",
+]
+
+test "a title with its dot is corrected like an abbreviation" {
+  set_time_limit(120s)
+  title = each(titles)
+  for (text, start) in letters {
+    for script in scripts {
+      for dot in ["", "."] {
+        said = "{start}|{script.replace("N", "X{dot}")}"
+        plain = text_after(text.replace("X", "P.M"), said.replace("X", "P.M"))
+        expect (text, said, text_after(text.replace("X", title), said.replace("X", title)))
+          == (text, said, plain.replace("P.M", title))
+      }
+    }
+  }
+}
+
+test "only a common word's capital shows that a title ends its sentence" {
+  title = each(titles)
+  for word in ["We", "The", "We'll", "“Then”", "A"] {
+    expect text_after("Ask {title}. {word} came.", "delete last sentence") == "Ask {title}."
+    expect text_after("Ask {title}. {word} came.", "delete {title}") == "Ask. {word} came."
+  }
+
+  for word in ["Lee", "I", "A. Lee", "A.J.", "WHO", "So-yeon", "and"] {
+    expect text_after("Ask {title}. {word} came.", "delete last sentence") == ""
+    expect text_after("Ask {title}. {word} came.", "delete {title}") == "Ask {word} came."
+  }
+}
+
+test "a period after a title only gives it its dot, and a second one ends the sentence" {
+  title = each(titles)
+  for pause in [" ", "|"] {
+    dotted = "ask {title.lower_ascii()}{pause}period{pause}"
+    expect text_after("", "{dotted}lee|delete {title}") == "Ask Lee"
+    expect text_after("", "{dotted}|delete {title}") == "Ask"
+    expect text_after("", "{dotted}|insert lee after {title}") == "Ask {title}. Lee"
+    expect text_after("", "{dotted}period{pause}lee|delete last sentence") == "Ask {title}."
+    expect text_after("Go, tell. Tom came.", "select tell|{dotted}lee")
+      == "Go, ask {title}. Lee. Tom came."
+  }
+}
+
+test "a title that replaces one with a dot has one dot" {
+  title = each(titles)
+  for said in ["{title}", "{title}.", "{title} period"].flat_map(it => [it, it.lower_ascii()]) {
+    for named in ["Dr.", "dr"] {
+      for text in ["Ask Dr. Lee now.", "Ask Dr.", "Ask Dr. We go.", "Ask Dr., then go."] {
+        expect text_after(text, "select {named}|{said}") == text.replace("Dr", title)
+      }
+
+      expect text_after("Ask Dr. Lee now.", "change {named} lee to {said} kay")
+        == "Ask {title}. Kay now."
+      expect text_after("Ask Dr. Lee now.", "select {named}|{said}|delete {title}")
+        == "Ask Lee now."
+    }
+  }
+}
