@@ -1,7 +1,6 @@
 # Notes
 
 ## Open questions
-- Should titles still stay as they are? Here their dot is neither part of the title nor the end of a sentence. So "delete dr" makes `Ask Dr. Lee` into `Ask. Lee`, "change mr to Mrs." gives `Mrs.. Lee`, and "delete last sentence" takes all of `I saw the Dr. We left.` Titles could be treated as abbreviations are.
 - Should a lone match that's spelled differently be changed at once? Here it is, though the rules take some words to sound alike that don't, such as "good" and "guide", "air" and "are", or "well" and "we'll". Asking first would cost an utterance in each "change their to there" that was heard as "they're".
 - Should "quit editor" look at the file again? Here a letter stays saved even if something else has since changed or removed its file, so the editor closes and keeps no copy. It could refuse, as "save" does.
 - Should deleting half of a hyphenated word take the hyphen? Here it doesn't, so "delete well" makes `a well-known man` into `a-known man`.
@@ -35,7 +34,7 @@
 - A correction leaves the cursor where it was, and drops any selection. A cursor among the replaced words goes after the new ones. Turning a page moves neither.
 - A word that replaces another takes its capital. "I", weekdays, most months, titles such as Dr, and the word after a title or an opening "Dear" get one by themselves, unless that word is "and" or "or".
 - `MS` in capitals isn't a title. An ellipsis (`…`) ends its sentence only if the next word shows it, as for an abbreviation.
-- A word that no longer starts its sentence loses its capital only if it's a common one or an abbreviation, with no other capital. `WHO` and `A.J.` keep theirs.
+- A word that no longer starts its sentence loses its capital only if it's a common one or an abbreviation, with no other capital. `WHO`, `A.J.` and the initial in `A. Lee` keep theirs.
 - A period that a correction brings up to an abbreviation counts as one that he said. So does one that the next word showed, once a correction there leaves no word that shows it.
 - An abbreviation ends a paragraph even if quotes or brackets close after it. A letter that comes back from its recovery copy counts as newly opened.
 - A mark that's joined to an abbreviation's period, as in `p.m., we`, carries the sentence on.
@@ -43,7 +42,9 @@
 - A replacement or an insertion that ends with its own mark, as in "change 3 p.m. to noon comma", gets no period as well. Dictation in front of a period leaves it there, even after a comma.
 - An abbreviation that's named without its last dot, as in "delete etc", is taken to include it, except at the end of a line where that dot isn't known to end the sentence. Words put after it go past that dot.
 - Words go after an abbreviation's period if he named that too, as in "go after p.m. period" or "go after this sentence". After "unselect that", they go where they would after "go after" the same words.
-- A deletion that brings a period up to a title's own leaves one, as in "Ask Dr." Dictating one there still writes two.
+- A title that ends the letter includes its dot however it's named, so "dear mr period" and "delete mr" leave `Dear`.
+- If the words that are replaced have a title with a dot, each title in the new words gets one. A period that was already there still ends its sentence when a correction puts a title in front of it.
+- After a title, an initial or half of a hyphenated word isn't a common word. A name that replaces a common word there, as in `Dr. He` to `Dr. Lee`, shows that no sentence ended.
 - A quote or a bracket keeps two marks apart, so a deletion leaves both. Spaces don't, so ". . ." stays or goes as one.
 - Paragraphs are divided by an empty line. Emptying one line of a longer paragraph leaves its line breaks.
 - "Quit" alone is text, since it's too easily said or misheard.

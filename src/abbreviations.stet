@@ -4,12 +4,18 @@ import ./prose
 
 // Says whether `text` ends with "etc.", "vs.", or two or more letters that each have a period.
 pub fn is_at_end(text: Str) -> Bool {
-  if not text.ends_with(".") { return false }
-  (_, run) = unicode.split_suffix_where(text, char => char == '.' or prose.is_word_char(char))
-  word = run.split_text("..").last() else panic("a split has no parts")
-  parts = word.trim_start_chars(".").trim_suffix(".").split('.').list()
+  word = last_dotted_word(text) else return false
+  parts = word.split('.').list()
   if parts is [only] { return only.lower_ascii() is "etc" | "vs" }
   parts.all(part => part.char_count() == 1 and part.char_list().all(unicode.is_letter))
+}
+
+// If `text` ends with a dot, returns the word in front of it, with any dots inside that.
+pub fn last_dotted_word(text: Str) -> Text? {
+  if not text.ends_with(".") { return none }
+  (_, run) = unicode.split_suffix_where(text, char => char == '.' or prose.is_word_char(char))
+  word = run.split_text("..").last() else panic("a split has no parts")
+  word.trim_start_chars(".").trim_suffix(".")
 }
 
 expect ["etc.", "a VS.", "(e.g.", "non-U.S.A.", "é.u.", "so...etc."].all(text => is_at_end(text))

@@ -1,6 +1,7 @@
 // Where English puts a capital letter.
 import unicode
 import ./abbreviations
+import ./prose
 
 fn word_set(words: Str) -> Set<Text> { Set.of(words.words().map(word => "{word}")) }
 
@@ -36,8 +37,19 @@ pub fn starts_always_capitalized(text: Str) -> Bool {
 pub fn is_common(word: Str, after: Str) -> Bool {
   (dotted, _) = unicode.split_prefix_where(after, char => char == '.' or unicode.is_letter(char))
   whole = word + dotted.cut_text("..").0
-  (common_words.has(word.lower_ascii()) or abbreviations.is_at_end(whole))
+  (is_listed(word, after) or abbreviations.is_at_end(whole))
     and not whole.bytes[1..].any(byte => byte is 'A'..='Z')
+}
+
+// This leaves out abbreviations, and half of a word such as So-yeon.
+pub fn starts_with_common_word(text: Str) -> Bool {
+  (word, rest) = unicode.split_prefix_where(text, prose.is_word_char)
+  is_listed(word, rest) and is_common(word, rest) and not rest.starts_with("-")
+}
+
+// The A of "A. Lee" is an initial.
+fn is_listed(word: Str, after: Str) -> Bool {
+  common_words.has(word.lower_ascii()) and not (word.size == 1 and after.starts_with("."))
 }
 
 pub fn is_capitalized(word: Str) -> Bool {
@@ -80,7 +92,7 @@ pub fn Case.applied_to(self, text: Str) -> Text {
 }
 
 // Says whether `word`, after `before`, starts a sentence, a line or someone's name. An abbreviation
-// ends a sentence only if its end is one of `shared_periods`.
+// or a title ends a sentence only if its end is one of `shared_periods`.
 pub fn is_capital_due(before: Str, word: Str, shared_periods: [Size]) -> Bool {
   (rest, skipped) = unicode.split_suffix_where(before, is_blank_or_enclosing)
   if rest.is_empty() or rest.ends_with("\n") { return true }
@@ -88,10 +100,13 @@ pub fn is_capital_due(before: Str, word: Str, shared_periods: [Size]) -> Bool {
     return skipped.ends_with("“") or skipped.ends_with("‘")
   }
 
-  if abbreviations.is_at_end(rest) { return shared_periods.has(rest.size) }
+  if ends_with_own_dot(rest) and shared_periods.has(rest.size) { return true }
 
   is_greeting = rest == "Dear" or rest.ends_with("\nDear")
-  if is_greeting or is_title(last_word(rest)) { return word.lower_ascii() is not "and" | "or" }
+  if is_greeting or is_title(last_word(rest)) or ends_with_title(rest) {
+    return word.lower_ascii() is not "and" | "or"
+  }
+
   ends_sentence(rest, "")
 }
 
@@ -99,7 +114,13 @@ pub fn is_capital_due(before: Str, word: Str, shared_periods: [Size]) -> Bool {
 pub fn ends_sentence(before: Str, after: Str) -> Bool {
   (rest, _) = unicode.split_suffix_where(before, is_blank_or_enclosing)
   if rest.ends_with("…") or abbreviations.is_at_end(rest) { return shows_new_sentence(after) }
-  rest.bytes.last() is some('.' | '?' | '!') and not is_title(last_word(rest))
+
+  // The word after a title has a capital anyway, so only a common one shows anything.
+  if ends_with_title(rest) {
+    return shows_new_sentence(after) and starts_with_common_word(from_next_word(after))
+  }
+
+  rest.bytes.last() is some('.' | '?' | '!')
 }
 
 pub fn ends_sentence_at(text: Str, position: Size, shared_periods: [Size]) -> Bool {
@@ -125,10 +146,11 @@ pub fn starts_sentence(text: Str, position: Size, shared_periods: [Size]) -> Boo
   rest.is_empty() or rest.ends_with("\n") or ends_sentence_at(text, position, shared_periods)
 }
 
-// Returns the end of the abbreviation that's just before `position`, if there is one.
+// Returns the end of the abbreviation or the title's dot that's just before `position`, if there is
+// one.
 pub fn abbreviation_before(text: Str, position: Size) -> Size? {
   (rest, _) = unicode.split_suffix_where(text[..position], is_blank_or_enclosing)
-  if abbreviations.is_at_end(rest) { rest.size } else { none }
+  if ends_with_own_dot(rest) { rest.size } else { none }
 }
 
 // If the text shows that an abbreviation ends a sentence just before `position`, returns its end.
@@ -138,10 +160,13 @@ pub fn shared_period_before(text: Str, position: Size) -> Size? {
 }
 
 // Says whether `text` starts with a word that has a capital that it doesn't get by itself.
-fn shows_new_sentence(text: Str) -> Bool {
-  (_, rest) =
-    unicode.split_prefix_where(text, char => char.is_space() or is_blank_or_enclosing(char))
+pub fn shows_new_sentence(text: Str) -> Bool {
+  rest = from_next_word(text)
   is_capitalized(rest) and not starts_always_capitalized(rest)
+}
+
+fn from_next_word(text: Str) -> Str {
+  unicode.split_prefix_where(text, char => char.is_space() or is_blank_or_enclosing(char)).1
 }
 
 // Says whether only spaces, quotes and brackets are left of the line that `after` continues.
@@ -150,11 +175,18 @@ pub fn is_line_over(after: Str) -> Bool {
   rest.is_empty() or rest.starts_with("\n")
 }
 
-// Says whether `text` ends with a title and its period.
-pub fn ends_with_title(text: Str) -> Bool { text.ends_with(".") and is_title(last_word(text)) }
+// Says whether `text` ends with a dot that belongs to its last word. A period can share that dot.
+pub fn ends_with_own_dot(text: Str) -> Bool {
+  abbreviations.is_at_end(text) or ends_with_title(text)
+}
+
+// Says whether `text` ends with a title and its dot.
+pub fn ends_with_title(text: Str) -> Bool {
+  abbreviations.last_dotted_word(text) is some(word) and is_title(word)
+}
 
 // In capitals, MS is the illness.
-fn is_title(word: Str) -> Bool {
+pub fn is_title(word: Str) -> Bool {
   bare = word.trim_suffix(".")
   bare != "MS" and titles.has(bare.lower_ascii())
 }

@@ -1,5 +1,5 @@
 // A letter and its history, which has one step for each utterance.
-import ./abbreviations
+import ./capitals
 import ./choices { Choice }
 import ./grammar { Command, Request }
 import ./layout { Viewport }
@@ -62,14 +62,15 @@ spec fn is_carried_out(before: Letter, choice: Choice, after: Letter) -> Bool {
   }
 }
 
-// `place` is at that edge of `named`, or just past the dot of an abbreviation that ends it.
+// `place` is at that edge of `named`, or just past the dot of an abbreviation or a title that ends
+// it.
 spec fn is_beside(text: Str, named: Span, side: Side, place: Span) -> Bool {
   place.start == place.end and match side {
     :before => place.end == named.start
     :after => place.end == named.end
       or (place.end == named.end + 1
         and text.get(named.end) == '.'
-        and abbreviations.is_at_end(text[..place.end]))
+        and capitals.ends_with_own_dot(text[..place.end]))
   }
 }
 

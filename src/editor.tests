@@ -292,8 +292,8 @@ test "an abbreviation named without its dot doesn't strand it" {
   expect text_after("Pads etc.", ["change etc to too"]) == "Pads too."
 }
 
-test "a title isn't an abbreviation" {
-  expect text_after("", ["ask Dr. lee or the Dr. period"]) == "Ask Dr. Lee or the Dr.."
+test "a title shares its dot with a period, and gives the next word a capital" {
+  expect text_after("", ["ask Dr. lee or the Dr. period"]) == "Ask Dr. Lee or the Dr."
   expect text_after("Ask Dr. Lee", ["change dr. to nurse"]) == "Ask nurse Lee"
 }
 
@@ -436,6 +436,12 @@ test "a title's dot goes with it" {
     expect editor.letter.text == expected
     editor.say("scratch that")
   }
+}
+
+test "a name that was heard as a common word doesn't leave its title ending a sentence" {
+  expect text_after("", ["ask dr period he", "change he to lee", "delete dr"]) == "Ask Lee"
+  expect text_after("I saw the Dr. We left.", ["insert tom and before we", "delete last sentence"])
+    == "I saw the Dr."
 }
 
 test "a title can end its sentence" {

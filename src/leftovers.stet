@@ -1,6 +1,5 @@
 // What a deletion would leave stranded, and so takes along.
 import unicode
-import ./abbreviations
 import ./capitals
 import ./prose { blanks }
 import ./reach
@@ -67,25 +66,14 @@ fn with_stranded_marks(text: Str, span: Span, shared_periods: [Size]) -> Span {
   first_ends = left.bytes.last() is some('.' | '?' | '!')
     and capitals.ends_sentence_at(text, left.size, shared_periods)
   if first_ends { return with_second }
-
-  // A title that comes to end its sentence already has a period.
-  if first.is_empty() {
-    return if second == "." and capitals.ends_with_title(left) { with_second } else { span }
-  }
-
-  if not is_sentence_end(text, with_second.end) { return with_second }
+  if first.is_empty() { return span }
+  if second.bytes.last() is not some('.' | '?' | '!') { return with_second }
   with_stranded_marks(text, Span { start: left.size - first.size, end: span.end }, shared_periods)
 }
 
 pub fn is_line_start(before: Str) -> Bool {
   rest = before.trim_end_chars(blanks)
   rest.is_empty() or rest.ends_with("\n")
-}
-
-// Says whether the mark before `end` ends a sentence. It may be the dot of a deleted title.
-fn is_sentence_end(text: Str, end: Size) -> Bool {
-  text[end - 1] is '.' | '?' | '!'
-    and (not capitals.ends_with_title(text[..end]) or capitals.is_line_over(text[end..]))
 }
 
 // Marks that are side by side count as one, even with spaces between them, as in ". . .".
@@ -110,5 +98,5 @@ fn trailing_marks(text: Str) -> Str {
   run = text[text.trim_end_chars(marks_and_blanks).size..]
   if run.is_empty() { return run }
   word = text[..text.size - run.size + 1]
-  if abbreviations.is_at_end(word) or capitals.ends_with_title(word) { run[1..] } else { run }
+  if capitals.ends_with_own_dot(word) { run[1..] } else { run }
 }

@@ -6,8 +6,8 @@ import ./units
 
 pub data Letter {
   text: Text,
-  // The ends of the abbreviations whose last dot is known to be a period too, in order. The text
-  // can't always show that.
+  // The ends of the abbreviations and titles whose last dot is known to be a period too, in order.
+  // The text can't always show that.
   shared_periods: List<Size> = [],
   marks: Marks,
 }
@@ -31,7 +31,7 @@ pub data Marks {
 // `shared_periods` is how they stand after the splice, and is only used with one.
 pub data Change { splice: Splice? = none, shared_periods: List<Size> = [], marks: Marks }
 
-// An abbreviation that ends a paragraph ends its sentence too.
+// An abbreviation or a title that ends a paragraph ends its sentence too.
 pub fn Letter.new(text: Str) -> Letter {
   shared_periods =
     units.split(text, :paragraph).filter_map(span => capitals.abbreviation_before(text, span.end))

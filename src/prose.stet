@@ -1,10 +1,12 @@
 // Fits words and marks into a text, with the spaces and capitals that their neighbors call for.
+// What the comments say of an abbreviation holds for a title with its dot too.
 import unicode
 import ./abbreviations
 import ./capitals
 import ./leftovers
 import ./reach
 import ./splice { Side, Span, Splice }
+import ./tokens
 
 pub const blanks = ascii_set(" \t")
 
@@ -85,7 +87,8 @@ pub fn write(
 
   // A sentence gets its period back before any line breaks, unless he has put a mark in its place.
   // Dictation in front of a period may pause at a comma, and go on.
-  words = pieces[..(pieces.find_last_where(piece => not piece.ends_with("\n")) else -1) + 1]
+  dotted = with_title_dots(pieces, span.text_in(text))
+  words = dotted[..(dotted.find_last_where(piece => not piece.ends_with("\n")) else -1) + 1]
   adds_period = if moves_period and is_dictated {
     not capitals.ends_sentence(joined(words), "")
   } else {
@@ -93,32 +96,52 @@ pub fn write(
   }
 
   follows_period = period_side is not none and not is_in_front
-  writing = if adds_period and words.size < pieces.size {
-    fit(text, span, words + ["."] + pieces[words.size..], unmoved, follows_period)
+  writing = if adds_period and words.size < dotted.size {
+    fit(text, span, words + ["."] + dotted[words.size..], unmoved, follows_period)
   } else {
-    fit(text, span, pieces, unmoved, follows_period, adds_period)
+    fit(text, span, dotted, unmoved, follows_period, adds_period)
   }
 
   Writing { ..writing, period_origin: if loses_period or moves_period { span.end } else { none } }
 }
 
+// A title that replaces one with a dot gets one, as a piece of its own, unless he said "period".
+fn with_title_dots(pieces: [Text], replaced: Str) -> List<Text> {
+  has_title =
+    tokens.split(replaced).any(token => capitals.ends_with_title(replaced[..token.span.end]))
+  if not has_title { return pieces }
+  var dotted = List<Text>()
+  for index, piece in pieces {
+    lacks_dot = piece.ends_with(".") or pieces.get(index + 1) is not some(".")
+    if capitals.is_title(piece) and lacks_dot {
+      dotted.extend([piece.trim_suffix("."), "."])
+    } else {
+      dotted.push(piece)
+    }
+  }
+
+  dotted
+}
+
 // An abbreviation can be named without its last dot. At the end of a line, a dot that isn't known
-// to be shared may still be a period, so it's left out.
+// to be shared may still be a period, so it's left out. But a title that ends the letter is waiting
+// for its name.
 pub fn with_abbreviation_dot(text: Str, span: Span, shared_periods: [Size]) -> Span {
   claim result.start == span.start
   claim result.end == span.end or (result.end == span.end + 1 and text.get(span.end) == '.')
 
   lacks_dot = not span.is_empty()
     and starts_with_period(text[span.end..])
-    and abbreviations.is_at_end(text[..span.end + 1])
+    and capitals.ends_with_own_dot(text[..span.end + 1])
     and (not capitals.is_line_over(text[span.end + 1..])
-      or has_shared_period(text, span.end + 1, shared_periods))
+      or has_shared_period(text, span.end + 1, shared_periods)
+      or (span.end + 1 == text.size and capitals.ends_with_title(text)))
   if lacks_dot { Span { start: span.start, end: span.end + 1 } } else { span }
 }
 
 // Says whether an abbreviation ends at `end`, and its sentence with it.
 pub fn has_shared_period(text: Str, end: Size, shared_periods: [Size]) -> Bool {
-  abbreviations.is_at_end(text[..end]) and capitals.ends_sentence_at(text, end, shared_periods)
+  capitals.ends_with_own_dot(text[..end]) and capitals.ends_sentence_at(text, end, shared_periods)
 }
 
 // Says whether `span` ends with an abbreviation that ends its sentence, and not just with its dot.
@@ -171,7 +194,7 @@ fn fit(
 
   written = Span { start: written_start, end: out.text.size }
   is_past_period = out.shared_periods.has(written.end)
-  if adds_period { out.add(".") }
+  if adds_period { out.add_period() }
   out.add(match pieces.last() {
     // If whole lines go, the next one keeps its own indent.
     none if replaced.ends_with("\n") and leftovers.is_line_start(left) => right_gap
@@ -192,7 +215,7 @@ fn fit(
 
   var end = right_start
   if starts_with_period(right) {
-    out.add(".")
+    out.add_period()
     end += 1
   } else if recased != initial {
     out.text.add(recased)
@@ -212,24 +235,42 @@ fn fit(
   if shown is some(period)
       and not shared_periods.has(period)
       and pieces.first() is not some(".")
-      and next_word_decides(splice.applied_to(text), period) {
+      and next_word_decides(
+        splice.applied_to(text),
+        period,
+        is_replacement: not span.is_empty() and not pieces.is_empty(),
+      ) {
     out.shared_periods.retain(other => other != period)
   }
 
   Writing { splice, written, shared_periods: out.shared_periods, period_side }
 }
 
-fn next_word_decides(text: Str, period: Size) -> Bool {
-  not capitals.is_line_over(text[period..]) and has_shared_period(text, period, [])
+// A name that replaces a common word after a title shows that no sentence ended, as in "Dr. Who".
+fn next_word_decides(text: Str, period: Size, is_replacement: Bool) -> Bool {
+  after = text[period..]
+  not capitals.is_line_over(after)
+    and (has_shared_period(text, period, [])
+      or (is_replacement and capitals.shows_new_sentence(after)))
 }
 
 // A text that's being written, from the start of the letter.
 type Passage { text: Text = "", shared_periods: List<Size> = [] }
 
-// A period straight after an abbreviation adds no second dot.
+// A period straight after an abbreviation adds no second dot. After a title that has none, it only
+// gives it its dot.
 fn Passage.add(edit self, piece: Str) {
-  if piece != "." or not abbreviations.is_at_end(@text) { @text.add(piece) }
-  if piece == "." and abbreviations.is_at_end(@text) { @shared_periods.push_unique(@text.size) }
+  is_shared = piece == "." and capitals.ends_with_own_dot(@text)
+  if not is_shared { @text.add(piece) }
+  if is_shared or (piece == "." and abbreviations.is_at_end(@text)) {
+    @shared_periods.push_unique(@text.size)
+  }
+}
+
+// Adds a period that's known to end the sentence, whatever word is in front of it.
+fn Passage.add_period(edit self) {
+  @add(".")
+  if capitals.ends_with_title(@text) { @shared_periods.push_unique(@text.size) }
 }
 
 fn Passage.is_capital_due(self, word: Str) -> Bool {
@@ -349,7 +390,8 @@ pub fn starts_with_period(text: Str) -> Bool {
 // Says whether `text` ends with a mark other than an abbreviation's dot, leaving out quotes.
 fn ends_with_own_mark(text: Str) -> Bool {
   (rest, _) = unicode.split_suffix_where(text, capitals.is_blank_or_enclosing)
-  rest.bytes.last() is some(',' | ';' | ':' | '.' | '?' | '!') and not abbreviations.is_at_end(rest)
+  rest.bytes.last() is some(',' | ';' | ':' | '.' | '?' | '!')
+    and not capitals.ends_with_own_dot(rest)
 }
 
 fn starts_with_word(text: Str) -> Bool {

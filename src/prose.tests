@@ -110,7 +110,7 @@ fn letters_of(parts: [Text], edited: Str) -> Text {
       and follows_dot
       and List.filled_by(edited.size + 1, end => end).any(end => {
         edited.slice(0, end) is some(start)
-          and abbreviations.is_at_end(start)
+          and capitals.ends_with_own_dot(start)
           and letters(start) == joined_so_far
       })
 
@@ -146,21 +146,37 @@ fn remains(before: Str, after: Str) -> List<(Text, Text)> {
   if not has_first or not second.bytes.any(byte => byte is '.' | '?' | '!') { return found }
   word = left.trim_end_chars(marks_and_blanks)
   dotted = left[..word.size + 1]
-  has_own_dot = abbreviations.is_at_end(dotted) or capitals.ends_with_title(dotted)
+  has_own_dot = capitals.ends_with_own_dot(dotted)
   kept = if has_own_dot { dotted } else { word }
   if kept == left or (left.bytes.last() is some('?' | '!')) { return found }
   found + remains(kept, after)
 }
 
+// Gives each title among `pieces` its dot, if one of those that it replaces had one.
+fn titled(pieces: [Text], replaced: Str) -> List<Text> {
+  had_dot = List.filled_by(replaced.size + 1, end => end).any(end => {
+    replaced.slice(0, end) is some(start) and capitals.ends_with_title(start)
+  })
+
+  List.filled_by(pieces.size, at => {
+    is_bare = capitals.is_title(pieces[at]) and not pieces[at].ends_with(".")
+    if had_dot and is_bare and pieces.get(at + 1) is not some(".") {
+      pieces[at] + "."
+    } else {
+      pieces[at]
+    }
+  })
+}
+
 // Returns each list of parts that the edit may leave. Periods come and go only with an abbreviation
-// that ends what's named.
+// or a title that's named.
 fn outcomes(before: Str, replaced: Str, after: Str, pieces: [Text]) -> List<List<Text>> {
   var endings: List<(Text, Text)> = [("", after)]
-  if not replaced.is_empty() and abbreviations.is_at_end(before + replaced) {
+  if not replaced.is_empty() and capitals.ends_with_own_dot(before + replaced) {
     endings.push((".", after))
   }
 
-  if after.strip_prefix(".") is some(rest) and abbreviations.is_at_end(before + replaced + ".") {
+  if after.strip_prefix(".") is some(rest) and capitals.ends_with_own_dot(before + replaced + ".") {
     if not replaced.is_empty() { endings.extend([("", rest), (".", rest)]) }
   }
 
@@ -172,7 +188,8 @@ fn outcomes(before: Str, replaced: Str, after: Str, pieces: [Text]) -> List<List
         for parts in divisions(right) { found.push([left] + parts) }
       }
     } else {
-      written = pieces[..breaks] + [period] + pieces[breaks..]
+      dotted = titled(pieces, replaced + after[..after.size - rest.size])
+      written = dotted[..breaks] + [period] + dotted[breaks..]
       for parts in divisions(rest) { found.push([before] + written + parts) }
     }
   }
@@ -217,7 +234,7 @@ test "nothing but spaces, capitals and the marks beside it changes around what's
 
 const bits: List<Text> = [
   " tea", " Then", " I", " p.m.", " etc", " Dr.", " 5", "é", ".", ".", ",", "?", ";", " ", "\n",
-  "\n\n", " “", "”",
+  "\n\n", " “", "”", " mr",
 ]
 
 type Bits = List<u8> where it.size <= 4

@@ -384,9 +384,9 @@ test "a word has the same capital whether it's dictated into its place or correc
       }
 
       expected = "{opening} {shown}, yes".trim()
-      expect text_after(opening, ["{word} comma yes"]) == expected
-      expect text_after(opening, ["zebra {word} comma yes", "delete zebra"]) == expected
-      expect text_after(opening, ["eBay comma yes", "change eBay to {word}"]) == expected
+      expect text_after("", [opening, "{word} comma yes"]) == expected
+      expect text_after("", [opening, "zebra {word} comma yes", "delete zebra"]) == expected
+      expect text_after("", [opening, "eBay comma yes", "change eBay to {word}"]) == expected
     }
   }
 }

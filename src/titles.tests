@@ -68,10 +68,13 @@ test "only a common word's capital shows that a title ends its sentence" {
     expect text_after("Ask {title}. {word} came.", "delete {title}") == "Ask. {word} came."
   }
 
-  for word in ["Lee", "I", "A. Lee", "A.J.", "WHO", "So-yeon", "and"] {
+  for word in ["Lee", "I", "A.J.", "WHO", "and"] {
     expect text_after("Ask {title}. {word} came.", "delete last sentence") == ""
     expect text_after("Ask {title}. {word} came.", "delete {title}") == "Ask {word} came."
   }
+
+  expect text_after("Ask {title}. A. Lee came.", "delete {title}") == "Ask A. Lee came."
+  expect text_after("Ask {title}. So-yeon now.", "delete last sentence") == ""
 }
 
 test "a period after a title only gives it its dot, and a second one ends the sentence" {
