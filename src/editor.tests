@@ -454,3 +454,11 @@ test "a title can end its sentence" {
   expect text_after("", said + ["delete last sentence", "delete mr"])
     == "Dear Lee,\n\nI saw the Dr."
 }
+
+test "half of a hyphenated word takes its hyphen, and a scratch brings that back" {
+  expect text_after("A well-known man", ["delete well"]) == "A known man"
+  text = "Well-known men came for a follow-up with my mother-in-law."
+  said = ["delete well", "delete up", "delete in"]
+  expect text_after(text, said) == "Known men came for a follow with my mother-law."
+  expect after(text, said + ["scratch that"; 3]).letter == Letter.new(text)
+}
