@@ -3,7 +3,6 @@
 ## Open questions
 - Should a lone match that's spelled differently be changed at once? Here it is, though the rules take some words to sound alike that don't, such as "good" and "guide", "air" and "are", or "well" and "we'll". Asking first would cost an utterance in each "change their to there" that was heard as "they're".
 - Should "quit editor" look at the file again? Here a letter stays saved even if something else has since changed or removed its file, so the editor closes and keeps no copy. It could refuse, as "save" does.
-- Should deleting half of a hyphenated word take the hyphen? Here it doesn't, so "delete well" makes `a well-known man` into `a-known man`.
 - Should only a name take the capital of a name that it replaces? Here any word does, so "change John to the nurse" gives `Ask The nurse`. Common words could be left out.
 
 ## Rules that must always hold
@@ -45,6 +44,7 @@
 - A title that ends the letter includes its dot however it's named, so "dear mr period" and "delete mr" leave `Dear`.
 - If the words that are replaced have a title with a dot, each title in the new words gets one. A period that was already there still ends its sentence when a correction puts a title in front of it.
 - After a title, an initial or half of a hyphenated word isn't a common word. A name that replaces a common word there, as in `Dr. He` to `Dr. Lee`, shows that no sentence ended.
+- Only `-` is a hyphen, and `--` is a dash. A number or an abbreviation is a word that a hyphen can join. If he names one of two hyphens, the other stays.
 - A quote or a bracket keeps two marks apart, so a deletion leaves both. Spaces don't, so ". . ." stays or goes as one.
 - Paragraphs are divided by an empty line. Emptying one line of a longer paragraph leaves its line breaks.
 - "Quit" alone is text, since it's too easily said or misheard.

@@ -20,7 +20,29 @@ spec fn adds_no_word(text: [u8], span: Span, wider: Span) -> Bool {
 pub fn widened(text: Str, span: Span, shared_periods: [Size]) -> Span {
   claim adds_no_word(text, span, result)
 
-  with_line_breaks(text, with_stranded_marks(text, span, shared_periods))
+  with_line_breaks(text, with_stranded_marks(text, with_hyphen(text, span), shared_periods))
+}
+
+// A hyphen that joined the deleted words to another goes. Of two, one stays, even if he named the
+// other. It's the first that stays, since "-5" would be spaced as a number.
+fn with_hyphen(text: Str, span: Span) -> Span {
+  claim adds_no_word(text, span, result)
+
+  if joins_words(text, span.end) and not joins_words(text, span.start) {
+    Span { start: span.start, end: span.end + 1 }
+  } else if joins_words(text, span.start - 1) and not joins_words(text, span.end - 1) {
+    Span { start: span.start - 1, end: span.end }
+  } else {
+    span
+  }
+}
+
+fn joins_words(text: Str, at: Int) -> Bool {
+  claim if result { reach.is_inner_hyphen(text, at) }
+
+  text.get(at) == '-'
+    and (prose.ends_with_word(text[..at]) or capitals.ends_with_own_dot(text[..at]))
+    and prose.starts_with_word(text[at + 1..])
 }
 
 // A paragraph that's emptied takes the line breaks after it.

@@ -394,12 +394,12 @@ fn ends_with_own_mark(text: Str) -> Bool {
     and not capitals.ends_with_own_dot(rest)
 }
 
-fn starts_with_word(text: Str) -> Bool {
+pub fn starts_with_word(text: Str) -> Bool {
   var rest = text
   rest.next_char() is some(char) and is_word_char(char)
 }
 
-fn ends_with_word(text: Str) -> Bool {
+pub fn ends_with_word(text: Str) -> Bool {
   var rest = text
   rest.next_back() is some(char) and is_word_char(char)
 }

@@ -65,6 +65,8 @@ test "a deletion closes its gap" {
   expect dictated("«Then» we left.", "") == "We left."
   expect dictated("We left «then».", "") == "We left."
   expect dictated("well«-»known", "") == "well known"
+  expect dictated("well-«»known", "") == "well-known"
+  expect dictated("«Etc».-like", "") == "Like"
   expect dictated("One.«\n\n»Two.", "") == "One. Two."
   expect dictated("\t«So» we left", "") == "\tWe left"
 }
@@ -152,10 +154,33 @@ fn remains(before: Str, after: Str) -> List<(Text, Text)> {
   found + remains(kept, after)
 }
 
-// Gives each title among `pieces` its dot, if one of those that it replaces had one.
+fn is_hyphen_between(left: Str, right: Str) -> Bool {
+  right.strip_prefix("-") is some(rest)
+    and starts_with_word(rest)
+    and (ends_with_word(left) or capitals.ends_with_own_dot(left))
+}
+
+// A deletion takes a hyphen that joined it to another word, unless that's the only one left of two.
+fn without_hyphen(before: Str, deleted: Str, after: Str) -> (Text, Text) {
+  if deleted.is_empty() { return (before, after) }
+  if is_hyphen_between(before + deleted, after) and not is_hyphen_between(before, deleted + after) {
+    return (before, after[1..])
+  }
+
+  left = before.strip_suffix("-") else return (before, after)
+  ends_with_one =
+    deleted.strip_suffix("-") is some(most) and is_hyphen_between(before + most, "-" + after)
+  is_taken = is_hyphen_between(left, "-" + deleted + after) and not ends_with_one
+  (if is_taken { left } else { before }, after)
+}
+
+// Gives each title among `pieces` its dot, if one of those that it replaces had one. The dot
+// in "Dr.com" is inside a word.
 fn titled(pieces: [Text], replaced: Str) -> List<Text> {
   had_dot = List.filled_by(replaced.size + 1, end => end).any(end => {
-    replaced.slice(0, end) is some(start) and capitals.ends_with_title(start)
+    replaced.slice(0, end) is some(start)
+      and capitals.ends_with_title(start)
+      and not starts_with_word(replaced[end..])
   })
 
   List.filled_by(pieces.size, at => {
@@ -184,7 +209,9 @@ fn outcomes(before: Str, replaced: Str, after: Str, pieces: [Text]) -> List<List
   var found = List<List<Text>>()
   for (period, rest) in endings {
     if pieces.is_empty() {
-      for (left, right) in remains(before, period + rest) {
+      (kept_before, kept_after) =
+        without_hyphen(before, replaced + after[..after.size - rest.size], period + rest)
+      for (left, right) in remains(kept_before, kept_after) {
         for parts in divisions(right) { found.push([left] + parts) }
       }
     } else {
@@ -208,9 +235,23 @@ fn check_surroundings(before: Str, replaced: Str, after: Str, pieces: [Text]) {
     == letters(pieces.join("")).replace(".", "")
 
   // Spaces and case stay as they are, beyond the marks beside it and the next word.
-  left = before.trim_end_chars(marks_and_blanks)
+  dot = if not replaced.is_empty()
+      and after.starts_with(".-")
+      and capitals.ends_with_own_dot(before + replaced + ".") {
+    "."
+  } else {
+    ""
+  }
+
+  (kept_before, kept_after) = if pieces.is_empty() {
+    without_hyphen(before, replaced + dot, after[dot.size..])
+  } else {
+    (before, after)
+  }
+
+  left = kept_before.trim_end_chars(marks_and_blanks)
   expect edited.starts_with(if pieces.is_empty() { left } else { before.trim_end() })
-  (_, from_next_word) = unicode.split_prefix_where(after, char => {
+  (_, from_next_word) = unicode.split_prefix_where(kept_after, char => {
     char.is_space() or char is ',' | ';' | ':' | '.' | '?' | '!'
   })
 
@@ -234,7 +275,7 @@ test "nothing but spaces, capitals and the marks beside it changes around what's
 
 const bits: List<Text> = [
   " tea", " Then", " I", " p.m.", " etc", " Dr.", " 5", "é", ".", ".", ",", "?", ";", " ", "\n",
-  "\n\n", " “", "”", " mr",
+  "\n\n", " “", "”", " mr", "-", "-up", "—",
 ]
 
 type Bits = List<u8> where it.size <= 4

@@ -18,10 +18,21 @@ pub spec fn is_white_space(code: Int) -> Bool {
     | 0x3000
 }
 
+// A hyphen that has no space beside it, and isn't half of a dash.
+pub spec fn is_inner_hyphen(text: [u8], at: Int) -> Bool {
+  text.get(at) == '-'
+    and text.get(at - 1) is some(before)
+    and text.get(at + 1) is some(after)
+    and before is not ' ' | '\t' | '\n' | '-'
+    and after is not ' ' | '\t' | '\n' | '-'
+}
+
 // What a deletion may take along.
 pub spec fn are_marks_or_white(text: [u8], start: Int, end: Int) -> Bool {
   every at in start..end {
-    text.get(at) is some(',' | ';' | ':' | '.' | '?' | '!' | ' ' | '\t') or is_white(text, at)
+    text.get(at) is some(',' | ';' | ':' | '.' | '?' | '!' | ' ' | '\t')
+      or is_white(text, at)
+      or is_inner_hyphen(text, at)
   }
 }
 
