@@ -462,3 +462,14 @@ test "half of a hyphenated word takes its hyphen, and a scratch brings that back
   expect text_after(text, said) == "Known men came for a follow with my mother-law."
   expect after(text, said + ["scratch that"; 3]).letter == Letter.new(text)
 }
+
+test "a common word doesn't take a name's capital" {
+  var editor = Editor.new("Ask John today.")
+  for (said, written) in [("the nurse", "the nurse"), ("him", "him"), ("mary", "Mary")] {
+    editor.say("change john to {said}")
+    expect editor.letter.text == "Ask {written} today."
+    editor.say("scratch that")
+  }
+
+  expect text_after("John came.", ["change john to the nurse"]) == "The nurse came."
+}
