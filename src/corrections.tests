@@ -93,7 +93,9 @@ fn Model.without(self, first: Size, last: Size) -> Model {
 }
 
 fn Model.with_replacement(self, first: Size, last: Size, word: Str) -> Model {
-  cased: Text = if is_capitalized(@shown(first)) { capitalized(word) } else { word }
+  // A common word has a capital only from its place, which `shown` gives it.
+  takes_capital = is_capitalized(@shown(first)) and word != "them"
+  cased: Text = if takes_capital { capitalized(word) } else { word }
   Model { cells: @cells[..first] + [Cell { ..@cells[last], word: cased }] + @cells[last + 1..] }
 }
 
@@ -149,6 +151,7 @@ test "a replacement changes only what he named" (outline: Outline) {
   for (first, last, name) in model.passages() {
     model.check("change {name} to zebra", model.with_replacement(first, last, "zebra"))
     model.check("replace {name} with e.g.", model.with_replacement(first, last, "e.g."))
+    model.check("change {name} to them", model.with_replacement(first, last, "them"))
     model.check("select {name}|zebra", model.with_replacement(first, last, "zebra"))
   }
 }

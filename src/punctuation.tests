@@ -391,6 +391,34 @@ test "a word has the same capital whether it's dictated into its place or correc
   }
 }
 
+const pronouns = """
+  me my mine myself you your yours yourself yourselves he him his himself she her hers herself it its
+  itself we us our ours ourselves they them their theirs themselves
+  """
+
+test "a common word that replaces any other kind has the capital that it would if it were dictated" {
+  set_time_limit(120s)
+  word = each(pronouns.words().list() + ["the", "and", "today", "it's", "they're"])
+  for opening in openings {
+    for replaced in ["John", "WHO", "A.J.", "Monday", "I", "Dr.", "So-yeon"] {
+      expect text_after("", [opening, "{replaced} comma yes", "select {replaced}", word])
+        == text_after("", [opening, "{word} comma yes"])
+    }
+  }
+
+  // It counts as common elsewhere too.
+  capitalized = word[..1].upper_ascii() + word[1..]
+  expect text_after("See Dr. {capitalized} too.", ["delete last sentence"]) == "See Dr."
+}
+
+test "any other replacement takes the capital" {
+  expect text_after("See The Times.", ["change the to our"]) == "See Our Times."
+  for word in ["mary", "nurse", "so-yeon", "e.g."] {
+    expect text_after("Ask John now.", ["change john to {word}"])
+      == "Ask {word[..1].upper_ascii()}{word[1..]} now."
+  }
+}
+
 test "in the middle of a sentence, an abbreviation's last dot needn't be said" (
   short: Abbreviation,
 ) {
