@@ -3,7 +3,6 @@
 ## Open questions
 - Should a lone match that's spelled differently be changed at once? Here it is, though the rules take some words to sound alike that don't, such as "good" and "guide", "air" and "are", or "well" and "we'll". Asking first would cost an utterance in each "change their to there" that was heard as "they're".
 - Should "quit editor" look at the file again? Here a letter stays saved even if something else has since changed or removed its file, so the editor closes and keeps no copy. It could refuse, as "save" does.
-- Should only a name take the capital of a name that it replaces? Here any word does, so "change John to the nurse" gives `Ask The nurse`. Common words could be left out.
 
 ## Rules that must always hold
 1. What I say is a command only if the whole of it fits one. Anything else is written down.
@@ -31,7 +30,8 @@
 - A range with several starts and several ends takes two picks, the start first.
 - A number, or "cancel", is a command only while matches are numbered. "Won", "to", "too", "for" and "ate" count as numbers then. Dictating drops the numbers.
 - A correction leaves the cursor where it was, and drops any selection. A cursor among the replaced words goes after the new ones. Turning a page moves neither.
-- A word that replaces another takes its capital. "I", weekdays, most months, titles such as Dr, and the word after a title or an opening "Dear" get one by themselves, unless that word is "and" or "or".
+- "I", weekdays, most months, titles such as Dr, and the word after a title or an opening "Dear" get a capital by themselves, unless that word is "and" or "or".
+- The personal pronouns include "mine" and "myself" and their like. A contraction of a common word, such as "they're", counts as common when it replaces a name or follows a title.
 - `MS` in capitals isn't a title. An ellipsis (`…`) ends its sentence only if the next word shows it, as for an abbreviation.
 - A word that no longer starts its sentence loses its capital only if it's a common one or an abbreviation, with no other capital. `WHO`, `A.J.` and the initial in `A. Lee` keep theirs.
 - A period that a correction brings up to an abbreviation counts as one that he said. So does one that the next word showed, once a correction there leaves no word that shows it.

@@ -16,10 +16,11 @@ const always_capitalized = titles.union(word_set("""
 // Words that aren't names, and so can safely lose their capital.
 const common_words = word_set("""
   a about after all also an and are as at because before but by can could dear did do for from had
-  has have he her here his how however if in is it it's its let maybe my no not now of on one or our
-  perhaps please she should since so some thank thanks that the their then there these they this
-  those to today tomorrow was we were what when where which while who why with would yes yesterday
-  you your
+  has have he her here hers herself him himself his how however if in is it it's its itself let
+  maybe me mine my myself no not now of on one or our ours ourselves perhaps please she should since
+  so some thank thanks that the their theirs them themselves then there these they this those to
+  today tomorrow us was we were what when where which while who why with would yes yesterday you
+  your yours yourself yourselves
   """)
 
 pub fn is_always_capitalized(word: Str) -> Bool {

@@ -347,7 +347,12 @@ fn cased_like(replaced: Str, before: Passage, word: Str) -> Text {
     return cased(before, word)
   }
 
-  if capitals.is_capitalized(old_word) { capitals.capitalized(word) } else { word }
+  if not capitals.is_capitalized(old_word) { return word }
+
+  // A common word is no name, so it doesn't take a name's capital.
+  is_no_name =
+    capitals.starts_with_common_word(word) and not capitals.starts_with_common_word(replaced)
+  if is_no_name { cased(before, word) } else { capitals.capitalized(word) }
 }
 
 // Returns the first letter of the word after an edit, which can make it the first of a sentence, or
