@@ -8,10 +8,11 @@
 1. What I say is a command only if the whole of it fits one. Anything else is written down.
 2. If I say "literally" first, the rest is written down, whatever it is.
 3. If what I asked for could mean several places, my letter doesn't change until I pick one.
-4. "Scratch that" reverses exactly one utterance, and puts back all that it did.
-5. A correction changes only what I named and, right beside it, the spaces, the capital, and the marks and line breaks that README.md gives. It never loses a word that I didn't name.
+4. "Scratch that" reverses exactly one utterance, and puts back all that it did, including which dots end sentences.
+5. A correction changes only what I named and, right beside it, the spaces, the capital, and the marks, the hyphen and the line breaks that README.md gives. It never loses a word that I didn't name.
 6. I never lose what I dictated unless I ask to, and a save that fails says so.
 7. I never need a key that my recognizer can't send.
+8. The editor reads no file but my letter and its recovery copy. Finding where a path leads isn't reading.
 
 ## Other rules
 - "Scratch that" counts an utterance that changed nothing, such as a search that failed.

@@ -3,5 +3,6 @@ stet 55 sha384:26ddffcae810c9e652173bd82c143449b901fbec22662ef3d37be99e9c436ea6b
 // All that this program may access. If its code needs more, stet check says what to add.
 limits src/main.stet
   // A letter that isn't saved yet is known by its folder's real path, which could be anywhere.
+  // The claims in src/main.stet limit which files are read.
   may read anything
   may edit $1, $XDG_STATE_HOME/spoken, $HOME/.local/state/spoken

@@ -78,4 +78,4 @@ pub fn discard(folder: Path) {
   io.remove(file_in(folder))
 }
 
-fn file_in(folder: Path) -> Path { "{folder}/draft.json" }
+pub fn file_in(folder: Path) -> Path { "{folder}/draft.json" }

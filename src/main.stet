@@ -2,6 +2,7 @@
 //
 // An editor that is driven by the words that a speech recognizer types.
 import cli
+import file_details
 import io
 import screen_io { ScreenIo }
 import terminal
@@ -11,10 +12,12 @@ import ./drafts
 import ./storage { LetterFile }
 import ./view
 
-// These are the only ways to change a file, and each but the folder and its lock has its own
-// claims.
+// These are the only ways to reach a file. Two just find where a path leads, and each of the others
+// but the folder and its lock has its own claims.
 claim never uses files except [
-  files.read,
+  io.real_path,
+  file_details.link_target,
+  io.read,
   io.make_private_folders,
   io.lock,
   drafts.keep,
@@ -24,6 +27,16 @@ claim never uses files except [
 
 claim never uses LetterFile.save except [App.carry_out]
 claim never uses drafts.discard except [App.update_draft]
+
+// No file is read but the letter and its recovery copy. The limits in package.stet can't say this,
+// since they count finding where a path leads as reading.
+claim before io.read(path, _) {
+  any cli.read<Options>(_, _, _, _, _) returned options {
+    path == options.file.path() or any drafts.make_folder(letter) returned folder {
+      letter == options.file.path() and path == drafts.file_in(folder)
+    }
+  }
+}
 
 // Edits the letter in FILE by spoken phrases.
 data Options { file: cli.File }

@@ -79,3 +79,18 @@ test "an utterance that panics in a paste drops that paste, and nothing else" {
   with Fs = PanicsOnRemove {} { expect main() == 130 }
   expect App.open("a.txt", drafts.make_folder("a.txt")).editor.letter.text == "Hello again soon"
 }
+
+test "words come back through a link, and no file is read but the letter and its recovery copy" {
+  run_as_written()
+  io.make_folders("real")
+  file_details.make_symlink("real", "link")
+  Stdin.after(1s, "hello there period\r")
+  Stdin.after(2s, "\x03")
+  expect edit_letter("link/a.txt") == 130
+  Stdin.after(1s, "save and quit\r")
+  expect edit_letter("real/a.txt") == 0 and Fs.files["real/a.txt"] == "Hello there.\n"
+
+  kept = drafts.file_in(drafts.make_folder("real/a.txt")).display()
+  read = Fs.read.calls.map(call => if call.args.at is :path(path) { path.display() } else { "" })
+  expect read == ["link/a.txt", kept, "real/a.txt", kept]
+}
