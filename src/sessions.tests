@@ -155,3 +155,34 @@ test "no message grows with what he said or named" {
     }
   }
 }
+
+// These words decide which dots end sentences.
+const dotted_vocabulary: List<Text> = [
+  "p.m.", "etc", "dr", "Mrs.", "period", "comma", "hyphen", "close paren", "new paragraph", "i",
+  "we", "lee", "p.m. period", "dr period", "that", "this sentence", "last sentence", "last word",
+]
+
+test "among abbreviations and titles, each period stays on a dot, and a scratch puts them back" (
+  sayings: List<Saying>,
+) {
+  var current = Editor.new("Ask Dr. Lee (at 3 p.m.) We go, etc. I see ex-Mrs.\n\nWe wait, etc.")
+  for saying in sayings {
+    (x, y) = (one_of(dotted_vocabulary, saying.x), one_of(dotted_vocabulary, saying.y))
+    utterance = one_of(forms, saying.form).replace("X", x).replace("Y", y)
+    for said in [utterance, "one"] {
+      if is_scratch(said) or (said == "one" and current.letter.marks.choices.is_empty()) {
+        continue
+      }
+
+      before = current.letter
+      _ = current.hear(said, viewport)
+      after = current.letter
+      expect after.shared_periods.is_sorted()
+      expect after.shared_periods.all(end => after.text.get(end - 1) == '.')
+      _ = current.hear("scratch that", viewport)
+      expect current.letter == before
+      _ = current.hear("redo that", viewport)
+      expect current.letter == after
+    }
+  }
+}
