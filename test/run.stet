@@ -75,4 +75,19 @@ fn main() {
   if io.read_text("letter.txt") != tidied {
     panic("it didn't tidy just the marks beside each edit")
   }
+
+  // A megabyte in which each paragraph ends with a shared period.
+  visit = "Ask Dr. Lee, a well-known man, to come at 3 p.m.\n\n"
+  io.save("letter.txt", visit.repeat(20_000) + "Call Prof. Kay or John for a follow-up at 5 a.m.")
+  session([
+    ("delete prof", "Call Kay or John"),
+    ("change john to them", "Call Kay or them"),
+    ("delete up", "for a follow at"),
+    ("insert sharp after a.m.", "5 a.m. sharp."),
+    ("delete last sentence", "Deleted “Call Kay"),
+    ("thanks", "│ Thanks"),
+  ])
+  if io.read_text("letter.txt") != visit.repeat(20_000) + "Thanks\n" {
+    panic("it didn't keep to the last paragraph")
+  }
 }
