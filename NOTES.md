@@ -1,8 +1,8 @@
 # Notes
 
 ## Open questions
-- Should a lone match that's spelled differently be changed at once? Here it is, though the rules take some words to sound alike that don't, such as "good" and "guide", "air" and "are", or "well" and "we'll". Asking first would cost an utterance in each "change their to there" that was heard as "they're".
-- Should "quit editor" look at the file again? Here a letter stays saved even if something else has since changed or removed its file, so the editor closes and keeps no copy. It could refuse, as "save" does.
+- Should a common word that's put after a title get a capital? Here it does, as the next word always has. So "insert today after dr" in `I saw the Dr. We left.` gives `Dr. Today. We left.`, and that capital then reads as a new sentence. It could be left in lower case, as "and" and "or" are.
+- Is the dot of a title that ends a line a period, if he never said a second one? Here it's left as one when the title is named without it, as an abbreviation's is. So "the dr period new line" and "change dr to nurse" give `The nurse.` At the very end of the letter it goes with the title, so "dear mr period" and "delete mr" give `Dear`.
 
 ## Rules that must always hold
 1. What I say is a command only if the whole of it fits one. Anything else is written down.
@@ -22,6 +22,7 @@
 - "Scratch that" doesn't reach into an earlier session. "Redo that" works until something else is said.
 - After "literally", the name of a mark is a word too. "Literally" alone, or later in an utterance, is just a word.
 - A command whose target isn't in the letter changes nothing, and isn't written down.
+- A lone match by sound is changed at once, even if it's spelled differently.
 - Words that are only close in sound or spelling are tried when nothing sounds the same. Even one such match has to be picked before the letter changes.
 - A number sounds like its digits only if it's one word, so "twelve" finds `12`, but "twenty one" doesn't find `21`.
 - One word surely matches two that have only a space, a hyphen or one line break between them, as "anyway" does "any way". Across another mark, or between two digits, it's only a guess.
@@ -42,7 +43,6 @@
 - A replacement or an insertion that ends with its own mark, as in "change 3 p.m. to noon comma", gets no period as well. Dictation in front of a period leaves it there, even after a comma.
 - An abbreviation that's named without its last dot, as in "delete etc", is taken to include it, except at the end of a line where that dot isn't known to end the sentence. Words put after it go past that dot.
 - Words go after an abbreviation's period if he named that too, as in "go after p.m. period" or "go after this sentence". After "unselect that", they go where they would after "go after" the same words.
-- A title that ends the letter includes its dot however it's named, so "dear mr period" and "delete mr" leave `Dear`.
 - If the words that are replaced have a title with a dot, each title in the new words gets one. A period that was already there still ends its sentence when a correction puts a title in front of it.
 - After a title, an initial or half of a hyphenated word isn't a common word. A name that replaces a common word there, as in `Dr. He` to `Dr. Lee`, shows that no sentence ended.
 - Only `-` is a hyphen, and `--` is a dash. A number or an abbreviation is a word that a hyphen can join. If he names one of two hyphens, the other stays.
