@@ -112,8 +112,8 @@ fn with_title_dots(pieces: [Text], replaced: Str) -> List<Text> {
   if not has_title { return pieces }
   var dotted = List<Text>()
   for index, piece in pieces {
-    lacks_dot = piece.ends_with(".") or pieces.get(index + 1) is not some(".")
-    if capitals.is_title(piece) and lacks_dot {
+    is_dot_next = not piece.ends_with(".") and pieces.get(index + 1) is some(".")
+    if capitals.is_title(piece) and not is_dot_next {
       dotted.extend([piece.trim_suffix("."), "."])
     } else {
       dotted.push(piece)
@@ -232,14 +232,11 @@ fn fit(
 
   // A period that only the next word showed may be none, as in "the U.S. Army". So it's remembered
   // only if the word that's there now can't decide.
+  is_replacement = not span.is_empty() and not pieces.is_empty()
   if shown is some(period)
       and not shared_periods.has(period)
       and pieces.first() is not some(".")
-      and next_word_decides(
-        splice.applied_to(text),
-        period,
-        is_replacement: not span.is_empty() and not pieces.is_empty(),
-      ) {
+      and next_word_decides(splice.applied_to(text), period, is_replacement) {
     out.shared_periods.retain(other => other != period)
   }
 
