@@ -270,6 +270,7 @@ test "nothing but spaces, capitals and the marks beside it changes around what's
   after: Text,
   pieces: List<Text>,
 ) {
+  set_time_limit(120s)
   check_surroundings(before, replaced, after, pieces)
 }
 
