@@ -1,18 +1,21 @@
 # Notes
 
 ## Open questions
-- Should a common word that's put after a title get a capital? Here it does, as the next word always has. So "insert today after dr" in `I saw the Dr. We left.` gives `Dr. Today. We left.`, and that capital then reads as a new sentence. It could be left in lower case, as "and" and "or" are.
-- Is the dot of a title that ends a line a period, if he never said a second one? Here it's left as one when the title is named without it, as an abbreviation's is. So "the dr period new line" and "change dr to nurse" give `The nurse.` At the very end of the letter it goes with the title, so "dear mr period" and "delete mr" give `Dear`.
+- Does "literally" later in an utterance keep the phrase book out? Here it doesn't, since it has always been just a word there. So "change ann to literally shivon" writes `Literally Siobhan`. To get a phrase's own words into a correction, select the place and then say "literally shivon".
+- Should "scratch that" go past a teaching that it can't reverse because the book can't be read or stored? Here it says so and stays there, so that saying it again tries again and takes no words from the letter. But earlier utterances can't be scratched until the book is mended.
+- Should a hyphenated word match a phrase that has its halves? Here it doesn't. "Teach that" on `Smith-Jones` makes the phrase "smith jones", so if the recognizer types "smith-jones", he has to teach it as that.
 
 ## Rules that must always hold
-1. What I say is a command only if the whole of it fits one. Anything else is written down.
-2. If I say "literally" first, the rest is written down, whatever it is.
+1. What I say is a command only if the whole of it fits one. Anything else is written down. The phrase book has no say in that, and what it writes is never obeyed.
+2. If I say "literally" first, the rest is written down as I said it, whatever it is and whatever I've taught.
 3. If what I asked for could mean several places, my letter doesn't change until I pick one.
-4. "Scratch that" reverses exactly one utterance, and puts back all that it did, including which dots end sentences.
+4. "Scratch that" reverses exactly one utterance, and puts back all that it did to my letter or my book, including which dots end sentences.
 5. A correction changes only what I named and, right beside it, the spaces, the capital, and the marks, the hyphen and the line breaks that README.md gives. It never loses a word that I didn't name.
 6. I never lose what I dictated unless I ask to, and a save that fails says so.
 7. I never need a key that my recognizer can't send.
-8. The editor reads no file but my letter and its recovery copy. Finding where a path leads isn't reading.
+8. The editor reads and writes no file but my letter, its recovery copy and the phrase book. Finding where a path leads isn't reading.
+9. A phrase that I've taught is never lost or altered unless I forget it, teach it again or scratch its teaching, even with two letters open or after a crash.
+10. A change to the book is stored before it's reported, and a book that can't be read is never overwritten.
 
 ## Other rules
 - "Scratch that" counts an utterance that changed nothing, such as a search that failed.
@@ -32,7 +35,9 @@
 - A range with several starts and several ends takes two picks, the start first.
 - A number, or "cancel", is a command only while matches are numbered. "Won", "to", "too", "for" and "ate" count as numbers then. Dictating drops the numbers.
 - A correction leaves the cursor where it was, and drops any selection. A cursor among the replaced words goes after the new ones. Turning a page moves neither.
-- "I", weekdays, most months, titles such as Dr, and the word after a title or an opening "Dear" get a capital by themselves, unless that word is "and" or "or".
+- "I", weekdays, most months, titles such as Dr, and the word after a title or an opening "Dear" get a capital by themselves, unless that word is "and" or "or". A common word after a title gets one only if it starts a sentence or is an initial, whatever it replaces.
+- "A" after a title is an initial if its dot is already there, or is said in the same utterance. A name that replaces a common word after a title gets a capital, unless that word was "and" or "or".
+- The dot of a title that ends a line is left as a period when the title is named without it, so "the dr period new line" and "change dr to nurse" give `The nurse.` At the very end of the letter it goes with the title, so "dear mr period" and "delete mr" give `Dear`.
 - The personal pronouns include "mine" and "myself" and their like. A contraction of a common word, such as "they're", counts as common when it replaces a name or follows a title.
 - `MS` in capitals isn't a title. An ellipsis (`…`) ends its sentence only if the next word shows it, as for an abbreviation.
 - A word that no longer starts its sentence loses its capital only if it's a common one or an abbreviation, with no other capital. `WHO`, `A.J.` and the initial in `A. Lee` keep theirs.
@@ -55,3 +60,20 @@
 - A letter that's already open isn't opened again. Nor is one whose recovery folder can't be made, or whose recovery copy can't be read.
 - An utterance that panics is dropped, and isn't one to scratch. If it came in a paste, that whole paste is dropped.
 - Ctrl-C closes the editor and keeps the recovery copy. If that can't be written, the letter is printed.
+
+### The phrase book
+- A phrase is kept in lower case, and `’` in it is `'`. An abbreviation in it matches with or without its last dot. So does a title, unless it's the last word, so "Dr. lee" says the phrase "dr lee", but "Ms." doesn't say "ms".
+- The words after "teach that as" and "forget phrase" are taken as they are. They aren't spelled, looked up or turned into marks. Only the name of one mark is refused, so "mark" and "comma comma" can be phrases.
+- A mark's name wins over a phrase that starts inside it, or that's only its first word. So "question mark" is `?` even if "question" or "mark" is a phrase.
+- A phrase that was taught with its `'s` wins over the one without it.
+- A text's first word gets a capital just where it would if it were dictated, so `de la Cruz` can gain one and `eBay` can't. Marks at a text's ends are spaced as they are on a dictated word, and a text that's only a title gets a dot where a dictated one would.
+- A phrase finds its text only as whole words, with the same marks, spaces and line breaks, and not by sound. With `'s` it finds the text with `'s`. "Select all" and "that" keep their meanings.
+- A place that a phrase finds is left out if it already reads as the replacement, unless the replacement is exactly the phrase's text, as in "change shivon to shivon".
+- Numbered choices keep the texts that the phrases had when he asked. Teaching and forgetting leave the numbers up.
+- Teaching, forgetting and "show phrases" are each an utterance to scratch, even if they're refused.
+- Another letter has changed a phrase if it has taught or forgotten it, even to the same effect, and hasn't scratched that. A scratch or a redo that leaves the phrase for that reason still uses up its utterance, which then never changes the book again.
+- To notice that, the book keeps the words of a forgotten phrase, but not its text.
+- The list of phrases ignores accents and apostrophes in its order, and follows the book as it changes. "Close help" closes it.
+- The book is read again at each utterance. If it stops being readable, he's warned once, and it isn't used until it's mended.
+- A change waits five seconds for another letter to finish its own, and is then refused.
+- If the disk takes a change but can't confirm it, the change stands, with a warning that a power cut could undo it.
