@@ -93,8 +93,9 @@ pub fn Case.applied_to(self, text: Str) -> Text {
 }
 
 // Says whether `word`, after `before`, starts a sentence, a line or someone's name. An abbreviation
-// or a title ends a sentence only if its end is one of `shared_periods`.
-pub fn is_capital_due(before: Str, word: Str, shared_periods: [Size]) -> Bool {
+// or a title ends a sentence only if its end is one of `shared_periods`. `next` is the piece or the
+// character that follows the word.
+pub fn is_capital_due(before: Str, word: Str, next: Str, shared_periods: [Size]) -> Bool {
   (rest, skipped) = unicode.split_suffix_where(before, is_blank_or_enclosing)
   if rest.is_empty() or rest.ends_with("\n") { return true }
   if rest.ends_with(",") or rest.ends_with(":") {
@@ -103,12 +104,23 @@ pub fn is_capital_due(before: Str, word: Str, shared_periods: [Size]) -> Bool {
 
   if ends_with_own_dot(rest) and shared_periods.has(rest.size) { return true }
 
-  is_greeting = rest == "Dear" or rest.ends_with("\nDear")
-  if is_greeting or is_title(last_word(rest)) or ends_with_title(rest) {
-    return word.lower_ascii() is not "and" | "or"
-  }
-
+  if rest == "Dear" or rest.ends_with("\nDear") { return not joins_names(word) }
+  if is_after_title(rest) { return not is_common_before(word, next) }
   ends_sentence(rest, "")
+}
+
+// Says whether the last word of `before` is a title, with or without its dot.
+pub fn is_after_title(before: Str) -> Bool {
+  (rest, _) = unicode.split_suffix_where(before, is_blank_or_enclosing)
+  is_title(last_word(rest)) or ends_with_title(rest)
+}
+
+pub fn joins_names(word: Str) -> Bool { word.lower_ascii() is "and" | "or" }
+
+// A dot can make `word` an initial, and a hyphen half of a name.
+fn is_common_before(word: Str, next: Str) -> Bool {
+  mark = if next is "." | "-" { next } else { "" }
+  joins_names(word) or starts_with_common_word(from_next_word(word) + mark)
 }
 
 // Says whether the two texts show that a sentence ends between them.
@@ -116,7 +128,7 @@ pub fn ends_sentence(before: Str, after: Str) -> Bool {
   (rest, _) = unicode.split_suffix_where(before, is_blank_or_enclosing)
   if rest.ends_with("…") or abbreviations.is_at_end(rest) { return shows_new_sentence(after) }
 
-  // The word after a title has a capital anyway, so only a common one shows anything.
+  // A name after a title has a capital anyway, so only a common one shows anything.
   if ends_with_title(rest) {
     return shows_new_sentence(after) and starts_with_common_word(from_next_word(after))
   }

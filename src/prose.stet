@@ -181,14 +181,15 @@ fn fit(
   // Where one word replaces another, the spacing that was there stays, however unusual it is.
   var written_start = left.size
   for index, piece in pieces {
+    next: Str = pieces.get(index + 1) else text[span.end..].first_chars(1)
     if index == 0 {
       keeps_gap = starts_with_word(replaced) and starts_with_word(piece)
       out.add(if keeps_gap { left_gap } else { gap(left, piece, left_gap) })
       written_start = out.text.size
-      out.add(cased_like(replaced, out, piece))
+      out.add(cased_like(replaced, out, piece, next))
     } else {
       out.add(gap(out.text, piece, ""))
-      out.add(cased(out, piece))
+      out.add(cased(out, piece, next))
     }
   }
 
@@ -207,7 +208,9 @@ fn fit(
   // The period or the letter that follows is written again, since it may have to change.
   (next_word, _) = unicode.split_prefix_where(right, char => is_word_char(char) or char == '\'')
   initial = next_word.first_chars(1)
-  recased = if pieces.is_empty() and is_false_start(replaced) and out.is_capital_due(next_word) {
+  recased = if pieces.is_empty()
+      and is_false_start(replaced)
+      and out.is_capital_due(next_word, right[next_word.size..].first_chars(1)) {
     capitals.capital_of(next_word)
   } else {
     initial_after_edit(text, shared_periods, right_start, out, next_word)
@@ -270,8 +273,8 @@ fn Passage.add_period(edit self) {
   if capitals.ends_with_title(@text) { @shared_periods.push_unique(@text.size) }
 }
 
-fn Passage.is_capital_due(self, word: Str) -> Bool {
-  capitals.is_capital_due(@text, word, @shared_periods)
+fn Passage.is_capital_due(self, word: Str, next: Str) -> Bool {
+  capitals.is_capital_due(@text, word, next, @shared_periods)
 }
 
 // Spaces the pieces as prose, and leaves their case alone.
@@ -327,21 +330,30 @@ fn clings_to_previous(text: Str) -> Bool {
   }
 }
 
-fn cased(before: Passage, word: Str) -> Text {
-  needs_capital = before.is_capital_due(word) or capitals.is_always_capitalized(word)
+// `next` is the piece or the character that follows the word.
+fn cased(before: Passage, word: Str, next: Str) -> Text {
+  needs_capital = before.is_capital_due(word, next) or capitals.is_always_capitalized(word)
   if needs_capital { capitals.capitalized(word) } else { word }
 }
 
 // A word that replaces another takes its case, so that a corrected name is still a name.
-fn cased_like(replaced: Str, before: Passage, word: Str) -> Text {
+fn cased_like(replaced: Str, before: Passage, word: Str, next: Str) -> Text {
   (old_word, _) = unicode.split_prefix_where(replaced, unicode.is_letter)
+
+  // After a title, a common word neither takes a case nor gives one. But what replaces the "and" of
+  // "Mr. and Mrs." is no name.
+  if capitals.is_after_title(before.text)
+      and (capitals.starts_with_common_word(word)
+        or (capitals.starts_with_common_word(replaced) and not capitals.joins_names(old_word))) {
+    return cased(before, word, next)
+  }
 
   // A word such as iPad looks the same wherever it stands, so it has no case to give.
   if old_word.is_empty()
       or (old_word != unicode.lower(old_word) and not capitals.is_capitalized(old_word))
       or capitals.starts_always_capitalized(replaced)
       or capitals.is_always_capitalized(word) {
-    return cased(before, word)
+    return cased(before, word, next)
   }
 
   if not capitals.is_capitalized(old_word) { return word }
@@ -349,7 +361,7 @@ fn cased_like(replaced: Str, before: Passage, word: Str) -> Text {
   // A common word is no name, so it doesn't take a name's capital.
   is_no_name =
     capitals.starts_with_common_word(word) and not capitals.starts_with_common_word(replaced)
-  if is_no_name { cased(before, word) } else { capitals.capitalized(word) }
+  if is_no_name { cased(before, word, next) } else { capitals.capitalized(word) }
 }
 
 // Returns the first letter of the word after an edit, which can make it the first of a sentence, or
@@ -365,9 +377,10 @@ fn initial_after_edit(
     or result == word.first_chars(1).lower_ascii()
     or result == unicode.upper(word.first_chars(1))
 
-  was_due = capitals.is_capital_due(text[..position], word, shared_periods)
+  next = text[position + word.size..].first_chars(1)
+  was_due = capitals.is_capital_due(text[..position], word, next, shared_periods)
     or capitals.shared_period_before(text, position) is not none
-  match (was_due, new_before.is_capital_due(word)) {
+  match (was_due, new_before.is_capital_due(word, next)) {
     (false, true) => capitals.capital_of(word)
     (true, false) if capitals.is_common(word, text[position + word.size..]) =>
       word.first_chars(1).lower_ascii()

@@ -105,3 +105,43 @@ test "a title that replaces one with a dot has one dot" {
     }
   }
 }
+
+test "a common word after a title has a capital only if it starts a sentence" {
+  expect text_after("I saw the Dr. We left.", "insert today after dr")
+    == "I saw the Dr. today. We left."
+  expect text_after("", "ask Dr. lee and the Dr. today period|i saw the Dr. period we left")
+    == "Ask Dr. Lee and the Dr. today. I saw the Dr. We left"
+  expect text_after("I saw the Dr. We left.", "change we to they") == "I saw the Dr. They left."
+  expect text_after("", "dear all") == "Dear All"
+}
+
+test "however a common word comes to follow a title, it gets no capital" {
+  title = each(titles) + each("", ".")
+  for word in ["today", "a", "they're"] {
+    for (text, script) in [
+      ("", "ask {title} {word} now"),
+      ("", "ask {title}|{word} now"),
+      ("Ask {title} now", "insert {word} before now"),
+      ("Ask {title} Lee now", "change lee to {word}"),
+      ("Ask {title} Lee {word} now", "delete lee"),
+      ("Ask {word} now", "insert {title} after ask"),
+    ] {
+      expect (script, text_after(text, script)) == (script, "Ask {title} {word} now")
+    }
+  }
+
+  expect text_after("Ask Dr Who now", "change who to today") == "Ask Dr today now"
+}
+
+test "an initial or a name after a title still gets a capital" {
+  expect text_after("", "ask Dr. {each("a.", "a period")} lee") == "Ask Dr. A. Lee"
+  expect text_after("Ask Dr. J. Lee", "change j to a") == "Ask Dr. A. Lee"
+  expect text_after("", "ask Dr. so hyphen yeon or Dr. He") == "Ask Dr. So-yeon or Dr. He"
+  expect text_after("", "ask Dr. he|change he to lee") == "Ask Dr. Lee"
+  expect text_after("Ask Mr. and Mrs. Lee", "change and to plus") == "Ask Mr. plus Mrs. Lee"
+}
+
+test "the dot of a title that ends a line is left, unless the letter ends there" {
+  expect text_after("", "the dr period new line|change dr to nurse") == "The nurse.\n"
+  expect text_after("", "dear mr period|delete mr") == "Dear"
+}
