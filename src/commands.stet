@@ -66,6 +66,12 @@ spec fn is_fixed_command(said: [u8]) -> Bool {
     or asks_for(said, :discard_and_quit)
 }
 
+spec fn teaches(words: [Text]) -> Bool {
+  whole(words) == "teach that" or (words.size > 3 and whole(words[..3]) == "teach that as")
+}
+
+spec fn forgets(words: [Text]) -> Bool { words.size > 2 and whole(words[..2]) == "forget phrase" }
+
 // "Two" or "choose two".
 spec fn number_in(words: [Text]) -> Int? {
   verb = whole(words.first_items(1))
@@ -105,5 +111,9 @@ spec fn has_target(words: [Text]) -> Bool {
 }
 
 spec fn fits_a_command(words: [Text], is_choosing: Bool) -> Bool {
-  is_fixed_command(whole(words)) or (is_choosing and is_answer(words)) or has_target(words)
+  is_fixed_command(whole(words))
+    or teaches(words)
+    or forgets(words)
+    or (is_choosing and is_answer(words))
+    or has_target(words)
 }

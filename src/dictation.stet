@@ -21,6 +21,8 @@ table mark_named(name: Str) -> Str? {
   else                                      => none
 }
 
+pub fn is_mark_name(phrase: Str) -> Bool { mark_named(phrase) is not none }
+
 // Returns the pieces to write, each of which is a word or a mark.
 pub fn pieces(words: [Text]) -> List<Text> {
   if spelled(words) is some(word) { [word] } else { punctuate(words) }

@@ -1,18 +1,25 @@
-// A letter and its history, which has one step for each utterance.
+// A letter, the phrase book and their history, which has one step for each utterance.
 import ./capitals
 import ./choices { Choice }
 import ./grammar { Command, Request }
 import ./layout { Viewport }
 import ./letter { Change, Letter }
+import ./phrase_book { Book, Lesson, Swap }
 import ./planner { Notice }
 import ./reach
 import ./splice { Side, Span }
 import ./targets
 
-// `reversal` takes the letter to the other side of the utterance.
-type Step { utterance: Text, reversal: Change }
+// `reversal` takes the letter to the other side of the utterance, and `swap` takes the book there.
+type Step { utterance: Text, reversal: Change, swap: Swap? = none }
 
-pub type Editor { pub readonly letter: Letter, past: List<Step> = [], scratched: List<Step> = [] }
+pub type Editor {
+  pub readonly letter: Letter,
+  // This is none while the book can't be used.
+  pub book: Book? = Book.new(),
+  past: List<Step> = [],
+  scratched: List<Step> = [],
+}
 
 pub fn Editor.new(text: Str) -> Editor { Editor { letter: Letter.new(text) } }
 
@@ -138,38 +145,74 @@ fn Editor.obey(edit self, command: Command, utterance: Str, viewport: Viewport) 
     :scratch => @scratch()
     :redo => @redo(utterance)
     :order(order) => {
-      plan = planner.plan(@letter, order, viewport)
+      plan = planner.plan(@letter, @book, order, viewport)
       @scratched.clear()
-      @record(utterance, plan.change)
+      @past.push(Step {
+        utterance,
+        reversal: @letter.apply(plan.change),
+        swap: @learn(plan.lesson),
+      })
+
       plan.notice
     }
   }
 }
 
-fn Editor.record(edit self, utterance: Str, change: Change) {
-  @past.push(Step { utterance, reversal: @letter.apply(change) })
+fn Editor.learn(edit self, lesson: Lesson?) -> Swap? {
+  asked = try lesson
+  edit book = @book else panic("a lesson was planned with no book")
+  book.learn(asked)
+}
+
+// Takes the letter and the book to the other side of `step`, and returns the step back.
+fn Editor.cross(edit self, step: Step) -> Step {
+  var back = Step { utterance: step.utterance, reversal: @letter.apply(step.reversal) }
+  if step.swap is some(swap) {
+    edit book = @book else panic("a change to the book was crossed with no book")
+    back.swap = book.apply(swap)
+  }
+
+  back
 }
 
 fn Editor.scratch(edit self) -> Notice {
   step = @past.pop() else return :problem("There's nothing to scratch.")
-  was_idle = step.reversal == Change { marks: @letter.marks }
-  @scratched.push(Step { utterance: step.utterance, reversal: @letter.apply(step.reversal) })
-  remark = if was_idle { ", which hadn't changed the letter" } else { "" }
-  :done("Scratched {planner.quoted(step.utterance)}{remark}.")
+  was_idle = step.reversal == Change { marks: @letter.marks } and step.swap is none
+  back = @cross(step)
+  @scratched.push(back)
+  if was_idle {
+    return :done("Scratched {planner.quoted(step.utterance)}, which hadn't changed the letter.")
+  }
+
+  report("Scratched", back)
 }
 
 fn Editor.redo(edit self, utterance: Str) -> Notice {
   step = @scratched.pop() else {
-    @record(utterance, Change { marks: @letter.marks })
+    @past.push(Step { utterance, reversal: Change { marks: @letter.marks } })
     return :problem("There's nothing to redo.")
   }
 
-  @record(step.utterance, step.reversal)
-  :done("Restored {planner.quoted(step.utterance)}.")
+  back = @cross(step)
+  @past.push(back)
+  report("Restored", back)
 }
 
-// Whatever was said, one scratch puts back the letter and the history as they were before it. So
-// the next scratch reverses the utterance before that, and so on.
+// Says what crossing a step has done. `back` is what that returned.
+fn report(verb: Str, back: Step) -> Notice {
+  crossed = "{verb} {planner.quoted(back.utterance)}."
+  swap = back.swap else return :done(crossed)
+  phrase = planner.quoted(swap.phrase)
+  if swap.is_overtaken {
+    return :problem("Another letter has since changed {phrase}, so it's left as it is.")
+  }
+
+  text = swap.expected?.text else return :done("{crossed} {phrase} is no longer a phrase.")
+  :done("{crossed} {phrase} stands for {planner.quoted(text)}.")
+}
+
+// Whatever was said, one scratch puts back the letter, the book's phrases and the history as they
+// were before it. So the next scratch reverses the utterance before that, and so on.
 pub fn scratch_reverses_one_utterance(
   before: Editor,
   command: Command,
@@ -182,5 +225,7 @@ pub fn scratch_reverses_one_utterance(
   var after = copy before
   _ = after.obey(command, utterance, viewport)
   _ = after.obey(:scratch, "scratch that", viewport)
-  after.letter == before.letter and after.past == before.past
+  after.letter == before.letter
+    and after.book?.entries == before.book?.entries
+    and after.past == before.past
 }

@@ -22,6 +22,9 @@ pub type Order =
   | turn_page(Direction)
   | open_help
   | close_help
+  // With no words, the phrase is the text's own.
+  | teach(words: List<Text>)
+  | forget(words: List<Text>)
   | request(Request)
 
 // What reaches beyond the letter.
@@ -53,6 +56,12 @@ pub fn parse(words: [Text], is_choosing: Bool) -> Command {
       == (not is_literal(words) and asks_for(whole(words), request))
   }
 
+  // So do teaching and forgetting, and they're of the words that he said.
+  claim (result is :order(:teach(_))) == (not is_literal(words) and teaches(words))
+  claim (result is :order(:forget(_))) == (not is_literal(words) and forgets(words))
+  claim if result is :order(:teach(phrase)) { phrase == words[min(words.size, 3)..] }
+  claim if result is :order(:forget(phrase)) { phrase == words[2..] }
+
   // A pick is of the number that he said, and only while there are choices.
   claim if result is :order(:pick(number)) { is_choosing and number_in(words) == number }
 
@@ -64,6 +73,7 @@ pub fn parse(words: [Text], is_choosing: Bool) -> Command {
   if phrase == "scratch that" or phrase == "undo that" { return :scratch }
   if phrase == "redo that" { return :redo }
   if fixed_order(phrase) is some(order) { return :order(order) }
+  if book_order(words) is some(order) { return :order(order) }
   if is_choosing and answer(words) is some(order) { return :order(order) }
 
   readings = readings_of(words)
@@ -91,6 +101,13 @@ table fixed_order(phrase: Str) -> Order? {
   "save and quit" or "save and close" or "save and exit" => :request(:save_and_quit)
   "quit without saving"                        => :request(:discard_and_quit)
   else                                         => none
+}
+
+fn book_order(words: [Text]) -> Order? {
+  if phrase_of(words) == "teach that" { return :teach([]) }
+  if words.size > 3 and phrase_of(words[..3]) == "teach that as" { return :teach(words[3..]) }
+  if words.size > 2 and phrase_of(words[..2]) == "forget phrase" { return :forget(words[2..]) }
+  none
 }
 
 fn answer(words: [Text]) -> Order? {

@@ -38,6 +38,11 @@ pub fn Letter.new(text: Str) -> Letter {
   Letter { text, shared_periods, marks: Marks { selection: Span.at(text.size), focus: text.size } }
 }
 
+// "That" is the selection, or else what was last written or corrected.
+pub fn Marks.that(self) -> Span? {
+  if @selection.is_empty() { @recent } else { @selection }
+}
+
 // Makes the change, and returns the one that reverses it.
 pub fn Letter.apply(edit self, change: Change) -> Change {
   marks = replace(edit @marks, change.marks)

@@ -1,11 +1,14 @@
 // Works out what an order would change. It changes nothing itself, so nothing can bypass the
 // history.
+import unicode
 import ./capitals { Case }
 import ./choices { Choice }
+import ./dictation
 import ./grammar { Order }
 import ./help
 import ./layout { Direction, Viewport }
 import ./letter { Change, Letter, Marks }
+import ./phrase_book { Book, Lesson }
 import ./prose { Cursor, Writing }
 import ./splice { Side, Span, Splice }
 import ./targets
@@ -13,23 +16,25 @@ import ./targets
 // What the editor says back.
 pub type Notice = quiet | done(Text) | problem(Text)
 
-pub data Plan { change: Change, notice: Notice = :quiet }
+pub data Plan { change: Change, lesson: Lesson? = none, notice: Notice = :quiet }
 
-pub fn plan(current: Letter, order: Order, viewport: Viewport) -> Plan {
-  var planned = plan_order(current, order, viewport)
+pub fn plan(current: Letter, book: Book?, order: Order, viewport: Viewport) -> Plan {
+  var planned = plan_order(current, book, order, viewport)
 
   // The help mustn't hide what an utterance has done.
   if order is not :open_help | :turn_page(_) { planned.change.marks.help_focus = none }
   planned
 }
 
-fn plan_order(current: Letter, order: Order, viewport: Viewport) -> Plan {
+fn plan_order(current: Letter, book: Book?, order: Order, viewport: Viewport) -> Plan {
   match order {
     :dictate(pieces) => dictate(current, pieces)
     :act(readings) => offer(current, targets.find(current, readings))
     :pick(number) => pick(current, number)
     :open_help => mark(Marks { ..current.marks, help_focus: 0 })
     :close_help | :request(_) => mark(current.marks)
+    :teach(words) => teach(current, book else return without_book(current.marks), words)
+    :forget(words) => forget(current.marks, book else return without_book(current.marks), words)
     :cancel if current.marks.help_focus is not none => mark(current.marks)
     :cancel => cancel(current.marks)
     :go_to_edge(:backward) => select(Span.at(0))
@@ -43,6 +48,38 @@ fn mark(marks: Marks, notice: Notice = :quiet) -> Plan { Plan { change: Change {
 
 fn select(span: Span, period_side: Side? = none) -> Plan {
   mark(Marks { selection: span, period_side, focus: span.start })
+}
+
+fn without_book(marks: Marks) -> Plan { mark(marks, :problem("The phrase book can't be read.")) }
+
+fn teach(current: Letter, book: Book, words: [Text]) -> Plan {
+  that = current.marks.that() else Span.at(0)
+  text = unicode.trim(that.text_in(current.text))
+  own_words = phrase_book.words_in(text)
+  if own_words.is_empty() {
+    return mark(current.marks, :problem("Not taught: “that” has no word. Select the text first."))
+  }
+
+  phrase = phrase_book.phrase_of(if words.is_empty() { own_words } else { words })
+  if dictation.is_mark_name(phrase) {
+    return mark(current.marks, :problem("Not taught: {quoted(phrase)} is the name of a mark."))
+  }
+
+  remark = book.text_of(phrase).map(replaced => " It replaced {quoted(replaced)}.") else ""
+  Plan {
+    ..mark(current.marks, :done("Taught {quoted(phrase)} for {quoted(text)}.{remark}")),
+    lesson: Lesson { phrase, text },
+  }
+}
+
+fn forget(marks: Marks, book: Book, words: [Text]) -> Plan {
+  phrase = phrase_book.phrase_of(words)
+  text = book.text_of(phrase)
+    else return mark(marks, :problem("There's no phrase {quoted(phrase)} to forget."))
+  Plan {
+    ..mark(marks, :done("Forgot {quoted(phrase)}, which stood for {quoted(text)}.")),
+    lesson: Lesson { phrase, text: none },
+  }
 }
 
 fn turn_page(current: Letter, direction: Direction, viewport: Viewport) -> Plan {

@@ -117,10 +117,7 @@ fn locate(current: Letter, index: Index, reading: Reading, may_guess: Bool) -> L
       found = units.find(current.text, current.shared_periods, selection, relation, unit)
       choice_at(current, found, reading.action)
     }
-    :that => {
-      found = if selection.is_empty() { current.marks.recent } else { selection }
-      choice_at(current, found, reading.action)
-    }
+    :that => choice_at(current, current.marks.that(), reading.action)
     :everything => choice_at(current, Span { start: 0, end: current.text.size }, reading.action)
   }
 }

@@ -1,0 +1,66 @@
+// The phrases that he has taught, each with the text that it stands for.
+import unicode
+import ./abbreviations
+import ./capitals
+import ./tokens
+
+// A forgotten phrase has no text. `serial` is the number of the change that made the entry, so a
+// later change shows even if it has left the same text.
+pub data Entry { text: Text?, serial: Size }
+
+pub type Book { pub readonly entries: Map<Text, Entry>, last_serial: Size }
+
+pub fn Book.new() -> Book { Book { entries: Map(), last_serial: 0 } }
+
+pub fn Book.text_of(self, phrase: Str) -> Text? { (try @entries.get(phrase)).text }
+
+// What he has asked for. With no text, the phrase is forgotten.
+pub data Lesson { phrase: Text, text: Text? }
+
+// Puts `wanted` in place of `expected`. Once another letter's change has overtaken it, it does
+// nothing for good.
+pub data Swap { phrase: Text, expected: Entry?, wanted: Entry?, is_overtaken: Bool = false }
+
+// Makes the change, and returns the swap that reverses it.
+pub fn Book.learn(edit self, lesson: Lesson) -> Swap {
+  @last_serial += 1
+  wanted = Entry { text: lesson.text, serial: @last_serial }
+  @apply(Swap { phrase: lesson.phrase, expected: @entry_of(lesson.phrase), wanted })
+}
+
+// Makes the swap, and returns the one that reverses it.
+pub fn Book.apply(edit self, swap: Swap) -> Swap {
+  if swap.is_overtaken or @entry_of(swap.phrase) != swap.expected {
+    return Swap { ..swap, is_overtaken: true }
+  }
+
+  if swap.wanted is some(entry) {
+    @entries[swap.phrase] = entry
+  } else {
+    _ = @entries.swap_remove(swap.phrase)
+  }
+
+  Swap { phrase: swap.phrase, expected: swap.wanted, wanted: swap.expected }
+}
+
+pub fn Book.entry_of(self, phrase: Str) -> Entry? { @entries.get(phrase) }
+
+// Returns the one form in which the book keeps `words`, however the recognizer typed them.
+pub fn phrase_of(words: [Text]) -> Text {
+  List.filled_by(words.size, at => plain(words[at], is_last: at == words.size - 1)).join(" ")
+}
+
+// "Dr. Lee" is the same as "dr lee", but "Ms." by itself isn't the illness.
+fn plain(word: Str, is_last: Bool) -> Text {
+  lower = unicode.nfc(unicode.lower(word)).replace("’", "'")
+  if abbreviations.is_at_end(lower + ".") { return lower + "." }
+  if not is_last and capitals.is_title(lower) { lower.trim_suffix(".") } else { lower }
+}
+
+expect phrase_of(["Dr.", "O’Reilly", "ÉMILE", "Ms."]) == "dr o'reilly émile ms."
+expect phrase_of(["U.S", "U.S.", "etc"]) == "u.s. u.s. etc."
+
+// Leaves out the marks between them.
+pub fn words_in(text: Str) -> List<Text> {
+  tokens.split(text).filter(token => token.kind is :word).map(word => "{word.span.text_in(text)}")
+}
