@@ -1,4 +1,6 @@
-// Turns the spoken names of punctuation and of letters into what they stand for.
+// Turns the spoken names of punctuation and of letters, and the phrases that he has taught, into
+// what they stand for.
+import ./phrase_book { Book }
 
 // Each name has one or two words.
 table mark_named(name: Str) -> Str? {
@@ -23,25 +25,49 @@ table mark_named(name: Str) -> Str? {
 
 pub fn is_mark_name(phrase: Str) -> Bool { mark_named(phrase) is not none }
 
-// Returns the pieces to write, each of which is a word or a mark.
-pub fn pieces(words: [Text]) -> List<Text> {
-  if spelled(words) is some(word) { [word] } else { punctuate(words) }
+// Returns the pieces to write, each of which is a word, a mark or a phrase's whole text.
+pub fn pieces(words: [Text], book: Book) -> List<Text> {
+  if spelled(words) is some(word) { [word] } else { translate(words, book) }
 }
 
-pub fn punctuate(words: [Text]) -> List<Text> {
+pub fn punctuate(words: [Text]) -> List<Text> { translate(words, Book.new()) }
+
+// A piece, and the number of words that say it.
+data Said { piece: Text, size: Int }
+
+fn translate(words: [Text], book: Book) -> List<Text> {
+  phrase_sizes = book.phrase_sizes()
   var out = List<Text>(), at = 0
   while at < words.size {
-    name = words[at..].first_items(2)
-    if mark_named(name.join(" ").lower_ascii()) is some(mark) {
-      out.push(mark)
-      at += name.size
-    } else {
-      out.push(mark_named(words[at].lower_ascii()) else words[at])
-      at += 1
-    }
+    rest = words[at..]
+    plain = first_word_or_mark(rest)
+    taught = first_phrase(rest, book, phrase_sizes)
+    said = if taught is some(phrase) and phrase.size >= plain.size { phrase } else { plain }
+    out.push(said.piece)
+    at += said.size
   }
 
   out
+}
+
+fn first_word_or_mark(words: [Text]) -> Said {
+  name = words.first_items(2)
+  if mark_named(name.join(" ").lower_ascii()) is some(mark) {
+    return Said { piece: mark, size: name.size }
+  }
+
+  Said { piece: mark_named(words[0].lower_ascii()) else words[0], size: 1 }
+}
+
+// `sizes` has the longest first.
+fn first_phrase(words: [Text], book: Book, sizes: [Int]) -> Said? {
+  for size in sizes {
+    if size <= words.size and book.text_for(words[..size]) is some(piece) {
+      return Said { piece, size }
+    }
+  }
+
+  none
 }
 
 expect punctuate(["yes", "Comma", "why", "question", "mark"]) == ["yes", ",", "why", "?"]
@@ -80,6 +106,8 @@ fn letter_named(name: Str) -> Text? {
   }
 }
 
-expect pieces(["spell", "capital", "oscar", "apostrophe", "cap", "d", "E.", "a"]) == ["O'Dea"]
-expect pieces(["spell", "it", "out"]) == ["spell", "it", "out"]
-expect pieces(["spell", "a", "capital"]) == ["spell", "a", "capital"]
+expect pieces(["spell", "capital", "oscar", "apostrophe", "cap", "d", "E.", "a"], Book.new())
+  == ["O'Dea"]
+
+expect pieces(["spell", "it", "out"], Book.new()) == ["spell", "it", "out"]
+expect pieces(["spell", "a", "capital"], Book.new()) == ["spell", "a", "capital"]

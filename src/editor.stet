@@ -23,14 +23,19 @@ pub type Editor {
 
 pub fn Editor.new(text: Str) -> Editor { Editor { letter: Letter.new(text) } }
 
+const no_phrases = Book.new()
+
 // The caller carries out `request`, since it concerns the file or the program.
 pub data Reply { notice: Notice = :quiet, request: Request? = none }
 
 pub fn Editor.hear(edit self, utterance: Str, viewport: Viewport) -> Reply {
   // So the claims of `parse` and `obey` hold for each utterance.
   claim before Editor.obey(_, command, _, _) {
-    command
-      == grammar.parse(grammar.words_of(utterance), not (old @letter.marks.choices).is_empty())
+    command == grammar.parse(
+      grammar.words_of(utterance),
+      not (old @letter.marks.choices).is_empty(),
+      (old @book) else no_phrases,
+    )
   }
 
   claim Editor.obey.calls.size == if grammar.words_of(utterance).is_empty() { 0 } else { 1 }
@@ -42,7 +47,11 @@ pub fn Editor.hear(edit self, utterance: Str, viewport: Viewport) -> Reply {
 
   words = grammar.words_of(utterance)
   if words.is_empty() { return Reply {} }
-  command = grammar.parse(words, is_choosing: not @letter.marks.choices.is_empty())
+  command = grammar.parse(
+    words,
+    is_choosing: not @letter.marks.choices.is_empty(),
+    book: @book else no_phrases,
+  )
   notice = @obey(command, words.join(" "), viewport)
   Reply { notice, request: if command is :order(:request(request)) { request } else { none } }
 }

@@ -5,6 +5,7 @@ import ./choices { Action }
 import ./dictation
 import ./layout { Direction }
 import ./numbers
+import ./phrase_book { Book }
 import ./prose
 import ./splice { Side }
 import ./targets { Reading, Target }
@@ -32,8 +33,9 @@ pub type Request = save | overwrite | quit | save_and_quit | discard_and_quit
 
 pub fn words_of(utterance: Str) -> List<Text> { utterance.words().map(word => "{word}") }
 
-// A number is a command only while there are choices to pick from.
-pub fn parse(words: [Text], is_choosing: Bool) -> Command {
+// A number is a command only while there are choices to pick from. The book says only what the
+// words write or find.
+pub fn parse(words: [Text], is_choosing: Bool, book: Book) -> Command {
   // Whatever follows "literally" is text, word for word.
   claim if words.size > 1 and words[0].lower_ascii() == "literally" {
     result is :order(:dictate(pieces)) and pieces == words[1..]
@@ -44,7 +46,7 @@ pub fn parse(words: [Text], is_choosing: Bool) -> Command {
     if fits_a_command(words, is_choosing) {
       result is not :order(:dictate(_))
     } else {
-      result is :order(:dictate(pieces)) and pieces == dictation.pieces(words)
+      result is :order(:dictate(pieces)) and pieces == dictation.pieces(words, book)
     }
   }
 
@@ -76,8 +78,8 @@ pub fn parse(words: [Text], is_choosing: Bool) -> Command {
   if book_order(words) is some(order) { return :order(order) }
   if is_choosing and answer(words) is some(order) { return :order(order) }
 
-  readings = readings_of(words)
-  :order(if readings.is_empty() { :dictate(dictation.pieces(words)) } else { :act(readings) })
+  readings = readings_of(words, book)
+  :order(if readings.is_empty() { :dictate(dictation.pieces(words, book)) } else { :act(readings) })
 }
 
 fn phrase_of(words: [Text]) -> Text { words.join(" ").lower_ascii() }
@@ -117,7 +119,7 @@ fn answer(words: [Text]) -> Order? {
 }
 
 // Returns every way in which all of the words fit a command that has a target.
-fn readings_of(words: [Text]) -> List<Reading> {
+fn readings_of(words: [Text], book: Book) -> List<Reading> {
   claim (result.size > 0) == has_target(words)
 
   if words.size < 2 { return [] }
@@ -125,13 +127,13 @@ fn readings_of(words: [Text]) -> List<Reading> {
   match words[0].lower_ascii() {
     "select" => acting_on(rest, :select)
     "delete" => acting_on(rest, :replace([]))
-    "change" => replacements(rest, "to")
-    "replace" => replacements(rest, "with")
+    "change" => replacements(rest, "to", book)
+    "replace" => replacements(rest, "with", book)
     "capitalize" | "capitalise" => acting_on(rest, :recase(:title))
     "uppercase" => acting_on(rest, :recase(:upper))
     "lowercase" => acting_on(rest, :recase(:lower))
     "go" | "move" => moves(rest)
-    "insert" => moves(rest) + insertions(rest)
+    "insert" => moves(rest) + insertions(rest, book)
     else => []
   }
 }
@@ -143,19 +145,19 @@ fn moves(words: [Text]) -> List<Reading> {
   if words.size == 1 { [] } else { acting_on(words[1..], :go(side)) }
 }
 
-fn insertions(words: [Text]) -> List<Reading> {
+fn insertions(words: [Text], book: Book) -> List<Reading> {
   claim (result.size > 0) == (divides(words, "before") or divides(words, "after"))
 
   Side.all.flat_map(side => dividers(words, [side.name]).flat_map(at => {
-    acting_on(words[at + 1..], :insert(side, dictation.pieces(words[..at])))
+    acting_on(words[at + 1..], :insert(side, dictation.pieces(words[..at], book)))
   }))
 }
 
-fn replacements(words: [Text], divider: Str) -> List<Reading> {
+fn replacements(words: [Text], divider: Str, book: Book) -> List<Reading> {
   claim (result.size > 0) == divides(words, divider)
 
   dividers(words, [divider]).flat_map(at => {
-    acting_on(words[..at], :replace(dictation.pieces(words[at + 1..])))
+    acting_on(words[..at], :replace(dictation.pieces(words[at + 1..], book)))
   })
 }
 

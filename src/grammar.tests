@@ -1,4 +1,6 @@
-fn parsed(utterance: Str) -> Command { parse(words_of(utterance), is_choosing: false) }
+fn parsed(utterance: Str) -> Command {
+  parse(words_of(utterance), is_choosing: false, book: Book.new())
+}
 
 fn readings(utterance: Str) -> List<Reading> {
   :order(:act(found)) = parsed(utterance) else panic("{utterance} has no target")

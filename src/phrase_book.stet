@@ -14,6 +14,22 @@ pub fn Book.new() -> Book { Book { entries: Map(), last_serial: 0 } }
 
 pub fn Book.text_of(self, phrase: Str) -> Text? { (try @entries.get(phrase)).text }
 
+// Returns what `words` write, if all of them are one phrase. An 's on the last is kept.
+pub fn Book.text_for(self, words: [Text]) -> Text? {
+  if @text_of(phrase_of(words)) is some(text) { return text }
+  last = try words.last()
+  ending = try ["'s", "’s", "'S", "’S"].first_where(suffix => last.ends_with(suffix))
+  owner = phrase_of(words[..words.size - 1] + ["{last.trim_suffix(ending)}"])
+  (try @text_of(owner)) + ending
+}
+
+// Returns each number of words that a phrase has, longest first.
+pub fn Book.phrase_sizes(self) -> List<Int> {
+  var sizes = List<Int>()
+  for phrase, _ in @entries { sizes.push_unique(phrase.count(" ") + 1) }
+  sizes.sorted_by(size => -size)
+}
+
 // What he has asked for. With no text, the phrase is forgotten.
 pub data Lesson { phrase: Text, text: Text? }
 

@@ -181,15 +181,22 @@ fn fit(
   // Where one word replaces another, the spacing that was there stays, however unusual it is.
   var written_start = left.size
   for index, piece in pieces {
-    next: Str = pieces.get(index + 1) else text[span.end..].first_chars(1)
+    // Of a phrase's text, only the first word can gain a capital.
+    (word, rest) = unicode.split_prefix_where(piece, char => char is not ' ' | '\t' | '\n')
+    next: Str = if rest.is_empty() {
+      pieces.get(index + 1) else text[span.end..].first_chars(1)
+    } else {
+      rest.first_chars(1)
+    }
+
     if index == 0 {
       keeps_gap = starts_with_word(replaced) and starts_with_word(piece)
       out.add(if keeps_gap { left_gap } else { gap(left, piece, left_gap) })
       written_start = out.text.size
-      out.add(cased_like(replaced, out, piece, next))
+      out.add(cased_like(replaced, out, word, next) + rest)
     } else {
       out.add(gap(out.text, piece, ""))
-      out.add(cased(out, piece, next))
+      out.add(cased(out, word, next) + rest)
     }
   }
 

@@ -7,6 +7,7 @@ import ./grammar
 import ./layout { Viewport }
 import ./letter { Letter }
 import ./page
+import ./phrase_book { Book }
 
 const viewport = Viewport { columns: 16, rows: 4 }
 const opening = "Dear Émile,\n\nTheir dog is \"there\", then.  Straße—日本 to you, dear"
@@ -112,7 +113,8 @@ test "literally writes down any command, in any state" (sayings: List<Saying>, l
 }
 
 fn is_text(utterance: Str) -> Bool {
-  grammar.parse(grammar.words_of(utterance), is_choosing: true) is :order(:dictate(_))
+  grammar.parse(grammar.words_of(utterance), is_choosing: true, book: Book.new())
+    is :order(:dictate(_))
 }
 
 test "a command with a word before it is text" (saying: Saying) {
@@ -130,8 +132,11 @@ test "no command ignores a word, wherever it's put" (x: u8, y: u8) {
     words =
       grammar.words_of(form.replace("X", one_of(vocabulary, x)).replace("Y", one_of(vocabulary, y)))
     for at in 0..=words.size {
-      :order(order) = grammar.parse(words[..at] + ["zebra"] + words[at..], is_choosing: true)
-        else panic("it moved through the history")
+      :order(order) = grammar.parse(
+        words[..at] + ["zebra"] + words[at..],
+        is_choosing: true,
+        book: Book.new(),
+      ) else panic("it moved through the history")
       expect match order {
         :dictate(pieces) => pieces.has("zebra")
         :act(readings) => readings.all(reading => "{reading}".contains("zebra"))

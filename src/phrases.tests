@@ -1,0 +1,150 @@
+// What the phrases in a book write and find.
+import ./dictation
+import ./editor { Editor }
+import ./layout { Viewport }
+import ./phrase_book { Book, Lesson }
+
+fn book_of(phrases: [(Str, Str)]) -> Book {
+  var book = Book.new()
+  for (phrase, text) in phrases { _ = book.learn(Lesson { phrase, text }) }
+  book
+}
+
+// A bar in `script` ends an utterance.
+fn editor_after(phrases: [(Str, Str)], text: Str, script: Str) -> Editor {
+  var current = Editor.new(text)
+  current.book = book_of(phrases)
+  for utterance in script.split('|') {
+    _ = current.hear(utterance, Viewport { columns: 40, rows: 10 })
+  }
+
+  current
+}
+
+fn text_after(phrases: [(Str, Str)], text: Str, script: Str) -> Text {
+  editor_after(phrases, text, script).letter.text
+}
+
+const address = "Tom O'Reilly\n14 Elm Street"
+
+test "a phrase matches whole words, whatever their capitals, and keeps an 's" {
+  book = [("mcdonald", "McDonald"), ("o'dea", "O'Dea"), ("émile", "Émile"), ("macy's", "Macy’s")]
+  expect text_after(book, "", "ask mcdonald comma not mcdonalds comma for mcdonald's form period")
+    == "Ask McDonald, not mcdonalds, for McDonald's form."
+  expect text_after(book, "", "MCDONALD o’dea’s ÉMILE apostrophe s ex-mcdonald macy's macy")
+    == "McDonald O'Dea’s Émile's ex-mcdonald Macy’s macy"
+}
+
+test "nothing is looked up after literally, or in a word that's spelled" {
+  book = [("ann", "Anne"), ("a", "A1"), ("spell a", "X"), ("literally", "LIT")]
+  expect text_after(book, "So", "literally ask ann|spell a n n") == "So ask ann ann"
+  expect text_after(book, "So so", "select last word|literally ann|insert spell a n n after so")
+    == "So ann ann"
+}
+
+test "a phrase is within one utterance, which one scratch takes back" {
+  book = [("my home address", address)]
+  script = "write to me at colon new line my home address new paragraph thanks"
+  expect text_after(book, "", script) == "Write to me at:\n{address}\n\nThanks"
+  expect text_after(book, "", "{script}|scratch that") == ""
+  expect text_after(book, "", "{script}|scratch that|my home|address") == "My home address"
+}
+
+test "the longest phrase wins, and beats a mark's name inside it" {
+  book = [("trial period", "trial period"), ("lee", "Leigh"), ("lee street", "Lee Street")]
+  said = "trial period over period ask lee at lee street about the trial period period"
+  expect text_after(book, "", said)
+    == "Trial period over. Ask Leigh at Lee Street about the trial period."
+}
+
+test "a phrase doesn't break up the name of a mark" {
+  book = [("mark", "Mark"), ("new", "NEW"), ("line dance", "Line Dance"), ("period two", "P2")]
+  expect text_after(book, "", "is mark new question mark new line dance in period two")
+    == "Is Mark NEW?\nDance in P2"
+}
+
+test "what a phrase writes is neither obeyed nor looked up" {
+  book = [("save", "SAVE"), ("my rule", "scratch that"), ("that", "x"), ("pause", "save comma")]
+  expect text_after(book[..2], "", "i give to save|my rule|teach that class|save")
+    == "I give to SAVE scratch that teach that class"
+  expect text_after(book, "So", "my rule|pause|oops|scratch that") == "So scratch that save comma"
+}
+
+test "a text is written exactly, but for a capital that its first word would get" {
+  for (text, first) in [
+    ("de la Cruz", "De la Cruz"),
+    ("eBay and i", "eBay and i"),
+    ("“the Elms”,  on monday. so\n\n\tok", "“The Elms”,  on monday. so\n\n\tok"),
+    ("14 elm", "14 elm"),
+  ] {
+    book = [("it", text)]
+    expect text_after(book, "", "it or it") == "{first} or {text}"
+    expect text_after(book, "Ask John now", "change john to it") == "Ask {first} now"
+    expect text_after(book, "Ask him now", "replace him with it") == "Ask {text} now"
+    expect text_after(book, "Ask now", "insert it after ask") == "Ask {text} now"
+  }
+
+  book = [("it", "the Elms"), ("club", "monday club"), ("rest", "and Mrs. Lee")]
+  expect text_after(book, "Ask John", "change john to it|or club") == "Ask the Elms or Monday club"
+  expect text_after(book, "", "dear rest") == "Dear and Mrs. Lee"
+}
+
+test "a text that ends with an abbreviation shares its dot with a period" {
+  expect text_after([("tea time", "at 4 p.m.")], "", "come tea time period i wait")
+    == "Come at 4 p.m. I wait"
+}
+
+test "a taught name is said with or without the dots of its title and its abbreviations" {
+  said = each("dr o'neil of the u.s", "Dr. o'neil of the U.S.")
+  expect text_after([], "Dr. O'Neil of the U.S.", "select all|teach that|ask {said}")
+    == "Ask Dr. O'Neil of the U.S."
+  expect text_after([("ms", "MS")], "", "tell Ms. lee of my ms") == "Tell Ms. Lee of my MS"
+}
+
+// The model knows just these words, and is written from README.md.
+table Word | said: Str {
+  lee      | "lee"
+  loud     | "LEE"
+  owned    | "lee's"
+  street   | "street"
+  new      | "new"
+  line     | "line"
+  period   | "period"
+}
+
+type Words = List<Word> where 1 <= it.size <= 3
+
+fn model_piece(said: Str, phrases: Map<Text, Text>) -> Text? {
+  lower = said.lower_ascii()
+  if lower == "period" { return "." }
+  if lower == "new line" { return "\n" }
+  if phrases.get(lower) is some(text) { return text }
+  if lower.strip_suffix("'s") is some(owner) and phrases.get(owner) is some(text) {
+    return "{text}'s"
+  }
+
+  if said.has(' ') { none } else { said }
+}
+
+fn model_pieces(words: [Text], phrases: Map<Text, Text>) -> List<Text> {
+  for size in reverse 1..words.size + 1 {
+    if model_piece(words[..size].join(" "), phrases) is some(piece) {
+      return [piece] + model_pieces(words[size..], phrases)
+    }
+  }
+
+  []
+}
+
+test "from left to right, the longest phrase or mark wins" (taught: List<Words>, said: List<Word>) {
+  var book = Book.new(), phrases = Map<Text, Text>()
+  for at, words in taught {
+    phrase = words.map(word => word.said).join(" ").lower_ascii()
+    if phrase[..] is "period" | "new line" { continue }  // Teaching refuses these.
+    phrases[phrase] = "lee period {at}"
+    _ = book.learn(Lesson { phrase, text: "lee period {at}" })
+  }
+
+  words = said.map(word => "{word.said}")
+  expect dictation.pieces(words, book) == model_pieces(words, phrases)
+}
