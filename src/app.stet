@@ -1,4 +1,5 @@
 // The state of a session. The view draws it, and passes it the keys.
+import ./book_file
 import ./drafts { Draft }
 import ./editor { Editor }
 import ./grammar { Request }
@@ -12,16 +13,18 @@ pub type App {
   pub readonly editor: Frozen<Editor>,
   pub readonly file: LetterFile,
   draft_folder: Path,
+  book_folder: Path,
   pub readonly has_quit: Bool = false,
   pub readonly notice: Notice = :quiet,
   // How much of the letter the screen has room for.
   pub viewport: Viewport = Viewport { columns: 0, rows: 0 },
 }
 
-pub fn App.open(path: Path, draft_folder: Path) -> App {
+pub fn App.open(path: Path, draft_folder: Path, book_folder: Path) -> App {
   // A recovery copy that's there is what he gets back.
   claim if succeeds {
     result.draft_folder == draft_folder
+      and result.book_folder == book_folder
       and result.file.path == path
       and any drafts.load(folder) returned found {
         folder == draft_folder
@@ -30,14 +33,32 @@ pub fn App.open(path: Path, draft_folder: Path) -> App {
   }
 
   (file, text) = storage.open(path)
-  var app = App { editor: Frozen.of(Editor.new(text)), file, draft_folder }
+  var app = App { editor: Frozen.of(Editor.new(text)), file, draft_folder, book_folder }
   if drafts.load(draft_folder) is some(draft) and draft.text != text {
     app.editor = Frozen.of(Editor.new(draft.text))
     app.file.resume_from(draft.based_on)
     app.notice = :done("Restored what wasn't saved last time. “Quit without saving” drops it.")
   }
 
+  app.read_book()
+  if app.editor.book is none { app.warn_of_book() }
   app
+}
+
+fn App.read_book(edit self) {
+  book = book_file.load(@book_folder)
+  @editor.edit_value(current => current.book = book)
+}
+
+fn App.warn_of_book(edit self) {
+  path = book_file.file_in(@book_folder).display()
+  @notice = with_warning(@notice, "The phrase book can't be read, so it isn't used: {path}")
+}
+
+fn with_warning(notice: Notice, warning: Str) -> Notice {
+  :problem(
+    if notice is :done(message) | :problem(message) { "{message} {warning}" } else { warning }
+  )
 }
 
 pub fn App.is_saved(self) -> Bool { @file.holds(@editor.letter.text) }
@@ -69,16 +90,48 @@ fn App.hear(edit self, utterance: Str) {
   claim if drafts.discard called { @is_saved() or @has_quit }
 
   if @has_quit or utterance.is_blank() { return }
+
+  // Another letter may have changed the book since the last utterance.
+  had_book = @editor.book is not none
+  @read_book()
   viewport = @viewport
-  reply = @editor.edit_value(current => current.hear(utterance, viewport))
-  @notice = reply.notice
-  if reply.request is some(request) { @carry_out(request) }
+  if @editor.may_change_book(utterance) {
+    @change_book(utterance)
+  } else {
+    reply = @editor.edit_value(current => current.hear(utterance, viewport))
+    @notice = reply.notice
+    if reply.request is some(request) { @carry_out(request) }
+  }
+
+  if had_book and @editor.book is none { @warn_of_book() }
 
   // The disk's trouble mustn't stop him from dictating, or hide why a command was refused.
   @update_draft() catch e {
     if @notice is not :problem(_) {
       @notice = :problem("The recovery copy can't be kept: {e.reason}. Save often.")
     }
+  }
+}
+
+// The utterance is heard by a copy of the editor, which is kept only once its book is stored.
+fn App.change_book(edit self, utterance: Str) {
+  viewport = @viewport
+  var next = @editor, notice: Notice = :quiet
+  durability = book_file.update(@book_folder, stored => next.edit_value(current => {
+    current.book = stored
+    notice = current.hear(utterance, viewport).notice
+    current.book else panic("an utterance took the book away")
+  })) catch e {
+    @editor.edit_value(current => current.hear_without_book(utterance, viewport))
+    @notice = :problem("The phrase book is as it was, since it can't be stored: {e.reason}.")
+    return
+  }
+
+  @editor = next
+  @notice = match durability {
+    :safe => notice
+    :unconfirmed =>
+      with_warning(notice, "The disk failed to confirm that, so a power cut could undo it.")
   }
 }
 

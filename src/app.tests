@@ -3,7 +3,7 @@ import system { FakeDisk }
 
 with Fs, Disk, FileInfo, FileControl = FakeDisk.new()
 
-fn start() -> App { App.open("a.txt", ".") }
+fn start() -> App { App.open("a.txt", ".", ".") }
 
 fn App.say(edit self, utterances: [Str]) {
   for char in "{utterances.join("\r")}\r".chars { @type_char(char) }

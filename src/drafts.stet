@@ -18,13 +18,18 @@ pub Unreadable is Shown {
   fn text(self) -> LogLine { "its draft can't be read, so move {@path} aside" }
 }
 
-// Creates the folder for one letter's draft, which is named after the letter's whole path.
-pub fn make_folder(letter: Path) -> Path {
-  root = settings.path("XDG_STATE_HOME/spoken")
+// Returns the folder that holds all the drafts, and the phrase book.
+pub fn root() -> Path {
+  settings.path("XDG_STATE_HOME/spoken")
     else settings.path("HOME/.local/state/spoken")
     else fail settings.invalid("HOME", "it isn't set")
+}
+
+// Creates the folder for one letter's draft, which is named after the letter's whole path.
+pub fn make_folder(letter: Path) -> Path {
+  top = root()
   name = codec.hex(sha256.sha256(whole_path(letter)))
-  folder: Path = "{root}/{name}"
+  folder: Path = "{top}/{name}"
   io.make_private_folders(folder)
   folder
 }

@@ -47,13 +47,34 @@ pub fn Editor.hear(edit self, utterance: Str, viewport: Viewport) -> Reply {
 
   words = grammar.words_of(utterance)
   if words.is_empty() { return Reply {} }
-  command = grammar.parse(
+  command = @parse(words)
+  notice = @obey(command, words.join(" "), viewport)
+  Reply { notice, request: if command is :order(:request(request)) { request } else { none } }
+}
+
+fn Editor.parse(self, words: [Text]) -> Command {
+  grammar.parse(
     words,
     is_choosing: not @letter.marks.choices.is_empty(),
     book: @book else no_phrases,
   )
-  notice = @obey(command, words.join(" "), viewport)
-  Reply { notice, request: if command is :order(:request(request)) { request } else { none } }
+}
+
+pub fn Editor.may_change_book(self, utterance: Str) -> Bool {
+  @book is not none and match @parse(grammar.words_of(utterance)) {
+    :scratch => ends_with_swap(@past)
+    :redo => ends_with_swap(@scratched)
+    :order(order) => order is :teach(_) | :forget(_)
+  }
+}
+
+fn ends_with_swap(steps: [Step]) -> Bool { steps.last() is some(step) and step.swap is not none }
+
+// A change to the book that can't be stored is refused, just as when the book can't be read.
+pub fn Editor.hear_without_book(edit self, utterance: Str, viewport: Viewport) {
+  book = @book.take()
+  _ = @hear(utterance, viewport)
+  @book = book
 }
 
 // Returns the utterance that "scratch that" would reverse.
@@ -185,6 +206,7 @@ fn Editor.cross(edit self, step: Step) -> Step {
 }
 
 fn Editor.scratch(edit self) -> Notice {
+  if @book is none and ends_with_swap(@past) { return planner.no_book }
   step = @past.pop() else return :problem("There's nothing to scratch.")
   was_idle = step.reversal == Change { marks: @letter.marks } and step.swap is none
   back = @cross(step)
@@ -197,14 +219,23 @@ fn Editor.scratch(edit self) -> Notice {
 }
 
 fn Editor.redo(edit self, utterance: Str) -> Notice {
+  if @book is none and ends_with_swap(@scratched) {
+    @record_idle(utterance)
+    return planner.no_book
+  }
+
   step = @scratched.pop() else {
-    @past.push(Step { utterance, reversal: Change { marks: @letter.marks } })
+    @record_idle(utterance)
     return :problem("There's nothing to redo.")
   }
 
   back = @cross(step)
   @past.push(back)
   report("Restored", back)
+}
+
+fn Editor.record_idle(edit self, utterance: Str) {
+  @past.push(Step { utterance, reversal: Change { marks: @letter.marks } })
 }
 
 // Says what crossing a step has done. `back` is what that returned.

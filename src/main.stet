@@ -8,6 +8,7 @@ import screen_io { ScreenIo }
 import terminal
 import extra/term_ui as ui
 import ./app { App }
+import ./book_file
 import ./drafts
 import ./storage { LetterFile }
 import ./view
@@ -20,6 +21,7 @@ claim never uses files except [
   io.read,
   io.make_private_folders,
   io.lock,
+  book_file.update,
   drafts.keep,
   drafts.discard,
   LetterFile.save,
@@ -28,13 +30,15 @@ claim never uses files except [
 claim never uses LetterFile.save except [App.carry_out]
 claim never uses drafts.discard except [App.update_draft]
 
-// No file is read but the letter and its recovery copy. The limits in package.stet can't say this,
-// since they count finding where a path leads as reading.
+// No file is read but the letter, its recovery copy and the phrase book. The limits in package.stet
+// can't say this, since they count finding where a path leads as reading.
 claim before io.read(path, _) {
   any cli.read<Options>(_, _, _, _, _) returned options {
-    path == options.file.path() or any drafts.make_folder(letter) returned folder {
-      letter == options.file.path() and path == drafts.file_in(folder)
-    }
+    path == options.file.path()
+      or any drafts.make_folder(letter) returned folder {
+        letter == options.file.path() and path == drafts.file_in(folder)
+      }
+      or any drafts.root() returned root { path == book_file.file_in(root) }
   }
 }
 
@@ -71,7 +75,7 @@ fn edit_letter(path: Path) -> u8 {
     return io.report(1, "spoken: that letter is already open")
   }
 
-  var app = App.open(path, draft_folder)
+  var app = App.open(path, draft_folder, book_folder: drafts.root())
   exit_code = run_on_screen(edit app) catch e {
     io.report(1, "spoken: can't use the terminal: {e}")
   }

@@ -65,7 +65,8 @@ test "an utterance that panics leaves the letter as it was, and the next ones ar
   Stdin.after(3s, "scratch that\rsoon\r")
   Stdin.after(4s, "\x03")
   with Fs = PanicsOnRemove {} { expect main() == 130 }
-  expect App.open("a.txt", drafts.make_folder("a.txt")).editor.letter.text == "Hello again soon"
+  expect App.open("a.txt", drafts.make_folder("a.txt"), drafts.root()).editor.letter.text
+    == "Hello again soon"
 }
 
 test "an utterance that panics in a paste drops that paste, and nothing else" {
@@ -77,10 +78,11 @@ test "an utterance that panics in a paste drops that paste, and nothing else" {
   Stdin.after(3s, "soon\r")
   Stdin.after(4s, "\x03")
   with Fs = PanicsOnRemove {} { expect main() == 130 }
-  expect App.open("a.txt", drafts.make_folder("a.txt")).editor.letter.text == "Hello again soon"
+  expect App.open("a.txt", drafts.make_folder("a.txt"), drafts.root()).editor.letter.text
+    == "Hello again soon"
 }
 
-test "words come back through a link, and no file is read but the letter and its recovery copy" {
+test "words come back through a link, and no file is read but the letter, its copy and the book" {
   run_as_written()
   io.make_folders("real")
   file_details.make_symlink("real", "link")
@@ -92,5 +94,6 @@ test "words come back through a link, and no file is read but the letter and its
 
   kept = drafts.file_in(drafts.make_folder("real/a.txt")).display()
   read = Fs.read.calls.map(call => if call.args.at is :path(path) { path.display() } else { "" })
-  expect read == ["link/a.txt", kept, "real/a.txt", kept]
+  book = book_file.file_in(drafts.root()).display()
+  expect read == ["link/a.txt", kept, book, book, "real/a.txt", kept, book, book]
 }

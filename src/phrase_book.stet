@@ -1,4 +1,5 @@
 // The phrases that he has taught, each with the text that it stands for.
+import json { Json }
 import unicode
 import ./abbreviations
 import ./capitals
@@ -9,6 +10,8 @@ import ./tokens
 pub data Entry { text: Text?, serial: Size }
 
 pub type Book { pub readonly entries: Map<Text, Entry>, last_serial: Size }
+
+pub Book is Json { is_saved = true }
 
 pub fn Book.new() -> Book { Book { entries: Map(), last_serial: 0 } }
 

@@ -33,8 +33,8 @@ fn plan_order(current: Letter, book: Book?, order: Order, viewport: Viewport) ->
     :pick(number) => pick(current, number)
     :open_help => mark(Marks { ..current.marks, help_focus: 0 })
     :close_help | :request(_) => mark(current.marks)
-    :teach(words) => teach(current, book else return without_book(current.marks), words)
-    :forget(words) => forget(current.marks, book else return without_book(current.marks), words)
+    :teach(words) => teach(current, book else return mark(current.marks, no_book), words)
+    :forget(words) => forget(current.marks, book else return mark(current.marks, no_book), words)
     :cancel if current.marks.help_focus is not none => mark(current.marks)
     :cancel => cancel(current.marks)
     :go_to_edge(:backward) => select(Span.at(0))
@@ -50,7 +50,7 @@ fn select(span: Span, period_side: Side? = none) -> Plan {
   mark(Marks { selection: span, period_side, focus: span.start })
 }
 
-fn without_book(marks: Marks) -> Plan { mark(marks, :problem("The phrase book can't be read.")) }
+pub const no_book: Notice = :problem("That can't be done while the phrase book can't be read.")
 
 fn teach(current: Letter, book: Book, words: [Text]) -> Plan {
   that = current.marks.that() else Span.at(0)

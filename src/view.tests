@@ -9,7 +9,7 @@ fn frame_after(keys: Str, size: (Int, Int) = (40, 10)) -> Frame {
   // An earlier call's words would be restored, or run into these.
   drafts.discard(".")
   _ = Hearing.finish()
-  var app = App.open("a.txt", "."), session = ui.Session.new(size)
+  var app = App.open("a.txt", ".", "."), session = ui.Session.new(size)
   session.send_keys(keys)
   session.render((edit provider) => with ui.View = edit provider { show(edit app) })
 }
@@ -56,7 +56,7 @@ test "turning a page leaves the cursor, and dictation comes back to it" {
 }
 
 test "a screen with no room for the letter still hears" {
-  var app = App.open("a.txt", "."), session = ui.Session.new((each(1, 4, 40), each(1, 3, 5)))
+  var app = App.open("a.txt", ".", "."), session = ui.Session.new((each(1, 4, 40), each(1, 3, 5)))
   session.send_keys("hello\rpage up\rpage down\r")
   _ = session.render((edit provider) => with ui.View = edit provider { show(edit app) })
   expect app.editor.letter.text == "Hello"
@@ -141,7 +141,7 @@ fn tagged(matches: Matches, changed: Int?) -> Text {
 
 fn text_after(keys: Str) -> Text {
   _ = frame_after(keys)
-  App.open("a.txt", ".").editor.letter.text
+  App.open("a.txt", ".", ".").editor.letter.text
 }
 
 test "saying the number that's drawn at a match changes that match" (matches: Matches) {

@@ -1,0 +1,148 @@
+import file_details
+import system { FakeDisk }
+import ./app { App }
+import ./planner { Notice }
+
+with Fs, Disk, FileInfo, FileControl = FakeDisk.new()
+
+// Opens a letter that has `text`, with a recovery folder of its own.
+fn open(name: Str, text: Str = "") -> App {
+  io.make_folders("state/{name}")
+  io.save("./{name}", text)
+  App.open("./{name}", "state/{name}", "state")
+}
+
+// A bar in `script` ends an utterance. Returns the reply to the last one.
+fn say(edit letter: App, script: Str) -> ignorable Notice {
+  for char in "{script.replace("|", "\r")}\r".chars { letter.type_char(char) }
+  letter.notice
+}
+
+fn warns(notice: Notice, text: Str) -> Bool {
+  notice is :problem(message) and message.contains(text)
+}
+
+fn stored(phrase: Str) -> Text? {
+  (load("state") else panic("it can't be read")).text_of(phrase)
+}
+
+test "a phrase is kept privately for other letters, even after quit without saving" {
+  var first = open("a")
+  say(edit first, "spell capital m c capital d o n a l d|teach that|quit without saving")
+  expect first.has_quit and file_details.metadata(file_in("state"), follow: true)?.mode == 0o600
+
+  var second = open("b")
+  say(edit second, "ask mcdonald comma not mcdonalds comma for mcdonald's form period")
+  say(edit second, "literally ask mcdonald")
+  expect second.editor.letter.text
+    == "Ask McDonald, not mcdonalds, for McDonald's form. Ask mcdonald"
+}
+
+test "an open letter has another's change by its next utterance" {
+  var first = open("a", "Tom O'Reilly\n14 Elm Street"), second = open("b")
+  say(edit first, "select all|teach that as my home address")
+  say(edit second, "write to my home address")
+  say(edit first, "scratch that")
+  say(edit second, "or my home address")
+  expect second.editor.letter.text == "Write to Tom O'Reilly\n14 Elm Street or my home address"
+}
+
+test "a scratch and a redo leave a phrase that another letter has changed, and say so" {
+  var first = open("a", "Ann"), second = open("b", "Ann Beth")
+  say(edit first, "today|select ann|teach that as nurse")
+  say(
+    edit second,
+    each(
+      "select beth|teach that as nurse",
+      "select ann|teach that as nurse",
+      "forget phrase nurse",
+    ),
+  )
+  theirs = stored("nurse")
+  for utterance in ["scratch that", "redo that", "scratch that"] {
+    expect warns(say(edit first, utterance), "Another letter has since changed “nurse”")
+    expect stored("nurse") == theirs and first.editor.letter.text == "Ann today"
+  }
+
+  say(edit first, "scratch that|scratch that")
+  expect first.editor.letter.text == "Ann"
+}
+
+test "a phrase that another letter has taught and forgotten isn't brought back" {
+  var first = open("a", "Ann"), second = open("b", "Beth")
+  (away, back) = each(("forget phrase nurse", "scratch that"), ("scratch that", "redo that"))
+  say(edit first, "select all|teach that as nurse|{away}")
+  say(edit second, "select all|teach that as nurse|forget phrase nurse")
+  expect warns(say(edit first, back), "Another letter") and stored("nurse") is none
+}
+
+test "a change that another letter has scratched is no obstacle" {
+  var first = open("a", "Ann"), second = open("b", "Beth")
+  say(edit first, "select all|teach that as nurse")
+  say(edit second, "select all|teach that as nurse|scratch that")
+  expect say(edit first, "scratch that") is :done(_) and stored("nurse") is none
+}
+
+test "a teaching that can't be stored is refused, and is an utterance that changed nothing" {
+  var letter = open("a", "Ann Beth")
+  say(edit letter, "select ann|teach that as nurse|select beth")
+  Fs.free_bytes = 0
+  expect warns(say(edit letter, each("teach that as nurse", "forget phrase nurse")), "be stored")
+  Fs.free_bytes = 1_000_000
+  expect say(edit letter, "scratch that") is :done(message) and message.contains("hadn't changed")
+  say(edit letter, "nurse")
+  expect letter.editor.letter.text == "Ann Ann" and stored("nurse") == "Ann"
+}
+
+test "a scratch or a redo that can't be stored can be tried again" {
+  var letter = open("a", "Ann")
+  say(edit letter, "select all|teach that")
+  for utterance in ["scratch that", "redo that"] {
+    before = stored("ann")
+    Fs.free_bytes = 0
+    expect warns(say(edit letter, utterance), "be stored") and stored("ann") == before
+    Fs.free_bytes = 1_000_000
+    expect say(edit letter, utterance) is :done(_) and stored("ann") != before
+  }
+}
+
+test "a letter that's stuck holding the book delays nothing but a change to it" {
+  var letter = open("a", "Ann")
+  _lock = io.lock("state/")
+  start = Clock.monotonic()
+  say(edit letter, "oops|scratch that|redo that|select ann")
+  expect Clock.monotonic() - start < 1s
+  expect warns(say(edit letter, "teach that"), "be stored") and stored("ann") is none
+}
+
+test "a book that can't be read is left alone, and the letter works without it" {
+  damaged = each("not a book", "", "\{}", `{"entries":{},"last_serial":0,"newer":1}`)
+  io.make_folders("state")
+  io.save(file_in("state"), damaged)
+  var letter = open("a")
+  expect warns(letter.notice, "phrase book can't be read")
+  expect say(edit letter, "ask permobil") is :quiet
+  expect warns(say(edit letter, each("teach that", "forget phrase permobil")), "can't be read")
+  expect say(edit letter, "scratch that|redo that|save") == :done("Saved.")
+  expect io.read_text("a") == "Ask permobil\n" and io.read_text(file_in("state")) == damaged
+}
+
+test "a book that's damaged while a letter is open is left alone until it's mended" {
+  var letter = open("a", "Ann")
+  say(edit letter, "select all|teach that as nurse")
+  sound = io.read(file_in("state"))
+  io.save(file_in("state"), "not a book")
+  expect warns(say(edit letter, "nurse"), "can't be read") and letter.editor.letter.text == "Nurse"
+  expect warns(say(edit letter, "scratch that|scratch that"), "can't be read")
+  expect io.read_text(file_in("state")) == "not a book"
+  io.save(file_in("state"), sound)
+  expect say(edit letter, "scratch that") is :done(_) and stored("nurse") is none
+}
+
+test "the warning doesn't hide that unsaved words have come back" {
+  var letter = open("a")
+  say(edit letter, "hello")
+  io.save(file_in("state"), "not a book")
+  notice = open("a").notice
+  expect warns(notice, "Restored") and warns(notice, "can't be read")
+}
