@@ -1,5 +1,6 @@
 // What a command could do at one place in the letter.
 import ./capitals { Case }
+import ./search { Name }
 import ./splice { Side, Span }
 
 pub type Action =
@@ -25,7 +26,7 @@ pub data Choice {
 pub type Part =
   | whole
   // `span` is only where a range starts, and several matches of `last` could end it.
-  | start(last: Text)
+  | start(last: Name)
   // `span` is a range whose start is settled, and this is the match that ends it.
   | end(Span)
 

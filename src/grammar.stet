@@ -7,6 +7,7 @@ import ./layout { Direction }
 import ./numbers
 import ./phrase_book { Book }
 import ./prose
+import ./search { Name }
 import ./splice { Side }
 import ./targets { Reading, Target }
 import ./units { Relation, Unit }
@@ -125,31 +126,31 @@ fn readings_of(words: [Text], book: Book) -> List<Reading> {
   if words.size < 2 { return [] }
   rest = words[1..]
   match words[0].lower_ascii() {
-    "select" => acting_on(rest, :select)
-    "delete" => acting_on(rest, :replace([]))
+    "select" => acting_on(rest, :select, book)
+    "delete" => acting_on(rest, :replace([]), book)
     "change" => replacements(rest, "to", book)
     "replace" => replacements(rest, "with", book)
-    "capitalize" | "capitalise" => acting_on(rest, :recase(:title))
-    "uppercase" => acting_on(rest, :recase(:upper))
-    "lowercase" => acting_on(rest, :recase(:lower))
-    "go" | "move" => moves(rest)
-    "insert" => moves(rest) + insertions(rest, book)
+    "capitalize" | "capitalise" => acting_on(rest, :recase(:title), book)
+    "uppercase" => acting_on(rest, :recase(:upper), book)
+    "lowercase" => acting_on(rest, :recase(:lower), book)
+    "go" | "move" => moves(rest, book)
+    "insert" => moves(rest, book) + insertions(rest, book)
     else => []
   }
 }
 
-fn moves(words: [Text]) -> List<Reading> {
+fn moves(words: [Text], book: Book) -> List<Reading> {
   claim (result.size > 0) == names_a_side(words)
 
   side = Side.from_name(words[0].lower_ascii()) else return []
-  if words.size == 1 { [] } else { acting_on(words[1..], :go(side)) }
+  if words.size == 1 { [] } else { acting_on(words[1..], :go(side), book) }
 }
 
 fn insertions(words: [Text], book: Book) -> List<Reading> {
   claim (result.size > 0) == (divides(words, "before") or divides(words, "after"))
 
   Side.all.flat_map(side => dividers(words, [side.name]).flat_map(at => {
-    acting_on(words[at + 1..], :insert(side, dictation.pieces(words[..at], book)))
+    acting_on(words[at + 1..], :insert(side, dictation.pieces(words[..at], book)), book)
   }))
 }
 
@@ -157,7 +158,7 @@ fn replacements(words: [Text], divider: Str, book: Book) -> List<Reading> {
   claim (result.size > 0) == divides(words, divider)
 
   dividers(words, [divider]).flat_map(at => {
-    acting_on(words[..at], :replace(dictation.pieces(words[at + 1..], book)))
+    acting_on(words[..at], :replace(dictation.pieces(words[at + 1..], book)), book)
   })
 }
 
@@ -179,15 +180,15 @@ fn dividers(words: [Text], names: [Str]) -> List<Int> {
   positions
 }
 
-fn acting_on(words: [Text], action: Action) -> List<Reading> {
+fn acting_on(words: [Text], action: Action, book: Book) -> List<Reading> {
   claim result.size > 0
 
   // Few letters lack the word "that", and "delete that" would be useless if they all competed. But
   // "change that to which" may well mean the word.
   named: List<Target> = if phrase_of(words) != "that" {
-    targets_named(words)
+    targets_named(words, book)
   } else if action is :replace([_, ..]) {
-    [:that, :phrase("that")]
+    [:that, :phrase(name_of(["that"], book))]
   } else {
     [:that]
   }
@@ -196,14 +197,17 @@ fn acting_on(words: [Text], action: Action) -> List<Reading> {
   named.map(target => Reading { target, action, names_period })
 }
 
-fn targets_named(words: [Text]) -> List<Target> {
-  var found = phrases(words).map(phrase => Target.phrase(phrase))
+fn targets_named(words: [Text], book: Book) -> List<Target> {
+  var found = phrases(words, book).map(name => Target.phrase(name))
   if unit_named(phrase_of(words)) is some(unit) { found.push(unit) }
-  if words.size == 3 and phrase_of(words[..2]) == "the word" { found.push(:phrase(words[2])) }
+  if words.size == 3 and phrase_of(words[..2]) == "the word" {
+    found.push(:phrase(name_of(words[2..], book)))
+  }
+
   if words[0].lower_ascii() == "from" {
-    found + ranges(words[1..], ["through", "thru", "threw", "to"])
+    found + ranges(words[1..], ["through", "thru", "threw", "to"], book)
   } else {
-    found + ranges(words, ["through", "thru"])
+    found + ranges(words, ["through", "thru"], book)
   }
 }
 
@@ -213,11 +217,11 @@ fn unit_named(phrase: Str) -> Target? {
   :unit(relation, try Unit.from_name(try name))
 }
 
-fn ranges(words: [Text], names: [Str]) -> List<Target> {
+fn ranges(words: [Text], names: [Str], book: Book) -> List<Target> {
   var found = List<Target>()
   for at in dividers(words, names) {
-    for first in phrases(words[..at]) {
-      for last in phrases(words[at + 1..]) { found.push(:range(first, last)) }
+    for first in phrases(words[..at], book) {
+      for last in phrases(words[at + 1..], book) { found.push(:range(first, last)) }
     }
   }
 
@@ -225,8 +229,12 @@ fn ranges(words: [Text], names: [Str]) -> List<Target> {
 }
 
 // The name of a mark could mean the mark, or the word itself.
-fn phrases(words: [Text]) -> List<Text> {
-  var found: List<Text> = [words.join(" ")]
-  found.push_unique(prose.joined(dictation.punctuate(words)))
-  found
+fn phrases(words: [Text], book: Book) -> List<Name> {
+  said = name_of(words, book)
+  punctuated = prose.joined(dictation.punctuate(words))
+  if punctuated == said.words { [said] } else { [said, Name { words: punctuated }] }
+}
+
+fn name_of(words: [Text], book: Book) -> Name {
+  Name { words: words.join(" "), taught: book.text_for(words) }
 }

@@ -26,16 +26,16 @@ test "a command that's incomplete, or isn't at the start, is text" {
 
 test "each \"to\" is a place where a change could divide" {
   expect readings("Change go to bed TO sleep") == [
-    Reading { target: :phrase("go"), action: :replace(["bed", "TO", "sleep"]) },
-    Reading { target: :phrase("go to bed"), action: :replace(["sleep"]) },
+    Reading { target: :phrase(Name { words: "go" }), action: :replace(["bed", "TO", "sleep"]) },
+    Reading { target: :phrase(Name { words: "go to bed" }), action: :replace(["sleep"]) },
   ]
   expect readings("change to to too")
-    == [Reading { target: :phrase("to"), action: :replace(["too"]) }]
+    == [Reading { target: :phrase(Name { words: "to" }), action: :replace(["too"]) }]
 }
 
 test "the name of a mark could mean the mark or the word" {
   expect readings("select period").map(reading => reading.target)
-    == [:phrase("period"), :phrase(".")]
+    == [:phrase(Name { words: "period" }), :phrase(Name { words: "." })]
 }
 
 table fixed_examples(order: Order) -> Str {

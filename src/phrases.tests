@@ -101,6 +101,68 @@ test "a taught name is said with or without the dots of its title and its abbrev
   expect text_after([("ms", "MS")], "", "tell Ms. lee of my ms") == "Tell Ms. Lee of my MS"
 }
 
+const nurse: List<(Str, Str)> = [("shivon", "Siobhan"), ("my nurse", "Ann")]
+
+// Returns the text of each numbered place.
+fn numbered(current: Editor) -> List<Text> {
+  current.letter.marks.choices.map(choice => "{choice.place().text_in(current.letter.text)}")
+}
+
+test "a phrase finds its text, and an ambiguous one waits for a number" {
+  text = "Ask the nurse. Siobhan knows."
+  script = "change the nurse to shivon|change shivon to beth"
+  asked = editor_after(nurse, text, script)
+  expect asked.letter.text == "Ask Siobhan. Siobhan knows."
+  expect numbered(asked) == ["Siobhan", "Siobhan"]
+  expect text_after(nurse, text, "{script}|two") == "Ask Siobhan. Beth knows."
+}
+
+test "a text is found whatever its capitals, but only as whole words and not by sound" {
+  text = "ANN, an annual ann, Ann's, Joann and my nurse"
+  expect numbered(editor_after(nurse, text, "delete My Nurse")) == ["ANN", "ann", "my nurse"]
+  expect text_after(nurse, text, "uppercase my nurse's") == text.replace("Ann's", "ANN'S")
+  expect text_after(nurse, "Ask Ann now", "delete ask my nurse") == "Ask Ann now"
+}
+
+test "a text is found with its marks and line breaks" {
+  book = [("home", address)]
+  other = address.replace("\n", ", ")
+  expect text_after(book, "At {address} or {other}", "change home to work") == "At Work or {other}"
+}
+
+test "every command that has a target finds a text" {
+  for (script, expected) in [
+    ("select shivon|Beth", "Ask Beth now"),
+    ("delete the word shivon", "Ask now"),
+    ("insert my nurse or before shivon", "Ask Ann or Siobhan now"),
+    ("go after shivon|comma", "Ask Siobhan, now"),
+    ("lowercase shivon", "Ask siobhan now"),
+  ] {
+    expect text_after(nurse, "Ask Siobhan now", script) == expected
+  }
+}
+
+test "a place that's found both ways is one match, and a text rules out guesses" {
+  expect text_after([("o'dea", "O'Dea")], "Ask O'Dea now", "delete o'dea") == "Ask now"
+  expect text_after([("beach", "Malibu")], "A Malibu peach", "delete beach") == "A peach"
+}
+
+test "either end of a range finds a text, among its other matches" {
+  text = "So Ann or my nurse saw Siobhan or shivon go"
+  asked = "delete from my nurse through shivon"
+  expect numbered(editor_after(nurse, text, asked)) == ["Ann", "my nurse"]
+  expect numbered(editor_after(nurse, text, "{asked}|one")) == ["Siobhan", "shivon"]
+  expect text_after(nurse, text, "{asked}|one|one") == "So or shivon go"
+  expect text_after(nurse, "So Ann saw Siobhan go", asked) == "So go"
+}
+
+test "a text that's already right competes only if both halves were alike" {
+  text = "Ask shivon or Siobhan"
+  expect text_after(nurse, text, "change shivon to siobhan") == "Ask siobhan or Siobhan"
+  expect numbered(editor_after(nurse, text, "change shivon to shivon")) == ["shivon", "Siobhan"]
+  expect text_after(nurse, "Ask siobhan", "change shivon to shivon") == "Ask Siobhan"
+}
+
 // The model knows just these words, and is written from README.md.
 table Word | said: Str {
   lee      | "lee"

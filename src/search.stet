@@ -1,4 +1,5 @@
 // Finds a spoken phrase in a text, by its spelling or its sound.
+import unicode
 import ./sound
 import ./splice { Span }
 import ./tokens
@@ -9,6 +10,9 @@ type Term { spelling: Text, key: Text, is_word: Bool }
 // `terms` has one entry for each different token, since working out a sound is slow.
 pub type Index { terms: List<Term>, entries: List<Entry> }
 type Entry { span: Span, term: Size }
+
+// The words that he named a place by, and their text if they're a phrase in his book.
+pub data Name { words: Text, taught: Text? = none }
 
 // With `is_guess`, nothing sounded the same as the phrase, and these are only close to it.
 pub data Matches { spans: List<Span>, is_guess: Bool }
@@ -66,6 +70,26 @@ fn term_of(written: Str) -> Term {
   }
 
   Term { spelling, key: sound.key(spelling), is_word: kind is :word }
+}
+
+// `text` is what was indexed. A place that has the taught text is a sure match.
+pub fn Index.find_name(self, text: Str, name: Name, may_guess: Bool) -> Matches {
+  exact = name.taught.map(taught => @find_exact(text, taught)) else []
+  if exact.is_empty() { return @find(name.words, may_guess) }
+  Matches { spans: merged(@find(name.words, may_guess: false).spans, exact), is_guess: false }
+}
+
+// Finds each run of whole tokens that is `wanted`, but for its capitals.
+fn Index.find_exact(self, text: Str, wanted: Str) -> List<Span> {
+  size = tokens.split(wanted).size
+  var spans = List<Span>()
+  for at, first in @entries {
+    last = @entries.get(at + size - 1) else break
+    span = Span { start: first.span.start, end: last.span.end }
+    if unicode.equals_no_case(span.text_in(text), wanted) { spans.push(span) }
+  }
+
+  spans
 }
 
 // Returns the matches in the order of the text.

@@ -4,13 +4,13 @@ import ./capitals
 import ./choices { Action, Choice }
 import ./letter { Letter }
 import ./prose
-import ./search { Index, Matches }
+import ./search { Index, Matches, Name }
 import ./splice { Span }
 import ./units { Relation, Unit }
 
 pub type Target =
-  | phrase(Text)
-  | range(first: Text, last: Text)
+  | phrase(Name)
+  | range(first: Name, last: Name)
   | unit(Relation, Unit)
   // The selection, or else what was last written or corrected.
   | that
@@ -20,8 +20,8 @@ pub type Target =
 pub data Reading { target: Target, action: Action, names_period: Bool = false }
 
 spec fn could_mean(text: Str, reading: Reading, span: Span) -> Bool {
-  reading.target is :phrase(phrase)
-    and search.is_heard_at(text, phrase, span)
+  reading.target is :phrase(name)
+    and search.is_heard_at(text, name.words, span)
     and not (reading.action is :replace(pieces)
       and unicode.equals_no_case(span.text_in(text), prose.joined(pieces)))
 }
@@ -85,7 +85,7 @@ fn in_order(found: [Choice]) -> List<Choice> {
 }
 
 // Returns the ways to end the range that begins at `start`.
-pub fn find_ends(text: Str, start: Choice, last: Str) -> List<Choice> {
+pub fn find_ends(text: Str, start: Choice, last: Name) -> List<Choice> {
   // The second pick settles the end, and keeps the start and the action that he chose.
   claim every choice in result {
     choice.span.start == start.span.start
@@ -94,24 +94,24 @@ pub fn find_ends(text: Str, start: Choice, last: Str) -> List<Choice> {
       and choice.span.end == place.end
   }
 
-  ranges_from(start, Index.new(text).find(last, may_guess: true))
+  ranges_from(start, Index.new(text).find_name(text, last, may_guess: true))
 }
 
 fn locate(current: Letter, index: Index, reading: Reading, may_guess: Bool) -> List<Choice> {
   claim every span: Span {
     if index.is_of(current.text)
-        and reading.target is :phrase(phrase)
-        and search.is_heard_at(current.text, phrase, span) {
+        and reading.target is :phrase(name)
+        and search.is_heard_at(current.text, name.words, span) {
       offers(result, span, reading.action)
     }
   }
 
   selection = current.marks.selection
   match reading.target {
-    :phrase(phrase) => choices_at(index.find(phrase, may_guess), reading)
+    :phrase(name) => choices_at(index.find_name(current.text, name, may_guess), reading)
     :range(first, last) => {
-      starts = choices_at(index.find(first, may_guess), reading)
-      ranges(starts, index.find(last, may_guess), last)
+      starts = choices_at(index.find_name(current.text, first, may_guess), reading)
+      ranges(starts, index.find_name(current.text, last, may_guess), last)
     }
     :unit(relation, unit) => {
       found = units.find(current.text, current.shared_periods, selection, relation, unit)
@@ -140,7 +140,7 @@ fn choices_at(matches: Matches, reading: Reading) -> List<Choice> {
   })
 }
 
-fn ranges(starts: [Choice], ends: Matches, last: Str) -> List<Choice> {
+fn ranges(starts: [Choice], ends: Matches, last: Name) -> List<Choice> {
   usable = starts.filter(start => not ends_after(start, ends).is_empty())
   if usable is [only] { return ranges_from(only, ends) }
   usable.map(start => {
@@ -166,8 +166,9 @@ fn ends_after(start: Choice, ends: Matches) -> [Span] {
 // "Change their to there" can't mean a word that's already "there". But if the recognizer spelled
 // both halves alike, nothing says which spelling is the wrong one, so every match competes.
 fn is_already_correct(found: Str, reading: Reading) -> Bool {
-  reading.target is :phrase(phrase)
+  reading.target is :phrase(name)
     and reading.action is :replace(pieces)
     and unicode.equals_no_case(found, prose.joined(pieces))
-    and not unicode.equals_no_case(found, phrase)
+    and not unicode.equals_no_case(found, name.words)
+    and name.taught != prose.joined(pieces)
 }
