@@ -58,6 +58,7 @@ spec fn is_fixed_command(said: [u8]) -> Bool {
     or said == "help"
     or said == "show help"
     or said == "what can i say"
+    or said == "show phrases"
     or said == "close help"
     or asks_for(said, :save)
     or asks_for(said, :overwrite)

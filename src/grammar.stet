@@ -23,6 +23,8 @@ pub type Order =
   | go_to_edge(Direction)
   | turn_page(Direction)
   | open_help
+  | show_phrases
+  // This closes the list of phrases too.
   | close_help
   // With no words, the phrase is the text's own.
   | teach(words: List<Text>)
@@ -96,6 +98,7 @@ table fixed_order(phrase: Str) -> Order? {
   "page up" or "scroll up" or "previous page"  => :turn_page(:backward)
   "page down" or "scroll down" or "next page"  => :turn_page(:forward)
   "help" or "show help" or "what can i say"    => :open_help
+  "show phrases"                               => :show_phrases
   "close help"                                 => :close_help
   "save" or "save letter" or "save the letter" => :request(:save)
   "save file" or "save document"               => :request(:save)

@@ -14,7 +14,7 @@ pub const text = """
            last word, this sentence, next paragraph (in any mix)
   Choose   two, choose two, cancel
   Review   page up, page down, go to top, go to end, go before X, go after X
-  Phrases  teach that, teach that as WORDS, forget phrase WORDS
+  Phrases  teach that, teach that as WORDS, forget phrase WORDS, show phrases
   Undo     scratch that, redo that
   Finish   save, save and quit, quit editor, quit without saving
   """

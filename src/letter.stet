@@ -1,6 +1,7 @@
 // All that an utterance can change, and so all that "scratch that" has to put back.
 import ./capitals
 import ./choices { Choice }
+import ./sheets { Cover }
 import ./splice { Side, Span, Splice }
 import ./units
 
@@ -24,8 +25,8 @@ pub data Marks {
   // These wait for one to be picked, and are numbered from 1.
   choices: List<Choice> = [],
   first_listed: Size = 0,
-  // While the help covers the letter, this is the position in it that's kept in sight.
-  help_focus: Size? = none,
+  // The help or the list of phrases, while it covers the letter.
+  cover: Cover? = none,
 }
 
 // `shared_periods` is how they stand after the splice, and is only used with one.

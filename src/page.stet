@@ -2,15 +2,18 @@
 import unicode
 import extra/tui { Frame, Style }
 import ./choices
-import ./help
 import ./layout { Viewport }
 import ./letter { Letter, Marks }
+import ./phrase_book { Book }
 
 pub const label_style = Style { color: :yellow, reverse: true, bold: true }
 pub const match_style = Style { bold: true, underline: true }
 
-pub fn draw(edit frame: Frame, current: Letter, viewport: Viewport) {
-  if current.marks.help_focus is some(focus) { return draw_help(edit frame, focus, viewport) }
+pub fn draw(edit frame: Frame, current: Letter, book: Book?, viewport: Viewport) {
+  if current.marks.cover is some(cover) {
+    (text, focus) = cover.shown(book)
+    return draw_sheet(edit frame, text, focus, viewport)
+  }
 
   cursor = current.marks.selection.end
   labels = choices.labels(current.marks.choices)
@@ -36,9 +39,10 @@ pub fn draw(edit frame: Frame, current: Letter, viewport: Viewport) {
   }
 }
 
-fn draw_help(edit frame: Frame, focus: Size, viewport: Viewport) {
-  for row, span in layout.visible_rows(help.text, focus, viewport, Map()) {
-    frame.put(0, row, span.text_in(help.text), Style { color: :cyan })
+fn draw_sheet(edit frame: Frame, text: Str, focus: Size, viewport: Viewport) {
+  for row, span in layout.visible_rows(text, focus, viewport, Map()) {
+    glyphs = unicode.graphemes(span.text_in(text)).map(grapheme => "{layout.glyph(grapheme)}")
+    frame.put(0, row, glyphs.join(""), Style { color: :cyan })
   }
 }
 

@@ -5,11 +5,11 @@ import ./capitals { Case }
 import ./choices { Choice }
 import ./dictation
 import ./grammar { Order }
-import ./help
 import ./layout { Direction, Viewport }
 import ./letter { Change, Letter, Marks }
 import ./phrase_book { Book, Lesson }
 import ./prose { Cursor, Writing }
+import ./sheets { Cover }
 import ./splice { Side, Span, Splice }
 import ./targets
 
@@ -21,8 +21,8 @@ pub data Plan { change: Change, lesson: Lesson? = none, notice: Notice = :quiet 
 pub fn plan(current: Letter, book: Book?, order: Order, viewport: Viewport) -> Plan {
   var planned = plan_order(current, book, order, viewport)
 
-  // The help mustn't hide what an utterance has done.
-  if order is not :open_help | :turn_page(_) { planned.change.marks.help_focus = none }
+  // A sheet mustn't hide what an utterance has done.
+  if order is not :open_help | :show_phrases | :turn_page(_) { planned.change.marks.cover = none }
   planned
 }
 
@@ -31,15 +31,16 @@ fn plan_order(current: Letter, book: Book?, order: Order, viewport: Viewport) ->
     :dictate(pieces) => dictate(current, pieces)
     :act(readings) => offer(current, targets.find(current, readings))
     :pick(number) => pick(current, number)
-    :open_help => mark(Marks { ..current.marks, help_focus: 0 })
+    :open_help => mark(Marks { ..current.marks, cover: Cover { sheet: :help } })
+    :show_phrases => mark(Marks { ..current.marks, cover: Cover { sheet: :phrases } })
     :close_help | :request(_) => mark(current.marks)
     :teach(words) => teach(current, book else return mark(current.marks, no_book), words)
     :forget(words) => forget(current.marks, book else return mark(current.marks, no_book), words)
-    :cancel if current.marks.help_focus is not none => mark(current.marks)
+    :cancel if current.marks.cover is not none => mark(current.marks)
     :cancel => cancel(current.marks)
     :go_to_edge(:backward) => select(Span.at(0))
     :go_to_edge(:forward) => select(Span.at(current.text.size))
-    :turn_page(direction) => turn_page(current, direction, viewport)
+    :turn_page(direction) => turn_page(current, book, direction, viewport)
   }
 }
 
@@ -82,10 +83,11 @@ fn forget(marks: Marks, book: Book, words: [Text]) -> Plan {
   }
 }
 
-fn turn_page(current: Letter, direction: Direction, viewport: Viewport) -> Plan {
-  if current.marks.help_focus is some(shown) {
-    help_focus = layout.turn_page(help.text, shown, viewport, direction)
-    return mark(Marks { ..current.marks, help_focus })
+fn turn_page(current: Letter, book: Book?, direction: Direction, viewport: Viewport) -> Plan {
+  if current.marks.cover is some(open) {
+    (text, shown) = open.shown(book)
+    cover = Cover { ..open, focus: layout.turn_page(text, shown, viewport, direction) }
+    return mark(Marks { ..current.marks, cover })
   }
 
   if not current.marks.choices.is_empty() { return turn_choices(current.marks, direction) }

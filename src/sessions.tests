@@ -89,7 +89,7 @@ test "whatever leaves numbers on the screen has changed nothing" (sayings: List<
     before = current.letter
     _ = current.hear(saying.utterance(), viewport)
     var frame = Frame.new((viewport.columns + 1, viewport.rows))
-    page.draw(edit frame, current.letter, viewport)
+    page.draw(edit frame, current.letter, current.book, viewport)
 
     marks = current.letter.marks
     expect current.letter.text.slice(marks.selection.start, marks.selection.end) is not none
@@ -97,7 +97,7 @@ test "whatever leaves numbers on the screen has changed nothing" (sayings: List<
       // Scratching a pick brings back the numbers along with the earlier text, as tested above.
       expect is_scratch(saying.utterance())
         or (current.letter.text == before.text and marks.selection == before.marks.selection)
-      expect marks.help_focus is not none or frame.text().contains("[")
+      expect marks.cover is not none or frame.text().contains("[")
     }
   }
 }

@@ -29,7 +29,9 @@ fn show_letter(edit app: App) {
   ui.with_size((columns, rows) => {
     // The last column is kept for a cursor at the end of a full row.
     app.viewport = Viewport { columns: max(columns - 1, 0), rows }
-    ui.canvas((edit frame) => page.draw(edit frame, app.editor.letter, app.viewport))
+    ui.canvas(
+      (edit frame) => page.draw(edit frame, app.editor.letter, app.editor.book, app.viewport)
+    )
   })
 }
 
@@ -42,7 +44,7 @@ fn show_notice(notice: Notice) {
 }
 
 fn hint(app: App) -> Text {
-  if app.editor.letter.marks.help_focus is not none { return "Say “close help”, or just carry on." }
+  if app.editor.letter.marks.cover is not none { return "Say “close help”, or just carry on." }
   utterance = app.editor.last_utterance() else return "Start dictating, or say “help”."
   "“Scratch that” would reverse: {utterance}"
 }

@@ -1,5 +1,7 @@
 // A Session runs the view with no terminal.
+import io
 import system { FakeDisk }
+import ./book_file
 import ./drafts
 import ./help
 
@@ -186,4 +188,57 @@ test "a lone guess is put as a question" {
 test "the letter stays in sight after a long utterance is scratched" {
   keys = "first words\r{"and so we went on ".repeat(90)}\rscratch that\r"
   expect screen_after(keys, (80, 24)).contains("│ First words")
+}
+
+fn teaching(text: Str, phrase: Str) -> Text { "{text}\rteach that as {phrase}\rdelete that\r" }
+
+test "the phrases are listed alphabetically, with their whole texts" {
+  keys = teaching("Zed", "zed")
+    + teaching("Ébé", "émile")
+    + teaching("Gone", "gone")
+    + teaching("tom O'Reilly new line 14 Elm Street of the town of Springfield", "home")
+    + teaching("Al", "al")
+    + "forget phrase gone\rshow phrases\r"
+  rows = screen_after(keys, (40, 12))
+    .lines()[1..7]
+    .map(row => "{row.trim_prefix("│ ").trim_suffix("│").trim_end()}")
+  expect rows == [
+    "al: Al",
+    "émile: Ébé",
+    "home: Tom O'Reilly",
+    "    14 Elm Street of the town of",
+    "Springfield",
+    "zed: Zed",
+  ]
+}
+
+test "the list of phrases pages and closes as the help does" {
+  keys = List.filled_by(12, n => teaching("text", "name {n + 10}")).join("") + "hi\rshow phrases\r"
+  expect screen_after(keys).contains("name 10: Text") and not screen_after(keys).contains("name 21")
+  expect screen_after(keys + "page down\rnext page\r").contains("name 21: Text")
+  expect screen_after(keys + "page down\rpage up\r").contains("name 10: Text")
+  expect screen_after(keys + each("close help\r", "cancel that\r", "there\r", "scratch that\r"))
+    .contains("│ Hi")
+}
+
+test "the list follows the book, even if another letter shortens it under a later page" {
+  var app = App.open("a.txt", ".", "."), session = ui.Session.new((40, 10))
+  session.send_keys(
+    teaching("é new line ".repeat(20), "long") + "show phrases\r" + "page down\r".repeat(5)
+  )
+  _ = session.render((edit provider) => with ui.View = edit provider { show(edit app) })
+  io.remove(book_file.file_in("."))
+  session.send_keys(each("page up\r", "help\rscratch that\r"))
+  frame = session.render((edit provider) => with ui.View = edit provider { show(edit app) })
+  expect frame.text().contains("no phrases yet")
+}
+
+test "the list says so if the book can't be read" {
+  io.save(book_file.file_in("."), "not a book")
+  expect screen_after("show phrases\r").contains("│ The phrase book can't be read.")
+}
+
+test "a tab in a taught text is drawn as it is in the letter" {
+  io.save("a.txt", "Tom\tLee")
+  expect screen_after("select all\rteach that\rshow phrases\r").contains("tom lee: Tom    Lee")
 }
