@@ -146,3 +146,103 @@ test "the warning doesn't hide that unsaved words have come back" {
   notice = open("a").notice
   expect warns(notice, "Restored") and warns(notice, "can't be read")
 }
+
+test "a disk that fails at any point of a change leaves the book as he's told" {
+  var letter = open("a", "Ann Beth")
+  say(edit letter, "select ann|teach that as nurse|select beth")
+  Disk.failing_changes = [Disk.changes_tried + each(0..10)]
+  notice = say(edit letter, "teach that as nurse")
+  expect stored("nurse") == if warns(notice, "is as it was") { "Ann" } else { "Beth" }
+  Disk.failing_changes = []
+  say(edit letter, "scratch that")
+  expect stored("nurse") == "Ann"
+}
+
+test "a change that the disk doesn't confirm stands, with a warning" {
+  var letter = open("a", "Ann")
+  say(edit letter, "select all")
+  Disk.syncs_before_failure = 1
+  expect warns(say(edit letter, "teach that"), "power cut") and stored("ann") == "Ann"
+}
+
+test "a power cut at any point of a change loses no phrase, and none that was reported" {
+  var letter = open("a", "Ann Beth")
+  say(edit letter, "select ann|teach that as nurse|teach that as friend|select beth")
+  Disk.power_loss_after = each(0..10)
+  notice = say(edit letter, "teach that as nurse")
+  Disk.restart(each(0..6))
+  expect stored("friend") == "Ann"
+  expect stored("nurse") == "Beth" or (stored("nurse") == "Ann" and notice is :problem(_))
+}
+
+type Phrase = nurse | friend
+type Deed = teach(Phrase) | forget(Phrase) | scratch | redo | crash
+type Deeds = List<(Bool, Deed)> where it.size <= 16
+
+// The model has every change that's in force for each phrase, in order. A change can be scratched
+// only while it's the last, and redone only on top of the one that it followed.
+data Taught { id: Int, text: Text? }
+data Memory { phrase: Phrase, change: Taught, followed: Int?, is_spent: Bool = false }
+data History { past: List<Memory?> = [], scratched: List<Memory?> = [] }
+data Model { changes: Map<Phrase, List<Taught>> = Map() }
+
+fn Model.last(self, phrase: Phrase) -> Taught? { (try @changes.get(phrase)).last() }
+
+fn Model.make(edit self, phrase: Phrase, change: Taught) -> Memory {
+  followed = @last(phrase)?.id
+  @changes.get_or_insert(phrase, []).push(change)
+  Memory { phrase, change, followed }
+}
+
+fn Model.cross(edit self, step: Memory?, is_redo: Bool) -> Memory? {
+  memory = try step
+  needed = if is_redo { memory.followed } else { memory.change.id }
+  if memory.is_spent or @last(memory.phrase)?.id != needed {
+    return Memory { ..memory, is_spent: true }
+  }
+
+  if is_redo { return @make(memory.phrase, memory.change) }
+  _ = @changes[memory.phrase].pop()
+  memory
+}
+
+test "two letters lose or alter a phrase only as he asks, whatever they do in turn" (deeds: Deeds) {
+  set_time_limit(120s)
+  var letters = [open("0", "Ann"), open("1", "Beth")], model = Model {}
+  var histories = [History {}, History {}]
+  for id, (is_second, deed) in deeds {
+    at = if is_second { 1 } else { 0 }
+    edit history = histories[at]
+    match deed {
+      :teach(phrase) => {
+        say(edit letters[at], "select all|teach that as {phrase.name}")
+        memory = model.make(phrase, Taught { id, text: letters[at].editor.letter.text })
+        history = History { past: history.past + [none, memory] }
+      }
+      :forget(phrase) => {
+        say(edit letters[at], "forget phrase {phrase.name}")
+        is_known = model.last(phrase)?.text is not none
+        memory = if is_known { model.make(phrase, Taught { id, text: none }) } else { none }
+        history = History { past: history.past + [memory] }
+      }
+      :scratch => {
+        say(edit letters[at], "scratch that")
+        if history.past.pop() is some(step) {
+          history.scratched.push(model.cross(step, is_redo: false))
+        }
+      }
+      :redo => {
+        say(edit letters[at], "redo that")
+        step: Memory? = if history.scratched.pop() is some(last) { last } else { none }
+        history.past.push(model.cross(step, is_redo: true))
+      }
+      :crash => {
+        Disk.restart(id % 9)
+        letters[at] = open("{at}", "Text {id}")
+        history = History {}
+      }
+    }
+
+    for phrase in Phrase.all { expect stored(phrase.name) == model.last(phrase)?.text }
+  }
+}

@@ -7,7 +7,7 @@ import ./grammar
 import ./layout { Viewport }
 import ./letter { Letter }
 import ./page
-import ./phrase_book { Book }
+import ./phrase_book { Book, Entry }
 
 const viewport = Viewport { columns: 16, rows: 4 }
 const opening = "Dear Émile,\n\nTheir dog is \"there\", then.  Straße—日本 to you, dear"
@@ -33,6 +33,8 @@ const fixed_phrases: List<Text> = [
   "page up",
   "page down",
   "help",
+  "teach that",
+  "show phrases",
   "save",
   "quit without saving",
 ]
@@ -52,6 +54,8 @@ const forms = fixed_phrases + [
   "go after X",
   "uppercase X",
   "capitalize X",
+  "teach that as X",
+  "forget phrase X",
 ]
 
 data Saying { form: u8, x: u8, y: u8 }
@@ -65,13 +69,17 @@ fn Saying.utterance(self) -> Text {
 
 fn is_scratch(utterance: Str) -> Bool { utterance is "scratch that" | "undo that" }
 
+fn state_of(current: Editor) -> (Letter, Map<Text, Entry>?) {
+  (current.letter, current.book?.entries)
+}
+
 test "scratch that returns to the state before each utterance in turn" (sayings: List<Saying>) {
-  var current = Editor.new(opening), earlier = List<Letter>()
+  var current = Editor.new(opening), earlier = List<(Letter, Map<Text, Entry>?)>()
   for utterance in sayings.map(saying => saying.utterance()) {
-    before = current.letter
+    before = state_of(current)
     _ = current.hear(utterance, viewport)
     if is_scratch(utterance) {
-      expect current.letter == (earlier.pop() else before)
+      expect state_of(current) == (earlier.pop() else before)
     } else {
       earlier.push(before)
     }
@@ -79,7 +87,7 @@ test "scratch that returns to the state before each utterance in turn" (sayings:
 
   while earlier.pop() is some(expected) {
     _ = current.hear("scratch that", viewport)
-    expect current.letter == expected
+    expect state_of(current) == expected
   }
 }
 
@@ -112,6 +120,18 @@ test "literally writes down any command, in any state" (sayings: List<Saying>, l
   expect reply.request is none
 }
 
+test "literally writes a phrase's own words, though they write its text without it" (last: Saying) {
+  var current = Editor.new("Zed")
+  said = "so {last.utterance()}"
+  for utterance in ["select all", "teach that as {said}", "literally {said}"] {
+    _ = current.hear(utterance, viewport)
+  }
+
+  expect unicode.equals_no_case(current.letter.text, said)
+  _ = current.hear(said, viewport)
+  expect current.letter.text.ends_with(" Zed")
+}
+
 fn is_text(utterance: Str) -> Bool {
   grammar.parse(grammar.words_of(utterance), is_choosing: true, book: Book.new())
     is :order(:dictate(_))
@@ -138,7 +158,7 @@ test "no command ignores a word, wherever it's put" (x: u8, y: u8) {
         book: Book.new(),
       ) else panic("it moved through the history")
       expect match order {
-        :dictate(pieces) => pieces.has("zebra")
+        :dictate(pieces) | :teach(pieces) | :forget(pieces) => pieces.has("zebra")
         :act(readings) => readings.all(reading => "{reading}".contains("zebra"))
         else => false
       }
@@ -152,12 +172,18 @@ test "no message grows with what he said or named" {
   for form in forms {
     var current = Editor.new(long)
     said = form.replace("X", long).replace("Y", long)
-    for utterance in [said, "scratch that", "redo that"] {
-      if current.hear(utterance, viewport).notice is :done(message) | :problem(message) {
-        // That's two rows of a usual screen.
-        expect message.char_count() <= 156
-      }
-    }
+    for utterance in [said, "scratch that", "redo that"] { check_message(edit current, utterance) }
+  }
+
+  var current = Editor.new(long)
+  script = "select all|teach that|teach that as {long}|forget phrase {long}|scratch that|redo that"
+  for utterance in script.split('|') { check_message(edit current, utterance) }
+}
+
+fn check_message(edit current: Editor, utterance: Str) {
+  if current.hear(utterance, viewport).notice is :done(message) | :problem(message) {
+    // That's two rows of a usual screen.
+    expect message.char_count() <= 156
   }
 }
 
