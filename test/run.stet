@@ -90,4 +90,23 @@ fn main() {
   if io.read_text("letter.txt") != visit.repeat(20_000) + "Thanks\n" {
     panic("it didn't keep to the last paragraph")
   }
+
+  // A phrase whose text is a megabyte, which one run teaches and the next writes and finds.
+  io.save("letter.txt", paragraph.repeat(20_000) + "Tom")
+  session([
+    ("select all", "Selected"),
+    ("teach that", "Taught “dear ann"),
+    ("teach that as my diary", "Taught “my diary”"),
+    ("show phrases", "│ dear ann their garden"),
+    ("delete that", "Deleted"),
+  ])
+  session([
+    ("my diary", "│ Tom"),
+    ("insert love after my diary", "│ Tom love"),
+    ("forget phrase my diary", "Forgot"),
+    ("scratch that", "“my diary” stands for"),
+  ])
+  if io.read_text("letter.txt") != paragraph.repeat(20_000) + "Tom love\n" {
+    panic("it didn't write just the phrase's text")
+  }
 }
