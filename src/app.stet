@@ -13,18 +13,16 @@ pub type App {
   pub readonly editor: Frozen<Editor>,
   pub readonly file: LetterFile,
   draft_folder: Path,
-  book_folder: Path,
   pub readonly has_quit: Bool = false,
   pub readonly notice: Notice = :quiet,
   // How much of the letter the screen has room for.
   pub viewport: Viewport = Viewport { columns: 0, rows: 0 },
 }
 
-pub fn App.open(path: Path, draft_folder: Path, book_folder: Path) -> App {
+pub fn App.open(path: Path, draft_folder: Path) -> App {
   // A recovery copy that's there is what he gets back.
   claim if succeeds {
     result.draft_folder == draft_folder
-      and result.book_folder == book_folder
       and result.file.path == path
       and any drafts.load(folder) returned found {
         folder == draft_folder
@@ -33,7 +31,7 @@ pub fn App.open(path: Path, draft_folder: Path, book_folder: Path) -> App {
   }
 
   (file, text) = storage.open(path)
-  var app = App { editor: Frozen.of(Editor.new(text)), file, draft_folder, book_folder }
+  var app = App { editor: Frozen.of(Editor.new(text)), file, draft_folder }
   if drafts.load(draft_folder) is some(draft) and draft.text != text {
     app.editor = Frozen.of(Editor.new(draft.text))
     app.file.resume_from(draft.based_on)
@@ -46,12 +44,12 @@ pub fn App.open(path: Path, draft_folder: Path, book_folder: Path) -> App {
 }
 
 fn App.read_book(edit self) {
-  book = book_file.load(@book_folder)
+  book = book_file.load()
   @editor.edit_value(current => current.book = book)
 }
 
 fn App.warn_of_book(edit self) {
-  path = book_file.file_in(@book_folder).display()
+  path = book_file.path().display()
   @notice = with_warning(@notice, "The phrase book can't be read, so it isn't used: {path}")
 }
 
@@ -115,9 +113,12 @@ fn App.hear(edit self, utterance: Str) {
 
 // The utterance is heard by a copy of the editor, which is kept only once its book is stored.
 fn App.change_book(edit self, utterance: Str) {
+  // A change is reported as done only once it's safely stored.
+  claim @notice is :problem(_) or book_file.update returned :safe
+
   viewport = @viewport
   var next = @editor, notice: Notice = :quiet
-  durability = book_file.update(@book_folder, stored => next.edit_value(current => {
+  durability = book_file.update(stored => next.edit_value(current => {
     current.book = stored
     notice = current.hear(utterance, viewport).notice
     current.book else panic("an utterance took the book away")

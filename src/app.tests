@@ -1,9 +1,10 @@
 import io
-import system { FakeDisk }
+import system { FakeDisk, FakeEnv }
 
-with Fs, Disk, FileInfo, FileControl = FakeDisk.new()
+with Env = FakeEnv { vars: Map.of_pairs([("HOME", "/home/tom")]) },
+  Fs, Disk, FileInfo, FileControl = FakeDisk.new()
 
-fn start() -> App { App.open("a.txt", ".", ".") }
+fn start() -> App { App.open("a.txt", ".") }
 
 fn App.say(edit self, utterances: [Str]) {
   for char in "{utterances.join("\r")}\r".chars { @type_char(char) }

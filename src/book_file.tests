@@ -1,15 +1,15 @@
 import file_details
-import system { FakeDisk }
+import system { FakeDisk, FakeEnv }
 import ./app { App }
 import ./planner { Notice }
 
-with Fs, Disk, FileInfo, FileControl = FakeDisk.new()
+with Env = FakeEnv { vars: Map.of_pairs([("HOME", "/home/tom")]) },
+  Fs, Disk, FileInfo, FileControl = FakeDisk.new()
 
 // Opens a letter that has `text`, with a recovery folder of its own.
 fn open(name: Str, text: Str = "") -> App {
-  io.make_folders("state/{name}")
   io.save("./{name}", text)
-  App.open("./{name}", "state/{name}", "state")
+  App.open("./{name}", drafts.make_folder("./{name}"))
 }
 
 // A bar in `script` ends an utterance. Returns the reply to the last one.
@@ -22,14 +22,12 @@ fn warns(notice: Notice, text: Str) -> Bool {
   notice is :problem(message) and message.contains(text)
 }
 
-fn stored(phrase: Str) -> Text? {
-  (load("state") else panic("it can't be read")).text_of(phrase)
-}
+fn stored(phrase: Str) -> Text? { (load() else panic("it can't be read")).text_of(phrase) }
 
 test "a phrase is kept privately for other letters, even after quit without saving" {
   var first = open("a")
   say(edit first, "spell capital m c capital d o n a l d|teach that|quit without saving")
-  expect first.has_quit and file_details.metadata(file_in("state"), follow: true)?.mode == 0o600
+  expect first.has_quit and file_details.metadata(path(), follow: true)?.mode == 0o600
 
   var second = open("b")
   say(edit second, "ask mcdonald comma not mcdonalds comma for mcdonald's form period")
@@ -108,7 +106,7 @@ test "a scratch or a redo that can't be stored can be tried again" {
 
 test "a letter that's stuck holding the book delays nothing but a change to it" {
   var letter = open("a", "Ann")
-  _lock = io.lock("state/")
+  _lock = io.lock("{folder()}/")
   start = Clock.monotonic()
   say(edit letter, "oops|scratch that|redo that|select ann")
   expect Clock.monotonic() - start < 1s
@@ -117,32 +115,32 @@ test "a letter that's stuck holding the book delays nothing but a change to it" 
 
 test "a book that can't be read is left alone, and the letter works without it" {
   damaged = each("not a book", "", "\{}", `{"entries":{},"last_serial":0,"newer":1}`)
-  io.make_folders("state")
-  io.save(file_in("state"), damaged)
+  io.make_folders(folder())
+  io.save(path(), damaged)
   var letter = open("a")
   expect warns(letter.notice, "phrase book can't be read")
   expect say(edit letter, "ask permobil") is :quiet
   expect warns(say(edit letter, each("teach that", "forget phrase permobil")), "can't be read")
   expect say(edit letter, "scratch that|redo that|save") == :done("Saved.")
-  expect io.read_text("a") == "Ask permobil\n" and io.read_text(file_in("state")) == damaged
+  expect io.read_text("a") == "Ask permobil\n" and io.read_text(path()) == damaged
 }
 
 test "a book that's damaged while a letter is open is left alone until it's mended" {
   var letter = open("a", "Ann")
   say(edit letter, "select all|teach that as nurse")
-  sound = io.read(file_in("state"))
-  io.save(file_in("state"), "not a book")
+  sound = io.read(path())
+  io.save(path(), "not a book")
   expect warns(say(edit letter, "nurse"), "can't be read") and letter.editor.letter.text == "Nurse"
   expect warns(say(edit letter, "scratch that|scratch that"), "can't be read")
-  expect io.read_text(file_in("state")) == "not a book"
-  io.save(file_in("state"), sound)
+  expect io.read_text(path()) == "not a book"
+  io.save(path(), sound)
   expect say(edit letter, "scratch that") is :done(_) and stored("nurse") is none
 }
 
 test "the warning doesn't hide that unsaved words have come back" {
   var letter = open("a")
   say(edit letter, "hello")
-  io.save(file_in("state"), "not a book")
+  io.save(path(), "not a book")
   notice = open("a").notice
   expect warns(notice, "Restored") and warns(notice, "can't be read")
 }

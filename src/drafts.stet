@@ -59,6 +59,7 @@ pub fn load(folder: Path) -> Draft? {
     }
   }
 
+  claim before io.read(path, _) { path == file_in(folder) }
   claim if succeeds and result is none { io.read failed io.Error { reason: :missing, .. } }
 
   bytes = io.read(file_in(folder)) catch io.Error { reason: :missing, .. } { return none }

@@ -7,7 +7,7 @@ with Env = FakeEnv { vars: Map.of_pairs([("HOME", "/home/tom")]) },
 
 // Opens the letter as main does, says the utterances, and stops as if it had crashed.
 fn text_after(letter: Path, utterances: [Str]) -> Text {
-  var app = App.open(letter, make_folder(letter), root())
+  var app = App.open(letter, make_folder(letter))
   for char in "{utterances.join("\r")}\r".chars { app.type_char(char) }
   app.editor.letter.text
 }

@@ -4,7 +4,7 @@ import ./choices { Choice }
 import ./grammar { Command, Request }
 import ./layout { Viewport }
 import ./letter { Change, Letter }
-import ./phrase_book { Book, Lesson, Swap }
+import ./phrase_book { Book, Entry, Lesson, Swap }
 import ./planner { Notice }
 import ./reach
 import ./splice { Side, Span }
@@ -44,6 +44,9 @@ pub fn Editor.hear(edit self, utterance: Str, viewport: Viewport) -> Reply {
     (result.request == request)
       == any Editor.obey(_, command, _, _) returned _ { command == :order(:request(request)) }
   }
+
+  // The caller has to store the book only when it's told to expect that.
+  claim if not (old self).may_change_book(utterance) { @book == old @book }
 
   words = grammar.words_of(utterance)
   if words.is_empty() { return Reply {} }
@@ -111,6 +114,16 @@ spec fn is_beside(text: Str, named: Span, side: Side, place: Span) -> Bool {
   }
 }
 
+spec fn entry_in(book: Book?, phrase: Str) -> Entry? { (try book).entries.get(phrase) }
+
+// The last of `steps` left the phrase just as the book has it now.
+spec fn last_touched(steps: [Step], book: Book?, phrase: Str) -> Bool {
+  steps.last() is some(step)
+    and step.swap is some(swap)
+    and swap.phrase == phrase
+    and swap.expected == entry_in(book, phrase)
+}
+
 fn Editor.obey(edit self, command: Command, utterance: Str, viewport: Viewport) -> Notice {
   // A target that could mean several things changes nothing, and they're all offered.
   claim if command is :order(:act(readings)) and targets.find(old @letter, readings).size > 1 {
@@ -169,6 +182,30 @@ fn Editor.obey(edit self, command: Command, utterance: Str, viewport: Viewport) 
   // No other order changes the text.
   claim if command is :order(order) and order is not :dictate(_) | :act(_) | :pick(_) {
     @letter.text == old @letter.text
+  }
+
+  // A phrase changes only if he teaches or forgets it, or scratches or redoes its last change.
+  claim every phrase: Text {
+    entry_in(@book, phrase) == entry_in(old @book, phrase) or match command {
+      :order(:teach(words)) => words.is_empty() or phrase == phrase_book.phrase_of(words)
+      :order(:forget(words)) => phrase == phrase_book.phrase_of(words)
+      :order(_) => false
+      :scratch => last_touched(old @past, old @book, phrase)
+      :redo => last_touched(old @scratched, old @book, phrase)
+    }
+  }
+
+  // No utterance changes two phrases.
+  claim every one: Text {
+    every other: Text {
+      one == other
+        or entry_in(@book, one) == entry_in(old @book, one)
+        or entry_in(@book, other) == entry_in(old @book, other)
+    }
+  }
+
+  claim if command is :order(:teach(_) | :forget(_) | :show_phrases) {
+    is_untouched(old @letter, @letter)
   }
 
   match command {

@@ -28,17 +28,23 @@ claim never uses files except [
 ]
 
 claim never uses LetterFile.save except [App.carry_out]
+claim never uses book_file.update except [App.change_book]
 claim never uses drafts.discard except [App.update_draft]
 
 // No file is read but the letter, its recovery copy and the phrase book. The limits in package.stet
 // can't say this, since they count finding where a path leads as reading.
-claim before io.read(path, _) {
+// Each of these three claims to read just its own file.
+claim never uses io.read except [storage.open, drafts.load, book_file.load]
+
+claim before storage.open(path) {
+  any cli.read<Options>(_, _, _, _, _) returned options { path == options.file.path() }
+}
+
+claim before drafts.load(folder) {
   any cli.read<Options>(_, _, _, _, _) returned options {
-    path == options.file.path()
-      or any drafts.make_folder(letter) returned folder {
-        letter == options.file.path() and path == drafts.file_in(folder)
-      }
-      or any drafts.root() returned root { path == book_file.file_in(root) }
+    any drafts.make_folder(letter) returned made {
+      letter == options.file.path() and folder == made
+    }
   }
 }
 
@@ -75,7 +81,7 @@ fn edit_letter(path: Path) -> u8 {
     return io.report(1, "spoken: that letter is already open")
   }
 
-  var app = App.open(path, draft_folder, book_folder: drafts.root())
+  var app = App.open(path, draft_folder)
   exit_code = run_on_screen(edit app) catch e {
     io.report(1, "spoken: can't use the terminal: {e}")
   }

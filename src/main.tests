@@ -65,8 +65,7 @@ test "an utterance that panics leaves the letter as it was, and the next ones ar
   Stdin.after(3s, "scratch that\rsoon\r")
   Stdin.after(4s, "\x03")
   with Fs = PanicsOnRemove {} { expect main() == 130 }
-  expect App.open("a.txt", drafts.make_folder("a.txt"), drafts.root()).editor.letter.text
-    == "Hello again soon"
+  expect App.open("a.txt", drafts.make_folder("a.txt")).editor.letter.text == "Hello again soon"
 }
 
 test "an utterance that panics in a paste drops that paste, and nothing else" {
@@ -78,8 +77,7 @@ test "an utterance that panics in a paste drops that paste, and nothing else" {
   Stdin.after(3s, "soon\r")
   Stdin.after(4s, "\x03")
   with Fs = PanicsOnRemove {} { expect main() == 130 }
-  expect App.open("a.txt", drafts.make_folder("a.txt"), drafts.root()).editor.letter.text
-    == "Hello again soon"
+  expect App.open("a.txt", drafts.make_folder("a.txt")).editor.letter.text == "Hello again soon"
 }
 
 test "words come back through a link, and no file is read but the letter, its copy and the book" {
@@ -94,6 +92,6 @@ test "words come back through a link, and no file is read but the letter, its co
 
   kept = drafts.file_in(drafts.make_folder("real/a.txt")).display()
   read = Fs.read.calls.map(call => if call.args.at is :path(path) { path.display() } else { "" })
-  book = book_file.file_in(drafts.root()).display()
+  book = book_file.path().display()
   expect read == ["link/a.txt", kept, book, book, "real/a.txt", kept, book, book]
 }

@@ -26,6 +26,8 @@ pub fn open(path: Path) -> (LetterFile, Text) {
       and result.0.form.has_returns == held.contains("\r\n")
   }
 
+  claim before io.read(source, _) { source == path }
+
   contents = read_if_present(path)
   text = decode(contents else "")
   (LetterFile { path, form: form_of(contents else ""), expected: contents, saved: text }, text)

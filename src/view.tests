@@ -1,17 +1,19 @@
 // A Session runs the view with no terminal.
 import io
-import system { FakeDisk }
+import system { FakeDisk, FakeEnv }
 import ./book_file
 import ./drafts
 import ./help
 
-with Fs, Disk, FileInfo, FileControl = FakeDisk.new()
+with Env = FakeEnv { vars: Map.of_pairs([("HOME", "/home/tom")]) },
+  Fs, Disk, FileInfo, FileControl = FakeDisk.new()
 
 fn frame_after(keys: Str, size: (Int, Int) = (40, 10)) -> Frame {
   // An earlier call's words would be restored, or run into these.
   drafts.discard(".")
+  io.make_folders(drafts.root())
   _ = Hearing.finish()
-  var app = App.open("a.txt", ".", "."), session = ui.Session.new(size)
+  var app = App.open("a.txt", "."), session = ui.Session.new(size)
   session.send_keys(keys)
   session.render((edit provider) => with ui.View = edit provider { show(edit app) })
 }
@@ -58,7 +60,7 @@ test "turning a page leaves the cursor, and dictation comes back to it" {
 }
 
 test "a screen with no room for the letter still hears" {
-  var app = App.open("a.txt", ".", "."), session = ui.Session.new((each(1, 4, 40), each(1, 3, 5)))
+  var app = App.open("a.txt", "."), session = ui.Session.new((each(1, 4, 40), each(1, 3, 5)))
   session.send_keys("hello\rpage up\rpage down\r")
   _ = session.render((edit provider) => with ui.View = edit provider { show(edit app) })
   expect app.editor.letter.text == "Hello"
@@ -143,7 +145,7 @@ fn tagged(matches: Matches, changed: Int?) -> Text {
 
 fn text_after(keys: Str) -> Text {
   _ = frame_after(keys)
-  App.open("a.txt", ".", ".").editor.letter.text
+  App.open("a.txt", ".").editor.letter.text
 }
 
 test "saying the number that's drawn at a match changes that match" (matches: Matches) {
@@ -222,19 +224,21 @@ test "the list of phrases pages and closes as the help does" {
 }
 
 test "the list follows the book, even if another letter shortens it under a later page" {
-  var app = App.open("a.txt", ".", "."), session = ui.Session.new((40, 10))
+  io.make_folders(drafts.root())
+  var app = App.open("a.txt", "."), session = ui.Session.new((40, 10))
   session.send_keys(
     teaching("é new line ".repeat(20), "long") + "show phrases\r" + "page down\r".repeat(5)
   )
   _ = session.render((edit provider) => with ui.View = edit provider { show(edit app) })
-  io.remove(book_file.file_in("."))
+  io.remove(book_file.path())
   session.send_keys(each("page up\r", "help\rscratch that\r"))
   frame = session.render((edit provider) => with ui.View = edit provider { show(edit app) })
   expect frame.text().contains("no phrases yet")
 }
 
 test "the list says so if the book can't be read" {
-  io.save(book_file.file_in("."), "not a book")
+  io.make_folders(drafts.root())
+  io.save(book_file.path(), "not a book")
   expect screen_after("show phrases\r").contains("│ The phrase book can't be read.")
 }
 
