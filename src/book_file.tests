@@ -36,6 +36,13 @@ test "a phrase is kept privately for other letters, even after quit without savi
     == "Ask McDonald, not mcdonalds, for McDonald's form. Ask mcdonald"
 }
 
+test "a command that's also a phrase is still obeyed" {
+  var first = open("a", "SAVE scratch that"), second = open("b")
+  say(edit first, "select save|teach that|select scratch that|teach that as my rule")
+  say(edit second, "i give to save|my rule|teach that class|Save")
+  expect io.read_text("b") == "I give to SAVE scratch that teach that class\n"
+}
+
 test "an open letter has another's change by its next utterance" {
   var first = open("a", "Tom O'Reilly\n14 Elm Street"), second = open("b")
   say(edit first, "select all|teach that as my home address")
