@@ -1,16 +1,15 @@
 # Notes
 
 ## Open questions
-- Does "literally" later in an utterance keep the phrase book out? Here it doesn't, since it has always been just a word there. So "change ann to literally shivon" writes `Literally Siobhan`. To get a phrase's own words into a correction, select the place and then say "literally shivon".
-- Should "scratch that" go past a teaching that it can't reverse because the book can't be read or stored? Here it says so and stays there, so that saying it again tries again and takes no words from the letter. But earlier utterances can't be scratched until the book is mended.
-- Should a hyphenated word match a phrase that has its halves? Here it doesn't. "Teach that" on `Smith-Jones` makes the phrase "smith jones", so if the recognizer types "smith-jones", he has to teach it as that.
+- Should "change all" win when the utterance can be read in another way too? Here it doesn't, because of rule 3. In `It is all right. Turn right.`, "change all right to fine" numbers two choices: the words "all right", and every "right". The same goes for a second "to". He's asked only if more than one reading finds something.
+- Should "change all colon to …" change both the word and the mark, if the letter has both? Here it numbers the two, and changes every place of the one that he picks.
 
 ## Rules that must always hold
 1. What I say is a command only if the whole of it fits one. Anything else is written down. The phrase book has no say in that, and what it writes is never obeyed.
 2. If I say "literally" first, the rest is written down as I said it, whatever it is and whatever I've taught.
-3. If what I asked for could mean several places, my letter doesn't change until I pick one.
-4. "Scratch that" reverses exactly one utterance, and puts back all that it did to my letter or my book, including which dots end sentences.
-5. A correction changes only what I named and, right beside it, the spaces, the capital, and the marks, the hyphen and the line breaks that README.md gives. It never loses a word that I didn't name.
+3. If what I asked for could mean several places, my letter doesn't change until I pick one. The places of one reading of "change all" count as one.
+4. "Scratch that" reverses exactly one utterance, and puts back all that it did to my letter, at every place, or to my book, including which dots end sentences.
+5. A correction changes only what I named and, right beside it, the spaces, the capital, and the marks, the hyphen and the line breaks that README.md gives. It never loses a word that I didn't name, and "change all" loses none outside the places that it found.
 6. I never lose what I dictated unless I ask to, and a save that fails says so.
 7. I never need a key that my recognizer can't send.
 8. The editor reads and writes no file but my letter, its recovery copy and the phrase book. Finding where a path leads isn't reading.
@@ -23,7 +22,7 @@
 - An exact spelling doesn't win over a word that sounds the same. "Select their" numbers every "their", "there" and "they're".
 - Turning a page, selecting, asking for help and picking a number are each an utterance to scratch. An Enter with no words isn't.
 - "Scratch that" doesn't reach into an earlier session. "Redo that" works until something else is said.
-- After "literally", the name of a mark is a word too. "Literally" alone, or later in an utterance, is just a word.
+- After "literally", the name of a mark is a word too. "Literally" alone, or later in an utterance, is just a word, and doesn't keep the phrase book out.
 - A command whose target isn't in the letter changes nothing, and isn't written down.
 - A lone match by sound is changed at once, even if it's spelled differently.
 - Words that are only close in sound or spelling are tried when nothing sounds the same. Even one such match has to be picked before the letter changes.
@@ -61,10 +60,18 @@
 - An utterance that panics is dropped, and isn't one to scratch. If it came in a paste, that whole paste is dropped.
 - Ctrl-C closes the editor and keeps the recovery copy. If that can't be written, the letter is printed.
 
+### Change all
+- The places are changed from the top down, each as a single change would after those above it. That shows only where two are side by side.
+- Places that are left out for already reading as the new words don't count as overlapping, and nor do those that overlap a changed one. Of two that start together, the longer is changed. An abbreviation's dot is part of its place.
+- An utterance that fits "change all" gets no guesses, even for a phrase that starts with "all".
+- "Change all the word period to …" names just the word, as "the word" does elsewhere.
+- When it's one of several choices, its number is at its first place, and the list opens at its page.
+
 ### The phrase book
 - A phrase is kept in lower case, and `’` in it is `'`. An abbreviation in it matches with or without its last dot. So does a title, unless it's the last word, so "Dr. lee" says the phrase "dr lee", but "Ms." doesn't say "ms".
 - The words after "teach that as" and "forget phrase" are taken as they are. They aren't spelled, looked up or turned into marks. Only the name of one mark is refused, so "mark" and "comma comma" can be phrases.
 - A mark's name wins over a phrase that starts inside it, or that's only its first word. So "question mark" is `?` even if "question" or "mark" is a phrase.
+- A hyphenated word doesn't match a phrase that has its halves, so "smith-jones" has to be taught as that.
 - A phrase that was taught with its `'s` wins over the one without it.
 - A text's first word gets a capital just where it would if it were dictated, so `de la Cruz` can gain one and `eBay` can't. Marks at a text's ends are spaced as they are on a dictated word, and a text that's only a title gets a dot where a dictated one would.
 - A phrase finds its text only as whole words, with the same marks, spaces and line breaks, and not by sound. With `'s` it finds the text with `'s`. "Select all" and "that" keep their meanings.
@@ -73,6 +80,7 @@
 - Teaching, forgetting and "show phrases" are each an utterance to scratch, even if they're refused.
 - Another letter has changed a phrase if it has taught or forgotten it, even to the same effect, and hasn't scratched that. A scratch or a redo that leaves the phrase for that reason still uses up its utterance, which then never changes the book again.
 - To notice that, the book keeps the words of a forgotten phrase, but not its text.
+- A scratch that can't be stored says so and stays at that teaching, so earlier utterances can't be scratched until the book works again.
 - The list of phrases ignores accents and apostrophes in its order, and follows the book as it changes. "Close help" closes it.
 - The book is read again at each utterance. If it stops being readable, he's warned once, and it isn't used until it's mended.
 - A change waits five seconds for another letter to finish its own, and is then refused.
