@@ -1,0 +1,126 @@
+// Writes the same pieces over many places, in one pass through the letter.
+//
+// `prose.write` takes time for all of the text that it's given, so it's given only what's around
+// each place.
+import unicode
+import ./capitals
+import ./prose { Cursor }
+import ./splice { Span }
+
+// The letter as it stands is `text`, and then the original from `taken` on.
+pub type Sweep {
+  pub readonly text: Text = "",
+  pub readonly shared_periods: List<Size> = [],
+  pub readonly cursor: Cursor,
+  // How many places have been changed, and what was written at the last.
+  pub readonly count: Size = 0,
+  pub readonly written: Span = Span.at(0),
+  taken: Size = 0,
+  // Where the last changed place ended in the original, with any abbreviation's dot.
+  named_end: Size = 0,
+}
+
+data Original { text: Str, shared_periods: [Size] }
+
+// Gives each of `places` in turn what `prose.write` would, unless it overlaps one that has been
+// changed. They're runs of whole tokens, in the order of their starts.
+pub fn write_each(
+  text: Str,
+  places: [Span],
+  pieces: [Text],
+  shared_periods: [Size],
+  cursor: Cursor,
+) -> Sweep {
+  require not pieces.is_empty()
+
+  original = Original { text, shared_periods }
+  var sweep = Sweep { cursor }
+  for place in places {
+    if place.start >= sweep.named_end { sweep.write(original, place, pieces) }
+  }
+
+  sweep.take_until(original, text.size)
+  sweep
+}
+
+fn Sweep.write(edit self, original: Original, place: Span, pieces: [Text]) {
+  moved = @take_place(original, place)
+  @take_until(original, context_end(original.text, place.end))
+
+  // Positions in `context` are short by `offset`.
+  offset = context_start(@text, moved.start)
+  context = @text[offset..]
+  named = Span { start: moved.start - offset, end: moved.end - offset }
+  nearby = @shared_periods.split_off(count_until(@shared_periods, offset))
+  periods: List<Size> = nearby.map(end => end - offset)
+  writing = prose.write(context, named, pieces, periods)
+
+  @count += 1
+  @written = Span { start: writing.written.start + offset, end: writing.written.end + offset }
+  @named_end = place.end + prose.with_abbreviation_dot(context, named, periods).end - named.end
+  if @cursor.position >= offset {
+    cursor = writing.moved(Cursor { ..@cursor, position: @cursor.position - offset }, named)
+    @cursor = Cursor { ..cursor, position: cursor.position + offset }
+  }
+
+  // What follows the splice is left to be taken again.
+  splice = writing.splice
+  @taken -= context.size - splice.span.end
+  @text.truncate(offset + splice.span.start)
+  @text.add(splice.inserted)
+  @shared_periods.extend(writing.shared_periods.map(end => end + offset))
+  @shared_periods.truncate(count_until(@shared_periods, @text.size))
+}
+
+// Returns where `place` has come to. If it's right after the last one, its first letter may have
+// been written again already, and have another size in its new case.
+fn Sweep.take_place(edit self, original: Original, place: Span) -> Span {
+  if @taken < place.start { @take_until(original, place.start) }
+  letter = original.text[place.start..@taken]
+  capital = unicode.upper(letter)
+  start = @text.size - if @text.ends_with(capital) { capital.size } else { letter.size }
+  @take_until(original, place.end)
+  Span { start, end: @text.size }
+}
+
+fn Sweep.take_until(edit self, original: Original, end: Size) {
+  periods = original.shared_periods
+  for period in periods[count_until(periods, @taken)..count_until(periods, end)] {
+    @shared_periods.push(period - @taken + @text.size)
+  }
+
+  @text.add(original.text[@taken..end])
+  @taken = end
+}
+
+fn count_until(periods: [Size], end: Size) -> Size {
+  periods.partition_point(period => period <= end)
+}
+
+// On each side, `prose.write` looks past the spaces and quotes to the nearest word, and at no more
+// than this many characters beyond it, as it does to tell "I" from "I.R.S."
+const margin = 3
+
+fn context_start(text: Str, place_start: Size) -> Size {
+  var (rest, _) = unicode.split_suffix_where(text[..place_start], is_gap)
+  while rest.next_back() is some(char) and is_in_word(char, rest.ends_with(".")) {}
+
+  for _ in 1..margin { _ = rest.next_back() }
+  rest.size
+}
+
+// The place may yet take in an abbreviation's dot.
+fn context_end(text: Str, place_end: Size) -> Size {
+  var (_, rest) = unicode.split_prefix_where(text[place_end..].trim_prefix("."), is_gap)
+  while rest.next_char() is some(char) and is_in_word(char, rest.starts_with(".")) {}
+
+  for _ in 1..margin { _ = rest.next_char() }
+  text.size - rest.size
+}
+
+fn is_gap(char: Char) -> Bool { char.is_space() or capitals.is_blank_or_enclosing(char) }
+
+// Single dots are part of a word, since it may be an abbreviation.
+fn is_in_word(char: Char, is_dot_next: Bool) -> Bool {
+  prose.is_word_char(char) or char == '\'' or (char == '.' and not is_dot_next)
+}
