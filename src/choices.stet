@@ -29,6 +29,8 @@ pub type Part =
   | start(last: Name)
   // `span` is a range whose start is settled, and this is the match that ends it.
   | end(Span)
+  // The action is a replacement at each of these places, and `span` is the first.
+  | all(places: List<Span>)
 
 // Returns the words that carry the number.
 pub fn Choice.place(self) -> Span {

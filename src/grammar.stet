@@ -161,7 +161,17 @@ fn replacements(words: [Text], divider: Str, book: Book) -> List<Reading> {
   claim (result.size > 0) == divides(words, divider)
 
   dividers(words, [divider]).flat_map(at => {
-    acting_on(words[..at], :replace(dictation.pieces(words[at + 1..], book)), book)
+    action: Action = :replace(dictation.pieces(words[at + 1..], book))
+    acting_on(words[..at], action, book) + acting_on_all(words[..at], action, book)
+  })
+}
+
+// Only words and marks can follow "all".
+fn acting_on_all(words: [Text], action: Action, book: Book) -> List<Reading> {
+  if words.size < 2 or words[0].lower_ascii() != "all" { return [] }
+  targets_named(words[1..], book).filter_map(target => {
+    :phrase(name) = target else return none
+    Reading { target: :all(name), action }
   })
 }
 

@@ -7,6 +7,7 @@ pub const text = """
            open quote, close quote, open paren, close paren
   Words    literally WORDS, spell capital a n n (or alpha, bravo, charlie)
   Correct  change X to WORDS, replace X with WORDS, delete X,
+           change all X to WORDS, replace all X with WORDS,
            insert WORDS before X, insert WORDS after X,
            capitalize X, uppercase X, lowercase X
   Select   select X, select all, unselect that

@@ -11,6 +11,7 @@ import ./phrase_book { Book, Lesson }
 import ./prose { Cursor, Writing }
 import ./sheets { Cover }
 import ./splice { Side, Span, Splice }
+import ./sweep
 import ./targets
 
 // What the editor says back.
@@ -168,6 +169,7 @@ fn carry_out(current: Letter, choice: Choice) -> Plan {
       ..select(choice.span, side_of_period(current, choice, choice.span)),
       notice: :done("Selected {found}. What you dictate next replaces it."),
     }
+    :replace(pieces) if choice.part is :all(places) => write_at_each(current, places, pieces)
     :replace(pieces) => {
       message = if pieces.is_empty() {
         "Deleted {found}."
@@ -212,8 +214,21 @@ fn write_at(
   message: Str,
 ) -> Plan {
   writing = prose.write(current.text, named, pieces, current.shared_periods, period_side)
-  cursor = Cursor { position: current.marks.selection.end, period_side: current.marks.period_side }
-  correct(writing, writing.moved(cursor, named), message)
+  correct(writing, writing.moved(cursor_of(current.marks), named), message)
+}
+
+// It's one splice of the whole letter, so one scratch reverses it.
+fn write_at_each(current: Letter, places: [Span], pieces: [Text]) -> Plan {
+  swept =
+    sweep.write_each(current.text, places, pieces, current.shared_periods, cursor_of(current.marks))
+  splice = Splice { span: Span { start: 0, end: current.text.size }, inserted: swept.text }
+  writing = Writing { splice, written: swept.written, shared_periods: swept.shared_periods }
+  message = "Changed {swept.count.with_noun("place")} to {quoted(prose.joined(pieces))}."
+  correct(writing, swept.cursor, message)
+}
+
+fn cursor_of(marks: Marks) -> Cursor {
+  Cursor { position: marks.selection.end, period_side: marks.period_side }
 }
 
 fn recase(current: Letter, span: Span, case: Case) -> Plan {

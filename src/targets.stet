@@ -10,6 +10,8 @@ import ./units { Relation, Unit }
 
 pub type Target =
   | phrase(Name)
+  // Every place that the name finds, as one choice.
+  | all(Name)
   | range(first: Name, last: Name)
   | unit(Relation, Unit)
   // The selection, or else what was last written or corrected.
@@ -42,7 +44,8 @@ spec fn offers(offered: [Choice], span: Span, action: Action) -> Bool {
   any choice in offered { choice.span == span and choice.action == action }
 }
 
-// Returns the choices in the order of the letter. There are guesses only if nothing is sure.
+// Returns the choices in the order of the letter. There are guesses only if nothing is sure, and he
+// hasn't said "change all".
 pub fn find(current: Letter, readings: [Reading]) -> List<Choice> {
   // Every place that sounds like a phrase that he named competes, unless it's already right.
   claim every reading in readings {
@@ -54,7 +57,8 @@ pub fn find(current: Letter, readings: [Reading]) -> List<Choice> {
   claim if has_rivals(current.text, readings) { result.size > 1 }
 
   index = Index.new(current.text)
-  may_guess = readings.all(reading => locate(current, index, reading, may_guess: false).is_empty())
+  may_guess = not readings.any(reading => reading.target is :all(_))
+    and readings.all(reading => locate(current, index, reading, may_guess: false).is_empty())
   in_order(readings.flat_map(reading => candidates(current, index, reading, may_guess)))
 }
 
@@ -65,9 +69,18 @@ fn candidates(current: Letter, index: Index, reading: Reading, may_guess: Bool) 
     }
   }
 
-  locate(current, index, reading, may_guess).filter(choice => {
+  found = locate(current, index, reading, may_guess).filter(choice => {
     not is_already_correct(choice.span.text_in(current.text), reading)
   })
+
+  if reading.target is :all(_) { as_one(found) } else { found }
+}
+
+// Of places that start together, the longest comes first, and so is the one that's changed.
+fn as_one(found: [Choice]) -> List<Choice> {
+  places = found.map(choice => choice.span).sorted_by(span => (span.start, -span.end))
+  span = places.first() else return []
+  [Choice { span, action: found[0].action, part: :all(places) }]
 }
 
 // Two readings may come to the same thing, as those of "select walk through town" do.
@@ -108,7 +121,8 @@ fn locate(current: Letter, index: Index, reading: Reading, may_guess: Bool) -> L
 
   selection = current.marks.selection
   match reading.target {
-    :phrase(name) => choices_at(index.find_name(current.text, name, may_guess), reading)
+    :phrase(name) | :all(name) =>
+      choices_at(index.find_name(current.text, name, may_guess), reading)
     :range(first, last) => {
       starts = choices_at(index.find_name(current.text, first, may_guess), reading)
       ranges(starts, index.find_name(current.text, last, may_guess), last)
@@ -166,7 +180,7 @@ fn ends_after(start: Choice, ends: Matches) -> [Span] {
 // "Change their to there" can't mean a word that's already "there". But if the recognizer spelled
 // both halves alike, nothing says which spelling is the wrong one, so every match competes.
 fn is_already_correct(found: Str, reading: Reading) -> Bool {
-  reading.target is :phrase(name)
+  reading.target is :phrase(name) | :all(name)
     and reading.action is :replace(pieces)
     and unicode.equals_no_case(found, prose.joined(pieces))
     and not unicode.equals_no_case(found, name.words)

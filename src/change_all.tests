@@ -1,0 +1,146 @@
+// "Change all X to WORDS", from the utterance to the letter.
+import ./editor { Editor }
+import ./layout { Viewport }
+import ./letter { Letter }
+import ./phrase_book { Book, Lesson }
+import ./planner { Notice }
+
+// A bar in `script` ends an utterance. Returns what the editor said to the last.
+fn say(edit current: Editor, script: Str) -> ignorable Notice {
+  var notice: Notice = :quiet
+  for utterance in script.split('|') {
+    notice = current.hear(utterance, Viewport { columns: 40, rows: 10 }).notice
+  }
+
+  notice
+}
+
+fn text_after(text: Str, script: Str) -> Text {
+  var current = Editor.new(text)
+  say(edit current, script)
+  current.letter.text
+}
+
+fn editor_with(phrase: Str, taught: Str, text: Str) -> Editor {
+  var book = Book.new(), current = Editor.new(text)
+  _ = book.learn(Lesson { phrase, text: taught })
+  current.book = book
+  current
+}
+
+test "every place is changed, and one scratch puts them all back" {
+  text = "Jon called. I told Jon to wait for Jon."
+  var current = Editor.new(text)
+  said = each("change all jon to tom", "Replace ALL john with tom")
+  expect say(edit current, said) == :done("Changed 3 places to “tom”.")
+  changed = current.letter
+  expect changed.text == "Tom called. I told Tom to wait for Tom."
+  say(edit current, "scratch that")
+  expect current.letter == Letter.new(text)
+  say(edit current, "redo that")
+  expect current.letter == changed
+}
+
+test "places are found by sound, and one that's already right is left out" {
+  var current = Editor.new("Their dog is over there, and they're glad.")
+  expect say(edit current, "replace all their with there") == :done("Changed 2 places to “there”.")
+  expect current.letter.text == "There dog is over there, and there glad."
+  expect say(edit current, "replace all their with there") is :problem(_)
+  expect text_after("Their dog, there cat.", "change all there to there") == "There dog, there cat."
+}
+
+test "what's written isn't searched again, and that is the last place" {
+  text = "The cat saw a cat."
+  expect text_after(text, "change all cat to big cat") == "The big cat saw a big cat."
+  expect text_after(text, "change all cat to big cat|uppercase that")
+    == "The big cat saw a BIG CAT."
+}
+
+test "of two places that overlap, only the earlier is changed" {
+  var current = Editor.new("It was very very very good.")
+  expect say(edit current, "change all very very to so") == :done("Changed 1 place to “so”.")
+  expect current.letter.text == "It was so very good."
+  expect text_after("Very very very very good.", "change all very very to so") == "So so good."
+  expect text_after("There their their", "change all their their to there their")
+    == "There there their"
+}
+
+test "of two places that start together, the longer is changed" {
+  var current = editor_with("ann", "Ann Lee", "Ask Ann Lee or Ann.")
+  expect say(edit current, "change all ann to tom") == :done("Changed 2 places to “tom”.")
+  expect current.letter.text == "Ask Tom or Tom."
+}
+
+test "each place has its own capital, spacing and period" {
+  expect text_after("Come at 3 p.m. or leave at 3 p.m.", "change all 3 p.m. to noon")
+    == "Come at noon or leave at noon."
+  expect text_after("At noon. I said noon.", "change all noon to 3 p.m.|change all 3 p.m. to two")
+    == "At two. I said two."
+  expect text_after("Ask Dr. Lee or Dr Kay.", "change all dr to mrs") == "Ask Mrs. Lee or Mrs Kay."
+  expect text_after("Hi, we left, then ate.", "change all comma to period")
+    == "Hi. We left. Then ate."
+  expect text_after("So cat cat", "change all cat to dog period") == "So dog. Dog."
+  expect text_after("Pads etc. etc. and tea", "change all etc to Tom") == "Pads Tom Tom and tea"
+}
+
+test "the phrase book writes and finds" {
+  var current = editor_with("shivon", "Siobhan", "Ask Ann. Ann knows.")
+  say(edit current, "change all ann to shivon")
+  expect current.letter.text == "Ask Siobhan. Siobhan knows."
+  say(edit current, "change all shivon to the nurse")
+  expect current.letter.text == "Ask the nurse. The nurse knows."
+}
+
+test "the cursor stays where it was, and the selection is dropped" {
+  for (first, expected) in [
+    ("go after came", "Elizabeth came home. Elizabeth left."),
+    ("select came", "Elizabeth came home. Elizabeth left."),
+    ("go to top", "Home Elizabeth came. Elizabeth left."),
+    ("go to end", "Elizabeth came. Elizabeth left. Home"),
+    ("go after ann|two", "Elizabeth came. Elizabeth home left."),
+  ] {
+    expect text_after("Ann came. Ann left.", "{first}|change all ann to elizabeth|home") == expected
+  }
+}
+
+test "with no sure match nothing changes, nothing is asked, and he's told" {
+  text = each("The garden is green.", "All garden tools are green.")
+  var current = Editor.new(text)
+  for said in ["change all zebra to horse", "change all gardens to yards"] {
+    expect say(edit current, said) is :problem(message) and message.starts_with("Nothing matches")
+    expect current.letter == Letter.new(text)
+  }
+
+  say(edit current, "change all zebra")
+  expect current.letter.text == "{text} Change all zebra"
+}
+
+test "after all, there's no range, no that and no place" {
+  text = "Dear Ann, write soon"
+  target = each("from dear through soon", "dear through soon", "that", "last word", "this sentence")
+  expect text_after(text, "select ann|change all {target} to x") == text
+  expect text_after("That is that.", "select is|change all that to this") == "This is this."
+  expect text_after("The last word is last word", "change all last word to end") == "The end is end"
+}
+
+test "other commands take all as a word" {
+  expect text_after("We all left.", "change all to both") == "We both left."
+  expect text_after("We ate all cats and cats.", "delete all cats") == "We ate and cats."
+  expect text_after("Add allspice.", "change all spice to pepper") == "Add pepper."
+  expect text_after("Jon", "literally change all jon to tom") == "Jon change all jon to tom"
+}
+
+test "readings that each find something compete, and nothing changes until he picks" {
+  for (text, said, first, second) in [
+    ("All right. Turn right.", "right to fine", "Fine. Turn right.", "All fine. Turn fine."),
+    ("I go to bed. Go.", "go to bed to nap", "I bed to nap to bed. Bed to nap.", "I nap. Go."),
+    ("Re: my colon: ok", "colon to gut", "Re gut my colon gut ok", "Re: my gut: ok"),
+  ] {
+    expect text_after(text, "change all {said}") == text
+    expect text_after(text, "change all {said}|one") == first
+    expect text_after(text, "change all {said}|two") == second
+    expect text_after(text, "change all {said}|two|scratch that|one") == first
+  }
+
+  expect text_after("Re: my colon", "change all the word colon to gut") == "Re: my gut"
+}
