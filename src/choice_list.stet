@@ -1,7 +1,7 @@
 // Lists the choices with the words around them, since some may be out of sight in the letter.
 import extra/term_ui as ui
 import extra/tui { Run, Style }
-import ./choices { Action, Choice }
+import ./choices { Choice }
 import ./letter { Letter }
 import ./page
 import ./prose
@@ -36,7 +36,7 @@ fn row(text: Str, index: Size, choice: Choice) -> List<Run> {
   after = text[choice.span.end..].first_bytes(context_bytes)
   [
     Run { text: choices.label(index), style: page.label_style },
-    Run { text: " {describe(choice.action)}" },
+    Run { text: " {describe(choice)}" },
     Run { text: if choice.part is :start(_) { ", starting at: " } else { ": " } },
     Run { text: if before.size < choice.span.start { "…" } else { "" } },
     Run { text: prose.on_one_line(before) },
@@ -46,13 +46,15 @@ fn row(text: Str, index: Size, choice: Choice) -> List<Run> {
   ]
 }
 
-fn describe(action: Action) -> Text {
-  match action {
+fn describe(choice: Choice) -> Text {
+  match choice.action {
     :select => "Select"
     :go(side) => "Go {side.name}"
     :recase(case) => case.verb
     :insert(side, pieces) => "Insert “{prose.excerpt(prose.joined(pieces))}” {side.name}"
     :replace([]) => "Delete"
+    :replace(pieces) if choice.part is :all(_) =>
+      "Change every one to “{prose.excerpt(prose.joined(pieces))}”"
     :replace(pieces) => "Change to “{prose.excerpt(prose.joined(pieces))}”"
   }
 }

@@ -130,11 +130,13 @@ fn offer(current: Letter, offered: [Choice]) -> Plan {
   }
 }
 
-// The screen goes to the choice that's nearest to what it was showing.
+// The screen goes to the choice that's nearest to what it was showing. But "change all" is what he
+// most likely meant, so that mustn't be left on another page.
 fn ask(marks: Marks, offered: [Choice]) -> Plan {
   nearest = offered.find_min_by(choice => (choice.place().start - marks.focus).abs())
     else panic("there's nothing to ask")
-  show_choice(Marks { ..marks, choices: offered }, nearest)
+  shown = offered.find_where(choice => choice.part is :all(_)) else nearest
+  show_choice(Marks { ..marks, choices: offered }, shown)
 }
 
 fn show_choice(marks: Marks, index: Size) -> Plan {

@@ -76,6 +76,19 @@ test "competing matches are numbered in the letter and in a list" {
   expect picked.contains("Their dog and our cat") and not picked.contains("[1]")
 }
 
+test "change all says how many places it changed, and the help lists it" {
+  screen = screen_after("jon met jon\rchange all jon to tom\r")
+  expect screen.contains("│ Tom met tom") and screen.contains("Changed 2 places to “tom”.")
+  expect screen_after("help\r", (80, 24))
+    .contains("change all X to WORDS, replace all X with WORDS")
+}
+
+test "among other choices, the list opens at the one that changes all" {
+  screen = screen_after("all right new line\r".repeat(12) + "change all right to fine\r", (70, 20))
+  expect screen.contains("[1]All [2]right") and screen.contains("[1] Change to “fine”: All right")
+  expect screen.contains("[2] Change every one to “fine”: All right")
+}
+
 test "a number doesn't push its word off the edge" {
   screen = screen_after("one cat sat by the other small cat\rselect cat\r", (40, 16))
   expect screen.contains("│ One [1]cat sat by the other small ") and screen.contains("│ [2]cat ")
