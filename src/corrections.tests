@@ -156,6 +156,29 @@ test "a replacement changes only what he named" (outline: Outline) {
   }
 }
 
+test "change all replaces each place that has the word, and nothing else" (
+  outline: Outline,
+  is_place: [Bool; 5],
+) {
+  set_time_limit(120s)
+  var model = Model.of(outline)
+  places = List
+    .filled_by(model.cells.size, at => at)
+    .filter(at => { is_place[at] and not model.cells[at].is_abbreviation() })
+
+  // A place keeps its capital, which may be what shows the period before it.
+  for at in places {
+    model.cells[at].word = if is_capitalized(model.cells[at].word) { "Yak" } else { "yak" }
+  }
+
+  for word in ["zebra", "them", "big dog"] {
+    var expected = copy model
+    for at in places { expected = expected.with_replacement(at, at, word) }
+    model.check("change all yak to {word}", expected)
+    model.check("change all yak to {word}|scratch that", model)
+  }
+}
+
 test "an insertion changes nothing but the capital after it" (outline: Outline) {
   set_time_limit(120s)
   model = Model.of(outline)

@@ -48,6 +48,7 @@ const forms = fixed_phrases + [
   "delete X",
   "delete from X through Y",
   "change X to Y",
+  "change all X to Y",
   "insert X before Y",
   "insert X after Y",
   "go before X",
@@ -60,8 +61,9 @@ const forms = fixed_phrases + [
 
 data Saying { form: u8, x: u8, y: u8 }
 
-// Generated numbers lean toward small ones, and the multiplier spreads those over the list.
-fn one_of(texts: [Text], number: u8) -> Str { texts[Int(number) * 7 % texts.size] }
+// Generated numbers lean toward small ones, and the multiplier spreads those over the list. It's a
+// prime above any list's size, so that every item can be drawn.
+fn one_of(texts: [Text], number: u8) -> Str { texts[Int(number) * 101 % texts.size] }
 
 fn Saying.utterance(self) -> Text {
   one_of(forms, @form).replace("X", one_of(vocabulary, @x)).replace("Y", one_of(vocabulary, @y))
