@@ -17,7 +17,7 @@ fn wait_for(terminal: net.Conn, edit screen: tui.Pane, text: Str) {
 }
 
 // Says each utterance and waits for the screen to show its text. Then it saves and quits.
-fn session(steps: [(Str, Str)]) {
+fn session(steps: [(Str, Str)], time_limit: Duration? = none) {
   program = settings.program("PROGRAM") else panic("PROGRAM isn't set")
   options = exec.Start {
     input: :terminal,
@@ -33,8 +33,11 @@ fn session(steps: [(Str, Str)]) {
   var screen = tui.Pane.new(80, 24, 0)
   wait_for(terminal, edit screen, "Hearing:")
   for (utterance, shown) in steps {
+    started = Clock.monotonic()
     terminal.add("{utterance}\r".bytes)
     wait_for(terminal, edit screen, shown)
+    took = Clock.monotonic() - started
+    if time_limit is some(limit) and took > limit { panic("{utterance} took {took}") }
   }
 
   terminal.add("save and quit\r".bytes)
@@ -90,6 +93,22 @@ fn main() {
   if io.read_text("letter.txt") != visit.repeat(20_000) + "Thanks\n" {
     panic("it didn't keep to the last paragraph")
   }
+
+  // Ten thousand places in a megabyte, among twice as many shared periods.
+  reminder = "Ask Jon, a well-known man, to come at 3 p.m.\n\n"
+    + "Bring the tea that we all like, and pads, cups, etc.\n\n"
+  io.save("letter.txt", reminder.repeat(10_000))
+  session(
+    steps: [
+      ("change all jon to tom", "Changed 10,000 places to “tom”."),
+      ("scratch that", "Ask Jon"),
+      ("redo that", "Ask Tom"),
+      ("replace all 3 p.m. with noon", "Changed 10,000 places to “noon”."),
+    ],
+    time_limit: 2s,
+  )
+  changed = reminder.replace("Jon", "Tom").replace("3 p.m.", "noon.")
+  if io.read_text("letter.txt") != changed.repeat(10_000) { panic("it didn't change every place") }
 
   // A phrase whose text is a megabyte, which one run teaches and the next writes and finds.
   io.save("letter.txt", paragraph.repeat(20_000) + "Tom")
