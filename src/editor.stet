@@ -87,12 +87,14 @@ spec fn is_untouched(before: Letter, after: Letter) -> Bool {
   after.text == before.text and after.marks.selection == before.marks.selection
 }
 
-// The action has been taken at the choice's own place, and has changed no word outside it.
+// The action has been taken at the choice's own places, and has changed no word outside them.
 spec fn is_carried_out(before: Letter, choice: Choice, after: Letter) -> Bool {
   after.marks.choices.is_empty() and match choice.action {
     :select => after.text == before.text and after.marks.selection == choice.span
     :go(side) =>
       after.text == before.text and is_beside(before.text, choice.span, side, after.marks.selection)
+    :replace(_) if choice.part is :all(places) =>
+      reach.is_edited_at_each(before.text, places, after.text)
     :replace(pieces) => reach.is_edited_at(before.text, choice.span, after.text, pieces.is_empty())
     :insert(side, pieces) => any place: Span {
       is_beside(before.text, choice.span, side, place)

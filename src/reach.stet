@@ -79,6 +79,46 @@ pub spec fn is_edited_at(text: [u8], named: Span, edited: [u8], is_deletion: Boo
   }
 }
 
+// The letter at first, and then after each place has had its turn.
+pub spec data Stages { letters: List<List<u8>> }
+
+// `edited` comes from new words at some of `places`, one after another, and from nothing else.
+pub spec fn is_edited_at_each(text: [u8], places: [Span], edited: [u8]) -> Bool {
+  any stages: Stages { leads_to(text, places, stages, edited) }
+}
+
+pub spec fn leads_to(text: [u8], places: [Span], stages: Stages, edited: [u8]) -> Bool {
+  letters = stages.letters
+  letters.size == places.size + 1
+    and letters[0] == text
+    and letters[places.size] == edited
+    and every at, place in places {
+      letters[at + 1] == letters[at]
+        or is_edited_later_at(text, place, letters[at], letters[at + 1])
+    }
+}
+
+// `between` is `text` after other edits, and `edited` has new words where `place` has come to.
+pub spec fn is_edited_later_at(text: [u8], place: Span, between: [u8], edited: [u8]) -> Bool {
+  any moved: Span {
+    is_same_place(text, place, between, moved)
+      and is_edited_at(between, moved, edited, is_deletion: false)
+  }
+}
+
+// From `moved` on, `edited` reads as `text` does from `place` on, but for the case of its start.
+pub spec fn is_same_place(text: [u8], place: Span, edited: [u8], moved: Span) -> Bool {
+  place.end <= text.size
+    and moved.end <= edited.size
+    and edited.size - moved.end == text.size - place.end
+    and any start: Text {
+      place.start + start.size <= place.end
+        and appears_at(text, start, place.start)
+        and (edited[moved.start..] == start.lower_ascii().bytes + text[place.start + start.size..]
+          or edited[moved.start..] == unicode.upper(start).bytes + text[place.start + start.size..])
+    }
+}
+
 // Nothing outside `named` has changed at all.
 pub spec fn is_edited_within(text: [u8], named: Span, edited: [u8]) -> Bool {
   any splice: Splice { splice.span == named and is_spliced(text, splice, edited) }

@@ -5,7 +5,8 @@
 import unicode
 import ./capitals
 import ./prose { Cursor }
-import ./splice { Span }
+import ./reach
+import ./splice { Span, Splice }
 
 // The letter as it stands is `text`, and then the original from `taken` on.
 pub type Sweep {
@@ -22,6 +23,8 @@ pub type Sweep {
 
 data Original { text: Str, shared_periods: [Size] }
 
+spec fn Sweep.letter(self, text: [u8]) -> [u8] { @text.bytes + text[min(@taken, text.size)..] }
+
 // Gives each of `places` in turn what `prose.write` would, unless it overlaps one that has been
 // changed. They're runs of whole tokens, in the order of their starts.
 pub fn write_each(
@@ -32,20 +35,36 @@ pub fn write_each(
   cursor: Cursor,
 ) -> Sweep {
   require not pieces.is_empty()
+  claim reach.is_edited_at_each(text, places, result.text)
 
   original = Original { text, shared_periods }
   var sweep = Sweep { cursor }
-  for place in places {
+  spec var stages = reach.Stages { letters: [text.bytes] }
+  for at, place in places {
+    invariant reach.leads_to(text, places[..at], stages, sweep.letter(text))
+
     if place.start >= sweep.named_end { sweep.write(original, place, pieces) }
+    spec stages = reach.Stages { letters: stages.letters + [sweep.letter(text)] }
   }
 
   sweep.take_until(original, text.size)
+  prove reach.leads_to(text, places, stages, sweep.text)
   sweep
 }
 
 fn Sweep.write(edit self, original: Original, place: Span, pieces: [Text]) {
+  require not pieces.is_empty()
+  claim reach.is_edited_later_at(
+    original.text,
+    place,
+    (old self).letter(original.text),
+    @letter(original.text),
+  )
+
   moved = @take_place(original, place)
+  spec between = @letter(original.text)
   @take_until(original, context_end(original.text, place.end))
+  prove @letter(original.text) == between
 
   // Positions in `context` are short by `offset`.
   offset = context_start(@text, moved.start)
@@ -65,25 +84,46 @@ fn Sweep.write(edit self, original: Original, place: Span, pieces: [Text]) {
 
   // What follows the splice is left to be taken again.
   splice = writing.splice
+  spec whole = Splice {
+    span: Span { start: splice.span.start + offset, end: splice.span.end + offset },
+    inserted: splice.inserted,
+  }
+
+  prove every at in 0..context.size { between[offset + at] == context.bytes[at] }
+  prove every at in offset..offset + context.size {
+    between.get(at) == context.bytes.get(at - offset)
+  }
+
+  prove reach.spares_other_words(between, moved, whole, is_deletion: false)
+
   @taken -= context.size - splice.span.end
   @text.truncate(offset + splice.span.start)
   @text.add(splice.inserted)
   @shared_periods.extend(writing.shared_periods.map(end => end + offset))
   @shared_periods.truncate(count_until(@shared_periods, @text.size))
+  prove @text.bytes == between[..whole.span.start] + whole.inserted
+  prove original.text.bytes[@taken..] == between[whole.span.end..]
+  prove reach.is_spliced(between, whole, @letter(original.text))
 }
 
 // Returns where `place` has come to. If it's right after the last one, its first letter may have
 // been written again already, and have another size in its new case.
 fn Sweep.take_place(edit self, original: Original, place: Span) -> Span {
+  claim @letter(original.text) == (old self).letter(original.text)
+  claim reach.is_same_place(original.text, place, @letter(original.text), result)
+
   if @taken < place.start { @take_until(original, place.start) }
   letter = original.text[place.start..@taken]
-  capital = unicode.upper(letter)
-  start = @text.size - if @text.ends_with(capital) { capital.size } else { letter.size }
+  before = @text.strip_suffix(unicode.upper(letter)) else @text.strip_suffix(letter.lower_ascii())
+  start = before?.size else panic("a place has been written over")
   @take_until(original, place.end)
   Span { start, end: @text.size }
 }
 
 fn Sweep.take_until(edit self, original: Original, end: Size) {
+  claim @taken == end and old @taken <= end <= original.text.size
+  claim @text.bytes == (old @text).bytes + original.text.bytes[old @taken..end]
+
   periods = original.shared_periods
   for period in periods[count_until(periods, @taken)..count_until(periods, end)] {
     @shared_periods.push(period - @taken + @text.size)

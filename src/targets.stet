@@ -21,11 +21,19 @@ pub type Target =
 // One way to understand a command. "Change go to bed to sleep" has two.
 pub data Reading { target: Target, action: Action, names_period: Bool = false }
 
-spec fn could_mean(text: Str, reading: Reading, span: Span) -> Bool {
-  reading.target is :phrase(name)
+spec fn is_named_at(text: Str, reading: Reading, span: Span) -> Bool {
+  reading.target is :phrase(name) | :all(name)
     and search.is_heard_at(text, name.words, span)
     and not (reading.action is :replace(pieces)
       and unicode.equals_no_case(span.text_in(text), prose.joined(pieces)))
+}
+
+spec fn could_mean(text: Str, reading: Reading, span: Span) -> Bool {
+  reading.target is :phrase(_) and is_named_at(text, reading, span)
+}
+
+spec fn means_among_all(text: Str, reading: Reading, span: Span) -> Bool {
+  reading.target is :all(_) and is_named_at(text, reading, span)
 }
 
 pub spec fn has_rivals(text: Str, readings: [Reading]) -> Bool {
@@ -44,6 +52,12 @@ spec fn offers(offered: [Choice], span: Span, action: Action) -> Bool {
   any choice in offered { choice.span == span and choice.action == action }
 }
 
+spec fn offers_among_all(offered: [Choice], span: Span, action: Action) -> Bool {
+  any choice in offered {
+    choice.part is :all(places) and places.has(span) and choice.action == action
+  }
+}
+
 // Returns the choices in the order of the letter. There are guesses only if nothing is sure, and he
 // hasn't said "change all".
 pub fn find(current: Letter, readings: [Reading]) -> List<Choice> {
@@ -55,6 +69,15 @@ pub fn find(current: Letter, readings: [Reading]) -> List<Choice> {
   }
 
   claim if has_rivals(current.text, readings) { result.size > 1 }
+
+  // "Change all" misses none of those places.
+  claim every reading in readings {
+    every span: Span {
+      if means_among_all(current.text, reading, span) {
+        offers_among_all(result, span, reading.action)
+      }
+    }
+  }
 
   index = Index.new(current.text)
   may_guess = not readings.any(reading => reading.target is :all(_))
@@ -69,23 +92,43 @@ fn candidates(current: Letter, index: Index, reading: Reading, may_guess: Bool) 
     }
   }
 
-  found = locate(current, index, reading, may_guess).filter(choice => {
+  claim every span: Span {
+    if index.is_of(current.text) and means_among_all(current.text, reading, span) {
+      offers_among_all(result, span, reading.action)
+    }
+  }
+
+  found = matches_of(current, index, reading, may_guess)
+  if reading.target is :all(_) { as_one(found, reading.action) } else { found }
+}
+
+fn matches_of(current: Letter, index: Index, reading: Reading, may_guess: Bool) -> List<Choice> {
+  claim every span: Span {
+    if index.is_of(current.text) and is_named_at(current.text, reading, span) {
+      offers(result, span, reading.action)
+    }
+  }
+
+  locate(current, index, reading, may_guess).filter(choice => {
     not is_already_correct(choice.span.text_in(current.text), reading)
   })
-
-  if reading.target is :all(_) { as_one(found) } else { found }
 }
 
 // Of places that start together, the longest comes first, and so is the one that's changed.
-fn as_one(found: [Choice]) -> List<Choice> {
+fn as_one(found: [Choice], action: Action) -> List<Choice> {
+  claim every choice in found { offers_among_all(result, choice.span, action) }
+
   places = found.map(choice => choice.span).sorted_by(span => (span.start, -span.end))
   span = places.first() else return []
-  [Choice { span, action: found[0].action, part: :all(places) }]
+  [Choice { span, action, part: :all(places) }]
 }
 
 // Two readings may come to the same thing, as those of "select walk through town" do.
 fn in_order(found: [Choice]) -> List<Choice> {
   claim every choice in found { offers(result, choice.span, choice.action) }
+  claim every choice in found {
+    if choice.part is :all(_) { result.has(choice) }
+  }
 
   var distinct = found.sorted_by(choice => (choice.span.start, choice.span.end))
   distinct.dedup_by(choice => if choice.part is :end(_) {
@@ -113,7 +156,7 @@ pub fn find_ends(text: Str, start: Choice, last: Name) -> List<Choice> {
 fn locate(current: Letter, index: Index, reading: Reading, may_guess: Bool) -> List<Choice> {
   claim every span: Span {
     if index.is_of(current.text)
-        and reading.target is :phrase(name)
+        and reading.target is :phrase(name) | :all(name)
         and search.is_heard_at(current.text, name.words, span) {
       offers(result, span, reading.action)
     }
