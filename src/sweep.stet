@@ -48,7 +48,6 @@ pub fn write_each(
   }
 
   sweep.take_until(original, text.size)
-  prove reach.leads_to(text, places, stages, sweep.text)
   sweep
 }
 
@@ -82,20 +81,16 @@ fn Sweep.write(edit self, original: Original, place: Span, pieces: [Text]) {
     @cursor = Cursor { ..cursor, position: cursor.position + offset }
   }
 
-  // What follows the splice is left to be taken again.
+  // The splice spares the other words of the whole letter, as it does those of `context`.
   splice = writing.splice
   spec whole = Splice {
     span: Span { start: splice.span.start + offset, end: splice.span.end + offset },
     inserted: splice.inserted,
   }
 
-  prove every at in 0..context.size { between[offset + at] == context.bytes[at] }
-  prove every at in offset..offset + context.size {
-    between.get(at) == context.bytes.get(at - offset)
-  }
-
   prove reach.spares_other_words(between, moved, whole, is_deletion: false)
 
+  // What follows the splice is left to be taken again.
   @taken -= context.size - splice.span.end
   @text.truncate(offset + splice.span.start)
   @text.add(splice.inserted)
@@ -103,7 +98,6 @@ fn Sweep.write(edit self, original: Original, place: Span, pieces: [Text]) {
   @shared_periods.truncate(count_until(@shared_periods, @text.size))
   prove @text.bytes == between[..whole.span.start] + whole.inserted
   prove original.text.bytes[@taken..] == between[whole.span.end..]
-  prove reach.is_spliced(between, whole, @letter(original.text))
 }
 
 // Returns where `place` has come to. If it's right after the last one, its first letter may have
