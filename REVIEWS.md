@@ -72,3 +72,79 @@ change would number such places. "Change all" changes them unseen, and shows onl
   kill and a hangup. Disk faults and two letters teaching at once were left to the project's tests.
 - A megabyte with 10,000 places, also on one line, and with 790,000 places. "Change all" took at most
   0.8 s, and the slowest utterance, which had twenty "to"s, took 1.9 s.
+
+## 2027-01-08, a second look
+This looked where the review above didn't, and doesn't repeat its bugs, which are still open. All of it
+was seen in the built program, on a terminal. "Scratch that" reverses a wrong edit, if he notices it.
+
+### Bugs, worst first
+1. **"Unselect that" leaves the selection while the help, the phrases or numbered matches are up, so
+   the next dictation replaces it.**
+   - In `Dear Ann, all is well.`, "select all", "help", "unselect that" and "love tom" give `Love tom`.
+     The whole letter is gone, with no message. "Show phrases" in place of "help" does the same.
+   - In `Their dog is there. Write soon.`, "select write soon", "change their to our", "unselect that"
+     and "love tom" give `Their dog is there. Love tom.`
+   - The right answers keep every word, as in `Dear Ann, all is well. Love tom`, which is what he gets
+     without "help". The help is where he'd look up how to unselect, and it tells him to "just carry
+     on". Rule 6 says that he never loses what he dictated unless he asks to.
+2. **A mark that belongs to a word is parted from it, and joined to another.**
+
+   | Letter | Say | It gives | Right answer |
+   |-|-|-|-|
+   | `The girls' toys.` | insert new after girls | `The girls new' toys.` | `The girls' new toys.` |
+   | `I saw James' dog.` | change james to tom's | `I saw Tom's' dog.` | `I saw Tom's dog.` |
+   | `I saw James' dog.` | delete james | `I saw' dog.` | `I saw dog.` |
+   | `It costs $5 each.` | insert about before 5 | `It costs $about 5 each.` | `It costs about $5 each.` |
+   | `It rose 50% today.` | insert more after 50 | `It rose 50 more% today.` | `It rose 50% more today.` |
+
+   SPEC.md asks for spaced prose. He can't say "girls'" so that it sounds different from "girls".
+3. **A sentence gets no capital from an edit if it starts with a quote or a bracket.**
+   - In `She waved “see you soon”`, "insert period after waved" gives `She waved. “see you soon”`.
+     The right answer is `She waved. “See you soon”`, which dictating the same words gives.
+   - In `I am home (the ward was noisy)`, "insert period after home" leaves `(the`, and in
+     `Well “home” is best.`, "delete well" gives `“home” is best.` Without the marks, both get capitals.
+4. **A match is missed, so one of two places is changed without asking (rule 3).** Both letters have
+   text that was pasted from elsewhere.
+   - In `I saw James’ dog and James' cat.`, "change james' to tom's" changes the second at once. With
+     only `James’`, it says "Nothing matches". Inside a word, the two apostrophes do match.
+   - In `With love, ❤️Tom. Ask Tom.`, "change tom to tim" changes the second at once, and "change all"
+     misses the first. That heart is U+2764 U+FE0F, as phones type it. Both letters should get numbers.
+   - In `Love you ❤️`, "delete last word" deletes only the unseen U+FE0F, which isn't a word.
+5. **An edit in front of a dash and a number adds a space.** In `He came—3 hours late.`, "insert home
+   after came" gives `He came home —3 hours late.` It should give `home—3`, as dictation does, and as
+   the same edit does with `came—three`. A deletion there adds the space too.
+6. **"Capital" is ignored on an accented letter.** "Ask" and then "spell capital é m i l e" give
+   `Ask émile`, and not `Ask Émile`. With a plain "e" it gives `Ask Emile`.
+
+### For the owner to decide
+- **Should a taught text that ends with a dot share it with a period?** Addresses often do, and
+  README.md's abbreviations leave them out. With "my address" taught for `12 High St.`, "send it to my
+  address period" gives `Send it to 12 High St..`, and "i live at my address and work there" gives
+  `I live at 12 High St. And work there`.
+- **Should a taught e-mail address or name keep its small first letter?** With `tom@example.org` taught,
+  it's written `Tom@example.org` at the start of a line, or in place of a name.
+- **Should every line break end a sentence?** In a letter that another editor has wrapped, such as
+  `Thank you for the¶lovely flowers that¶you sent.`, "delete last sentence" takes only `you sent.`, and
+  "insert very before lovely" writes `Very`.
+- **Should a capital that the editor gave in passing go again?** In `Apples pencil.`, "go after apples",
+  "music period" and "garden" give `Apples music. Garden Pencil.`, but not if the last two are one
+  utterance. Also, "insert but before we're" gives `But We're here.`, though `We’re` loses its capital.
+- **Should a deletion tidy the marks inside quotes?** In `She said, “Yes, I will.”`, "delete yes" gives
+  `She said, “, I will.”`
+- **Should he be told at once that a restored letter's file has changed since?** He's shown only the
+  recovery copy. "Save" is refused, but he can't see the newer text before he says "save anyway".
+
+### Tried, with nothing else found
+- About 175 cases by hand: ranges, "last", "this" and "next", changes of case, numbers, and phrases
+  with marks, titles, initials and several lines.
+- 3,840 generated pairs of ways to the same text: one utterance against several, and a correction
+  against dictating the corrected words. They gave bugs 3 and 5, and the question about capitals.
+- Keys: Escape, arrows, control keys, Backspace, pastes, a character that arrives in two halves, bytes
+  that aren't UTF-8, and words that arrive before the start or after "save and quit".
+- Screens from 0 by 0 to 200 by 50, resized while matches are numbered. Nothing panicked. At 40 by 12
+  the list of matches leaves no room for the letter or the message.
+- Files: permission bits, odd names, lone carriage returns, a save and a recovery copy that fail for
+  their size, a recovery copy that's cut short, and a book that's cut, edited or removed while in use.
+- 5,000 utterances in one session, and one utterance of 5,000 words, which took 5 s to type in. On a
+  megabyte in one line, a key took 0.04 s and the slowest command 1.1 s. Each "change all" on a
+  megabyte keeps about 3 MB until the editor closes.
