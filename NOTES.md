@@ -1,8 +1,7 @@
 # Notes
 
 ## Open questions
-- Should "change all" win when the utterance can be read in another way too? Here it doesn't, because of rule 3. In `It is all right. Turn right.`, "change all right to fine" numbers two choices: the words "all right", and every "right". The same goes for a second "to". He's asked only if more than one reading finds something.
-- Should "change all colon to …" change both the word and the mark, if the letter has both? Here it numbers the two, and changes every place of the one that he picks.
+None.
 
 ## Rules that must always hold
 1. What I say is a command only if the whole of it fits one. Anything else is written down. The phrase book has no say in that, and what it writes is never obeyed.
@@ -63,6 +62,7 @@
 ### Change all
 - The places are changed from the top down, each as a single change would after those above it. That shows only where two are side by side.
 - Places that are left out for already reading as the new words don't count as overlapping, and nor do those that overlap a changed one. Of two that start together, the longer is changed. An abbreviation's dot is part of its place.
+- "Change all" doesn't win over another reading that finds something, such as one with a second "to". If the letter has both the word "colon" and the mark, each is a choice.
 - An utterance that fits "change all" gets no guesses, even for a phrase that starts with "all".
 - "Change all the word period to …" names just the word, as "the word" does elsewhere.
 - When it's one of several choices, its number is at its first place, and the list opens at its page.
