@@ -136,6 +136,24 @@ test "a selection can be dropped without being replaced" {
   expect text_after(pets, ["select dog", "unselect that", "bed"]) == "Their dog bed and their cat."
 }
 
+test "unselect that drops the selection, whatever is up" {
+  sheet = each("help", "show phrases")
+  expect text_after("Dear Ann, all is well.", ["select all", sheet, "unselect that", "love tom"])
+    == "Dear Ann, all is well. Love tom"
+  said = ["select write soon", "change their to our", "unselect that", "love tom"]
+  expect text_after("Their dog is there. Write soon.", said)
+    == "Their dog is there. Write soon love tom."
+}
+
+test "cancel that closes one thing at a time, and the selection last" {
+  var editor = after(pets, ["select dog", "delete their", "help", "cancel that"])
+  expect editor.letter.marks.cover is none and editor.letter.marks.choices.size == 2
+  editor.say(each("cancel", "cancel that"))
+  expect editor.letter.marks.choices == [] and editor.letter.marks.selection.text_in(pets) == "dog"
+  editor.say("cancel that")
+  expect editor.letter.marks.selection.is_empty()
+}
+
 fn selected_after(text: Str, utterances: [Str]) -> Text {
   current = after(text, utterances).letter
   current.marks.selection.text_in(current.text)
