@@ -67,6 +67,10 @@ spec fn is_fixed_command(said: [u8]) -> Bool {
     or asks_for(said, :discard_and_quit)
 }
 
+pub spec fn unselects(words: [Text]) -> Bool {
+  not is_literal(words) and whole(words) == "unselect that"
+}
+
 spec fn teaches(words: [Text]) -> Bool {
   whole(words) == "teach that" or (words.size > 3 and whole(words[..3]) == "teach that as")
 }

@@ -45,6 +45,9 @@ pub fn Editor.hear(edit self, utterance: Str, viewport: Viewport) -> Reply {
       == any Editor.obey(_, command, _, _) returned _ { command == :order(:request(request)) }
   }
 
+  // Whatever was up, "unselect that" leaves nothing for dictation to replace.
+  claim if grammar.unselects(grammar.words_of(utterance)) { is_unselected(old @letter, @letter) }
+
   // The caller has to store the book only when it's told to expect that.
   claim if not (old self).may_change_book(utterance) { @book == old @book }
 
@@ -85,6 +88,13 @@ pub fn Editor.last_utterance(self) -> Text? { @past.last()?.utterance }
 
 spec fn is_untouched(before: Letter, after: Letter) -> Bool {
   after.text == before.text and after.marks.selection == before.marks.selection
+}
+
+spec fn is_unselected(before: Letter, after: Letter) -> Bool {
+  after.text == before.text
+    and after.marks.selection.is_empty()
+    and after.marks.choices.is_empty()
+    and after.marks.cover is none
 }
 
 // The action has been taken at the choice's own places, and has changed no word outside them.
