@@ -14,6 +14,7 @@ None.
 8. The editor reads and writes no file but my letter, its recovery copy and the phrase book. Finding where a path leads isn't reading.
 9. A phrase that I've taught is never lost or altered unless I forget it, teach it again or scratch its teaching, even with two letters open or after a crash.
 10. A change to the book is stored before it's reported, and a book that can't be read is never overwritten.
+11. Dictation straight after "unselect that" replaces no word.
 
 ## Other rules
 - "Scratch that" counts an utterance that changed nothing, such as a search that failed.
@@ -32,6 +33,7 @@ None.
 - "That" is the selection, or else what was last written or corrected, until he selects something or sends the cursor elsewhere. The word itself competes only in "change" and "replace". Elsewhere, say "the word that".
 - A range with several starts and several ends takes two picks, the start first.
 - A number, or "cancel", is a command only while matches are numbered. "Won", "to", "too", "for" and "ate" count as numbers then. Dictating drops the numbers.
+- "Cancel that" does one thing: it closes the help or the phrases, or else drops the numbers, or else the selection. "Unselect that" does all of them.
 - A correction leaves the cursor where it was, and drops any selection. A cursor among the replaced words goes after the new ones. Turning a page moves neither.
 - "I", weekdays, most months, titles such as Dr, and the word after a title or an opening "Dear" get a capital by themselves, unless that word is "and" or "or". A common word after a title gets one only if it starts a sentence or is an initial, whatever it replaces.
 - "A" after a title is an initial if its dot is already there, or is said in the same utterance. A name that replaces a common word after a title gets a capital, unless that word was "and" or "or".

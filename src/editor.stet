@@ -67,7 +67,11 @@ fn Editor.parse(self, words: [Text]) -> Command {
 }
 
 pub fn Editor.may_change_book(self, utterance: Str) -> Bool {
-  @book is not none and match @parse(grammar.words_of(utterance)) {
+  @is_for_book(@parse(grammar.words_of(utterance)))
+}
+
+fn Editor.is_for_book(self, command: Command) -> Bool {
+  @book is not none and match command {
     :scratch => ends_with_swap(@past)
     :redo => ends_with_swap(@scratched)
     :order(order) => order is :teach(_) | :forget(_)
@@ -207,6 +211,8 @@ fn Editor.obey(edit self, command: Command, utterance: Str, viewport: Viewport) 
     }
   }
 
+  claim if not (old self).is_for_book(command) { @book == old @book }
+
   // No utterance changes two phrases.
   claim every one: Text {
     every other: Text {
@@ -219,6 +225,8 @@ fn Editor.obey(edit self, command: Command, utterance: Str, viewport: Viewport) 
   claim if command is :order(:teach(_) | :forget(_) | :show_phrases) {
     is_untouched(old @letter, @letter)
   }
+
+  claim if command is :order(:unselect) { is_unselected(old @letter, @letter) }
 
   match command {
     :scratch => @scratch()

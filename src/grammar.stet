@@ -19,7 +19,10 @@ pub type Order =
   | dictate(pieces: List<Text>)
   | act(readings: List<Reading>)
   | pick(number: Int)
+  // This closes the help or the phrases, or else drops the choices, or else the selection.
   | cancel
+  // This does all of those at once.
+  | unselect
   | go_to_edge(Direction)
   | turn_page(Direction)
   | open_help
@@ -67,6 +70,8 @@ pub fn parse(words: [Text], is_choosing: Bool, book: Book) -> Command {
   claim if result is :order(:teach(phrase)) { phrase == words[min(words.size, 3)..] }
   claim if result is :order(:forget(phrase)) { phrase == words[2..] }
 
+  claim if unselects(words) { result is :order(:unselect) }
+
   // A pick is of the number that he said, and only while there are choices.
   claim if result is :order(:pick(number)) { is_choosing and number_in(words) == number }
 
@@ -89,7 +94,8 @@ fn phrase_of(words: [Text]) -> Text { words.join(" ").lower_ascii() }
 
 table fixed_order(phrase: Str) -> Order? {
   "select all"                                 => :act([Reading { target: :everything, action: :select }])
-  "cancel that" or "unselect that"             => :cancel
+  "cancel that"                                => :cancel
+  "unselect that"                              => :unselect
   "go to top" or "go to the top"               => :go_to_edge(:backward)
   "go to start" or "go to the start"           => :go_to_edge(:backward)
   "go to beginning" or "go to the beginning"   => :go_to_edge(:backward)

@@ -44,7 +44,8 @@ table fixed_examples(order: Order) -> Str {
   :turn_page(:backward)  => "page up,scroll up,previous page"
   :turn_page(:forward)   => "page down,scroll down,next page"
   :open_help             => "help,show help,what can I say"
-  :cancel                => "cancel that,unselect that"
+  :cancel                => "cancel that"
+  :unselect              => "unselect that"
   else                   => "close help"
 }
 
@@ -56,6 +57,7 @@ test "each phrase for getting around does its own job" {
     :turn_page(:forward),
     :open_help,
     :cancel,
+    :unselect,
     :close_help,
   )
   expect fixed_examples(order).split(',').filter(phrase => parsed(phrase) != :order(order)) == []

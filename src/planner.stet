@@ -38,7 +38,9 @@ fn plan_order(current: Letter, book: Book?, order: Order, viewport: Viewport) ->
     :teach(words) => teach(current, book else return mark(current.marks, no_book), words)
     :forget(words) => forget(current.marks, book else return mark(current.marks, no_book), words)
     :cancel if current.marks.cover is not none => mark(current.marks)
-    :cancel => cancel(current.marks)
+    :cancel if not current.marks.choices.is_empty() =>
+      keep_only(current.marks, current.marks.selection)
+    :cancel | :unselect => keep_only(current.marks, current.marks.selection.edge(:after))
     :go_to_edge(:backward) => select(Span.at(0))
     :go_to_edge(:forward) => select(Span.at(current.text.size))
     :turn_page(direction) => turn_page(current, book, direction, viewport)
@@ -157,11 +159,10 @@ fn pick(current: Letter, number: Int) -> Plan {
   ask(current.marks, targets.find_ends(current.text, choice, last))
 }
 
-// Drops the choices, or the selection if there are none.
-fn cancel(marks: Marks) -> Plan {
-  cursor = marks.selection.end
-  selection = if marks.choices.is_empty() { Span.at(cursor) } else { marks.selection }
-  mark(Marks { selection, period_side: marks.period_side, recent: marks.recent, focus: cursor })
+// Drops the choices, and leaves `selection` selected.
+fn keep_only(marks: Marks, selection: Span) -> Plan {
+  focus = selection.end
+  mark(Marks { selection, period_side: marks.period_side, recent: marks.recent, focus })
 }
 
 fn carry_out(current: Letter, choice: Choice) -> Plan {
