@@ -144,3 +144,26 @@ test "readings that each find something compete, and nothing changes until he pi
 
   expect text_after("Re: my colon", "change all the word colon to gut") == "Re: my gut"
 }
+
+test "places that are written in different ways wait for him to pick one way" {
+  for (text, said, number, expected) in [
+    ("Ann ate an apple. Thank Ann.", "ann to beth", "one", "Beth ate an apple. Thank Beth."),
+    ("I want to buy 2 pads for 2 weeks.", "2 to 3", "two", "I want to buy 3 pads for 3 weeks."),
+    (
+      "Thank you, Mary.\n\nAnn called. Mary Ann is well.",
+      "mary ann to sue",
+      "two",
+      "Thank you, Mary.\n\nAnn called. Sue is well.",
+    ),
+  ] {
+    var current = Editor.new(text)
+    say(edit current, "change all {said}")
+    expect current.letter.text == text and current.letter.marks.choices.size == 2
+    say(edit current, number)
+    expect current.letter.text == expected
+  }
+
+  var current = Editor.new("Ann ate an apple. Thank Ann.")
+  expect say(edit current, "change all ann to beth|one") == :done("Changed 2 places to “beth”.")
+  expect text_after("The cat and the dog.", "change all the to my") == "My cat and my dog."
+}
