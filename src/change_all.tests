@@ -167,3 +167,46 @@ test "places that are written in different ways wait for him to pick one way" {
   expect say(edit current, "change all ann to beth|one") == :done("Changed 2 places to “beth”.")
   expect text_after("The cat and the dog.", "change all the to my") == "My cat and my dog."
 }
+
+// "Any way" finds each of these. Two are written alike just if they have the same `way`.
+table Spelling | text: Str    | way: Int {
+  plain        | "any way"    | 0
+  capitals     | "aNY WAY"    | 0
+  joined       | "anyway"     | 1
+  weighed      | "any weigh"  | 2
+  hyphen       | "any-way"    | 3
+  comma        | "any, way"   | 4
+  dot          | "any. Way"   | 5
+  line         | "any\nway"   | 6
+  paragraph    | "any\n\nway" | 7
+  accent       | "ány way"    | 8
+  straight     | "an'y way"   | 9
+  curly        | "an’y way"   | 9
+}
+
+type Spellings = List<Spelling> where 1 <= it.size <= 6
+
+fn letter_of(spellings: Spellings, changed_way: Int? = none) -> Text {
+  "So"
+    + spellings.map(one => " {if one.way == changed_way { "zed" } else { one.text }} or").join("")
+}
+
+test "each way has one number, which changes all of its places and no others" (
+  spellings: Spellings,
+) {
+  ways = Set.of(spellings.map(spelling => spelling.way)).keys()
+  var current = Editor.new(letter_of(spellings))
+  say(edit current, "change all any way to zed")
+  if ways is [only] {
+    expect current.letter.text == letter_of(spellings, only)
+    return
+  }
+
+  for at, way in ways {
+    expect current.letter.text == letter_of(spellings)
+    expect current.letter.marks.choices.size == ways.size
+    say(edit current, "{at + 1}")
+    expect current.letter.text == letter_of(spellings, way)
+    say(edit current, "scratch that")
+  }
+}

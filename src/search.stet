@@ -17,6 +17,11 @@ pub data Name { words: Text, taught: Text? = none }
 // With `is_guess`, nothing sounded the same as the phrase, and these are only close to it.
 pub data Matches { spans: List<Span>, is_guess: Bool }
 
+// Two places are written in the same way if this is the same for both.
+pub fn way_of(written: Str) -> Text {
+  unicode.fold_full(written.trim_suffix(".")).replace("’", "'")
+}
+
 // Says whether the tokens of `text` in `span` sound, one by one, like those of `phrase`.
 pub spec fn is_heard_at(text: Str, phrase: Str, span: Span) -> Bool {
   written = tokens.split(text)

@@ -58,6 +58,14 @@ spec fn offers_among_all(offered: [Choice], span: Span, action: Action) -> Bool 
   }
 }
 
+spec fn has_one_way(text: Str, choice: Choice) -> Bool {
+  if choice.part is :all(places) {
+    every place in places { way_at(text, place) == way_at(text, choice.span) }
+  }
+}
+
+fn way_at(text: Str, place: Span) -> Text { search.way_of(place.text_in(text)) }
+
 // Returns the choices in the order of the letter. There are guesses only if nothing is sure, and he
 // hasn't said "change all".
 pub fn find(current: Letter, readings: [Reading]) -> List<Choice> {
@@ -78,6 +86,9 @@ pub fn find(current: Letter, readings: [Reading]) -> List<Choice> {
       }
     }
   }
+
+  // No choice changes places that are written in different ways.
+  claim every choice in result { has_one_way(current.text, choice) }
 
   index = Index.new(current.text)
   may_guess = not readings.any(reading => reading.target is :all(_))
