@@ -6,7 +6,7 @@ None.
 ## Rules that must always hold
 1. What I say is a command only if the whole of it fits one. Anything else is written down. The phrase book has no say in that, and what it writes is never obeyed.
 2. If I say "literally" first, the rest is written down as I said it, whatever it is and whatever I've taught.
-3. If what I asked for could mean several places, my letter doesn't change until I pick one. The places of one reading of "change all" count as one.
+3. If what I asked for could mean several places, my letter doesn't change until I pick one. The places of one reading of "change all" count as one if they're written in the same way. It never changes places that are written in different ways in one go.
 4. "Scratch that" reverses exactly one utterance, and puts back all that it did to my letter, at every place, or to my book, including which dots end sentences.
 5. A correction changes only what I named and, right beside it, the spaces, the capital, and the marks, the hyphen and the line breaks that README.md gives. It never loses a word that I didn't name, and "change all" loses none outside the places that it found.
 6. I never lose what I dictated unless I ask to, and a save that fails says so.
@@ -63,7 +63,8 @@ None.
 
 ### Change all
 - The places are changed from the top down, each as a single change would after those above it. That shows only where two are side by side.
-- Places that are left out for already reading as the new words don't count as overlapping, and nor do those that overlap a changed one. Of two that start together, the longer is changed. An abbreviation's dot is part of its place.
+- Places that are left out for already reading as the new words don't count as overlapping, and nor do those that overlap a changed one. Places that are written in different ways are in different choices, even if they overlap. Of two that start together and differ by a last dot, the longer is changed. An abbreviation's dot is part of its place.
+- Accents, the spaces between words and the shape of a double quote all make a different way of writing a place.
 - "Change all" doesn't win over another reading that finds something, such as one with a second "to". If the letter has both the word "colon" and the mark, each is a choice.
 - An utterance that fits "change all" gets no guesses, even for a phrase that starts with "all".
 - "Change all the word period to …" names just the word, as "the word" does elsewhere.

@@ -43,10 +43,15 @@ test "every place is changed, and one scratch puts them all back" {
 
 test "places are found by sound, and one that's already right is left out" {
   var current = Editor.new("Their dog is over there, and they're glad.")
-  expect say(edit current, "replace all their with there") == :done("Changed 2 places to “there”.")
+  say(edit current, "replace all their with there")
+  expect current.letter.marks.choices.size == 2
+  say(edit current, "one")
+  expect current.letter.text == "There dog is over there, and they're glad."
+  expect say(edit current, "replace all their with there") == :done("Changed 1 place to “there”.")
   expect current.letter.text == "There dog is over there, and there glad."
   expect say(edit current, "replace all their with there") is :problem(_)
-  expect text_after("Their dog, there cat.", "change all there to there") == "There dog, there cat."
+  expect text_after("Their dog, there cat.", "change all there to there|one")
+    == "There dog, there cat."
 }
 
 test "what's written isn't searched again, and that is the last place" {
@@ -65,10 +70,16 @@ test "of two places that overlap, only the earlier is changed" {
     == "There there their"
 }
 
-test "of two places that start together, the longer is changed" {
+test "two places that start together are two ways, unless only a last dot makes one longer" {
   var current = editor_with("ann", "Ann Lee", "Ask Ann Lee or Ann.")
-  expect say(edit current, "change all ann to tom") == :done("Changed 2 places to “tom”.")
-  expect current.letter.text == "Ask Tom or Tom."
+  say(edit current, "change all ann to tom|two")
+  expect current.letter.text == "Ask Tom or Ann."
+  say(edit current, "scratch that|one")
+  expect current.letter.text == "Ask Tom Lee or Tom."
+
+  current = editor_with("st", "St.", "Elm St. or Oak St or so")
+  expect say(edit current, "change all st to road") == :done("Changed 2 places to “road”.")
+  expect current.letter.text == "Elm Road or Oak Road or so"
 }
 
 test "each place has its own capital, spacing and period" {

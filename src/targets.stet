@@ -10,7 +10,7 @@ import ./units { Relation, Unit }
 
 pub type Target =
   | phrase(Name)
-  // Every place that the name finds, as one choice.
+  // Every place that the name finds, as one choice for each way that they're written.
   | all(Name)
   | range(first: Name, last: Name)
   | unit(Relation, Unit)
@@ -109,8 +109,10 @@ fn candidates(current: Letter, index: Index, reading: Reading, may_guess: Bool) 
     }
   }
 
+  claim every choice in result { has_one_way(current.text, choice) }
+
   found = matches_of(current, index, reading, may_guess)
-  if reading.target is :all(_) { as_one(found, reading.action) } else { found }
+  if reading.target is :all(_) { by_way(current.text, found, reading.action) } else { found }
 }
 
 fn matches_of(current: Letter, index: Index, reading: Reading, may_guess: Bool) -> List<Choice> {
@@ -125,13 +127,15 @@ fn matches_of(current: Letter, index: Index, reading: Reading, may_guess: Bool) 
   })
 }
 
-// Of places that start together, the longest comes first, and so is the one that's changed.
-fn as_one(found: [Choice], action: Action) -> List<Choice> {
+// Makes one choice for each way that the places are written. Of places that start together, the
+// longest comes first, and so is the one that's changed.
+fn by_way(text: Str, found: [Choice], action: Action) -> List<Choice> {
   claim every choice in found { offers_among_all(result, choice.span, action) }
+  claim every choice in result { has_one_way(text, choice) }
 
   places = found.map(choice => choice.span).sorted_by(span => (span.start, -span.end))
-  span = places.first() else return []
-  [Choice { span, action, part: :all(places) }]
+  ways = places.group_by(place => way_at(text, place)).values()
+  ways.map(alike => Choice { span: alike[0], action, part: :all(alike) })
 }
 
 // Two readings may come to the same thing, as those of "select walk through town" do.
