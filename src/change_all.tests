@@ -221,3 +221,20 @@ test "each way has one number, which changes all of its places and no others" (
     say(edit current, "scratch that")
   }
 }
+
+test "he's told if the changed words remain with an 's" {
+  for (text, said, expected, left) in [
+    ("Jon called. Jon's dog is ill.", "jon to tom", "Tom called. Jon's dog is ill.", "Jon's"),
+    ("JON’S dog bit Jon.", "john to tom", "JON’S dog bit Tom.", "JON’S"),
+    ("Ann ate an apple of Ann's.", "ann to tom|one", "Tom ate an apple of Ann's.", "Ann's"),
+    ("Mary Ann, Ann's, Mary Ann's", "mary ann to tom", "Tom, Ann's, Mary Ann's", "Mary Ann's"),
+  ] {
+    var current = Editor.new(text)
+    expect say(edit current, "change all {said}")
+      == :done("Changed 1 place to “tom”, and left “{left}”.")
+    expect current.letter.text == expected
+  }
+
+  var current = Editor.new("Ann ate an apple of Ann's, and Dan's.")
+  expect say(edit current, "change all an to one|two") == :done("Changed 1 place to “one”.")
+}

@@ -9,6 +9,7 @@ import ./layout { Direction, Viewport }
 import ./letter { Change, Letter, Marks }
 import ./phrase_book { Book, Lesson }
 import ./prose { Cursor, Writing }
+import ./search
 import ./sheets { Cover }
 import ./splice { Side, Span, Splice }
 import ./sweep
@@ -226,7 +227,9 @@ fn write_at_each(current: Letter, places: [Span], pieces: [Text]) -> Plan {
     sweep.write_each(current.text, places, pieces, current.shared_periods, cursor_of(current.marks))
   splice = Splice { span: Span { start: 0, end: current.text.size }, inserted: swept.text }
   writing = Writing { splice, written: swept.written, shared_periods: swept.shared_periods }
-  message = "Changed {swept.count.with_noun("place")} to {quoted(prose.joined(pieces))}."
+  left = search.find_possessive(current.text, places[0].text_in(current.text))
+  remark = left.map(span => ", and left {quoted(span.text_in(current.text))}") else ""
+  message = "Changed {swept.count.with_noun("place")} to {quoted(prose.joined(pieces))}{remark}."
   correct(writing, swept.cursor, message)
 }
 

@@ -1,5 +1,6 @@
 // Finds a spoken phrase in a text, by its spelling or its sound.
 import unicode
+import ./prose
 import ./sound
 import ./splice { Span }
 import ./tokens
@@ -20,6 +21,21 @@ pub data Matches { spans: List<Span>, is_guess: Bool }
 // Two places are written in the same way if this is the same for both.
 pub fn way_of(written: Str) -> Text {
   unicode.fold_full(written.trim_suffix(".")).replace("’", "'")
+}
+
+// Returns the first place where `text` has `words` with an 's, written in the same way.
+pub fn find_possessive(text: Str, words: Str) -> Span? {
+  if not prose.ends_with_word(words.trim_suffix(".")) { return none }
+  wanted = way_of(words) + "'s"
+  size = tokens.split(wanted).size
+  all = tokens.split(text)
+  for at, first in all {
+    last = all.get(at + size - 1) else break
+    span = Span { start: first.span.start, end: last.span.end }
+    if text[span.end - 1] is 's' | 'S' and way_of(span.text_in(text)) == wanted { return span }
+  }
+
+  none
 }
 
 // Says whether the tokens of `text` in `span` sound, one by one, like those of `phrase`.
