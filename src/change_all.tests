@@ -1,32 +1,7 @@
 // "Change all X to WORDS", from the utterance to the letter.
 import ./editor { Editor }
-import ./layout { Viewport }
 import ./letter { Letter }
-import ./phrase_book { Book, Lesson }
-import ./planner { Notice }
-
-// A bar in `script` ends an utterance. Returns what the editor said to the last.
-fn say(edit current: Editor, script: Str) -> ignorable Notice {
-  var notice: Notice = :quiet
-  for utterance in script.split('|') {
-    notice = current.hear(utterance, Viewport { columns: 40, rows: 10 }).notice
-  }
-
-  notice
-}
-
-fn text_after(text: Str, script: Str) -> Text {
-  var current = Editor.new(text)
-  say(edit current, script)
-  current.letter.text
-}
-
-fn editor_with(phrase: Str, taught: Str, text: Str) -> Editor {
-  var book = Book.new(), current = Editor.new(text)
-  _ = book.learn(Lesson { phrase, text: taught })
-  current.book = book
-  current
-}
+import ./speaking { editor_with, say, text_after }
 
 test "every place is changed, and one scratch puts them all back" {
   text = "Jon called. I told Jon to wait for Jon."
