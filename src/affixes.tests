@@ -17,3 +17,80 @@ test "an apostrophe stays with its s, unless it closes a quote" {
   expect text_after("He said 'yes' twice.", "insert please after yes")
     == "He said 'yes please' twice."
 }
+
+// The model edits a list of words that have their marks, and is written from README.md. No two of
+// its words sound alike. A replacement keeps a sign, which is `before` or a `%`.
+table Kind | words: Str          | before: Str | after: Str {
+  plain    | "tea cups 7"        | ""          | ""
+  dollars  | "5 1,000 3.50"      | "$"         | ""
+  pounds   | "5 1,000 ten"       | "£"         | ""
+  euros    | "5 1,000 30k"       | "€"         | ""
+  percent  | "5 1,000 3.50"      | ""          | "%"
+  straight | "girls dogs nurses" | ""          | "'"
+  curly    | "girls dogs nurses" | ""          | "’"
+}
+
+type Kinds = List<Kind> where 1 <= it.size <= 3
+
+// The words go at X, where no single quote is open.
+const frames: List<Text> = [
+  "So X",
+  "So X. We left.",
+  "So (X) now",
+  "It's 'yes', ‘no’ and the ’90s’ X, Tom",
+  "So 'open\nSo “X” now",
+]
+
+fn Kind.around(self, word: Str) -> Text { @before + word + @after }
+
+fn Kind.replaced_by(self, said: Str) -> Text {
+  is_kept = if @after is "'" | "’" { said is "boys" } else { said is not "£9" | "9%" }
+  if is_kept { @around(said) } else { said }
+}
+
+test "a word is corrected as one with the marks that belong to it" (kinds: Kinds, framing: u8) {
+  set_time_limit(120s)
+  frame = frames[Int(framing) % frames.size]
+  words = List.filled_by(kinds.size, at => "{kinds[at].words.words().list()[at]}")
+  cells = List.filled_by(kinds.size, at => kinds[at].around(words[at]))
+  text = frame.replace("X", cells.join(" "))
+  for at, word in words {
+    cell = cells[at]
+    var cases: List<(Text, List<Text>)> = [
+      ("insert zebra before {word}", ["zebra", cell]),
+      ("go before {word}|zebra", ["zebra", cell]),
+      ("insert zebra after {word}", [cell, "zebra"]),
+      ("go after {word}|zebra", [cell, "zebra"]),
+      ("select {word}|unselect that|zebra", [cell, "zebra"]),
+      ("select {word}|lowercase that|zebra", [cell, "zebra"]),
+      ("select {word}|insert yak before that|zebra", ["yak", cell, "zebra"]),
+      ("delete {word}", []),
+      ("select {word}|delete that", []),
+      ("go before {word}|delete this word", []),
+      ("go after {word}|delete last word", []),
+      ("delete {word}|scratch that", [cell]),
+    ]
+
+    for said in ["9", "£9", "9%", "boys", "men", "tom's"] {
+      new = kinds[at].replaced_by(said)
+      cases.extend([
+        ("change {word} to {said}", [new]),
+        ("change all {word} to {said}", [new]),
+        ("select {word}|{said}|zebra", [new, "zebra"]),
+        ("select {word}|change all {word} to {said}|zebra", [new, "zebra"]),
+        ("go before {word}|change {word} to {said}|zebra", ["zebra", new]),
+      ])
+    }
+
+    for (script, written) in cases {
+      left = cells[..at] + written + cells[at + 1..]
+      expected = if left.is_empty() {
+        frame.replace(" X", "").replace("X", "")
+      } else {
+        frame.replace("X", left.join(" "))
+      }
+
+      expect (text, script, text_after(text, script)) == (text, script, expected)
+    }
+  }
+}
