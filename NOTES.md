@@ -1,7 +1,8 @@
 # Notes
 
 ## Open questions
-None.
+- For "change all", are `$5` and `5`, or `James'` and `James`, written in different ways? Here they are, since the mark belongs to the word, so he's asked.
+- Should a replacement keep a sign that's among the words he named? Here it does if a number takes that number's place, word for word, so "change $5 to 6" gives `$6` and "change costs 5 to is 6" gives `is $6`. "Change $5 to free" and "change $5 to 5" drop it.
 
 ## Rules that must always hold
 1. What I say is a command only if the whole of it fits one. Anything else is written down. The phrase book has no say in that, and what it writes is never obeyed.
@@ -51,6 +52,8 @@ None.
 - If the words that are replaced have a title with a dot, each title in the new words gets one. A period that was already there still ends its sentence when a correction puts a title in front of it.
 - After a title, an initial or half of a hyphenated word isn't a common word. A name that replaces a common word there, as in `Dr. He` to `Dr. Lee`, shows that no sentence ended.
 - Only `-` is a hyphen, and `--` is a dash. A number or an abbreviation is a word that a hyphen can join. If he names one of two hyphens, the other stays.
+- A number that a sign can belong to starts with a digit, or is a word such as "six". A sign that a replacement keeps goes to the number among the new words, so "change 5 to about 6" gives `about $6`. A replacement that has only marks keeps no sign.
+- An apostrophe that he names is kept like one that he doesn't, unless he says the same words without it, as in "change girls' to girls".
 - A quote or a bracket keeps two marks apart, so a deletion leaves both. Spaces don't, so ". . ." stays or goes as one.
 - Paragraphs are divided by an empty line. Emptying one line of a longer paragraph leaves its line breaks.
 - "Quit" alone is text, since it's too easily said or misheard.

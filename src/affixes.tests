@@ -18,6 +18,47 @@ test "an apostrophe stays with its s, unless it closes a quote" {
     == "He said 'yes please' twice."
 }
 
+test "a sign that's kept goes to the number among the new words" {
+  for (said, price, rise) in [
+    ("about 6", "about $6", "about 6%"),
+    ("6 or more", "$6 or more", "6% or more"),
+    ("up to six", "up to $six", "up to six%"),
+    ("6 or 7 comma", "$6 or 7,", "6 or 7%,"),
+    ("about €6", "about €6", "about €6"),
+  ] {
+    expect text_after("Add $5 now", "change 5 to {said}") == "Add {price} now"
+    expect text_after("Add 5% now", "change 5 to {said}") == "Add {rise} now"
+  }
+}
+
+test "the other ways to name and replace a word that has a mark" {
+  for (text, script, expected) in [
+    ("It costs $5 each.", "change costs 5 to is 6", "It is $6 each."),
+    ("It costs $5 each.", "change $5 to 6", "It costs $6 each."),
+    ("It costs $5 each.", "change $5 to 5", "It costs 5 each."),
+    ("It costs $5 each.", "change $5 to little", "It costs little each."),
+    ("It costs $5 each.", "change $5 to 5 dollars", "It costs 5 dollars each."),
+    ("It costs $5 each.", "change 5 to 6|change that to about 7", "It costs about $7 each."),
+    ("It costs $5 each.", "change 5 to comma", "It costs, each."),
+    ("It costs $5 each.", "delete $", "It costs 5 each."),
+    ("Up 50% today", "change 50 today to 60 since", "Up 60% since"),
+    ("Up 50%-60%", "change 50 to 55%", "Up 55%-60%"),
+    ("Pay US$5 now", "change 5 to $6", "Pay US$6 now"),
+    ("Pay $5-$6 now", "delete 5", "Pay $6 now"),
+    ("A 50%-off sale", "delete off", "A 50% sale"),
+    ("Set $HOME now", "insert my before home", "Set $my HOME now"),
+    ("The girls' toys", "change girls' to boys", "The boys' toys"),
+    ("The girls' toys", "change girls' to girls", "The girls toys"),
+    ("The girls' toys", "change girls to boys comma", "The boys', toys"),
+    ("The girls' toys", "change girls to boy apostrophe s", "The boy's toys"),
+    ("The girls' toys", "change girls to boys'", "The boys' toys"),
+    ("Pay $5 in 5 days, or $5 now", "change all 5 to 6|one", "Pay $6 in 5 days, or $6 now"),
+    ("Say 'oh so very much yes' now", "change all yes to no", "Say 'oh so very much no' now"),
+  ] {
+    expect (script, text_after(text, script)) == (script, expected)
+  }
+}
+
 // The model edits a list of words that have their marks, and is written from README.md. No two of
 // its words sound alike. A replacement keeps a sign, which is `before` or a `%`.
 table Kind | words: Str          | before: Str | after: Str {

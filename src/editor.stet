@@ -109,7 +109,8 @@ spec fn is_carried_out(before: Letter, choice: Choice, after: Letter) -> Bool {
       after.text == before.text and is_beside(before.text, choice.span, side, after.marks.selection)
     :replace(_) if choice.part is :all(places) =>
       reach.is_edited_at_each(before.text, places, after.text)
-    :replace(pieces) => reach.is_edited_at(before.text, choice.span, after.text, pieces.is_empty())
+    :replace(pieces) =>
+      reach.is_replaced_at(before.text, choice.span, after.text, pieces.is_empty())
     :insert(side, pieces) => any place: Span {
       is_beside(before.text, choice.span, side, place)
         and reach.is_edited_at(before.text, place, after.text, pieces.is_empty())
@@ -119,15 +120,19 @@ spec fn is_carried_out(before: Letter, choice: Choice, after: Letter) -> Bool {
 }
 
 // `place` is at that edge of `named`, or just past the dot of an abbreviation or a title that ends
-// it.
+// it, or a sign or an apostrophe there.
 spec fn is_beside(text: Str, named: Span, side: Side, place: Span) -> Bool {
   place.start == place.end and match side {
-    :before => place.end == named.start
-    :after => place.end == named.end
-      or (place.end == named.end + 1
+    :before => place.end == named.start or reach.is_prefix(text, place.end, named.start)
+    :after => is_just_after(text, named.end, place.end)
+      or (is_just_after(text, named.end + 1, place.end)
         and text.get(named.end) == '.'
-        and capitals.ends_with_own_dot(text[..place.end]))
+        and capitals.ends_with_own_dot(text[..named.end + 1]))
   }
+}
+
+spec fn is_just_after(text: Str, end: Int, position: Int) -> Bool {
+  position == end or reach.is_suffix(text, end, position)
 }
 
 spec fn entry_in(book: Book?, phrase: Str) -> Entry? { (try book).entries.get(phrase) }
@@ -187,7 +192,7 @@ fn Editor.obey(edit self, command: Command, utterance: Str, viewport: Viewport) 
 
   // Dictation takes the place of the selection, and of no other word.
   claim if command is :order(:dictate(pieces)) {
-    reach.is_edited_at(
+    reach.is_replaced_at(
       old @letter.text,
       old @letter.marks.selection,
       @letter.text,

@@ -1,5 +1,6 @@
 // What a deletion would leave stranded, and so takes along.
 import unicode
+import ./affixes
 import ./capitals
 import ./prose { blanks }
 import ./reach
@@ -41,8 +42,10 @@ fn joins_words(text: Str, at: Int) -> Bool {
   claim if result { reach.is_inner_hyphen(text, at) }
 
   text.get(at) == '-'
-    and (prose.ends_with_word(text[..at]) or capitals.ends_with_own_dot(text[..at]))
-    and prose.starts_with_word(text[at + 1..])
+    and (prose.ends_with_word(text[..at])
+      or capitals.ends_with_own_dot(text[..at])
+      or affixes.is_suffix_at(text, at))
+    and (prose.starts_with_word(text[at + 1..]) or affixes.is_prefix_at(text, at + 1))
 }
 
 // A paragraph that's emptied takes the line breaks after it.

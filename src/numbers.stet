@@ -9,6 +9,15 @@ pub fn parse(words: [Text]) -> Int? {
   scaled(parts, "thousand", 1000, below_thousand)
 }
 
+// Says whether a word that's written in the letter is a number, and doesn't just sound like one.
+pub fn is_number(word: Str) -> Bool {
+  name = word.lower_ascii()
+  word.get(0) is some('0'..='9')
+    or name[..] is "zero" | "hundred" | "thousand"
+    or (below_hundred([name]) is not none
+      and name[..] is not "won" | "to" | "too" | "for" | "fore" | "ate")
+}
+
 fn below_thousand(words: [Text]) -> Int? { scaled(words, "hundred", 100, below_hundred) }
 
 // Reads a number such as "two hundred and five", where `smaller` reads those below `scale`.

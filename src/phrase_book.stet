@@ -80,6 +80,4 @@ expect phrase_of(["Dr.", "O’Reilly", "ÉMILE", "Ms."]) == "dr o'reilly émile 
 expect phrase_of(["U.S", "U.S.", "etc"]) == "u.s. u.s. etc."
 
 // Leaves out the marks between them.
-pub fn words_in(text: Str) -> List<Text> {
-  tokens.split(text).filter(token => token.kind is :word).map(word => "{word.span.text_in(text)}")
-}
+pub fn words_in(text: Str) -> List<Text> { tokens.words(text).map(word => "{word.text_in(text)}") }

@@ -1,6 +1,7 @@
 // Works out what an order would change. It changes nothing itself, so nothing can bypass the
 // history.
 import unicode
+import ./affixes
 import ./capitals { Case }
 import ./choices { Choice }
 import ./dictation
@@ -41,7 +42,7 @@ fn plan_order(current: Letter, book: Book?, order: Order, viewport: Viewport) ->
     :cancel if current.marks.cover is not none => mark(current.marks)
     :cancel if not current.marks.choices.is_empty() =>
       keep_only(current.marks, current.marks.selection)
-    :cancel | :unselect => keep_only(current.marks, current.marks.selection.edge(:after))
+    :cancel | :unselect => keep_only(current.marks, Span.at(cursor_of(current).position))
     :go_to_edge(:backward) => select(Span.at(0))
     :go_to_edge(:forward) => select(Span.at(current.text.size))
     :turn_page(direction) => turn_page(current, book, direction, viewport)
@@ -100,15 +101,19 @@ fn turn_page(current: Letter, book: Book?, direction: Direction, viewport: Viewp
 }
 
 fn dictate(current: Letter, pieces: [Text]) -> Plan {
+  new = affixes.replacement(current.text, current.marks.selection, pieces)
   writing = prose.write(
     current.text,
-    current.marks.selection,
-    pieces,
+    new.span,
+    new.pieces,
     current.shared_periods,
     current.marks.period_side,
     is_dictated: true,
   )
-  end = writing.written.end
+
+  // The cursor goes past a mark that the new words have kept.
+  kept_size = affixes.widened(current.text, current.marks.selection).end - new.span.end
+  end = writing.written.end + kept_size
   marks = Marks {
     selection: Span.at(end),
     period_side: writing.period_side,
@@ -199,7 +204,8 @@ fn carry_out(current: Letter, choice: Choice) -> Plan {
 // Returns where words go that are put beside the choice, and on which side of a shared period
 // there.
 fn beside(current: Letter, choice: Choice, side: Side) -> (Span, Side?) {
-  place = prose.with_abbreviation_dot(current.text, choice.span, current.shared_periods).edge(side)
+  dotted = prose.with_abbreviation_dot(current.text, choice.span, current.shared_periods)
+  place = affixes.widened(current.text, dotted).edge(side)
   (place, if side is :after { side_of_period(current, choice, place) } else { none })
 }
 
@@ -217,14 +223,14 @@ fn write_at(
   pieces: [Text],
   message: Str,
 ) -> Plan {
-  writing = prose.write(current.text, named, pieces, current.shared_periods, period_side)
-  correct(writing, writing.moved(cursor_of(current.marks), named), message)
+  new = affixes.replacement(current.text, named, pieces)
+  writing = prose.write(current.text, new.span, new.pieces, current.shared_periods, period_side)
+  correct(writing, writing.moved(cursor_of(current), new.span), message)
 }
 
 // It's one splice of the whole letter, so one scratch reverses it.
 fn write_at_each(current: Letter, places: [Span], pieces: [Text]) -> Plan {
-  swept =
-    sweep.write_each(current.text, places, pieces, current.shared_periods, cursor_of(current.marks))
+  swept = sweep.write_each(current.text, places, pieces, current.shared_periods, cursor_of(current))
   splice = Splice { span: Span { start: 0, end: current.text.size }, inserted: swept.text }
   writing = Writing { splice, written: swept.written, shared_periods: swept.shared_periods }
   left = search.find_possessive(current.text, places[0].text_in(current.text))
@@ -233,8 +239,10 @@ fn write_at_each(current: Letter, places: [Span], pieces: [Text]) -> Plan {
   correct(writing, swept.cursor, message)
 }
 
-fn cursor_of(marks: Marks) -> Cursor {
-  Cursor { position: marks.selection.end, period_side: marks.period_side }
+// Returns where the cursor is once the selection has been dropped.
+fn cursor_of(current: Letter) -> Cursor {
+  position = affixes.end_of(current.text, current.marks.selection.end)
+  Cursor { position, period_side: current.marks.period_side }
 }
 
 fn recase(current: Letter, span: Span, case: Case) -> Plan {
@@ -242,7 +250,7 @@ fn recase(current: Letter, span: Span, case: Case) -> Plan {
   splice = Splice { span, inserted: case.applied_to(found) }
   shared_periods = moved_by_case(current.text, span, case, current.shared_periods)
   writing = Writing { splice, written: splice.inserted_span(), shared_periods }
-  position = moved_by_case(current.text, span, case, [current.marks.selection.end])[0]
+  position = moved_by_case(current.text, span, case, [cursor_of(current).position])[0]
   cursor = Cursor { position, period_side: current.marks.period_side }
   correct(writing, cursor, "Changed {quoted(found)} to {quoted(splice.inserted)}.")
 }

@@ -2,6 +2,7 @@
 // What the comments say of an abbreviation holds for a title with its dot too.
 import unicode
 import ./abbreviations
+import ./affixes
 import ./capitals
 import ./leftovers
 import ./reach
@@ -81,7 +82,7 @@ pub fn write(
   // Marks that are inserted by themselves leave the period where it is.
   is_in_front = span.is_empty()
     and period_side is some(:before)
-    and (is_dictated or pieces.any(piece => piece.char_list().any(is_word_char)))
+    and (is_dictated or pieces.any(piece => has_word(piece)))
   moves_period = is_in_front and has_shared_period(text, span.end, shared_periods)
   unmoved = shared_periods.filter(end => not (is_in_front and end == span.end))
 
@@ -190,8 +191,7 @@ fn fit(
     }
 
     if index == 0 {
-      keeps_gap = starts_with_word(replaced) and starts_with_word(piece)
-      out.add(if keeps_gap { left_gap } else { gap(left, piece, left_gap) })
+      out.add(if start_alike(replaced, piece) { left_gap } else { gap(left, piece, left_gap) })
       written_start = out.text.size
       out.add(cased_like(replaced, out, word, next) + rest)
     } else {
@@ -207,7 +207,7 @@ fn fit(
     // If whole lines go, the next one keeps its own indent.
     none if replaced.ends_with("\n") and leftovers.is_line_start(left) => right_gap
     none => gap(out.text, right, left_gap)
-    some(last) if ends_with_word(replaced) and ends_with_word(last) => right_gap
+    some(last) if end_alike(replaced, last) => right_gap
     some(last) if last.ends_with("\n") => ""
     some(_) => gap(out.text, right, right_gap)
   })
@@ -251,6 +251,17 @@ fn fit(
   }
 
   Writing { splice, written, shared_periods: out.shared_periods, period_side }
+}
+
+// Both start with a word, or both with a number's sign.
+fn start_alike(a: Str, b: Str) -> Bool {
+  (starts_with_word(a) and starts_with_word(b))
+    or (affixes.is_prefix_at(a, 0) and affixes.is_prefix_at(b, 0))
+}
+
+fn end_alike(a: Str, b: Str) -> Bool {
+  (ends_with_word(a) and ends_with_word(b))
+    or (affixes.is_suffix_at(a, a.size) and affixes.is_suffix_at(b, b.size))
 }
 
 // A name that replaces a common word after a title shows that no sentence ended, as in "Dr. Who".
@@ -415,6 +426,8 @@ fn ends_with_own_mark(text: Str) -> Bool {
   rest.bytes.last() is some(',' | ';' | ':' | '.' | '?' | '!')
     and not capitals.ends_with_own_dot(rest)
 }
+
+pub fn has_word(text: Str) -> Bool { text.chars.any(is_word_char) }
 
 pub fn starts_with_word(text: Str) -> Bool {
   var rest = text

@@ -156,8 +156,10 @@ fn remains(before: Str, after: Str) -> List<(Text, Text)> {
 
 fn is_hyphen_between(left: Str, right: Str) -> Bool {
   right.strip_prefix("-") is some(rest)
-    and starts_with_word(rest)
-    and (ends_with_word(left) or capitals.ends_with_own_dot(left))
+    and (starts_with_word(rest) or affixes.is_prefix_at(rest, 0))
+    and (ends_with_word(left)
+      or capitals.ends_with_own_dot(left)
+      or affixes.is_suffix_at(left, left.size))
 }
 
 // A deletion takes a hyphen that joined it to another word, unless that's the only one left of two.

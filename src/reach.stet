@@ -79,6 +79,32 @@ pub spec fn is_edited_at(text: [u8], named: Span, edited: [u8], is_deletion: Boo
   }
 }
 
+pub spec fn is_prefix(text: [u8], start: Int, end: Int) -> Bool {
+  reads(text, start, end, "$") or reads(text, start, end, "£") or reads(text, start, end, "€")
+}
+
+pub spec fn is_suffix(text: [u8], start: Int, end: Int) -> Bool {
+  reads(text, start, end, "%") or reads(text, start, end, "'") or reads(text, start, end, "’")
+}
+
+pub spec fn reads(text: [u8], start: Int, end: Int, mark: [u8]) -> Bool {
+  end == start + mark.size and appears_at(text, mark, start)
+}
+
+// `whole` is `named`, with at most a sign in front of it, and a sign or an apostrophe after it.
+pub spec fn adds_own_marks(text: [u8], named: Span, whole: Span) -> Bool {
+  whole == named
+    or (named.start < named.end
+      and (whole.start == named.start or is_prefix(text, whole.start, named.start))
+      and (whole.end == named.end or is_suffix(text, named.end, whole.end)))
+}
+
+pub spec fn is_replaced_at(text: [u8], named: Span, edited: [u8], is_deletion: Bool) -> Bool {
+  any whole: Span {
+    adds_own_marks(text, named, whole) and is_edited_at(text, whole, edited, is_deletion)
+  }
+}
+
 // The letter at first, and then after each place has had its turn.
 pub spec data Stages { letters: List<List<u8>> }
 
@@ -93,8 +119,10 @@ pub spec fn leads_to(text: [u8], places: [Span], stages: Stages, edited: [u8]) -
     and letters[0] == text
     and letters[places.size] == edited
     and every at, place in places {
-      letters[at + 1] == letters[at]
-        or is_edited_later_at(text, place, letters[at], letters[at + 1])
+      letters[at + 1] == letters[at] or any whole: Span {
+        adds_own_marks(text, place, whole)
+          and is_edited_later_at(text, whole, letters[at], letters[at + 1])
+      }
     }
 }
 

@@ -3,6 +3,7 @@
 // `prose.write` takes time for all of the text that it's given, so it's given only what's around
 // each place.
 import unicode
+import ./affixes
 import ./capitals
 import ./prose { Cursor }
 import ./reach
@@ -25,7 +26,7 @@ data Original { text: Str, shared_periods: [Size] }
 
 spec fn Sweep.letter(self, text: [u8]) -> [u8] { @text.bytes + text[min(@taken, text.size)..] }
 
-// Gives each of `places` in turn what `prose.write` would, unless it overlaps one that has been
+// Gives each of `places` in turn what a single change would, unless it overlaps one that has been
 // changed. They're runs of whole tokens, in the order of their starts.
 pub fn write_each(
   text: Str,
@@ -43,7 +44,8 @@ pub fn write_each(
   for at, place in places {
     invariant reach.leads_to(text, places[..at], stages, sweep.letter(text))
 
-    if place.start >= sweep.named_end { sweep.write(original, place, pieces) }
+    new = affixes.replacement(text, place, pieces)
+    if new.span.start >= sweep.named_end { sweep.write(original, new.span, new.pieces) }
     spec stages = reach.Stages { letters: stages.letters + [sweep.letter(text)] }
   }
 

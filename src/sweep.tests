@@ -42,13 +42,15 @@ fn one_by_one(
 ) -> Outcome {
   var now = Outcome { text, shared_periods: periods, cursor, count: 0, written: Span.at(0) }
   var free_from = 0
-  for place in places {
+  for named in places {
+    new = affixes.replacement(text, named, pieces)
+    place = new.span
     if place.start < free_from { continue }
     end = now.text.size - (text.size - place.end)
     found = ending_at(now.text, end, place.text_in(text))
     free_from =
       place.end + prose.with_abbreviation_dot(now.text, found, now.shared_periods).end - end
-    writing = prose.write(now.text, found, pieces, now.shared_periods)
+    writing = prose.write(now.text, found, new.pieces, now.shared_periods)
     now = Outcome {
       text: writing.splice.applied_to(now.text),
       shared_periods: writing.shared_periods,

@@ -1,5 +1,6 @@
 // Finds everything that a command could mean in a letter.
 import unicode
+import ./affixes
 import ./capitals
 import ./choices { Action, Choice }
 import ./letter { Letter }
@@ -64,7 +65,9 @@ spec fn has_one_way(text: Str, choice: Choice) -> Bool {
   }
 }
 
-fn way_at(text: Str, place: Span) -> Text { search.way_of(place.text_in(text)) }
+fn way_at(text: Str, place: Span) -> Text {
+  search.way_of(affixes.widened(text, place).text_in(text))
+}
 
 // Returns the choices in the order of the letter. There are guesses only if nothing is sure, and he
 // hasn't said "change all".

@@ -24,6 +24,10 @@ pub fn split(text: Str) -> List<Token> {
   found
 }
 
+pub fn words(text: Str) -> List<Span> {
+  split(text).filter(token => token.kind is :word).map(token => token.span)
+}
+
 // Returns none for a space, which is part of no token.
 pub fn kind_starting_with(char: Char) -> Kind? {
   if char == '\n' { return :line_break }

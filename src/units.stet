@@ -1,4 +1,5 @@
 // Finds a word, a sentence or a paragraph by where it is from the cursor.
+import ./affixes
 import ./capitals
 import ./splice { Span }
 import ./tokens { Token }
@@ -16,7 +17,7 @@ pub fn find(
   spans = split(text, unit, shared_periods)
   match relation {
     :previous => spans.last_where(span => span.end <= selection.start)
-    :this => spans.last_where(span => span.start <= selection.start)
+    :this => spans.last_where(span => affixes.start_of(text, span.start) <= selection.start)
     :next => spans.first_where(span => span.start >= selection.end)
   }
 }

@@ -1,0 +1,157 @@
+// The marks that belong to a word: a number's sign, as in $5 and 50%, and the apostrophe of girls'.
+// He names the word without them.
+import unicode
+import ./numbers
+import ./prose
+import ./quotes
+import ./reach
+import ./splice { Span }
+import ./tokens
+
+const prefixes: List<Text> = ["$", "£", "€"]
+const apostrophes: List<Text> = ["'", "’"]
+const suffixes = apostrophes + ["%"]
+const signs = prefixes + ["%"]
+
+// If a word starts at `start`, returns where it does with its mark.
+pub fn start_of(text: Str, start: Size) -> Size {
+  claim result == start or reach.is_prefix(text, result, start)
+
+  mark = prefixes.first_where(one => text[..start].ends_with(one)) else return start
+  (word, _) = unicode.split_prefix_where(text[start..], prose.is_word_char)
+  if numbers.is_number(word) { start - mark.size } else { start }
+}
+
+// If a word ends at `end`, returns where it does with its mark.
+pub fn end_of(text: Str, end: Size) -> Size {
+  claim result == end or reach.is_suffix(text, end, result)
+
+  mark = suffixes.first_where(one => text[end..].starts_with(one)) else return end
+  (_, word) = unicode.split_suffix_where(text[..end], prose.is_word_char)
+  belongs = if mark == "%" {
+    numbers.is_number(word)
+  } else {
+    ends_in_s(word)
+      and not prose.starts_with_word(text[end + mark.size..])
+      and not quotes.is_single_open(text[..end])
+  }
+
+  if belongs { end + mark.size } else { end }
+}
+
+// Says whether a word's mark starts at `at`.
+pub fn is_prefix_at(text: Str, at: Size) -> Bool {
+  prefixes.any(mark => text[at..].starts_with(mark) and start_of(text, at + mark.size) == at)
+}
+
+// Says whether a word's mark ends at `at`.
+pub fn is_suffix_at(text: Str, at: Size) -> Bool {
+  suffixes.any(mark => text[..at].ends_with(mark) and end_of(text, at - mark.size) == at)
+}
+
+pub fn widened(text: Str, span: Span) -> Span {
+  claim reach.adds_own_marks(text, span, result)
+
+  if span.is_empty() { return span }
+  Span { start: start_of(text, span.start), end: end_of(text, span.end) }
+}
+
+// What to write, and over what.
+pub data Replacement { span: Span, pieces: List<Text> }
+
+// Settles what becomes of the marks of `named` when `pieces` take its place. One that stays where
+// it is, is left out of the span.
+pub fn replacement(text: Str, named: Span, pieces: [Text]) -> Replacement {
+  claim reach.adds_own_marks(text, named, result.span)
+  claim result.pieces.size == pieces.size
+
+  whole = widened(text, named)
+  if not has_any(whole.text_in(text), signs) and not has_any(whole.text_in(text), apostrophes) {
+    return Replacement { span: named, pieces }
+  }
+
+  var words = words_of(pieces)
+  if words.is_empty() { return Replacement { span: whole, pieces } }
+  pass_word_for_word(named.text_in(text), pieces, edit words)
+  has_prefix = pass_prefix(text[whole.start..named.start], pieces, edit words)
+  has_suffix = pass_suffix(text[named.end..whole.end], pieces, edit words)
+  span = Span {
+    start: if has_prefix { named.start } else { whole.start },
+    end: if has_suffix { named.end } else { whole.end },
+  }
+
+  Replacement { span, pieces: with_marks(pieces, words) }
+}
+
+// One of the new words, which is at `span` in its piece, and the marks that it's to be given.
+data Word { piece: Size, span: Span, is_number: Bool, prefix: Text = "", suffix: Text = "" }
+
+fn words_of(pieces: [Text]) -> List<Word> {
+  var words = List<Word>()
+  for piece, text in pieces {
+    for span in tokens.words(text) {
+      words.push(Word { piece, span, is_number: numbers.is_number(span.text_in(text)) })
+    }
+  }
+
+  words
+}
+
+fn with_marks(pieces: [Text], words: [Word]) -> List<Text> {
+  claim result.size == pieces.size
+
+  var marked = copy pieces
+  for word in reverse words {
+    marked[word.piece].insert(word.span.end, word.suffix)
+    marked[word.piece].insert(word.span.start, word.prefix)
+  }
+
+  marked
+}
+
+// It goes to the first number, or else the first word. Returns true if it's already there.
+fn pass_prefix(mark: Str, pieces: [Text], edit words: [Word]) -> Bool {
+  if not is_kept(mark, pieces) { return false }
+  edit word = words[words.find_where(one => one.is_number) else 0]
+  if word.piece == 0 and word.span.start == 0 { return true }
+  word.prefix = mark
+  false
+}
+
+// A sign goes to the last number, and anything else to the last word. Returns true if it's already
+// there.
+fn pass_suffix(mark: Str, pieces: [Text], edit words: [Word]) -> Bool {
+  if not is_kept(mark, pieces) { return false }
+  edit word =
+    words[words.find_last_where(one => one.is_number and mark == "%") else (words.size - 1)]
+  if word.piece == pieces.size - 1 and word.span.end == pieces[word.piece].size { return true }
+  word.suffix = mark
+  false
+}
+
+// A mark inside `replaced` is kept only by a word of its kind that takes its own word's place. To
+// drop it, he says the same words without it.
+fn pass_word_for_word(replaced: Str, pieces: [Text], edit words: [Word]) {
+  spans = tokens.words(replaced)
+  bare = spans.map(span => span.text_in(replaced)).join(" ")
+  if spans.size != words.size or unicode.equals_no_case(bare, prose.joined(pieces)) { return }
+  for at, span in spans {
+    whole = widened(replaced, span)
+    (prefix, suffix) = (replaced[whole.start..span.start], replaced[span.end..whole.end])
+    suits_suffix = if suffix == "%" { words[at].is_number } else { at == words.size - 1 }
+    if words[at].is_number and is_kept(prefix, pieces) { words[at].prefix = prefix }
+    if suits_suffix and is_kept(suffix, pieces) { words[at].suffix = suffix }
+  }
+}
+
+fn is_kept(mark: Str, pieces: [Text]) -> Bool {
+  if has_any(mark, signs) { return not pieces.any(piece => has_any(piece, signs)) }
+  has_any(mark, apostrophes)
+    and not pieces.any(piece => has_any(piece, apostrophes))
+    and pieces.last_where(piece => prose.has_word(piece)) is some(last)
+    and ends_in_s(last)
+}
+
+fn has_any(text: Str, marks: [Text]) -> Bool { marks.any(mark => text.contains(mark)) }
+
+fn ends_in_s(text: Str) -> Bool { text.bytes.last() is some('s' | 'S') }

@@ -1,0 +1,38 @@
+// Which quotes and brackets open, and which close.
+import ./prose
+
+// Says whether a single quote is open on the last line of `before`. The last one there decides,
+// leaving out the apostrophes of don't, U.S.'s and ’90s.
+pub fn is_single_open(before: Str) -> Bool {
+  var rest = before, next = ' '
+  while rest.next_back() is some(char) and char != '\n' {
+    if char is '\'' | '‘' | '’' {
+      previous = last_char(rest)
+      if not prose.is_word_char(next) {
+        return char == '‘' or (char == '\'' and previous.is_space() and not next.is_space())
+      }
+
+      if char != '’' and not prose.is_word_char(previous) and previous is not '.' | ')' {
+        return true
+      }
+    }
+
+    next = char
+  }
+
+  false
+}
+
+expect ["'a", "so ‘a", "('a", "'$5", "'it's", "'a' 'b", "‘the ’90"].all(
+  text => is_single_open(text)
+)
+
+expect not ["", "it's", "'a' b", "‘a.’ b", "'a\nb", "’90", "U.S.'s", "girls' b"].any(
+  text => is_single_open(text)
+)
+
+// The start of the text counts as a space.
+fn last_char(text: Str) -> Char {
+  var rest = text
+  rest.next_back() else ' '
+}
