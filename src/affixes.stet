@@ -2,6 +2,7 @@
 // He names the word without them.
 import unicode
 import ./numbers
+import ./piece { Piece }
 import ./prose
 import ./quotes
 import ./reach
@@ -57,11 +58,11 @@ pub fn widened(text: Str, span: Span) -> Span {
 }
 
 // What to write, and over what.
-pub data Replacement { span: Span, pieces: List<Text> }
+pub data Replacement { span: Span, pieces: List<Piece> }
 
 // Settles what becomes of the marks of `named` when `pieces` take its place. One that stays where
 // it is, is left out of the span.
-pub fn replacement(text: Str, named: Span, pieces: [Text]) -> Replacement {
+pub fn replacement(text: Str, named: Span, pieces: [Piece]) -> Replacement {
   claim reach.adds_own_marks(text, named, result.span)
   claim result.pieces.size == pieces.size
 
@@ -86,31 +87,31 @@ pub fn replacement(text: Str, named: Span, pieces: [Text]) -> Replacement {
 // One of the new words, which is at `span` in its piece, and the marks that it's to be given.
 data Word { piece: Size, span: Span, is_number: Bool, prefix: Text = "", suffix: Text = "" }
 
-fn words_of(pieces: [Text]) -> List<Word> {
+fn words_of(pieces: [Piece]) -> List<Word> {
   var words = List<Word>()
-  for piece, text in pieces {
-    for span in tokens.words(text) {
-      words.push(Word { piece, span, is_number: numbers.is_number(span.text_in(text)) })
+  for at, piece in pieces {
+    for span in tokens.words(piece.text) {
+      words.push(Word { piece: at, span, is_number: numbers.is_number(span.text_in(piece.text)) })
     }
   }
 
   words
 }
 
-fn with_marks(pieces: [Text], words: [Word]) -> List<Text> {
+fn with_marks(pieces: [Piece], words: [Word]) -> List<Piece> {
   claim result.size == pieces.size
 
   var marked = copy pieces
   for word in reverse words {
-    marked[word.piece].insert(word.span.end, word.suffix)
-    marked[word.piece].insert(word.span.start, word.prefix)
+    marked[word.piece].text.insert(word.span.end, word.suffix)
+    marked[word.piece].text.insert(word.span.start, word.prefix)
   }
 
   marked
 }
 
 // It goes to the first number, or else the first word. Returns true if it's already there.
-fn pass_prefix(mark: Str, pieces: [Text], edit words: [Word]) -> Bool {
+fn pass_prefix(mark: Str, pieces: [Piece], edit words: [Word]) -> Bool {
   if not is_kept(mark, pieces) { return false }
   edit word = words[words.find_where(one => one.is_number) else 0]
   if word.piece == 0 and word.span.start == 0 { return true }
@@ -120,18 +121,18 @@ fn pass_prefix(mark: Str, pieces: [Text], edit words: [Word]) -> Bool {
 
 // A sign goes to the last number, and anything else to the last word. Returns true if it's already
 // there.
-fn pass_suffix(mark: Str, pieces: [Text], edit words: [Word]) -> Bool {
+fn pass_suffix(mark: Str, pieces: [Piece], edit words: [Word]) -> Bool {
   if not is_kept(mark, pieces) { return false }
   edit word =
     words[words.find_last_where(one => one.is_number and mark == "%") else (words.size - 1)]
-  if word.piece == pieces.size - 1 and word.span.end == pieces[word.piece].size { return true }
+  if word.piece == pieces.size - 1 and word.span.end == pieces[word.piece].text.size { return true }
   word.suffix = mark
   false
 }
 
 // A mark inside `replaced` is kept only by a word of its kind that takes its own word's place. To
 // drop it, he says the same words without it.
-fn pass_word_for_word(replaced: Str, pieces: [Text], edit words: [Word]) {
+fn pass_word_for_word(replaced: Str, pieces: [Piece], edit words: [Word]) {
   spans = tokens.words(replaced)
   bare = spans.map(span => span.text_in(replaced)).join(" ")
   if spans.size != words.size or unicode.equals_no_case(bare, prose.joined(pieces)) { return }
@@ -144,12 +145,12 @@ fn pass_word_for_word(replaced: Str, pieces: [Text], edit words: [Word]) {
   }
 }
 
-fn is_kept(mark: Str, pieces: [Text]) -> Bool {
-  if has_any(mark, signs) { return not pieces.any(piece => has_any(piece, signs)) }
+fn is_kept(mark: Str, pieces: [Piece]) -> Bool {
+  if has_any(mark, signs) { return not pieces.any(piece => has_any(piece.text, signs)) }
   has_any(mark, apostrophes)
-    and not pieces.any(piece => has_any(piece, apostrophes))
-    and pieces.last_where(piece => prose.has_word(piece)) is some(last)
-    and ends_in_s(last)
+    and not pieces.any(piece => has_any(piece.text, apostrophes))
+    and pieces.last_where(piece => prose.has_word(piece.text)) is some(last)
+    and ends_in_s(last.text)
 }
 
 fn has_any(text: Str, marks: [Text]) -> Bool { marks.any(mark => text.contains(mark)) }

@@ -1,5 +1,6 @@
 // What a command could do at one place in the letter.
 import ./capitals { Case }
+import ./piece { Piece }
 import ./search { Name }
 import ./splice { Side, Span }
 
@@ -7,8 +8,8 @@ pub type Action =
   | select
   | go(Side)
   // With no pieces, this deletes.
-  | replace(pieces: List<Text>)
-  | insert(side: Side, pieces: List<Text>)
+  | replace(pieces: List<Piece>)
+  | insert(side: Side, pieces: List<Piece>)
   | recase(Case)
 
 pub data Choice {

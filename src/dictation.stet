@@ -1,6 +1,7 @@
 // Turns the spoken names of punctuation and of letters, and the phrases that he has taught, into
 // what they stand for.
 import ./phrase_book { Book }
+import ./piece { Piece, pieces_of }
 
 // Each name has one or two words.
 table mark_named(name: Str) -> Str? {
@@ -25,19 +26,19 @@ table mark_named(name: Str) -> Str? {
 
 pub fn is_mark_name(phrase: Str) -> Bool { mark_named(phrase) is not none }
 
-// Returns the pieces to write, each of which is a word, a mark or a phrase's whole text.
-pub fn pieces(words: [Text], book: Book) -> List<Text> {
-  if spelled(words) is some(word) { [word] } else { translate(words, book) }
+// Returns the pieces to write.
+pub fn pieces(words: [Text], book: Book) -> List<Piece> {
+  if spelled(words) is some(word) { pieces_of([word]) } else { translate(words, book) }
 }
 
-pub fn punctuate(words: [Text]) -> List<Text> { translate(words, Book.new()) }
+pub fn punctuate(words: [Text]) -> List<Piece> { translate(words, Book.new()) }
 
 // A piece, and the number of words that say it.
-data Said { piece: Text, size: Int }
+data Said { piece: Piece, size: Int }
 
-fn translate(words: [Text], book: Book) -> List<Text> {
+fn translate(words: [Text], book: Book) -> List<Piece> {
   phrase_sizes = book.phrase_sizes()
-  var out = List<Text>(), at = 0
+  var out = List<Piece>(), at = 0
   while at < words.size {
     rest = words[at..]
     plain = first_word_or_mark(rest)
@@ -53,26 +54,26 @@ fn translate(words: [Text], book: Book) -> List<Text> {
 fn first_word_or_mark(words: [Text]) -> Said {
   name = words.first_items(2)
   if mark_named(name.join(" ").lower_ascii()) is some(mark) {
-    return Said { piece: mark, size: name.size }
+    return Said { piece: Piece { text: mark }, size: name.size }
   }
 
-  Said { piece: mark_named(words[0].lower_ascii()) else words[0], size: 1 }
+  Said { piece: Piece { text: mark_named(words[0].lower_ascii()) else words[0] }, size: 1 }
 }
 
 // `sizes` has the longest first.
 fn first_phrase(words: [Text], book: Book, sizes: [Int]) -> Said? {
   for size in sizes {
-    if size <= words.size and book.text_for(words[..size]) is some(piece) {
-      return Said { piece, size }
+    if size <= words.size and book.text_for(words[..size]) is some(text) {
+      return Said { piece: Piece { text, source: :taught }, size }
     }
   }
 
   none
 }
 
-expect punctuate(["yes", "Comma", "why", "question", "mark"]) == ["yes", ",", "why", "?"]
-expect punctuate(["a", "new", "question"]) == ["a", "new", "question"]
-expect punctuate(["new", "new", "line", "period"]) == ["new", "\n", "."]
+expect punctuate(["yes", "Comma", "why", "question", "mark"]) == pieces_of(["yes", ",", "why", "?"])
+expect punctuate(["a", "new", "question"]) == pieces_of(["a", "new", "question"])
+expect punctuate(["new", "new", "line", "period"]) == pieces_of(["new", "\n", "."])
 
 const radio_alphabet = """
   alpha alfa bravo charlie delta echo foxtrot golf hotel india juliet juliett kilo lima mike
@@ -107,7 +108,7 @@ fn letter_named(name: Str) -> Text? {
 }
 
 expect pieces(["spell", "capital", "oscar", "apostrophe", "cap", "d", "E.", "a"], Book.new())
-  == ["O'Dea"]
+  == pieces_of(["O'Dea"])
 
-expect pieces(["spell", "it", "out"], Book.new()) == ["spell", "it", "out"]
-expect pieces(["spell", "a", "capital"], Book.new()) == ["spell", "a", "capital"]
+expect pieces(["spell", "it", "out"], Book.new()) == pieces_of(["spell", "it", "out"])
+expect pieces(["spell", "a", "capital"], Book.new()) == pieces_of(["spell", "a", "capital"])

@@ -6,6 +6,7 @@ import ./dictation
 import ./layout { Direction }
 import ./numbers
 import ./phrase_book { Book }
+import ./piece { Piece, pieces_of, texts_of }
 import ./prose
 import ./search { Name }
 import ./splice { Side }
@@ -16,7 +17,7 @@ pub type Command = scratch | redo | order(Order)
 
 // What can be asked for, apart from moving through the history.
 pub type Order =
-  | dictate(pieces: List<Text>)
+  | dictate(pieces: List<Piece>)
   | act(readings: List<Reading>)
   | pick(number: Int)
   // This closes the help or the phrases, or else drops the choices, or else the selection.
@@ -44,7 +45,7 @@ pub fn words_of(utterance: Str) -> List<Text> { utterance.words().map(word => "{
 pub fn parse(words: [Text], is_choosing: Bool, book: Book) -> Command {
   // Whatever follows "literally" is text, word for word.
   claim if words.size > 1 and words[0].lower_ascii() == "literally" {
-    result is :order(:dictate(pieces)) and pieces == words[1..]
+    result is :order(:dictate(pieces)) and texts_of(pieces) == words[1..]
   }
 
   // Otherwise it's a command just if the whole of it fits one, and anything else is dictated.
@@ -76,7 +77,7 @@ pub fn parse(words: [Text], is_choosing: Bool, book: Book) -> Command {
   claim if result is :order(:pick(number)) { is_choosing and number_in(words) == number }
 
   if words.size > 1 and words[0].lower_ascii() == "literally" {
-    return :order(:dictate(words[1..]))
+    return :order(:dictate(pieces_of(words[1..], :literal)))
   }
 
   phrase = phrase_of(words)
@@ -212,7 +213,7 @@ fn acting_on(words: [Text], action: Action, book: Book) -> List<Reading> {
     [:that]
   }
 
-  names_period = dictation.punctuate(words).last() is some(".")
+  names_period = dictation.punctuate(words).last()?.text is some(".")
   named.map(target => Reading { target, action, names_period })
 }
 

@@ -21,16 +21,22 @@ test "a command that's incomplete, or isn't at the start, is text" {
     "please change this to that",
     "go to top of the hill",
   )
-  expect parsed(utterance) == :order(:dictate(words_of(utterance)))
+  expect parsed(utterance) == :order(:dictate(pieces_of(words_of(utterance))))
 }
 
 test "each \"to\" is a place where a change could divide" {
   expect readings("Change go to bed TO sleep") == [
-    Reading { target: :phrase(Name { words: "go" }), action: :replace(["bed", "TO", "sleep"]) },
-    Reading { target: :phrase(Name { words: "go to bed" }), action: :replace(["sleep"]) },
+    Reading {
+      target: :phrase(Name { words: "go" }),
+      action: :replace(pieces_of(["bed", "TO", "sleep"])),
+    },
+    Reading {
+      target: :phrase(Name { words: "go to bed" }),
+      action: :replace(pieces_of(["sleep"])),
+    },
   ]
   expect readings("change to to too")
-    == [Reading { target: :phrase(Name { words: "to" }), action: :replace(["too"]) }]
+    == [Reading { target: :phrase(Name { words: "to" }), action: :replace(pieces_of(["too"])) }]
 }
 
 test "the name of a mark could mean the mark or the word" {

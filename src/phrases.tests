@@ -3,6 +3,7 @@ import ./dictation
 import ./editor { Editor }
 import ./layout { Viewport }
 import ./phrase_book { Book, Lesson }
+import ./piece { texts_of }
 
 fn book_of(phrases: [(Str, Str)]) -> Book {
   var book = Book.new()
@@ -208,5 +209,5 @@ test "from left to right, the longest phrase or mark wins" (taught: List<Words>,
   }
 
   words = said.map(word => "{word.said}")
-  expect dictation.pieces(words, book) == model_pieces(words, phrases)
+  expect texts_of(dictation.pieces(words, book)) == model_pieces(words, phrases)
 }

@@ -9,6 +9,7 @@ import ./grammar { Order }
 import ./layout { Direction, Viewport }
 import ./letter { Change, Letter, Marks }
 import ./phrase_book { Book, Lesson }
+import ./piece { Piece }
 import ./prose { Cursor, Writing }
 import ./search
 import ./sheets { Cover }
@@ -100,7 +101,7 @@ fn turn_page(current: Letter, book: Book?, direction: Direction, viewport: Viewp
   mark(Marks { ..current.marks, focus })
 }
 
-fn dictate(current: Letter, pieces: [Text]) -> Plan {
+fn dictate(current: Letter, pieces: [Piece]) -> Plan {
   new = affixes.replacement(current.text, current.marks.selection, pieces)
   writing = prose.write(
     current.text,
@@ -220,7 +221,7 @@ fn write_at(
   current: Letter,
   named: Span,
   period_side: Side?,
-  pieces: [Text],
+  pieces: [Piece],
   message: Str,
 ) -> Plan {
   new = affixes.replacement(current.text, named, pieces)
@@ -229,7 +230,7 @@ fn write_at(
 }
 
 // It's one splice of the whole letter, so one scratch reverses it.
-fn write_at_each(current: Letter, places: [Span], pieces: [Text]) -> Plan {
+fn write_at_each(current: Letter, places: [Span], pieces: [Piece]) -> Plan {
   swept = sweep.write_each(current.text, places, pieces, current.shared_periods, cursor_of(current))
   splice = Splice { span: Span { start: 0, end: current.text.size }, inserted: swept.text }
   writing = Writing { splice, written: swept.written, shared_periods: swept.shared_periods }

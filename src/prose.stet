@@ -5,11 +5,14 @@ import ./abbreviations
 import ./affixes
 import ./capitals
 import ./leftovers
+import ./piece { Piece }
 import ./reach
 import ./splice { Side, Span, Splice }
 import ./tokens
 
 pub const blanks = ascii_set(" \t")
+
+const dot = Piece { text: "." }
 
 // `written` is where the pieces are once the splice has been made, and so are `shared_periods`.
 pub data Writing {
@@ -61,7 +64,7 @@ pub fn Writing.moved(self, cursor: Cursor, named: Span) -> Cursor {
 pub fn write(
   text: Str,
   named: Span,
-  pieces: [Text],
+  pieces: [Piece],
   shared_periods: [Size] = [],
   period_side: Side? = none,
   is_dictated: Bool = false,
@@ -82,14 +85,14 @@ pub fn write(
   // Marks that are inserted by themselves leave the period where it is.
   is_in_front = span.is_empty()
     and period_side is some(:before)
-    and (is_dictated or pieces.any(piece => has_word(piece)))
+    and (is_dictated or pieces.any(piece => has_word(piece.text)))
   moves_period = is_in_front and has_shared_period(text, span.end, shared_periods)
   unmoved = shared_periods.filter(end => not (is_in_front and end == span.end))
 
   // A sentence gets its period back before any line breaks, unless he has put a mark in its place.
   // Dictation in front of a period may pause at a comma, and go on.
   dotted = with_title_dots(pieces, span.text_in(text))
-  words = dotted[..(dotted.find_last_where(piece => not piece.ends_with("\n")) else -1) + 1]
+  words = dotted[..(dotted.find_last_where(piece => not piece.text.ends_with("\n")) else -1) + 1]
   adds_period = if moves_period and is_dictated {
     not capitals.ends_sentence(joined(words), "")
   } else {
@@ -98,7 +101,7 @@ pub fn write(
 
   follows_period = period_side is not none and not is_in_front
   writing = if adds_period and words.size < dotted.size {
-    fit(text, span, words + ["."] + dotted[words.size..], unmoved, follows_period)
+    fit(text, span, words + [dot] + dotted[words.size..], unmoved, follows_period)
   } else {
     fit(text, span, dotted, unmoved, follows_period, adds_period)
   }
@@ -107,15 +110,15 @@ pub fn write(
 }
 
 // A title that replaces one with a dot gets one, as a piece of its own, unless he said "period".
-fn with_title_dots(pieces: [Text], replaced: Str) -> List<Text> {
+fn with_title_dots(pieces: [Piece], replaced: Str) -> List<Piece> {
   has_title =
     tokens.split(replaced).any(token => capitals.ends_with_title(replaced[..token.span.end]))
   if not has_title { return pieces }
-  var dotted = List<Text>()
+  var dotted = List<Piece>()
   for index, piece in pieces {
-    is_dot_next = not piece.ends_with(".") and pieces.get(index + 1) is some(".")
-    if capitals.is_title(piece) and not is_dot_next {
-      dotted.extend([piece.trim_suffix("."), "."])
+    is_dot_next = not piece.text.ends_with(".") and pieces.get(index + 1)?.text is some(".")
+    if capitals.is_title(piece.text) and not is_dot_next {
+      dotted.extend([Piece { ..piece, text: piece.text.trim_suffix(".") }, dot])
     } else {
       dotted.push(piece)
     }
@@ -158,7 +161,7 @@ fn takes_period(text: Str, span: Span, shared_periods: [Size]) -> Bool {
 fn fit(
   text: Str,
   span: Span,
-  pieces: [Text],
+  pieces: [Piece],
   shared_periods: [Size],
   follows_period: Bool = false,
   adds_period: Bool = false,
@@ -183,19 +186,21 @@ fn fit(
   var written_start = left.size
   for index, piece in pieces {
     // Of a phrase's text, only the first word can gain a capital.
-    (word, rest) = unicode.split_prefix_where(piece, char => char is not ' ' | '\t' | '\n')
+    (word, rest) = unicode.split_prefix_where(piece.text, char => char is not ' ' | '\t' | '\n')
     next: Str = if rest.is_empty() {
-      pieces.get(index + 1) else text[span.end..].first_chars(1)
+      pieces.get(index + 1)?.text else text[span.end..].first_chars(1)
     } else {
       rest.first_chars(1)
     }
 
     if index == 0 {
-      out.add(if start_alike(replaced, piece) { left_gap } else { gap(left, piece, left_gap) })
+      out.add(
+        if start_alike(replaced, piece.text) { left_gap } else { gap(left, piece.text, left_gap) }
+      )
       written_start = out.text.size
       out.add(cased_like(replaced, out, word, next) + rest)
     } else {
-      out.add(gap(out.text, piece, ""))
+      out.add(gap(out.text, piece.text, ""))
       out.add(cased(out, word, next) + rest)
     }
   }
@@ -203,7 +208,7 @@ fn fit(
   written = Span { start: written_start, end: out.text.size }
   is_past_period = out.shared_periods.has(written.end)
   if adds_period { out.add_period() }
-  out.add(match pieces.last() {
+  out.add(match pieces.last()?.text {
     // If whole lines go, the next one keeps its own indent.
     none if replaced.ends_with("\n") and leftovers.is_line_start(left) => right_gap
     none => gap(out.text, right, left_gap)
@@ -245,7 +250,7 @@ fn fit(
   is_replacement = not span.is_empty() and not pieces.is_empty()
   if shown is some(period)
       and not shared_periods.has(period)
-      and pieces.first() is not some(".")
+      and pieces.first()?.text is not some(".")
       and next_word_decides(splice.applied_to(text), period, is_replacement) {
     out.shared_periods.retain(other => other != period)
   }
@@ -296,9 +301,9 @@ fn Passage.is_capital_due(self, word: Str, next: Str) -> Bool {
 }
 
 // Spaces the pieces as prose, and leaves their case alone.
-pub fn joined(pieces: [Text]) -> Text {
+pub fn joined(pieces: [Piece]) -> Text {
   var out = Passage {}
-  for piece in pieces { out.add(gap(out.text, piece, "") + piece) }
+  for piece in pieces { out.add(gap(out.text, piece.text, "") + piece.text) }
   out.text
 }
 

@@ -1,4 +1,5 @@
 import ./dictation
+import ./piece { pieces_of }
 
 // Dictates over the part of `marked` that's between « and ».
 fn dictated(marked: Str, utterance: Str) -> Text {
@@ -228,7 +229,8 @@ fn outcomes(before: Str, replaced: Str, after: Str, pieces: [Text]) -> List<List
 
 fn check_surroundings(before: Str, replaced: Str, after: Str, pieces: [Text]) {
   text = before + replaced + after
-  writing = write(text, Span { start: before.size, end: before.size + replaced.size }, pieces)
+  writing =
+    write(text, Span { start: before.size, end: before.size + replaced.size }, pieces_of(pieces))
   edited = writing.splice.applied_to(text)
   expect outcomes(before, replaced, after, pieces)
     .map(parts => letters_of(parts, edited))

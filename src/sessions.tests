@@ -160,7 +160,8 @@ test "no command ignores a word, wherever it's put" (x: u8, y: u8) {
         book: Book.new(),
       ) else panic("it moved through the history")
       expect match order {
-        :dictate(pieces) | :teach(pieces) | :forget(pieces) => pieces.has("zebra")
+        :dictate(pieces) => pieces.any(piece => piece.text == "zebra")
+        :teach(phrase) | :forget(phrase) => phrase.has("zebra")
         :act(readings) => readings.all(reading => "{reading}".contains("zebra"))
         else => false
       }

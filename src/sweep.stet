@@ -5,6 +5,7 @@
 import unicode
 import ./affixes
 import ./capitals
+import ./piece { Piece }
 import ./prose { Cursor }
 import ./reach
 import ./splice { Span, Splice }
@@ -31,7 +32,7 @@ spec fn Sweep.letter(self, text: [u8]) -> [u8] { @text.bytes + text[min(@taken, 
 pub fn write_each(
   text: Str,
   places: [Span],
-  pieces: [Text],
+  pieces: [Piece],
   shared_periods: [Size],
   cursor: Cursor,
 ) -> Sweep {
@@ -53,7 +54,7 @@ pub fn write_each(
   sweep
 }
 
-fn Sweep.write(edit self, original: Original, place: Span, pieces: [Text]) {
+fn Sweep.write(edit self, original: Original, place: Span, pieces: [Piece]) {
   require not pieces.is_empty()
   claim reach.is_edited_later_at(
     original.text,

@@ -36,7 +36,7 @@ fn ending_at(text: Str, end: Size, words: Str) -> Span {
 fn one_by_one(
   text: Str,
   places: [Span],
-  pieces: [Text],
+  pieces: [Piece],
   periods: [Size],
   cursor: Cursor,
 ) -> Outcome {
@@ -130,6 +130,8 @@ test "a place sees all that matters of what's beside it" {
 test "a place whose first letter has just changed its size is still changed whole" {
   for (text, expected) in [("ı ı ı", "dog. Dog. Dog."), ("ŉo ŉo", "dog. Dog.")] {
     places = tokens.split(text).map(token => token.span)
-    expect write_each(text, places, ["dog", "."], [], Cursor { position: 0 }).text == expected
+    expect write_each(text, places, dictation.punctuate(["dog", "period"]), [], Cursor {
+      position: 0,
+    }).text == expected
   }
 }

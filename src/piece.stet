@@ -1,0 +1,12 @@
+// What an utterance gives the editor to write: a word, a mark or a phrase's whole text.
+
+// `literal` is for the words after "literally", and `taught` for a text from the phrase book.
+pub type Source = said | literal | taught
+
+pub data Piece { text: Text, source: Source = :said }
+
+pub fn pieces_of(texts: [Text], source: Source = :said) -> List<Piece> {
+  texts.map(text => Piece { text, source })
+}
+
+pub fn texts_of(pieces: [Piece]) -> List<Text> { pieces.map(piece => piece.text) }
