@@ -36,3 +36,62 @@ test "a taught address ends like a word" {
     == "Write to 12 High St. Come soon"
   expect text_after("", "see my site{pause}for more") == "See www.example.com/ for more"
 }
+
+// What he says last, and how it's written. With `is_stop`, the next word starts a sentence.
+table Ending | said: Str                  | text: Str           | is_stop: Bool {
+  word       | "tea"                      | "tea"               | false
+  period     | "tea period"               | "tea."              | true
+  typed      | "tea."                     | "tea."              | true
+  both       | "tea. period"              | "tea."              | true
+  question   | "tea question mark"        | "tea?"              | true
+  surprise   | "tea!"                     | "tea!"              | true
+  dots       | "tea period period period" | "tea..."            | true
+  address    | "my address"               | "12 High St."       | false
+  firm       | "my firm"                  | "Inc."              | false
+  ended      | "my address period"        | "12 High St."       | true
+  site       | "my site"                  | "www.example.com/"  | false
+  site_ended | "my site period"           | "www.example.com/." | true
+}
+
+// Each has what's in the letter after "Go get", and a way to put X in its place.
+const ways_to_write: List<(Text, Text)> = [
+  (" yak", "change yak to X"),
+  (" yak", "change all yak to X"),
+  (" yak", "select yak|X"),
+  ("", "insert X after get"),
+  ("", "go after get|X"),
+]
+
+test "however words get there, their last mark meets what follows as a writer would have it" {
+  ending = each(Ending.all)
+  (named, way) = each(ways_to_write)
+  script = way.replace("X", ending.said)
+  period = if ending.text.bytes.last() is some('.' | '?' | '!') { "" } else { "." }
+  rests: List<(Text, Text)> = [
+    ("", ""),
+    (".", "{period}"),
+    (".  We left.", "{period}  We left."),
+    (".” I left.", "{period}” I left."),
+    (".\n\nTom", "{period}\n\nTom"),
+    (" now", " {if ending.is_stop { "Now" } else { "now" }}"),
+  ]
+
+  for (rest, expected) in rests {
+    expect text_after("Go get{named}{rest}", script) == "Go get {ending.text}{expected}"
+  }
+
+  // None of these starts with a lone period.
+  for rest in ["... so", ". . . so", " .5 cups", ", now", "? No"] {
+    expect text_after("Go get{named}{rest}", script) == "Go get {ending.text}{rest}"
+  }
+}
+
+test "a period in a later utterance ends the sentence, with no second dot" {
+  ending = each(Ending.all)
+  expected = "Go get {ending.text}{if ending.text.ends_with(".") { "" } else { "." }} Now"
+  expect text_after("Go get", "{ending.said}|period|now") == expected
+  expect text_after("Go get", "{ending.said}|period now") == expected
+  expect text_after("Go get", "{ending.said} now|insert period before now") == expected
+  expect text_after("Go get", "{ending.said} now")
+    == "Go get {ending.text} {if ending.is_stop { "Now" } else { "now" }}"
+}
