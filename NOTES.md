@@ -46,7 +46,9 @@
 - An abbreviation ends a paragraph even if quotes or brackets close after it. A letter that comes back from its recovery copy counts as newly opened.
 - A mark that's joined to an abbreviation's period, as in `p.m., we`, carries the sentence on.
 - If dictation in the middle of a sentence ends with an abbreviation that takes over the period, further dictation still goes in front of that period.
-- A replacement or an insertion that ends with its own mark, as in "change 3 p.m. to noon comma", gets no period as well. Dictation in front of a period leaves it there, even after a comma.
+- A replacement or an insertion that ends with its own mark, as in "change 3 p.m. to noon comma", gets no period as well. Dictation that ends with a comma leaves the period that it's in front of.
+- A last `.`, `?` or `!` replaces a period even if he says line breaks after it, but not if a quote or a bracket closes after it. No dot of ". . ." is a lone period.
+- A dot that the recognizer types on a word, as in `St.`, isn't a period that he said, so "period" after it adds none. A dot after "literally" is always written, unless an abbreviation shares it.
 - An abbreviation that's named without its last dot, as in "delete etc", is taken to include it, except at the end of a line where that dot isn't known to end the sentence. Words put after it go past that dot.
 - Words go after an abbreviation's period if he named that too, as in "go after p.m. period" or "go after this sentence". After "unselect that", they go where they would after "go after" the same words.
 - If the words that are replaced have a title with a dot, each title in the new words gets one. A period that was already there still ends its sentence when a correction puts a title in front of it.
@@ -66,7 +68,7 @@
 
 ### Change all
 - The places are changed from the top down, each as a single change would after those above it. That shows only where two are side by side.
-- Places that are left out for already reading as the new words don't count as overlapping, and nor do those that overlap a changed one. Places that are written in different ways are in different choices, even if they overlap. Of two that start together and differ by a last dot, the longer is changed. An abbreviation's dot is part of its place.
+- Places that are left out for already reading as the new words don't count as overlapping, and nor do those that overlap a changed one. Places that are written in different ways are in different choices, even if they overlap. Of two that start together and differ by a last dot, the longer is changed. An abbreviation's dot is part of its place, and so is a period that the new words replace.
 - Accents, the spaces between words and the shape of a double quote all make a different way of writing a place.
 - "Change all" doesn't win over another reading that finds something, such as one with a second "to". If the letter has both the word "colon" and the mark, each is a choice.
 - An utterance that fits "change all" gets no guesses, even for a phrase that starts with "all".

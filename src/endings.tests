@@ -95,3 +95,14 @@ test "a period in a later utterance ends the sentence, with no second dot" {
   expect text_after("Go get", "{ending.said} now")
     == "Go get {ending.text} {if ending.is_stop { "Now" } else { "now" }}"
 }
+
+test "which dots count as periods that he said in one utterance" {
+  expect text_after("Wait.", "period period period") == "Wait..."
+  expect text_after("", "my address period period") == "12 High St.."
+  expect text_after("Wait.", "literally .") == "Wait.."
+  expect text_after("Go. Now. We left.", "change now to period") == "Go. We left."
+}
+
+test "a mark replaces the period across the line breaks that he says after it" {
+  expect text_after("Hi there. Bye.", "go after there|tom period new line") == "Hi there tom.\nBye."
+}

@@ -5,6 +5,8 @@ pub type Source = said | literal | taught
 
 pub data Piece { text: Text, source: Source = :said }
 
+pub fn Piece.is_period(self) -> Bool { @text == "." and @source is :said }
+
 pub fn pieces_of(texts: [Text], source: Source = :said) -> List<Piece> {
   texts.map(text => Piece { text, source })
 }

@@ -23,6 +23,8 @@ pub data Writing {
   period_side: Side? = none,
   // Where a shared period was, before it was moved to follow the pieces.
   period_origin: Size? = none,
+  // Where a period ended that the pieces' own last mark has replaced.
+  replaced_period: Size? = none,
 }
 
 // `period_side` is as in a letter's Marks.
@@ -169,10 +171,7 @@ fn fit(
   claim reach.spares_other_words(text, span, result.splice, is_deletion: false)
 
   left = text[..span.start].trim_end_chars(blanks)
-  right = text[span.end..].trim_start_chars(blanks)
-  right_start = text.size - right.size
   left_gap = text[left.size..span.start]
-  right_gap = text[span.end..right_start]
   replaced = span.text_in(text)
 
   // What takes the place of a sentence's first word, or goes in front of it, starts that sentence.
@@ -198,30 +197,39 @@ fn fit(
         if start_alike(replaced, piece.text) { left_gap } else { gap(left, piece.text, left_gap) }
       )
       written_start = out.text.size
-      out.add(cased_like(replaced, out, word, next) + rest)
+      out.add_piece(piece, cased_like(replaced, out, word, next) + rest)
     } else {
       out.add(gap(out.text, piece.text, ""))
-      out.add(cased(out, word, next) + rest)
+      out.add_piece(piece, cased(out, word, next) + rest)
     }
   }
 
   written = Span { start: written_start, end: out.text.size }
   is_past_period = out.shared_periods.has(written.end)
   if adds_period { out.add_period() }
+
+  // An abbreviation doesn't replace a period, but shares it.
+  brings_stop = ends_with_stop(pieces) and not capitals.ends_with_own_dot(out.text)
+  replaced_period = if brings_stop { lone_period_end(text, span.end) } else { none }
+  gap_start = replaced_period else span.end
+  right = text[gap_start..].trim_start_chars(blanks)
+  right_start = text.size - right.size
+  right_gap = text[gap_start..right_start]
   out.add(match pieces.last()?.text {
     // If whole lines go, the next one keeps its own indent.
     none if replaced.ends_with("\n") and leftovers.is_line_start(left) => right_gap
     none => gap(out.text, right, left_gap)
     some(last) if end_alike(replaced, last) => right_gap
     some(last) if last.ends_with("\n") => ""
+    some(_) if replaced_period is not none => right_gap
     some(_) => gap(out.text, right, right_gap)
   })
 
   // The period or the letter that follows is written again, since it may have to change.
   (next_word, _) = unicode.split_prefix_where(right, char => is_word_char(char) or char == '\'')
   initial = next_word.first_chars(1)
-  recased = if pieces.is_empty()
-      and is_false_start(replaced)
+  starts_afresh = if pieces.is_empty() { is_false_start(replaced) } else { out.has_said_stop() }
+  recased = if starts_afresh
       and out.is_capital_due(next_word, right[next_word.size..].first_chars(1)) {
     capitals.capital_of(next_word)
   } else {
@@ -255,7 +263,26 @@ fn fit(
     out.shared_periods.retain(other => other != period)
   }
 
-  Writing { splice, written, shared_periods: out.shared_periods, period_side }
+  Writing { splice, written, shared_periods: out.shared_periods, period_side, replaced_period }
+}
+
+// Line breaks after the mark don't count.
+fn ends_with_stop(pieces: [Piece]) -> Bool {
+  pieces.last_where(piece => not piece.text.ends_with("\n")) is some(last)
+    and last.text.bytes.last() is some('.' | '?' | '!')
+}
+
+// If a period comes next after `at`, and isn't one of a run such as ". . .", returns its end.
+fn lone_period_end(text: Str, at: Size) -> Size? {
+  claim if result is some(end) {
+    at < end and reach.may_change_after(text, at, end, is_deletion: false)
+  }
+
+  rest = text[at..].trim_start_chars(blanks)
+  is_lone = starts_with_period(rest)
+    and not starts_with_period(rest[1..].trim_start_chars(blanks))
+    and not text[..at].trim_end_chars(blanks).ends_with(".")
+  if is_lone { text.size - rest.size + 1 } else { none }
 }
 
 // Both start with a word, or both with a number's sign.
@@ -278,7 +305,23 @@ fn next_word_decides(text: Str, period: Size, is_replacement: Bool) -> Bool {
 }
 
 // A text that's being written, from the start of the letter.
-type Passage { text: Text = "", shared_periods: List<Size> = [] }
+type Passage { text: Text = "", shared_periods: List<Size> = [], ending: Ending = :plain }
+
+// What a passage ends with, where its text can't show that.
+type Ending = plain | said_period
+
+// `written` is the piece's text in the case that it has here. A period adds no dot after another,
+// unless he has just said that one too.
+fn Passage.add_piece(edit self, piece: Piece, written: Str) {
+  has_dot = @text.ends_with(".") and @ending is not :said_period
+  if not (piece.is_period() and has_dot) or capitals.ends_with_own_dot(@text) { @add(written) }
+  @ending = if piece.is_period() { :said_period } else { :plain }
+}
+
+// A period that he said calls for a capital, even where the dot that was there didn't.
+fn Passage.has_said_stop(self) -> Bool {
+  @ending is :said_period and not capitals.ends_with_own_dot(@text)
+}
 
 // A period straight after an abbreviation adds no second dot. After a title that has none, it only
 // gives it its dot.
@@ -303,7 +346,11 @@ fn Passage.is_capital_due(self, word: Str, next: Str) -> Bool {
 // Spaces the pieces as prose, and leaves their case alone.
 pub fn joined(pieces: [Piece]) -> Text {
   var out = Passage {}
-  for piece in pieces { out.add(gap(out.text, piece.text, "") + piece.text) }
+  for piece in pieces {
+    out.add(gap(out.text, piece.text, ""))
+    out.add_piece(piece, piece.text)
+  }
+
   out.text
 }
 

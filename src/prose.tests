@@ -196,8 +196,25 @@ fn titled(pieces: [Text], replaced: Str) -> List<Text> {
   })
 }
 
+// A period adds no dot after another, unless that's a period among the pieces too.
+fn without_second_dots(before: Str, pieces: [Text]) -> List<Text> {
+  var kept = List<Text>()
+  for at, piece in pieces {
+    follows_dot = (before.trim_end_chars(blanks) + kept.join("")).ends_with(".")
+    if piece != "." or not follows_dot or pieces.get(at - 1) is some(".") { kept.push(piece) }
+  }
+
+  kept
+}
+
+fn without_lone_period(before: Str, after: Str) -> Text {
+  rest = after.trim_start_chars(blanks)
+  if not starts_with_period(rest) or before.trim_end_chars(blanks).ends_with(".") { return after }
+  if starts_with_period(rest[1..].trim_start_chars(blanks)) { after } else { rest[1..] }
+}
+
 // Returns each list of parts that the edit may leave. Periods come and go only with an abbreviation
-// or a title that's named.
+// or a title that's named, or where they'd double a mark.
 fn outcomes(before: Str, replaced: Str, after: Str, pieces: [Text]) -> List<List<Text>> {
   var endings: List<(Text, Text)> = [("", after)]
   if not replaced.is_empty() and capitals.ends_with_own_dot(before + replaced) {
@@ -219,8 +236,11 @@ fn outcomes(before: Str, replaced: Str, after: Str, pieces: [Text]) -> List<List
       }
     } else {
       dotted = titled(pieces, replaced + after[..after.size - rest.size])
-      written = dotted[..breaks] + [period] + dotted[breaks..]
-      for parts in divisions(rest) { found.push([before] + written + parts) }
+      written = without_second_dots(before, dotted[..breaks]) + [period] + dotted[breaks..]
+      is_stopped = breaks > 0 and dotted[breaks - 1].bytes.last() is some('.' | '?' | '!')
+      earlier = before + replaced + after[..after.size - rest.size]
+      kept: Text = if is_stopped { without_lone_period(earlier, rest) } else { rest }
+      for parts in divisions(kept) { found.push([before] + written + parts) }
     }
   }
 

@@ -19,7 +19,7 @@ pub type Sweep {
   pub readonly count: Size = 0,
   pub readonly written: Span = Span.at(0),
   taken: Size = 0,
-  // Where the last changed place ended in the original, with any abbreviation's dot.
+  // Where the last changed place ended in the original, with any dot that went with it.
   named_end: Size = 0,
 }
 
@@ -78,7 +78,8 @@ fn Sweep.write(edit self, original: Original, place: Span, pieces: [Piece]) {
 
   @count += 1
   @written = Span { start: writing.written.start + offset, end: writing.written.end + offset }
-  @named_end = place.end + prose.with_abbreviation_dot(context, named, periods).end - named.end
+  dotted_end = writing.replaced_period else prose.with_abbreviation_dot(context, named, periods).end
+  @named_end = place.end + dotted_end - named.end
   if @cursor.position >= offset {
     cursor = writing.moved(Cursor { ..@cursor, position: @cursor.position - offset }, named)
     @cursor = Cursor { ..cursor, position: cursor.position + offset }
@@ -146,9 +147,10 @@ fn context_start(text: Str, place_start: Size) -> Size {
   rest.size
 }
 
-// The place may yet take in an abbreviation's dot.
+// The place may yet take in an abbreviation's dot, or a period.
 fn context_end(text: Str, place_end: Size) -> Size {
-  var (_, rest) = unicode.split_prefix_where(text[place_end..].trim_prefix("."), is_gap)
+  after = text[place_end..].trim_start_chars(prose.blanks).trim_prefix(".")
+  var (_, rest) = unicode.split_prefix_where(after, is_gap)
   while rest.next_char() is some(char) and is_in_word(char, rest.starts_with(".")) {}
 
   for _ in 1..margin { _ = rest.next_char() }

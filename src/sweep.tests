@@ -16,7 +16,7 @@ const gaps: List<Text> = [" ", "", " ", "", "  \t  ", ". "]
 const sayings: List<Text> = [
   "dog", "the nurse", "Ann", "i", "a", "e.g.", "U.S.", "dr", "dear", "dog period", "dog comma",
   "dog new line", "period", "comma", "hyphen", "open quote", "close paren", "new paragraph",
-  "apostrophe s", "period etc", "ı",
+  "apostrophe s", "period etc", "ı", "dog question mark",
 ]
 
 // Generated numbers lean toward small ones, and the multiplier spreads those over the list.
@@ -51,6 +51,7 @@ fn one_by_one(
     free_from =
       place.end + prose.with_abbreviation_dot(now.text, found, now.shared_periods).end - end
     writing = prose.write(now.text, found, new.pieces, now.shared_periods)
+    if writing.replaced_period is some(period) { free_from = place.end + period - end }
     now = Outcome {
       text: writing.splice.applied_to(now.text),
       shared_periods: writing.shared_periods,
