@@ -106,3 +106,23 @@ test "which dots count as periods that he said in one utterance" {
 test "a mark replaces the period across the line breaks that he says after it" {
   expect text_after("Hi there. Bye.", "go after there|tom period new line") == "Hi there tom.\nBye."
 }
+
+test "a taught text's last dot gives a capital only to a word in a later utterance" {
+  expect text_after("", "at my address|and work") == "At 12 High St. And work"
+  expect text_after("", "at my address open paren the shop") == "At 12 High St. (the shop"
+  expect text_after("", "at my address i work") == "At 12 High St. I work"
+  expect text_after("", "at my address new line come") == "At 12 High St.\nCome"
+  expect text_after("", "ask my doctor lee") == "Ask the Dr. Lee"
+  expect text_after("At 3 p.m. We go.", "change 3 p.m. to my address") == "At 12 High St. We go."
+}
+
+test "a taught link is spaced from whatever word comes to follow it, and other slashes aren't" {
+  text = "See www.example.com/ for more"
+  for script in ["insert now before for", "insert now after my site", "go before for|now"] {
+    expect text_after(text, script) == "See www.example.com/ now for more"
+  }
+
+  expect text_after(text, "delete for") == "See www.example.com/ more"
+  expect text_after("", "my site comma call|change all comma to or") == "Www.example.com/ or call"
+  expect text_after("", "in my year 28 and/ or|so/|on") == "In 2027/28 and/or so/on"
+}

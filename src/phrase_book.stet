@@ -3,6 +3,7 @@ import json { Json }
 import unicode
 import ./abbreviations
 import ./capitals
+import ./prose
 import ./tokens
 
 // A forgotten phrase has no text. `serial` is the number of the change that made the entry, so a
@@ -31,6 +32,20 @@ pub fn Book.phrase_sizes(self) -> List<Int> {
   var sizes = List<Int>()
   for phrase, _ in @entries { sizes.push_unique(phrase.count(" ") + 1) }
   sizes.sorted_by(size => -size)
+}
+
+// A taught text such as www.example.com/ is spaced from the next word, though a slash mostly isn't.
+pub fn is_link(text: Str) -> Bool { text.ends_with("/") and text.chars.any(unicode.is_letter) }
+
+// Says whether a link that he has taught comes just before `position`, whatever its capitals.
+pub fn follows_link(book: Book?, text: Str, position: Size) -> Bool {
+  before = text[..position].trim_end_chars(prose.blanks)
+  before.ends_with("/") and book is some(known) and known.entries.any((_, entry) => {
+    entry.text is some(taught)
+      and is_link(taught)
+      and unicode.equals_no_case(before.last_bytes(taught.size), taught)
+      and not prose.ends_with_word(before.trim_suffix(before.last_bytes(taught.size)))
+  })
 }
 
 // What he has asked for. With no text, the phrase is forgotten.

@@ -32,9 +32,9 @@ pub fn plan(current: Letter, book: Book?, order: Order, viewport: Viewport) -> P
 
 fn plan_order(current: Letter, book: Book?, order: Order, viewport: Viewport) -> Plan {
   match order {
-    :dictate(pieces) => dictate(current, pieces)
-    :act(readings) => offer(current, targets.find(current, readings))
-    :pick(number) => pick(current, number)
+    :dictate(pieces) => dictate(current, book, pieces)
+    :act(readings) => offer(current, book, targets.find(current, readings))
+    :pick(number) => pick(current, book, number)
     :open_help => mark(Marks { ..current.marks, cover: Cover { sheet: :help } })
     :show_phrases => mark(Marks { ..current.marks, cover: Cover { sheet: :phrases } })
     :close_help | :request(_) => mark(current.marks)
@@ -101,7 +101,7 @@ fn turn_page(current: Letter, book: Book?, direction: Direction, viewport: Viewp
   mark(Marks { ..current.marks, focus })
 }
 
-fn dictate(current: Letter, pieces: [Piece]) -> Plan {
+fn dictate(current: Letter, book: Book?, pieces: [Piece]) -> Plan {
   new = affixes.replacement(current.text, current.marks.selection, pieces)
   writing = prose.write(
     current.text,
@@ -110,6 +110,7 @@ fn dictate(current: Letter, pieces: [Piece]) -> Plan {
     current.shared_periods,
     current.marks.period_side,
     is_dictated: true,
+    follows_link: phrase_book.follows_link(book, current.text, new.span.start),
   )
 
   // The cursor goes past a mark that the new words have kept.
@@ -131,10 +132,11 @@ fn change_of(writing: Writing, marks: Marks) -> Change {
 
 const not_found = "Nothing matches that. To write it down instead, say “literally” first."
 
-fn offer(current: Letter, offered: [Choice]) -> Plan {
+fn offer(current: Letter, book: Book?, offered: [Choice]) -> Plan {
   match offered {
     [] => mark(current.marks, :problem(not_found))
-    [only] if only.part is not :start(_) and not only.needs_consent() => carry_out(current, only)
+    [only] if only.part is not :start(_) and not only.needs_consent() =>
+      carry_out(current, book, only)
     else => ask(current.marks, offered)
   }
 }
@@ -159,10 +161,10 @@ fn turn_choices(marks: Marks, direction: Direction) -> Plan {
   mark(marks, :problem("There are no more choices that way."))
 }
 
-fn pick(current: Letter, number: Int) -> Plan {
+fn pick(current: Letter, book: Book?, number: Int) -> Plan {
   choice = current.marks.choices.get(number - 1)
     else return mark(current.marks, :problem("There's no number {number}."))
-  :start(last) = choice.part else return carry_out(current, choice)
+  :start(last) = choice.part else return carry_out(current, book, choice)
   ask(current.marks, targets.find_ends(current.text, choice, last))
 }
 
@@ -172,14 +174,14 @@ fn keep_only(marks: Marks, selection: Span) -> Plan {
   mark(Marks { selection, period_side: marks.period_side, recent: marks.recent, focus })
 }
 
-fn carry_out(current: Letter, choice: Choice) -> Plan {
+fn carry_out(current: Letter, book: Book?, choice: Choice) -> Plan {
   found = quoted(choice.span.text_in(current.text))
   match choice.action {
     :select => Plan {
       ..select(choice.span, side_of_period(current, choice, choice.span)),
       notice: :done("Selected {found}. What you dictate next replaces it."),
     }
-    :replace(pieces) if choice.part is :all(places) => write_at_each(current, places, pieces)
+    :replace(pieces) if choice.part is :all(places) => write_at_each(current, book, places, pieces)
     :replace(pieces) => {
       message = if pieces.is_empty() {
         "Deleted {found}."
@@ -187,7 +189,7 @@ fn carry_out(current: Letter, choice: Choice) -> Plan {
         "Changed {found} to {quoted(prose.joined(pieces))}."
       }
 
-      write_at(current, choice.span, none, pieces, message)
+      write_at(current, book, choice.span, none, pieces, message)
     }
     :go(side) => {
       (place, period_side) = beside(current, choice, side)
@@ -196,7 +198,7 @@ fn carry_out(current: Letter, choice: Choice) -> Plan {
     :insert(side, pieces) => {
       message = "Inserted {quoted(prose.joined(pieces))} {side.name} {found}."
       (place, period_side) = beside(current, choice, side)
-      write_at(current, place, period_side, pieces, message)
+      write_at(current, book, place, period_side, pieces, message)
     }
     :recase(case) => recase(current, choice.span, case)
   }
@@ -219,19 +221,28 @@ fn side_of_period(current: Letter, choice: Choice, place: Span) -> Side? {
 
 fn write_at(
   current: Letter,
+  book: Book?,
   named: Span,
   period_side: Side?,
   pieces: [Piece],
   message: Str,
 ) -> Plan {
   new = affixes.replacement(current.text, named, pieces)
-  writing = prose.write(current.text, new.span, new.pieces, current.shared_periods, period_side)
+  writing = prose.write(
+    current.text,
+    new.span,
+    new.pieces,
+    current.shared_periods,
+    period_side,
+    follows_link: phrase_book.follows_link(book, current.text, new.span.start),
+  )
   correct(writing, writing.moved(cursor_of(current), new.span), message)
 }
 
 // It's one splice of the whole letter, so one scratch reverses it.
-fn write_at_each(current: Letter, places: [Span], pieces: [Piece]) -> Plan {
-  swept = sweep.write_each(current.text, places, pieces, current.shared_periods, cursor_of(current))
+fn write_at_each(current: Letter, book: Book?, places: [Span], pieces: [Piece]) -> Plan {
+  swept =
+    sweep.write_each(current.text, places, pieces, current.shared_periods, cursor_of(current), book)
   splice = Splice { span: Span { start: 0, end: current.text.size }, inserted: swept.text }
   writing = Writing { splice, written: swept.written, shared_periods: swept.shared_periods }
   left = search.find_possessive(current.text, places[0].text_in(current.text))

@@ -5,6 +5,7 @@ import ./abbreviations
 import ./affixes
 import ./capitals
 import ./leftovers
+import ./phrase_book
 import ./piece { Piece }
 import ./reach
 import ./splice { Side, Span, Splice }
@@ -62,7 +63,8 @@ pub fn Writing.moved(self, cursor: Cursor, named: Span) -> Cursor {
 }
 
 // Works out how to put `pieces` in place of `named`. With no pieces, it deletes the span.
-// `shared_periods` and `period_side` are as in a Letter.
+// `shared_periods` and `period_side` are as in a Letter. `follows_link` is for the phrase book to
+// say.
 pub fn write(
   text: Str,
   named: Span,
@@ -70,6 +72,7 @@ pub fn write(
   shared_periods: [Size] = [],
   period_side: Side? = none,
   is_dictated: Bool = false,
+  follows_link: Bool = false,
 ) -> Writing {
   claim reach.spares_other_words(text, named, result.splice, pieces.is_empty())
 
@@ -80,7 +83,7 @@ pub fn write(
     keeps_dot = loses_period and not capitals.starts_sentence(text, span.start, shared_periods)
     deleted = Span { start: span.start, end: if keeps_dot { span.end - 1 } else { span.end } }
     widened = leftovers.widened(text, deleted, shared_periods)
-    writing = fit(text, widened, [], shared_periods)
+    writing = fit(text, widened, [], shared_periods, follows_link)
     return Writing { ..writing, period_origin: if keeps_dot { span.end } else { none } }
   }
 
@@ -103,9 +106,9 @@ pub fn write(
 
   follows_period = period_side is not none and not is_in_front
   writing = if adds_period and words.size < dotted.size {
-    fit(text, span, words + [dot] + dotted[words.size..], unmoved, follows_period)
+    fit(text, span, words + [dot] + dotted[words.size..], unmoved, follows_link, follows_period)
   } else {
-    fit(text, span, dotted, unmoved, follows_period, adds_period)
+    fit(text, span, dotted, unmoved, follows_link, follows_period, adds_period)
   }
 
   Writing { ..writing, period_origin: if loses_period or moves_period { span.end } else { none } }
@@ -165,6 +168,7 @@ fn fit(
   span: Span,
   pieces: [Piece],
   shared_periods: [Size],
+  follows_link: Bool,
   follows_period: Bool = false,
   adds_period: Bool = false,
 ) -> Writing {
@@ -174,8 +178,10 @@ fn fit(
   left_gap = text[left.size..span.start]
   replaced = span.text_in(text)
 
-  // What takes the place of a sentence's first word, or goes in front of it, starts that sentence.
   var out = Passage { text: left, shared_periods: shared_periods.filter(end => end <= left.size) }
+  if follows_link { out.ending = :link }
+
+  // What takes the place of a sentence's first word, or goes in front of it, starts that sentence.
   shown = capitals.shared_period_before(text, span.start)
   if shown is some(end) and (end < span.end or follows_period) {
     out.shared_periods.push_unique(end)
@@ -194,12 +200,12 @@ fn fit(
 
     if index == 0 {
       out.add(
-        if start_alike(replaced, piece.text) { left_gap } else { gap(left, piece.text, left_gap) }
+        if start_alike(replaced, piece.text) { left_gap } else { out.gap(piece.text, left_gap) }
       )
       written_start = out.text.size
       out.add_piece(piece, cased_like(replaced, out, word, next) + rest)
     } else {
-      out.add(gap(out.text, piece.text, ""))
+      out.add(out.gap(piece.text, ""))
       out.add_piece(piece, cased(out, word, next) + rest)
     }
   }
@@ -218,11 +224,11 @@ fn fit(
   out.add(match pieces.last()?.text {
     // If whole lines go, the next one keeps its own indent.
     none if replaced.ends_with("\n") and leftovers.is_line_start(left) => right_gap
-    none => gap(out.text, right, left_gap)
+    none => out.gap(right, left_gap)
     some(last) if end_alike(replaced, last) => right_gap
     some(last) if last.ends_with("\n") => ""
     some(_) if replaced_period is not none => right_gap
-    some(_) => gap(out.text, right, right_gap)
+    some(_) => out.gap(right, right_gap)
   })
 
   // The period or the letter that follows is written again, since it may have to change.
@@ -308,14 +314,23 @@ fn next_word_decides(text: Str, period: Size, is_replacement: Bool) -> Bool {
 type Passage { text: Text = "", shared_periods: List<Size> = [], ending: Ending = :plain }
 
 // What a passage ends with, where its text can't show that.
-type Ending = plain | said_period
+type Ending = plain | said_period | taught_dot | link
 
 // `written` is the piece's text in the case that it has here. A period adds no dot after another,
 // unless he has just said that one too.
 fn Passage.add_piece(edit self, piece: Piece, written: Str) {
   has_dot = @text.ends_with(".") and @ending is not :said_period
   if not (piece.is_period() and has_dot) or capitals.ends_with_own_dot(@text) { @add(written) }
-  @ending = if piece.is_period() { :said_period } else { :plain }
+  @ending = @ending_after(piece)
+}
+
+fn Passage.ending_after(self, piece: Piece) -> Ending {
+  if piece.is_period() { return :said_period }
+  (bare, _) = unicode.split_suffix_where(piece.text, capitals.is_blank_or_enclosing)
+  if bare.is_empty() and @ending is :taught_dot { return :taught_dot }
+  if piece.source is not :taught { return :plain }
+  if phrase_book.is_link(piece.text) { return :link }
+  if bare.ends_with(".") and not capitals.ends_with_own_dot(bare) { :taught_dot } else { :plain }
 }
 
 // A period that he said calls for a capital, even where the dot that was there didn't.
@@ -340,14 +355,14 @@ fn Passage.add_period(edit self) {
 }
 
 fn Passage.is_capital_due(self, word: Str, next: Str) -> Bool {
-  capitals.is_capital_due(@text, word, next, @shared_periods)
+  @ending is not :taught_dot and capitals.is_capital_due(@text, word, next, @shared_periods)
 }
 
 // Spaces the pieces as prose, and leaves their case alone.
 pub fn joined(pieces: [Piece]) -> Text {
   var out = Passage {}
   for piece in pieces {
-    out.add(gap(out.text, piece.text, ""))
+    out.add(out.gap(piece.text, ""))
     out.add_piece(piece, piece.text)
   }
 
@@ -365,11 +380,12 @@ pub fn excerpt(text: Str) -> Text {
   on_one_line("{text.first_bytes(half)}…{text.last_bytes(half)}")
 }
 
-// Returns what goes between two texts, where `existing` is the space that's there now.
-fn gap(left: Str, right: Str, existing: Str) -> Text {
+// Returns what goes between the passage and `right`, where `existing` is the space that's there
+// now.
+fn Passage.gap(self, right: Str, existing: Str) -> Text {
   if right.is_empty() or right.starts_with("\n") or right.starts_with("\r") { return "" }
-  if left.is_empty() or left.ends_with("\n") { return existing }
-  if clings_to_next(left) or clings_to_previous(right) { return "" }
+  if @text.is_empty() or @text.ends_with("\n") { return existing }
+  if (clings_to_next(@text) and @ending is not :link) or clings_to_previous(right) { return "" }
   if existing.is_empty() { " " } else { existing }
 }
 
@@ -446,6 +462,9 @@ fn initial_after_edit(
   claim result == word.first_chars(1)
     or result == word.first_chars(1).lower_ascii()
     or result == unicode.upper(word.first_chars(1))
+
+  // A taught text's dot may end a sentence or not, so it neither gives a capital nor takes one.
+  if new_before.ending is :taught_dot { return word.first_chars(1) }
 
   next = text[position + word.size..].first_chars(1)
   was_due = capitals.is_capital_due(text[..position], word, next, shared_periods)

@@ -5,6 +5,7 @@
 import unicode
 import ./affixes
 import ./capitals
+import ./phrase_book { Book }
 import ./piece { Piece }
 import ./prose { Cursor }
 import ./reach
@@ -35,6 +36,7 @@ pub fn write_each(
   pieces: [Piece],
   shared_periods: [Size],
   cursor: Cursor,
+  book: Book? = none,
 ) -> Sweep {
   require not pieces.is_empty()
   claim reach.is_edited_at_each(text, places, result.text)
@@ -46,7 +48,7 @@ pub fn write_each(
     invariant reach.leads_to(text, places[..at], stages, sweep.letter(text))
 
     new = affixes.replacement(text, place, pieces)
-    if new.span.start >= sweep.named_end { sweep.write(original, new.span, new.pieces) }
+    if new.span.start >= sweep.named_end { sweep.write(original, new.span, new.pieces, book) }
     spec stages = reach.Stages { letters: stages.letters + [sweep.letter(text)] }
   }
 
@@ -54,7 +56,7 @@ pub fn write_each(
   sweep
 }
 
-fn Sweep.write(edit self, original: Original, place: Span, pieces: [Piece]) {
+fn Sweep.write(edit self, original: Original, place: Span, pieces: [Piece], book: Book?) {
   require not pieces.is_empty()
   claim reach.is_edited_later_at(
     original.text,
@@ -74,7 +76,8 @@ fn Sweep.write(edit self, original: Original, place: Span, pieces: [Piece]) {
   named = Span { start: moved.start - offset, end: moved.end - offset }
   nearby = @shared_periods.split_off(count_until(@shared_periods, offset))
   periods: List<Size> = nearby.map(end => end - offset)
-  writing = prose.write(context, named, pieces, periods)
+  follows_link = phrase_book.follows_link(book, @text, moved.start)
+  writing = prose.write(context, named, pieces, periods, follows_link: follows_link)
 
   @count += 1
   @written = Span { start: writing.written.start + offset, end: writing.written.end + offset }
