@@ -20,3 +20,82 @@ test "a sentence that starts with a quote or a bracket gets its capital" {
 test "a deletion leaves no mark after an opening quote" {
   expect text_after("She said, “However, we go.”", "delete however") == "She said, “We go.”"
 }
+
+// Each has one quote, and a word or a mark on each side of it.
+table Setting | before: Str | quote: Str | opens: Bool {
+  left        | "a "        | "“"        | true
+  tight_left  | "a"         | "“"        | true
+  right       | "a"         | "”"        | false
+  loose_right | "a "        | "”"        | false
+  spaced      | "a "        | "\""       | true
+  first       | "a\n"       | "\""       | true
+  bracketed   | "a ("       | "\""       | true
+  joined      | "a"         | "\""       | false
+  stopped     | "a."        | "\""       | false
+  dashed      | "a—"        | "\""       | false
+}
+
+test "each name finds all the quotes of its kind, and no others" (settings: List<Setting>) {
+  for (name, opens) in [("open quote", true), ("close quote", false)] {
+    var text = "", expected = List<Size>()
+    for setting in settings {
+      text.add(setting.before)
+      if setting.opens == opens { expected.push(text.size) }
+      text.add(setting.quote)
+    }
+
+    var current = Editor.new(text)
+    say(edit current, "select {name}")
+    marks = current.letter.marks
+    found = (marks.choices.map(choice => choice.span) + [marks.selection]).filter(
+      span => not span.is_empty()
+    )
+    expect (text, name, found.map(span => span.start)) == (text, name, expected)
+  }
+}
+
+const enclosures: List<(Text, Text)> = [
+  ("“", "”"),
+  ("\"", "\""),
+  ("‘", "’"),
+  ("'", "'"),
+  ("(", ")"),
+  ("[", "]"),
+  ("(“", "”)"),
+  ("(\"", "\")"),
+  ("“'", "'”"),
+]
+
+// < and > are where the marks go.
+const edits: List<(Text, Text)> = [
+  ("Well <home> is best.", "delete well"),
+  ("Well, <home> is best.", "delete well"),
+  ("Go. Well... <home> is best.", "delete well"),
+  ("Go.\nWell <iPads> break.", "delete well"),
+  ("At 3 p.m. Then <émile> left.", "delete then"),
+  ("I left <the ward>", "insert period after left"),
+  ("I left <the ward>", "go after left|today question mark"),
+  ("I left <the ward>", "go after left|new paragraph"),
+  ("I left, <the ward>", "change comma to period"),
+  ("I left and <the ward> and <it's> good", "change all and to period"),
+  ("I left so <the ward>", "delete so"),
+  ("I left <the ward>", "change left to saw"),
+  ("<However, we go.>", "delete however"),
+  ("Go. <Well?! We go.>", "select well|delete that"),
+  ("Go.\n<Well . . . so: we go.>", "delete well|delete so"),
+  ("<Pads etc., then tea>", "delete pads etc"),
+]
+
+test "an edit comes out the same with quotes or brackets around the start of the sentence" {
+  (open, close) = each(enclosures)
+  for (text, script) in edits {
+    plain = text_after(text.replace("<", "").replace(">", ""), script)
+    enclosed = text_after(text.replace("<", open).replace(">", close), script)
+    expect (text, without_marks(enclosed)) == (text, without_marks(plain))
+    expect enclosed.size == plain.size + text.count("<") * (open.size + close.size)
+  }
+}
+
+fn without_marks(text: Str) -> Text {
+  text.chars.filter(char => not "“”\"‘’'()[]".chars.has(char)).map(char => "{char}").join("")
+}
