@@ -27,6 +27,7 @@
 - A command whose target isn't in the letter changes nothing, and isn't written down.
 - A lone match by sound is changed at once, even if it's spelled differently.
 - Words that are only close in sound or spelling are tried when nothing sounds the same. Even one such match has to be picked before the letter changes.
+- A straight `"` that the recognizer types in a target finds both opening and closing quotes.
 - A number sounds like its digits only if it's one word, so "twelve" finds `12`, but "twenty one" doesn't find `21`.
 - One word surely matches two that have only a space, a hyphen or one line break between them, as "anyway" does "any way". Across another mark, or between two digits, it's only a guess.
 - "Change their to there" leaves out matches that already read "there", unless both halves were spelled alike.

@@ -1,5 +1,33 @@
 // Which quotes and brackets open, and which close.
 import ./prose
+import ./splice { Span }
+
+// Says whether `text` ends with an opening quote or bracket.
+pub fn ends_with_opening(text: Str) -> Bool {
+  var before = text
+  before.next_back() is some(char) and opens(before, char)
+}
+
+// A straight quote goes by what's in front of it.
+fn opens(before: Str, char: Char) -> Bool {
+  previous = last_char(before)
+  match char {
+    '(' | '[' | '“' | '‘' => true
+    '"' => opens_double(before)
+    '\'' => previous.is_space()
+      or previous is '(' | '[' | '“'
+      or (before.strip_suffix("\"") is some(rest) and opens_double(rest))
+    else => false
+  }
+}
+
+fn opens_double(before: Str) -> Bool { last_char(before).is_space() or before.ends_with("(") }
+
+// Returns the token at `span`. If that's a straight double quote, it's the curly one that it means.
+pub fn curled(text: Str, span: Span) -> Str {
+  token = span.text_in(text)
+  if token != "\"" { token } else if opens_double(text[..span.start]) { "“" } else { "”" }
+}
 
 // Says whether a single quote is open on the last line of `before`. The last one there decides,
 // leaving out the apostrophes of don't, U.S.'s and ’90s.

@@ -1,6 +1,7 @@
 // Finds a spoken phrase in a text, by its spelling or its sound.
 import unicode
 import ./prose
+import ./quotes
 import ./sound
 import ./splice { Span }
 import ./tokens
@@ -46,8 +47,10 @@ pub spec fn is_heard_at(text: Str, phrase: Str, span: Span) -> Bool {
     span.start == written[first].span.start
       and span.end == written[first + said.size - 1].span.end
       and every i in 0..said.size {
-        term_of(written[first + i].span.text_in(text)).key
-          == term_of(said[i].span.text_in(phrase)).key
+        sounds_like(
+          term_of(quotes.curled(text, written[first + i].span)),
+          term_of(said[i].span.text_in(phrase)),
+        )
       }
   }
 }
@@ -55,7 +58,8 @@ pub spec fn is_heard_at(text: Str, phrase: Str, span: Span) -> Bool {
 pub spec fn Index.is_of(self, text: Str) -> Bool {
   written = tokens.split(text)
   @entries.size == written.size and every i, entry in @entries {
-    entry.span == written[i].span and @terms.get(entry.term) == term_of(entry.span.text_in(text))
+    entry.span == written[i].span
+      and @terms.get(entry.term) == term_of(quotes.curled(text, entry.span))
   }
 }
 
@@ -67,10 +71,11 @@ pub fn Index.new(text: Str) -> Index {
   for at, token in all {
     invariant every written, term in known { index.terms.get(term) == term_of(written) }
     invariant index.entries.size == at and every i, entry in index.entries {
-      entry.span == all[i].span and index.terms.get(entry.term) == term_of(entry.span.text_in(text))
+      entry.span == all[i].span
+        and index.terms.get(entry.term) == term_of(quotes.curled(text, entry.span))
     }
 
-    written = token.span.text_in(text)
+    written = quotes.curled(text, token.span)
     term = copy known.get_or_insert(written, index.terms.size)
     if term == index.terms.size { index.terms.push(term_of(written)) }
     index.entries.push(Entry { span: token.span, term })
@@ -86,7 +91,7 @@ fn term_of(written: Str) -> Term {
     else panic("a token starts with a space")
   spelling: Text = match kind {
     :word => sound.spelling(written)
-    :mark => if written is "“" | "”" { "\"" } else { written }
+    :mark => written
     :line_break => written.first_bytes(2)
   }
 
@@ -128,7 +133,7 @@ pub fn Index.find(self, phrase: Str, may_guess: Bool) -> Matches {
   letters = wanted.map(term => term.spelling[..]).join("")
   spelled = @find_runs(letters.size, (term, done) => prefix_size(letters[done..], term.spelling))
   sure = merged(
-    @find_words(wanted, (a, b) => a.key == b.key),
+    @find_words(wanted, sounds_like),
     spelled.filter(span => @keeps_words_whole(span, wanted)),
   )
   if not sure.is_empty() or not may_guess { return Matches { spans: sure, is_guess: false } }
@@ -141,8 +146,13 @@ pub fn Index.find(self, phrase: Str, may_guess: Bool) -> Matches {
   Matches { spans: close, is_guess: true }
 }
 
+// A straight quote that the recognizer has typed could be either kind.
+fn sounds_like(written: Term, said: Term) -> Bool {
+  written.key == said.key or (said.key == "\"" and written.key[..] is "“" | "”")
+}
+
 fn is_similar(a: Term, b: Term) -> Bool {
-  a.key == b.key
+  sounds_like(a, b)
     or (a.is_word
       and b.is_word
       and (sound.is_near(a.key, b.key) or sound.is_near(a.spelling, b.spelling)))

@@ -20,6 +20,8 @@ test "marks inside a phrase needn't be said, but are required if they are" {
   expect found("a\nb\n\n\nc", "\n\n") == "\n\n\n"
 }
 
+test "a straight quote that's typed finds both kinds" { expect found(`“a” "b"`, `"`) == `“|”|"|"` }
+
 test "a phrase may be divided differently" {
   expect found("any way, send an e-mail", "anyway") == "any way"
   expect found("any way, send an e-mail", "email") == "e-mail"
