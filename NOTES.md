@@ -3,6 +3,7 @@
 ## Open questions
 - For "change all", are `$5` and `5`, or `James'` and `James`, written in different ways? Here they are, since the mark belongs to the word, so he's asked.
 - Should a replacement keep a sign that's among the words he named? Here it does if a number takes that number's place, word for word, so "change $5 to 6" gives `$6` and "change costs 5 to is 6" gives `is $6`. "Change $5 to free" and "change $5 to 5" drop it.
+- Does a quote after a comma or a colon start a sentence? Here a curly one does, as in dictation, so "insert comma after said" turns `said “yes”` into `said, “Yes”`. That's wrong in a list such as `“a”, “b”`.
 
 ## Rules that must always hold
 1. What I say is a command only if the whole of it fits one. Anything else is written down. The phrase book has no say in that, and what it writes is never obeyed.
@@ -57,7 +58,9 @@
 - Only `-` is a hyphen, and `--` is a dash. A number or an abbreviation is a word that a hyphen can join. If he names one of two hyphens, the other stays.
 - A number that a sign can belong to starts with a digit, or is a word such as "six". A sign that a replacement keeps goes to the number among the new words, so "change 5 to about 6" gives `about $6`. A replacement that has only marks keeps no sign.
 - An apostrophe that he names is kept like one that he doesn't, unless he says the same words without it, as in "change girls' to girls".
-- A quote or a bracket keeps two marks apart, so a deletion leaves both. Spaces don't, so ". . ." stays or goes as one.
+- A straight `'` opens where a straight `"` does, and also after another opening quote or bracket. A word in quotes or brackets doesn't lose its capital by an edit in front of them.
+- Dictation gives no capital after a comma and a straight quote, but deleting a word that has one there hands it to the next.
+- A quote or a bracket keeps two marks apart, so a deletion leaves both, unless the second would then come straight after an opening one. Spaces don't, so ". . ." stays or goes as one.
 - Paragraphs are divided by an empty line. Emptying one line of a longer paragraph leaves its line breaks.
 - "Quit" alone is text, since it's too easily said or misheard.
 - If something else has changed the file, "save" is refused until he says "save anyway".
@@ -69,7 +72,7 @@
 
 ### Change all
 - The places are changed from the top down, each as a single change would after those above it. That shows only where two are side by side.
-- Places that are left out for already reading as the new words don't count as overlapping, and nor do those that overlap a changed one. Places that are written in different ways are in different choices, even if they overlap. Of two that start together and differ by a last dot, the longer is changed. An abbreviation's dot is part of its place, and so is a period that the new words replace.
+- Places that are left out for already reading as the new words don't count as overlapping, and nor do those that overlap a changed one. Places that are written in different ways are in different choices, even if they overlap. Of two that start together and differ by a last dot, the longer is changed. An abbreviation's dot is part of its place, and so is a period that the new words replace. A change that capitalizes a word overlaps the opening quotes and brackets in front of that word.
 - Accents, the spaces between words and the shape of a double quote all make a different way of writing a place.
 - "Change all" doesn't win over another reading that finds something, such as one with a second "to". If the letter has both the word "colon" and the mark, each is a choice.
 - An utterance that fits "change all" gets no guesses, even for a phrase that starts with "all".

@@ -2,6 +2,7 @@
 import unicode
 import ./abbreviations
 import ./prose
+import ./quotes
 
 fn word_set(words: Str) -> Set<Text> { Set.of(words.words().map(word => "{word}")) }
 
@@ -96,17 +97,22 @@ pub fn Case.applied_to(self, text: Str) -> Text {
 // or a title ends a sentence only if its end is one of `shared_periods`. `next` is the piece or the
 // character that follows the word.
 pub fn is_capital_due(before: Str, word: Str, next: Str, shared_periods: [Size]) -> Bool {
-  (rest, skipped) = unicode.split_suffix_where(before, is_blank_or_enclosing)
+  (rest, _) = unicode.split_suffix_where(before, is_blank_or_enclosing)
   if rest.is_empty() or rest.ends_with("\n") { return true }
-  if rest.ends_with(",") or rest.ends_with(":") {
-    return skipped.ends_with("“") or skipped.ends_with("‘")
-  }
-
+  if rest.ends_with(",") or rest.ends_with(":") { return opens_speech(before) }
   if ends_with_own_dot(rest) and shared_periods.has(rest.size) { return true }
 
   if rest == "Dear" or rest.ends_with("\nDear") { return not joins_names(word) }
   if is_after_title(rest) { return not is_common_before(word, next) }
   ends_sentence(rest, "")
+}
+
+// Says whether `before` ends with one of `marks`, which opens a quote after a comma or a colon.
+pub fn opens_speech(before: Str, marks: Str = "“‘") -> Bool {
+  (rest, _) = unicode.split_suffix_where(before, is_blank_or_enclosing)
+  (rest.ends_with(",") or rest.ends_with(":"))
+    and quotes.ends_with_opening(before)
+    and marks.chars.any(mark => before.ends_with("{mark}"))
 }
 
 // Says whether the last word of `before` is a title, with or without its dot.

@@ -3,6 +3,7 @@ import unicode
 import ./affixes
 import ./capitals
 import ./prose { blanks }
+import ./quotes
 import ./reach
 import ./splice { Span }
 import ./units
@@ -72,7 +73,7 @@ fn skip_white_space(text: Str, start: Size) -> Size {
 }
 
 // Of two marks that come together, the first stays, unless only the second ends a sentence. None
-// stays at the start of a line.
+// stays at the start of a line, or after an opening quote or bracket.
 fn with_stranded_marks(text: Str, span: Span, shared_periods: [Size]) -> Span {
   claim adds_no_word(text, span, result)
 
@@ -85,6 +86,11 @@ fn with_stranded_marks(text: Str, span: Span, shared_periods: [Size]) -> Span {
   with_second = Span { start: span.start, end: right_start + second.size }
   if is_line_start(left) {
     return if is_line_start(text[..right_start]) { span } else { with_second }
+  }
+
+  if quotes.ends_with_opening(left) {
+    was_first = is_line_start(text[..right_start]) or quotes.ends_with_opening(text[..span.end])
+    return if was_first { span } else { with_second }
   }
 
   first = trailing_marks(left)

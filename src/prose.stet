@@ -7,6 +7,7 @@ import ./capitals
 import ./leftovers
 import ./phrase_book
 import ./piece { Piece }
+import ./quotes
 import ./reach
 import ./splice { Side, Span, Splice }
 import ./tokens
@@ -232,14 +233,16 @@ fn fit(
   })
 
   // The period or the letter that follows is written again, since it may have to change.
-  (next_word, _) = unicode.split_prefix_where(right, char => is_word_char(char) or char == '\'')
-  initial = next_word.first_chars(1)
-  starts_afresh = if pieces.is_empty() { is_false_start(replaced) } else { out.has_said_stop() }
-  recased = if starts_afresh
-      and out.is_capital_due(next_word, right[next_word.size..].first_chars(1)) {
-    capitals.capital_of(next_word)
+  following = NextWord.new(out.text, right)
+  initial = following.word.first_chars(1)
+  recased = if starts_afresh(
+    out,
+    following,
+    deleted: if pieces.is_empty() { replaced } else { "" },
+  ) {
+    capitals.capital_of(following.word)
   } else {
-    initial_after_edit(text, shared_periods, right_start, out, next_word)
+    initial_after_edit(text, shared_periods, right_start, out, following)
   }
 
   var end = right_start
@@ -247,8 +250,8 @@ fn fit(
     out.add_period()
     end += 1
   } else if recased != initial {
-    out.text.add(recased)
-    end += initial.size
+    out.text.add(following.opening + recased)
+    end += following.opening.size + initial.size
   }
 
   for period in shared_periods {
@@ -395,10 +398,9 @@ fn clings_to_next(text: Str) -> Bool {
   last = rest.next_back() else return false
   follows_space = (rest.next_back() else ' ').is_space()
   match last {
-    '(' | '[' | '“' | '‘' => true
-    '"' | '\'' | '$' | '£' | '#' => follows_space
+    '$' | '£' | '#' => follows_space
     '-' | '—' | '/' | '@' => not follows_space
-    else => false
+    else => quotes.ends_with_opening(text)
   }
 }
 
@@ -450,31 +452,60 @@ fn cased_like(replaced: Str, before: Passage, word: Str, next: Str) -> Text {
   if is_no_name { cased(before, word, next) } else { capitals.capitalized(word) }
 }
 
+// The word that follows an edit, the opening quotes and brackets in front of it, and the rest.
+data NextWord { opening: Str, word: Str, after: Str }
+
+fn NextWord.new(before: Str, text: Str) -> NextWord {
+  from text
+  claim reach.is_opening(result.opening) and appears_at(text, result.opening, 0)
+  claim appears_at(text, result.word, result.opening.size)
+
+  opening = quotes.opening_of(before, text)
+  (word, after) =
+    unicode.split_prefix_where(text[opening.size..], char => is_word_char(char) or char == '\'')
+  NextWord { opening, word, after }
+}
+
 // Returns the first letter of the word after an edit, which can make it the first of a sentence, or
-// stop it from being that.
+// stop it from being that. What's in quotes or brackets may be a sentence anyway, so it loses no
+// capital. The edit ended at `position`.
 fn initial_after_edit(
   text: Str,
   shared_periods: [Size],
   position: Size,
   new_before: Passage,
-  word: Str,
+  next: NextWord,
 ) -> Text {
-  claim result == word.first_chars(1)
-    or result == word.first_chars(1).lower_ascii()
-    or result == unicode.upper(word.first_chars(1))
+  claim result == next.word.first_chars(1)
+    or result == next.word.first_chars(1).lower_ascii()
+    or result == unicode.upper(next.word.first_chars(1))
+
+  NextWord { opening, word, after } = next
 
   // A taught text's dot may end a sentence or not, so it neither gives a capital nor takes one.
   if new_before.ending is :taught_dot { return word.first_chars(1) }
 
-  next = text[position + word.size..].first_chars(1)
-  was_due = capitals.is_capital_due(text[..position], word, next, shared_periods)
+  becomes_speech = not opening.is_empty()
+    and capitals.opens_speech(new_before.text + opening)
+    and not capitals.opens_speech(text[..position + opening.size])
+  if becomes_speech { return capitals.capital_of(word) }
+
+  was_due = capitals.is_capital_due(text[..position], word, after.first_chars(1), shared_periods)
     or capitals.shared_period_before(text, position) is not none
-  match (was_due, new_before.is_capital_due(word, next)) {
+  match (was_due, new_before.is_capital_due(word, after.first_chars(1))) {
     (false, true) => capitals.capital_of(word)
-    (true, false) if capitals.is_common(word, text[position + word.size..]) =>
+    (true, false) if opening.is_empty() and capitals.is_common(word, after) =>
       word.first_chars(1).lower_ascii()
     else => word.first_chars(1)
   }
+}
+
+// Says whether the next word gets a capital, even if its place already called for one.
+fn starts_afresh(before: Passage, next: NextWord, deleted: Str) -> Bool {
+  // Dictation gives none after a straight quote, but one that was there is handed on.
+  if capitals.is_capitalized(deleted) and capitals.opens_speech(before.text, `"'`) { return true }
+  (is_false_start(deleted) or before.has_said_stop())
+    and before.is_capital_due(next.word, next.after.first_chars(1))
 }
 
 // Says whether `text` is like "Well...", after which a sentence may go on without a capital.

@@ -130,15 +130,14 @@ fn divisions(text: Str) -> List<List<Text>> {
 }
 
 // Returns what a deletion may leave of the texts on its two sides. A mark goes only if it would
-// meet another, or start a line.
+// meet another, start a line, or follow an opening quote or bracket.
 fn remains(before: Str, after: Str) -> List<(Text, Text)> {
   var found: List<(Text, Text)> = [(before, after)]
   (left, right) = (before.trim_end_chars(blanks), after.trim_start_chars(blanks))
   second = right[..right.size - right.trim_start_chars(marks_and_blanks).size]
   has_first = left.bytes.last() is some(byte) and marks.has(byte)
-  if second.is_empty() or not (has_first or left.is_empty() or left.ends_with("\n")) {
-    return found
-  }
+  is_first = left.is_empty() or left.ends_with("\n") or quotes.ends_with_opening(left)
+  if second.is_empty() or not (has_first or is_first) { return found }
 
   // A run of marks is divided only at a space.
   for end in 1..=second.size {
@@ -279,7 +278,17 @@ fn check_surroundings(before: Str, replaced: Str, after: Str, pieces: [Text]) {
     char.is_space() or char is ',' | ';' | ':' | '.' | '?' | '!'
   })
 
-  expect edited.ends_with(from_next_word[from_next_word.first_chars(1).size..])
+  (opening, word) = unicode.split_prefix_where(from_next_word, char => {
+    char is '(' | '[' | '“' | '‘' | '"' | '\'' | ' ' | '\t'
+  })
+
+  initial = word.first_chars(1)
+  rest = word[initial.size..]
+  expect if opening.is_empty() {
+    edited.ends_with(rest)
+  } else {
+    edited.ends_with(from_next_word) or edited.ends_with(opening + unicode.upper(initial) + rest)
+  }
 
   // Only a deletion that starts a paragraph can take line breaks that weren't named.
   (earlier, gap_before) = unicode.split_suffix_where(left, char => char.is_space())

@@ -1,11 +1,34 @@
 // Which quotes and brackets open, and which close.
 import ./prose
+import ./reach
 import ./splice { Span }
 
 // Says whether `text` ends with an opening quote or bracket.
 pub fn ends_with_opening(text: Str) -> Bool {
   var before = text
   before.next_back() is some(char) and opens(before, char)
+}
+
+const lead_ins: List<Text> = ["(", "[", "“", "‘", "\"", "'", " ", "\t"]
+
+// Returns the opening quotes and brackets that `text` starts with, and any spaces after them, if it
+// follows `before`.
+pub fn opening_of(before: Str, text: Str) -> Str {
+  from text
+
+  claim text.starts_with(result) and reach.is_opening(result)
+
+  var end = 0
+  while lead_ins.first_where(one => text[end..].starts_with(one)) is some(mark) {
+    invariant end <= text.size and reach.is_opening(text.bytes[..end])
+
+    // No mark looks back further than two characters.
+    so_far = before.last_bytes(8) + text[..end].last_bytes(8) + mark
+    if not mark.is_blank() and not ends_with_opening(so_far) { break }
+    end += mark.size
+  }
+
+  text[..end]
 }
 
 // A straight quote goes by what's in front of it.

@@ -99,3 +99,15 @@ test "an edit comes out the same with quotes or brackets around the start of the
 fn without_marks(text: Str) -> Text {
   text.chars.filter(char => not "“”\"‘’'()[]".chars.has(char)).map(char => "{char}").join("")
 }
+
+test "what's quoted after a comma starts a sentence, as it does in dictation" {
+  expect text_after("She said “yes”", "insert comma after said") == "She said, “Yes”"
+  expect text_after("She said, “yes”", "change comma to colon") == "She said: “yes”"
+  expect text_after(`She said, "However, we go."`, "delete however") == `She said, "We go."`
+  expect text_after("She left (however, we stayed).", "delete however") == "She left (we stayed)."
+}
+
+test "an edit outside the quotes takes no capital from inside them, and a closing one keeps marks" {
+  expect text_after("I read. “The Times”", "delete period") == "I read “The Times”"
+  expect text_after(`Say "go" now, Tom`, "delete now") == `Say "go", Tom`
+}

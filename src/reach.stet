@@ -46,13 +46,22 @@ pub spec fn may_change_after(text: [u8], start: Int, end: Int, is_deletion: Bool
   every at in start..end { text.get(at) is some(' ' | '\t' | '.') }
 }
 
-// The last thing that `splice` takes out is `letter`, and it puts that back in one case or the
-// other.
-pub spec fn rewrites(text: [u8], splice: Splice, letter: Str) -> Bool {
+// The last four are the bytes of “ and ‘, from which no letter can be made.
+pub spec fn is_opening(marks: [u8]) -> Bool {
+  every byte in marks {
+    byte is '(' | '[' | '"' | '\'' | ' ' | '\t' | 0xe2 | 0x80 | 0x9c | 0x98
+  }
+}
+
+// The last things that `splice` takes out are `opening` and `letter`. It puts them back, with the
+// letter in one case or the other.
+pub spec fn rewrites(text: [u8], splice: Splice, opening: Str, letter: Str) -> Bool {
   letter.char_count() == 1
+    and is_opening(opening)
+    and appears_at(text, opening, splice.span.end - letter.size - opening.size)
     and appears_at(text, letter, splice.span.end - letter.size)
-    and (splice.inserted.ends_with(letter.lower_ascii())
-      or splice.inserted.ends_with(unicode.upper(letter)))
+    and (splice.inserted.ends_with(opening.bytes + letter.lower_ascii().bytes)
+      or splice.inserted.ends_with(opening.bytes + unicode.upper(letter).bytes))
 }
 
 // `splice` replaces what's `named`, whose last byte may be a period that stays. Beyond that it
@@ -63,8 +72,10 @@ pub spec fn spares_other_words(text: [u8], named: Span, splice: Splice, is_delet
     and (end >= named.end or (is_deletion and end == named.end - 1 and text.get(end) == '.'))
     and may_change_before(text, start, named.start, is_deletion)
     and (may_change_after(text, named.end, end, is_deletion) or any letter: Text {
-      rewrites(text, splice, letter)
-        and may_change_after(text, named.end, end - letter.size, is_deletion)
+      any opening: Text {
+        rewrites(text, splice, opening, letter)
+          and may_change_after(text, named.end, end - letter.size - opening.size, is_deletion)
+      }
     })
 }
 

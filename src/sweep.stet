@@ -48,13 +48,16 @@ pub fn write_each(
     invariant reach.leads_to(text, places[..at], stages, sweep.letter(text))
 
     new = affixes.replacement(text, place, pieces)
-    if new.span.start >= sweep.named_end { sweep.write(original, new.span, new.pieces, book) }
+    if not sweep.overlaps(new.span) { sweep.write(original, new.span, new.pieces, book) }
     spec stages = reach.Stages { letters: stages.letters + [sweep.letter(text)] }
   }
 
   sweep.take_until(original, text.size)
   sweep
 }
+
+// A change that capitalizes a word reaches over the opening quotes and brackets in front of it.
+fn Sweep.overlaps(self, place: Span) -> Bool { place.start < @named_end or place.end < @taken }
 
 fn Sweep.write(edit self, original: Original, place: Span, pieces: [Piece], book: Book?) {
   require not pieces.is_empty()

@@ -26,7 +26,8 @@ data Outcome { text: Text, shared_periods: List<Size>, cursor: Cursor, count: Si
 
 // Finds `words` again, as they are or with the first letter in the other case.
 fn ending_at(text: Str, end: Size, words: Str) -> Span {
-  first = words.first_chars(1)
+  (marks, word) = unicode.split_prefix_where(words, char => not prose.is_word_char(char))
+  first = marks + word.first_chars(1)
   rest = words[first.size..]
   spellings: List<Text> = [words, unicode.upper(first) + rest, unicode.lower(first) + rest]
   found = spellings.first_where(one => text[..end].ends_with(one)) else panic("a place has gone")
@@ -41,17 +42,18 @@ fn one_by_one(
   cursor: Cursor,
 ) -> Outcome {
   var now = Outcome { text, shared_periods: periods, cursor, count: 0, written: Span.at(0) }
-  var free_from = 0
+  var free_from = 0, rewritten_end = 0
   for named in places {
     new = affixes.replacement(text, named, pieces)
     place = new.span
-    if place.start < free_from { continue }
+    if place.start < free_from or place.end < rewritten_end { continue }
     end = now.text.size - (text.size - place.end)
     found = ending_at(now.text, end, place.text_in(text))
     free_from =
       place.end + prose.with_abbreviation_dot(now.text, found, now.shared_periods).end - end
     writing = prose.write(now.text, found, new.pieces, now.shared_periods)
     if writing.replaced_period is some(period) { free_from = place.end + period - end }
+    rewritten_end = place.end + writing.splice.span.end - end
     now = Outcome {
       text: writing.splice.applied_to(now.text),
       shared_periods: writing.shared_periods,
