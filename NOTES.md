@@ -2,7 +2,7 @@
 
 ## Open questions
 - For "change all", are `$5` and `5`, or `James'` and `James`, written in different ways? Here they are, since the mark belongs to the word, so he's asked.
-- Should a replacement keep a sign that's among the words he named? Here it does if a number takes that number's place, word for word, so "change $5 to 6" gives `$6` and "change costs 5 to is 6" gives `is $6`. "Change $5 to free" and "change $5 to 5" drop it.
+- Should a replacement keep a sign that's among the words he named? Here it does if a number takes that number's place, word for word, so "change $5 to 6" gives `$6` and "change costs 5 to is 6" gives `is $6`. "Change $5 to free" and "change $5 to 5" drop it, and so does replacing a passage that ends with another mark, such as a sentence.
 - Does a quote after a comma or a colon start a sentence? Here a curly one does, as in dictation, so "insert comma after said" turns `said “yes”` into `said, “Yes”`. That's wrong in a list such as `“a”, “b”`.
 
 ## Rules that must always hold

@@ -136,6 +136,9 @@ fn pass_word_for_word(replaced: Str, pieces: [Piece], edit words: [Word]) {
   spans = tokens.words(replaced)
   bare = spans.map(span => span.text_in(replaced)).join(" ")
   if spans.size != words.size or unicode.equals_no_case(bare, prose.joined(pieces)) { return }
+
+  // A whole sentence is written afresh.
+  if end_of(replaced, spans[spans.size - 1].end) < replaced.size { return }
   for at, span in spans {
     whole = widened(replaced, span)
     (prefix, suffix) = (replaced[whole.start..span.start], replaced[span.end..whole.end])

@@ -40,6 +40,7 @@ test "the other ways to name and replace a word that has a mark" {
     ("It costs $5 each.", "change $5 to 5 dollars", "It costs 5 dollars each."),
     ("It costs $5 each.", "change 5 to 6|change that to about 7", "It costs about $7 each."),
     ("It costs $5 each.", "change 5 to comma", "It costs, each."),
+    ("It costs $5 each.", "select all|i have 2 dogs", "I have 2 dogs"),
     ("It costs $5 each.", "delete $", "It costs 5 each."),
     ("Up 50% today", "change 50 today to 60 since", "Up 60% since"),
     ("Up 50%-60%", "change 50 to 55%", "Up 55%-60%"),
