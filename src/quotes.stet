@@ -22,9 +22,10 @@ pub fn opening_of(before: Str, text: Str) -> Str {
   while lead_ins.first_where(one => text[end..].starts_with(one)) is some(mark) {
     invariant end <= text.size and reach.is_opening(text.bytes[..end])
 
-    // No mark looks back further than two characters.
-    so_far = before.last_bytes(8) + text[..end].last_bytes(8) + mark
-    if not mark.is_blank() and not ends_with_opening(so_far) { break }
+    // A straight quote looks back no further than two characters.
+    closes = mark[..] is "\"" | "'"
+      and not ends_with_opening(before.last_bytes(8) + text[..end].last_bytes(8) + mark)
+    if closes { break }
     end += mark.size
   }
 

@@ -110,6 +110,27 @@ fn main() {
   changed = reminder.replace("Jon", "Tom").replace("3 p.m.", "noon.")
   if io.read_text("letter.txt") != changed.repeat(10_000) { panic("it didn't change every place") }
 
+  // A megabyte on one line, in which each place has a mark of its own or a quote beside it.
+  bill = "Ann's aunt Ann paid $5 for an egg and “the girls' tea”, which was more than we had hoped to pay. "
+  io.save("letter.txt", bill.repeat(10_000) + "Tom")
+  session(
+    steps: [
+      ("change all ann to beth", "Which one?"),
+      ("one", "Changed 10,000 places to “beth”, and left “Ann's”."),
+      ("change all girls to men", "Changed 10,000 places to “men”."),
+      ("change all 5 to about 6", "Changed 10,000 places to “about 6”."),
+      ("change all and to period", "Changed 10,000 places to “.”."),
+    ],
+    time_limit: 2s,
+  )
+  paid = bill.replace(
+    "Ann paid $5 for an egg and “the girls'",
+    "Beth paid about $6 for an egg. “The men",
+  )
+  if io.read_text("letter.txt") != paid.repeat(10_000) + "Tom\n" {
+    panic("it didn't keep each mark with its word")
+  }
+
   // A phrase whose text is a megabyte, which one run teaches and the next writes and finds.
   io.save("letter.txt", paragraph.repeat(20_000) + "Tom")
   session([
