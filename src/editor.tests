@@ -385,6 +385,7 @@ test "words put after an abbreviation don't come between it and its dot" {
   text = "Pads etc. and tea."
   expect text_after(text, ["insert please after etc"]) == "Pads etc. please and tea."
   expect text_after(text, ["go after etc", "please"]) == "Pads etc. please and tea."
+  expect text_after(text, ["select etc", "unselect that", "please"]) == "Pads etc. please and tea."
 }
 
 test "a period that was said after an abbreviation ends its sentence, even before I" {
