@@ -444,3 +444,18 @@ test "in the middle of a sentence, an abbreviation's last dot needn't be said" (
     }
   }
 }
+
+test "a selection that's dropped leaves the cursor where going after it would" (
+  short: Abbreviation,
+) {
+  set_time_limit(120s)
+  named = short.written()
+  for text in frames.map(frame => short.put_in(frame.replace("X", short.stand_in()))) {
+    for name in [named[..], named.trim_suffix(".")] {
+      for dropping in ["unselect that", "change pens to ink", "uppercase pens"] {
+        expect text_after(text, ["select {name}", dropping, "tea"])
+          == text_after(text, ["go after {name}", dropping, "tea"])
+      }
+    }
+  }
+}
