@@ -41,9 +41,8 @@ fn plan_order(current: Letter, book: Book?, order: Order, viewport: Viewport) ->
     :teach(words) => teach(current, book else return mark(current.marks, no_book), words)
     :forget(words) => forget(current.marks, book else return mark(current.marks, no_book), words)
     :cancel if current.marks.cover is not none => mark(current.marks)
-    :cancel if not current.marks.choices.is_empty() =>
-      keep_only(current.marks, current.marks.selection)
-    :cancel | :unselect => keep_only(current.marks, Span.at(cursor_of(current).position))
+    :cancel if not current.marks.choices.is_empty() => drop_choices(current.marks)
+    :cancel | :unselect => unselect(current)
     :go_to_edge(:backward) => select(Span.at(0))
     :go_to_edge(:forward) => select(Span.at(current.text.size))
     :turn_page(direction) => turn_page(current, book, direction, viewport)
@@ -168,10 +167,13 @@ fn pick(current: Letter, book: Book?, number: Int) -> Plan {
   ask(current.marks, targets.find_ends(current.text, choice, last))
 }
 
-// Drops the choices, and leaves `selection` selected.
-fn keep_only(marks: Marks, selection: Span) -> Plan {
-  focus = selection.end
-  mark(Marks { selection, period_side: marks.period_side, recent: marks.recent, focus })
+fn drop_choices(marks: Marks) -> Plan {
+  mark(Marks { ..marks, focus: marks.selection.end, choices: [], first_listed: 0 })
+}
+
+fn unselect(current: Letter) -> Plan {
+  Cursor { position, period_side } = cursor_of(current)
+  drop_choices(Marks { ..current.marks, selection: Span.at(position), period_side })
 }
 
 fn carry_out(current: Letter, book: Book?, choice: Choice) -> Plan {
@@ -253,8 +255,10 @@ fn write_at_each(current: Letter, book: Book?, places: [Span], pieces: [Piece]) 
 
 // Returns where the cursor is once the selection has been dropped.
 fn cursor_of(current: Letter) -> Cursor {
-  position = affixes.end_of(current.text, current.marks.selection.end)
-  Cursor { position, period_side: current.marks.period_side }
+  selection = current.marks.selection
+  (place, period_side) = beside(current, Choice { span: selection, action: :go(:after) }, :after)
+  if place.end > selection.end { return Cursor { position: place.end, period_side } }
+  Cursor { position: selection.end, period_side: current.marks.period_side }
 }
 
 fn recase(current: Letter, span: Span, case: Case) -> Plan {
@@ -262,8 +266,8 @@ fn recase(current: Letter, span: Span, case: Case) -> Plan {
   splice = Splice { span, inserted: case.applied_to(found) }
   shared_periods = moved_by_case(current.text, span, case, current.shared_periods)
   writing = Writing { splice, written: splice.inserted_span(), shared_periods }
-  position = moved_by_case(current.text, span, case, [cursor_of(current).position])[0]
-  cursor = Cursor { position, period_side: current.marks.period_side }
+  var cursor = cursor_of(current)
+  cursor.position = moved_by_case(current.text, span, case, [cursor.position])[0]
   correct(writing, cursor, "Changed {quoted(found)} to {quoted(splice.inserted)}.")
 }
 
