@@ -87,6 +87,7 @@
 - A phrase that was taught with its `'s` wins over the one without it.
 - A text's first word gets a capital just where it would if it were dictated, so `de la Cruz` can gain one and `eBay` can't. Marks at a text's ends are spaced as they are on a dictated word, but for the last `/` that README.md gives, and a text that's only a title gets a dot where a dictated one would.
 - A word that's already after a taught text's last dot keeps the case that it had. That dot counts even if quotes or brackets come between them.
+- A later correction gives no capital after that dot if a small letter, a comma, a colon or a semicolon there shows that the sentence goes on.
 - A text that ends in `/` is spaced from the next word in later utterances and corrections too, for as long as the book has it.
 - A phrase finds its text only as whole words, with the same marks, spaces and line breaks, and not by sound. With `'s` it finds the text with `'s`. "Select all" and "that" keep their meanings.
 - A place that a phrase finds is left out if it already reads as the replacement, unless the replacement is exactly the phrase's text, as in "change shivon to shivon".

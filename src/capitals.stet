@@ -184,6 +184,13 @@ pub fn shows_new_sentence(text: Str) -> Bool {
   is_capitalized(rest) and not starts_always_capitalized(rest)
 }
 
+// Says whether `text` starts with a pause, or with a word that lacks a sentence's capital.
+pub fn shows_same_sentence(text: Str) -> Bool {
+  (_, rest) = unicode.split_prefix_where(text, is_blank_or_enclosing)
+  (word, _) = unicode.split_prefix_where(rest, prose.is_word_char)
+  rest.get(0) is some(',' | ';' | ':') or capitalized(word) != word
+}
+
 fn from_next_word(text: Str) -> Str {
   unicode.split_prefix_where(text, char => char.is_space() or is_blank_or_enclosing(char)).1
 }

@@ -107,13 +107,24 @@ test "a mark replaces the period across the line breaks that he says after it" {
   expect text_after("Hi there. Bye.", "go after there|tom period new line") == "Hi there tom.\nBye."
 }
 
-test "a taught text's last dot gives a capital only to a word in a later utterance" {
+test "a taught text's last dot gives a capital only to a word that's dictated later" {
   expect text_after("", "at my address|and work") == "At 12 High St. And work"
   expect text_after("", "at my address open paren the shop") == "At 12 High St. (the shop"
   expect text_after("", "at my address i work") == "At 12 High St. I work"
   expect text_after("", "at my address new line come") == "At 12 High St.\nCome"
   expect text_after("", "ask my doctor lee") == "Ask the Dr. Lee"
   expect text_after("At 3 p.m. We go.", "change 3 p.m. to my address") == "At 12 High St. We go."
+}
+
+test "a later correction gives no capital there if the sentence plainly goes on" {
+  text = "At 12 High St. now and then"
+  expect text_after(text, "delete now") == "At 12 High St. and then"
+  expect text_after(text, "insert just before now") == "At 12 High St. just now and then"
+  expect text_after("At 12 High St., now", "delete comma") == "At 12 High St. now"
+
+  ended = "At 12 High St. Now we go"
+  expect text_after(ended, "delete now") == "At 12 High St. We go"
+  expect text_after(ended, "insert just before now") == "At 12 High St. Just now we go"
 }
 
 test "a taught link is spaced from whatever word comes to follow it, and other slashes aren't" {

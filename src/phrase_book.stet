@@ -37,12 +37,13 @@ pub fn Book.phrase_sizes(self) -> List<Int> {
 // A taught text such as www.example.com/ is spaced from the next word, though a slash mostly isn't.
 pub fn is_link(text: Str) -> Bool { text.ends_with("/") and text.chars.any(unicode.is_letter) }
 
-// Says whether a link that he has taught comes just before `position`, whatever its capitals.
-pub fn follows_link(book: Book?, text: Str, position: Size) -> Bool {
+// Says whether a link, or a text that ends with a dot, is in the book and just before `position`.
+pub fn follows_taught(book: Book?, text: Str, position: Size) -> Bool {
   before = text[..position].trim_end_chars(prose.blanks)
-  before.ends_with("/") and book is some(known) and known.entries.any((_, entry) => {
+  if before.bytes.last() is not some('/' | '.') { return false }
+  book is some(known) and known.entries.any((_, entry) => {
     entry.text is some(taught)
-      and is_link(taught)
+      and (is_link(taught) or taught.ends_with("."))
       and unicode.equals_no_case(before.last_bytes(taught.size), taught)
       and not prose.ends_with_word(before.trim_suffix(before.last_bytes(taught.size)))
   })

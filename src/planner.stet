@@ -109,7 +109,7 @@ fn dictate(current: Letter, book: Book?, pieces: [Piece]) -> Plan {
     current.shared_periods,
     current.marks.period_side,
     is_dictated: true,
-    follows_link: phrase_book.follows_link(book, current.text, new.span.start),
+    follows_taught: phrase_book.follows_taught(book, current.text, new.span.start),
   )
 
   // The cursor goes past a mark that the new words have kept.
@@ -236,7 +236,7 @@ fn write_at(
     new.pieces,
     current.shared_periods,
     period_side,
-    follows_link: phrase_book.follows_link(book, current.text, new.span.start),
+    follows_taught: phrase_book.follows_taught(book, current.text, new.span.start),
   )
   correct(writing, writing.moved(cursor_of(current), new.span), message)
 }

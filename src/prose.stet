@@ -64,7 +64,7 @@ pub fn Writing.moved(self, cursor: Cursor, named: Span) -> Cursor {
 }
 
 // Works out how to put `pieces` in place of `named`. With no pieces, it deletes the span.
-// `shared_periods` and `period_side` are as in a Letter. `follows_link` is for the phrase book to
+// `shared_periods` and `period_side` are as in a Letter. `follows_taught` is for the phrase book to
 // say.
 pub fn write(
   text: Str,
@@ -73,18 +73,24 @@ pub fn write(
   shared_periods: [Size] = [],
   period_side: Side? = none,
   is_dictated: Bool = false,
-  follows_link: Bool = false,
+  follows_taught: Bool = false,
 ) -> Writing {
   claim reach.spares_other_words(text, named, result.splice, pieces.is_empty())
 
   span = with_abbreviation_dot(text, named, shared_periods)
   loses_period = takes_period(text, span, shared_periods)
+  ending: Ending = if follows_taught {
+    taught_ending(text, span.start, is_dictated)
+  } else {
+    :plain
+  }
+
   if pieces.is_empty() {
     // A sentence that goes altogether takes its period along.
     keeps_dot = loses_period and not capitals.starts_sentence(text, span.start, shared_periods)
     deleted = Span { start: span.start, end: if keeps_dot { span.end - 1 } else { span.end } }
     widened = leftovers.widened(text, deleted, shared_periods)
-    writing = fit(text, widened, [], shared_periods, follows_link)
+    writing = fit(text, widened, [], shared_periods, ending)
     return Writing { ..writing, period_origin: if keeps_dot { span.end } else { none } }
   }
 
@@ -107,12 +113,21 @@ pub fn write(
 
   follows_period = period_side is not none and not is_in_front
   writing = if adds_period and words.size < dotted.size {
-    fit(text, span, words + [dot] + dotted[words.size..], unmoved, follows_link, follows_period)
+    fit(text, span, words + [dot] + dotted[words.size..], unmoved, ending, follows_period)
   } else {
-    fit(text, span, dotted, unmoved, follows_link, follows_period, adds_period)
+    fit(text, span, dotted, unmoved, ending, follows_period, adds_period)
   }
 
   Writing { ..writing, period_origin: if loses_period or moves_period { span.end } else { none } }
+}
+
+// Returns how the taught text ends that an earlier utterance left just before `position`. Its dot
+// gives a correction no capital if the letter shows that the sentence goes on there.
+fn taught_ending(text: Str, position: Size, is_dictated: Bool) -> Ending {
+  before = text[..position].trim_end_chars(blanks)
+  if before.ends_with("/") { return :link }
+  if is_dictated or capitals.ends_with_own_dot(before) { return :plain }
+  if capitals.shows_same_sentence(text[position..]) { :taught_dot } else { :plain }
 }
 
 // A title that replaces one with a dot gets one, as a piece of its own, unless he said "period".
@@ -169,7 +184,7 @@ fn fit(
   span: Span,
   pieces: [Piece],
   shared_periods: [Size],
-  follows_link: Bool,
+  ending: Ending,
   follows_period: Bool = false,
   adds_period: Bool = false,
 ) -> Writing {
@@ -179,8 +194,11 @@ fn fit(
   left_gap = text[left.size..span.start]
   replaced = span.text_in(text)
 
-  var out = Passage { text: left, shared_periods: shared_periods.filter(end => end <= left.size) }
-  if follows_link { out.ending = :link }
+  var out = Passage {
+    text: left,
+    shared_periods: shared_periods.filter(end => end <= left.size),
+    ending,
+  }
 
   // What takes the place of a sentence's first word, or goes in front of it, starts that sentence.
   shown = capitals.shared_period_before(text, span.start)
@@ -200,9 +218,8 @@ fn fit(
     }
 
     if index == 0 {
-      out.add(
-        if start_alike(replaced, piece.text) { left_gap } else { out.gap(piece.text, left_gap) }
-      )
+      keeps_gap = start_alike(replaced, piece.text)
+      out.add(if keeps_gap { left_gap } else { out.gap(piece.text, left_gap) })
       written_start = out.text.size
       out.add_piece(piece, cased_like(replaced, out, word, next) + rest)
     } else {
@@ -235,11 +252,8 @@ fn fit(
   // The period or the letter that follows is written again, since it may have to change.
   following = NextWord.new(out.text, right)
   initial = following.word.first_chars(1)
-  recased = if starts_afresh(
-    out,
-    following,
-    deleted: if pieces.is_empty() { replaced } else { "" },
-  ) {
+  deleted = if pieces.is_empty() { replaced } else { "" }
+  recased = if starts_afresh(out, following, deleted) {
     capitals.capital_of(following.word)
   } else {
     initial_after_edit(text, shared_periods, right_start, out, following)

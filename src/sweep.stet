@@ -79,8 +79,8 @@ fn Sweep.write(edit self, original: Original, place: Span, pieces: [Piece], book
   named = Span { start: moved.start - offset, end: moved.end - offset }
   nearby = @shared_periods.split_off(count_until(@shared_periods, offset))
   periods: List<Size> = nearby.map(end => end - offset)
-  follows_link = phrase_book.follows_link(book, @text, moved.start)
-  writing = prose.write(context, named, pieces, periods, follows_link: follows_link)
+  follows_taught = phrase_book.follows_taught(book, @text, moved.start)
+  writing = prose.write(context, named, pieces, periods, follows_taught: follows_taught)
 
   @count += 1
   @written = Span { start: writing.written.start + offset, end: writing.written.end + offset }
