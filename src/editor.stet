@@ -121,7 +121,7 @@ spec fn is_carried_out(before: Letter, choice: Choice, after: Letter) -> Bool {
 
 // `place` is at that edge of `named`, or just past the dot of an abbreviation or a title that ends
 // it, or a sign or an apostrophe there.
-spec fn is_beside(text: Str, named: Span, side: Side, place: Span) -> Bool {
+pub spec fn is_beside(text: Str, named: Span, side: Side, place: Span) -> Bool {
   place.start == place.end and match side {
     :before => place.end == named.start or reach.is_prefix(text, place.end, named.start)
     :after => is_just_after(text, named.end, place.end)
@@ -131,7 +131,7 @@ spec fn is_beside(text: Str, named: Span, side: Side, place: Span) -> Bool {
   }
 }
 
-spec fn is_just_after(text: Str, end: Int, position: Int) -> Bool {
+pub spec fn is_just_after(text: Str, end: Int, position: Int) -> Bool {
   position == end or reach.is_suffix(text, end, position)
 }
 

@@ -5,6 +5,7 @@ import ./affixes
 import ./capitals { Case }
 import ./choices { Choice }
 import ./dictation
+import ./editor
 import ./grammar { Order }
 import ./layout { Direction, Viewport }
 import ./letter { Change, Letter, Marks }
@@ -209,6 +210,8 @@ fn carry_out(current: Letter, book: Book?, choice: Choice) -> Plan {
 // Returns where words go that are put beside the choice, and on which side of a shared period
 // there.
 fn beside(current: Letter, choice: Choice, side: Side) -> (Span, Side?) {
+  claim editor.is_beside(current.text, choice.span, side, result.0)
+
   dotted = prose.with_abbreviation_dot(current.text, choice.span, current.shared_periods)
   place = affixes.widened(current.text, dotted).edge(side)
   (place, if side is :after { side_of_period(current, choice, place) } else { none })
