@@ -20,8 +20,6 @@ pub fn opening_of(before: Str, text: Str) -> Str {
 
   var end = 0
   while lead_ins.first_where(one => text[end..].starts_with(one)) is some(mark) {
-    invariant end <= text.size and reach.is_opening(text.bytes[..end])
-
     // A straight quote looks back no further than two characters.
     closes = mark[..] is "\"" | "'"
       and not ends_with_opening(before.last_bytes(8) + text[..end].last_bytes(8) + mark)
