@@ -14,7 +14,8 @@ import ./tokens
 
 pub const blanks = ascii_set(" \t")
 
-const dot = Piece { text: "." }
+// A dot that the editor adds isn't a period that he said.
+const dot = Piece { text: ".", source: :literal }
 
 // `written` is where the pieces are once the splice has been made, and so are `shared_periods`.
 pub data Writing {

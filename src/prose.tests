@@ -307,6 +307,10 @@ test "nothing but spaces, capitals and the marks beside it changes around what's
   check_surroundings(before, replaced, after, pieces)
 }
 
+test "the dot that a title is given doesn't count as a period that he said" {
+  expect dictated("tea«é Dr.»", "Dr. period tea") == "teaDr. Tea"
+}
+
 const bits: List<Text> = [
   " tea", " Then", " I", " p.m.", " etc", " Dr.", " 5", "é", ".", ".", ",", "?", ";", " ", "\n",
   "\n\n", " “", "”", " mr", "-", "-up", "—",
