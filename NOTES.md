@@ -1,10 +1,5 @@
 # Notes
 
-## Open questions
-- For "change all", are `$5` and `5`, or `James'` and `James`, written in different ways? Here they are, since the mark belongs to the word, so he's asked.
-- Should a replacement keep a sign that's among the words he named? Here it does if a number takes that number's place, word for word, so "change $5 to 6" gives `$6` and "change costs 5 to is 6" gives `is $6`. "Change $5 to free" and "change $5 to 5" drop it, and so does replacing a passage that ends with another mark, such as a sentence.
-- Does a quote after a comma or a colon start a sentence? Here a curly one does, as in dictation, so "insert comma after said" turns `said “yes”` into `said, “Yes”`. That's wrong in a list such as `“a”, “b”`.
-
 ## Rules that must always hold
 1. What I say is a command only if the whole of it fits one. Anything else is written down. The phrase book has no say in that, and what it writes is never obeyed.
 2. If I say "literally" first, the rest is written down as I said it, whatever it is and whatever I've taught.
@@ -19,64 +14,72 @@
 11. Dictation straight after "unselect that" replaces no word.
 
 ## Other rules
-- "Scratch that" counts an utterance that changed nothing, such as a search that failed.
-- "Scratch that" after "save" doesn't put the old file back. The save counts as the one utterance.
-- An exact spelling doesn't win over a word that sounds the same. "Select their" numbers every "their", "there" and "they're".
-- Turning a page, selecting, asking for help and picking a number are each an utterance to scratch. An Enter with no words isn't.
+These are the ones that neither SPEC.md nor README.md gives.
+
+### Commands and their history
+- "Literally" alone, or later in an utterance, is just a word, and doesn't keep the phrase book out. After a first "literally", the name of a mark is a word too.
+- "Quit" alone is text, since it's too easily said or misheard.
+- A number, or "cancel", is a command only while matches are numbered. "Won", "to", "too", "for" and "ate" count as numbers then. Dictating drops the numbers, but teaching and forgetting leave them up.
+- "Cancel that" does one thing: it closes the help or the phrases, or else drops the numbers, or else the selection. "Unselect that" does all of them.
+- Every utterance is one to scratch, even if it's refused or changes no text, as a failed search, a pick, a selection, a turned page or "help" does. So is a save, but scratching it doesn't put the old file back. An Enter with no words isn't.
+- An utterance that panics is dropped, and isn't one to scratch. If it came in a paste, that whole paste is dropped.
 - "Scratch that" doesn't reach into an earlier session. "Redo that" works until something else is said.
-- After "literally", the name of a mark is a word too. "Literally" alone, or later in an utterance, is just a word, and doesn't keep the phrase book out.
+
+### Finding a target
 - A command whose target isn't in the letter changes nothing, and isn't written down.
-- A lone match by sound is changed at once, even if it's spelled differently.
-- Words that are only close in sound or spelling are tried when nothing sounds the same. Even one such match has to be picked before the letter changes.
-- A straight `"` that the recognizer types in a target finds both opening and closing quotes.
-- A number sounds like its digits only if it's one word, so "twelve" finds `12`, but "twenty one" doesn't find `21`.
+- An exact spelling doesn't win over a word that sounds the same. "Select their" numbers every "their", "there" and "they're".
+- Words that are only close in sound or spelling are guesses, which are tried when nothing sounds the same. Even a lone guess has to be picked before the letter changes.
 - One word surely matches two that have only a space, a hyphen or one line break between them, as "anyway" does "any way". Across another mark, or between two digits, it's only a guess.
-- "Change their to there" leaves out matches that already read "there", unless both halves were spelled alike.
-- If a command can be read in several ways, the matches of every reading compete. That covers a second "to", "period" as a mark or a word, and "last word" as a place or a phrase.
+- A number sounds like its digits only if it's one word, so "twelve" finds `12`, but "twenty one" doesn't find `21`.
+- A straight `"` that the recognizer types in a target finds both opening and closing quotes.
+- A match that already reads as the new words is left out, as "there" is for "change their to there". It stays in if both halves were spelled alike, or if the new words are exactly the text of the phrase that found it, as in "change shivon to shivon".
+- If a command can be read in several ways, the matches of every reading compete. That covers a second "to", "all" as a word or as "change all", "period" or "colon" as a mark or a word, and "last word" as a place or a phrase. "The word period" names just the word.
 - "That" is the selection, or else what was last written or corrected, until he selects something or sends the cursor elsewhere. The word itself competes only in "change" and "replace". Elsewhere, say "the word that".
 - A range with several starts and several ends takes two picks, the start first.
-- A number, or "cancel", is a command only while matches are numbered. "Won", "to", "too", "for" and "ate" count as numbers then. Dictating drops the numbers.
-- "Cancel that" does one thing: it closes the help or the phrases, or else drops the numbers, or else the selection. "Unselect that" does all of them.
+
+### The cursor
 - A correction leaves the cursor where it was, and drops any selection. A cursor among the replaced words goes after the new ones. Turning a page moves neither.
-- "I", weekdays, most months, titles such as Dr, and the word after a title or an opening "Dear" get a capital by themselves, unless that word is "and" or "or". A common word after a title gets one only if it starts a sentence or is an initial, whatever it replaces.
-- "A" after a title is an initial if its dot is already there, or is said in the same utterance. A name that replaces a common word after a title gets a capital, unless that word was "and" or "or".
-- The dot of a title that ends a line is left as a period when the title is named without it, so "the dr period new line" and "change dr to nurse" give `The nurse.` At the very end of the letter it goes with the title, so "dear mr period" and "delete mr" give `Dear`.
+- After "unselect that", words go where they would after "go after" the same words.
+
+### Capitals
+- "I", weekdays, most months, titles such as Dr, and the word after a title or an opening "Dear" get a capital by themselves, unless that word is "and" or "or".
+- A common word after a title gets a capital only if it starts a sentence, whatever it replaces. An initial or half of a hyphenated word isn't a common word there. "A" is an initial if its dot is already there, or is said in the same utterance.
+- A name that replaces a common word after a title gets a capital, unless that word was "and" or "or". It also shows that no sentence ended there, as when `Dr. He` becomes `Dr. Lee`.
 - The personal pronouns include "mine" and "myself" and their like. A contraction of a common word, such as "they're", counts as common when it replaces a name or follows a title.
-- `MS` in capitals isn't a title. An ellipsis (`…`) ends its sentence only if the next word shows it, as for an abbreviation.
-- A word that no longer starts its sentence loses its capital only if it's a common one or an abbreviation, with no other capital. `WHO`, `A.J.` and the initial in `A. Lee` keep theirs.
-- A period that a correction brings up to an abbreviation counts as one that he said. So does one that the next word showed, once a correction there leaves no word that shows it.
-- An abbreviation ends a paragraph even if quotes or brackets close after it. A letter that comes back from its recovery copy counts as newly opened.
-- A mark that's joined to an abbreviation's period, as in `p.m., we`, carries the sentence on.
-- If dictation in the middle of a sentence ends with an abbreviation that takes over the period, further dictation still goes in front of that period.
-- A replacement or an insertion that ends with its own mark, as in "change 3 p.m. to noon comma", gets no period as well. Dictation that ends with a comma leaves the period that it's in front of.
+- A word that no longer starts its sentence loses its capital only if it's a common one or an abbreviation, with no other capital, and isn't in quotes or brackets. `WHO`, `A.J.` and the initial in `A. Lee` keep theirs.
+- A curly quote after a comma or a colon starts a sentence, in a correction as in dictation, so "insert comma after said" turns `said “yes”` into `said, “Yes”`. A straight quote there gives no capital, but deleting a word that has one hands it to the next.
+
+### Periods
 - A last `.`, `?` or `!` replaces a period even if he says line breaks after it, but not if a quote or a bracket closes after it. No dot of ". . ." is a lone period.
 - A dot that the recognizer types on a word, as in `St.`, isn't a period that he said, so "period" after it adds none. A dot after "literally" is always written, unless an abbreviation shares it.
-- An abbreviation that's named without its last dot, as in "delete etc", is taken to include it, except at the end of a line where that dot isn't known to end the sentence. Words put after it go past that dot.
-- Words go after an abbreviation's period if he named that too, as in "go after p.m. period" or "go after this sentence". After "unselect that", they go where they would after "go after" the same words.
-- If the words that are replaced have a title with a dot, each title in the new words gets one. A period that was already there still ends its sentence when a correction puts a title in front of it.
-- After a title, an initial or half of a hyphenated word isn't a common word. A name that replaces a common word there, as in `Dr. He` to `Dr. Lee`, shows that no sentence ended.
-- Only `-` is a hyphen, and `--` is a dash. A number or an abbreviation is a word that a hyphen can join. If he names one of two hyphens, the other stays.
+- An ellipsis (`…`) ends its sentence only if the next word shows it, as for an abbreviation.
+
+### Abbreviations and titles
+- `MS` in capitals isn't a title.
+- If the words that are replaced have a title with a dot, each title in the new words gets one.
+- A period that a correction brings up to an abbreviation or a title counts as one that he said. So does one that the next word showed, once a correction there leaves no word that shows it.
+- An abbreviation ends a paragraph even if quotes or brackets close after it. A letter that comes back from its recovery copy counts as newly opened.
+- A mark that's joined to an abbreviation's period, as in `p.m., we`, carries the sentence on.
+- A replacement or an insertion that ends with a mark, as in "change 3 p.m. to noon comma", gets no period as well. Dictation that ends with a comma leaves the period that it's in front of.
+- Words go after an abbreviation's period if he named that too, as in "go after p.m. period" or "go after this sentence". If dictation in the middle of a sentence ends with an abbreviation that takes over the period, further dictation still goes in front of that period.
+- An abbreviation or a title that's named without its last dot, as in "delete etc", is taken to include it, and words put after it go past that dot. But at the end of a line, a dot that isn't known to end the sentence is left as a period, so "the dr period new line" and "change dr to nurse" give `The nurse.` A title at the very end of the letter does take its dot, so "dear mr period" and "delete mr" give `Dear`.
+
+### Signs, apostrophes and quotes
 - A number that a sign can belong to starts with a digit, or is a word such as "six". A sign that a replacement keeps goes to the number among the new words, so "change 5 to about 6" gives `about $6`. A replacement that has only marks keeps no sign.
+- A sign that's among the words he named is kept if a number takes that number's place, word for word, so "change $5 to 6" gives `$6` and "change costs 5 to is 6" gives `is $6`. "Change $5 to free" and "change $5 to 5" drop it, and so does replacing a passage that ends with another mark, such as a sentence.
 - An apostrophe that he names is kept like one that he doesn't, unless he says the same words without it, as in "change girls' to girls".
-- A straight `'` opens where a straight `"` does, and also after another opening quote or bracket. A word in quotes or brackets doesn't lose its capital by an edit in front of them.
-- Dictation gives no capital after a comma and a straight quote, but deleting a word that has one there hands it to the next.
+- A straight `'` opens where a straight `"` does, and also after another opening quote or bracket.
+
+### Deletions
 - A quote or a bracket keeps two marks apart, so a deletion leaves both, unless the second would then come straight after an opening one. Spaces don't, so ". . ." stays or goes as one.
+- Only `-` is a hyphen, and `--` is a dash. A number or an abbreviation is a word that a hyphen can join. If he names one of two hyphens, the other stays.
 - Paragraphs are divided by an empty line. Emptying one line of a longer paragraph leaves its line breaks.
-- "Quit" alone is text, since it's too easily said or misheard.
-- If something else has changed the file, "save" is refused until he says "save anyway".
-- A saved file ends with a line break, unless it's empty. One that had any Windows line end when it was opened gets them throughout, and a byte-order mark stays. One that isn't UTF-8 isn't opened.
-- A recovery copy belongs to the file that a name leads to, through any symbolic links. It doesn't follow a file that's moved, or a hard link.
-- A letter that's already open isn't opened again. Nor is one whose recovery folder can't be made, or whose recovery copy can't be read.
-- An utterance that panics is dropped, and isn't one to scratch. If it came in a paste, that whole paste is dropped.
-- Ctrl-C closes the editor and keeps the recovery copy. If that can't be written, the letter is printed.
 
 ### Change all
 - The places are changed from the top down, each as a single change would after those above it. That shows only where two are side by side.
-- Places that are left out for already reading as the new words don't count as overlapping, and nor do those that overlap a changed one. Places that are written in different ways are in different choices, even if they overlap. Of two that start together and differ by a last dot, the longer is changed. An abbreviation's dot is part of its place, and so is a period that the new words replace. A change that capitalizes a word overlaps the opening quotes and brackets in front of that word.
-- Accents, the spaces between words and the shape of a double quote all make a different way of writing a place.
-- "Change all" doesn't win over another reading that finds something, such as one with a second "to". If the letter has both the word "colon" and the mark, each is a choice.
+- A sign or an apostrophe that belongs to the word makes a different way of writing a place, so he's asked about `$5` and `5`, or `James'` and `James`. So do accents, the spaces between words and the shape of a double quote. Different ways are different choices, even if their places overlap.
+- A place is skipped only if it overlaps one that was changed. That one takes in an abbreviation's dot, a period that the new words replaced, and the opening quotes and brackets in front of a word that the change capitalized. Of two places that start together and differ by a last dot, the longer is changed.
 - An utterance that fits "change all" gets no guesses, even for a phrase that starts with "all".
-- "Change all the word period to …" names just the word, as "the word" does elsewhere.
 - When it's one of several choices, its number is at its first place, and the list opens at its page.
 
 ### The phrase book
@@ -85,18 +88,21 @@
 - A mark's name wins over a phrase that starts inside it, or that's only its first word. So "question mark" is `?` even if "question" or "mark" is a phrase.
 - A hyphenated word doesn't match a phrase that has its halves, so "smith-jones" has to be taught as that.
 - A phrase that was taught with its `'s` wins over the one without it.
-- A text's first word gets a capital just where it would if it were dictated, so `de la Cruz` can gain one and `eBay` can't. Marks at a text's ends are spaced as they are on a dictated word, but for the last `/` that README.md gives, and a text that's only a title gets a dot where a dictated one would.
-- A word that's already after a taught text's last dot keeps the case that it had. That dot counts even if quotes or brackets come between them.
-- A later correction gives no capital after that dot if a small letter, a comma, a colon or a semicolon there shows that the sentence goes on.
-- A text that ends in `/` is spaced from the next word in later utterances and corrections too, for as long as the book has it.
-- A phrase finds its text only as whole words, with the same marks, spaces and line breaks, and not by sound. With `'s` it finds the text with `'s`. "Select all" and "that" keep their meanings.
-- A place that a phrase finds is left out if it already reads as the replacement, unless the replacement is exactly the phrase's text, as in "change shivon to shivon".
-- Numbered choices keep the texts that the phrases had when he asked. Teaching and forgetting leave the numbers up.
-- Teaching, forgetting and "show phrases" are each an utterance to scratch, even if they're refused.
-- Another letter has changed a phrase if it has taught or forgotten it, even to the same effect, and hasn't scratched that. A scratch or a redo that leaves the phrase for that reason still uses up its utterance, which then never changes the book again.
-- To notice that, the book keeps the words of a forgotten phrase, but not its text.
-- A scratch that can't be stored says so and stays at that teaching, so earlier utterances can't be scratched until the book works again.
-- The list of phrases ignores accents and apostrophes in its order, and follows the book as it changes. "Close help" closes it.
-- The book is read again at each utterance. If it stops being readable, he's warned once, and it isn't used until it's mended.
+- A text's ends are written as a dictated word's are. So `de la Cruz` can gain a capital and `eBay` can't, marks there get their usual spaces, and a text that's only a title gets a dot where a dictated one would. The exception is the last `/` that README.md gives, which is spaced from the next word in later utterances and corrections too, for as long as the book has that text.
+- A word that's already after a taught text's last dot keeps the case that it had, even if quotes or brackets come between them. A later correction gives no capital after that dot if a small letter, a comma, a colon or a semicolon there shows that the sentence goes on.
+- A phrase finds its text only as whole words, with the same marks, spaces and line breaks, and not by sound. With `'s` it finds the text with `'s`. Numbered choices keep the texts that the phrases had when he asked.
+- The list of phrases ignores accents and apostrophes in its order, and follows the book as it changes.
+
+### Storing the book
+- The book is read again at each utterance. If it stops being readable, he's warned once.
 - A change waits five seconds for another letter to finish its own, and is then refused.
 - If the disk takes a change but can't confirm it, the change stands, with a warning that a power cut could undo it.
+- Another letter has changed a phrase if it has taught or forgotten it, even to the same effect, and hasn't scratched that. To notice that, the book keeps the words of a forgotten phrase, but not its text. A scratch or a redo that leaves the phrase for that reason still uses up its utterance, which then never changes the book again.
+- A scratch that can't be stored says so and stays at that teaching, so earlier utterances can't be scratched until the book works again.
+
+### The letter's file
+- If something else has changed the file, "save" is refused until he says "save anyway".
+- A saved file ends with a line break, unless it's empty. One that had any Windows line end when it was opened gets them throughout, and a byte-order mark stays.
+- A letter isn't opened if it's already open, if it isn't UTF-8, if its recovery folder can't be made, or if its recovery copy can't be read.
+- A recovery copy belongs to the file that a name leads to, through any symbolic links. It doesn't follow a file that's moved, or a hard link.
+- Ctrl-C closes the editor and keeps the recovery copy. If that can't be written, the letter is printed.
