@@ -1,7 +1,6 @@
 // Drawn letters in which a target has many matches. A plain list of the words says where they are,
 // and he has to be able to reach each of them, and nothing else.
-import ./editor { Editor }
-import ./layout { Viewport }
+import ./speaking { editor_after, text_after }
 import ./splice { Span }
 
 // Words sound the same just if they have the same `sound`.
@@ -41,27 +40,21 @@ fn places(words: Words, phrase: Phrase) -> List<Span> {
   found
 }
 
-fn after(before: Editor, utterance: Str) -> Editor {
-  var current = copy before
-  _ = current.hear(utterance, Viewport { columns: 40, rows: 10 })
-  current
-}
-
-// Tries every number that's offered, and returns what each way of answering selects.
-fn outcomes(current: Editor) -> List<Span> {
-  marks = current.letter.marks
+// Tries every number that's offered after `script`, and returns what each way of answering selects.
+fn outcomes(text: Str, script: Str) -> List<Span> {
+  marks = editor_after(text, script).letter.marks
   if marks.choices.is_empty() { return [marks.selection] }
   expect marks.selection.is_empty() and marks.choices.size > 1
-  List.filled_by(marks.choices.size, index => after(current, "{index + 1}")).flat_map(outcomes)
+  answers = List.filled_by(marks.choices.size, index => "{script}|{index + 1}")
+  answers.flat_map(answered => outcomes(text, answered))
 }
 
 test "the numbers lead to every match of a phrase, in order" (words: Words, phrase: Phrase) {
   expected = places(words, phrase)
   if expected.is_empty() { return }  // Guesses may be offered then.
-  start = Editor.new(text_of(words))
-  expect outcomes(after(start, "select {said(phrase)}")) == expected
-  expect (after(start, "delete {said(phrase)}").letter.text == start.letter.text)
-    == (expected.size > 1)
+  text = text_of(words)
+  expect outcomes(text, "select {said(phrase)}") == expected
+  expect (text_after(text, "delete {said(phrase)}") == text) == (expected.size > 1)
 }
 
 test "the numbers lead to every way to start and end a range, in order" (
@@ -76,8 +69,8 @@ test "the numbers lead to every way to start and end a range, in order" (
   })
 
   if expected.is_empty() { return }
-  start = Editor.new(text_of(words))
+  text = text_of(words)
   range = "from {said(first)} through {last.text}"
-  expect outcomes(after(start, "select {range}")) == expected
-  expect (after(start, "delete {range}").letter.text == start.letter.text) == (expected.size > 1)
+  expect outcomes(text, "select {range}") == expected
+  expect (text_after(text, "delete {range}") == text) == (expected.size > 1)
 }

@@ -1,7 +1,7 @@
 // "Change all X to WORDS", from the utterance to the letter.
 import ./editor { Editor }
 import ./letter { Letter }
-import ./speaking { editor_with, say, text_after }
+import ./speaking { editor_after, say, text_after }
 
 test "every place is changed, and one scratch puts them all back" {
   text = "Jon called. I told Jon to wait for Jon."
@@ -46,13 +46,13 @@ test "of two places that overlap, only the earlier is changed" {
 }
 
 test "two places that start together are two ways, unless only a last dot makes one longer" {
-  var current = editor_with("ann", "Ann Lee", "Ask Ann Lee or Ann.")
+  var current = editor_after("Ask Ann Lee or Ann.", "", [("ann", "Ann Lee")])
   say(edit current, "change all ann to tom|two")
   expect current.letter.text == "Ask Tom or Ann."
   say(edit current, "scratch that|one")
   expect current.letter.text == "Ask Tom Lee or Tom."
 
-  current = editor_with("st", "St.", "Elm St. or Oak St or so")
+  current = editor_after("Elm St. or Oak St or so", "", [("st", "St.")])
   expect say(edit current, "change all st to road") == :done("Changed 2 places to “road”.")
   expect current.letter.text == "Elm Road or Oak Road or so"
 }
@@ -70,7 +70,7 @@ test "each place has its own capital, spacing and period" {
 }
 
 test "the phrase book writes and finds" {
-  var current = editor_with("shivon", "Siobhan", "Ask Ann. Ann knows.")
+  var current = editor_after("Ask Ann. Ann knows.", "", [("shivon", "Siobhan")])
   say(edit current, "change all ann to shivon")
   expect current.letter.text == "Ask Siobhan. Siobhan knows."
   say(edit current, "change all shivon to the nurse")

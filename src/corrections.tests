@@ -1,7 +1,6 @@
 // Whole spoken corrections, on drawn letters, against a model that's written from README.md. The
 // model edits a list of words, and uses none of the editor's code. The letters have to be the same.
-import ./editor { Editor }
-import ./layout { Viewport }
+import ./speaking { editor_after, text_after }
 
 // No two of these sound alike, so each word of a letter can be named.
 table Kind     | words: Str {
@@ -103,19 +102,8 @@ fn Model.with_insertion(self, at: Size, cell: Cell) -> Model {
   Model { cells: @cells[..at] + [cell] + @cells[at..] }
 }
 
-// A bar in `script` ends an utterance.
-fn editor_after(text: Str, script: Str) -> Editor {
-  var current = Editor.new(text)
-  for utterance in script.split('|') {
-    _ = current.hear(utterance, Viewport { columns: 40, rows: 10 })
-  }
-
-  current
-}
-
 fn Model.check(self, script: Str, expected: Model) {
-  expect (@text(), script, editor_after(@text(), script).letter.text)
-    == (@text(), script, expected.text())
+  expect (@text(), script, text_after(@text(), script)) == (@text(), script, expected.text())
 }
 
 // Returns the first and last cells of every passage, and each way to name it.

@@ -1,161 +1,147 @@
-fn Editor.say(edit self, utterance: Str) -> ignorable Notice {
-  @hear(utterance, Viewport { columns: 40, rows: 10 }).notice
-}
-
-fn after(text: Str, utterances: [Str]) -> Editor {
-  var editor = Editor.new(text)
-  for utterance in utterances { editor.say(utterance) }
-  editor
-}
-
-fn text_after(text: Str, utterances: [Str]) -> Text { after(text, utterances).letter.text }
+import ./speaking { editor_after, say, text_after }
 
 test "a command inside a longer utterance is text" {
-  expect text_after("", ["scratch that itch"]) == "Scratch that itch"
-  expect text_after("", ["do not scratch that"]) == "Do not scratch that"
+  expect text_after("", "scratch that itch") == "Scratch that itch"
+  expect text_after("", "do not scratch that") == "Do not scratch that"
 }
 
 test "a command may have any case and spacing" {
-  expect text_after("", ["one", "two", "  Scratch   THAT "]) == "One"
+  expect text_after("", "one|two|  Scratch   THAT ") == "One"
 }
 
 test "literally makes the rest text, even the name of a mark" {
-  expect text_after("", ["literally scratch that"]) == "Scratch that"
-  expect text_after("", ["a long", "Literally period", "period"]) == "A long period."
-  expect text_after("", ["literally literally true"]) == "Literally true"
-  expect text_after("", ["quite", "literally"]) == "Quite literally"
-  expect text_after("", ["it is literally true"]) == "It is literally true"
+  expect text_after("", "literally scratch that") == "Scratch that"
+  expect text_after("", "a long|Literally period|period") == "A long period."
+  expect text_after("", "literally literally true") == "Literally true"
+  expect text_after("", "quite|literally") == "Quite literally"
+  expect text_after("", "it is literally true") == "It is literally true"
 }
 
 test "each scratch takes back one utterance" {
-  expect text_after("", ["a b", "c d", "e f", "scratch that"]) == "A b c d"
-  expect text_after("", ["a b", "c d", "e f", "scratch that", "undo that"]) == "A b"
-  expect text_after("Kept", ["scratch that"]) == "Kept"
+  expect text_after("", "a b|c d|e f|scratch that") == "A b c d"
+  expect text_after("", "a b|c d|e f|scratch that|undo that") == "A b"
+  expect text_after("Kept", "scratch that") == "Kept"
 }
 
-test "silence isn't an utterance" {
-  expect text_after("", ["one", "two", "", " ", "scratch that"]) == "One"
-}
+test "silence isn't an utterance" { expect text_after("", "one|two|| |scratch that") == "One" }
 
 test "redo brings back what was scratched, until something else is said" {
-  expect text_after("", ["a", "b", "scratch that", "scratch that", "redo that"]) == "A"
-  expect text_after("", ["a", "b", "scratch that", "redo that", "scratch that"]) == "A"
-  expect text_after("", ["a", "b", "scratch that", "c", "redo that"]) == "A c"
+  expect text_after("", "a|b|scratch that|scratch that|redo that") == "A"
+  expect text_after("", "a|b|scratch that|redo that|scratch that") == "A"
+  expect text_after("", "a|b|scratch that|c|redo that") == "A c"
 }
 
 test "an utterance that changed nothing still counts as one" {
-  expect text_after("", ["a", "b", "redo that", "scratch that"]) == "A b"
+  expect text_after("", "a|b|redo that|scratch that") == "A b"
 }
 
 test "dictation goes where the cursor was sent" {
-  expect text_after("We left", ["go to top", "then", "go to the end", "early"])
-    == "Then we left early"
+  expect text_after("We left", "go to top|then|go to the end|early") == "Then we left early"
 }
 
 test "a target with one match is corrected at once" {
-  expect text_after("I went their.", ["change their to there"]) == "I went there."
-  expect text_after("I went they're.", ["replace their with there"]) == "I went there."
-  expect text_after("It is very very cold.", ["delete is very"]) == "It very cold."
-  expect text_after("Hi, we left.", ["change comma to period"]) == "Hi. We left."
-  expect text_after("A red hat.", ["select read", "dark blue"]) == "A dark blue hat."
+  expect text_after("I went their.", "change their to there") == "I went there."
+  expect text_after("I went they're.", "replace their with there") == "I went there."
+  expect text_after("It is very very cold.", "delete is very") == "It very cold."
+  expect text_after("Hi, we left.", "change comma to period") == "Hi. We left."
+  expect text_after("A red hat.", "select read|dark blue") == "A dark blue hat."
 }
 
 test "dictation carries on where it was before a correction" {
-  expect text_after("", ["we sat their", "change sat to waited", "all day"])
-    == "We waited their all day"
-  expect text_after("", ["we sat their", "change their to there", "period"]) == "We sat there."
-  expect text_after("", ["we sat their", "delete their", "down"]) == "We sat down"
+  expect text_after("", "we sat their|change sat to waited|all day") == "We waited their all day"
+  expect text_after("", "we sat their|change their to there|period") == "We sat there."
+  expect text_after("", "we sat their|delete their|down") == "We sat down"
 }
 
 test "a word that's already right doesn't compete" {
-  expect text_after("There we sat their.", ["change their to there"]) == "There we sat there."
-  expect text_after("There we sat, they and I.", ["change their to there"])
+  expect text_after("There we sat their.", "change their to there") == "There we sat there."
+  expect text_after("There we sat, they and I.", "change their to there")
     == "There we sat, they and I."
 }
 
 test "both spellings compete if the recognizer couldn't tell them apart" {
-  expect text_after("Their dog, there cat.", ["change there to there"]) == "Their dog, there cat."
+  expect text_after("Their dog, there cat.", "change there to there") == "Their dog, there cat."
 }
 
 test "a target that's missing changes nothing, and points to literally" {
-  var editor = Editor.new("Hello.")
-  expect editor.say("change is hard to accept") is :problem(message)
+  var current = Editor.new("Hello.")
+  expect say(edit current, "change is hard to accept") is :problem(message)
     and message.contains("literally")
-  expect editor.letter == Letter.new("Hello.")
+  expect current.letter == Letter.new("Hello.")
 }
 
 test "scratch that takes back a correction" {
-  expect after("We sat. Then we left.", ["delete period then", "scratch that"]).letter
+  expect editor_after("We sat. Then we left.", "delete period then|scratch that").letter
     == Letter.new("We sat. Then we left.")
 }
 
 const pets = "Their dog and their cat."
 
 test "an ambiguous target changes nothing until a number is said" {
-  var editor = after(pets, ["change their to our"])
-  expect editor.letter.text == pets and editor.letter.marks.choices.size == 2
-  editor.say(each("2", "two", "too", "Choose two", "number 2", "pick to"))
-  expect editor.letter.text == "Their dog and our cat." and editor.letter.marks.choices == []
+  var current = editor_after(pets, "change their to our")
+  expect current.letter.text == pets and current.letter.marks.choices.size == 2
+  say(edit current, each("2", "two", "too", "Choose two", "number 2", "pick to"))
+  expect current.letter.text == "Their dog and our cat." and current.letter.marks.choices == []
 }
 
 test "a number that isn't offered leaves the question open" {
   wrong = each("three", "0")
-  expect text_after(pets, ["delete their", wrong]) == pets
-  expect text_after(pets, ["delete their", wrong, "one"]) == "Dog and their cat."
+  expect text_after(pets, "delete their|{wrong}") == pets
+  expect text_after(pets, "delete their|{wrong}|one") == "Dog and their cat."
 }
 
 test "a number is text when nothing is being asked" {
-  expect text_after("", ["two", "choose one", "cancel"]) == "Two choose one cancel"
-  expect text_after(pets, ["delete their", "cancel", "one"]) == pets + " One"
+  expect text_after("", "two|choose one|cancel") == "Two choose one cancel"
+  expect text_after(pets, "delete their|cancel|one") == pets + " One"
 }
 
 test "dictation drops the question, and touches none of its places" {
-  expect text_after(pets, ["delete their", "two birds", "too"]) == pets + " Two birds too"
+  expect text_after(pets, "delete their|two birds|too") == pets + " Two birds too"
 }
 
 test "scratching a pick brings the numbers back" {
-  expect text_after(pets, ["change their to our", "two", "scratch that", "one"])
-    == "Our dog and their cat."
-  expect after(pets, ["change their to our", "scratch that"]).letter == Letter.new(pets)
+  expect text_after(pets, "change their to our|two|scratch that|one") == "Our dog and their cat."
+  expect editor_after(pets, "change their to our|scratch that").letter == Letter.new(pets)
 }
 
 test "a command that divides in two ways is a question too" {
   text = "I go to bed."
-  expect text_after(text, ["change go to bed to sleep"]) == text
-  expect text_after(text, ["change go to bed to sleep", "two"]) == "I sleep."
+  expect text_after(text, "change go to bed to sleep") == text
+  expect text_after(text, "change go to bed to sleep|two") == "I sleep."
 }
 
 test "a lone guess waits for a pick before it alters the letter" {
   text = "A long peach."
-  expect text_after(text, ["change beach to speech"]) == text
-  expect text_after(text, ["change beach to speech", "one"]) == "A long speech."
-  expect text_after(text, ["select beach", "speech"]) == "A long speech."
+  expect text_after(text, "change beach to speech") == text
+  expect text_after(text, "change beach to speech|one") == "A long speech."
+  expect text_after(text, "select beach|speech") == "A long speech."
 }
 
 test "a selection can be dropped without being replaced" {
-  expect text_after(pets, ["select dog", "unselect that", "bed"]) == "Their dog bed and their cat."
+  expect text_after(pets, "select dog|unselect that|bed") == "Their dog bed and their cat."
 }
 
 test "unselect that drops the selection, whatever is up" {
   sheet = each("help", "show phrases")
-  expect text_after("Dear Ann, all is well.", ["select all", sheet, "unselect that", "love tom"])
+  expect text_after("Dear Ann, all is well.", "select all|{sheet}|unselect that|love tom")
     == "Dear Ann, all is well. Love tom"
-  said = ["select write soon", "change their to our", "unselect that", "love tom"]
+  said = "select write soon|change their to our|unselect that|love tom"
   expect text_after("Their dog is there. Write soon.", said)
     == "Their dog is there. Write soon love tom."
 }
 
 test "cancel that closes one thing at a time, and the selection last" {
-  var editor = after(pets, ["select dog", "delete their", "help", "cancel that"])
-  expect editor.letter.marks.cover is none and editor.letter.marks.choices.size == 2
-  editor.say(each("cancel", "cancel that"))
-  expect editor.letter.marks.choices == [] and editor.letter.marks.selection.text_in(pets) == "dog"
-  editor.say("cancel that")
-  expect editor.letter.marks.selection.is_empty()
+  var current = editor_after(pets, "select dog|delete their|help|cancel that")
+  expect current.letter.marks.cover is none and current.letter.marks.choices.size == 2
+  say(edit current, each("cancel", "cancel that"))
+  expect current.letter.marks.choices == []
+    and current.letter.marks.selection.text_in(pets) == "dog"
+  say(edit current, "cancel that")
+  expect current.letter.marks.selection.is_empty()
 }
 
-fn selected_after(text: Str, utterances: [Str]) -> Text {
-  current = after(text, utterances).letter
+fn selected_after(text: Str, script: Str) -> Text {
+  current = editor_after(text, script).letter
   current.marks.selection.text_in(current.text)
 }
 
@@ -163,287 +149,276 @@ test "a range runs from one phrase through another" {
   text = "Soon. Dear Ann,\n\nWrite soon. Tom"
   utterance =
     each("select from dear through soon", "select from deer to soon", "select dear ann thru soon")
-  expect selected_after(text, [utterance]) == "Dear Ann,\n\nWrite soon"
-  expect text_after(text, ["delete from write through period"]) == "Soon. Dear Ann,\n\nTom"
-  expect text_after(text, ["change from write through soon to call me"])
+  expect selected_after(text, utterance) == "Dear Ann,\n\nWrite soon"
+  expect text_after(text, "delete from write through period") == "Soon. Dear Ann,\n\nTom"
+  expect text_after(text, "change from write through soon to call me")
     == "Soon. Dear Ann,\n\nCall me. Tom"
-  expect selected_after(text, ["select from tom through dear"]) == ""
+  expect selected_after(text, "select from tom through dear") == ""
 }
 
 test "an ambiguous range is settled one end at a time" {
   text = "Dear Ann, see you soon, dear, very soon."
   command = "select from dear through soon"
-  expect selected_after(text, [command]) == ""
-  expect selected_after(text, [command, "one"]) == ""
-  expect selected_after(text, [command, "one", "one"]) == "Dear Ann, see you soon"
-  expect selected_after(text, [command, "one", "two"]) == "Dear Ann, see you soon, dear, very soon"
-  expect selected_after(text, [command, "two"]) == "dear, very soon"
+  expect selected_after(text, command) == ""
+  expect selected_after(text, "{command}|one") == ""
+  expect selected_after(text, "{command}|one|one") == "Dear Ann, see you soon"
+  expect selected_after(text, "{command}|one|two") == "Dear Ann, see you soon, dear, very soon"
+  expect selected_after(text, "{command}|two") == "dear, very soon"
 }
 
 test "a phrase that also reads as a range is one choice" {
-  expect selected_after("We walk through town.", ["select walk through town"])
-    == "walk through town"
+  expect selected_after("We walk through town.", "select walk through town") == "walk through town"
 }
 
 test "a word, a sentence or a paragraph can be named by where it is" {
   text = "Hi Ann,\n\nIt rained. We stayed in"
-  expect text_after(text, ["delete last word"]) == "Hi Ann,\n\nIt rained. We stayed"
-  expect text_after(text, ["delete the last sentence"]) == "Hi Ann,\n\nIt rained."
-  expect selected_after(text, ["select this paragraph"]) == "It rained. We stayed in"
-  expect selected_after(text, ["go to top", "select next sentence", "select next sentence"])
-    == "It rained."
-  expect selected_after(text, ["select all"]) == text
+  expect text_after(text, "delete last word") == "Hi Ann,\n\nIt rained. We stayed"
+  expect text_after(text, "delete the last sentence") == "Hi Ann,\n\nIt rained."
+  expect selected_after(text, "select this paragraph") == "It rained. We stayed in"
+  expect selected_after(text, "go to top|select next sentence|select next sentence") == "It rained."
+  expect selected_after(text, "select all") == text
 }
 
 test "such a name competes with the same words in the letter" {
-  expect after("The last word is mine", ["delete last word"]).letter.marks.choices.size == 2
+  expect editor_after("The last word is mine", "delete last word").letter.marks.choices.size == 2
 }
 
 test "that is the selection, or else what was just written" {
-  expect text_after("I know that.", ["we left early", "delete that"]) == "I know that."
-  expect text_after("I know that.", ["select know", "delete that"]) == "I that."
-  expect text_after("I know that.", ["we left", "delete that", "delete that"]) == "I know that."
-  expect text_after("I know that.", ["we left", "delete the word that"]) == "I know. We left"
-  expect after("I know that.", ["we left", "change that to this"]).letter.marks.choices.size == 2
+  expect text_after("I know that.", "we left early|delete that") == "I know that."
+  expect text_after("I know that.", "select know|delete that") == "I that."
+  expect text_after("I know that.", "we left|delete that|delete that") == "I know that."
+  expect text_after("I know that.", "we left|delete the word that") == "I know. We left"
+  expect editor_after("I know that.", "we left|change that to this").letter.marks.choices.size == 2
 }
 
 test "words go in before or after a target" {
-  expect text_after("A dog ran", ["insert big before dog", "home"]) == "A big dog ran home"
-  expect text_after("Yes we ran", ["insert comma after yes"]) == "Yes, we ran"
-  expect text_after("A dog ran", [each("go after a", "insert before dog"), "big", "red"])
+  expect text_after("A dog ran", "insert big before dog|home") == "A big dog ran home"
+  expect text_after("Yes we ran", "insert comma after yes") == "Yes, we ran"
+  expect text_after("A dog ran", "{each("go after a", "insert before dog")}|big|red")
     == "A big red dog ran"
-  expect text_after("", ["go after", "insert the key"]) == "Go after insert the key"
+  expect text_after("", "go after|insert the key") == "Go after insert the key"
 }
 
 test "a target's case can be changed" {
-  expect text_after("", ["we saw new york", "capitalize new york", "twice"])
-    == "We saw New York twice"
-  expect text_after("Ask the", ["nhs", "uppercase that"]) == "Ask the NHS"
-  expect text_after("A Big dog", ["lowercase big"]) == "A big dog"
+  expect text_after("", "we saw new york|capitalize new york|twice") == "We saw New York twice"
+  expect text_after("Ask the", "nhs|uppercase that") == "Ask the NHS"
+  expect text_after("A Big dog", "lowercase big") == "A big dog"
 }
 
 test "a word that the recognizer gets wrong can be spelled" {
-  expect text_after("Ask Smith", ["change smith to spell s m y t h"]) == "Ask Smyth"
-  expect text_after("I saw there dog", ["select there", "spell t h e india r"]) == "I saw their dog"
+  expect text_after("Ask Smith", "change smith to spell s m y t h") == "Ask Smyth"
+  expect text_after("I saw there dog", "select there|spell t h e india r") == "I saw their dog"
 }
 
 test "an abbreviation shares its dot with a period, and doesn't end a sentence by itself" {
   said = "come at 3 p.m. period bring gloves comma pads comma etc. and a towel period"
-  expect text_after("", [said]) == "Come at 3 p.m. Bring gloves, pads, etc. and a towel."
-  expect text_after("", ["the U.S. mail"]) == "The U.S. mail"
+  expect text_after("", said) == "Come at 3 p.m. Bring gloves, pads, etc. and a towel."
+  expect text_after("", "the U.S. mail") == "The U.S. mail"
 }
 
 test "a period after an abbreviation is an utterance to scratch" {
-  var editor = after("", ["see you at 10 a.m.", "period", "thanks"])
-  expect editor.letter.text == "See you at 10 a.m. Thanks"
-  for utterance in ["scratch that", "scratch that", "or later"] { editor.say(utterance) }
-  expect editor.letter.text == "See you at 10 a.m. or later"
+  var current = editor_after("", "see you at 10 a.m.|period|thanks")
+  expect current.letter.text == "See you at 10 a.m. Thanks"
+  say(edit current, "scratch that|scratch that|or later")
+  expect current.letter.text == "See you at 10 a.m. or later"
 }
 
 const summons = "Come at noon. Bring the form."
 
 test "a sentence keeps one period as an abbreviation comes and goes" {
-  var editor = after(summons, ["change noon to 3 p.m."])
-  expect editor.letter.text == "Come at 3 p.m. Bring the form."
-  editor.say("change 3 p.m. to noon")
-  expect editor.letter.text == summons
-  editor.say("scratch that")
-  editor.say("delete last sentence")
-  expect editor.letter.text == "Come at 3 p.m."
+  var current = editor_after(summons, "change noon to 3 p.m.")
+  expect current.letter.text == "Come at 3 p.m. Bring the form."
+  say(edit current, "change 3 p.m. to noon")
+  expect current.letter.text == summons
+  say(edit current, "scratch that")
+  say(edit current, "delete last sentence")
+  expect current.letter.text == "Come at 3 p.m."
 }
 
 test "a word that always has a capital doesn't show that a sentence has ended" {
-  expect text_after("At 3 p.m. I left.", ["change 3 p.m. to noon"]) == "At noon I left."
-  expect text_after("At 3 p.m. Monday we left.", ["delete last sentence"]) == ""
-  expect text_after("At 3 p.m. I.T. left.", ["delete last sentence"]) == "At 3 p.m."
-  expect text_after("Ask the I.R.S. now", ["change I.R.S. to treasury"]) == "Ask the Treasury now"
+  expect text_after("At 3 p.m. I left.", "change 3 p.m. to noon") == "At noon I left."
+  expect text_after("At 3 p.m. Monday we left.", "delete last sentence") == ""
+  expect text_after("At 3 p.m. I.T. left.", "delete last sentence") == "At 3 p.m."
+  expect text_after("Ask the I.R.S. now", "change I.R.S. to treasury") == "Ask the Treasury now"
 }
 
 test "a period that an abbreviation hides isn't forgotten" {
-  said = ["see you at 10 a.m.", "period"]
-  expect text_after("", said + ["go to top", "so period", "go to end", "bye"])
-    == "So. See you at 10 a.m. Bye"
-  expect text_after("", said + ["uppercase a.m.", "bye"]) == "See you at 10 A.M. Bye"
-  expect text_after("", said + ["change a.m. to p.m.", "bye"]) == "See you at 10 p.m. Bye"
-  expect text_after("", said + ["change 10 a.m. to noon"]) == "See you at noon."
-  expect text_after("", said + ["thanks", "delete thanks", "bye"]) == "See you at 10 a.m. Bye"
-  expect text_after("", said + ["scratch that", "redo that", "bye"]) == "See you at 10 a.m. Bye"
-  expect text_after("", ["ıı at 1 a.m. period", "uppercase that", "bye"]) == "II AT 1 A.M. Bye"
-  expect text_after("", ["pads etc", "period", "bye"]) == "Pads etc. Bye"
-  expect text_after("At noon.", ["change noon to 3 p.m.", "bye"]) == "At 3 p.m. Bye"
-  expect text_after("At 3 p.m. Go.", ["delete last sentence", "bye"]) == "At 3 p.m. Bye"
+  said = "see you at 10 a.m.|period"
+  expect text_after("", "{said}|go to top|so period|go to end|bye") == "So. See you at 10 a.m. Bye"
+  expect text_after("", "{said}|uppercase a.m.|bye") == "See you at 10 A.M. Bye"
+  expect text_after("", "{said}|change a.m. to p.m.|bye") == "See you at 10 p.m. Bye"
+  expect text_after("", "{said}|change 10 a.m. to noon") == "See you at noon."
+  expect text_after("", "{said}|thanks|delete thanks|bye") == "See you at 10 a.m. Bye"
+  expect text_after("", "{said}|scratch that|redo that|bye") == "See you at 10 a.m. Bye"
+  expect text_after("", "ıı at 1 a.m. period|uppercase that|bye") == "II AT 1 A.M. Bye"
+  expect text_after("", "pads etc|period|bye") == "Pads etc. Bye"
+  expect text_after("At noon.", "change noon to 3 p.m.|bye") == "At 3 p.m. Bye"
+  expect text_after("At 3 p.m. Go.", "delete last sentence|bye") == "At 3 p.m. Bye"
 }
 
 test "with no period said and no word after it, an abbreviation leaves its sentence open" {
-  expect text_after("", ["at 3 p.m.", "change 3 p.m. to noon", "or so"]) == "At noon or so"
+  expect text_after("", "at 3 p.m.|change 3 p.m. to noon|or so") == "At noon or so"
 }
 
 test "corrections beside an abbreviation that ends a sentence" {
   text = "Come at 3 p.m. The bus waits."
-  expect text_after(text, ["insert then before the"]) == "Come at 3 p.m. Then the bus waits."
-  expect text_after(text, ["delete the"]) == "Come at 3 p.m. Bus waits."
-  expect text_after(text, ["insert period after p.m."]) == text
-  expect text_after(text, ["insert comma after p.m."]) == "Come at 3 p.m., the bus waits."
-  expect text_after(text, ["change 3 p.m. to noon period"]) == "Come at noon. The bus waits."
-  expect text_after(text, ["change 3 p.m. to noon comma"]) == "Come at noon, the bus waits."
-  expect text_after(text, ["change 3 p.m. to noon new line"]) == "Come at noon.\nThe bus waits."
-  expect text_after(text, ["change 3 p.m. period to noon"]) == "Come at noon. The bus waits."
-  expect text_after(text, ["go to top", "delete this sentence"]) == "The bus waits."
-  expect text_after("“Go.” At 3 p.m. We go.", ["delete at 3 p.m."]) == "“Go.” We go."
-  expect text_after("At 3 p.m., we go.", ["change comma to period"]) == "At 3 p.m. We go."
+  expect text_after(text, "insert then before the") == "Come at 3 p.m. Then the bus waits."
+  expect text_after(text, "delete the") == "Come at 3 p.m. Bus waits."
+  expect text_after(text, "insert period after p.m.") == text
+  expect text_after(text, "insert comma after p.m.") == "Come at 3 p.m., the bus waits."
+  expect text_after(text, "change 3 p.m. to noon period") == "Come at noon. The bus waits."
+  expect text_after(text, "change 3 p.m. to noon comma") == "Come at noon, the bus waits."
+  expect text_after(text, "change 3 p.m. to noon new line") == "Come at noon.\nThe bus waits."
+  expect text_after(text, "change 3 p.m. period to noon") == "Come at noon. The bus waits."
+  expect text_after(text, "go to top|delete this sentence") == "The bus waits."
+  expect text_after("“Go.” At 3 p.m. We go.", "delete at 3 p.m.") == "“Go.” We go."
+  expect text_after("At 3 p.m., we go.", "change comma to period") == "At 3 p.m. We go."
 }
 
 test "dictation that has reached a period carries on in front of it" {
-  said = ["select noon", "3 p.m."]
-  expect text_after(summons, said + ["comma", "please"])
-    == "Come at 3 p.m., please. Bring the form."
-  expect text_after(summons, said + ["period"]) == "Come at 3 p.m. Bring the form."
-  expect text_after("At noon.", said + ["period", "bye"]) == "At 3 p.m. Bye"
-  expect text_after("At noon.", said + ["go to end", "bye"]) == "At 3 p.m. Bye"
-  expect text_after("At noon.", ["select noon", "change noon to 3 p.m.", "sharp"])
-    == "At 3 p.m. sharp."
+  said = "select noon|3 p.m."
+  expect text_after(summons, "{said}|comma|please") == "Come at 3 p.m., please. Bring the form."
+  expect text_after(summons, "{said}|period") == "Come at 3 p.m. Bring the form."
+  expect text_after("At noon.", "{said}|period|bye") == "At 3 p.m. Bye"
+  expect text_after("At noon.", "{said}|go to end|bye") == "At 3 p.m. Bye"
+  expect text_after("At noon.", "select noon|change noon to 3 p.m.|sharp") == "At 3 p.m. sharp."
 }
 
 test "an abbreviation named without its dot doesn't strand it" {
-  expect text_after("Pads etc. and tea", ["delete etc"]) == "Pads and tea"
-  expect text_after("Pads etc. Then tea", ["change etc to too"]) == "Pads too. Then tea"
-  expect text_after("Pads etc.", ["change etc to too"]) == "Pads too."
+  expect text_after("Pads etc. and tea", "delete etc") == "Pads and tea"
+  expect text_after("Pads etc. Then tea", "change etc to too") == "Pads too. Then tea"
+  expect text_after("Pads etc.", "change etc to too") == "Pads too."
 }
 
 test "a title shares its dot with a period, and gives the next word a capital" {
-  expect text_after("", ["ask Dr. lee or the Dr. period"]) == "Ask Dr. Lee or the Dr."
-  expect text_after("Ask Dr. Lee", ["change dr. to nurse"]) == "Ask nurse Lee"
+  expect text_after("", "ask Dr. lee or the Dr. period") == "Ask Dr. Lee or the Dr."
+  expect text_after("Ask Dr. Lee", "change dr. to nurse") == "Ask nurse Lee"
 }
 
 test "deleting words takes the marks that would be stranded, and a scratch brings them back" {
   text = "I am well. The food was bad. However, we stayed."
-  var editor = after(text, ["delete the food was bad"])
-  expect editor.letter.text == "I am well. However, we stayed."
-  editor.say("delete however")
-  expect editor.letter.text == "I am well. We stayed."
-  editor.say("scratch that")
-  editor.say("scratch that")
-  expect editor.letter == Letter.new(text)
+  var current = editor_after(text, "delete the food was bad")
+  expect current.letter.text == "I am well. However, we stayed."
+  say(edit current, "delete however")
+  expect current.letter.text == "I am well. We stayed."
+  say(edit current, "scratch that")
+  say(edit current, "scratch that")
+  expect current.letter == Letter.new(text)
 }
 
 test "of two marks the first stays, unless only the second ends a sentence" {
   text = "I like apples, pears, plums."
-  expect text_after(text, ["delete pears"]) == "I like apples, plums."
-  expect text_after(text, ["delete pears", "delete plums"]) == "I like apples."
+  expect text_after(text, "delete pears") == "I like apples, plums."
+  expect text_after(text, "delete pears|delete plums") == "I like apples."
 }
 
 test "a mark goes from the start of a line, but not from beside an abbreviation's dot" {
   text = "However, come at 3 p.m. sharp, please."
-  expect text_after(text, ["delete however"]) == "Come at 3 p.m. sharp, please."
-  expect text_after(text, ["delete however", "delete sharp"]) == "Come at 3 p.m., please."
+  expect text_after(text, "delete however") == "Come at 3 p.m. sharp, please."
+  expect text_after(text, "delete however|delete sharp") == "Come at 3 p.m., please."
 }
 
 test "a deleted paragraph leaves no hole" {
   text = "Hello.\n\nGood news.\n\nGoodbye."
-  said = ["delete good news"]
+  said = "delete good news"
   expect text_after(text, said) == "Hello.\n\nGoodbye."
-  expect text_after(text, said + ["go to top", "delete this paragraph"]) == "Goodbye."
-  expect after(text, said + ["scratch that"]).letter == Letter.new(text)
-  expect text_after(text, ["delete last paragraph", "love"]) == "Hello.\n\nGood news.\n\nLove"
+  expect text_after(text, "{said}|go to top|delete this paragraph") == "Goodbye."
+  expect editor_after(text, "{said}|scratch that").letter == Letter.new(text)
+  expect text_after(text, "delete last paragraph|love") == "Hello.\n\nGood news.\n\nLove"
 }
 
 test "the last sentence doesn't take the one before it" {
   first = each("He said ‘Go.’", "He said 'Go.'", "I wonder…", "I have MS.")
-  expect text_after("{first} We left.", ["delete last sentence"]) == first
+  expect text_after("{first} We left.", "delete last sentence") == first
 }
 
 test "a correction at the cursor doesn't move it" {
-  expect text_after("A dog ran.", ["go before dog", "change dog to cat", "big"]) == "A big cat ran."
-  expect text_after("We did go.", ["go after did", "uppercase this sentence", "not"])
-    == "WE DID not GO."
+  expect text_after("A dog ran.", "go before dog|change dog to cat|big") == "A big cat ran."
+  expect text_after("We did go.", "go after did|uppercase this sentence|not") == "WE DID not GO."
 }
 
 test "words that only spell the target when they're run together aren't changed unasked" {
   dose = "Take 1/2 a pill."
-  expect text_after(dose, ["change 12 to 3"]) == dose
+  expect text_after(dose, "change 12 to 3") == dose
   refusal = "I do not want any.\n\nWay to go."
-  expect text_after(refusal, ["delete anyway"]) == refusal
+  expect text_after(refusal, "delete anyway") == refusal
 }
 
 test "a number in digits competes with the same one in words" {
   text = "I have 12 hens and twelve ducks."
-  expect text_after(text, ["change twelve to six"]) == text
-  expect text_after("I have twelve hens.", ["change 12 to six"]) == "I have six hens."
+  expect text_after(text, "change twelve to six") == text
+  expect text_after("I have twelve hens.", "change 12 to six") == "I have six hens."
 }
 
 test "only a name or a sentence gets a capital from its place" {
-  expect text_after("", ["dear Mr. and Mrs. smith comma"]) == "Dear Mr. and Mrs. Smith,"
-  expect text_after("Ask Mr Kay or Mrs Lee.", ["delete kay"]) == "Ask Mr or Mrs Lee."
+  expect text_after("", "dear Mr. and Mrs. smith comma") == "Dear Mr. and Mrs. Smith,"
+  expect text_after("Ask Mr Kay or Mrs Lee.", "delete kay") == "Ask Mr or Mrs Lee."
 }
 
 test "a capital goes with the start of the sentence, whatever the word there was like" {
-  expect text_after("P.m. suits me.", ["insert three before p.m."]) == "Three p.m. suits me."
-  expect text_after("iPads break.", ["change iPads to tablets"]) == "Tablets break."
+  expect text_after("P.m. suits me.", "insert three before p.m.") == "Three p.m. suits me."
+  expect text_after("iPads break.", "change iPads to tablets") == "Tablets break."
 }
 
 test "words put after an abbreviation don't come between it and its dot" {
   text = "Pads etc. and tea."
-  expect text_after(text, ["insert please after etc"]) == "Pads etc. please and tea."
-  expect text_after(text, ["go after etc", "please"]) == "Pads etc. please and tea."
-  expect text_after(text, ["select etc", "unselect that", "please"]) == "Pads etc. please and tea."
+  expect text_after(text, "insert please after etc") == "Pads etc. please and tea."
+  expect text_after(text, "go after etc|please") == "Pads etc. please and tea."
+  expect text_after(text, "select etc|unselect that|please") == "Pads etc. please and tea."
 }
 
 test "a period that was said after an abbreviation ends its sentence, even before I" {
-  said = ["the van comes at 3 p.m. period", "i will be ready period", "change 3 p.m. to noon"]
+  said = "the van comes at 3 p.m. period|i will be ready period|change 3 p.m. to noon"
   expect text_after("", said) == "The van comes at noon. I will be ready."
-  expect text_after("", said + ["scratch that", "delete last sentence"])
-    == "The van comes at 3 p.m."
+  expect text_after("", "{said}|scratch that|delete last sentence") == "The van comes at 3 p.m."
 }
 
 test "where only the next word showed a period, the next word goes on deciding" {
   text = "The U.S. Army is big."
   for said in ["delete army|lowercase is", "change army to mail|lowercase mail"] {
-    utterances = said.split('|').list() + ["delete last sentence"]
-    expect text_after(text, utterances) == ""
+    expect text_after(text, "{said}|delete last sentence") == ""
   }
 }
 
 test "a correction that hides a period from the next word doesn't lose it" {
   said = each("change then to i", "insert i and before then", "delete then")
-  expect text_after("At 3 p.m. Then I left.", [said, "delete last sentence"]) == "At 3 p.m."
+  expect text_after("At 3 p.m. Then I left.", "{said}|delete last sentence") == "At 3 p.m."
 }
 
 test "a mark that's joined to an abbreviation's period carries the sentence on" {
-  said = ["comma we left", "change 3 p.m. to noon"]
+  said = "comma we left|change 3 p.m. to noon"
   expect text_after("At 3 p.m.", said) == "At noon, we left"
-  expect text_after("At 3 p.m.", ["comma", "delete comma", "we left"]) == "At 3 p.m. We left"
+  expect text_after("At 3 p.m.", "comma|delete comma|we left") == "At 3 p.m. We left"
 }
 
 test "an abbreviation that ends a paragraph has its period when the letter is opened" {
-  expect text_after("Come at 3 p.m.", ["change 3 p.m. to noon"]) == "Come at noon."
+  expect text_after("Come at 3 p.m.", "change 3 p.m. to noon") == "Come at noon."
   text = "Come at 3 p.m.\n\nI will wait until 5 p.m."
-  expect text_after(text, ["change 3 p.m. to noon", "thanks"])
+  expect text_after(text, "change 3 p.m. to noon|thanks")
     == "Come at noon.\n\nI will wait until 5 p.m. Thanks"
-  expect text_after("", ["come at 3 p.m.", "change 3 p.m. to noon", "on monday period"])
+  expect text_after("", "come at 3 p.m.|change 3 p.m. to noon|on monday period")
     == "Come at noon on Monday."
 }
 
 test "a mark that's inserted after an abbreviation takes the place of its period" {
   text = "Come at 3 p.m. The bus waits."
-  expect text_after(text, ["insert sharp comma after p.m."])
-    == "Come at 3 p.m. sharp, the bus waits."
-  expect text_after(text, ["go after p.m.", "comma", "please"])
-    == "Come at 3 p.m., please. The bus waits."
-  expect text_after("(At 3 p.m. We go.", ["insert close paren after p.m."]) == "(At 3 p.m.) We go."
-  expect text_after("At 3 p.m.", ["comma we left", "insert sharp after p.m."])
+  expect text_after(text, "insert sharp comma after p.m.") == "Come at 3 p.m. sharp, the bus waits."
+  expect text_after(text, "go after p.m.|comma|please") == "Come at 3 p.m., please. The bus waits."
+  expect text_after("(At 3 p.m. We go.", "insert close paren after p.m.") == "(At 3 p.m.) We go."
+  expect text_after("At 3 p.m.", "comma we left|insert sharp after p.m.")
     == "At 3 p.m. sharp, we left"
 }
 
 test "words put after an abbreviation that ends its sentence go in front of the period" {
-  var editor = after("Come at 3 p.m. Bring the form.", ["insert sharp after p.m."])
-  expect editor.letter.text == "Come at 3 p.m. sharp. Bring the form."
-  for utterance in ["scratch that", "go after p.m.", "sharp", "on monday"] { editor.say(utterance) }
-  expect editor.letter.text == "Come at 3 p.m. sharp on Monday. Bring the form."
-  expect text_after("Pads etc. Then tea.", ["insert too after etc"]) == "Pads etc. too. Then tea."
+  var current = editor_after("Come at 3 p.m. Bring the form.", "insert sharp after p.m.")
+  expect current.letter.text == "Come at 3 p.m. sharp. Bring the form."
+  say(edit current, "scratch that|go after p.m.|sharp|on monday")
+  expect current.letter.text == "Come at 3 p.m. sharp on Monday. Bring the form."
+  expect text_after("Pads etc. Then tea.", "insert too after etc") == "Pads etc. too. Then tea."
 }
 
 test "a title's dot goes with it" {
-  var editor = Editor.new("Ask Dr. Lee today.")
+  var current = Editor.new("Ask Dr. Lee today.")
   for (utterance, expected) in [
     ("delete dr", "Ask Lee today."),
     ("change dr to Mrs.", "Ask Mrs. Lee today."),
@@ -451,44 +426,43 @@ test "a title's dot goes with it" {
     ("change dr to nurse", "Ask nurse Lee today."),
     ("insert ann after dr", "Ask Dr. Ann Lee today."),
   ] {
-    editor.say(utterance)
-    expect editor.letter.text == expected
-    editor.say("scratch that")
+    say(edit current, utterance)
+    expect current.letter.text == expected
+    say(edit current, "scratch that")
   }
 }
 
 test "a name that was heard as a common word doesn't leave its title ending a sentence" {
-  expect text_after("", ["ask dr period he", "change he to lee", "delete dr"]) == "Ask Lee"
-  expect text_after("I saw the Dr. We left.", ["insert tom and before we", "delete last sentence"])
+  expect text_after("", "ask dr period he|change he to lee|delete dr") == "Ask Lee"
+  expect text_after("I saw the Dr. We left.", "insert tom and before we|delete last sentence")
     == "I saw the Dr."
 }
 
 test "a title can end its sentence" {
   text = "I saw the Dr. We left."
-  expect text_after(text, ["delete last sentence"]) == "I saw the Dr."
-  expect text_after(text, ["delete last sentence", "scratch that", "change dr to nurse"])
+  expect text_after(text, "delete last sentence") == "I saw the Dr."
+  expect text_after(text, "delete last sentence|scratch that|change dr to nurse")
     == "I saw the nurse. We left."
-  said = ["dear mr period lee comma new paragraph i saw the Dr. period", "i left period"]
+  said = "dear mr period lee comma new paragraph i saw the Dr. period|i left period"
   expect text_after("", said) == "Dear Mr. Lee,\n\nI saw the Dr. I left."
-  expect text_after("", said + ["delete last sentence", "delete mr"])
-    == "Dear Lee,\n\nI saw the Dr."
+  expect text_after("", "{said}|delete last sentence|delete mr") == "Dear Lee,\n\nI saw the Dr."
 }
 
 test "half of a hyphenated word takes its hyphen, and a scratch brings that back" {
-  expect text_after("A well-known man", ["delete well"]) == "A known man"
+  expect text_after("A well-known man", "delete well") == "A known man"
   text = "Well-known men came for a follow-up with my mother-in-law."
-  said = ["delete well", "delete up", "delete in"]
+  said = "delete well|delete up|delete in"
   expect text_after(text, said) == "Known men came for a follow with my mother-law."
-  expect after(text, said + ["scratch that"; 3]).letter == Letter.new(text)
+  expect editor_after(text, said + "|scratch that".repeat(3)).letter == Letter.new(text)
 }
 
 test "a common word doesn't take a name's capital" {
-  var editor = Editor.new("Ask John today.")
+  var current = Editor.new("Ask John today.")
   for (said, written) in [("the nurse", "the nurse"), ("him", "him"), ("mary", "Mary")] {
-    editor.say("change john to {said}")
-    expect editor.letter.text == "Ask {written} today."
-    editor.say("scratch that")
+    say(edit current, "change john to {said}")
+    expect current.letter.text == "Ask {written} today."
+    say(edit current, "scratch that")
   }
 
-  expect text_after("John came.", ["change john to the nurse"]) == "The nurse came."
+  expect text_after("John came.", "change john to the nurse") == "The nurse came."
 }

@@ -1,12 +1,5 @@
 // Every deletion from four words, with each thing that can stand between them.
-import ./editor { Editor }
-import ./layout { Viewport }
-
-fn text_after(text: Str, utterance: Str) -> Text {
-  var current = Editor.new(text)
-  _ = current.hear(utterance, Viewport { columns: 40, rows: 10 })
-  current.letter.text
-}
+import ./speaking { text_after }
 
 const words: List<Text> = ["café", "U.S.", "42", "zebra"]
 

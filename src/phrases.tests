@@ -1,74 +1,53 @@
 // What the phrases in a book write and find.
 import ./dictation
 import ./editor { Editor }
-import ./layout { Viewport }
 import ./phrase_book { Book, Lesson }
 import ./piece { texts_of }
-
-fn book_of(phrases: [(Str, Str)]) -> Book {
-  var book = Book.new()
-  for (phrase, text) in phrases { _ = book.learn(Lesson { phrase, text }) }
-  book
-}
-
-// A bar in `script` ends an utterance.
-fn editor_after(phrases: [(Str, Str)], text: Str, script: Str) -> Editor {
-  var current = Editor.new(text)
-  current.book = book_of(phrases)
-  for utterance in script.split('|') {
-    _ = current.hear(utterance, Viewport { columns: 40, rows: 10 })
-  }
-
-  current
-}
-
-fn text_after(phrases: [(Str, Str)], text: Str, script: Str) -> Text {
-  editor_after(phrases, text, script).letter.text
-}
+import ./speaking { editor_after, text_after }
 
 const address = "Tom O'Reilly\n14 Elm Street"
 
 test "a phrase matches whole words, whatever their capitals, and keeps an 's" {
   book = [("mcdonald", "McDonald"), ("o'dea", "O'Dea"), ("émile", "Émile"), ("macy's", "Macy’s")]
-  expect text_after(book, "", "ask mcdonald comma not mcdonalds comma for mcdonald's form period")
+  expect text_after("", "ask mcdonald comma not mcdonalds comma for mcdonald's form period", book)
     == "Ask McDonald, not mcdonalds, for McDonald's form."
-  expect text_after(book, "", "MCDONALD o’dea’s ÉMILE apostrophe s ex-mcdonald macy's macy")
+  expect text_after("", "MCDONALD o’dea’s ÉMILE apostrophe s ex-mcdonald macy's macy", book)
     == "McDonald O'Dea’s Émile's ex-mcdonald Macy’s macy"
 }
 
 test "nothing is looked up after literally, or in a word that's spelled" {
   book = [("ann", "Anne"), ("a", "A1"), ("spell a", "X"), ("literally", "LIT")]
-  expect text_after(book, "So", "literally ask ann|spell a n n") == "So ask ann ann"
-  expect text_after(book, "So so", "select last word|literally ann|insert spell a n n after so")
+  expect text_after("So", "literally ask ann|spell a n n", book) == "So ask ann ann"
+  expect text_after("So so", "select last word|literally ann|insert spell a n n after so", book)
     == "So ann ann"
 }
 
 test "a phrase is within one utterance, which one scratch takes back" {
   book = [("my home address", address)]
   script = "write to me at colon new line my home address new paragraph thanks"
-  expect text_after(book, "", script) == "Write to me at:\n{address}\n\nThanks"
-  expect text_after(book, "", "{script}|scratch that") == ""
-  expect text_after(book, "", "{script}|scratch that|my home|address") == "My home address"
+  expect text_after("", script, book) == "Write to me at:\n{address}\n\nThanks"
+  expect text_after("", "{script}|scratch that", book) == ""
+  expect text_after("", "{script}|scratch that|my home|address", book) == "My home address"
 }
 
 test "the longest phrase wins, and beats a mark's name inside it" {
   book = [("trial period", "trial period"), ("lee", "Leigh"), ("lee street", "Lee Street")]
   said = "trial period over period ask lee at lee street about the trial period period"
-  expect text_after(book, "", said)
+  expect text_after("", said, book)
     == "Trial period over. Ask Leigh at Lee Street about the trial period."
 }
 
 test "a phrase doesn't break up the name of a mark" {
   book = [("mark", "Mark"), ("new", "NEW"), ("line dance", "Line Dance"), ("period two", "P2")]
-  expect text_after(book, "", "is mark new question mark new line dance in period two")
+  expect text_after("", "is mark new question mark new line dance in period two", book)
     == "Is Mark NEW?\nDance in P2"
 }
 
 test "what a phrase writes is neither obeyed nor looked up" {
   book = [("save", "SAVE"), ("my rule", "scratch that"), ("that", "x"), ("pause", "save comma")]
-  expect text_after(book[..2], "", "i give to save|my rule|teach that class|save")
+  expect text_after("", "i give to save|my rule|teach that class|save", book[..2])
     == "I give to SAVE scratch that teach that class"
-  expect text_after(book, "So", "my rule|pause|oops|scratch that") == "So scratch that save comma"
+  expect text_after("So", "my rule|pause|oops|scratch that", book) == "So scratch that save comma"
 }
 
 test "a text is written exactly, but for a capital that its first word would get" {
@@ -79,27 +58,27 @@ test "a text is written exactly, but for a capital that its first word would get
     ("14 elm", "14 elm"),
   ] {
     book = [("it", text)]
-    expect text_after(book, "", "it or it") == "{first} or {text}"
-    expect text_after(book, "Ask John now", "change john to it") == "Ask {first} now"
-    expect text_after(book, "Ask him now", "replace him with it") == "Ask {text} now"
-    expect text_after(book, "Ask now", "insert it after ask") == "Ask {text} now"
+    expect text_after("", "it or it", book) == "{first} or {text}"
+    expect text_after("Ask John now", "change john to it", book) == "Ask {first} now"
+    expect text_after("Ask him now", "replace him with it", book) == "Ask {text} now"
+    expect text_after("Ask now", "insert it after ask", book) == "Ask {text} now"
   }
 
   book = [("it", "the Elms"), ("club", "monday club"), ("rest", "and Mrs. Lee")]
-  expect text_after(book, "Ask John", "change john to it|or club") == "Ask the Elms or Monday club"
-  expect text_after(book, "", "dear rest") == "Dear and Mrs. Lee"
+  expect text_after("Ask John", "change john to it|or club", book) == "Ask the Elms or Monday club"
+  expect text_after("", "dear rest", book) == "Dear and Mrs. Lee"
 }
 
 test "a text that ends with an abbreviation shares its dot with a period" {
-  expect text_after([("tea time", "at 4 p.m.")], "", "come tea time period i wait")
+  expect text_after("", "come tea time period i wait", [("tea time", "at 4 p.m.")])
     == "Come at 4 p.m. I wait"
 }
 
 test "a taught name is said with or without the dots of its title and its abbreviations" {
   said = each("dr o'neil of the u.s", "Dr. o'neil of the U.S.")
-  expect text_after([], "Dr. O'Neil of the U.S.", "select all|teach that|ask {said}")
+  expect text_after("Dr. O'Neil of the U.S.", "select all|teach that|ask {said}")
     == "Ask Dr. O'Neil of the U.S."
-  expect text_after([("ms", "MS")], "", "tell Ms. lee of my ms") == "Tell Ms. Lee of my MS"
+  expect text_after("", "tell Ms. lee of my ms", [("ms", "MS")]) == "Tell Ms. Lee of my MS"
 }
 
 const nurse: List<(Str, Str)> = [("shivon", "Siobhan"), ("my nurse", "Ann")]
@@ -112,23 +91,23 @@ fn numbered(current: Editor) -> List<Text> {
 test "a phrase finds its text, and an ambiguous one waits for a number" {
   text = "Ask the nurse. Siobhan knows."
   script = "change the nurse to shivon|change shivon to beth"
-  asked = editor_after(nurse, text, script)
+  asked = editor_after(text, script, nurse)
   expect asked.letter.text == "Ask Siobhan. Siobhan knows."
   expect numbered(asked) == ["Siobhan", "Siobhan"]
-  expect text_after(nurse, text, "{script}|two") == "Ask Siobhan. Beth knows."
+  expect text_after(text, "{script}|two", nurse) == "Ask Siobhan. Beth knows."
 }
 
 test "a text is found whatever its capitals, but only as whole words and not by sound" {
   text = "ANN, an annual ann, Ann's, Joann and my nurse"
-  expect numbered(editor_after(nurse, text, "delete My Nurse")) == ["ANN", "ann", "my nurse"]
-  expect text_after(nurse, text, "uppercase my nurse's") == text.replace("Ann's", "ANN'S")
-  expect text_after(nurse, "Ask Ann now", "delete ask my nurse") == "Ask Ann now"
+  expect numbered(editor_after(text, "delete My Nurse", nurse)) == ["ANN", "ann", "my nurse"]
+  expect text_after(text, "uppercase my nurse's", nurse) == text.replace("Ann's", "ANN'S")
+  expect text_after("Ask Ann now", "delete ask my nurse", nurse) == "Ask Ann now"
 }
 
 test "a text is found with its marks and line breaks" {
   book = [("home", address)]
   other = address.replace("\n", ", ")
-  expect text_after(book, "At {address} or {other}", "change home to work") == "At Work or {other}"
+  expect text_after("At {address} or {other}", "change home to work", book) == "At Work or {other}"
 }
 
 test "every command that has a target finds a text" {
@@ -139,29 +118,29 @@ test "every command that has a target finds a text" {
     ("go after shivon|comma", "Ask Siobhan, now"),
     ("lowercase shivon", "Ask siobhan now"),
   ] {
-    expect text_after(nurse, "Ask Siobhan now", script) == expected
+    expect text_after("Ask Siobhan now", script, nurse) == expected
   }
 }
 
 test "a place that's found both ways is one match, and a text rules out guesses" {
-  expect text_after([("o'dea", "O'Dea")], "Ask O'Dea now", "delete o'dea") == "Ask now"
-  expect text_after([("beach", "Malibu")], "A Malibu peach", "delete beach") == "A peach"
+  expect text_after("Ask O'Dea now", "delete o'dea", [("o'dea", "O'Dea")]) == "Ask now"
+  expect text_after("A Malibu peach", "delete beach", [("beach", "Malibu")]) == "A peach"
 }
 
 test "either end of a range finds a text, among its other matches" {
   text = "So Ann or my nurse saw Siobhan or shivon go"
   asked = "delete from my nurse through shivon"
-  expect numbered(editor_after(nurse, text, asked)) == ["Ann", "my nurse"]
-  expect numbered(editor_after(nurse, text, "{asked}|one")) == ["Siobhan", "shivon"]
-  expect text_after(nurse, text, "{asked}|one|one") == "So or shivon go"
-  expect text_after(nurse, "So Ann saw Siobhan go", asked) == "So go"
+  expect numbered(editor_after(text, asked, nurse)) == ["Ann", "my nurse"]
+  expect numbered(editor_after(text, "{asked}|one", nurse)) == ["Siobhan", "shivon"]
+  expect text_after(text, "{asked}|one|one", nurse) == "So or shivon go"
+  expect text_after("So Ann saw Siobhan go", asked, nurse) == "So go"
 }
 
 test "a text that's already right competes only if both halves were alike" {
   text = "Ask shivon or Siobhan"
-  expect text_after(nurse, text, "change shivon to siobhan") == "Ask siobhan or Siobhan"
-  expect numbered(editor_after(nurse, text, "change shivon to shivon")) == ["shivon", "Siobhan"]
-  expect text_after(nurse, "Ask siobhan", "change shivon to shivon") == "Ask Siobhan"
+  expect text_after(text, "change shivon to siobhan", nurse) == "Ask siobhan or Siobhan"
+  expect numbered(editor_after(text, "change shivon to shivon", nurse)) == ["shivon", "Siobhan"]
+  expect text_after("Ask siobhan", "change shivon to shivon", nurse) == "Ask Siobhan"
 }
 
 // The model knows just these words, and is written from README.md.

@@ -1,16 +1,6 @@
 // Drawn letters and corrections, in which the marks have to come out as a writer would put them.
 import unicode
-import ./editor { Editor }
-import ./layout { Viewport }
-
-fn text_after(text: Str, utterances: [Text]) -> Text {
-  var current = Editor.new(text)
-  for utterance in utterances {
-    _ = current.hear(utterance, Viewport { columns: 40, rows: 10 })
-  }
-
-  current.letter.text
-}
+import ./speaking { editor_after, text_after }
 
 type Initial = a | i | m | s | u
 type Initials = List<Initial> where 2 <= it.size <= 4
@@ -44,12 +34,12 @@ fn Abbreviation.put_in(self, plain: Str) -> Text {
     .replace("Qq", capitalized)
 }
 
-fn Abbreviation.check(self, text: Str, utterances: [Text]) {
-  plain = utterances.map(utterance => utterance.replace("X", @stand_in()))
-  abbreviated = utterances.map(utterance => utterance.replace("X", @written()))
+fn Abbreviation.check(self, text: Str, script: Str) {
+  plain = script.replace("X", @stand_in())
+  abbreviated = script.replace("X", @written())
   letter = text.replace("X", @stand_in())
-  expect (text, utterances, text_after(@put_in(letter), abbreviated))
-    == (text, utterances, @put_in(text_after(letter, plain)))
+  expect (text, script, text_after(@put_in(letter), abbreviated))
+    == (text, script, @put_in(text_after(letter, plain)))
 }
 
 table Word    | said: Str {
@@ -80,14 +70,12 @@ table Pause  | said: Str {
 data Clause { word: Word, before: Pause, ending: Ending, after: Pause }
 type Clauses = List<Clause> where it.size <= 6
 
-fn utterances_in(script: Str) -> List<Text> { script.split('|').map(utterance => "{utterance}") }
-
 test "an abbreviation is dictated like any other word" (short: Abbreviation, clauses: Clauses) {
   script = clauses.map(clause => {
     "{clause.word.said}{clause.before.said}{clause.ending.said}{clause.after.said}"
   })
 
-  short.check("Hello", utterances_in(script.join("")))
+  short.check("Hello", script.join(""))
 }
 
 type Phrase = List<(Word, Pause)> where it.size <= 4
@@ -95,7 +83,7 @@ type Phrase = List<(Word, Pause)> where it.size <= 4
 test "words dictated into a sentence go before its period" (short: Abbreviation, phrase: Phrase) {
   script = phrase.map(((word, pause)) => "{word.said}{pause.said}").join("")
   for text in ["Hello noon.", "Hello noon. The end."] {
-    short.check(text, utterances_in("select noon|late {script}"))
+    short.check(text, "select noon|late {script}")
   }
 }
 
@@ -121,12 +109,12 @@ test "an abbreviation is corrected like any other word" (short: Abbreviation) {
       "go to top|select next sentence|delete that",
       "delete last sentence",
     ] {
-      short.check(frame, utterances_in(script))
+      short.check(frame, script)
     }
 
-    short.check(frame.replace("X", "noon"), ["change noon to X"])
-    short.check(frame.replace("X", "noon"), ["insert X after noon"])
-    short.check(frame.replace("X", "X sharp"), ["delete sharp"])
+    short.check(frame.replace("X", "noon"), "change noon to X")
+    short.check(frame.replace("X", "noon"), "insert X after noon")
+    short.check(frame.replace("X", "X sharp"), "delete sharp")
   }
 }
 
@@ -153,7 +141,7 @@ test "a period that he said after an abbreviation is as good as any other" (shor
   for start in silent_starts {
     for script in scripts_at_period {
       said = "get pens X period|{start} period|{script.replace("zebra", start)}"
-      short.check("Hello.", utterances_in(said))
+      short.check("Hello.", said)
     }
   }
 }
@@ -162,7 +150,7 @@ test "so is one that ends a paragraph of a letter that's opened" (short: Abbrevi
   set_time_limit(120s)
   for rest in ["", ")", ") ", "\n", "\n\nI left.", "” \n \n5 came."] {
     for script in scripts_at_period + ["bye", "i left|delete last sentence"] {
-      short.check("Hello. Get pens X.{rest}", utterances_in(script))
+      short.check("Hello. Get pens X.{rest}", script)
     }
   }
 }
@@ -210,7 +198,7 @@ test "words go on the same side of an abbreviation's period as of any other word
   (text, ending) = each(ways_to_end)
   for pointing in ways_to_point {
     for correction in corrections_nearby {
-      short.check(text, utterances_in("{ending}|{pointing}|{correction}|milk|cups"))
+      short.check(text, "{ending}|{pointing}|{correction}|milk|cups")
     }
   }
 }
@@ -233,7 +221,7 @@ test "one mark stays where a deletion brings two together" {
       only_second_ends = stops.has(second) and not stops.has(first)
       kept = if first.is_empty() or only_second_ends { second } else { first }
       for rest in ["", " Tom came", "\nTom"] {
-        expect text_after("Go {marked(word, first)} {deleted}{second}{rest}", ["delete then zebra"])
+        expect text_after("Go {marked(word, first)} {deleted}{second}{rest}", "delete then zebra")
           == "Go {marked(word, kept)}{rest}"
       }
     }
@@ -248,7 +236,7 @@ test "a deletion leaves no mark at the start of a line" {
         "select zebra|delete that",
         "delete zebra|scratch that|redo that",
       ] {
-        expect text_after("{before}Zebra{mark} we go.", utterances_in(script)) == "{before}We go."
+        expect text_after("{before}Zebra{mark} we go.", script) == "{before}We go."
       }
     }
   }
@@ -296,8 +284,8 @@ test "a letter reads as if a deleted paragraph had never been there" (
   set_time_limit(120s)
   for (deleted, script) in deletions {
     text = letter_of(before) + deleted + gap.text + letter_of(after)
-    expect text_after(text, utterances_in(script)) == letter_of(before) + letter_of(after)
-    expect text_after(letter_of(before) + deleted, utterances_in(script)) == letter_of(before)
+    expect text_after(text, script) == letter_of(before) + letter_of(after)
+    expect text_after(letter_of(before) + deleted, script) == letter_of(before)
   }
 }
 
@@ -309,7 +297,7 @@ test "a paragraph that has something left keeps its line breaks" (gap: Break) {
     ("Tea.\nBig zebra.", "Tea.\n"),
     ("(Big zebra)", "()"),
   ] {
-    expect text_after("Hi.{gap.text}{text}\n\nBye.", ["delete big zebra"])
+    expect text_after("Hi.{gap.text}{text}\n\nBye.", "delete big zebra")
       == "Hi.{gap.text}{expected}\n\nBye."
   }
 }
@@ -349,11 +337,7 @@ fn Sentence.text(self) -> Text {
 test "a sentence is one sentence, however it ends and whatever encloses it" (sentences: Sentences) {
   texts = sentences.map(sentence => sentence.text())
   for at, text in texts {
-    var current = Editor.new(texts.join(" "))
-    for utterance in utterances_in("go to top" + "|select next sentence".repeat(at + 1)) {
-      _ = current.hear(utterance, Viewport { columns: 40, rows: 10 })
-    }
-
+    current = editor_after(texts.join(" "), "go to top" + "|select next sentence".repeat(at + 1))
     expect current.letter.marks.selection.text_in(current.letter.text) == text
   }
 }
@@ -361,9 +345,9 @@ test "a sentence is one sentence, however it ends and whatever encloses it" (sen
 test "a sentence starts with a capital, whatever encloses the one before it" {
   around = each(Enclosure.all)
   quoted = "Say {around.open}go.{around.close}"
-  expect text_after(quoted, ["we left"]) == "{quoted} We left"
-  expect text_after("{quoted} Then we left", ["delete then"]) == "{quoted} We left"
-  expect text_after("At 3 p.m. We left", ["change 3 p.m. to {around.open}go.{around.close}"])
+  expect text_after(quoted, "we left") == "{quoted} We left"
+  expect text_after("{quoted} Then we left", "delete then") == "{quoted} We left"
+  expect text_after("At 3 p.m. We left", "change 3 p.m. to {around.open}go.{around.close}")
     == "At {around.open}go.{around.close} We left"
 }
 
@@ -384,9 +368,9 @@ test "a word has the same capital whether it's dictated into its place or correc
       }
 
       expected = "{opening} {shown}, yes".trim()
-      expect text_after("", [opening, "{word} comma yes"]) == expected
-      expect text_after("", [opening, "zebra {word} comma yes", "delete zebra"]) == expected
-      expect text_after("", [opening, "eBay comma yes", "change eBay to {word}"]) == expected
+      expect text_after("", "{opening}|{word} comma yes") == expected
+      expect text_after("", "{opening}|zebra {word} comma yes|delete zebra") == expected
+      expect text_after("", "{opening}|eBay comma yes|change eBay to {word}") == expected
     }
   }
 }
@@ -401,20 +385,20 @@ test "a common word that replaces any other kind has the capital that it would i
   word = each(pronouns.words().list() + ["the", "and", "today", "it's", "they're"])
   for opening in openings {
     for replaced in ["John", "WHO", "A.J.", "Monday", "I", "Dr.", "So-yeon"] {
-      expect text_after("", [opening, "{replaced} comma yes", "select {replaced}", word])
-        == text_after("", [opening, "{word} comma yes"])
+      expect text_after("", "{opening}|{replaced} comma yes|select {replaced}|{word}")
+        == text_after("", "{opening}|{word} comma yes")
     }
   }
 
   // It counts as common elsewhere too.
   capitalized = word[..1].upper_ascii() + word[1..]
-  expect text_after("See Dr. {capitalized} too.", ["delete last sentence"]) == "See Dr."
+  expect text_after("See Dr. {capitalized} too.", "delete last sentence") == "See Dr."
 }
 
 test "any other replacement takes the capital" {
-  expect text_after("See The Times.", ["change the to our"]) == "See Our Times."
+  expect text_after("See The Times.", "change the to our") == "See Our Times."
   for word in ["mary", "nurse", "so-yeon", "e.g."] {
-    expect text_after("Ask John now.", ["change john to {word}"])
+    expect text_after("Ask John now.", "change john to {word}")
       == "Ask {word[..1].upper_ascii()}{word[1..]} now."
   }
 }
@@ -439,8 +423,8 @@ test "in the middle of a sentence, an abbreviation's last dot needn't be said" (
       "go after X|tea|cups",
       "uppercase X",
     ] {
-      expect text_after(text, utterances_in(script.replace("X", named.trim_suffix("."))))
-        == text_after(text, utterances_in(script.replace("X", named)))
+      expect text_after(text, script.replace("X", named.trim_suffix(".")))
+        == text_after(text, script.replace("X", named))
     }
   }
 }
@@ -453,8 +437,8 @@ test "a selection that's dropped leaves the cursor where going after it would" (
   for text in frames.map(frame => short.put_in(frame.replace("X", short.stand_in()))) {
     for name in [named[..], named.trim_suffix(".")] {
       for dropping in ["unselect that", "change pens to ink", "uppercase pens"] {
-        expect text_after(text, ["select {name}", dropping, "tea"])
-          == text_after(text, ["go after {name}", dropping, "tea"])
+        expect text_after(text, "select {name}|{dropping}|tea")
+          == text_after(text, "go after {name}|{dropping}|tea")
       }
     }
   }

@@ -14,15 +14,21 @@ pub fn say(edit current: Editor, script: Str) -> ignorable Notice {
   notice
 }
 
-pub fn text_after(text: Str, script: Str) -> Text {
-  var current = Editor.new(text)
-  say(edit current, script)
-  current.letter.text
+// Each of `phrases` comes with the text that it stands for.
+pub fn book_of(phrases: [(Str, Str)]) -> Book {
+  var book = Book.new()
+  for (phrase, text) in phrases { _ = book.learn(Lesson { phrase, text }) }
+  book
 }
 
-pub fn editor_with(phrase: Str, taught: Str, text: Str) -> Editor {
-  var book = Book.new(), current = Editor.new(text)
-  _ = book.learn(Lesson { phrase, text: taught })
-  current.book = book
+// Opens a letter that has `text`, with `phrases` in the book, and says `script`.
+pub fn editor_after(text: Str, script: Str, phrases: [(Str, Str)] = []) -> Editor {
+  var current = Editor.new(text)
+  current.book = book_of(phrases)
+  say(edit current, script)
   current
+}
+
+pub fn text_after(text: Str, script: Str, phrases: [(Str, Str)] = []) -> Text {
+  editor_after(text, script, phrases).letter.text
 }

@@ -1,28 +1,13 @@
 // Teaching and forgetting, on a book that's only in memory.
 import ./editor { Editor }
-import ./layout { Viewport }
-import ./planner { Notice }
-
-// A bar in `script` ends an utterance. Returns the reply to the last one.
-fn say(edit current: Editor, script: Str) -> ignorable Notice {
-  var notice: Notice = :quiet
-  for utterance in script.split('|') {
-    notice = current.hear(utterance, Viewport { columns: 40, rows: 10 }).notice
-  }
-
-  notice
-}
+import ./speaking { editor_after, say }
 
 fn taught(current: Editor) -> List<Text> {
   book = current.book else panic("there's no book")
   book.entries.filter_map((phrase, entry) => entry.text.map(text => "{phrase}={text}")).sorted()
 }
 
-fn taught_after(text: Str, script: Str) -> List<Text> {
-  var current = Editor.new(text)
-  say(edit current, script)
-  taught(current)
-}
+fn taught_after(text: Str, script: Str) -> List<Text> { taught(editor_after(text, script)) }
 
 test "a phrase stands for the exact text of that, without white space at its ends" {
   expect taught_after("\n\t\u{a0}Tom O'Reilly,\n 14 Elm. \n", "select all|Teach that as My  HOME")

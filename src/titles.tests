@@ -1,16 +1,5 @@
 // A title with its dot should behave as an abbreviation does, but for the differences in README.md.
-import ./editor { Editor }
-import ./layout { Viewport }
-
-// A bar in `script` ends an utterance.
-fn text_after(text: Str, script: Str) -> Text {
-  var current = Editor.new(text)
-  for utterance in script.split('|') {
-    _ = current.hear(utterance, Viewport { columns: 40, rows: 10 })
-  }
-
-  current.letter.text
-}
+import ./speaking { text_after }
 
 const titles: List<Text> = ["Mr", "Mrs", "Ms", "Dr", "Prof"]
 
