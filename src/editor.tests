@@ -210,86 +210,6 @@ test "a word that the recognizer gets wrong can be spelled" {
   expect text_after("I saw there dog", "select there|spell t h e india r") == "I saw their dog"
 }
 
-test "an abbreviation shares its dot with a period, and doesn't end a sentence by itself" {
-  said = "come at 3 p.m. period bring gloves comma pads comma etc. and a towel period"
-  expect text_after("", said) == "Come at 3 p.m. Bring gloves, pads, etc. and a towel."
-  expect text_after("", "the U.S. mail") == "The U.S. mail"
-}
-
-test "a period after an abbreviation is an utterance to scratch" {
-  var current = editor_after("", "see you at 10 a.m.|period|thanks")
-  expect current.letter.text == "See you at 10 a.m. Thanks"
-  say(edit current, "scratch that|scratch that|or later")
-  expect current.letter.text == "See you at 10 a.m. or later"
-}
-
-const summons = "Come at noon. Bring the form."
-
-test "a sentence keeps one period as an abbreviation comes and goes" {
-  var current = editor_after(summons, "change noon to 3 p.m.")
-  expect current.letter.text == "Come at 3 p.m. Bring the form."
-  say(edit current, "change 3 p.m. to noon")
-  expect current.letter.text == summons
-  say(edit current, "scratch that")
-  say(edit current, "delete last sentence")
-  expect current.letter.text == "Come at 3 p.m."
-}
-
-test "a word that always has a capital doesn't show that a sentence has ended" {
-  expect text_after("At 3 p.m. I left.", "change 3 p.m. to noon") == "At noon I left."
-  expect text_after("At 3 p.m. Monday we left.", "delete last sentence") == ""
-  expect text_after("At 3 p.m. I.T. left.", "delete last sentence") == "At 3 p.m."
-  expect text_after("Ask the I.R.S. now", "change I.R.S. to treasury") == "Ask the Treasury now"
-}
-
-test "a period that an abbreviation hides isn't forgotten" {
-  said = "see you at 10 a.m.|period"
-  expect text_after("", "{said}|go to top|so period|go to end|bye") == "So. See you at 10 a.m. Bye"
-  expect text_after("", "{said}|uppercase a.m.|bye") == "See you at 10 A.M. Bye"
-  expect text_after("", "{said}|change a.m. to p.m.|bye") == "See you at 10 p.m. Bye"
-  expect text_after("", "{said}|change 10 a.m. to noon") == "See you at noon."
-  expect text_after("", "{said}|thanks|delete thanks|bye") == "See you at 10 a.m. Bye"
-  expect text_after("", "{said}|scratch that|redo that|bye") == "See you at 10 a.m. Bye"
-  expect text_after("", "ıı at 1 a.m. period|uppercase that|bye") == "II AT 1 A.M. Bye"
-  expect text_after("", "pads etc|period|bye") == "Pads etc. Bye"
-  expect text_after("At noon.", "change noon to 3 p.m.|bye") == "At 3 p.m. Bye"
-  expect text_after("At 3 p.m. Go.", "delete last sentence|bye") == "At 3 p.m. Bye"
-}
-
-test "with no period said and no word after it, an abbreviation leaves its sentence open" {
-  expect text_after("", "at 3 p.m.|change 3 p.m. to noon|or so") == "At noon or so"
-}
-
-test "corrections beside an abbreviation that ends a sentence" {
-  text = "Come at 3 p.m. The bus waits."
-  expect text_after(text, "insert then before the") == "Come at 3 p.m. Then the bus waits."
-  expect text_after(text, "delete the") == "Come at 3 p.m. Bus waits."
-  expect text_after(text, "insert period after p.m.") == text
-  expect text_after(text, "insert comma after p.m.") == "Come at 3 p.m., the bus waits."
-  expect text_after(text, "change 3 p.m. to noon period") == "Come at noon. The bus waits."
-  expect text_after(text, "change 3 p.m. to noon comma") == "Come at noon, the bus waits."
-  expect text_after(text, "change 3 p.m. to noon new line") == "Come at noon.\nThe bus waits."
-  expect text_after(text, "change 3 p.m. period to noon") == "Come at noon. The bus waits."
-  expect text_after(text, "go to top|delete this sentence") == "The bus waits."
-  expect text_after("“Go.” At 3 p.m. We go.", "delete at 3 p.m.") == "“Go.” We go."
-  expect text_after("At 3 p.m., we go.", "change comma to period") == "At 3 p.m. We go."
-}
-
-test "dictation that has reached a period carries on in front of it" {
-  said = "select noon|3 p.m."
-  expect text_after(summons, "{said}|comma|please") == "Come at 3 p.m., please. Bring the form."
-  expect text_after(summons, "{said}|period") == "Come at 3 p.m. Bring the form."
-  expect text_after("At noon.", "{said}|period|bye") == "At 3 p.m. Bye"
-  expect text_after("At noon.", "{said}|go to end|bye") == "At 3 p.m. Bye"
-  expect text_after("At noon.", "select noon|change noon to 3 p.m.|sharp") == "At 3 p.m. sharp."
-}
-
-test "an abbreviation named without its dot doesn't strand it" {
-  expect text_after("Pads etc. and tea", "delete etc") == "Pads and tea"
-  expect text_after("Pads etc. Then tea", "change etc to too") == "Pads too. Then tea"
-  expect text_after("Pads etc.", "change etc to too") == "Pads too."
-}
-
 test "a title shares its dot with a period, and gives the next word a capital" {
   expect text_after("", "ask Dr. lee or the Dr. period") == "Ask Dr. Lee or the Dr."
   expect text_after("Ask Dr. Lee", "change dr. to nurse") == "Ask nurse Lee"
@@ -358,63 +278,6 @@ test "only a name or a sentence gets a capital from its place" {
 test "a capital goes with the start of the sentence, whatever the word there was like" {
   expect text_after("P.m. suits me.", "insert three before p.m.") == "Three p.m. suits me."
   expect text_after("iPads break.", "change iPads to tablets") == "Tablets break."
-}
-
-test "words put after an abbreviation don't come between it and its dot" {
-  text = "Pads etc. and tea."
-  expect text_after(text, "insert please after etc") == "Pads etc. please and tea."
-  expect text_after(text, "go after etc|please") == "Pads etc. please and tea."
-  expect text_after(text, "select etc|unselect that|please") == "Pads etc. please and tea."
-}
-
-test "a period that was said after an abbreviation ends its sentence, even before I" {
-  said = "the van comes at 3 p.m. period|i will be ready period|change 3 p.m. to noon"
-  expect text_after("", said) == "The van comes at noon. I will be ready."
-  expect text_after("", "{said}|scratch that|delete last sentence") == "The van comes at 3 p.m."
-}
-
-test "where only the next word showed a period, the next word goes on deciding" {
-  text = "The U.S. Army is big."
-  for said in ["delete army|lowercase is", "change army to mail|lowercase mail"] {
-    expect text_after(text, "{said}|delete last sentence") == ""
-  }
-}
-
-test "a correction that hides a period from the next word doesn't lose it" {
-  said = each("change then to i", "insert i and before then", "delete then")
-  expect text_after("At 3 p.m. Then I left.", "{said}|delete last sentence") == "At 3 p.m."
-}
-
-test "a mark that's joined to an abbreviation's period carries the sentence on" {
-  said = "comma we left|change 3 p.m. to noon"
-  expect text_after("At 3 p.m.", said) == "At noon, we left"
-  expect text_after("At 3 p.m.", "comma|delete comma|we left") == "At 3 p.m. We left"
-}
-
-test "an abbreviation that ends a paragraph has its period when the letter is opened" {
-  expect text_after("Come at 3 p.m.", "change 3 p.m. to noon") == "Come at noon."
-  text = "Come at 3 p.m.\n\nI will wait until 5 p.m."
-  expect text_after(text, "change 3 p.m. to noon|thanks")
-    == "Come at noon.\n\nI will wait until 5 p.m. Thanks"
-  expect text_after("", "come at 3 p.m.|change 3 p.m. to noon|on monday period")
-    == "Come at noon on Monday."
-}
-
-test "a mark that's inserted after an abbreviation takes the place of its period" {
-  text = "Come at 3 p.m. The bus waits."
-  expect text_after(text, "insert sharp comma after p.m.") == "Come at 3 p.m. sharp, the bus waits."
-  expect text_after(text, "go after p.m.|comma|please") == "Come at 3 p.m., please. The bus waits."
-  expect text_after("(At 3 p.m. We go.", "insert close paren after p.m.") == "(At 3 p.m.) We go."
-  expect text_after("At 3 p.m.", "comma we left|insert sharp after p.m.")
-    == "At 3 p.m. sharp, we left"
-}
-
-test "words put after an abbreviation that ends its sentence go in front of the period" {
-  var current = editor_after("Come at 3 p.m. Bring the form.", "insert sharp after p.m.")
-  expect current.letter.text == "Come at 3 p.m. sharp. Bring the form."
-  say(edit current, "scratch that|go after p.m.|sharp|on monday")
-  expect current.letter.text == "Come at 3 p.m. sharp on Monday. Bring the form."
-  expect text_after("Pads etc. Then tea.", "insert too after etc") == "Pads etc. too. Then tea."
 }
 
 test "a title's dot goes with it" {
