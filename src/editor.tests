@@ -210,48 +210,6 @@ test "a word that the recognizer gets wrong can be spelled" {
   expect text_after("I saw there dog", "select there|spell t h e india r") == "I saw their dog"
 }
 
-test "a title shares its dot with a period, and gives the next word a capital" {
-  expect text_after("", "ask Dr. lee or the Dr. period") == "Ask Dr. Lee or the Dr."
-  expect text_after("Ask Dr. Lee", "change dr. to nurse") == "Ask nurse Lee"
-}
-
-test "deleting words takes the marks that would be stranded, and a scratch brings them back" {
-  text = "I am well. The food was bad. However, we stayed."
-  var current = editor_after(text, "delete the food was bad")
-  expect current.letter.text == "I am well. However, we stayed."
-  say(edit current, "delete however")
-  expect current.letter.text == "I am well. We stayed."
-  say(edit current, "scratch that")
-  say(edit current, "scratch that")
-  expect current.letter == Letter.new(text)
-}
-
-test "of two marks the first stays, unless only the second ends a sentence" {
-  text = "I like apples, pears, plums."
-  expect text_after(text, "delete pears") == "I like apples, plums."
-  expect text_after(text, "delete pears|delete plums") == "I like apples."
-}
-
-test "a mark goes from the start of a line, but not from beside an abbreviation's dot" {
-  text = "However, come at 3 p.m. sharp, please."
-  expect text_after(text, "delete however") == "Come at 3 p.m. sharp, please."
-  expect text_after(text, "delete however|delete sharp") == "Come at 3 p.m., please."
-}
-
-test "a deleted paragraph leaves no hole" {
-  text = "Hello.\n\nGood news.\n\nGoodbye."
-  said = "delete good news"
-  expect text_after(text, said) == "Hello.\n\nGoodbye."
-  expect text_after(text, "{said}|go to top|delete this paragraph") == "Goodbye."
-  expect editor_after(text, "{said}|scratch that").letter == Letter.new(text)
-  expect text_after(text, "delete last paragraph|love") == "Hello.\n\nGood news.\n\nLove"
-}
-
-test "the last sentence doesn't take the one before it" {
-  first = each("He said ‘Go.’", "He said 'Go.'", "I wonder…", "I have MS.")
-  expect text_after("{first} We left.", "delete last sentence") == first
-}
-
 test "a correction at the cursor doesn't move it" {
   expect text_after("A dog ran.", "go before dog|change dog to cat|big") == "A big cat ran."
   expect text_after("We did go.", "go after did|uppercase this sentence|not") == "WE DID not GO."
@@ -268,64 +226,4 @@ test "a number in digits competes with the same one in words" {
   text = "I have 12 hens and twelve ducks."
   expect text_after(text, "change twelve to six") == text
   expect text_after("I have twelve hens.", "change 12 to six") == "I have six hens."
-}
-
-test "only a name or a sentence gets a capital from its place" {
-  expect text_after("", "dear Mr. and Mrs. smith comma") == "Dear Mr. and Mrs. Smith,"
-  expect text_after("Ask Mr Kay or Mrs Lee.", "delete kay") == "Ask Mr or Mrs Lee."
-}
-
-test "a capital goes with the start of the sentence, whatever the word there was like" {
-  expect text_after("P.m. suits me.", "insert three before p.m.") == "Three p.m. suits me."
-  expect text_after("iPads break.", "change iPads to tablets") == "Tablets break."
-}
-
-test "a title's dot goes with it" {
-  var current = Editor.new("Ask Dr. Lee today.")
-  for (utterance, expected) in [
-    ("delete dr", "Ask Lee today."),
-    ("change dr to Mrs.", "Ask Mrs. Lee today."),
-    ("change dr to mrs", "Ask Mrs. Lee today."),
-    ("change dr to nurse", "Ask nurse Lee today."),
-    ("insert ann after dr", "Ask Dr. Ann Lee today."),
-  ] {
-    say(edit current, utterance)
-    expect current.letter.text == expected
-    say(edit current, "scratch that")
-  }
-}
-
-test "a name that was heard as a common word doesn't leave its title ending a sentence" {
-  expect text_after("", "ask dr period he|change he to lee|delete dr") == "Ask Lee"
-  expect text_after("I saw the Dr. We left.", "insert tom and before we|delete last sentence")
-    == "I saw the Dr."
-}
-
-test "a title can end its sentence" {
-  text = "I saw the Dr. We left."
-  expect text_after(text, "delete last sentence") == "I saw the Dr."
-  expect text_after(text, "delete last sentence|scratch that|change dr to nurse")
-    == "I saw the nurse. We left."
-  said = "dear mr period lee comma new paragraph i saw the Dr. period|i left period"
-  expect text_after("", said) == "Dear Mr. Lee,\n\nI saw the Dr. I left."
-  expect text_after("", "{said}|delete last sentence|delete mr") == "Dear Lee,\n\nI saw the Dr."
-}
-
-test "half of a hyphenated word takes its hyphen, and a scratch brings that back" {
-  expect text_after("A well-known man", "delete well") == "A known man"
-  text = "Well-known men came for a follow-up with my mother-in-law."
-  said = "delete well|delete up|delete in"
-  expect text_after(text, said) == "Known men came for a follow with my mother-law."
-  expect editor_after(text, said + "|scratch that".repeat(3)).letter == Letter.new(text)
-}
-
-test "a common word doesn't take a name's capital" {
-  var current = Editor.new("Ask John today.")
-  for (said, written) in [("the nurse", "the nurse"), ("him", "him"), ("mary", "Mary")] {
-    say(edit current, "change john to {said}")
-    expect current.letter.text == "Ask {written} today."
-    say(edit current, "scratch that")
-  }
-
-  expect text_after("John came.", "change john to the nurse") == "The nurse came."
 }

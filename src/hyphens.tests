@@ -1,5 +1,7 @@
-// Every deletion from four words, with each thing that can stand between them.
-import ./speaking { text_after }
+// Which hyphen an edit takes. The first tests make every deletion from four words, with each thing
+// that can stand between them.
+import ./letter { Letter }
+import ./speaking { editor_after, text_after }
 
 const words: List<Text> = ["café", "U.S.", "42", "zebra"]
 
@@ -49,4 +51,12 @@ test "a hyphen that he names is the one that goes" {
 
 test "a replacement keeps its hyphens" {
   expect text_after("A well-known man", "change well to little") == "A little-known man"
+}
+
+test "half of a hyphenated word takes its hyphen, and a scratch brings that back" {
+  expect text_after("A well-known man", "delete well") == "A known man"
+  text = "Well-known men came for a follow-up with my mother-in-law."
+  said = "delete well|delete up|delete in"
+  expect text_after(text, said) == "Known men came for a follow with my mother-law."
+  expect editor_after(text, said + "|scratch that".repeat(3)).letter == Letter.new(text)
 }

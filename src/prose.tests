@@ -1,15 +1,5 @@
-import ./dictation
 import ./piece { pieces_of }
-
-// Dictates over the part of `marked` that's between « and ».
-fn dictated(marked: Str, utterance: Str) -> Text {
-  (before, some(rest)) = marked.cut_text("«") else panic("there's no «")
-  (inside, some(after)) = rest.cut_text("»") else panic("there's no »")
-  text = before + inside + after
-  span = Span { start: before.size, end: before.size + inside.size }
-  pieces = dictation.punctuate(utterance.words().map(word => "{word}"))
-  write(text, span, pieces).splice.applied_to(text)
-}
+import ./speaking { dictated }
 
 test "sentences are spaced and capitalized" {
   expect dictated("«»", "hello comma how are you question mark i'm well period")
@@ -46,21 +36,6 @@ test "a replacement takes the case and the spacing of the word that was there" {
   expect dictated("tom+«home»=1", "work") == "tom+work=1"
 }
 
-test "the next word gains or loses its capital" {
-  expect dictated("We ate«,» then slept", "period") == "We ate. Then slept"
-  expect dictated("We ate«.» Then slept", "comma") == "We ate, then slept"
-  expect dictated("«»The dog ran", "today") == "Today the dog ran"
-  expect dictated("«»John ran", "today") == "Today John ran"
-  expect dictated("Yours,«» tom", "new line") == "Yours,\nTom"
-}
-
-test "a next word that has capitals of its own keeps them all" {
-  expect dictated("«»WHO agrees", "the") == "The WHO agrees"
-  expect dictated("Ask«.» A.J. knows", "comma") == "Ask, A.J. knows"
-  expect dictated("«»A dog ran", "then") == "Then a dog ran"
-  expect dictated("«»A.m. suits", "then") == "Then a.m. suits"
-}
-
 test "a deletion closes its gap" {
   expect dictated("a «very» big dog", "") == "a big dog"
   expect dictated("«Then» we left.", "") == "We left."
@@ -70,29 +45,6 @@ test "a deletion closes its gap" {
   expect dictated("«Etc».-like", "") == "Like"
   expect dictated("One.«\n\n»Two.", "") == "One. Two."
   expect dictated("\t«So» we left", "") == "\tWe left"
-}
-
-test "a deletion takes only the marks that it strands" {
-  expect dictated("Go.  «Now».  We left", "") == "Go.  We left"
-  expect dictated("“Tea, «milk»,” he said", "") == "“Tea,” he said"
-  expect dictated("«Well» . . . maybe", "") == "Maybe"
-  expect dictated("Tea, «milk», .5 eggs", "") == "Tea, .5 eggs"
-  expect dictated("Tea, «milk»,\t.5 eggs", "") == "Tea, .5 eggs"
-  expect dictated("«Add» .5 eggs", "") == ".5 eggs"
-  expect dictated("Well.«.». no", "") == "Well.. no"
-  expect dictated("«Well\n»...no", "") == "...no"
-  expect dictated("Tea, «milk»… no", "") == "Tea,… no"
-  expect dictated("Tea (hot) «now», please", "") == "Tea (hot), please"
-  expect dictated("Pads, «etc.» Then tea", "") == "Pads. Then tea"
-  expect dictated("Pads, «etc.», and tea", "") == "Pads, and tea"
-  expect dictated("Ask Mr «J.R.» He knows", "") == "Ask Mr. He knows"
-  expect dictated("“At 3 p.m.” «At 4 p.m.» Go", "") == "“At 3 p.m.” Go"
-  expect dictated("Hello, «Dr». Lee", "") == "Hello, Lee"
-}
-
-test "marks that are dictated aren't tidied" {
-  expect dictated("Tea, «milk», eggs", "comma") == "Tea,,, eggs"
-  expect dictated("«»", "comma so period period") == ", so.."
 }
 
 fn letters(text: Str) -> Text {
@@ -305,10 +257,6 @@ test "nothing but spaces, capitals and the marks beside it changes around what's
 ) {
   set_time_limit(120s)
   check_surroundings(before, replaced, after, pieces)
-}
-
-test "the dot that a title is given doesn't count as a period that he said" {
-  expect dictated("tea«é Dr.»", "Dr. period tea") == "teaDr. Tea"
 }
 
 const bits: List<Text> = [

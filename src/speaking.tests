@@ -1,8 +1,11 @@
-// Helpers for tests that go from the utterance to the letter.
+// Helpers for tests that go from what he says to the letter.
+import ./dictation
 import ./editor { Editor }
 import ./layout { Viewport }
 import ./phrase_book { Book, Lesson }
 import ./planner { Notice }
+import ./prose
+import ./splice { Span }
 
 // A bar in `script` ends an utterance. Returns what the editor said to the last.
 pub fn say(edit current: Editor, script: Str) -> ignorable Notice {
@@ -31,4 +34,19 @@ pub fn editor_after(text: Str, script: Str, phrases: [(Str, Str)] = []) -> Edito
 
 pub fn text_after(text: Str, script: Str, phrases: [(Str, Str)] = []) -> Text {
   editor_after(text, script, phrases).letter.text
+}
+
+// Dictates over the part of `marked` that's between « and ».
+pub fn dictated(marked: Str, utterance: Str) -> Text {
+  (before, some(rest)) = marked.cut_text("«") else panic("there's no «")
+  (inside, some(after)) = rest.cut_text("»") else panic("there's no »")
+  text = before + inside + after
+  span = Span { start: before.size, end: before.size + inside.size }
+  pieces = dictation.punctuate(utterance.words().map(word => "{word}"))
+  prose.write(text, span, pieces).splice.applied_to(text)
+}
+
+// A word and its mark, as a writer would put them.
+pub fn marked(word: Str, mark: Str) -> Text {
+  if mark == "." and word.ends_with(".") { word } else { word + mark }
 }

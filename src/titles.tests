@@ -1,5 +1,6 @@
 // A title with its dot should behave as an abbreviation does, but for the differences in README.md.
-import ./speaking { text_after }
+import ./editor { Editor }
+import ./speaking { dictated, say, text_after }
 
 const titles: List<Text> = ["Mr", "Mrs", "Ms", "Dr", "Prof"]
 
@@ -133,4 +134,44 @@ test "an initial or a name after a title still gets a capital" {
 test "the dot of a title that ends a line is left, unless the letter ends there" {
   expect text_after("", "the dr period new line|change dr to nurse") == "The nurse.\n"
   expect text_after("", "dear mr period|delete mr") == "Dear"
+}
+
+test "a title shares its dot with a period, and gives the next word a capital" {
+  expect text_after("", "ask Dr. lee or the Dr. period") == "Ask Dr. Lee or the Dr."
+  expect text_after("Ask Dr. Lee", "change dr. to nurse") == "Ask nurse Lee"
+}
+
+test "a title's dot goes with it" {
+  var current = Editor.new("Ask Dr. Lee today.")
+  for (utterance, expected) in [
+    ("delete dr", "Ask Lee today."),
+    ("change dr to Mrs.", "Ask Mrs. Lee today."),
+    ("change dr to mrs", "Ask Mrs. Lee today."),
+    ("change dr to nurse", "Ask nurse Lee today."),
+    ("insert ann after dr", "Ask Dr. Ann Lee today."),
+  ] {
+    say(edit current, utterance)
+    expect current.letter.text == expected
+    say(edit current, "scratch that")
+  }
+}
+
+test "a name that was heard as a common word doesn't leave its title ending a sentence" {
+  expect text_after("", "ask dr period he|change he to lee|delete dr") == "Ask Lee"
+  expect text_after("I saw the Dr. We left.", "insert tom and before we|delete last sentence")
+    == "I saw the Dr."
+}
+
+test "a title can end its sentence" {
+  text = "I saw the Dr. We left."
+  expect text_after(text, "delete last sentence") == "I saw the Dr."
+  expect text_after(text, "delete last sentence|scratch that|change dr to nurse")
+    == "I saw the nurse. We left."
+  said = "dear mr period lee comma new paragraph i saw the Dr. period|i left period"
+  expect text_after("", said) == "Dear Mr. Lee,\n\nI saw the Dr. I left."
+  expect text_after("", "{said}|delete last sentence|delete mr") == "Dear Lee,\n\nI saw the Dr."
+}
+
+test "the dot that a title is given doesn't count as a period that he said" {
+  expect dictated("tea«é Dr.»", "Dr. period tea") == "teaDr. Tea"
 }
