@@ -1,7 +1,60 @@
-// Drawn letters in which a target has many matches. A plain list of the words says where they are,
-// and he has to be able to reach each of them, and nothing else.
-import ./speaking { editor_after, text_after }
+// Targets that have several matches. Examples come first, and then drawn letters. A plain list of
+// their words says where the matches are, and he has to be able to reach each, and nothing else.
+import ./letter { Letter }
+import ./speaking { editor_after, say, text_after }
 import ./splice { Span }
+
+const pets = "Their dog and their cat."
+
+test "an ambiguous target changes nothing until a number is said" {
+  var current = editor_after(pets, "change their to our")
+  expect current.letter.text == pets and current.letter.marks.choices.size == 2
+  say(edit current, each("2", "two", "too", "Choose two", "number 2", "pick to"))
+  expect current.letter.text == "Their dog and our cat." and current.letter.marks.choices == []
+}
+
+test "a number that isn't offered leaves the question open" {
+  wrong = each("three", "0")
+  expect text_after(pets, "delete their|{wrong}") == pets
+  expect text_after(pets, "delete their|{wrong}|one") == "Dog and their cat."
+}
+
+test "a number is text when nothing is being asked" {
+  expect text_after("", "two|choose one|cancel") == "Two choose one cancel"
+  expect text_after(pets, "delete their|cancel|one") == pets + " One"
+}
+
+test "dictation drops the question, and touches none of its places" {
+  expect text_after(pets, "delete their|two birds|too") == pets + " Two birds too"
+}
+
+test "scratching a pick brings the numbers back" {
+  expect text_after(pets, "change their to our|two|scratch that|one") == "Our dog and their cat."
+  expect editor_after(pets, "change their to our|scratch that").letter == Letter.new(pets)
+}
+
+test "a command that divides in two ways is a question too" {
+  text = "I go to bed."
+  expect text_after(text, "change go to bed to sleep") == text
+  expect text_after(text, "change go to bed to sleep|two") == "I sleep."
+}
+
+test "a lone guess waits for a pick before it alters the letter" {
+  text = "A long peach."
+  expect text_after(text, "change beach to speech") == text
+  expect text_after(text, "change beach to speech|one") == "A long speech."
+  expect text_after(text, "select beach|speech") == "A long speech."
+}
+
+test "cancel that closes one thing at a time, and the selection last" {
+  var current = editor_after(pets, "select dog|delete their|help|cancel that")
+  expect current.letter.marks.cover is none and current.letter.marks.choices.size == 2
+  say(edit current, each("cancel", "cancel that"))
+  expect current.letter.marks.choices == []
+    and current.letter.marks.selection.text_in(pets) == "dog"
+  say(edit current, "cancel that")
+  expect current.letter.marks.selection.is_empty()
+}
 
 // Words sound the same just if they have the same `sound`.
 table Word | text: Str | sound: Str {

@@ -1,6 +1,33 @@
-// Whole spoken corrections, on drawn letters, against a model that's written from README.md. The
-// model edits a list of words, and uses none of the editor's code. The letters have to be the same.
+// Whole spoken corrections. Examples come first, and then drawn letters, against a model that's
+// written from README.md. The model edits a list of words, and uses none of the editor's code.
 import ./speaking { editor_after, text_after }
+
+test "a target with one match is corrected at once" {
+  expect text_after("I went their.", "change their to there") == "I went there."
+  expect text_after("I went they're.", "replace their with there") == "I went there."
+  expect text_after("It is very very cold.", "delete is very") == "It very cold."
+  expect text_after("Hi, we left.", "change comma to period") == "Hi. We left."
+  expect text_after("A red hat.", "select read|dark blue") == "A dark blue hat."
+}
+
+test "words go in before or after a target" {
+  expect text_after("A dog ran", "insert big before dog|home") == "A big dog ran home"
+  expect text_after("Yes we ran", "insert comma after yes") == "Yes, we ran"
+  expect text_after("A dog ran", "{each("go after a", "insert before dog")}|big|red")
+    == "A big red dog ran"
+  expect text_after("", "go after|insert the key") == "Go after insert the key"
+}
+
+test "a target's case can be changed" {
+  expect text_after("", "we saw new york|capitalize new york|twice") == "We saw New York twice"
+  expect text_after("Ask the", "nhs|uppercase that") == "Ask the NHS"
+  expect text_after("A Big dog", "lowercase big") == "A big dog"
+}
+
+test "a word that the recognizer gets wrong can be spelled" {
+  expect text_after("Ask Smith", "change smith to spell s m y t h") == "Ask Smyth"
+  expect text_after("I saw there dog", "select there|spell t h e india r") == "I saw their dog"
+}
 
 // No two of these sound alike, so each word of a letter can be named.
 table Kind     | words: Str {
