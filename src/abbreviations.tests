@@ -140,6 +140,11 @@ test "words put after an abbreviation that ends its sentence go in front of the 
   expect text_after("Pads etc. Then tea.", "insert too after etc") == "Pads etc. too. Then tea."
 }
 
+test "unselecting an abbreviation under the help leaves the cursor in front of its period" {
+  expect text_after("Come at 3 p.m. Bring it.", "select p.m.|help|unselect that|sharp")
+    == "Come at 3 p.m. sharp. Bring it."
+}
+
 type Initial = a | i | m | s | u
 type Initials = List<Initial> where 2 <= it.size <= 4
 type Spelling = etc | vs | initials(Initials)

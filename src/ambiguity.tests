@@ -24,6 +24,10 @@ test "a number is text when nothing is being asked" {
   expect text_after(pets, "delete their|cancel|one") == pets + " One"
 }
 
+test "never mind drops the question" {
+  expect text_after(pets, "delete their|never mind|two") == "Their dog and their cat. Two"
+}
+
 test "dictation drops the question, and touches none of its places" {
   expect text_after(pets, "delete their|two birds|too") == pets + " Two birds too"
 }

@@ -77,6 +77,15 @@ test "the phrase book writes and finds" {
   expect current.letter.text == "Ask the nurse. The nurse knows."
 }
 
+test "a taught text's last dot meets what follows each place" {
+  text = "I live at home. Write to home, or call at home today."
+  var current = editor_after(text, "", [("my address", "12 High St.")])
+  expect say(edit current, "change all home to my address")
+    == :done("Changed 3 places to “12 High St.”.")
+  expect current.letter.text
+    == "I live at 12 High St. Write to 12 High St., or call at 12 High St. today."
+}
+
 test "the cursor stays where it was, and the selection is dropped" {
   for (first, expected) in [
     ("go after came", "Elizabeth came home. Elizabeth left."),
@@ -152,6 +161,14 @@ test "places that are written in different ways wait for him to pick one way" {
   var current = Editor.new("Ann ate an apple. Thank Ann.")
   expect say(edit current, "change all ann to beth|one") == :done("Changed 2 places to “beth”.")
   expect text_after("The cat and the dog.", "change all the to my") == "My cat and my dog."
+}
+
+test "a word with its apostrophe is written in another way than one without" {
+  text = "The Smiths came. The Smiths' dog too."
+  var current = editor_after(text, "change all smiths to joneses")
+  expect current.letter.text == text and current.letter.marks.choices.size == 2
+  expect say(edit current, "two") == :done("Changed 1 place to “joneses”.")
+  expect current.letter.text == "The Smiths came. The Joneses' dog too."
 }
 
 // "Any way" finds each of these. Two are written alike just if they have the same `way`.

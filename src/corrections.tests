@@ -24,6 +24,12 @@ test "a target's case can be changed" {
   expect text_after("A Big dog", "lowercase big") == "A big dog"
 }
 
+test "capitalise and move are other names for capitalize and go" {
+  said = "capitalise new york|move before rained|really"
+  expect text_after("We saw new york. It rained. We left.", said)
+    == "We saw New York. It really rained. We left."
+}
+
 test "a word that the recognizer gets wrong can be spelled" {
   expect text_after("Ask Smith", "change smith to spell s m y t h") == "Ask Smyth"
   expect text_after("I saw there dog", "select there|spell t h e india r") == "I saw their dog"

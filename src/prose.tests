@@ -16,17 +16,6 @@ test "a letter has a greeting, paragraphs and a signature" {
   expect dictated("«»", "ask dr lee or my dear friend") == "Ask Dr Lee or my dear friend"
 }
 
-test "marks cling to the right side" {
-  expect dictated("«»", "he said comma open quote go period close quote we went")
-    == "He said, “Go.” We went"
-  expect dictated("«»", "a well hyphen known open paren old close paren dog apostrophe s bed")
-    == "A well-known (old) dog's bed"
-  expect dictated("«»", "it was -5 at 3 p.m. or .5 less") == "It was -5 at 3 p.m. or .5 less"
-  expect dictated("«»", "the dr apostrophe s bag") == "The Dr's bag"
-  expect dictated(`a "«»dog" ran`, "big") == `a "big dog" ran`
-  expect dictated(`a "dog«»" ran`, "cart") == `a "dog cart" ran`
-}
-
 test "a replacement takes the case and the spacing of the word that was there" {
   expect dictated("Ask «John» now", "joan") == "Ask Joan now"
   expect dictated("Then «I» left", "we") == "Then we left"

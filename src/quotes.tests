@@ -11,6 +11,12 @@ test "a quote is found only by its own name" {
     == "She said (yes” and left."
 }
 
+test "straight quotes are changed one kind at a time" {
+  said = "change all open quote to open paren|change all close quote to close paren"
+  expect text_after(`She said "yes" and "no".`, said) == "She said (yes) and (no)."
+  expect text_after(`She said "yes" and "no".`, "{said}|scratch that") == `She said (yes" and (no".`
+}
+
 test "a sentence that starts with a quote or a bracket gets its capital" {
   expect text_after("Well “home” is best.", "delete well") == "“Home” is best."
   expect text_after("I am home (the ward was noisy)", "insert period after home")

@@ -71,6 +71,14 @@ test "a word, a sentence or a paragraph can be named by where it is" {
   expect selected_after(text, "select all") == text
 }
 
+test "previous and next count from wherever the cursor is" {
+  expect text_after("One cat. Two dogs. Three hens.", "go before three|delete previous sentence")
+    == "One cat. Three hens."
+  expect text_after("Hi.\n\nGood news.\n\nBye.", "go after hi|delete next paragraph")
+    == "Hi.\n\nBye."
+  expect text_after("It costs $5.", "go after costs|delete next word") == "It costs."
+}
+
 test "such a name competes with the same words in the letter" {
   expect editor_after("The last word is mine", "delete last word").letter.marks.choices.size == 2
 }
