@@ -48,11 +48,24 @@ fn session(steps: [(Str, Str)], time_limit: Duration? = none) {
 }
 
 fn main() {
+  saves_a_new_letter()
+  picks_among_many_ranges()
+  tidies_marks_among_abbreviations()
+  keeps_to_the_last_paragraph()
+  changes_all_in_time()
+  changes_all_on_one_line_in_time()
+  teaches_a_huge_phrase()
+}
+
+const paragraph = "Dear Ann, their garden is lovely. Please write soon.\n\n"
+
+fn saves_a_new_letter() {
   session([("good day", "│ Good day")])
   if io.read_text("letter.txt") != "Good day\n" { panic("it didn't save the letter") }
+}
 
-  // A megabyte, in which a range has 20,000 starts and as many ends.
-  paragraph = "Dear Ann, their garden is lovely. Please write soon.\n\n"
+// A megabyte, in which a range has 20,000 starts and as many ends.
+fn picks_among_many_ranges() {
   io.save("letter.txt", paragraph.repeat(20_000))
   session([
     ("select from dear through soon", "There are 20000."),
@@ -63,8 +76,10 @@ fn main() {
   ])
   expected = paragraph.replace("their", "our") + paragraph.repeat(19_999)
   if io.read_text("letter.txt") != expected { panic("it didn't save just the one correction") }
+}
 
-  // A megabyte of abbreviations and marks.
+// A megabyte of abbreviations and marks.
+fn tidies_marks_among_abbreviations() {
   errand = "However, come at 3 p.m. Bring pads, etc. and tea.\n\n"
   io.save("letter.txt", errand.repeat(20_000) + "Good news.\n\nCall at noon. Love, Tom.")
   session([
@@ -78,8 +93,10 @@ fn main() {
   if io.read_text("letter.txt") != tidied {
     panic("it didn't tidy just the marks beside each edit")
   }
+}
 
-  // A megabyte in which each paragraph ends with a shared period.
+// A megabyte in which each paragraph ends with a shared period.
+fn keeps_to_the_last_paragraph() {
   visit = "Ask Dr. Lee, a well-known man, to come at 3 p.m.\n\n"
   io.save("letter.txt", visit.repeat(20_000) + "Call Prof. Kay or John for a follow-up at 5 a.m.")
   session([
@@ -93,8 +110,10 @@ fn main() {
   if io.read_text("letter.txt") != visit.repeat(20_000) + "Thanks\n" {
     panic("it didn't keep to the last paragraph")
   }
+}
 
-  // Ten thousand places in a megabyte, among twice as many shared periods.
+// Ten thousand places in a megabyte, among twice as many shared periods.
+fn changes_all_in_time() {
   reminder = "Ask Jon, a well-known man, to come at 3 p.m.\n\n"
     + "Bring the tea that we all like, and pads, cups, etc.\n\n"
   io.save("letter.txt", reminder.repeat(10_000))
@@ -109,8 +128,10 @@ fn main() {
   )
   changed = reminder.replace("Jon", "Tom").replace("3 p.m.", "noon.")
   if io.read_text("letter.txt") != changed.repeat(10_000) { panic("it didn't change every place") }
+}
 
-  // A megabyte on one line, in which each place has a mark of its own or a quote beside it.
+// A megabyte on one line, in which each place has a mark of its own or a quote beside it.
+fn changes_all_on_one_line_in_time() {
   bill = "Ann's aunt Ann paid $5 for an egg and “the girls' tea”, which was more than we had hoped to pay. "
   io.save("letter.txt", bill.repeat(10_000) + "Tom")
   session(
@@ -130,8 +151,10 @@ fn main() {
   if io.read_text("letter.txt") != paid.repeat(10_000) + "Tom\n" {
     panic("it didn't keep each mark with its word")
   }
+}
 
-  // A phrase whose text is a megabyte, which one run teaches and the next writes and finds.
+// A phrase whose text is a megabyte, which one run teaches and the next writes and finds.
+fn teaches_a_huge_phrase() {
   io.save("letter.txt", paragraph.repeat(20_000) + "Tom")
   session([
     ("select all", "Selected"),
