@@ -111,13 +111,5 @@ proof fn replacing_adds_returns(text: [u8]) {
   decreases text.size
   claim text.replace("\n", "\r\n") == with_returns(text)
 
-  if text.find_bytes("\n") is some(at) {
-    one_line_gets_no_return(text[..at])
-    replacing_adds_returns(text[at + 1..])
-  }
-}
-
-proof fn one_line_gets_no_return(text: [u8]) {
-  require not text.has('\n')
-  claim with_returns(text) == text
+  if text.find_bytes("\n") is some(at) { replacing_adds_returns(text[at + 1..]) }
 }
