@@ -28,15 +28,37 @@ pub fn way_of(written: Str) -> Text {
 pub fn find_possessive(text: Str, words: Str) -> Span? {
   if not prose.ends_with_word(words.trim_suffix(".")) { return none }
   wanted = way_of(words) + "'s"
+  runs_as_long_as(
+    wanted,
+    tokens.split(text),
+    token => token.span,
+    is_match: span => {
+      text[span.end - 1] is 's' | 'S' and way_of(span.text_in(text)) == wanted
+    },
+    limit: 1,
+  ).first()
+}
+
+// Finds the runs of `all` that have as many tokens as `wanted` does, and that `is_match` accepts.
+// It stops once it has `limit` of them.
+fn runs_as_long_as<T>(
+  wanted: Str,
+  all: [T],
+  span_of: fn(T) -> Span,
+  is_match: fn(Span) -> Bool,
+  limit: Size? = none,
+) -> List<Span> {
   size = tokens.split(wanted).size
-  all = tokens.split(text)
+  var spans = List<Span>()
   for at, first in all {
     last = all.get(at + size - 1) else break
-    span = Span { start: first.span.start, end: last.span.end }
-    if text[span.end - 1] is 's' | 'S' and way_of(span.text_in(text)) == wanted { return span }
+    span = Span { start: span_of(first).start, end: span_of(last).end }
+    if not is_match(span) { continue }
+    spans.push(span)
+    if spans.size == limit { break }
   }
 
-  none
+  spans
 }
 
 // Says whether the tokens of `text` in `span` sound, one by one, like those of `phrase`.
@@ -107,15 +129,9 @@ pub fn Index.find_name(self, text: Str, name: Name, may_guess: Bool) -> Matches 
 
 // Finds each run of whole tokens that is `wanted`, but for its capitals.
 fn Index.find_exact(self, text: Str, wanted: Str) -> List<Span> {
-  size = tokens.split(wanted).size
-  var spans = List<Span>()
-  for at, first in @entries {
-    last = @entries.get(at + size - 1) else break
-    span = Span { start: first.span.start, end: last.span.end }
-    if unicode.equals_no_case(span.text_in(text), wanted) { spans.push(span) }
-  }
-
-  spans
+  runs_as_long_as(wanted, @entries, entry => entry.span, is_match: span => {
+    unicode.equals_no_case(span.text_in(text), wanted)
+  })
 }
 
 // Returns the matches in the order of the text.
