@@ -50,7 +50,7 @@ pub fn is_suffix_at(text: Str, at: Size) -> Bool {
   suffixes.any(mark => text[..at].ends_with(mark) and end_of(text, at - mark.size) == at)
 }
 
-pub fn widened(text: Str, span: Span) -> Span {
+pub fn with_affixes(text: Str, span: Span) -> Span {
   claim reach.adds_own_marks(text, span, result)
 
   if span.is_empty() { return span }
@@ -66,7 +66,7 @@ pub fn replacement(text: Str, named: Span, pieces: [Piece]) -> Replacement {
   claim reach.adds_own_marks(text, named, result.span)
   claim result.pieces.size == pieces.size
 
-  whole = widened(text, named)
+  whole = with_affixes(text, named)
   if not has_any(whole.text_in(text), signs) and not has_any(whole.text_in(text), apostrophes) {
     return Replacement { span: named, pieces }
   }
@@ -140,7 +140,7 @@ fn pass_word_for_word(replaced: Str, pieces: [Piece], edit words: [Word]) {
   // A whole sentence is written afresh.
   if end_of(replaced, spans[spans.size - 1].end) < replaced.size { return }
   for at, span in spans {
-    whole = widened(replaced, span)
+    whole = with_affixes(replaced, span)
     (prefix, suffix) = (replaced[whole.start..span.start], replaced[span.end..whole.end])
     suits_suffix = if suffix == "%" { words[at].is_number } else { at == words.size - 1 }
     if words[at].is_number and is_kept(prefix, pieces) { words[at].prefix = prefix }

@@ -8,9 +8,9 @@ const pets = "Their dog and their cat."
 
 test "an ambiguous target changes nothing until a number is said" {
   var current = editor_after(pets, "change their to our")
-  expect current.letter.text == pets and current.letter.marks.choices.size == 2
+  expect current.letter.text == pets and current.letter.overlay.choices.size == 2
   say(edit current, each("2", "two", "too", "Choose two", "number 2", "pick to"))
-  expect current.letter.text == "Their dog and our cat." and current.letter.marks.choices == []
+  expect current.letter.text == "Their dog and our cat." and current.letter.overlay.choices == []
 }
 
 test "a number that isn't offered leaves the question open" {
@@ -52,12 +52,12 @@ test "a lone guess waits for a pick before it alters the letter" {
 
 test "cancel that closes one thing at a time, and the selection last" {
   var current = editor_after(pets, "select dog|delete their|help|cancel that")
-  expect current.letter.marks.cover is none and current.letter.marks.choices.size == 2
+  expect current.letter.overlay.cover is none and current.letter.overlay.choices.size == 2
   say(edit current, each("cancel", "cancel that"))
-  expect current.letter.marks.choices == []
-    and current.letter.marks.selection.text_in(pets) == "dog"
+  expect current.letter.overlay.choices == []
+    and current.letter.overlay.selection.text_in(pets) == "dog"
   say(edit current, "cancel that")
-  expect current.letter.marks.selection.is_empty()
+  expect current.letter.overlay.selection.is_empty()
 }
 
 // Words sound the same just if they have the same `sound`.
@@ -99,10 +99,10 @@ fn places(words: Words, phrase: Phrase) -> List<Span> {
 
 // Tries every number that's offered after `script`, and returns what each way of answering selects.
 fn outcomes(text: Str, script: Str) -> List<Span> {
-  marks = editor_after(text, script).letter.marks
-  if marks.choices.is_empty() { return [marks.selection] }
-  expect marks.selection.is_empty() and marks.choices.size > 1
-  answers = List.filled_by(marks.choices.size, index => "{script}|{index + 1}")
+  overlay = editor_after(text, script).letter.overlay
+  if overlay.choices.is_empty() { return [overlay.selection] }
+  expect overlay.selection.is_empty() and overlay.choices.size > 1
+  answers = List.filled_by(overlay.choices.size, index => "{script}|{index + 1}")
   answers.flat_map(answered => outcomes(text, answered))
 }
 

@@ -19,7 +19,7 @@ test "every place is changed, and one scratch puts them all back" {
 test "places are found by sound, and one that's already right is left out" {
   var current = Editor.new("Their dog is over there, and they're glad.")
   say(edit current, "replace all their with there")
-  expect current.letter.marks.choices.size == 2
+  expect current.letter.overlay.choices.size == 2
   say(edit current, "one")
   expect current.letter.text == "There dog is over there, and they're glad."
   expect say(edit current, "replace all their with there") == :done("Changed 1 place to “there”.")
@@ -153,7 +153,7 @@ test "places that are written in different ways wait for him to pick one way" {
   ] {
     var current = Editor.new(text)
     say(edit current, "change all {said}")
-    expect current.letter.text == text and current.letter.marks.choices.size == 2
+    expect current.letter.text == text and current.letter.overlay.choices.size == 2
     say(edit current, number)
     expect current.letter.text == expected
   }
@@ -166,7 +166,7 @@ test "places that are written in different ways wait for him to pick one way" {
 test "a word with its apostrophe is written in another way than one without" {
   text = "The Smiths came. The Smiths' dog too."
   var current = editor_after(text, "change all smiths to joneses")
-  expect current.letter.text == text and current.letter.marks.choices.size == 2
+  expect current.letter.text == text and current.letter.overlay.choices.size == 2
   expect say(edit current, "two") == :done("Changed 1 place to “joneses”.")
   expect current.letter.text == "The Smiths came. The Joneses' dog too."
 }
@@ -207,7 +207,7 @@ test "each way has one number, which changes all of its places and no others" (
 
   for at, way in ways {
     expect current.letter.text == letter_of(spellings)
-    expect current.letter.marks.choices.size == ways.size
+    expect current.letter.overlay.choices.size == ways.size
     say(edit current, "{at + 1}")
     expect current.letter.text == letter_of(spellings, way)
     say(edit current, "scratch that")

@@ -9,8 +9,8 @@ import ./prose
 const context_bytes = 16
 
 pub fn show(current: Letter) {
-  offered = current.marks.choices
-  first = current.marks.first_listed
+  offered = current.overlay.choices
+  first = current.overlay.first_listed
   listed = offered[first..].first_items(choices.page_size)
   title: Text = if offered.size == 1 {
     "Did you mean this? Say “one” or “cancel”"

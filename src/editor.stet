@@ -33,7 +33,7 @@ pub fn Editor.hear(edit self, utterance: Str, viewport: Viewport) -> Reply {
   claim before Editor.obey(_, command, _, _) {
     command == grammar.parse(
       grammar.words_of(utterance),
-      not (old @letter.marks.choices).is_empty(),
+      not (old @letter.overlay.choices).is_empty(),
       (old @book) else no_phrases,
     )
   }
@@ -61,7 +61,7 @@ pub fn Editor.hear(edit self, utterance: Str, viewport: Viewport) -> Reply {
 fn Editor.parse(self, words: [Text]) -> Command {
   grammar.parse(
     words,
-    is_choosing: not @letter.marks.choices.is_empty(),
+    is_choosing: not @letter.overlay.choices.is_empty(),
     book: @book else no_phrases,
   )
 }
@@ -91,22 +91,22 @@ pub fn Editor.hear_without_book(edit self, utterance: Str, viewport: Viewport) {
 pub fn Editor.last_utterance(self) -> Text? { @past.last()?.utterance }
 
 spec fn is_untouched(before: Letter, after: Letter) -> Bool {
-  after.text == before.text and after.marks.selection == before.marks.selection
+  after.text == before.text and after.overlay.selection == before.overlay.selection
 }
 
 spec fn is_unselected(before: Letter, after: Letter) -> Bool {
   after.text == before.text
-    and after.marks.selection.is_empty()
-    and after.marks.choices.is_empty()
-    and after.marks.cover is none
+    and after.overlay.selection.is_empty()
+    and after.overlay.choices.is_empty()
+    and after.overlay.cover is none
 }
 
 // The action has been taken at the choice's own places, and has changed no word outside them.
 spec fn is_carried_out(before: Letter, choice: Choice, after: Letter) -> Bool {
-  after.marks.choices.is_empty() and match choice.action {
-    :select => after.text == before.text and after.marks.selection == choice.span
-    :go(side) =>
-      after.text == before.text and is_beside(before.text, choice.span, side, after.marks.selection)
+  after.overlay.choices.is_empty() and match choice.action {
+    :select => after.text == before.text and after.overlay.selection == choice.span
+    :go(side) => after.text == before.text
+      and is_beside(before.text, choice.span, side, after.overlay.selection)
     :replace(_) if choice.part is :all(places) =>
       reach.is_edited_at_each(before.text, places, after.text)
     :replace(pieces) =>
@@ -149,7 +149,7 @@ fn Editor.obey(edit self, command: Command, utterance: Str, viewport: Viewport) 
   // A target that could mean several things changes nothing, and they're all offered.
   claim if command is :order(:act(readings)) and targets.find(old @letter, readings).size > 1 {
     is_untouched(old @letter, @letter)
-      and @letter.marks.choices == targets.find(old @letter, readings)
+      and @letter.overlay.choices == targets.find(old @letter, readings)
   }
 
   // Whatever the search says, nothing changes if two places sound like what he named.
@@ -161,7 +161,7 @@ fn Editor.obey(edit self, command: Command, utterance: Str, viewport: Viewport) 
   // on.
   claim if command is :order(:act(readings)) and targets.find(old @letter, readings) is [only] {
     if only.part is :start(_) or (only.is_guess and only.action is not :select | :go(_)) {
-      is_untouched(old @letter, @letter) and @letter.marks.choices == [only]
+      is_untouched(old @letter, @letter) and @letter.overlay.choices == [only]
     } else {
       is_carried_out(old @letter, only, @letter)
     }
@@ -173,12 +173,12 @@ fn Editor.obey(edit self, command: Command, utterance: Str, viewport: Viewport) 
 
   // A number acts at the choice that has that number. The start of a range only asks for its end.
   claim if command is :order(:pick(number)) {
-    match (old @letter.marks.choices).get(number - 1) {
-      none =>
-        is_untouched(old @letter, @letter) and @letter.marks.choices == old @letter.marks.choices
+    match (old @letter.overlay.choices).get(number - 1) {
+      none => is_untouched(old @letter, @letter)
+        and @letter.overlay.choices == old @letter.overlay.choices
       some(choice) => if choice.part is :start(last) {
         is_untouched(old @letter, @letter)
-          and @letter.marks.choices == targets.find_ends(old @letter.text, choice, last)
+          and @letter.overlay.choices == targets.find_ends(old @letter.text, choice, last)
       } else {
         is_carried_out(old @letter, choice, @letter)
       }
@@ -187,14 +187,14 @@ fn Editor.obey(edit self, command: Command, utterance: Str, viewport: Viewport) 
 
   // The numbers never outlive the text that they were found in.
   claim if command is :order(_) and @letter.text != old @letter.text {
-    @letter.marks.choices.is_empty()
+    @letter.overlay.choices.is_empty()
   }
 
   // Dictation takes the place of the selection, and of no other word.
   claim if command is :order(:dictate(pieces)) {
     reach.is_replaced_at(
       old @letter.text,
-      old @letter.marks.selection,
+      old @letter.overlay.selection,
       @letter.text,
       pieces.is_empty(),
     )
@@ -270,7 +270,7 @@ fn Editor.cross(edit self, step: Step) -> Step {
 fn Editor.scratch(edit self) -> Notice {
   if @book is none and ends_with_swap(@past) { return planner.no_book }
   step = @past.pop() else return :problem("There's nothing to scratch.")
-  was_idle = step.reversal == Change { marks: @letter.marks } and step.swap is none
+  was_idle = step.reversal == Change { overlay: @letter.overlay } and step.swap is none
   back = @cross(step)
   @scratched.push(back)
   if was_idle {
@@ -297,7 +297,7 @@ fn Editor.redo(edit self, utterance: Str) -> Notice {
 }
 
 fn Editor.record_idle(edit self, utterance: Str) {
-  @past.push(Step { utterance, reversal: Change { marks: @letter.marks } })
+  @past.push(Step { utterance, reversal: Change { overlay: @letter.overlay } })
 }
 
 // Says what crossing a step has done. `back` is what that returned.

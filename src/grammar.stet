@@ -80,7 +80,7 @@ pub fn parse(words: [Text], is_choosing: Bool, book: Book) -> Command {
     return :order(:dictate(pieces_of(words[1..], :literal)))
   }
 
-  phrase = phrase_of(words)
+  phrase = lowered(words)
   if phrase == "scratch that" or phrase == "undo that" { return :scratch }
   if phrase == "redo that" { return :redo }
   if fixed_order(phrase) is some(order) { return :order(order) }
@@ -91,7 +91,7 @@ pub fn parse(words: [Text], is_choosing: Bool, book: Book) -> Command {
   :order(if readings.is_empty() { :dictate(dictation.pieces(words, book)) } else { :act(readings) })
 }
 
-fn phrase_of(words: [Text]) -> Text { words.join(" ").lower_ascii() }
+fn lowered(words: [Text]) -> Text { words.join(" ").lower_ascii() }
 
 table fixed_order(phrase: Str) -> Order? {
   "select all"                                 => :act([Reading { target: :everything, action: :select }])
@@ -117,15 +117,15 @@ table fixed_order(phrase: Str) -> Order? {
 }
 
 fn book_order(words: [Text]) -> Order? {
-  if phrase_of(words) == "teach that" { return :teach([]) }
-  if words.size > 3 and phrase_of(words[..3]) == "teach that as" { return :teach(words[3..]) }
-  if words.size > 2 and phrase_of(words[..2]) == "forget phrase" { return :forget(words[2..]) }
+  if lowered(words) == "teach that" { return :teach([]) }
+  if words.size > 3 and lowered(words[..3]) == "teach that as" { return :teach(words[3..]) }
+  if words.size > 2 and lowered(words[..2]) == "forget phrase" { return :forget(words[2..]) }
   none
 }
 
 fn answer(words: [Text]) -> Order? {
-  if phrase_of(words) is "cancel" | "never mind" { return :cancel }
-  has_verb = phrase_of(words.first_items(1)) is "choose" | "pick" | "number"
+  if lowered(words) is "cancel" | "never mind" { return :cancel }
+  has_verb = lowered(words.first_items(1)) is "choose" | "pick" | "number"
   :pick(try numbers.parse(if has_verb { words[1..] } else { words }))
 }
 
@@ -205,7 +205,7 @@ fn acting_on(words: [Text], action: Action, book: Book) -> List<Reading> {
 
   // Few letters lack the word "that", and "delete that" would be useless if they all competed. But
   // "change that to which" may well mean the word.
-  named: List<Target> = if phrase_of(words) != "that" {
+  named: List<Target> = if lowered(words) != "that" {
     targets_named(words, book)
   } else if action is :replace([_, ..]) {
     [:that, :phrase(name_of(["that"], book))]
@@ -219,8 +219,8 @@ fn acting_on(words: [Text], action: Action, book: Book) -> List<Reading> {
 
 fn targets_named(words: [Text], book: Book) -> List<Target> {
   var found = phrases(words, book).map(name => Target.phrase(name))
-  if unit_named(phrase_of(words)) is some(unit) { found.push(unit) }
-  if words.size == 3 and phrase_of(words[..2]) == "the word" {
+  if unit_named(lowered(words)) is some(unit) { found.push(unit) }
+  if words.size == 3 and lowered(words[..2]) == "the word" {
     found.push(:phrase(name_of(words[2..], book)))
   }
 

@@ -19,7 +19,7 @@ spec fn adds_no_word(text: [u8], span: Span, wider: Span) -> Bool {
 }
 
 // Returns all that goes when `span` is deleted.
-pub fn widened(text: Str, span: Span, shared_periods: [Size]) -> Span {
+pub fn with_leftovers(text: Str, span: Span, shared_periods: [Size]) -> Span {
   claim adds_no_word(text, span, result)
 
   with_line_breaks(text, with_stranded_marks(text, with_hyphen(text, span), shared_periods))

@@ -10,10 +10,11 @@ pub data Letter {
   // The ends of the abbreviations and titles whose last dot is known to be a period too, in order.
   // The text can't always show that.
   shared_periods: List<Size> = [],
-  marks: Marks,
+  overlay: Overlay,
 }
 
-pub data Marks {
+// What lies over the text: the selection, the numbers and any sheet.
+pub data Overlay {
   // Dictation replaces this. When it's empty, it's the cursor.
   selection: Span,
   // A shared period has no room of its own, so this says which side of it the cursor is on.
@@ -30,26 +31,30 @@ pub data Marks {
 }
 
 // `shared_periods` is how they stand after the splice, and is only used with one.
-pub data Change { splice: Splice? = none, shared_periods: List<Size> = [], marks: Marks }
+pub data Change { splice: Splice? = none, shared_periods: List<Size> = [], overlay: Overlay }
 
 // An abbreviation or a title that ends a paragraph ends its sentence too.
 pub fn Letter.new(text: Str) -> Letter {
   shared_periods =
     units.split(text, :paragraph).filter_map(span => capitals.abbreviation_before(text, span.end))
-  Letter { text, shared_periods, marks: Marks { selection: Span.at(text.size), focus: text.size } }
+  Letter {
+    text,
+    shared_periods,
+    overlay: Overlay { selection: Span.at(text.size), focus: text.size },
+  }
 }
 
 // "That" is the selection, or else what was last written or corrected.
-pub fn Marks.that(self) -> Span? {
+pub fn Overlay.that(self) -> Span? {
   if @selection.is_empty() { @recent } else { @selection }
 }
 
 // Makes the change, and returns the one that reverses it.
 pub fn Letter.apply(edit self, change: Change) -> Change {
-  marks = replace(edit @marks, change.marks)
-  forward = change.splice else return Change { marks }
+  overlay = replace(edit @overlay, change.overlay)
+  forward = change.splice else return Change { overlay }
   backward = forward.inverse_in(@text)
   @text = forward.applied_to(@text)
   shared_periods = replace(edit @shared_periods, change.shared_periods)
-  Change { splice: backward, shared_periods, marks }
+  Change { splice: backward, shared_periods, overlay }
 }

@@ -3,21 +3,21 @@ import unicode
 import extra/tui { Frame, Style }
 import ./choices
 import ./layout { Viewport }
-import ./letter { Letter, Marks }
+import ./letter { Letter, Overlay }
 import ./phrase_book { Book }
 
 pub const label_style = Style { color: :yellow, reverse: true, bold: true }
 pub const match_style = Style { bold: true, underline: true }
 
 pub fn draw(edit frame: Frame, current: Letter, book: Book?, viewport: Viewport) {
-  if current.marks.cover is some(cover) {
+  if current.overlay.cover is some(cover) {
     (text, focus) = cover.shown(book)
     return draw_sheet(edit frame, text, focus, viewport)
   }
 
-  cursor = current.marks.selection.end
-  labels = choices.labels(current.marks.choices)
-  for row, span in layout.visible_rows(current.text, current.marks.focus, viewport, labels) {
+  cursor = current.overlay.selection.end
+  labels = choices.labels(current.overlay.choices)
+  for row, span in layout.visible_rows(current.text, current.overlay.focus, viewport, labels) {
     var at = span.start, column = 0
     if at == cursor { frame.cursor = (0, row) }
     for grapheme in unicode.graphemes(span.text_in(current.text)) {
@@ -27,7 +27,7 @@ pub fn draw(edit frame: Frame, current: Letter, book: Book?, viewport: Viewport)
       }
 
       glyph = layout.glyph(grapheme)
-      frame.put(column, row, glyph, style_at(current.marks, at))
+      frame.put(column, row, glyph, style_at(current.overlay, at))
       column += tui.display_width(glyph)
       at += grapheme.size
       if at == cursor { frame.cursor = (min(column, viewport.columns), row) }
@@ -47,11 +47,11 @@ fn draw_sheet(edit frame: Frame, text: Str, focus: Size, viewport: Viewport) {
 }
 
 // While there are choices, they're the only text that's underlined.
-fn style_at(marks: Marks, at: Size) -> Style {
-  begun = marks.choices.partition_point(choice => choice.place().start <= at)
-  if begun > 0 and marks.choices[begun - 1].place().has(at) { return match_style }
+fn style_at(overlay: Overlay, at: Size) -> Style {
+  begun = overlay.choices.partition_point(choice => choice.place().start <= at)
+  if begun > 0 and overlay.choices[begun - 1].place().has(at) { return match_style }
   Style {
-    reverse: marks.selection.has(at),
-    underline: marks.choices.is_empty() and marks.recent is some(recent) and recent.has(at),
+    reverse: overlay.selection.has(at),
+    underline: overlay.choices.is_empty() and overlay.recent is some(recent) and recent.has(at),
   }
 }

@@ -85,7 +85,7 @@ const nurse: List<(Str, Str)> = [("shivon", "Siobhan"), ("my nurse", "Ann")]
 
 // Returns the text of each numbered place.
 fn numbered(current: Editor) -> List<Text> {
-  current.letter.marks.choices.map(choice => "{choice.place().text_in(current.letter.text)}")
+  current.letter.overlay.choices.map(choice => "{choice.place().text_in(current.letter.text)}")
 }
 
 test "a phrase finds its text, and an ambiguous one waits for a number" {

@@ -8,7 +8,7 @@ import ./dictation
 import ./editor
 import ./grammar { Order }
 import ./layout { Direction, Viewport }
-import ./letter { Change, Letter, Marks }
+import ./letter { Change, Letter, Overlay }
 import ./phrase_book { Book, Lesson }
 import ./piece { Piece }
 import ./prose { Cursor, Writing }
@@ -27,7 +27,7 @@ pub fn plan(current: Letter, book: Book?, order: Order, viewport: Viewport) -> P
   var planned = plan_order(current, book, order, viewport)
 
   // A sheet mustn't hide what an utterance has done.
-  if order is not :open_help | :show_phrases | :turn_page(_) { planned.change.marks.cover = none }
+  if order is not :open_help | :show_phrases | :turn_page(_) { planned.change.overlay.cover = none }
   planned
 }
 
@@ -36,13 +36,14 @@ fn plan_order(current: Letter, book: Book?, order: Order, viewport: Viewport) ->
     :dictate(pieces) => dictate(current, book, pieces)
     :act(readings) => offer(current, book, targets.find(current, readings))
     :pick(number) => pick(current, book, number)
-    :open_help => mark(Marks { ..current.marks, cover: Cover { sheet: :help } })
-    :show_phrases => mark(Marks { ..current.marks, cover: Cover { sheet: :phrases } })
-    :close_help | :request(_) => mark(current.marks)
-    :teach(words) => teach(current, book else return mark(current.marks, no_book), words)
-    :forget(words) => forget(current.marks, book else return mark(current.marks, no_book), words)
-    :cancel if current.marks.cover is not none => mark(current.marks)
-    :cancel if not current.marks.choices.is_empty() => drop_choices(current.marks)
+    :open_help => keep_text(Overlay { ..current.overlay, cover: Cover { sheet: :help } })
+    :show_phrases => keep_text(Overlay { ..current.overlay, cover: Cover { sheet: :phrases } })
+    :close_help | :request(_) => keep_text(current.overlay)
+    :teach(words) => teach(current, book else return keep_text(current.overlay, no_book), words)
+    :forget(words) =>
+      forget(current.overlay, book else return keep_text(current.overlay, no_book), words)
+    :cancel if current.overlay.cover is not none => keep_text(current.overlay)
+    :cancel if not current.overlay.choices.is_empty() => drop_choices(current.overlay)
     :cancel | :unselect => unselect(current)
     :go_to_edge(:backward) => select(Span.at(0))
     :go_to_edge(:forward) => select(Span.at(current.text.size))
@@ -50,131 +51,138 @@ fn plan_order(current: Letter, book: Book?, order: Order, viewport: Viewport) ->
   }
 }
 
-// A plan that leaves the text alone.
-fn mark(marks: Marks, notice: Notice = :quiet) -> Plan { Plan { change: Change { marks }, notice } }
+fn keep_text(overlay: Overlay, notice: Notice = :quiet) -> Plan {
+  Plan { change: Change { overlay }, notice }
+}
 
 fn select(span: Span, period_side: Side? = none) -> Plan {
-  mark(Marks { selection: span, period_side, focus: span.start })
+  keep_text(Overlay { selection: span, period_side, focus: span.start })
 }
 
 pub const no_book: Notice = :problem("That can't be done while the phrase book can't be read.")
 
 fn teach(current: Letter, book: Book, words: [Text]) -> Plan {
-  that = current.marks.that() else Span.at(0)
+  that = current.overlay.that() else Span.at(0)
   text = unicode.trim(that.text_in(current.text))
   own_words = phrase_book.words_in(text)
   if own_words.is_empty() {
-    return mark(current.marks, :problem("Not taught: “that” has no word. Select the text first."))
+    return keep_text(
+      current.overlay,
+      :problem("Not taught: “that” has no word. Select the text first."),
+    )
   }
 
   phrase = phrase_book.phrase_of(if words.is_empty() { own_words } else { words })
   if dictation.is_mark_name(phrase) {
-    return mark(current.marks, :problem("Not taught: {quoted(phrase)} is the name of a mark."))
+    return keep_text(
+      current.overlay,
+      :problem("Not taught: {quoted(phrase)} is the name of a mark."),
+    )
   }
 
   remark = book.text_of(phrase).map(replaced => " It replaced {quoted(replaced)}.") else ""
   Plan {
-    ..mark(current.marks, :done("Taught {quoted(phrase)} for {quoted(text)}.{remark}")),
+    ..keep_text(current.overlay, :done("Taught {quoted(phrase)} for {quoted(text)}.{remark}")),
     lesson: Lesson { phrase, text },
   }
 }
 
-fn forget(marks: Marks, book: Book, words: [Text]) -> Plan {
+fn forget(overlay: Overlay, book: Book, words: [Text]) -> Plan {
   phrase = phrase_book.phrase_of(words)
   text = book.text_of(phrase)
-    else return mark(marks, :problem("There's no phrase {quoted(phrase)} to forget."))
+    else return keep_text(overlay, :problem("There's no phrase {quoted(phrase)} to forget."))
   Plan {
-    ..mark(marks, :done("Forgot {quoted(phrase)}, which stood for {quoted(text)}.")),
+    ..keep_text(overlay, :done("Forgot {quoted(phrase)}, which stood for {quoted(text)}.")),
     lesson: Lesson { phrase, text: none },
   }
 }
 
 fn turn_page(current: Letter, book: Book?, direction: Direction, viewport: Viewport) -> Plan {
-  if current.marks.cover is some(open) {
+  if current.overlay.cover is some(open) {
     (text, shown) = open.shown(book)
     cover = Cover { ..open, focus: layout.turn_page(text, shown, viewport, direction) }
-    return mark(Marks { ..current.marks, cover })
+    return keep_text(Overlay { ..current.overlay, cover })
   }
 
-  if not current.marks.choices.is_empty() { return turn_choices(current.marks, direction) }
-  focus = layout.turn_page(current.text, current.marks.focus, viewport, direction)
-  mark(Marks { ..current.marks, focus })
+  if not current.overlay.choices.is_empty() { return turn_choices(current.overlay, direction) }
+  focus = layout.turn_page(current.text, current.overlay.focus, viewport, direction)
+  keep_text(Overlay { ..current.overlay, focus })
 }
 
 fn dictate(current: Letter, book: Book?, pieces: [Piece]) -> Plan {
-  new = affixes.replacement(current.text, current.marks.selection, pieces)
+  new = affixes.replacement(current.text, current.overlay.selection, pieces)
   writing = prose.write(
     current.text,
     new.span,
     new.pieces,
     current.shared_periods,
-    current.marks.period_side,
+    current.overlay.period_side,
     is_dictated: true,
     follows_taught: phrase_book.follows_taught(book, current.text, new.span.start),
   )
 
   // The cursor goes past a mark that the new words have kept.
-  kept_size = affixes.widened(current.text, current.marks.selection).end - new.span.end
+  kept_size = affixes.with_affixes(current.text, current.overlay.selection).end - new.span.end
   end = writing.written.end + kept_size
-  marks = Marks {
+  overlay = Overlay {
     selection: Span.at(end),
     period_side: writing.period_side,
     recent: writing.written,
     focus: end,
   }
 
-  Plan { change: change_of(writing, marks) }
+  Plan { change: change_of(writing, overlay) }
 }
 
-fn change_of(writing: Writing, marks: Marks) -> Change {
-  Change { splice: writing.splice, shared_periods: writing.shared_periods, marks }
+fn change_of(writing: Writing, overlay: Overlay) -> Change {
+  Change { splice: writing.splice, shared_periods: writing.shared_periods, overlay }
 }
 
 const not_found = "Nothing matches that. To write it down instead, say “literally” first."
 
 fn offer(current: Letter, book: Book?, offered: [Choice]) -> Plan {
   match offered {
-    [] => mark(current.marks, :problem(not_found))
+    [] => keep_text(current.overlay, :problem(not_found))
     [only] if only.part is not :start(_) and not only.needs_consent() =>
       carry_out(current, book, only)
-    else => ask(current.marks, offered)
+    else => ask(current.overlay, offered)
   }
 }
 
 // The screen goes to the choice that's nearest to what it was showing. But "change all" is what he
 // most likely meant, so that mustn't be left on another page.
-fn ask(marks: Marks, offered: [Choice]) -> Plan {
-  nearest = offered.find_min_by(choice => (choice.place().start - marks.focus).abs())
+fn ask(overlay: Overlay, offered: [Choice]) -> Plan {
+  nearest = offered.find_min_by(choice => (choice.place().start - overlay.focus).abs())
     else panic("there's nothing to ask")
   shown = offered.find_where(choice => choice.part is :all(_)) else nearest
-  show_choice(Marks { ..marks, choices: offered }, shown)
+  show_choice(Overlay { ..overlay, choices: offered }, shown)
 }
 
-fn show_choice(marks: Marks, index: Size) -> Plan {
+fn show_choice(overlay: Overlay, index: Size) -> Plan {
   first_listed = index - index % choices.page_size
-  mark(Marks { ..marks, first_listed, focus: marks.choices[index].place().start })
+  keep_text(Overlay { ..overlay, first_listed, focus: overlay.choices[index].place().start })
 }
 
-fn turn_choices(marks: Marks, direction: Direction) -> Plan {
-  index = marks.first_listed + direction.sign * choices.page_size
-  if 0 <= index < marks.choices.size { return show_choice(marks, index) }
-  mark(marks, :problem("There are no more choices that way."))
+fn turn_choices(overlay: Overlay, direction: Direction) -> Plan {
+  index = overlay.first_listed + direction.sign * choices.page_size
+  if 0 <= index < overlay.choices.size { return show_choice(overlay, index) }
+  keep_text(overlay, :problem("There are no more choices that way."))
 }
 
 fn pick(current: Letter, book: Book?, number: Int) -> Plan {
-  choice = current.marks.choices.get(number - 1)
-    else return mark(current.marks, :problem("There's no number {number}."))
+  choice = current.overlay.choices.get(number - 1)
+    else return keep_text(current.overlay, :problem("There's no number {number}."))
   :start(last) = choice.part else return carry_out(current, book, choice)
-  ask(current.marks, targets.find_ends(current.text, choice, last))
+  ask(current.overlay, targets.find_ends(current.text, choice, last))
 }
 
-fn drop_choices(marks: Marks) -> Plan {
-  mark(Marks { ..marks, focus: marks.selection.end, choices: [], first_listed: 0 })
+fn drop_choices(overlay: Overlay) -> Plan {
+  keep_text(Overlay { ..overlay, focus: overlay.selection.end, choices: [], first_listed: 0 })
 }
 
 fn unselect(current: Letter) -> Plan {
   Cursor { position, period_side } = cursor_of(current)
-  drop_choices(Marks { ..current.marks, selection: Span.at(position), period_side })
+  drop_choices(Overlay { ..current.overlay, selection: Span.at(position), period_side })
 }
 
 fn carry_out(current: Letter, book: Book?, choice: Choice) -> Plan {
@@ -213,7 +221,7 @@ fn beside(current: Letter, choice: Choice, side: Side) -> (Span, Side?) {
   claim editor.is_beside(current.text, choice.span, side, result.0)
 
   dotted = prose.with_abbreviation_dot(current.text, choice.span, current.shared_periods)
-  place = affixes.widened(current.text, dotted).edge(side)
+  place = affixes.with_affixes(current.text, dotted).edge(side)
   (place, if side is :after { side_of_period(current, choice, place) } else { none })
 }
 
@@ -258,10 +266,10 @@ fn write_at_each(current: Letter, book: Book?, places: [Span], pieces: [Piece]) 
 
 // Returns where the cursor is once the selection has been dropped.
 fn cursor_of(current: Letter) -> Cursor {
-  selection = current.marks.selection
+  selection = current.overlay.selection
   (place, period_side) = beside(current, Choice { span: selection, action: :go(:after) }, :after)
   if place.end > selection.end { return Cursor { position: place.end, period_side } }
-  Cursor { position: selection.end, period_side: current.marks.period_side }
+  Cursor { position: selection.end, period_side: current.overlay.period_side }
 }
 
 fn recase(current: Letter, span: Span, case: Case) -> Plan {
@@ -289,14 +297,14 @@ fn moved_by_case(text: Str, span: Span, case: Case, positions: [Size]) -> List<S
 
 // Shows the correction. `cursor` is where the old one has come to, so that dictation can carry on.
 fn correct(writing: Writing, cursor: Cursor, message: Str) -> Plan {
-  marks = Marks {
+  overlay = Overlay {
     selection: Span.at(cursor.position),
     period_side: cursor.period_side,
     recent: writing.written,
     focus: writing.written.start,
   }
 
-  Plan { change: change_of(writing, marks), notice: :done(message) }
+  Plan { change: change_of(writing, overlay), notice: :done(message) }
 }
 
 // A message quotes only the ends of a long passage, so that it leaves room for the letter.

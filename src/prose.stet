@@ -30,7 +30,7 @@ pub data Writing {
   replaced_period: Size? = none,
 }
 
-// `period_side` is as in a letter's Marks.
+// `period_side` is as in a letter's Overlay.
 pub data Cursor { position: Size, period_side: Side? = none }
 
 // Returns where the cursor is once `named` has been written over. One that was in front of those
@@ -90,8 +90,8 @@ pub fn write(
     // A sentence that goes altogether takes its period along.
     keeps_dot = loses_period and not capitals.starts_sentence(text, span.start, shared_periods)
     deleted = Span { start: span.start, end: if keeps_dot { span.end - 1 } else { span.end } }
-    widened = leftovers.widened(text, deleted, shared_periods)
-    writing = fit(text, widened, [], shared_periods, ending)
+    whole = leftovers.with_leftovers(text, deleted, shared_periods)
+    writing = fit(text, whole, [], shared_periods, ending)
     return Writing { ..writing, period_origin: if keeps_dot { span.end } else { none } }
   }
 

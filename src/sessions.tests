@@ -101,13 +101,13 @@ test "whatever leaves numbers on the screen has changed nothing" (sayings: List<
     var frame = Frame.new((viewport.columns + 1, viewport.rows))
     page.draw(edit frame, current.letter, current.book, viewport)
 
-    marks = current.letter.marks
-    expect current.letter.text.slice(marks.selection.start, marks.selection.end) is not none
-    if not marks.choices.is_empty() {
+    overlay = current.letter.overlay
+    expect current.letter.text.slice(overlay.selection.start, overlay.selection.end) is not none
+    if not overlay.choices.is_empty() {
       // Scratching a pick brings back the numbers along with the earlier text, as tested above.
       expect is_scratch(saying.utterance())
-        or (current.letter.text == before.text and marks.selection == before.marks.selection)
-      expect marks.cover is not none or frame.text().contains("[")
+        or (current.letter.text == before.text and overlay.selection == before.overlay.selection)
+      expect overlay.cover is not none or frame.text().contains("[")
     }
   }
 }
@@ -117,7 +117,7 @@ test "literally writes down any command, in any state" (sayings: List<Saying>, l
   for saying in sayings { _ = current.hear(saying.utterance(), viewport) }
 
   reply = current.hear("literally {last.utterance()}", viewport)
-  written = current.letter.marks.recent else panic("nothing was written")
+  written = current.letter.overlay.recent else panic("nothing was written")
   expect unicode.equals_no_case(written.text_in(current.letter.text), last.utterance())
   expect reply.request is none
 }
@@ -204,7 +204,7 @@ test "among abbreviations and titles, each period stays on a dot, and a scratch 
     (x, y) = (one_of(dotted_vocabulary, saying.x), one_of(dotted_vocabulary, saying.y))
     utterance = one_of(forms, saying.form).replace("X", x).replace("Y", y)
     for said in [utterance, "one"] {
-      if is_scratch(said) or (said == "one" and current.letter.marks.choices.is_empty()) {
+      if is_scratch(said) or (said == "one" and current.letter.overlay.choices.is_empty()) {
         continue
       }
 

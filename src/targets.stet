@@ -66,7 +66,7 @@ spec fn has_one_way(text: Str, choice: Choice) -> Bool {
 }
 
 fn way_at(text: Str, place: Span) -> Text {
-  search.way_of(affixes.widened(text, place).text_in(text))
+  search.way_of(affixes.with_affixes(text, place).text_in(text))
 }
 
 // Returns the choices in the order of the letter. There are guesses only if nothing is sure, and he
@@ -180,7 +180,7 @@ fn locate(current: Letter, index: Index, reading: Reading, may_guess: Bool) -> L
     }
   }
 
-  selection = current.marks.selection
+  selection = current.overlay.selection
   match reading.target {
     :phrase(name) | :all(name) =>
       choices_at(index.find_name(current.text, name, may_guess), reading)
@@ -192,7 +192,7 @@ fn locate(current: Letter, index: Index, reading: Reading, may_guess: Bool) -> L
       found = units.find(current.text, current.shared_periods, selection, relation, unit)
       choice_at(current, found, reading.action)
     }
-    :that => choice_at(current, current.marks.that(), reading.action)
+    :that => choice_at(current, current.overlay.that(), reading.action)
     :everything => choice_at(current, Span { start: 0, end: current.text.size }, reading.action)
   }
 }

@@ -34,7 +34,7 @@ test "a number in digits competes with the same one in words" {
 
 fn selected_after(text: Str, script: Str) -> Text {
   current = editor_after(text, script).letter
-  current.marks.selection.text_in(current.text)
+  current.overlay.selection.text_in(current.text)
 }
 
 test "a range runs from one phrase through another" {
@@ -80,7 +80,7 @@ test "previous and next count from wherever the cursor is" {
 }
 
 test "such a name competes with the same words in the letter" {
-  expect editor_after("The last word is mine", "delete last word").letter.marks.choices.size == 2
+  expect editor_after("The last word is mine", "delete last word").letter.overlay.choices.size == 2
 }
 
 test "that is the selection, or else what was just written" {
@@ -88,5 +88,6 @@ test "that is the selection, or else what was just written" {
   expect text_after("I know that.", "select know|delete that") == "I that."
   expect text_after("I know that.", "we left|delete that|delete that") == "I know that."
   expect text_after("I know that.", "we left|delete the word that") == "I know. We left"
-  expect editor_after("I know that.", "we left|change that to this").letter.marks.choices.size == 2
+  expect editor_after("I know that.", "we left|change that to this").letter.overlay.choices.size
+    == 2
 }

@@ -16,7 +16,7 @@ pub fn show(edit app: App) {
 
   title = app.file.path.display() + if app.is_saved() { "" } else { " (not saved)" }
   ui.panel(title, height: :fill, padding: (1, 0), () => show_letter(edit app))
-  if not app.editor.letter.marks.choices.is_empty() { choice_list.show(app.editor.letter) }
+  if not app.editor.letter.overlay.choices.is_empty() { choice_list.show(app.editor.letter) }
   ui.column(height: :fit, padding: (1, 0), () => {
     show_notice(app.notice)
     ui.label(hint(app), style: Style { dim: true })
@@ -44,7 +44,7 @@ fn show_notice(notice: Notice) {
 }
 
 fn hint(app: App) -> Text {
-  if app.editor.letter.marks.cover is not none { return "Say “close help”, or just carry on." }
+  if app.editor.letter.overlay.cover is not none { return "Say “close help”, or just carry on." }
   utterance = app.editor.last_utterance() else return "Start dictating, or say “help”."
   "“Scratch that” would reverse: {utterance}"
 }
