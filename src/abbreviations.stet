@@ -1,6 +1,6 @@
 // Words such as "p.m." and "etc.", whose last dot is also the period if they end a sentence.
 import unicode
-import ./prose
+import ./characters { is_word_char }
 
 // Says whether `text` ends with "etc.", "vs.", or two or more letters that each have a period.
 pub fn is_at_end(text: Str) -> Bool {
@@ -13,7 +13,7 @@ pub fn is_at_end(text: Str) -> Bool {
 // If `text` ends with a dot, returns the word in front of it, with any dots inside that.
 pub fn last_dotted_word(text: Str) -> Text? {
   if not text.ends_with(".") { return none }
-  (_, run) = unicode.split_suffix_where(text, char => char == '.' or prose.is_word_char(char))
+  (_, run) = unicode.split_suffix_where(text, char => char == '.' or is_word_char(char))
   word = run.split_text("..").last() else panic("a split has no parts")
   word.trim_start_chars(".").trim_suffix(".")
 }

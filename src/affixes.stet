@@ -1,6 +1,7 @@
 // The marks that belong to a word: a number's sign, as in $5 and 50%, and the apostrophe of girls'.
 // He names the word without them.
 import unicode
+import ./characters { has_word, is_word_char, starts_with_word }
 import ./numbers
 import ./piece { Piece }
 import ./prose
@@ -19,7 +20,7 @@ pub fn start_of(text: Str, start: Size) -> Size {
   claim result == start or reach.is_prefix(text, result, start)
 
   mark = prefixes.first_where(one => text[..start].ends_with(one)) else return start
-  (word, _) = unicode.split_prefix_where(text[start..], prose.is_word_char)
+  (word, _) = unicode.split_prefix_where(text[start..], is_word_char)
   if numbers.is_number(word) { start - mark.size } else { start }
 }
 
@@ -28,12 +29,12 @@ pub fn end_of(text: Str, end: Size) -> Size {
   claim result == end or reach.is_suffix(text, end, result)
 
   mark = suffixes.first_where(one => text[end..].starts_with(one)) else return end
-  (_, word) = unicode.split_suffix_where(text[..end], prose.is_word_char)
+  (_, word) = unicode.split_suffix_where(text[..end], is_word_char)
   belongs = if mark == "%" {
     numbers.is_number(word)
   } else {
     ends_in_s(word)
-      and not prose.starts_with_word(text[end + mark.size..])
+      and not starts_with_word(text[end + mark.size..])
       and not quotes.is_single_open(text[..end])
   }
 
@@ -152,7 +153,7 @@ fn is_kept(mark: Str, pieces: [Piece]) -> Bool {
   if has_any(mark, signs) { return not pieces.any(piece => has_any(piece.text, signs)) }
   has_any(mark, apostrophes)
     and not pieces.any(piece => has_any(piece.text, apostrophes))
-    and pieces.last_where(piece => prose.has_word(piece.text)) is some(last)
+    and pieces.last_where(piece => has_word(piece.text)) is some(last)
     and ends_in_s(last.text)
 }
 

@@ -1,7 +1,7 @@
 // Where English puts a capital letter.
 import unicode
 import ./abbreviations
-import ./prose
+import ./characters { is_word_char }
 import ./quotes
 
 fn word_set(words: Str) -> Set<Text> { Set.of(words.words().map(word => "{word}")) }
@@ -45,7 +45,7 @@ pub fn is_common(word: Str, after: Str) -> Bool {
 
 // This leaves out abbreviations, and half of a word such as So-yeon.
 pub fn starts_with_common_word(text: Str) -> Bool {
-  (word, rest) = unicode.split_prefix_where(text, prose.is_word_char)
+  (word, rest) = unicode.split_prefix_where(text, is_word_char)
   is_listed(word, rest) and is_common(word, rest) and not rest.starts_with("-")
 }
 
@@ -187,7 +187,7 @@ pub fn shows_new_sentence(text: Str) -> Bool {
 // Says whether `text` starts with a pause, or with a word that lacks a sentence's capital.
 pub fn shows_same_sentence(text: Str) -> Bool {
   (_, rest) = unicode.split_prefix_where(text, is_blank_or_enclosing)
-  (word, _) = unicode.split_prefix_where(rest, prose.is_word_char)
+  (word, _) = unicode.split_prefix_where(rest, is_word_char)
   rest.get(0) is some(',' | ';' | ':') or capitalized(word) != word
 }
 

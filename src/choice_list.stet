@@ -2,6 +2,7 @@
 import extra/term_ui as ui
 import extra/tui { Run, Style }
 import ./choices { Choice }
+import ./excerpts { excerpt, on_one_line }
 import ./letter { Letter }
 import ./page
 import ./prose
@@ -39,9 +40,9 @@ fn row(text: Str, index: Size, choice: Choice) -> List<Run> {
     Run { text: " {describe(choice)}" },
     Run { text: if choice.part is :start(_) { ", starting at: " } else { ": " } },
     Run { text: if before.size < choice.span.start { "…" } else { "" } },
-    Run { text: prose.on_one_line(before) },
-    Run { text: prose.excerpt(choice.span.text_in(text)), style: page.match_style },
-    Run { text: prose.on_one_line(after) },
+    Run { text: on_one_line(before) },
+    Run { text: excerpt(choice.span.text_in(text)), style: page.match_style },
+    Run { text: on_one_line(after) },
     Run { text: if choice.span.end + after.size < text.size { "…" } else { "" } },
   ]
 }
@@ -51,10 +52,10 @@ fn describe(choice: Choice) -> Text {
     :select => "Select"
     :go(side) => "Go {side.name}"
     :recase(case) => case.verb
-    :insert(side, pieces) => "Insert “{prose.excerpt(prose.joined(pieces))}” {side.name}"
+    :insert(side, pieces) => "Insert “{excerpt(prose.joined(pieces))}” {side.name}"
     :replace([]) => "Delete"
     :replace(pieces) if choice.part is :all(_) =>
-      "Change every one to “{prose.excerpt(prose.joined(pieces))}”"
-    :replace(pieces) => "Change to “{prose.excerpt(prose.joined(pieces))}”"
+      "Change every one to “{excerpt(prose.joined(pieces))}”"
+    :replace(pieces) => "Change to “{excerpt(prose.joined(pieces))}”"
   }
 }

@@ -1,6 +1,7 @@
 // A letter, the phrase book and their history, which has one step for each utterance.
 import ./capitals
 import ./choices { Choice }
+import ./excerpts { quoted }
 import ./grammar { Command, Request }
 import ./layout { Viewport }
 import ./letter { Change, Letter }
@@ -274,7 +275,7 @@ fn Editor.scratch(edit self) -> Notice {
   back = @cross(step)
   @scratched.push(back)
   if was_idle {
-    return :done("Scratched {planner.quoted(step.utterance)}, which hadn't changed the letter.")
+    return :done("Scratched {quoted(step.utterance)}, which hadn't changed the letter.")
   }
 
   report("Scratched", back)
@@ -302,15 +303,15 @@ fn Editor.record_idle(edit self, utterance: Str) {
 
 // Says what crossing a step has done. `back` is what that returned.
 fn report(verb: Str, back: Step) -> Notice {
-  crossed = "{verb} {planner.quoted(back.utterance)}."
+  crossed = "{verb} {quoted(back.utterance)}."
   swap = back.swap else return :done(crossed)
-  phrase = planner.quoted(swap.phrase)
+  phrase = quoted(swap.phrase)
   if swap.is_overtaken {
     return :problem("Another letter has since changed {phrase}, so it's left as it is.")
   }
 
   text = swap.expected?.text else return :done("{crossed} {phrase} is no longer a phrase.")
-  :done("{crossed} {phrase} stands for {planner.quoted(text)}.")
+  :done("{crossed} {phrase} stands for {quoted(text)}.")
 }
 
 // Whatever was said, one scratch puts back the letter, the book's phrases and the history as they

@@ -2,7 +2,8 @@
 import unicode
 import ./affixes
 import ./capitals
-import ./prose { blanks }
+import ./characters { blanks, ends_with_word, is_line_start, starts_with_word }
+import ./prose
 import ./quotes
 import ./reach
 import ./splice { Span }
@@ -43,10 +44,10 @@ fn joins_words(text: Str, at: Int) -> Bool {
   claim if result { reach.is_inner_hyphen(text, at) }
 
   text.get(at) == '-'
-    and (prose.ends_with_word(text[..at])
+    and (ends_with_word(text[..at])
       or capitals.ends_with_own_dot(text[..at])
       or affixes.is_suffix_at(text, at))
-    and (prose.starts_with_word(text[at + 1..]) or affixes.is_prefix_at(text, at + 1))
+    and (starts_with_word(text[at + 1..]) or affixes.is_prefix_at(text, at + 1))
 }
 
 // A paragraph that's emptied takes the line breaks after it.
@@ -100,11 +101,6 @@ fn with_stranded_marks(text: Str, span: Span, shared_periods: [Size]) -> Span {
   if first.is_empty() { return span }
   if second.bytes.last() is not some('.' | '?' | '!') { return with_second }
   with_stranded_marks(text, Span { start: left.size - first.size, end: span.end }, shared_periods)
-}
-
-pub fn is_line_start(before: Str) -> Bool {
-  rest = before.trim_end_chars(blanks)
-  rest.is_empty() or rest.ends_with("\n")
 }
 
 // Marks that are side by side count as one, even with spaces between them, as in ". . .".

@@ -3,7 +3,7 @@ import json { Json }
 import unicode
 import ./abbreviations
 import ./capitals
-import ./prose
+import ./characters { blanks, ends_with_word }
 import ./tokens
 
 // A forgotten phrase has no text. `serial` is the number of the change that made the entry, so a
@@ -39,13 +39,13 @@ pub fn is_link(text: Str) -> Bool { text.ends_with("/") and text.chars.any(unico
 
 // Says whether a link, or a text that ends with a dot, is in the book and just before `position`.
 pub fn follows_taught(book: Book?, text: Str, position: Size) -> Bool {
-  before = text[..position].trim_end_chars(prose.blanks)
+  before = text[..position].trim_end_chars(blanks)
   if before.bytes.last() is not some('/' | '.') { return false }
   book is some(known) and known.entries.any((_, entry) => {
     entry.text is some(taught)
       and (is_link(taught) or taught.ends_with("."))
       and unicode.equals_no_case(before.last_bytes(taught.size), taught)
-      and not prose.ends_with_word(before.trim_suffix(before.last_bytes(taught.size)))
+      and not ends_with_word(before.trim_suffix(before.last_bytes(taught.size)))
   })
 }
 

@@ -6,6 +6,7 @@ import ./capitals { Case }
 import ./choices { Choice }
 import ./dictation
 import ./editor
+import ./excerpts { quoted }
 import ./grammar { Order }
 import ./layout { Direction, Viewport }
 import ./letter { Change, Letter, Overlay }
@@ -306,6 +307,3 @@ fn correct(writing: Writing, cursor: Cursor, message: Str) -> Plan {
 
   Plan { change: change_of(writing, overlay), notice: :done(message) }
 }
-
-// A message quotes only the ends of a long passage, so that it leaves room for the letter.
-pub fn quoted(text: Str) -> Text { "“{prose.excerpt(text)}”" }

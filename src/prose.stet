@@ -4,6 +4,9 @@ import unicode
 import ./abbreviations
 import ./affixes
 import ./capitals
+import ./characters {
+  blanks, ends_with_word, has_word, is_line_start, is_word_char, starts_with_word,
+}
 import ./leftovers
 import ./phrase_book
 import ./piece { Piece }
@@ -11,8 +14,6 @@ import ./quotes
 import ./reach
 import ./splice { Side, Span, Splice }
 import ./tokens
-
-pub const blanks = ascii_set(" \t")
 
 // A dot that the editor adds isn't a period that he said.
 const dot = Piece { text: ".", source: :literal }
@@ -242,7 +243,7 @@ fn fit(
   right_gap = text[gap_start..right_start]
   out.add(match pieces.last()?.text {
     // If whole lines go, the next one keeps its own indent.
-    none if replaced.ends_with("\n") and leftovers.is_line_start(left) => right_gap
+    none if replaced.ends_with("\n") and is_line_start(left) => right_gap
     none => out.gap(right, left_gap)
     some(last) if end_alike(replaced, last) => right_gap
     some(last) if last.ends_with("\n") => ""
@@ -387,17 +388,6 @@ pub fn joined(pieces: [Piece]) -> Text {
   out.text
 }
 
-pub fn on_one_line(text: Str) -> Text { text.replace("\n", "¶") }
-
-const max_excerpt_bytes = 30
-
-// Shortens a passage to its two ends, for a message.
-pub fn excerpt(text: Str) -> Text {
-  if text.size <= max_excerpt_bytes { return on_one_line(text) }
-  half = max_excerpt_bytes / 2
-  on_one_line("{text.first_bytes(half)}…{text.last_bytes(half)}")
-}
-
 // Returns what goes between the passage and `right`, where `existing` is the space that's there
 // now.
 fn Passage.gap(self, right: Str, existing: Str) -> Text {
@@ -528,10 +518,6 @@ fn is_false_start(text: Str) -> Bool {
   capitals.is_capitalized(text) and text.bytes.last() is some('.' | '?' | '!')
 }
 
-pub fn is_word_char(char: Char) -> Bool {
-  not char.is_space() and not unicode.is_punctuation_or_symbol(char)
-}
-
 // The dots in "..." and ".5" aren't periods.
 pub fn starts_with_period(text: Str) -> Bool {
   text.strip_prefix(".") is some(rest) and not rest.starts_with(".") and not starts_with_word(rest)
@@ -542,16 +528,4 @@ fn ends_with_own_mark(text: Str) -> Bool {
   (rest, _) = unicode.split_suffix_where(text, capitals.is_blank_or_enclosing)
   rest.bytes.last() is some(',' | ';' | ':' | '.' | '?' | '!')
     and not capitals.ends_with_own_dot(rest)
-}
-
-pub fn has_word(text: Str) -> Bool { text.chars.any(is_word_char) }
-
-pub fn starts_with_word(text: Str) -> Bool {
-  var rest = text
-  rest.next_char() is some(char) and is_word_char(char)
-}
-
-pub fn ends_with_word(text: Str) -> Bool {
-  var rest = text
-  rest.next_back() is some(char) and is_word_char(char)
 }

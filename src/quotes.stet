@@ -1,5 +1,5 @@
 // Which quotes and brackets open, and which close.
-import ./prose
+import ./characters { is_word_char }
 import ./reach
 import ./splice { Span }
 
@@ -58,13 +58,11 @@ pub fn is_single_open(before: Str) -> Bool {
   while rest.next_back() is some(char) and char != '\n' {
     if char is '\'' | '‘' | '’' {
       previous = last_char(rest)
-      if not prose.is_word_char(next) {
+      if not is_word_char(next) {
         return char == '‘' or (char == '\'' and previous.is_space() and not next.is_space())
       }
 
-      if char != '’' and not prose.is_word_char(previous) and previous is not '.' | ')' {
-        return true
-      }
+      if char != '’' and not is_word_char(previous) and previous is not '.' | ')' { return true }
     }
 
     next = char

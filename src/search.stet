@@ -1,6 +1,6 @@
 // Finds a spoken phrase in a text, by its spelling or its sound.
 import unicode
-import ./prose
+import ./characters { ends_with_word }
 import ./quotes
 import ./sound
 import ./splice { Span }
@@ -26,7 +26,7 @@ pub fn way_of(written: Str) -> Text {
 
 // Returns the first place where `text` has `words` with an 's, written in the same way.
 pub fn find_possessive(text: Str, words: Str) -> Span? {
-  if not prose.ends_with_word(words.trim_suffix(".")) { return none }
+  if not ends_with_word(words.trim_suffix(".")) { return none }
   wanted = way_of(words) + "'s"
   runs_as_long_as(
     wanted,

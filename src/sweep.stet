@@ -5,6 +5,7 @@
 import unicode
 import ./affixes
 import ./capitals
+import ./characters { blanks, is_word_char }
 import ./phrase_book { Book }
 import ./piece { Piece }
 import ./prose { Cursor }
@@ -155,7 +156,7 @@ fn context_start(text: Str, place_start: Size) -> Size {
 
 // The place may yet take in an abbreviation's dot, or a period.
 fn context_end(text: Str, place_end: Size) -> Size {
-  after = text[place_end..].trim_start_chars(prose.blanks).trim_prefix(".")
+  after = text[place_end..].trim_start_chars(blanks).trim_prefix(".")
   var (_, rest) = unicode.split_prefix_where(after, is_gap)
   while rest.next_char() is some(char) and is_in_word(char, rest.starts_with(".")) {}
 
@@ -167,5 +168,5 @@ fn is_gap(char: Char) -> Bool { char.is_space() or capitals.is_blank_or_enclosin
 
 // Single dots are part of a word, since it may be an abbreviation.
 fn is_in_word(char: Char, is_dot_next: Bool) -> Bool {
-  prose.is_word_char(char) or char == '\'' or (char == '.' and not is_dot_next)
+  is_word_char(char) or char == '\'' or (char == '.' and not is_dot_next)
 }

@@ -26,7 +26,7 @@ data Outcome { text: Text, shared_periods: List<Size>, cursor: Cursor, count: Si
 
 // Finds `words` again, as they are or with the first letter in the other case.
 fn ending_at(text: Str, end: Size, words: Str) -> Span {
-  (marks, word) = unicode.split_prefix_where(words, char => not prose.is_word_char(char))
+  (marks, word) = unicode.split_prefix_where(words, char => not is_word_char(char))
   first = marks + word.first_chars(1)
   rest = words[first.size..]
   spellings: List<Text> = [words, unicode.upper(first) + rest, unicode.lower(first) + rest]

@@ -1,5 +1,5 @@
 // Splits a text into the things that can be named aloud.
-import ./prose
+import ./characters { is_word_char }
 import ./splice { Span }
 
 // A `line_break` covers a whole run of them.
@@ -31,7 +31,7 @@ pub fn words(text: Str) -> List<Span> {
 // Returns none for a space, which is part of no token.
 pub fn kind_starting_with(char: Char) -> Kind? {
   if char == '\n' { return :line_break }
-  if char.is_space() { none } else if prose.is_word_char(char) { :word } else { :mark }
+  if char.is_space() { none } else if is_word_char(char) { :word } else { :mark }
 }
 
 // Skips the rest of a word, which may hold marks, as don't, example.org and 10:30 do.
@@ -42,9 +42,9 @@ fn after_word(text: Str) -> Str {
     char = ahead.next_char() else return rest
     next = ahead.next_char() else ' '
     is_inside = match char {
-      '\'' | '’' | '.' => prose.is_word_char(next)
+      '\'' | '’' | '.' => is_word_char(next)
       ',' | ':' => next.is_digit()
-      else => prose.is_word_char(char)
+      else => is_word_char(char)
     }
 
     if not is_inside { return rest }
