@@ -5,21 +5,21 @@ import ./characters { has_word, is_word_char, starts_with_word }
 import ./numbers
 import ./piece { Piece }
 import ./prose
+import ./punctuation { currency_signs }
 import ./quotes
 import ./reach
 import ./splice { Span }
 import ./tokens
 
-const prefixes: List<Text> = ["$", "£", "€"]
 const apostrophes: List<Text> = ["'", "’"]
 const suffixes = apostrophes + ["%"]
-const signs = prefixes + ["%"]
+const signs = currency_signs + ["%"]
 
 // If a word starts at `start`, returns where it does with its mark.
 pub fn start_of(text: Str, start: Size) -> Size {
   claim result == start or reach.is_prefix(text, result, start)
 
-  mark = prefixes.first_where(one => text[..start].ends_with(one)) else return start
+  mark = currency_signs.first_where(one => text[..start].ends_with(one)) else return start
   (word, _) = unicode.split_prefix_where(text[start..], is_word_char)
   if numbers.is_number(word) { start - mark.size } else { start }
 }
@@ -43,7 +43,7 @@ pub fn end_of(text: Str, end: Size) -> Size {
 
 // Says whether a word's mark starts at `at`.
 pub fn is_prefix_at(text: Str, at: Size) -> Bool {
-  prefixes.any(mark => text[at..].starts_with(mark) and start_of(text, at + mark.size) == at)
+  currency_signs.any(mark => text[at..].starts_with(mark) and start_of(text, at + mark.size) == at)
 }
 
 // Says whether a word's mark ends at `at`.

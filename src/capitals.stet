@@ -2,6 +2,7 @@
 import unicode
 import ./abbreviations
 import ./characters { is_word_char }
+import ./punctuation { is_blank_or_enclosing, trim_enclosing_end, trim_enclosing_start }
 import ./quotes
 
 fn word_set(words: Str) -> Set<Text> { Set.of(words.words().map(word => "{word}")) }
@@ -97,9 +98,9 @@ pub fn Case.applied_to(self, text: Str) -> Text {
 // or a title ends a sentence only if its end is one of `shared_periods`. `next` is the piece or the
 // character that follows the word.
 pub fn is_capital_due(before: Str, word: Str, next: Str, shared_periods: [Size]) -> Bool {
-  (rest, _) = unicode.split_suffix_where(before, is_blank_or_enclosing)
+  rest = trim_enclosing_end(before)
   if rest.is_empty() or rest.ends_with("\n") { return true }
-  if rest.ends_with(",") or rest.ends_with(":") { return opens_speech(before) }
+  if punctuation.may_lead_to_speech(rest) { return opens_speech(before) }
   if ends_with_own_dot(rest) and shared_periods.has(rest.size) { return true }
 
   if rest == "Dear" or rest.ends_with("\nDear") { return not joins_names(word) }
@@ -109,15 +110,15 @@ pub fn is_capital_due(before: Str, word: Str, next: Str, shared_periods: [Size])
 
 // Says whether `before` ends with one of `marks`, which opens a quote after a comma or a colon.
 pub fn opens_speech(before: Str, marks: Str = "“‘") -> Bool {
-  (rest, _) = unicode.split_suffix_where(before, is_blank_or_enclosing)
-  (rest.ends_with(",") or rest.ends_with(":"))
+  rest = trim_enclosing_end(before)
+  punctuation.may_lead_to_speech(rest)
     and quotes.ends_with_opening(before)
     and marks.chars.any(mark => before.ends_with("{mark}"))
 }
 
 // Says whether the last word of `before` is a title, with or without its dot.
 pub fn is_after_title(before: Str) -> Bool {
-  (rest, _) = unicode.split_suffix_where(before, is_blank_or_enclosing)
+  rest = trim_enclosing_end(before)
   is_title(last_word(rest)) or ends_with_title(rest)
 }
 
@@ -131,7 +132,7 @@ fn is_common_before(word: Str, next: Str) -> Bool {
 
 // Says whether the two texts show that a sentence ends between them.
 pub fn ends_sentence(before: Str, after: Str) -> Bool {
-  (rest, _) = unicode.split_suffix_where(before, is_blank_or_enclosing)
+  rest = trim_enclosing_end(before)
   if rest.ends_with("…") or abbreviations.is_at_end(rest) { return shows_new_sentence(after) }
 
   // A name after a title has a capital anyway, so only a common one shows anything.
@@ -139,7 +140,7 @@ pub fn ends_sentence(before: Str, after: Str) -> Bool {
     return shows_new_sentence(after) and starts_with_common_word(from_next_word(after))
   }
 
-  rest.bytes.last() is some('.' | '?' | '!')
+  punctuation.ends_with_stop(rest)
 }
 
 pub fn ends_sentence_at(text: Str, position: Size, shared_periods: [Size]) -> Bool {
@@ -151,7 +152,7 @@ pub fn ends_sentence_at(text: Str, position: Size, shared_periods: [Size]) -> Bo
 // joined to it, as in "p.m., we". There may be one for each paragraph, so they're searched by
 // halves.
 pub fn follows_known_period(text: Str, position: Size, shared_periods: [Size]) -> Bool {
-  (rest, _) = unicode.split_suffix_where(text[..position], is_blank_or_enclosing)
+  rest = trim_enclosing_end(text[..position])
   if shared_periods.get(shared_periods.partition_point(end => end < rest.size)) != rest.size {
     return false
   }
@@ -161,14 +162,14 @@ pub fn follows_known_period(text: Str, position: Size, shared_periods: [Size]) -
 }
 
 pub fn starts_sentence(text: Str, position: Size, shared_periods: [Size]) -> Bool {
-  (rest, _) = unicode.split_suffix_where(text[..position], is_blank_or_enclosing)
+  rest = trim_enclosing_end(text[..position])
   rest.is_empty() or rest.ends_with("\n") or ends_sentence_at(text, position, shared_periods)
 }
 
 // Returns the end of the abbreviation or the title's dot that's just before `position`, if there is
 // one.
 pub fn abbreviation_before(text: Str, position: Size) -> Size? {
-  (rest, _) = unicode.split_suffix_where(text[..position], is_blank_or_enclosing)
+  rest = trim_enclosing_end(text[..position])
   if ends_with_own_dot(rest) { rest.size } else { none }
 }
 
@@ -186,19 +187,13 @@ pub fn shows_new_sentence(text: Str) -> Bool {
 
 // Says whether `text` starts with a pause, or with a word that lacks a sentence's capital.
 pub fn shows_same_sentence(text: Str) -> Bool {
-  (_, rest) = unicode.split_prefix_where(text, is_blank_or_enclosing)
+  rest = trim_enclosing_start(text)
   (word, _) = unicode.split_prefix_where(rest, is_word_char)
-  rest.get(0) is some(',' | ';' | ':') or capitalized(word) != word
+  punctuation.starts_with_pause(rest) or capitalized(word) != word
 }
 
 fn from_next_word(text: Str) -> Str {
   unicode.split_prefix_where(text, char => char.is_space() or is_blank_or_enclosing(char)).1
-}
-
-// Says whether only spaces, quotes and brackets are left of the line that `after` continues.
-pub fn is_line_over(after: Str) -> Bool {
-  (_, rest) = unicode.split_prefix_where(after, is_blank_or_enclosing)
-  rest.is_empty() or rest.starts_with("\n")
 }
 
 // Says whether `text` ends with a dot that belongs to its last word. A period can share that dot.
@@ -219,8 +214,4 @@ pub fn is_title(word: Str) -> Bool {
 
 fn last_word(text: Str) -> Str {
   unicode.split_suffix_where(text, char => char != '\n' and not is_blank_or_enclosing(char)).1
-}
-
-pub fn is_blank_or_enclosing(char: Char) -> Bool {
-  char is ' ' | '\t' | '"' | '“' | '”' | '\'' | '‘' | '’' | '(' | ')' | '[' | ']'
 }

@@ -3,14 +3,13 @@ import unicode
 import ./affixes
 import ./capitals
 import ./characters { blanks, ends_with_word, is_line_start, starts_with_word }
-import ./prose
+import ./punctuation { starts_with_period, stops_and_pauses }
 import ./quotes
 import ./reach
 import ./splice { Span }
 import ./units
 
-const marks = ascii_set(",;:.?!")
-const marks_and_blanks = ascii_set(",;:.?! \t")
+const marks_and_blanks = ascii_set_where(byte => stops_and_pauses.has(byte) or blanks.has(byte))
 
 spec fn adds_no_word(text: [u8], span: Span, wider: Span) -> Bool {
   wider.start <= span.start
@@ -81,7 +80,7 @@ fn with_stranded_marks(text: Str, span: Span, shared_periods: [Size]) -> Span {
   left = text[..span.start].trim_end_chars(blanks)
   right_start = text.size - text[span.end..].trim_start_chars(blanks).size
   second = leading_marks(text[right_start..])
-  were_side_by_side = text[left.size..right_start].trim_chars(marks).is_empty()
+  were_side_by_side = text[left.size..right_start].trim_chars(stops_and_pauses).is_empty()
   if second.is_empty() or were_side_by_side { return span }
 
   with_second = Span { start: span.start, end: right_start + second.size }
@@ -95,11 +94,11 @@ fn with_stranded_marks(text: Str, span: Span, shared_periods: [Size]) -> Span {
   }
 
   first = trailing_marks(left)
-  first_ends = left.bytes.last() is some('.' | '?' | '!')
-    and capitals.ends_sentence_at(text, left.size, shared_periods)
+  first_ends =
+    punctuation.ends_with_stop(left) and capitals.ends_sentence_at(text, left.size, shared_periods)
   if first_ends { return with_second }
   if first.is_empty() { return span }
-  if second.bytes.last() is not some('.' | '?' | '!') { return with_second }
+  if not punctuation.ends_with_stop(second) { return with_second }
   with_stranded_marks(text, Span { start: left.size - first.size, end: span.end }, shared_periods)
 }
 
@@ -111,8 +110,8 @@ fn leading_marks(text: Str) -> Str {
   run = text[..text.size - rest.size]
 
   // Those that begin something else are left to it, as in ".5" or ", :)".
-  if run == "." and not prose.starts_with_period(text) { return "" }
-  spaced = run.trim_end_chars(marks)
+  if run == "." and not starts_with_period(text) { return "" }
+  spaced = run.trim_end_chars(stops_and_pauses)
   is_whole = spaced.is_empty() or rest.is_empty() or rest.starts_with("\n")
   (if is_whole { run } else { spaced }).trim_end_chars(blanks)
 }

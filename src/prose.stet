@@ -10,6 +10,7 @@ import ./characters {
 import ./leftovers
 import ./phrase_book
 import ./piece { Piece }
+import ./punctuation { starts_with_period, trim_enclosing_end }
 import ./quotes
 import ./reach
 import ./splice { Side, Span, Splice }
@@ -160,7 +161,7 @@ pub fn with_abbreviation_dot(text: Str, span: Span, shared_periods: [Size]) -> S
   lacks_dot = not span.is_empty()
     and starts_with_period(text[span.end..])
     and capitals.ends_with_own_dot(text[..span.end + 1])
-    and (not capitals.is_line_over(text[span.end + 1..])
+    and (not punctuation.is_line_over(text[span.end + 1..])
       or has_shared_period(text, span.end + 1, shared_periods)
       or (span.end + 1 == text.size and capitals.ends_with_title(text)))
   if lacks_dot { Span { start: span.start, end: span.end + 1 } } else { span }
@@ -294,7 +295,7 @@ fn fit(
 // Line breaks after the mark don't count.
 fn ends_with_stop(pieces: [Piece]) -> Bool {
   pieces.last_where(piece => not piece.text.ends_with("\n")) is some(last)
-    and last.text.bytes.last() is some('.' | '?' | '!')
+    and punctuation.ends_with_stop(last.text)
 }
 
 // If a period comes next after `at`, and isn't one of a run such as ". . .", returns its end.
@@ -324,7 +325,7 @@ fn end_alike(a: Str, b: Str) -> Bool {
 // A name that replaces a common word after a title shows that no sentence ended, as in "Dr. Who".
 fn next_word_decides(text: Str, period: Size, is_replacement: Bool) -> Bool {
   after = text[period..]
-  not capitals.is_line_over(after)
+  not punctuation.is_line_over(after)
     and (has_shared_period(text, period, [])
       or (is_replacement and capitals.shows_new_sentence(after)))
 }
@@ -345,7 +346,7 @@ fn Passage.add_piece(edit self, piece: Piece, written: Str) {
 
 fn Passage.ending_after(self, piece: Piece) -> Ending {
   if piece.is_period() { return :said_period }
-  (bare, _) = unicode.split_suffix_where(piece.text, capitals.is_blank_or_enclosing)
+  bare = trim_enclosing_end(piece.text)
   if bare.is_empty() and @ending is :taught_dot { return :taught_dot }
   if piece.source is not :taught { return :plain }
   if phrase_book.is_link(piece.text) { return :link }
@@ -393,34 +394,12 @@ pub fn joined(pieces: [Piece]) -> Text {
 fn Passage.gap(self, right: Str, existing: Str) -> Text {
   if right.is_empty() or right.starts_with("\n") or right.starts_with("\r") { return "" }
   if @text.is_empty() or @text.ends_with("\n") { return existing }
-  if (clings_to_next(@text) and @ending is not :link) or clings_to_previous(right) { return "" }
+  if (punctuation.clings_to_next(@text) and @ending is not :link)
+      or punctuation.clings_to_previous(right) {
+    return ""
+  }
+
   if existing.is_empty() { " " } else { existing }
-}
-
-// Says whether `text` ends with a mark that has no space after it.
-fn clings_to_next(text: Str) -> Bool {
-  var rest = text
-  last = rest.next_back() else return false
-  follows_space = (rest.next_back() else ' ').is_space()
-  match last {
-    '$' | '£' | '#' => follows_space
-    '-' | '—' | '/' | '@' => not follows_space
-    else => quotes.ends_with_opening(text)
-  }
-}
-
-// Says whether `text` starts with a mark that has no space before it.
-fn clings_to_previous(text: Str) -> Bool {
-  var rest = text
-  first = rest.next_char() else return false
-  precedes_digit = rest.get(0) is some('0'..='9')
-  match first {
-    ',' | ';' | ':' | '!' | '?' | ')' | ']' | '”' | '’' | '…' | '%' => true
-    '.' => not precedes_digit
-    '"' | '\'' => text == "'s" or not starts_with_word(rest)
-    '-' | '—' | '/' => not precedes_digit and not rest.starts_with(" ")
-    else => false
-  }
 }
 
 // `next` is the piece or the character that follows the word.
@@ -515,17 +494,11 @@ fn starts_afresh(before: Passage, next: NextWord, deleted: Str) -> Bool {
 
 // Says whether `text` is like "Well...", after which a sentence may go on without a capital.
 fn is_false_start(text: Str) -> Bool {
-  capitals.is_capitalized(text) and text.bytes.last() is some('.' | '?' | '!')
-}
-
-// The dots in "..." and ".5" aren't periods.
-pub fn starts_with_period(text: Str) -> Bool {
-  text.strip_prefix(".") is some(rest) and not rest.starts_with(".") and not starts_with_word(rest)
+  capitals.is_capitalized(text) and punctuation.ends_with_stop(text)
 }
 
 // Says whether `text` ends with a mark other than an abbreviation's dot, leaving out quotes.
 fn ends_with_own_mark(text: Str) -> Bool {
-  (rest, _) = unicode.split_suffix_where(text, capitals.is_blank_or_enclosing)
-  rest.bytes.last() is some(',' | ';' | ':' | '.' | '?' | '!')
-    and not capitals.ends_with_own_dot(rest)
+  rest = trim_enclosing_end(text)
+  punctuation.ends_with_stop_or_pause(rest) and not capitals.ends_with_own_dot(rest)
 }

@@ -9,6 +9,7 @@ import ./characters { blanks, is_word_char }
 import ./phrase_book { Book }
 import ./piece { Piece }
 import ./prose { Cursor }
+import ./punctuation { is_blank_or_enclosing }
 import ./reach
 import ./splice { Span, Splice }
 
@@ -164,7 +165,7 @@ fn context_end(text: Str, place_end: Size) -> Size {
   text.size - rest.size
 }
 
-fn is_gap(char: Char) -> Bool { char.is_space() or capitals.is_blank_or_enclosing(char) }
+fn is_gap(char: Char) -> Bool { char.is_space() or is_blank_or_enclosing(char) }
 
 // Single dots are part of a word, since it may be an abbreviation.
 fn is_in_word(char: Char, is_dot_next: Bool) -> Bool {
