@@ -2,15 +2,15 @@
 import unicode
 import ./abbreviations
 import ./characters { is_word_char }
+import ./own_dots { ends_with_own_dot, own_dot_before }
 import ./punctuation { is_blank_or_enclosing, trim_enclosing_end, trim_enclosing_start }
 import ./quotes
+import ./titles
 
 fn word_set(words: Str) -> Set<Text> { Set.of(words.words().map(word => "{word}")) }
 
-const titles = word_set("mr mrs ms dr prof")
-
 // March, May and August are left out, since they're ordinary words too.
-const always_capitalized = titles.union(word_set("""
+const always_capitalized = titles.spellings.union(word_set("""
   i i'm i'll i've i'd monday tuesday wednesday thursday friday saturday sunday
   january february april june july september october november december christmas
   """))
@@ -104,7 +104,7 @@ pub fn is_capital_due(before: Str, word: Str, next: Str, shared_periods: [Size])
   if ends_with_own_dot(rest) and shared_periods.has(rest.size) { return true }
 
   if rest == "Dear" or rest.ends_with("\nDear") { return not joins_names(word) }
-  if is_after_title(rest) { return not is_common_before(word, next) }
+  if titles.is_after_title(rest) { return not is_common_before(word, next) }
   ends_sentence(rest, "")
 }
 
@@ -114,12 +114,6 @@ pub fn opens_speech(before: Str, marks: Str = "“‘") -> Bool {
   punctuation.may_lead_to_speech(rest)
     and quotes.ends_with_opening(before)
     and marks.chars.any(mark => before.ends_with("{mark}"))
-}
-
-// Says whether the last word of `before` is a title, with or without its dot.
-pub fn is_after_title(before: Str) -> Bool {
-  rest = trim_enclosing_end(before)
-  is_title(last_word(rest)) or ends_with_title(rest)
 }
 
 pub fn joins_names(word: Str) -> Bool { word.lower_ascii() is "and" | "or" }
@@ -136,7 +130,7 @@ pub fn ends_sentence(before: Str, after: Str) -> Bool {
   if rest.ends_with("…") or abbreviations.is_at_end(rest) { return shows_new_sentence(after) }
 
   // A name after a title has a capital anyway, so only a common one shows anything.
-  if ends_with_title(rest) {
+  if titles.ends_with_title(rest) {
     return shows_new_sentence(after) and starts_with_common_word(from_next_word(after))
   }
 
@@ -166,16 +160,9 @@ pub fn starts_sentence(text: Str, position: Size, shared_periods: [Size]) -> Boo
   rest.is_empty() or rest.ends_with("\n") or ends_sentence_at(text, position, shared_periods)
 }
 
-// Returns the end of the abbreviation or the title's dot that's just before `position`, if there is
-// one.
-pub fn abbreviation_before(text: Str, position: Size) -> Size? {
-  rest = trim_enclosing_end(text[..position])
-  if ends_with_own_dot(rest) { rest.size } else { none }
-}
-
 // If the text shows that an abbreviation ends a sentence just before `position`, returns its end.
 pub fn shared_period_before(text: Str, position: Size) -> Size? {
-  end = try abbreviation_before(text, position)
+  end = try own_dot_before(text, position)
   if ends_sentence(text[..end], text[position..]) { end } else { none }
 }
 
@@ -194,24 +181,4 @@ pub fn shows_same_sentence(text: Str) -> Bool {
 
 fn from_next_word(text: Str) -> Str {
   unicode.split_prefix_where(text, char => char.is_space() or is_blank_or_enclosing(char)).1
-}
-
-// Says whether `text` ends with a dot that belongs to its last word. A period can share that dot.
-pub fn ends_with_own_dot(text: Str) -> Bool {
-  abbreviations.is_at_end(text) or ends_with_title(text)
-}
-
-// Says whether `text` ends with a title and its dot.
-pub fn ends_with_title(text: Str) -> Bool {
-  abbreviations.last_dotted_word(text) is some(word) and is_title(word)
-}
-
-// In capitals, MS is the illness.
-pub fn is_title(word: Str) -> Bool {
-  bare = word.trim_suffix(".")
-  bare != "MS" and titles.has(bare.lower_ascii())
-}
-
-fn last_word(text: Str) -> Str {
-  unicode.split_suffix_where(text, char => char != '\n' and not is_blank_or_enclosing(char)).1
 }

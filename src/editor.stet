@@ -1,10 +1,10 @@
 // A letter, the phrase book and their history, which has one step for each utterance.
-import ./capitals
 import ./choices { Choice }
 import ./excerpts { quoted }
 import ./grammar { Command, Request }
 import ./layout { Viewport }
 import ./letter { Change, Letter }
+import ./own_dots { ends_with_own_dot }
 import ./phrase_book { Book, Entry, Lesson, Swap }
 import ./planner { Notice }
 import ./reach
@@ -128,7 +128,7 @@ pub spec fn is_beside(text: Str, named: Span, side: Side, place: Span) -> Bool {
     :after => is_just_after(text, named.end, place.end)
       or (is_just_after(text, named.end + 1, place.end)
         and text.get(named.end) == '.'
-        and capitals.ends_with_own_dot(text[..named.end + 1]))
+        and ends_with_own_dot(text[..named.end + 1]))
   }
 }
 

@@ -3,6 +3,7 @@ import unicode
 import ./affixes
 import ./capitals
 import ./characters { blanks, ends_with_word, is_line_start, starts_with_word }
+import ./own_dots { ends_with_own_dot }
 import ./punctuation { starts_with_period, stops_and_pauses }
 import ./quotes
 import ./reach
@@ -44,7 +45,7 @@ fn joins_words(text: Str, at: Int) -> Bool {
 
   text.get(at) == '-'
     and (ends_with_word(text[..at])
-      or capitals.ends_with_own_dot(text[..at])
+      or ends_with_own_dot(text[..at])
       or affixes.is_suffix_at(text, at))
     and (starts_with_word(text[at + 1..]) or affixes.is_prefix_at(text, at + 1))
 }
@@ -124,5 +125,5 @@ fn trailing_marks(text: Str) -> Str {
   run = text[text.trim_end_chars(marks_and_blanks).size..]
   if run.is_empty() { return run }
   word = text[..text.size - run.size + 1]
-  if capitals.ends_with_own_dot(word) { run[1..] } else { run }
+  if ends_with_own_dot(word) { run[1..] } else { run }
 }

@@ -1,6 +1,6 @@
 // All that an utterance can change, and so all that "scratch that" has to put back.
-import ./capitals
 import ./choices { Choice }
+import ./own_dots { own_dot_before }
 import ./sheets { Cover }
 import ./splice { Side, Span, Splice }
 import ./units
@@ -35,8 +35,7 @@ pub data Change { splice: Splice? = none, shared_periods: List<Size> = [], overl
 
 // An abbreviation or a title that ends a paragraph ends its sentence too.
 pub fn Letter.new(text: Str) -> Letter {
-  shared_periods =
-    units.split(text, :paragraph).filter_map(span => capitals.abbreviation_before(text, span.end))
+  shared_periods = units.split(text, :paragraph).filter_map(span => own_dot_before(text, span.end))
   Letter {
     text,
     shared_periods,

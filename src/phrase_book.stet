@@ -2,8 +2,8 @@
 import json { Json }
 import unicode
 import ./abbreviations
-import ./capitals
 import ./characters { blanks, ends_with_word }
+import ./titles
 import ./tokens
 
 // A forgotten phrase has no text. `serial` is the number of the change that made the entry, so a
@@ -89,7 +89,7 @@ pub fn phrase_of(words: [Text]) -> Text {
 fn plain(word: Str, is_last: Bool) -> Text {
   lower = unicode.nfc(unicode.lower(word)).replace("’", "'")
   if abbreviations.is_at_end(lower + ".") { return lower + "." }
-  if not is_last and capitals.is_title(lower) { lower.trim_suffix(".") } else { lower }
+  if not is_last and titles.is_title(lower) { lower.trim_suffix(".") } else { lower }
 }
 
 expect phrase_of(["Dr.", "O’Reilly", "ÉMILE", "Ms."]) == "dr o'reilly émile ms."

@@ -5,6 +5,9 @@ pub type Source = said | literal | taught
 
 pub data Piece { text: Text, source: Source = :said }
 
+// A dot that the editor adds isn't a period that he said.
+pub const added_dot = Piece { text: ".", source: :literal }
+
 pub fn Piece.is_period(self) -> Bool { @text == "." and @source is :said }
 
 pub fn pieces_of(texts: [Text], source: Source = :said) -> List<Piece> {

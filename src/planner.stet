@@ -10,6 +10,7 @@ import ./excerpts { quoted }
 import ./grammar { Order }
 import ./layout { Direction, Viewport }
 import ./letter { Change, Letter, Overlay }
+import ./own_dots
 import ./phrase_book { Book, Lesson }
 import ./piece { Piece }
 import ./prose { Cursor, Writing }
@@ -221,7 +222,7 @@ fn carry_out(current: Letter, book: Book?, choice: Choice) -> Plan {
 fn beside(current: Letter, choice: Choice, side: Side) -> (Span, Side?) {
   claim editor.is_beside(current.text, choice.span, side, result.0)
 
-  dotted = prose.with_abbreviation_dot(current.text, choice.span, current.shared_periods)
+  dotted = own_dots.with_own_dot(current.text, choice.span, current.shared_periods)
   place = affixes.with_affixes(current.text, dotted).edge(side)
   (place, if side is :after { side_of_period(current, choice, place) } else { none })
 }

@@ -8,16 +8,14 @@ import ./characters {
   blanks, ends_with_word, has_word, is_line_start, is_word_char, starts_with_word,
 }
 import ./leftovers
+import ./own_dots { ends_with_own_dot }
 import ./phrase_book
-import ./piece { Piece }
+import ./piece { Piece, added_dot }
 import ./punctuation { starts_with_period, trim_enclosing_end }
 import ./quotes
 import ./reach
 import ./splice { Side, Span, Splice }
-import ./tokens
-
-// A dot that the editor adds isn't a period that he said.
-const dot = Piece { text: ".", source: :literal }
+import ./titles
 
 // `written` is where the pieces are once the splice has been made, and so are `shared_periods`.
 pub data Writing {
@@ -80,7 +78,7 @@ pub fn write(
 ) -> Writing {
   claim reach.spares_other_words(text, named, result.splice, pieces.is_empty())
 
-  span = with_abbreviation_dot(text, named, shared_periods)
+  span = own_dots.with_own_dot(text, named, shared_periods)
   loses_period = takes_period(text, span, shared_periods)
   ending: Ending = if follows_taught {
     taught_ending(text, span.start, is_dictated)
@@ -106,7 +104,7 @@ pub fn write(
 
   // A sentence gets its period back before any line breaks, unless he has put a mark in its place.
   // Dictation in front of a period may pause at a comma, and go on.
-  dotted = with_title_dots(pieces, span.text_in(text))
+  dotted = titles.with_dots(pieces, span.text_in(text))
   words = dotted[..(dotted.find_last_where(piece => not piece.text.ends_with("\n")) else -1) + 1]
   adds_period = if moves_period and is_dictated {
     not capitals.ends_sentence(joined(words), "")
@@ -116,7 +114,7 @@ pub fn write(
 
   follows_period = period_side is not none and not is_in_front
   writing = if adds_period and words.size < dotted.size {
-    fit(text, span, words + [dot] + dotted[words.size..], unmoved, ending, follows_period)
+    fit(text, span, words + [added_dot] + dotted[words.size..], unmoved, ending, follows_period)
   } else {
     fit(text, span, dotted, unmoved, ending, follows_period, adds_period)
   }
@@ -129,47 +127,13 @@ pub fn write(
 fn taught_ending(text: Str, position: Size, is_dictated: Bool) -> Ending {
   before = text[..position].trim_end_chars(blanks)
   if before.ends_with("/") { return :link }
-  if is_dictated or capitals.ends_with_own_dot(before) { return :plain }
+  if is_dictated or ends_with_own_dot(before) { return :plain }
   if capitals.shows_same_sentence(text[position..]) { :taught_dot } else { :plain }
-}
-
-// A title that replaces one with a dot gets one, as a piece of its own, unless he said "period".
-fn with_title_dots(pieces: [Piece], replaced: Str) -> List<Piece> {
-  has_title =
-    tokens.split(replaced).any(token => capitals.ends_with_title(replaced[..token.span.end]))
-  if not has_title { return pieces }
-  var dotted = List<Piece>()
-  for index, piece in pieces {
-    is_dot_next = not piece.text.ends_with(".") and pieces.get(index + 1)?.text is some(".")
-    if capitals.is_title(piece.text) and not is_dot_next {
-      dotted.extend([Piece { ..piece, text: piece.text.trim_suffix(".") }, dot])
-    } else {
-      dotted.push(piece)
-    }
-  }
-
-  dotted
-}
-
-// An abbreviation can be named without its last dot. At the end of a line, a dot that isn't known
-// to be shared may still be a period, so it's left out. But a title that ends the letter is waiting
-// for its name.
-pub fn with_abbreviation_dot(text: Str, span: Span, shared_periods: [Size]) -> Span {
-  claim result.start == span.start
-  claim result.end == span.end or (result.end == span.end + 1 and text.get(span.end) == '.')
-
-  lacks_dot = not span.is_empty()
-    and starts_with_period(text[span.end..])
-    and capitals.ends_with_own_dot(text[..span.end + 1])
-    and (not punctuation.is_line_over(text[span.end + 1..])
-      or has_shared_period(text, span.end + 1, shared_periods)
-      or (span.end + 1 == text.size and capitals.ends_with_title(text)))
-  if lacks_dot { Span { start: span.start, end: span.end + 1 } } else { span }
 }
 
 // Says whether an abbreviation ends at `end`, and its sentence with it.
 pub fn has_shared_period(text: Str, end: Size, shared_periods: [Size]) -> Bool {
-  capitals.ends_with_own_dot(text[..end]) and capitals.ends_sentence_at(text, end, shared_periods)
+  ends_with_own_dot(text[..end]) and capitals.ends_sentence_at(text, end, shared_periods)
 }
 
 // Says whether `span` ends with an abbreviation that ends its sentence, and not just with its dot.
@@ -236,7 +200,7 @@ fn fit(
   if adds_period { out.add_period() }
 
   // An abbreviation doesn't replace a period, but shares it.
-  brings_stop = ends_with_stop(pieces) and not capitals.ends_with_own_dot(out.text)
+  brings_stop = ends_with_stop(pieces) and not ends_with_own_dot(out.text)
   replaced_period = if brings_stop { lone_period_end(text, span.end) } else { none }
   gap_start = replaced_period else span.end
   right = text[gap_start..].trim_start_chars(blanks)
@@ -340,7 +304,7 @@ type Ending = plain | said_period | taught_dot | link
 // unless he has just said that one too.
 fn Passage.add_piece(edit self, piece: Piece, written: Str) {
   has_dot = @text.ends_with(".") and @ending is not :said_period
-  if not (piece.is_period() and has_dot) or capitals.ends_with_own_dot(@text) { @add(written) }
+  if not (piece.is_period() and has_dot) or ends_with_own_dot(@text) { @add(written) }
   @ending = @ending_after(piece)
 }
 
@@ -350,18 +314,16 @@ fn Passage.ending_after(self, piece: Piece) -> Ending {
   if bare.is_empty() and @ending is :taught_dot { return :taught_dot }
   if piece.source is not :taught { return :plain }
   if phrase_book.is_link(piece.text) { return :link }
-  if bare.ends_with(".") and not capitals.ends_with_own_dot(bare) { :taught_dot } else { :plain }
+  if bare.ends_with(".") and not ends_with_own_dot(bare) { :taught_dot } else { :plain }
 }
 
 // A period that he said calls for a capital, even where the dot that was there didn't.
-fn Passage.has_said_stop(self) -> Bool {
-  @ending is :said_period and not capitals.ends_with_own_dot(@text)
-}
+fn Passage.has_said_stop(self) -> Bool { @ending is :said_period and not ends_with_own_dot(@text) }
 
 // A period straight after an abbreviation adds no second dot. After a title that has none, it only
 // gives it its dot.
 fn Passage.add(edit self, piece: Str) {
-  is_shared = piece == "." and capitals.ends_with_own_dot(@text)
+  is_shared = piece == "." and ends_with_own_dot(@text)
   if not is_shared { @text.add(piece) }
   if is_shared or (piece == "." and abbreviations.is_at_end(@text)) {
     @shared_periods.push_unique(@text.size)
@@ -371,7 +333,7 @@ fn Passage.add(edit self, piece: Str) {
 // Adds a period that's known to end the sentence, whatever word is in front of it.
 fn Passage.add_period(edit self) {
   @add(".")
-  if capitals.ends_with_title(@text) { @shared_periods.push_unique(@text.size) }
+  if titles.ends_with_title(@text) { @shared_periods.push_unique(@text.size) }
 }
 
 fn Passage.is_capital_due(self, word: Str, next: Str) -> Bool {
@@ -414,7 +376,7 @@ fn cased_like(replaced: Str, before: Passage, word: Str, next: Str) -> Text {
 
   // After a title, a common word neither takes a case nor gives one. But what replaces the "and" of
   // "Mr. and Mrs." is no name.
-  if capitals.is_after_title(before.text)
+  if titles.is_after_title(before.text)
       and (capitals.starts_with_common_word(word)
         or (capitals.starts_with_common_word(replaced) and not capitals.joins_names(old_word))) {
     return cased(before, word, next)
@@ -500,5 +462,5 @@ fn is_false_start(text: Str) -> Bool {
 // Says whether `text` ends with a mark other than an abbreviation's dot, leaving out quotes.
 fn ends_with_own_mark(text: Str) -> Bool {
   rest = trim_enclosing_end(text)
-  punctuation.ends_with_stop_or_pause(rest) and not capitals.ends_with_own_dot(rest)
+  punctuation.ends_with_stop_or_pause(rest) and not ends_with_own_dot(rest)
 }

@@ -54,7 +54,7 @@ fn letters_of(parts: [Text], edited: Str) -> Text {
       and follows_dot
       and List.filled_by(edited.size + 1, end => end).any(end => {
         edited.slice(0, end) is some(start)
-          and capitals.ends_with_own_dot(start)
+          and ends_with_own_dot(start)
           and letters(start) == joined_so_far
       })
 
@@ -89,7 +89,7 @@ fn remains(before: Str, after: Str) -> List<(Text, Text)> {
   if not has_first or not second.bytes.any(byte => byte is '.' | '?' | '!') { return found }
   word = left.trim_end_chars(marks_and_blanks)
   dotted = left[..word.size + 1]
-  has_own_dot = capitals.ends_with_own_dot(dotted)
+  has_own_dot = ends_with_own_dot(dotted)
   kept = if has_own_dot { dotted } else { word }
   if kept == left or (left.bytes.last() is some('?' | '!')) { return found }
   found + remains(kept, after)
@@ -98,9 +98,7 @@ fn remains(before: Str, after: Str) -> List<(Text, Text)> {
 fn is_hyphen_between(left: Str, right: Str) -> Bool {
   right.strip_prefix("-") is some(rest)
     and (starts_with_word(rest) or affixes.is_prefix_at(rest, 0))
-    and (ends_with_word(left)
-      or capitals.ends_with_own_dot(left)
-      or affixes.is_suffix_at(left, left.size))
+    and (ends_with_word(left) or ends_with_own_dot(left) or affixes.is_suffix_at(left, left.size))
 }
 
 // A deletion takes a hyphen that joined it to another word, unless that's the only one left of two.
@@ -122,12 +120,12 @@ fn without_hyphen(before: Str, deleted: Str, after: Str) -> (Text, Text) {
 fn titled(pieces: [Text], replaced: Str) -> List<Text> {
   had_dot = List.filled_by(replaced.size + 1, end => end).any(end => {
     replaced.slice(0, end) is some(start)
-      and capitals.ends_with_title(start)
+      and titles.ends_with_title(start)
       and not starts_with_word(replaced[end..])
   })
 
   List.filled_by(pieces.size, at => {
-    is_bare = capitals.is_title(pieces[at]) and not pieces[at].ends_with(".")
+    is_bare = titles.is_title(pieces[at]) and not pieces[at].ends_with(".")
     if had_dot and is_bare and pieces.get(at + 1) is not some(".") {
       pieces[at] + "."
     } else {
@@ -157,11 +155,9 @@ fn without_lone_period(before: Str, after: Str) -> Text {
 // or a title that's named, or where they'd double a mark.
 fn outcomes(before: Str, replaced: Str, after: Str, pieces: [Text]) -> List<List<Text>> {
   var endings: List<(Text, Text)> = [("", after)]
-  if not replaced.is_empty() and capitals.ends_with_own_dot(before + replaced) {
-    endings.push((".", after))
-  }
+  if not replaced.is_empty() and ends_with_own_dot(before + replaced) { endings.push((".", after)) }
 
-  if after.strip_prefix(".") is some(rest) and capitals.ends_with_own_dot(before + replaced + ".") {
+  if after.strip_prefix(".") is some(rest) and ends_with_own_dot(before + replaced + ".") {
     if not replaced.is_empty() { endings.extend([("", rest), (".", rest)]) }
   }
 
@@ -201,7 +197,7 @@ fn check_surroundings(before: Str, replaced: Str, after: Str, pieces: [Text]) {
   // Spaces and case stay as they are, beyond the marks beside it and the next word.
   dot = if not replaced.is_empty()
       and after.starts_with(".-")
-      and capitals.ends_with_own_dot(before + replaced + ".") {
+      and ends_with_own_dot(before + replaced + ".") {
     "."
   } else {
     ""

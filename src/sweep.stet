@@ -4,8 +4,8 @@
 // each place.
 import unicode
 import ./affixes
-import ./capitals
 import ./characters { blanks, is_word_char }
+import ./own_dots
 import ./phrase_book { Book }
 import ./piece { Piece }
 import ./prose { Cursor }
@@ -86,7 +86,7 @@ fn Sweep.write(edit self, original: Original, place: Span, pieces: [Piece], book
 
   @count += 1
   @written = Span { start: writing.written.start + offset, end: writing.written.end + offset }
-  dotted_end = writing.replaced_period else prose.with_abbreviation_dot(context, named, periods).end
+  dotted_end = writing.replaced_period else own_dots.with_own_dot(context, named, periods).end
   @named_end = place.end + dotted_end - named.end
   if @cursor.position >= offset {
     cursor = writing.moved(Cursor { ..@cursor, position: @cursor.position - offset }, named)

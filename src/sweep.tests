@@ -1,5 +1,6 @@
 // A sweep against a slow model, which makes one single change after another on the whole letter.
 import ./dictation
+import ./own_dots { ends_with_own_dot }
 import ./splice { Side }
 import ./tokens
 
@@ -49,8 +50,7 @@ fn one_by_one(
     if place.start < free_from or place.end < rewritten_end { continue }
     end = now.text.size - (text.size - place.end)
     found = ending_at(now.text, end, place.text_in(text))
-    free_from =
-      place.end + prose.with_abbreviation_dot(now.text, found, now.shared_periods).end - end
+    free_from = place.end + own_dots.with_own_dot(now.text, found, now.shared_periods).end - end
     writing = prose.write(now.text, found, new.pieces, now.shared_periods)
     if writing.replaced_period is some(period) { free_from = place.end + period - end }
     rewritten_end = place.end + writing.splice.span.end - end
@@ -109,7 +109,7 @@ test "a sweep gives each place what a single change would" (
   set_time_limit(120s)
   text = parts.map(((fragment, gap)) => one_of(fragments, fragment) + one_of(gaps, gap)).join("")
   ends = tokens.split(text).map(token => token.span.end)
-  periods = ends.filter(end => are_periods_known and capitals.ends_with_own_dot(text[..end]))
+  periods = ends.filter(end => are_periods_known and ends_with_own_dot(text[..end]))
   stops = [0] + ends + tokens.split(text).map(token => token.span.start)
   cursor = Cursor { position: stops[Int(cursor_at) % stops.size], period_side }
   for saying in sayings {
