@@ -2,9 +2,9 @@
 import unicode
 import ./abbreviations
 import ./characters { is_word_char }
-import ./own_dots { ends_with_own_dot, own_dot_before }
 import ./punctuation { is_blank_or_enclosing, trim_enclosing_end, trim_enclosing_start }
 import ./quotes
+import ./sentences
 import ./titles
 
 fn word_set(words: Str) -> Set<Text> { Set.of(words.words().map(word => "{word}")) }
@@ -94,18 +94,16 @@ pub fn Case.applied_to(self, text: Str) -> Text {
   }
 }
 
-// Says whether `word`, after `before`, starts a sentence, a line or someone's name. An abbreviation
-// or a title ends a sentence only if its end is one of `shared_periods`. `next` is the piece or the
-// character that follows the word.
+// Says whether `word`, after `before`, starts a sentence, a line or someone's name. `next` is the
+// piece or the character that follows the word.
 pub fn is_capital_due(before: Str, word: Str, next: Str, shared_periods: [Size]) -> Bool {
   rest = trim_enclosing_end(before)
   if rest.is_empty() or rest.ends_with("\n") { return true }
   if punctuation.may_lead_to_speech(rest) { return opens_speech(before) }
-  if ends_with_own_dot(rest) and shared_periods.has(rest.size) { return true }
+  if sentences.is_ended(rest, shared_periods) { return true }
 
   if rest == "Dear" or rest.ends_with("\nDear") { return not joins_names(word) }
-  if titles.is_after_title(rest) { return not is_common_before(word, next) }
-  ends_sentence(rest, "")
+  titles.is_after_title(rest) and not is_common_before(word, next)
 }
 
 // Says whether `before` ends with one of `marks`, which opens a quote after a comma or a colon.
@@ -121,64 +119,5 @@ pub fn joins_names(word: Str) -> Bool { word.lower_ascii() is "and" | "or" }
 // A dot can make `word` an initial, and a hyphen half of a name.
 fn is_common_before(word: Str, next: Str) -> Bool {
   mark = if next is "." | "-" { next } else { "" }
-  joins_names(word) or starts_with_common_word(from_next_word(word) + mark)
-}
-
-// Says whether the two texts show that a sentence ends between them.
-pub fn ends_sentence(before: Str, after: Str) -> Bool {
-  rest = trim_enclosing_end(before)
-  if rest.ends_with("…") or abbreviations.is_at_end(rest) { return shows_new_sentence(after) }
-
-  // A name after a title has a capital anyway, so only a common one shows anything.
-  if titles.ends_with_title(rest) {
-    return shows_new_sentence(after) and starts_with_common_word(from_next_word(after))
-  }
-
-  punctuation.ends_with_stop(rest)
-}
-
-pub fn ends_sentence_at(text: Str, position: Size, shared_periods: [Size]) -> Bool {
-  follows_known_period(text, position, shared_periods)
-    or ends_sentence(text[..position], text[position..])
-}
-
-// One of `shared_periods` ends its sentence whatever word follows, but not if a mark has been
-// joined to it, as in "p.m., we". There may be one for each paragraph, so they're searched by
-// halves.
-pub fn follows_known_period(text: Str, position: Size, shared_periods: [Size]) -> Bool {
-  rest = trim_enclosing_end(text[..position])
-  if shared_periods.get(shared_periods.partition_point(end => end < rest.size)) != rest.size {
-    return false
-  }
-
-  (joined, _) = unicode.split_prefix_where(text[rest.size..], char => not char.is_space())
-  joined.char_list().all(is_blank_or_enclosing)
-}
-
-pub fn starts_sentence(text: Str, position: Size, shared_periods: [Size]) -> Bool {
-  rest = trim_enclosing_end(text[..position])
-  rest.is_empty() or rest.ends_with("\n") or ends_sentence_at(text, position, shared_periods)
-}
-
-// If the text shows that an abbreviation ends a sentence just before `position`, returns its end.
-pub fn shared_period_before(text: Str, position: Size) -> Size? {
-  end = try own_dot_before(text, position)
-  if ends_sentence(text[..end], text[position..]) { end } else { none }
-}
-
-// Says whether `text` starts with a word that has a capital that it doesn't get by itself.
-pub fn shows_new_sentence(text: Str) -> Bool {
-  rest = from_next_word(text)
-  is_capitalized(rest) and not starts_always_capitalized(rest)
-}
-
-// Says whether `text` starts with a pause, or with a word that lacks a sentence's capital.
-pub fn shows_same_sentence(text: Str) -> Bool {
-  rest = trim_enclosing_start(text)
-  (word, _) = unicode.split_prefix_where(rest, is_word_char)
-  punctuation.starts_with_pause(rest) or capitalized(word) != word
-}
-
-fn from_next_word(text: Str) -> Str {
-  unicode.split_prefix_where(text, char => char.is_space() or is_blank_or_enclosing(char)).1
+  joins_names(word) or starts_with_common_word(punctuation.from_next_word(word) + mark)
 }

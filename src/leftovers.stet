@@ -1,12 +1,12 @@
 // What a deletion would leave stranded, and so takes along.
 import unicode
 import ./affixes
-import ./capitals
 import ./characters { blanks, ends_with_word, is_line_start, starts_with_word }
 import ./own_dots { ends_with_own_dot }
 import ./punctuation { starts_with_period, stops_and_pauses }
 import ./quotes
 import ./reach
+import ./sentences
 import ./splice { Span }
 import ./units
 
@@ -96,7 +96,7 @@ fn with_stranded_marks(text: Str, span: Span, shared_periods: [Size]) -> Span {
 
   first = trailing_marks(left)
   first_ends =
-    punctuation.ends_with_stop(left) and capitals.ends_sentence_at(text, left.size, shared_periods)
+    punctuation.ends_with_stop(left) and sentences.ends_at(text, left.size, shared_periods)
   if first_ends { return with_second }
   if first.is_empty() { return span }
   if not punctuation.ends_with_stop(second) { return with_second }

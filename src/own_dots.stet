@@ -1,8 +1,8 @@
 // A word's own dot is the last one of an abbreviation, as in "p.m.", or that of a title, as in
 // "Dr." It belongs to the word, whether or not it ends a sentence too.
 import ./abbreviations
-import ./prose
 import ./punctuation { starts_with_period, trim_enclosing_end }
+import ./sentences
 import ./splice { Span }
 import ./titles
 
@@ -27,7 +27,7 @@ pub fn with_own_dot(text: Str, span: Span, shared_periods: [Size]) -> Span {
     and starts_with_period(text[span.end..])
     and ends_with_own_dot(text[..span.end + 1])
     and (not punctuation.is_line_over(text[span.end + 1..])
-      or prose.has_shared_period(text, span.end + 1, shared_periods)
+      or sentences.is_shared_period(text, span.end + 1, shared_periods)
       or (span.end + 1 == text.size and titles.ends_with_title(text)))
   if lacks_dot { Span { start: span.start, end: span.end + 1 } } else { span }
 }

@@ -15,6 +15,7 @@ import ./phrase_book { Book, Lesson }
 import ./piece { Piece }
 import ./prose { Cursor, Writing }
 import ./search
+import ./sentences
 import ./sheets { Cover }
 import ./splice { Side, Span, Splice }
 import ./sweep
@@ -229,8 +230,7 @@ fn beside(current: Letter, choice: Choice, side: Side) -> (Span, Side?) {
 
 // What follows an abbreviation is in front of its period, unless he named that too.
 fn side_of_period(current: Letter, choice: Choice, place: Span) -> Side? {
-  is_at_period =
-    current.shared_periods.has(place.end) or prose.has_shared_period(current.text, place.end, [])
+  is_at_period = sentences.has_period_sides(current.text, place.end, current.shared_periods)
   if not is_at_period { none } else if choice.names_period { :after } else { :before }
 }
 

@@ -14,6 +14,7 @@ import ./piece { Piece, added_dot }
 import ./punctuation { starts_with_period, trim_enclosing_end }
 import ./quotes
 import ./reach
+import ./sentences
 import ./splice { Side, Span, Splice }
 import ./titles
 
@@ -88,7 +89,7 @@ pub fn write(
 
   if pieces.is_empty() {
     // A sentence that goes altogether takes its period along.
-    keeps_dot = loses_period and not capitals.starts_sentence(text, span.start, shared_periods)
+    keeps_dot = loses_period and not sentences.starts_at(text, span.start, shared_periods)
     deleted = Span { start: span.start, end: if keeps_dot { span.end - 1 } else { span.end } }
     whole = leftovers.with_leftovers(text, deleted, shared_periods)
     writing = fit(text, whole, [], shared_periods, ending)
@@ -99,7 +100,7 @@ pub fn write(
   is_in_front = span.is_empty()
     and period_side is some(:before)
     and (is_dictated or pieces.any(piece => has_word(piece.text)))
-  moves_period = is_in_front and has_shared_period(text, span.end, shared_periods)
+  moves_period = is_in_front and sentences.is_shared_period(text, span.end, shared_periods)
   unmoved = shared_periods.filter(end => not (is_in_front and end == span.end))
 
   // A sentence gets its period back before any line breaks, unless he has put a mark in its place.
@@ -107,9 +108,9 @@ pub fn write(
   dotted = titles.with_dots(pieces, span.text_in(text))
   words = dotted[..(dotted.find_last_where(piece => not piece.text.ends_with("\n")) else -1) + 1]
   adds_period = if moves_period and is_dictated {
-    not capitals.ends_sentence(joined(words), "")
+    not brings_mark(words, punctuation.ends_with_stop)
   } else {
-    (loses_period or moves_period) and not ends_with_own_mark(joined(words))
+    (loses_period or moves_period) and not brings_mark(words, punctuation.ends_with_stop_or_pause)
   }
 
   follows_period = period_side is not none and not is_in_front
@@ -122,25 +123,28 @@ pub fn write(
   Writing { ..writing, period_origin: if loses_period or moves_period { span.end } else { none } }
 }
 
+// Says whether `pieces` end with a mark that `is_kind` accepts. Quotes and brackets after it don't
+// count, and a word's own dot is no mark.
+fn brings_mark(pieces: [Piece], is_kind: fn(Str) -> Bool) -> Bool {
+  text = joined(pieces)
+  rest = trim_enclosing_end(text)
+  is_kind(rest) and not ends_with_own_dot(rest)
+}
+
 // Returns how the taught text ends that an earlier utterance left just before `position`. Its dot
 // gives a correction no capital if the letter shows that the sentence goes on there.
 fn taught_ending(text: Str, position: Size, is_dictated: Bool) -> Ending {
   before = text[..position].trim_end_chars(blanks)
   if before.ends_with("/") { return :link }
   if is_dictated or ends_with_own_dot(before) { return :plain }
-  if capitals.shows_same_sentence(text[position..]) { :taught_dot } else { :plain }
-}
-
-// Says whether an abbreviation ends at `end`, and its sentence with it.
-pub fn has_shared_period(text: Str, end: Size, shared_periods: [Size]) -> Bool {
-  ends_with_own_dot(text[..end]) and capitals.ends_sentence_at(text, end, shared_periods)
+  if sentences.shows_same_sentence(text[position..]) { :taught_dot } else { :plain }
 }
 
 // Says whether `span` ends with an abbreviation that ends its sentence, and not just with its dot.
 fn takes_period(text: Str, span: Span, shared_periods: [Size]) -> Bool {
   claim if result { span.start < span.end and text.get(span.end - 1) == '.' }
 
-  span.end - span.start > 1 and has_shared_period(text, span.end, shared_periods)
+  span.end - span.start > 1 and sentences.is_shared_period(text, span.end, shared_periods)
 }
 
 // Puts `pieces` in place of exactly `span`, and a period after them if `adds_period` is set. An
@@ -168,7 +172,7 @@ fn fit(
   }
 
   // What takes the place of a sentence's first word, or goes in front of it, starts that sentence.
-  shown = capitals.shared_period_before(text, span.start)
+  shown = sentences.shown_period_before(text, span.start)
   if shown is some(end) and (end < span.end or follows_period) {
     out.shared_periods.push_unique(end)
   }
@@ -249,7 +253,7 @@ fn fit(
   if shown is some(period)
       and not shared_periods.has(period)
       and pieces.first()?.text is not some(".")
-      and next_word_decides(splice.applied_to(text), period, is_replacement) {
+      and sentences.next_word_decides(splice.applied_to(text), period, is_replacement) {
     out.shared_periods.retain(other => other != period)
   }
 
@@ -284,14 +288,6 @@ fn start_alike(a: Str, b: Str) -> Bool {
 fn end_alike(a: Str, b: Str) -> Bool {
   (ends_with_word(a) and ends_with_word(b))
     or (affixes.is_suffix_at(a, a.size) and affixes.is_suffix_at(b, b.size))
-}
-
-// A name that replaces a common word after a title shows that no sentence ended, as in "Dr. Who".
-fn next_word_decides(text: Str, period: Size, is_replacement: Bool) -> Bool {
-  after = text[period..]
-  not punctuation.is_line_over(after)
-    and (has_shared_period(text, period, [])
-      or (is_replacement and capitals.shows_new_sentence(after)))
 }
 
 // A text that's being written, from the start of the letter.
@@ -437,7 +433,7 @@ fn initial_after_edit(
   if becomes_speech { return capitals.capital_of(word) }
 
   was_due = capitals.is_capital_due(text[..position], word, after.first_chars(1), shared_periods)
-    or capitals.shared_period_before(text, position) is not none
+    or sentences.shown_period_before(text, position) is not none
   match (was_due, new_before.is_capital_due(word, after.first_chars(1))) {
     (false, true) => capitals.capital_of(word)
     (true, false) if opening.is_empty() and capitals.is_common(word, after) =>
@@ -457,10 +453,4 @@ fn starts_afresh(before: Passage, next: NextWord, deleted: Str) -> Bool {
 // Says whether `text` is like "Well...", after which a sentence may go on without a capital.
 fn is_false_start(text: Str) -> Bool {
   capitals.is_capitalized(text) and punctuation.ends_with_stop(text)
-}
-
-// Says whether `text` ends with a mark other than an abbreviation's dot, leaving out quotes.
-fn ends_with_own_mark(text: Str) -> Bool {
-  rest = trim_enclosing_end(text)
-  punctuation.ends_with_stop_or_pause(rest) and not ends_with_own_dot(rest)
 }

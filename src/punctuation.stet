@@ -37,6 +37,11 @@ pub fn trim_enclosing_end(text: Str) -> Str {
   unicode.split_suffix_where(text, is_blank_or_enclosing).0
 }
 
+// Skips line breaks too.
+pub fn from_next_word(text: Str) -> Str {
+  unicode.split_prefix_where(text, char => char.is_space() or is_blank_or_enclosing(char)).1
+}
+
 // Says whether only spaces, quotes and brackets are left of the line that `after` continues.
 pub fn is_line_over(after: Str) -> Bool {
   rest = trim_enclosing_start(after)

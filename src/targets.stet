@@ -1,11 +1,11 @@
 // Finds everything that a command could mean in a letter.
 import unicode
 import ./affixes
-import ./capitals
 import ./choices { Action, Choice }
 import ./letter { Letter }
 import ./prose
 import ./search { Index, Matches, Name }
+import ./sentences
 import ./splice { Span }
 import ./units { Relation, Unit }
 
@@ -202,7 +202,7 @@ fn choice_at(current: Letter, found: Span?, action: Action) -> List<Choice> {
   span = found else return []
   if span.is_empty() { return [] }
   names_period = span.text_in(current.text).ends_with(".")
-    and capitals.starts_sentence(current.text, span.start, current.shared_periods)
+    and sentences.starts_at(current.text, span.start, current.shared_periods)
   [Choice { span, action, names_period }]
 }
 

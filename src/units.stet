@@ -1,6 +1,6 @@
 // Finds a word, a sentence or a paragraph by where it is from the cursor.
 import ./affixes
-import ./capitals
+import ./sentences
 import ./splice { Span }
 import ./tokens { Token }
 
@@ -44,10 +44,8 @@ fn continues(text: Str, open: Span, token: Token, unit: Unit, shared_periods: [S
   gap = text[open.end..token.span.start]
   match unit {
     :word => false
-    :sentence => gap.is_empty()
-      or not (gap.has('\n')
-        or capitals.ends_sentence(open.text_in(text), text[open.end..])
-        or capitals.follows_known_period(text, open.end, shared_periods))
+    :sentence =>
+      gap.is_empty() or not (gap.has('\n') or sentences.is_complete(text, open, shared_periods))
     :paragraph => not divides_paragraphs(gap)
   }
 }
