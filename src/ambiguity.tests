@@ -55,9 +55,9 @@ test "cancel that closes one thing at a time, and the selection last" {
   expect current.letter.overlay.cover is none and current.letter.overlay.choices.size == 2
   say(edit current, each("cancel", "cancel that"))
   expect current.letter.overlay.choices == []
-    and current.letter.overlay.selection.text_in(pets) == "dog"
+    and current.letter.overlay.selection().text_in(pets) == "dog"
   say(edit current, "cancel that")
-  expect current.letter.overlay.selection.is_empty()
+  expect current.letter.overlay.selection().is_empty()
 }
 
 // Words sound the same just if they have the same `sound`.
@@ -100,8 +100,8 @@ fn places(words: Words, phrase: Phrase) -> List<Span> {
 // Tries every number that's offered after `script`, and returns what each way of answering selects.
 fn outcomes(text: Str, script: Str) -> List<Span> {
   overlay = editor_after(text, script).letter.overlay
-  if overlay.choices.is_empty() { return [overlay.selection] }
-  expect overlay.selection.is_empty() and overlay.choices.size > 1
+  if overlay.choices.is_empty() { return [overlay.selection()] }
+  expect overlay.selection().is_empty() and overlay.choices.size > 1
   answers = List.filled_by(overlay.choices.size, index => "{script}|{index + 1}")
   answers.flat_map(answered => outcomes(text, answered))
 }

@@ -229,7 +229,7 @@ test "a change of case stays inside what he named" (outline: Outline) {
 
 fn words_before_cursor(text: Str, script: Str) -> Size {
   current = editor_after(text, script).letter
-  current.text[..current.overlay.selection.end].words().list().count(word => word[0].is_letter())
+  current.text[..current.overlay.selection().end].words().list().count(word => word[0].is_letter())
 }
 
 test "the cursor stays between the words that it was between" (outline: Outline) {

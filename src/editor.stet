@@ -92,12 +92,12 @@ pub fn Editor.hear_without_book(edit self, utterance: Str, viewport: Viewport) {
 pub fn Editor.last_utterance(self) -> Text? { @past.last()?.utterance }
 
 spec fn is_untouched(before: Letter, after: Letter) -> Bool {
-  after.text == before.text and after.overlay.selection == before.overlay.selection
+  after.text == before.text and after.overlay.selection() == before.overlay.selection()
 }
 
 spec fn is_unselected(before: Letter, after: Letter) -> Bool {
   after.text == before.text
-    and after.overlay.selection.is_empty()
+    and after.overlay.selection().is_empty()
     and after.overlay.choices.is_empty()
     and after.overlay.cover is none
 }
@@ -105,9 +105,9 @@ spec fn is_unselected(before: Letter, after: Letter) -> Bool {
 // The action has been taken at the choice's own places, and has changed no word outside them.
 spec fn is_carried_out(before: Letter, choice: Choice, after: Letter) -> Bool {
   after.overlay.choices.is_empty() and match choice.action {
-    :select => after.text == before.text and after.overlay.selection == choice.span
+    :select => after.text == before.text and after.overlay.selection() == choice.span
     :go(side) => after.text == before.text
-      and is_beside(before.text, choice.span, side, after.overlay.selection)
+      and is_beside(before.text, choice.span, side, after.overlay.selection())
     :replace(_) if choice.part is :all(places) =>
       reach.is_edited_at_each(before.text, places, after.text)
     :replace(pieces) =>
@@ -195,7 +195,7 @@ fn Editor.obey(edit self, command: Command, utterance: Str, viewport: Viewport) 
   claim if command is :order(:dictate(pieces)) {
     reach.is_replaced_at(
       old @letter.text,
-      old @letter.overlay.selection,
+      old @letter.overlay.selection(),
       @letter.text,
       pieces.is_empty(),
     )

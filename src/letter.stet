@@ -1,5 +1,6 @@
 // All that an utterance can change, and so all that "scratch that" has to put back.
 import ./choices { Choice }
+import ./cursors { Cursor }
 import ./own_dots { own_dot_before }
 import ./sheets { Cover }
 import ./splice { Side, Span, Splice }
@@ -15,10 +16,9 @@ pub data Letter {
 
 // What lies over the text: the selection, the numbers and any sheet.
 pub data Overlay {
-  // Dictation replaces this. When it's empty, it's the cursor.
-  selection: Span,
-  // A shared period has no room of its own, so this says which side of it the cursor is on.
-  period_side: Side? = none,
+  cursor: Cursor,
+  // This many bytes in front of the cursor are selected. Dictation replaces them.
+  selected_size: Size = 0,
   // What was last written or corrected.
   recent: Span? = none,
   // The position that the screen keeps in sight.
@@ -28,7 +28,7 @@ pub data Overlay {
   first_listed: Size = 0,
   // The help or the list of phrases, while it covers the letter.
   cover: Cover? = none,
-}
+} where selected_size <= cursor.position
 
 // `shared_periods` is how they stand after the splice, and is only used with one.
 pub data Change { splice: Splice? = none, shared_periods: List<Size> = [], overlay: Overlay }
@@ -36,16 +36,18 @@ pub data Change { splice: Splice? = none, shared_periods: List<Size> = [], overl
 // An abbreviation or a title that ends a paragraph ends its sentence too.
 pub fn Letter.new(text: Str) -> Letter {
   shared_periods = units.split(text, :paragraph).filter_map(span => own_dot_before(text, span.end))
-  Letter {
-    text,
-    shared_periods,
-    overlay: Overlay { selection: Span.at(text.size), focus: text.size },
-  }
+  overlay = Overlay { cursor: Cursor { position: text.size }, focus: text.size }
+  Letter { text, shared_periods, overlay }
+}
+
+// With nothing selected, this is empty and at the cursor.
+pub fn Overlay.selection(self) -> Span {
+  Span { start: @cursor.position - @selected_size, end: @cursor.position }
 }
 
 // "That" is the selection, or else what was last written or corrected.
 pub fn Overlay.that(self) -> Span? {
-  if @selection.is_empty() { @recent } else { @selection }
+  if @selected_size == 0 { @recent } else { @selection() }
 }
 
 // Makes the change, and returns the one that reverses it.

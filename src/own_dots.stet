@@ -1,5 +1,5 @@
-// A word's own dot is the last one of an abbreviation, as in "p.m.", or that of a title, as in
-// "Dr." It belongs to the word, whether or not it ends a sentence too.
+// A word's own dot is that of a title, or the last one of an abbreviation. It belongs to the word,
+// whether or not it ends a sentence too.
 import ./abbreviations
 import ./punctuation { starts_with_period, trim_enclosing_end }
 import ./sentences

@@ -15,7 +15,7 @@ pub fn draw(edit frame: Frame, current: Letter, book: Book?, viewport: Viewport)
     return draw_sheet(edit frame, text, focus, viewport)
   }
 
-  cursor = current.overlay.selection.end
+  cursor = current.overlay.cursor.position
   labels = choices.labels(current.overlay.choices)
   for row, span in layout.visible_rows(current.text, current.overlay.focus, viewport, labels) {
     var at = span.start, column = 0
@@ -51,7 +51,7 @@ fn style_at(overlay: Overlay, at: Size) -> Style {
   begun = overlay.choices.partition_point(choice => choice.place().start <= at)
   if begun > 0 and overlay.choices[begun - 1].place().has(at) { return match_style }
   Style {
-    reverse: overlay.selection.has(at),
+    reverse: overlay.selection().has(at),
     underline: overlay.choices.is_empty() and overlay.recent is some(recent) and recent.has(at),
   }
 }

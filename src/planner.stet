@@ -4,18 +4,17 @@ import unicode
 import ./affixes
 import ./capitals { Case }
 import ./choices { Choice }
+import ./cursors { Cursor }
 import ./dictation
 import ./editor
 import ./excerpts { quoted }
 import ./grammar { Order }
 import ./layout { Direction, Viewport }
 import ./letter { Change, Letter, Overlay }
-import ./own_dots
 import ./phrase_book { Book, Lesson }
 import ./piece { Piece }
-import ./prose { Cursor, Writing }
+import ./prose { Writing }
 import ./search
-import ./sentences
 import ./sheets { Cover }
 import ./splice { Side, Span, Splice }
 import ./sweep
@@ -48,8 +47,8 @@ fn plan_order(current: Letter, book: Book?, order: Order, viewport: Viewport) ->
     :cancel if current.overlay.cover is not none => keep_text(current.overlay)
     :cancel if not current.overlay.choices.is_empty() => drop_choices(current.overlay)
     :cancel | :unselect => unselect(current)
-    :go_to_edge(:backward) => select(Span.at(0))
-    :go_to_edge(:forward) => select(Span.at(current.text.size))
+    :go_to_edge(:backward) => go_to(Cursor { position: 0 })
+    :go_to_edge(:forward) => go_to(Cursor { position: current.text.size })
     :turn_page(direction) => turn_page(current, book, direction, viewport)
   }
 }
@@ -58,8 +57,12 @@ fn keep_text(overlay: Overlay, notice: Notice = :quiet) -> Plan {
   Plan { change: Change { overlay }, notice }
 }
 
-fn select(span: Span, period_side: Side? = none) -> Plan {
-  keep_text(Overlay { selection: span, period_side, focus: span.start })
+fn go_to(cursor: Cursor) -> Plan { keep_text(Overlay { cursor, focus: cursor.position }) }
+
+fn select(current: Letter, choice: Choice, message: Str) -> Plan {
+  Span { start, end } = choice.span
+  cursor = cursors.selecting(current, choice)
+  keep_text(Overlay { cursor, selected_size: end - start, focus: start }, :done(message))
 }
 
 pub const no_book: Notice = :problem("That can't be done while the phrase book can't be read.")
@@ -113,27 +116,22 @@ fn turn_page(current: Letter, book: Book?, direction: Direction, viewport: Viewp
 }
 
 fn dictate(current: Letter, book: Book?, pieces: [Piece]) -> Plan {
-  new = affixes.replacement(current.text, current.overlay.selection, pieces)
+  new = affixes.replacement(current.text, current.overlay.selection(), pieces)
   writing = prose.write(
     current.text,
     new.span,
     new.pieces,
     current.shared_periods,
-    current.overlay.period_side,
+    current.overlay.cursor.period_side,
     is_dictated: true,
     follows_taught: phrase_book.follows_taught(book, current.text, new.span.start),
   )
 
   // The cursor goes past a mark that the new words have kept.
-  kept_size = affixes.with_affixes(current.text, current.overlay.selection).end - new.span.end
+  kept_size = affixes.with_affixes(current.text, current.overlay.selection()).end - new.span.end
   end = writing.written.end + kept_size
-  overlay = Overlay {
-    selection: Span.at(end),
-    period_side: writing.period_side,
-    recent: writing.written,
-    focus: end,
-  }
-
+  cursor = Cursor { position: end, period_side: writing.period_side }
+  overlay = Overlay { cursor, recent: writing.written, focus: end }
   Plan { change: change_of(writing, overlay) }
 }
 
@@ -180,21 +178,21 @@ fn pick(current: Letter, book: Book?, number: Int) -> Plan {
 }
 
 fn drop_choices(overlay: Overlay) -> Plan {
-  keep_text(Overlay { ..overlay, focus: overlay.selection.end, choices: [], first_listed: 0 })
+  keep_text(Overlay { ..overlay, focus: overlay.cursor.position, choices: [], first_listed: 0 })
 }
 
 fn unselect(current: Letter) -> Plan {
-  Cursor { position, period_side } = cursor_of(current)
-  drop_choices(Overlay { ..current.overlay, selection: Span.at(position), period_side })
+  drop_choices(Overlay {
+    ..current.overlay,
+    cursor: cursors.without_selection(current),
+    selected_size: 0,
+  })
 }
 
 fn carry_out(current: Letter, book: Book?, choice: Choice) -> Plan {
   found = quoted(choice.span.text_in(current.text))
   match choice.action {
-    :select => Plan {
-      ..select(choice.span, side_of_period(current, choice, choice.span)),
-      notice: :done("Selected {found}. What you dictate next replaces it."),
-    }
+    :select => select(current, choice, "Selected {found}. What you dictate next replaces it.")
     :replace(pieces) if choice.part is :all(places) => write_at_each(current, book, places, pieces)
     :replace(pieces) => {
       message = if pieces.is_empty() {
@@ -205,33 +203,14 @@ fn carry_out(current: Letter, book: Book?, choice: Choice) -> Plan {
 
       write_at(current, book, choice.span, none, pieces, message)
     }
-    :go(side) => {
-      (place, period_side) = beside(current, choice, side)
-      select(place, period_side)
-    }
+    :go(side) => go_to(cursors.beside(current, choice, side))
     :insert(side, pieces) => {
       message = "Inserted {quoted(prose.joined(pieces))} {side.name} {found}."
-      (place, period_side) = beside(current, choice, side)
-      write_at(current, book, place, period_side, pieces, message)
+      cursor = cursors.beside(current, choice, side)
+      write_at(current, book, Span.at(cursor.position), cursor.period_side, pieces, message)
     }
     :recase(case) => recase(current, choice.span, case)
   }
-}
-
-// Returns where words go that are put beside the choice, and on which side of a shared period
-// there.
-fn beside(current: Letter, choice: Choice, side: Side) -> (Span, Side?) {
-  claim editor.is_beside(current.text, choice.span, side, result.0)
-
-  dotted = own_dots.with_own_dot(current.text, choice.span, current.shared_periods)
-  place = affixes.with_affixes(current.text, dotted).edge(side)
-  (place, if side is :after { side_of_period(current, choice, place) } else { none })
-}
-
-// What follows an abbreviation is in front of its period, unless he named that too.
-fn side_of_period(current: Letter, choice: Choice, place: Span) -> Side? {
-  is_at_period = sentences.has_period_sides(current.text, place.end, current.shared_periods)
-  if not is_at_period { none } else if choice.names_period { :after } else { :before }
 }
 
 fn write_at(
@@ -251,13 +230,19 @@ fn write_at(
     period_side,
     follows_taught: phrase_book.follows_taught(book, current.text, new.span.start),
   )
-  correct(writing, writing.moved(cursor_of(current), new.span), message)
+  correct(writing, writing.moved(cursors.without_selection(current), new.span), message)
 }
 
 // It's one splice of the whole letter, so one scratch reverses it.
 fn write_at_each(current: Letter, book: Book?, places: [Span], pieces: [Piece]) -> Plan {
-  swept =
-    sweep.write_each(current.text, places, pieces, current.shared_periods, cursor_of(current), book)
+  swept = sweep.write_each(
+    current.text,
+    places,
+    pieces,
+    current.shared_periods,
+    cursors.without_selection(current),
+    book,
+  )
   splice = Splice { span: Span { start: 0, end: current.text.size }, inserted: swept.text }
   writing = Writing { splice, written: swept.written, shared_periods: swept.shared_periods }
   left = search.find_possessive(current.text, places[0].text_in(current.text))
@@ -266,20 +251,12 @@ fn write_at_each(current: Letter, book: Book?, places: [Span], pieces: [Piece]) 
   correct(writing, swept.cursor, message)
 }
 
-// Returns where the cursor is once the selection has been dropped.
-fn cursor_of(current: Letter) -> Cursor {
-  selection = current.overlay.selection
-  (place, period_side) = beside(current, Choice { span: selection, action: :go(:after) }, :after)
-  if place.end > selection.end { return Cursor { position: place.end, period_side } }
-  Cursor { position: selection.end, period_side: current.overlay.period_side }
-}
-
 fn recase(current: Letter, span: Span, case: Case) -> Plan {
   found = span.text_in(current.text)
   splice = Splice { span, inserted: case.applied_to(found) }
   shared_periods = moved_by_case(current.text, span, case, current.shared_periods)
   writing = Writing { splice, written: splice.inserted_span(), shared_periods }
-  var cursor = cursor_of(current)
+  var cursor = cursors.without_selection(current)
   cursor.position = moved_by_case(current.text, span, case, [cursor.position])[0]
   correct(writing, cursor, "Changed {quoted(found)} to {quoted(splice.inserted)}.")
 }
@@ -299,12 +276,6 @@ fn moved_by_case(text: Str, span: Span, case: Case, positions: [Size]) -> List<S
 
 // Shows the correction. `cursor` is where the old one has come to, so that dictation can carry on.
 fn correct(writing: Writing, cursor: Cursor, message: Str) -> Plan {
-  overlay = Overlay {
-    selection: Span.at(cursor.position),
-    period_side: cursor.period_side,
-    recent: writing.written,
-    focus: writing.written.start,
-  }
-
+  overlay = Overlay { cursor, recent: writing.written, focus: writing.written.start }
   Plan { change: change_of(writing, overlay), notice: :done(message) }
 }

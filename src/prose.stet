@@ -7,6 +7,7 @@ import ./capitals
 import ./characters {
   blanks, ends_with_word, has_word, is_line_start, is_word_char, starts_with_word,
 }
+import ./cursors { Cursor }
 import ./leftovers
 import ./own_dots { ends_with_own_dot }
 import ./phrase_book
@@ -30,9 +31,6 @@ pub data Writing {
   // Where a period ended that the pieces' own last mark has replaced.
   replaced_period: Size? = none,
 }
-
-// `period_side` is as in a letter's Overlay.
-pub data Cursor { position: Size, period_side: Side? = none }
 
 // Returns where the cursor is once `named` has been written over. One that was in front of those
 // words stays in front, and one among them goes to the end of what's written.

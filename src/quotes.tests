@@ -53,7 +53,7 @@ test "each name finds all the quotes of its kind, and no others" (settings: List
     var current = Editor.new(text)
     say(edit current, "select {name}")
     overlay = current.letter.overlay
-    found = (overlay.choices.map(choice => choice.span) + [overlay.selection]).filter(
+    found = (overlay.choices.map(choice => choice.span) + [overlay.selection()]).filter(
       span => not span.is_empty()
     )
     expect (text, name, found.map(span => span.start)) == (text, name, expected)

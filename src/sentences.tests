@@ -42,7 +42,7 @@ test "a sentence is one sentence, however it ends and whatever encloses it" (sen
   texts = sentences.map(sentence => sentence.text())
   for at, text in texts {
     current = editor_after(texts.join(" "), "go to top" + "|select next sentence".repeat(at + 1))
-    expect current.letter.overlay.selection.text_in(current.letter.text) == text
+    expect current.letter.overlay.selection().text_in(current.letter.text) == text
   }
 }
 

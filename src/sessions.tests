@@ -102,11 +102,12 @@ test "whatever leaves numbers on the screen has changed nothing" (sayings: List<
     page.draw(edit frame, current.letter, current.book, viewport)
 
     overlay = current.letter.overlay
-    expect current.letter.text.slice(overlay.selection.start, overlay.selection.end) is not none
+    expect current.letter.text.slice(overlay.selection().start, overlay.selection().end) is not none
     if not overlay.choices.is_empty() {
       // Scratching a pick brings back the numbers along with the earlier text, as tested above.
       expect is_scratch(saying.utterance())
-        or (current.letter.text == before.text and overlay.selection == before.overlay.selection)
+        or (current.letter.text == before.text
+          and overlay.selection() == before.overlay.selection())
       expect overlay.cover is not none or frame.text().contains("[")
     }
   }

@@ -13,10 +13,6 @@ pub fn Span.text_in(self, text: Str) -> Str { text[@start..@end] }
 
 pub type Side = before | after
 
-pub fn Span.edge(self, side: Side) -> Span {
-  Span.at(if side is :before { @start } else { @end })
-}
-
 // Replaces what's in `span` with `inserted`.
 pub data Splice { span: Span, inserted: Text }
 

@@ -5,10 +5,11 @@
 import unicode
 import ./affixes
 import ./characters { blanks, is_word_char }
+import ./cursors { Cursor }
 import ./own_dots
 import ./phrase_book { Book }
 import ./piece { Piece }
-import ./prose { Cursor }
+import ./prose
 import ./punctuation { is_blank_or_enclosing }
 import ./reach
 import ./splice { Span, Splice }

@@ -180,7 +180,7 @@ fn locate(current: Letter, index: Index, reading: Reading, may_guess: Bool) -> L
     }
   }
 
-  selection = current.overlay.selection
+  selection = current.overlay.selection()
   match reading.target {
     :phrase(name) | :all(name) =>
       choices_at(index.find_name(current.text, name, may_guess), reading)

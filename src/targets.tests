@@ -34,7 +34,7 @@ test "a number in digits competes with the same one in words" {
 
 fn selected_after(text: Str, script: Str) -> Text {
   current = editor_after(text, script).letter
-  current.overlay.selection.text_in(current.text)
+  current.overlay.selection().text_in(current.text)
 }
 
 test "a range runs from one phrase through another" {
