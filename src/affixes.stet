@@ -3,6 +3,7 @@
 import unicode
 import ./characters { has_word, is_word_char, starts_with_word }
 import ./numbers
+import ./passage
 import ./piece { Piece }
 import ./prose
 import ./punctuation { currency_signs }
@@ -136,7 +137,7 @@ fn pass_suffix(mark: Str, pieces: [Piece], edit words: [Word]) -> Bool {
 fn pass_word_for_word(replaced: Str, pieces: [Piece], edit words: [Word]) {
   spans = tokens.words(replaced)
   bare = spans.map(span => span.text_in(replaced)).join(" ")
-  if spans.size != words.size or unicode.equals_no_case(bare, prose.joined(pieces)) { return }
+  if spans.size != words.size or unicode.equals_no_case(bare, passage.joined(pieces)) { return }
 
   // A whole sentence is written afresh.
   if end_of(replaced, spans[spans.size - 1].end) < replaced.size { return }

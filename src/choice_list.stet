@@ -5,6 +5,7 @@ import ./choices { Choice }
 import ./excerpts { excerpt, on_one_line }
 import ./letter { Letter }
 import ./page
+import ./passage
 import ./prose
 
 const context_bytes = 16
@@ -52,10 +53,10 @@ fn describe(choice: Choice) -> Text {
     :select => "Select"
     :go(side) => "Go {side.name}"
     :recase(case) => case.verb
-    :insert(side, pieces) => "Insert “{excerpt(prose.joined(pieces))}” {side.name}"
+    :insert(side, pieces) => "Insert “{excerpt(passage.joined(pieces))}” {side.name}"
     :replace([]) => "Delete"
     :replace(pieces) if choice.part is :all(_) =>
-      "Change every one to “{excerpt(prose.joined(pieces))}”"
-    :replace(pieces) => "Change to “{excerpt(prose.joined(pieces))}”"
+      "Change every one to “{excerpt(passage.joined(pieces))}”"
+    :replace(pieces) => "Change to “{excerpt(passage.joined(pieces))}”"
   }
 }

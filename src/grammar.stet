@@ -5,6 +5,7 @@ import ./choices { Action }
 import ./dictation
 import ./layout { Direction }
 import ./numbers
+import ./passage
 import ./phrase_book { Book }
 import ./piece { Piece, pieces_of, texts_of }
 import ./prose
@@ -251,7 +252,7 @@ fn ranges(words: [Text], names: [Str], book: Book) -> List<Target> {
 // The name of a mark could mean the mark, or the word itself.
 fn phrases(words: [Text], book: Book) -> List<Name> {
   said = name_of(words, book)
-  punctuated = prose.joined(dictation.punctuate(words))
+  punctuated = passage.joined(dictation.punctuate(words))
   if punctuated == said.words { [said] } else { [said, Name { words: punctuated }] }
 }
 

@@ -11,14 +11,16 @@ import ./excerpts { quoted }
 import ./grammar { Order }
 import ./layout { Direction, Viewport }
 import ./letter { Change, Letter, Overlay }
+import ./passage
 import ./phrase_book { Book, Lesson }
 import ./piece { Piece }
-import ./prose { Writing }
+import ./prose
 import ./search
 import ./sheets { Cover }
 import ./splice { Side, Span, Splice }
 import ./sweep
 import ./targets
+import ./writing { Writing }
 
 // What the editor says back.
 pub type Notice = quiet | done(Text) | problem(Text)
@@ -198,14 +200,14 @@ fn carry_out(current: Letter, book: Book?, choice: Choice) -> Plan {
       message = if pieces.is_empty() {
         "Deleted {found}."
       } else {
-        "Changed {found} to {quoted(prose.joined(pieces))}."
+        "Changed {found} to {quoted(passage.joined(pieces))}."
       }
 
       write_at(current, book, choice.span, none, pieces, message)
     }
     :go(side) => go_to(cursors.beside(current, choice, side))
     :insert(side, pieces) => {
-      message = "Inserted {quoted(prose.joined(pieces))} {side.name} {found}."
+      message = "Inserted {quoted(passage.joined(pieces))} {side.name} {found}."
       cursor = cursors.beside(current, choice, side)
       write_at(current, book, Span.at(cursor.position), cursor.period_side, pieces, message)
     }
@@ -247,7 +249,7 @@ fn write_at_each(current: Letter, book: Book?, places: [Span], pieces: [Piece]) 
   writing = Writing { splice, written: swept.written, shared_periods: swept.shared_periods }
   left = search.find_possessive(current.text, places[0].text_in(current.text))
   remark = left.map(span => ", and left {quoted(span.text_in(current.text))}") else ""
-  message = "Changed {swept.count.with_noun("place")} to {quoted(prose.joined(pieces))}{remark}."
+  message = "Changed {swept.count.with_noun("place")} to {quoted(passage.joined(pieces))}{remark}."
   correct(writing, swept.cursor, message)
 }
 

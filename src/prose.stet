@@ -1,16 +1,16 @@
 // Fits words and marks into a text, with the spaces and capitals that their neighbors call for.
 // What the comments say of an abbreviation holds for a title with its dot too.
 import unicode
-import ./abbreviations
 import ./affixes
 import ./capitals
+import ./casing { NextWord }
 import ./characters {
   blanks, ends_with_word, has_word, is_line_start, is_word_char, starts_with_word,
 }
 import ./cursors { Cursor }
 import ./leftovers
 import ./own_dots { ends_with_own_dot }
-import ./phrase_book
+import ./passage { Ending, Passage }
 import ./piece { Piece, added_dot }
 import ./punctuation { starts_with_period, trim_enclosing_end }
 import ./quotes
@@ -18,50 +18,7 @@ import ./reach
 import ./sentences
 import ./splice { Side, Span, Splice }
 import ./titles
-
-// `written` is where the pieces are once the splice has been made, and so are `shared_periods`.
-pub data Writing {
-  splice: Splice,
-  written: Span,
-  shared_periods: List<Size>,
-  // If the pieces end at a shared period, this is the side of it that they leave him on.
-  period_side: Side? = none,
-  // Where a shared period was, before it was moved to follow the pieces.
-  period_origin: Size? = none,
-  // Where a period ended that the pieces' own last mark has replaced.
-  replaced_period: Size? = none,
-}
-
-// Returns where the cursor is once `named` has been written over. One that was in front of those
-// words stays in front, and one among them goes to the end of what's written.
-pub fn Writing.moved(self, cursor: Cursor, named: Span) -> Cursor {
-  (position, span) = (cursor.position, @splice.span)
-  at_end = Cursor { position: @written.end, period_side: @period_side }
-  if @period_origin == position {
-    if cursor.period_side is some(:before) {
-      return if named.is_empty() { cursor } else { at_end }
-    }
-
-    has_own_dot = @splice.inserted[@written.end - span.start..].starts_with(".")
-    return Cursor { position: @written.end + if has_own_dot { 1 } else { 0 }, period_side: :after }
-  }
-
-  if position == span.start and cursor.period_side is some(:before) { return cursor }
-  if position >= span.end {
-    return Cursor {
-      position: position - span.end + span.start + @splice.inserted.size,
-      period_side: if position > span.end { cursor.period_side } else { none },
-    }
-  }
-
-  if position <= span.start {
-    has_reached_period = position == @written.end and @period_side is some(:before)
-    return if has_reached_period { at_end } else { cursor }
-  }
-
-  is_in_front = position <= named.start and not named.is_empty() and not @written.is_empty()
-  if is_in_front { Cursor { position: @written.start } } else { at_end }
-}
+import ./writing { Writing }
 
 // Works out how to put `pieces` in place of `named`. With no pieces, it deletes the span.
 // `shared_periods` and `period_side` are as in a Letter. `follows_taught` is for the phrase book to
@@ -124,7 +81,7 @@ pub fn write(
 // Says whether `pieces` end with a mark that `is_kind` accepts. Quotes and brackets after it don't
 // count, and a word's own dot is no mark.
 fn brings_mark(pieces: [Piece], is_kind: fn(Str) -> Bool) -> Bool {
-  text = joined(pieces)
+  text = passage.joined(pieces)
   rest = trim_enclosing_end(text)
   is_kind(rest) and not ends_with_own_dot(rest)
 }
@@ -190,10 +147,10 @@ fn fit(
       keeps_gap = start_alike(replaced, piece.text)
       out.add(if keeps_gap { left_gap } else { out.gap(piece.text, left_gap) })
       written_start = out.text.size
-      out.add_piece(piece, cased_like(replaced, out, word, next) + rest)
+      out.add_piece(piece, casing.cased_like(replaced, out, word, next) + rest)
     } else {
       out.add(out.gap(piece.text, ""))
-      out.add_piece(piece, cased(out, word, next) + rest)
+      out.add_piece(piece, casing.cased(out, word, next) + rest)
     }
   }
 
@@ -222,10 +179,10 @@ fn fit(
   following = NextWord.new(out.text, right)
   initial = following.word.first_chars(1)
   deleted = if pieces.is_empty() { replaced } else { "" }
-  recased = if starts_afresh(out, following, deleted) {
+  recased = if casing.starts_afresh(out, following, deleted) {
     capitals.capital_of(following.word)
   } else {
-    initial_after_edit(text, shared_periods, right_start, out, following)
+    casing.initial_after_edit(text, shared_periods, right_start, out, following)
   }
 
   var end = right_start
@@ -286,169 +243,4 @@ fn start_alike(a: Str, b: Str) -> Bool {
 fn end_alike(a: Str, b: Str) -> Bool {
   (ends_with_word(a) and ends_with_word(b))
     or (affixes.is_suffix_at(a, a.size) and affixes.is_suffix_at(b, b.size))
-}
-
-// A text that's being written, from the start of the letter.
-type Passage { text: Text = "", shared_periods: List<Size> = [], ending: Ending = :plain }
-
-// What a passage ends with, where its text can't show that.
-type Ending = plain | said_period | taught_dot | link
-
-// `written` is the piece's text in the case that it has here. A period adds no dot after another,
-// unless he has just said that one too.
-fn Passage.add_piece(edit self, piece: Piece, written: Str) {
-  has_dot = @text.ends_with(".") and @ending is not :said_period
-  if not (piece.is_period() and has_dot) or ends_with_own_dot(@text) { @add(written) }
-  @ending = @ending_after(piece)
-}
-
-fn Passage.ending_after(self, piece: Piece) -> Ending {
-  if piece.is_period() { return :said_period }
-  bare = trim_enclosing_end(piece.text)
-  if bare.is_empty() and @ending is :taught_dot { return :taught_dot }
-  if piece.source is not :taught { return :plain }
-  if phrase_book.is_link(piece.text) { return :link }
-  if bare.ends_with(".") and not ends_with_own_dot(bare) { :taught_dot } else { :plain }
-}
-
-// A period that he said calls for a capital, even where the dot that was there didn't.
-fn Passage.has_said_stop(self) -> Bool { @ending is :said_period and not ends_with_own_dot(@text) }
-
-// A period straight after an abbreviation adds no second dot. After a title that has none, it only
-// gives it its dot.
-fn Passage.add(edit self, piece: Str) {
-  is_shared = piece == "." and ends_with_own_dot(@text)
-  if not is_shared { @text.add(piece) }
-  if is_shared or (piece == "." and abbreviations.is_at_end(@text)) {
-    @shared_periods.push_unique(@text.size)
-  }
-}
-
-// Adds a period that's known to end the sentence, whatever word is in front of it.
-fn Passage.add_period(edit self) {
-  @add(".")
-  if titles.ends_with_title(@text) { @shared_periods.push_unique(@text.size) }
-}
-
-fn Passage.is_capital_due(self, word: Str, next: Str) -> Bool {
-  @ending is not :taught_dot and capitals.is_capital_due(@text, word, next, @shared_periods)
-}
-
-// Spaces the pieces as prose, and leaves their case alone.
-pub fn joined(pieces: [Piece]) -> Text {
-  var out = Passage {}
-  for piece in pieces {
-    out.add(out.gap(piece.text, ""))
-    out.add_piece(piece, piece.text)
-  }
-
-  out.text
-}
-
-// Returns what goes between the passage and `right`, where `existing` is the space that's there
-// now.
-fn Passage.gap(self, right: Str, existing: Str) -> Text {
-  if right.is_empty() or right.starts_with("\n") or right.starts_with("\r") { return "" }
-  if @text.is_empty() or @text.ends_with("\n") { return existing }
-  if (punctuation.clings_to_next(@text) and @ending is not :link)
-      or punctuation.clings_to_previous(right) {
-    return ""
-  }
-
-  if existing.is_empty() { " " } else { existing }
-}
-
-// `next` is the piece or the character that follows the word.
-fn cased(before: Passage, word: Str, next: Str) -> Text {
-  needs_capital = before.is_capital_due(word, next) or capitals.is_always_capitalized(word)
-  if needs_capital { capitals.capitalized(word) } else { word }
-}
-
-// A word that replaces another takes its case, so that a corrected name is still a name.
-fn cased_like(replaced: Str, before: Passage, word: Str, next: Str) -> Text {
-  (old_word, _) = unicode.split_prefix_where(replaced, unicode.is_letter)
-
-  // After a title, a common word neither takes a case nor gives one. But what replaces the "and" of
-  // "Mr. and Mrs." is no name.
-  if titles.is_after_title(before.text)
-      and (capitals.starts_with_common_word(word)
-        or (capitals.starts_with_common_word(replaced) and not capitals.joins_names(old_word))) {
-    return cased(before, word, next)
-  }
-
-  // A word such as iPad looks the same wherever it stands, so it has no case to give.
-  if old_word.is_empty()
-      or (old_word != unicode.lower(old_word) and not capitals.is_capitalized(old_word))
-      or capitals.starts_always_capitalized(replaced)
-      or capitals.is_always_capitalized(word) {
-    return cased(before, word, next)
-  }
-
-  if not capitals.is_capitalized(old_word) { return word }
-
-  // A common word is no name, so it doesn't take a name's capital.
-  is_no_name =
-    capitals.starts_with_common_word(word) and not capitals.starts_with_common_word(replaced)
-  if is_no_name { cased(before, word, next) } else { capitals.capitalized(word) }
-}
-
-// The word that follows an edit, the opening quotes and brackets in front of it, and the rest.
-data NextWord { opening: Str, word: Str, after: Str }
-
-fn NextWord.new(before: Str, text: Str) -> NextWord {
-  from text
-  claim reach.is_opening(result.opening) and appears_at(text, result.opening, 0)
-  claim appears_at(text, result.word, result.opening.size)
-
-  opening = quotes.opening_of(before, text)
-  (word, after) =
-    unicode.split_prefix_where(text[opening.size..], char => is_word_char(char) or char == '\'')
-  NextWord { opening, word, after }
-}
-
-// Returns the first letter of the word after an edit, which can make it the first of a sentence, or
-// stop it from being that. What's in quotes or brackets may be a sentence anyway, so it loses no
-// capital. The edit ended at `position`.
-fn initial_after_edit(
-  text: Str,
-  shared_periods: [Size],
-  position: Size,
-  new_before: Passage,
-  next: NextWord,
-) -> Text {
-  claim result == next.word.first_chars(1)
-    or result == next.word.first_chars(1).lower_ascii()
-    or result == unicode.upper(next.word.first_chars(1))
-
-  NextWord { opening, word, after } = next
-
-  // A taught text's dot may end a sentence or not, so it neither gives a capital nor takes one.
-  if new_before.ending is :taught_dot { return word.first_chars(1) }
-
-  becomes_speech = not opening.is_empty()
-    and capitals.opens_speech(new_before.text + opening)
-    and not capitals.opens_speech(text[..position + opening.size])
-  if becomes_speech { return capitals.capital_of(word) }
-
-  was_due = capitals.is_capital_due(text[..position], word, after.first_chars(1), shared_periods)
-    or sentences.shown_period_before(text, position) is not none
-  match (was_due, new_before.is_capital_due(word, after.first_chars(1))) {
-    (false, true) => capitals.capital_of(word)
-    (true, false) if opening.is_empty() and capitals.is_common(word, after) =>
-      word.first_chars(1).lower_ascii()
-    else => word.first_chars(1)
-  }
-}
-
-// Says whether the next word gets a capital, even if its place already called for one.
-fn starts_afresh(before: Passage, next: NextWord, deleted: Str) -> Bool {
-  // Dictation gives none after a straight quote, but one that was there is handed on.
-  if capitals.is_capitalized(deleted) and capitals.opens_speech(before.text, `"'`) { return true }
-  (is_false_start(deleted) or before.has_said_stop())
-    and before.is_capital_due(next.word, next.after.first_chars(1))
-}
-
-// Says whether `text` is like "Well...", after which a sentence may go on without a capital.
-fn is_false_start(text: Str) -> Bool {
-  capitals.is_capitalized(text) and punctuation.ends_with_stop(text)
 }

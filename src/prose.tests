@@ -1,5 +1,12 @@
+import unicode
+import ./affixes
+import ./characters { blanks, ends_with_word, starts_with_word }
+import ./own_dots { ends_with_own_dot }
 import ./piece { pieces_of }
+import ./punctuation { starts_with_period }
+import ./quotes
 import ./speaking { dictated }
+import ./titles
 
 test "sentences are spaced and capitalized" {
   expect dictated("«»", "hello comma how are you question mark i'm well period")

@@ -3,6 +3,7 @@ import unicode
 import ./affixes
 import ./choices { Action, Choice }
 import ./letter { Letter }
+import ./passage
 import ./prose
 import ./search { Index, Matches, Name }
 import ./sentences
@@ -26,7 +27,7 @@ spec fn is_named_at(text: Str, reading: Reading, span: Span) -> Bool {
   reading.target is :phrase(name) | :all(name)
     and search.is_heard_at(text, name.words, span)
     and not (reading.action is :replace(pieces)
-      and unicode.equals_no_case(span.text_in(text), prose.joined(pieces)))
+      and unicode.equals_no_case(span.text_in(text), passage.joined(pieces)))
 }
 
 spec fn could_mean(text: Str, reading: Reading, span: Span) -> Bool {
@@ -243,7 +244,7 @@ fn ends_after(start: Choice, ends: Matches) -> [Span] {
 fn is_already_correct(found: Str, reading: Reading) -> Bool {
   reading.target is :phrase(name) | :all(name)
     and reading.action is :replace(pieces)
-    and unicode.equals_no_case(found, prose.joined(pieces))
+    and unicode.equals_no_case(found, passage.joined(pieces))
     and not unicode.equals_no_case(found, name.words)
-    and name.taught != prose.joined(pieces)
+    and name.taught != passage.joined(pieces)
 }
