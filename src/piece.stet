@@ -15,3 +15,7 @@ pub fn pieces_of(texts: [Text], source: Source = :said) -> List<Piece> {
 }
 
 pub fn texts_of(pieces: [Piece]) -> List<Text> { pieces.map(piece => piece.text) }
+
+pub fn without_last_breaks(pieces: [Piece]) -> [Piece] {
+  pieces[..(pieces.find_last_where(piece => not piece.text.ends_with("\n")) else -1) + 1]
+}
