@@ -5,7 +5,6 @@ import ./characters { has_word, is_word_char, starts_with_word }
 import ./numbers
 import ./passage
 import ./piece { Piece }
-import ./prose
 import ./punctuation { currency_signs }
 import ./quotes
 import ./reach

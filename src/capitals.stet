@@ -2,7 +2,7 @@
 import unicode
 import ./abbreviations
 import ./characters { is_word_char }
-import ./punctuation { is_blank_or_enclosing, trim_enclosing_end, trim_enclosing_start }
+import ./punctuation { is_blank_or_enclosing, trim_enclosing_end }
 import ./quotes
 import ./sentences
 import ./titles

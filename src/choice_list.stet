@@ -6,7 +6,6 @@ import ./excerpts { excerpt, on_one_line }
 import ./letter { Letter }
 import ./page
 import ./passage
-import ./prose
 
 const context_bytes = 16
 

@@ -34,8 +34,7 @@ pub fn Site.replaced(self) -> Str { @span.text_in(@text) }
 pub fn fit(site: Site, pieces: [Piece]) -> Writing {
   claim reach.spares_other_words(site.text, site.span, result.splice, is_deletion: false)
 
-  var fitting = Fitting.new(site, pieces)
-  fitting.finish()
+  Fitting.new(site, pieces).finish()
 }
 
 // Ends the sentence after the pieces, but before any line breaks that they end with.
@@ -110,7 +109,7 @@ fn add_pieces(edit out: Passage, site: Site, pieces: [Piece]) -> Span {
   Span { start, end: out.text.size }
 }
 
-fn Fitting.finish(edit self) -> Writing {
+fn Fitting.finish(take self) -> Writing {
   claim reach.spares_other_words(@site.text, @site.span, result.splice, is_deletion: false)
 
   replaced_period = @replaced_period()

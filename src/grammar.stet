@@ -8,7 +8,6 @@ import ./numbers
 import ./passage
 import ./phrase_book { Book }
 import ./piece { Piece, pieces_of, texts_of }
-import ./prose
 import ./search { Name }
 import ./splice { Side }
 import ./targets { Reading, Target }

@@ -3,7 +3,7 @@ import ./choices { Choice }
 import ./cursors { Cursor }
 import ./own_dots { own_dot_before }
 import ./sheets { Cover }
-import ./splice { Side, Span, Splice }
+import ./splice { Span, Splice }
 import ./units
 
 pub data Letter {

@@ -6,7 +6,6 @@ import ./capitals { Case }
 import ./choices { Choice }
 import ./cursors { Cursor }
 import ./dictation
-import ./editor
 import ./excerpts { quoted }
 import ./grammar { Order }
 import ./layout { Direction, Viewport }
@@ -14,10 +13,10 @@ import ./letter { Change, Letter, Overlay }
 import ./passage
 import ./phrase_book { Book, Lesson }
 import ./piece { Piece }
-import ./prose
+import ./prose { Context, Purpose }
 import ./search
 import ./sheets { Cover }
-import ./splice { Side, Span, Splice }
+import ./splice { Span, Splice }
 import ./sweep
 import ./targets
 import ./writing { Writing }
@@ -117,24 +116,29 @@ fn turn_page(current: Letter, book: Book?, direction: Direction, viewport: Viewp
   keep_text(Overlay { ..current.overlay, focus })
 }
 
+// Every single edit is written this way. It returns the span that was written over too, which takes
+// in a word's sign or apostrophe unless that stays.
+fn write_at(
+  current: Letter,
+  book: Book?,
+  named: Span,
+  pieces: [Piece],
+  purpose: Purpose,
+) -> (Writing, Span) {
+  new = affixes.replacement(current.text, named, pieces)
+  context = Context { letter: current.text, shared_periods: current.shared_periods, book }
+  (prose.write(context, new.span, new.pieces, purpose), new.span)
+}
+
 fn dictate(current: Letter, book: Book?, pieces: [Piece]) -> Plan {
-  new = affixes.replacement(current.text, current.overlay.selection(), pieces)
-  writing = prose.write(
-    current.text,
-    new.span,
-    new.pieces,
-    current.shared_periods,
-    current.overlay.cursor.period_side,
-    is_dictated: true,
-    follows_taught: phrase_book.follows_taught(book, current.text, new.span.start),
-  )
+  selection = current.overlay.selection()
+  (writing, replaced) =
+    write_at(current, book, selection, pieces, :dictation(current.overlay.cursor))
 
   // The cursor goes past a mark that the new words have kept.
-  kept_size = affixes.with_affixes(current.text, current.overlay.selection()).end - new.span.end
-  end = writing.written.end + kept_size
+  end = writing.written.end + affixes.with_affixes(current.text, selection).end - replaced.end
   cursor = Cursor { position: end, period_side: writing.period_side }
-  overlay = Overlay { cursor, recent: writing.written, focus: end }
-  Plan { change: change_of(writing, overlay) }
+  Plan { change: change_of(writing, Overlay { cursor, recent: writing.written, focus: end }) }
 }
 
 fn change_of(writing: Writing, overlay: Overlay) -> Change {
@@ -195,7 +199,8 @@ fn carry_out(current: Letter, book: Book?, choice: Choice) -> Plan {
   found = quoted(choice.span.text_in(current.text))
   match choice.action {
     :select => select(current, choice, "Selected {found}. What you dictate next replaces it.")
-    :replace(pieces) if choice.part is :all(places) => write_at_each(current, book, places, pieces)
+    :replace(pieces) if choice.part is :all(places) =>
+      correct_at_each(current, book, places, pieces)
     :replace(pieces) => {
       message = if pieces.is_empty() {
         "Deleted {found}."
@@ -203,40 +208,32 @@ fn carry_out(current: Letter, book: Book?, choice: Choice) -> Plan {
         "Changed {found} to {quoted(passage.joined(pieces))}."
       }
 
-      write_at(current, book, choice.span, none, pieces, message)
+      correct_at(current, book, choice.span, pieces, :replacement, message)
     }
     :go(side) => go_to(cursors.beside(current, choice, side))
     :insert(side, pieces) => {
       message = "Inserted {quoted(passage.joined(pieces))} {side.name} {found}."
       cursor = cursors.beside(current, choice, side)
-      write_at(current, book, Span.at(cursor.position), cursor.period_side, pieces, message)
+      correct_at(current, book, Span.at(cursor.position), pieces, :insertion(cursor), message)
     }
     :recase(case) => recase(current, choice.span, case)
   }
 }
 
-fn write_at(
+fn correct_at(
   current: Letter,
   book: Book?,
   named: Span,
-  period_side: Side?,
   pieces: [Piece],
+  purpose: Purpose,
   message: Str,
 ) -> Plan {
-  new = affixes.replacement(current.text, named, pieces)
-  writing = prose.write(
-    current.text,
-    new.span,
-    new.pieces,
-    current.shared_periods,
-    period_side,
-    follows_taught: phrase_book.follows_taught(book, current.text, new.span.start),
-  )
-  correct(writing, writing.moved(cursors.without_selection(current), new.span), message)
+  (writing, replaced) = write_at(current, book, named, pieces, purpose)
+  correct(writing, writing.moved(cursors.without_selection(current), replaced), message)
 }
 
 // It's one splice of the whole letter, so one scratch reverses it.
-fn write_at_each(current: Letter, book: Book?, places: [Span], pieces: [Piece]) -> Plan {
+fn correct_at_each(current: Letter, book: Book?, places: [Span], pieces: [Piece]) -> Plan {
   swept = sweep.write_each(
     current.text,
     places,

@@ -1,52 +1,60 @@
-// Fits words and marks into a text, with the spaces and capitals that their neighbors call for.
-// What the comments say of an abbreviation holds for a title with its dot too.
-import unicode
-import ./affixes
-import ./characters {
-  blanks, ends_with_word, has_word, is_line_start, is_word_char, starts_with_word,
-}
+// Writes words and marks into a letter, or deletes them. This settles which span is written over
+// and what becomes of a period there, and `fitting` does the rest.
+import ./characters { blanks, has_word }
 import ./cursors { Cursor }
 import ./fitting { Site, fit, fit_with_period }
 import ./leftovers
 import ./own_dots { ends_with_own_dot }
-import ./passage { Ending, Passage }
+import ./passage { Ending }
+import ./phrase_book { Book }
 import ./piece { Piece, without_last_breaks }
-import ./punctuation { starts_with_period, trim_enclosing_end }
-import ./quotes
+import ./punctuation { trim_enclosing_end }
 import ./reach
 import ./sentences
-import ./splice { Side, Span, Splice }
+import ./splice { Side, Span }
 import ./titles
 import ./writing { Writing }
 
-// Works out how to put `pieces` in place of `named`. With no pieces, it deletes the span.
-// `shared_periods` and `period_side` are as in a Letter. `follows_taught` is for the phrase book to
-// say.
-pub fn write(
-  text: Str,
-  named: Span,
-  pieces: [Piece],
+// The letter that's written in. Writing takes time for all of `text()`, so a caller may leave out
+// what's before `start`. Positions then count from there, and so do `shared_periods`.
+pub data Context {
+  letter: Str,
+  start: Size = 0,
   shared_periods: [Size] = [],
-  period_side: Side? = none,
-  is_dictated: Bool = false,
-  follows_taught: Bool = false,
-) -> Writing {
-  claim reach.spares_other_words(text, named, result.splice, pieces.is_empty())
+  book: read Book? = none,
+}
 
-  span = own_dots.with_own_dot(text, named, shared_periods)
-  ending: Ending = if follows_taught {
-    taught_ending(text, span.start, is_dictated)
-  } else {
-    :plain
+pub fn Context.text(self) -> Str { @letter[@start..] }
+
+// Why pieces are written. A cursor is at the end of the span that they go over.
+pub type Purpose = replacement | insertion(Cursor) | dictation(Cursor)
+
+// Works out how to put `pieces` in place of `named`. With no pieces, it deletes the span.
+pub fn write(context: Context, named: Span, pieces: [Piece], purpose: Purpose) -> Writing {
+  claim reach.spares_other_words(context.text(), named, result.splice, pieces.is_empty())
+
+  site = Site {
+    text: context.text(),
+    shared_periods: context.shared_periods,
+    span: own_dots.with_own_dot(context.text(), named, context.shared_periods),
+    ending: ending_before(context, named.start, purpose),
   }
 
-  site = Site { text, shared_periods, span, ending }
-  if pieces.is_empty() { return delete(site) }
-  put(
-    Site { ..site, period_side: side_taken(span, pieces, period_side, is_dictated) },
-    pieces,
-    is_dictated,
-  )
+  if pieces.is_empty() { delete(site) } else { put(site, pieces, purpose) }
+}
+
+// An earlier utterance may have left a taught text just before `position`. Its dot gives a
+// correction no capital if the letter shows that the sentence goes on there.
+fn ending_before(context: Context, position: Size, purpose: Purpose) -> Ending {
+  // A taught text can reach back past `start`, so it's looked for in the whole letter.
+  in_letter = context.start + position
+  if not phrase_book.follows_taught(context.book, context.letter, in_letter) { return :plain }
+
+  text = context.text()
+  before = text[..position].trim_end_chars(blanks)
+  if before.ends_with("/") { return :link }
+  if purpose is :dictation(_) or ends_with_own_dot(before) { return :plain }
+  if sentences.shows_same_sentence(text[position..]) { :taught_dot } else { :plain }
 }
 
 // A sentence keeps the period that its last word shared, unless it goes altogether.
@@ -59,28 +67,21 @@ fn delete(site: Site) -> Writing {
   Writing { ..writing, period_origin: if keeps_dot { span.end } else { none } }
 }
 
-// Returns the side of a shared period that `pieces` go on, if `span` is just a position at one.
-// Marks that are inserted by themselves leave the period where it is.
-fn side_taken(span: Span, pieces: [Piece], period_side: Side?, is_dictated: Bool) -> Side? {
-  if not span.is_empty() { return none }
-  side = try period_side
-  if is_dictated or pieces.any(piece => has_word(piece.text)) { side } else { :after }
-}
-
 // A shared period that the pieces replace, or go in front of, is written again after them, unless
 // he has put a mark in its place. Dictation in front of a period may pause at a comma, and go on.
-fn put(site: Site, said: [Piece], is_dictated: Bool) -> Writing {
+fn put(site: Site, said: [Piece], purpose: Purpose) -> Writing {
   Site { text, shared_periods, span, .. } = site
-  is_in_front = site.period_side is some(:before)
+  period_side = if span.is_empty() { side_taken(said, purpose) } else { none }
+  is_in_front = period_side is some(:before)
   moves_period = takes_period(site)
     or (is_in_front and sentences.is_shared_period(text, span.end, shared_periods))
   unmoved = shared_periods.filter(end => not (is_in_front and end == span.end))
-  cleared = Site { ..site, shared_periods: unmoved }
+  cleared = Site { ..site, shared_periods: unmoved, period_side }
 
   pieces = titles.with_dots(said, site.replaced())
   words = without_last_breaks(pieces)
   needs_period = moves_period
-    and if is_in_front and is_dictated {
+    and if is_in_front and purpose is :dictation(_) {
       not brings_mark(words, punctuation.ends_with_stop)
     } else {
       not brings_mark(words, punctuation.ends_with_stop_or_pause)
@@ -88,6 +89,17 @@ fn put(site: Site, said: [Piece], is_dictated: Bool) -> Writing {
 
   writing = if needs_period { fit_with_period(cleared, pieces) } else { fit(cleared, pieces) }
   Writing { ..writing, period_origin: if moves_period { span.end } else { none } }
+}
+
+// Returns the side of a shared period that `pieces` go on, if the cursor is at one. Marks that are
+// inserted by themselves leave the period where it is.
+fn side_taken(pieces: [Piece], purpose: Purpose) -> Side? {
+  match purpose {
+    :replacement => none
+    :dictation(cursor) => cursor.period_side
+    :insertion(cursor) if pieces.any(piece => has_word(piece.text)) => cursor.period_side
+    :insertion(cursor) => cursor.period_side.map(_ => Side.after)
+  }
 }
 
 // Says whether `pieces` end with a mark that `is_kind` accepts. Quotes and brackets after it don't
@@ -98,17 +110,7 @@ fn brings_mark(pieces: [Piece], is_kind: fn(Str) -> Bool) -> Bool {
   is_kind(rest) and not ends_with_own_dot(rest)
 }
 
-// Returns how the taught text ends that an earlier utterance left just before `position`. Its dot
-// gives a correction no capital if the letter shows that the sentence goes on there.
-fn taught_ending(text: Str, position: Size, is_dictated: Bool) -> Ending {
-  before = text[..position].trim_end_chars(blanks)
-  if before.ends_with("/") { return :link }
-  if is_dictated or ends_with_own_dot(before) { return :plain }
-  if sentences.shows_same_sentence(text[position..]) { :taught_dot } else { :plain }
-}
-
-// Says whether the span ends with a word that shares its sentence's period, and isn't just that
-// dot.
+// Says whether the span ends with a shared period, and has more of its word than that dot.
 fn takes_period(site: Site) -> Bool {
   claim if result {
     site.span.start < site.span.end and site.text.get(site.span.end - 1) == '.'

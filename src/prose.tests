@@ -192,8 +192,8 @@ fn outcomes(before: Str, replaced: Str, after: Str, pieces: [Text]) -> List<List
 
 fn check_surroundings(before: Str, replaced: Str, after: Str, pieces: [Text]) {
   text = before + replaced + after
-  writing =
-    write(text, Span { start: before.size, end: before.size + replaced.size }, pieces_of(pieces))
+  span = Span { start: before.size, end: before.size + replaced.size }
+  writing = write(Context { letter: text }, span, pieces_of(pieces), :replacement)
   edited = writing.splice.applied_to(text)
   expect outcomes(before, replaced, after, pieces)
     .map(parts => letters_of(parts, edited))

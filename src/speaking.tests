@@ -4,7 +4,7 @@ import ./editor { Editor }
 import ./layout { Viewport }
 import ./phrase_book { Book, Lesson }
 import ./planner { Notice }
-import ./prose
+import ./prose { Context }
 import ./splice { Span }
 
 // A bar in `script` ends an utterance. Returns what the editor said to the last.
@@ -43,7 +43,7 @@ pub fn dictated(marked: Str, utterance: Str) -> Text {
   text = before + inside + after
   span = Span { start: before.size, end: before.size + inside.size }
   pieces = dictation.punctuate(utterance.words().map(word => "{word}"))
-  prose.write(text, span, pieces).splice.applied_to(text)
+  prose.write(Context { letter: text }, span, pieces, :replacement).splice.applied_to(text)
 }
 
 // A word and its mark, as a writer would put them.

@@ -9,7 +9,7 @@ import ./cursors { Cursor }
 import ./own_dots
 import ./phrase_book { Book }
 import ./piece { Piece }
-import ./prose
+import ./prose { Context }
 import ./punctuation { is_blank_or_enclosing }
 import ./reach
 import ./splice { Span, Splice }
@@ -50,6 +50,7 @@ pub fn write_each(
   for at, place in places {
     invariant reach.leads_to(text, places[..at], stages, sweep.letter(text))
 
+    // A place has the marks that it had in the original, and they decide what it overlaps.
     new = affixes.replacement(text, place, pieces)
     if not sweep.overlaps(new.span) { sweep.write(original, new.span, new.pieces, book) }
     spec stages = reach.Stages { letters: stages.letters + [sweep.letter(text)] }
@@ -82,8 +83,12 @@ fn Sweep.write(edit self, original: Original, place: Span, pieces: [Piece], book
   named = Span { start: moved.start - offset, end: moved.end - offset }
   nearby = @shared_periods.split_off(count_until(@shared_periods, offset))
   periods: List<Size> = nearby.map(end => end - offset)
-  follows_taught = phrase_book.follows_taught(book, @text, moved.start)
-  writing = prose.write(context, named, pieces, periods, follows_taught: follows_taught)
+  writing = prose.write(
+    Context { letter: @text, start: offset, shared_periods: periods, book },
+    named,
+    pieces,
+    :replacement,
+  )
 
   @count += 1
   @written = Span { start: writing.written.start + offset, end: writing.written.end + offset }

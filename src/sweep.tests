@@ -51,7 +51,8 @@ fn one_by_one(
     end = now.text.size - (text.size - place.end)
     found = ending_at(now.text, end, place.text_in(text))
     free_from = place.end + own_dots.with_own_dot(now.text, found, now.shared_periods).end - end
-    writing = prose.write(now.text, found, new.pieces, now.shared_periods)
+    context = Context { letter: now.text, shared_periods: now.shared_periods }
+    writing = prose.write(context, found, new.pieces, :replacement)
     if writing.replaced_period is some(period) { free_from = place.end + period - end }
     rewritten_end = place.end + writing.splice.span.end - end
     now = Outcome {

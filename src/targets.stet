@@ -4,7 +4,6 @@ import ./affixes
 import ./choices { Action, Choice }
 import ./letter { Letter }
 import ./passage
-import ./prose
 import ./search { Index, Matches, Name }
 import ./sentences
 import ./splice { Span }
