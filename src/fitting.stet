@@ -60,6 +60,7 @@ type Fitting {
   // The period that the word at the site showed before the edit.
   shown_period: Size?,
 }
+  claim @site.left().size <= @out.text.size
 
 fn Fitting.new(site: Site, pieces: [Piece]) -> Fitting {
   shown_period = sentences.shown_period_before(site.text, site.span.start)
@@ -114,11 +115,8 @@ fn Fitting.finish(take self) -> Writing {
 
   replaced_period = @replaced_period()
   right_start = @add_gap(replaced_period)
-  end = @rewrite_next(right_start)
-  @keep_periods_after(end)
-
-  start = @site.left().size
-  splice = Splice { span: Span { start, end }, inserted: @out.text[start..] }
+  splice = @rewrite_next(right_start)
+  @keep_periods_after(splice.span.end)
   period_side = if @out.shared_periods.has(@written.end) { @end_side } else { none }
   @forget_shown_period(splice)
   Writing {
@@ -159,12 +157,16 @@ fn Fitting.add_gap(edit self, replaced_period: Size?) -> Size {
 }
 
 // A period at `position` may have become a shared one, and a word there may need another case. This
-// writes either again, and returns where the text that's left alone starts.
-fn Fitting.rewrite_next(edit self, position: Size) -> Size {
+// writes either again, and returns the splice for the whole edit.
+fn Fitting.rewrite_next(edit self, position: Size) -> Splice {
+  proved require @site.span.end <= position
+    and reach.may_change_after(@site.text, @site.span.end, position, is_deletion: false)
+  claim reach.spares_other_words(@site.text, @site.span, result, is_deletion: false)
+
   right = @site.text[position..]
   if starts_with_period(right) {
     @out.add_period()
-    return position + 1
+    return @splice_until(position + 1)
   }
 
   next = NextWord.new(@out.text, right)
@@ -176,9 +178,14 @@ fn Fitting.rewrite_next(edit self, position: Size) -> Size {
     casing.initial_after_edit(@site.text, @site.shared_periods, position, @out, next)
   }
 
-  if recased == initial { return position }
+  if recased == initial { return @splice_until(position) }
   @out.text.add(next.opening + recased)
-  position + next.opening.size + initial.size
+  @splice_until(position + next.opening.size + initial.size)
+}
+
+fn Fitting.splice_until(self, end: Size) -> Splice {
+  start = @site.left().size
+  Splice { span: Span { start, end }, inserted: @out.text[start..] }
 }
 
 // `out` has been written up to `end` in the old text, and the later periods move with what's left.

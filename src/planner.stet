@@ -14,6 +14,7 @@ import ./passage
 import ./phrase_book { Book, Lesson }
 import ./piece { Piece }
 import ./prose { Context, Purpose }
+import ./reach
 import ./search
 import ./sheets { Cover }
 import ./splice { Span, Splice }
@@ -125,6 +126,9 @@ fn write_at(
   pieces: [Piece],
   purpose: Purpose,
 ) -> (Writing, Span) {
+  claim reach.adds_own_marks(current.text, named, result.1)
+  claim reach.spares_other_words(current.text, result.1, result.0.splice, pieces.is_empty())
+
   new = affixes.replacement(current.text, named, pieces)
   context = Context { letter: current.text, shared_periods: current.shared_periods, book }
   (prose.write(context, new.span, new.pieces, purpose), new.span)
