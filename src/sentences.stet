@@ -44,11 +44,8 @@ pub fn has_period_sides(text: Str, end: Size, shared_periods: [Size]) -> Bool {
 // Says whether whatever is written after `text` will start a sentence.
 pub fn is_ended(text: Str, shared_periods: [Size]) -> Bool {
   rest = trim_enclosing_end(text)
-  if ends_with_own_dot(rest) {
-    shared_periods.has(rest.size)
-  } else {
-    punctuation.ends_with_stop(rest)
-  }
+  punctuation.ends_with_stop(rest)
+    and (not ends_with_own_dot(rest) or shared_periods.has(rest.size))
 }
 
 // Returns the end of a shown period that's just before `position`. An edit there may change the

@@ -30,7 +30,8 @@ fn last_word(text: Str) -> Str {
 
 // A title that replaces one with a dot gets one, as a piece of its own, unless he said "period".
 pub fn with_dots(pieces: [Piece], replaced: Str) -> List<Piece> {
-  has_title = tokens.split(replaced).any(token => ends_with_title(replaced[..token.span.end]))
+  has_title = replaced.has('.')
+    and tokens.split(replaced).any(token => ends_with_title(replaced[..token.span.end]))
   if not has_title { return pieces }
   var dotted = List<Piece>()
   for index, piece in pieces {
