@@ -55,7 +55,7 @@ type Fitting {
   out: Passage,
   // Where the pieces are in `out`.
   written: Span,
-  // They leave him after a shared period only if they've made it one themselves.
+  // If they end at a shared period, he's after it only if it was one as soon as they were added.
   end_side: Side,
   // The period that the word at the site showed before the edit.
   shown_period: Size?,
@@ -201,11 +201,8 @@ fn Fitting.forget_shown_period(edit self, splice: Splice) {
   period = @shown_period else return
   if @site.shared_periods.has(period) or @pieces.first()?.text is some(".") { return }
   is_replacement = not @site.span.is_empty() and not @pieces.is_empty()
-  if sentences.next_word_decides(
-    splice.applied_to(@site.text),
-    period,
-    is_replacement: is_replacement,
-  ) {
+  edited = splice.applied_to(@site.text)
+  if sentences.next_word_decides(edited, period, is_replacement) {
     @out.shared_periods.retain(other => other != period)
   }
 }

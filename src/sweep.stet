@@ -79,20 +79,16 @@ fn Sweep.write(edit self, original: Original, place: Span, pieces: [Piece], book
 
   // Positions in `context` are short by `offset`.
   offset = context_start(@text, moved.start)
-  context = @text[offset..]
   named = Span { start: moved.start - offset, end: moved.end - offset }
   nearby = @shared_periods.split_off(count_until(@shared_periods, offset))
   periods: List<Size> = nearby.map(end => end - offset)
-  writing = prose.write(
-    Context { letter: @text, start: offset, shared_periods: periods, book },
-    named,
-    pieces,
-    :replacement,
-  )
+  context = Context { letter: @text, start: offset, shared_periods: periods, book }
+  writing = prose.write(context, named, pieces, :replacement)
 
   @count += 1
   @written = Span { start: writing.written.start + offset, end: writing.written.end + offset }
-  dotted_end = writing.replaced_period else own_dots.with_own_dot(context, named, periods).end
+  dotted_end =
+    writing.replaced_period else own_dots.with_own_dot(context.text(), named, periods).end
   @named_end = place.end + dotted_end - named.end
   if @cursor.position >= offset {
     cursor = writing.moved(Cursor { ..@cursor, position: @cursor.position - offset }, named)
@@ -109,7 +105,7 @@ fn Sweep.write(edit self, original: Original, place: Span, pieces: [Piece], book
   prove reach.spares_other_words(between, moved, whole, is_deletion: false)
 
   // What follows the splice is left to be taken again.
-  @taken -= context.size - splice.span.end
+  @taken -= context.text().size - splice.span.end
   @text.truncate(offset + splice.span.start)
   @text.add(splice.inserted)
   @shared_periods.extend(writing.shared_periods.map(end => end + offset))

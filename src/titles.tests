@@ -1,4 +1,5 @@
-// A title with its dot should behave as an abbreviation does, but for the differences in README.md.
+// Titles, from the utterance to the letter. One with its dot should behave as an abbreviation does,
+// but for the differences in README.md.
 import ./editor { Editor }
 import ./speaking { dictated, say, text_after }
 
