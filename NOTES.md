@@ -89,7 +89,7 @@ These are the ones that neither SPEC.md nor README.md gives.
 - A hyphenated word doesn't match a phrase that has its halves, so "smith-jones" has to be taught as that.
 - A phrase that was taught with its `'s` wins over the one without it.
 - A text's ends are written as a dictated word's are. So `de la Cruz` can gain a capital and `eBay` can't, marks there get their usual spaces, and a text that's only a title gets a dot where a dictated one would. The exception is the last `/` that README.md gives, which is spaced from the next word in later utterances and corrections too, for as long as the book has that text.
-- A word that's already after a taught text's last dot keeps the case that it had, even if quotes or brackets come between them. A later correction gives no capital after that dot if a small letter, a comma, a colon or a semicolon there shows that the sentence goes on.
+- A word that's already after a taught text's last dot keeps the case that it had. That dot counts even if quotes or brackets come between it and the next word. A later correction gives no capital after that dot if a small letter, a comma, a colon or a semicolon there shows that the sentence goes on.
 - A phrase finds its text only as whole words, with the same marks, spaces and line breaks, and not by sound. With `'s` it finds the text with `'s`. Numbered choices keep the texts that the phrases had when he asked.
 - The list of phrases ignores accents and apostrophes in its order, and follows the book as it changes.
 
